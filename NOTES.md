@@ -1,0 +1,36 @@
+# Notes
+
+## Open questions
+The brief is silent on these. Each says what the app does until the owner decides otherwise.
+
+1. **When is the pool spread?** All the time. Each share is worked out afresh from the term as it stands, so asking early wins nothing but a tie, and no hour is wasted on a family that catches up. The price is that a share can shrink until the term is closed, and the page says so.
+2. **Who gets the hour when two gaps are equal?** The family that asked first.
+3. **What if a gap is less than an hour?** The family gets just that part, and the rest stays in the pool.
+4. **What happens to hours that nobody needs?** They lapse with the term, whether they were pooled or kept.
+5. **May a coordinator approve their own family's hours?** Yes, since a small school may have only one coordinator. Each approval shows who made it.
+
+## Rules that must always hold
+### Who may see and do what
+- **A visitor** can only sign in or reset a password. Nobody joins without an invitation.
+- **A parent** sees their own family's hours, gifts, request for help and fee, and the total that has been given to the pool. They log hours, give spare ones and ask for help, for their own family only.
+- **A coordinator** sees every family. Only a coordinator sets up families and terms, invites people, gives roles, approves hours, returns a gift, closes a term and records payments. A coordinator can be a parent too.
+
+### Hours
+- Hours count only once a coordinator has approved them, and they count once.
+- Only a family's own parents log, change or remove its hours.
+- A coordinator approves exactly what they were shown, and approved hours can't be changed or removed.
+- Hours are for a day in their term.
+
+### The pool
+- Only approved hours above a family's own requirement can be given away, even when both parents give at once.
+- Nobody gives hours or asks for help in another family's name.
+- Each pooled hour goes to the asking family with the largest remaining gap.
+- No family gets more from the pool than it's short, and a family that didn't ask gets nothing.
+- The pool never hands out more than was given, and holds nothing back while an asking family is short.
+- Only the coordinator sees who else asked for help, or who else gave.
+
+### Fees
+- A family pays only for hours that are neither approved nor covered by the pool.
+- While a term is closed, nobody's hours or fee for it can change.
+
+## Other rules
