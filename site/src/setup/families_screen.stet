@@ -1,0 +1,71 @@
+// Where a coordinator adds families and renames them.
+import editing { Draft }
+import icons
+import /src/families { ListedFamily }
+import ../parts { Empty, Field, FormButtons, FormDialog }
+import ./setup_layout { SetupLayout }
+
+view FamiliesScreen() at "/setup/families" in SetupLayout {
+  live listed = await Server.families.list()
+
+  <form
+    class="row"
+    on.submit={
+      _ = await Server.families.add(form)
+      form.reset()
+    }
+  >
+    <div>
+      <input
+        name="name"
+        aria-label="New family"
+        placeholder="Family name, such as Okafor"
+        required
+        autocomplete="off"
+      />
+    </div>
+    <button class="primary">"Add family"</button>
+  </form>
+  if @listed.is_empty() {
+    <Empty icon={icons.house}><p>"Add each family here, and then invite its parents."</p></Empty>
+  }
+  <ul class="list">
+    for family in @listed { <FamilyRow family={family}/> }
+  </ul>
+}
+
+view FamilyRow(family: ListedFamily) {
+  live name = family.details.name
+  var is_editing = false
+
+  <li>
+    <div><strong>{@name}</strong></div>
+    if not family.details.is_enrolled { <span class="badge">"Has left"</span> }
+    <button class="ghost small" aria-label="Edit {@name}" on.click={@is_editing = true}>
+      "Edit"
+    </button>
+    if @is_editing {
+      <FamilyEditor family={family} on.close={@is_editing = false}/>
+    }
+  </li>
+}
+
+view FamilyEditor(family: ListedFamily, on.close) {
+  var draft = Draft.of(family.details)
+
+  <FormDialog title="Edit family" on.close={on.close()}>
+    <form
+      edits={edit @draft}
+      key={family.id}
+      on.submit={
+        await Server.families.update(family.id, form)
+        on.close()
+      }
+    >
+      <Field label="Family name" value={edit @draft.name} required/>
+      <label><input type="checkbox" checked={edit @draft.is_enrolled}/> "Enrolled"</label>
+      <p class="muted">"A family that has left keeps its records, and isn't put in new terms."</p>
+      <FormButtons submit="Save" on.cancel={on.close()}/>
+    </form>
+  </FormDialog>
+}

@@ -1,0 +1,51 @@
+// The school's families, which a coordinator keeps.
+import calls { Edit }
+import unicode
+import server/backend { Staff, Tx }
+import ./rows { Family, Title }
+import ./state { State }
+
+pub data FamilyDetails { name: Title, is_enrolled: Bool }
+pub data ListedFamily { key id: Text, details: FamilyDetails }
+
+fn details_of(family: Family) -> FamilyDetails {
+  FamilyDetails { name: family.name, is_enrolled: family.is_enrolled }
+}
+
+export query list(_: Staff, db: State) -> List<ListedFamily> {
+  listed =
+    db.families.all().map(row => ListedFamily { id: row.key(), details: details_of(row.value()) })
+  listed.sorted_by(family => unicode.name_key(family.details.name))
+}
+
+export mutation add(_: Staff, edit db: State, edit tx: Tx, name: Title) -> Text {
+  id = tx.new_id()
+  check_name_is_free(db, id, name)
+  db.families.insert(id, Family { name })
+  id
+}
+
+export mutation update(
+  _: Staff,
+  edit db: State,
+  id: Text,
+  change: Edit<FamilyDetails>,
+) -> FamilyDetails {
+  saved = db.families.get(id) else fail calls.not_found()
+  details = change.over(details_of(saved))
+  check_name_is_free(db, id, details.name)
+  db.families.put(id, Family { name: details.name, is_enrolled: details.is_enrolled })
+  details
+}
+
+// A coordinator picks families by name, so two that were alike could put a parent in the wrong one.
+fn check_name_is_free(db: State, id: Str, name: Str) {
+  for row in db.families.all() {
+    if row.key() != id and unicode.name_key(row.value().name) == unicode.name_key(name) {
+      fail calls.invalid(
+        "Another family has that name. Add a first name to tell them apart.",
+        field: "name",
+      )
+    }
+  }
+}

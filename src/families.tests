@@ -1,0 +1,33 @@
+import test_tabs { css }
+import server/scenarios
+import ./account { joined, signed_in }
+import ./main { play }
+
+with scenarios
+
+test "a coordinator adds families, renames one and marks that it has left" with test_tabs {
+  play(() => {
+    tab = signed_in("admin").open_tab("/setup/families")
+    for name in ["Birch", "alder"] {
+      tab.type("New family", name)
+      tab.click("Add family")
+    }
+
+    expect tab.texts(css(".list strong")) == ["alder", "Birch"]
+    tab.click("Edit alder")
+    tab.type("Family name", "Cedar")
+    tab.click("Enrolled")
+    tab.click("Save")
+    expect tab.texts(css(".list strong")) == ["Birch", "Cedar"]
+    expect tab.texts(css(".list .badge")) == ["Has left"]
+  })
+}
+
+test "two families can't share a name, and a parent can't add one" {
+  play(() => {
+    cora = signed_in("admin")
+    _ = cora.send(Server.families.add("Alder"))
+    expect cora.send(Server.families.add(" ALDER ")) fails e and e.message.contains("has that name")
+    expect joined("ann").send(Server.families.add("Birch")) fails e and e.kind is :forbidden
+  })
+}

@@ -1,0 +1,10 @@
+// The rows that the server saves. A form shows the message that follows each `where`.
+
+pub type UserName = Text
+  where not it.is_blank() and it.char_count() <= 100, "Enter a name of up to 100 characters."
+
+pub type Title = Text
+  where not it.is_blank() and it.char_count() <= 40, "Enter a name of up to 40 characters."
+
+// A family that has left the school is no longer enrolled, and keeps its records.
+pub data Family { name: Title, is_enrolled: Bool = true }
