@@ -34,3 +34,5 @@ The brief is silent on these. Each says what the app does until the owner decide
 - While a term is closed, nobody's hours or fee for it can change.
 
 ## Other rules
+- Two families can't have the same name.
+- A person is in one family at most. If they're moved, what they logged stays with the old one.

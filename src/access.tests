@@ -24,8 +24,8 @@ test "only a coordinator can tell what a parent's email address is" with scenari
     _ = worlds.secretly_either(
       owner: admin,
       outsiders: [bo, anonymous()],
-      () => admin.post_call(Server.people.invite("Ann", "ann@example.com", :parent)),
-      () => admin.post_call(Server.people.invite("Ann", "amy@example.com", :parent)),
+      () => admin.post_call(Server.people.invite("Ann", "ann@example.com", :parent, none)),
+      () => admin.post_call(Server.people.invite("Ann", "amy@example.com", :parent, none)),
     )
   })
 }

@@ -9,22 +9,20 @@ import ./state { database, State }
 
 pub type UserName = rows.UserName
 
-pub fn name_of(db: State, user_id: Str) -> Text { db.names.get(user_id) else "" }
+pub fn name_of(db: State, user_id: Str) -> UserName {
+  db.names.get(user_id) else panic("an account is saved with its name")
+}
 
 pub data Me { name: UserName, is_coordinator: Bool }
 
 export query me(user: User, db: State) -> Me {
-  Me { name: own_name(db, user), is_coordinator: roles.is_coordinator(user.role) }
+  Me { name: name_of(db, user.id), is_coordinator: roles.is_coordinator(user.role) }
 }
 
 export mutation rename(user: User, edit db: State, change: Edit<UserName>) -> UserName {
-  name = change.over(own_name(db, user))
+  name = change.over(name_of(db, user.id))
   db.names.put(user.id, name)
   name
-}
-
-fn own_name(db: State, user: User) -> UserName {
-  db.names.get(user.id) else panic("an account is saved with its name")
 }
 
 // The page calls this twice: the first call mails a code, and the second brings it. Without that, a

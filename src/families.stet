@@ -2,19 +2,33 @@
 import calls { Edit }
 import unicode
 import server/backend { Staff, Tx }
+import ./account
 import ./rows { Family, Title }
 import ./state { State }
 
 pub data FamilyDetails { name: Title, is_enrolled: Bool }
-pub data ListedFamily { key id: Text, details: FamilyDetails }
+pub data ListedFamily { key id: Text, details: FamilyDetails, parents: List<Text> }
 
 fn details_of(family: Family) -> FamilyDetails {
   FamilyDetails { name: family.name, is_enrolled: family.is_enrolled }
 }
 
+pub fn parents_of(db: State, family_id: Str) -> List<Text> {
+  var names = List<Text>()
+  for home in db.homes.all() {
+    if home.value() == family_id { names.push(account.name_of(db, home.key())) }
+  }
+
+  names.sorted()
+}
+
 export query list(_: Staff, db: State) -> List<ListedFamily> {
-  listed =
-    db.families.all().map(row => ListedFamily { id: row.key(), details: details_of(row.value()) })
+  listed = db.families.all().map(row => ListedFamily {
+    id: row.key(),
+    details: details_of(row.value()),
+    parents: parents_of(db, row.key()),
+  })
+
   listed.sorted_by(family => unicode.name_key(family.details.name))
 }
 

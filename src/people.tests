@@ -1,15 +1,16 @@
-import test_tabs { open_tab }
+import test_tabs { css }
 import server/scenarios { TestClient, anonymous, checkpoint }
 import ./account { mailed_code, signed_in }
 import ./main { play }
 import ./people
 import ./reset
 import ./roles { Role }
+import ./families
 
 // Returns someone whom the coordinator has invited, and their account's id.
-pub fn invited(name: Str, role: Role = :parent) -> (TestClient, Text) {
+pub fn invited(name: Str, role: Role = :parent, family_id: Text? = none) -> (TestClient, Text) {
   (admin, since) = (signed_in("admin"), checkpoint())
-  admin.send(Server.people.invite(name, "{name}@example.com", role))
+  admin.send(Server.people.invite(name, "{name}@example.com", role, family_id))
   anonymous().send(Server.reset.set_password(mailed_code(name, since), "a-password"))
   (signed_in(name), id_of(admin, name))
 }
@@ -22,17 +23,20 @@ fn id_of(staff: TestClient, name: Str) -> Text {
 test "a coordinator invites another, demotes them, and disables them" with scenarios, test_tabs {
   play(() => {
     (office, since) = (signed_in("admin").open_tab("/setup/people"), checkpoint())
+    office.click("Invite someone")
     office.type("Their name", "ann")
     office.type("Their email", "ann@example.com")
     office.type("Their role", "coordinator")
-    office.click("Invite")
+    office.click("Send invitation")
     anonymous().send(Server.reset.set_password(mailed_code("ann", since), "a-password"))
 
     ann = signed_in("ann")
     expect ann.send(Server.people.list()).size == 2
-    office.click("Make ann@example.com parent")
+    office.click("Actions for ann")
+    office.click("Make just a parent")
     expect ann.send(Server.people.list()) fails e and e.kind is :forbidden
-    office.click("Disable ann@example.com")
+    office.click("Actions for ann")
+    office.click("Disable")
     expect ann.send(Server.people.list()) fails e and e.kind is :signed_out
   })
 }
@@ -43,5 +47,41 @@ test "a coordinator can disable another, even the first, but not themselves" wit
     ann.send(Server.people.set_disabled(id_of(ann, "admin"), true))
     expect first.send(Server.people.list()) fails e and e.kind is :signed_out
     expect ann.send(Server.people.set_disabled(ann_id, true)) fails e and e.kind is :forbidden
+  })
+}
+
+test "a parent is invited to a family, moved to another, and withdrawn" with scenarios, test_tabs {
+  play(() => {
+    cora = signed_in("admin")
+    _ = cora.send(Server.families.add("Alder"))
+    _ = cora.send(Server.families.add("Birch"))
+    tab = cora.open_tab("/setup/families")
+    tab.click("Invite a parent to Birch")
+    tab.type("Their name", "Bo")
+    tab.type("Their email", "bo@example.com")
+    tab.click("Send invitation")
+    expect tab.texts(css(".list small")) == ["No parents yet", "Bo"]
+
+    tab.click("People")
+    tab.click("Change Bo's family")
+    tab.type("Their family", "Alder")
+    tab.click("Save")
+    tab.click("Actions for Bo")
+    tab.click("Invite again")
+    expect tab.is_visible("A new invitation is on its way.")
+    expect cora.send(Server.families.list()).map(family => family.parents.size) == [1, 0]
+
+    tab.click("Actions for Bo")
+    tab.click("Withdraw invitation")
+    expect cora.send(Server.families.list()).all(family => family.parents.is_empty())
+  })
+}
+
+test "a parent can't put themselves in a family, or make themselves a coordinator" with scenarios {
+  play(() => {
+    (alder, (bo, bo_id)) = (signed_in("admin").send(Server.families.add("Alder")), invited("bo"))
+    expect bo.send(Server.people.set_family(bo_id, Edit.of("", alder))) fails e
+      and e.kind is :forbidden
+    expect bo.send(Server.people.set_role(bo_id, :coordinator)) fails e and e.kind is :forbidden
   })
 }

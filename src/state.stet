@@ -10,6 +10,7 @@ pub type State {
   // By user id. Show these to others, and not email addresses.
   pub names: store.Table<Text, UserName> = store.Table(),
   pub families: store.Table<Text, Family> = store.Table(),  // by id
+  pub homes: store.Table<Text, Text> = store.Table(),  // the id of each parent's family, by user id
 }
 
 pub State is store.Tables
@@ -35,7 +36,7 @@ pub State is saved_state.Stored {
   // also has the prover show that no mutation breaks that rule.
   fn rules(before: State, after: State, edit tx: saved_state.Tx) {
     // A new table won't compile until it's listed here.
-    State { names, families } = after
+    State { names, families, homes } = after
     is_coordinator = roles.is_coordinator(tx.role)
 
     only_own_name = names.all_changes(before.names, (id, _, _) => id == tx.user_id)
@@ -46,6 +47,7 @@ pub State is saved_state.Stored {
     proved require kept_names
 
     is_setup_unchanged = families.all_changes(before.families, (_, _, _) => false)
+      and homes.all_changes(before.homes, (_, _, _) => false)
     kept_setup =
       tx.keeps_rule("only a coordinator sets up the school", is_coordinator or is_setup_unchanged)
     proved require kept_setup

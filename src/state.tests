@@ -6,6 +6,8 @@ fn sample_state() -> State {
   var db = State {}
   db.families.insert("alder", Family { name: "Alder" })
   db.families.insert("birch", Family { name: "Birch" })
+  db.homes.insert("ann", "alder")
+  db.homes.insert("bo", "birch")
   db
 }
 
@@ -23,7 +25,7 @@ test "only a coordinator can set someone else's name" {
 }
 
 test "only a coordinator sets up the school" {
-  user_id = each("ann", "cora")
-  expect is_allowed(user_id, db => db.families.put("alder", Family { name: "Ash" }))
-    == (user_id == "cora")
+  (user_id, may) = each(("ann", false), ("cora", true))
+  expect is_allowed(user_id, db => db.families.put("alder", Family { name: "Ash" })) == may
+  expect is_allowed(user_id, db => db.homes.put("ann", "birch")) == may
 }

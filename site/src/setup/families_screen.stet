@@ -1,12 +1,15 @@
-// Where a coordinator adds families and renames them.
+// Where a coordinator adds families and invites their parents.
 import editing { Draft }
 import icons
+import locale
 import /src/families { ListedFamily }
 import ../parts { Empty, Field, FormButtons, FormDialog }
+import ./person_forms { InviteDialog }
 import ./setup_layout { SetupLayout }
 
 view FamiliesScreen() at "/setup/families" in SetupLayout {
   live listed = await Server.families.list()
+  var inviting_to: Text? = none
 
   <form
     class="row"
@@ -30,17 +33,30 @@ view FamiliesScreen() at "/setup/families" in SetupLayout {
     <Empty icon={icons.house}><p>"Add each family here, and then invite its parents."</p></Empty>
   }
   <ul class="list">
-    for family in @listed { <FamilyRow family={family}/> }
+    for family in @listed {
+      <FamilyRow family={family} on.invite={@inviting_to = family.id}/>
+    }
   </ul>
+  if @inviting_to is some(family_id) {
+    <InviteDialog choices={@listed} family_id={family_id} on.close={@inviting_to = none}/>
+  }
 }
 
-view FamilyRow(family: ListedFamily) {
+view FamilyRow(family: ListedFamily, on.invite) {
   live name = family.details.name
   var is_editing = false
 
   <li>
-    <div><strong>{@name}</strong></div>
+    <div>
+      <strong>{@name}</strong>
+      <small>
+        if family.parents.is_empty() { "No parents yet" } else { {locale.list(family.parents)} }
+      </small>
+    </div>
     if not family.details.is_enrolled { <span class="badge">"Has left"</span> }
+    <button class="ghost small" aria-label="Invite a parent to {@name}" on.click={on.invite()}>
+      "Invite a parent"
+    </button>
     <button class="ghost small" aria-label="Edit {@name}" on.click={@is_editing = true}>
       "Edit"
     </button>

@@ -1,70 +1,107 @@
 // The coordinator's list of accounts.
+import fields
+import icons { Icon }
+import extra/data_table { DataTable, column }
+import widgets/dialog
+import widgets/menus { MenuItem }
+import widgets/toasts
+import /src/families { ListedFamily }
 import /src/people { Person }
-import /src/roles { Role }
-import ../parts { Field }
+import ./person_forms { InviteDialog, MoveDialog }
 import ./setup_layout { SetupLayout }
+
+data PersonRow { person: Person, family: Text }
+
+PersonRow is fields.Fields
 
 view PeopleScreen() at "/setup/people" in SetupLayout {
   live everyone = await Server.people.list()
+  live choices = await Server.families.list()
+  var is_inviting = false
 
-  <ul class="list">
-    for person in @everyone { <PersonRow person={person}/> }
-  </ul>
-  <h2>"Invite someone"</h2>
-  <form
-    class="card"
-    on.submit={
-      await Server.people.invite(form)
-      form.reset()
+  live rows = @everyone.map(person => PersonRow {
+    person,
+    family: @choices.first_where(family => family.id == person.family_id)?.details.name else "",
+  })
+
+  live columns = [
+    column("person.name", "Name", cell_class: "card-top"),
+    column("person.email", "Email"),
+    column("family", "Family"),
+    data_table.actions_column("Actions"),
+  ]
+  live table = data_table.table(@rows, row => row.person.id, @columns, default_sort: "person.name")
+
+  <DataTable table={@table} label="People">
+    view buttons() {
+      <button class="primary" on.click={@is_inviting = true}>"Invite someone"</button>
     }
-  >
-    <Field label="Their name" name="name" required autocomplete="off"/>
-    <Field label="Their email" name="email" type="email" required autocomplete="off"/>
-    <label>
-      "Their role"
-      <select name="role">
-        for role in Role.all key role {
-          <option value={role}>{role.name}</option>
-        }
-      </select>
-    </label>
-    <button class="primary">"Invite"</button>
-  </form>
+    view cell(row, field) {
+      match field {
+        "person.name" => <NameCell person={row.person}/>
+        "actions" => if row.person.may_change { <PersonMenu person={row.person}/> }
+        "family" => <FamilyCell row={row} choices={@choices}/>
+        else => "{@table.cell_text(row, field)}"
+      }
+    }
+  </DataTable>
+  if @is_inviting {
+    <InviteDialog choices={@choices} on.close={@is_inviting = false}/>
+  }
 }
 
-view PersonRow(person: Person) {
-  <li tabindex="-1">
-    <div>
-      "{person.name} ({person.email})"
-      <small>
-        {person.role.name}
-        if person.is_invited { ", invited" }
-      </small>
-    </div>
-    if person.may_change {
-      for role in Role.all.filter(it => it != person.role) key role {
-        <button
-          aria-label="Make {person.email} {role.name}"
-          on.click={await Server.people.set_role(person.id, role)}
-        >
-          "Make {role.name}"
-        </button>
-      }
-      verb = if person.is_disabled { "Enable" } else { "Disable" }
-      <button
-        aria-label="{verb} {person.email}"
-        on.click={await Server.people.set_disabled(person.id, not person.is_disabled)}
-      >
-        {verb}
-      </button>
-      if person.is_invited {
-        <button
-          aria-label="Delete {person.email}"
-          on.click={await Server.people.withdraw(person.id)}
-        >
-          "Delete"
-        </button>
-      }
+view NameCell(person: Person) {
+  <span class="with-badges">
+    <strong>{person.name}</strong>
+    if person.role is :coordinator { <span class="badge primary">"Coordinator"</span> }
+    if person.is_invited { <span class="badge warning">"Invited"</span> }
+    if person.is_disabled { <span class="badge">"Disabled"</span> }
+  </span>
+}
+
+view FamilyCell(row: PersonRow, choices: List<ListedFamily>) {
+  var is_moving = false
+
+  <button class="link" aria-label="Change {row.person.name}'s family" on.click={@is_moving = true}>
+    if row.family.is_empty() { "Choose…" } else { {row.family} }
+  </button>
+  if @is_moving {
+    <MoveDialog person={row.person} choices={choices} on.close={@is_moving = false}/>
+  }
+}
+
+view PersonMenu(person: Person) {
+  action promote() {
+    skip if running
+
+    detail = "A coordinator sees who asked for help, and can demote or disable you."
+    if await dialog.confirm("Make {person.name} a coordinator?", detail, accept: "Yes, promote") {
+      await Server.people.set_role(person.id, :coordinator)
     }
-  </li>
+  }
+
+  action invite_again() {
+    skip if running
+
+    await Server.people.invite(person.name, person.email, person.role, person.family_id)
+    toasts.show("A new invitation is on its way.", kind: :success)
+  }
+
+  <menus.Menu class="ghost icon small" aria-label="Actions for {person.name}">
+    view label() { <Icon name={icons.ellipsis}/> }
+    if person.role is :parent {
+      <MenuItem on.click={promote()}>"Make a coordinator"</MenuItem>
+    } else {
+      <MenuItem on.click={await Server.people.set_role(person.id, :parent)}>
+        "Make just a parent"
+      </MenuItem>
+    }
+    <MenuItem on.click={await Server.people.set_disabled(person.id, not person.is_disabled)}>
+      if person.is_disabled { "Enable" } else { "Disable" }
+    </MenuItem>
+    if person.is_invited {
+      <MenuItem on.click={invite_again()}>"Invite again"</MenuItem>
+      <MenuItem on.click={await Server.people.withdraw(person.id)}>"Withdraw invitation"</MenuItem>
+    }
+  </menus.Menu>
 }
