@@ -36,3 +36,5 @@ The brief is silent on these. Each says what the app does until the owner decide
 ## Other rules
 - Two families can't have the same name.
 - A person is in one family at most. If they're moved, what they logged stays with the old one.
+- A new term takes in every enrolled family. A new family is put in each open term that hasn't ended.
+- Hours go by the quarter hour. Fees are in dollars, and a fraction of a cent is dropped.

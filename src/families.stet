@@ -1,7 +1,8 @@
 // The school's families, which a coordinator keeps.
 import calls { Edit }
+import time
 import unicode
-import server/backend { Staff, Tx }
+import server/backend { Now, Staff, Tx }
 import ./account
 import ./rows { Family, Title }
 import ./state { State }
@@ -32,10 +33,16 @@ export query list(_: Staff, db: State) -> List<ListedFamily> {
   listed.sorted_by(family => unicode.name_key(family.details.name))
 }
 
-export mutation add(_: Staff, edit db: State, edit tx: Tx, name: Title) -> Text {
+// A new family owes nothing for a term that ended before it came.
+export mutation add(_: Staff, now: Now, edit db: State, edit tx: Tx, name: Title) -> Text {
   id = tx.new_id()
   check_name_is_free(db, id, name)
   db.families.insert(id, Family { name })
+  for (term_id, term) in db.terms.all().to_list() {
+    if term.is_closed or term.plan.last_day < time.date(now) { continue }
+    db.start_ledger(term_id, id, term.plan.required)
+  }
+
   id
 }
 

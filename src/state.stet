@@ -1,16 +1,23 @@
 // What the server saves, and the rules that it follows. Rows are held in memory, and each change is
 // synced to a log on disk before the reply is sent.
+import calls
 import server/members
+import server/private_rows { Private }
 import server/saved_state
 import server/store
+import ./ledger { Ledger, Requirement }
 import ./roles { Role }
-import ./rows { Family, UserName }
+import ./rows { Family, Term, UserName }
 
 pub type State {
   // By user id. Show these to others, and not email addresses.
   pub names: store.Table<Text, UserName> = store.Table(),
   pub families: store.Table<Text, Family> = store.Table(),  // by id
   pub homes: store.Table<Text, Text> = store.Table(),  // the id of each parent's family, by user id
+  pub terms: store.Table<Text, Term> = store.Table(),  // by id
+
+  // By term and family. Each family in a term has one, so the keys give nothing away.
+  pub ledgers: store.Table<(Text, Text), Private<Ledger>> = store.Table(),
 }
 
 pub State is store.Tables
@@ -36,7 +43,7 @@ pub State is saved_state.Stored {
   // also has the prover show that no mutation breaks that rule.
   fn rules(before: State, after: State, edit tx: saved_state.Tx) {
     // A new table won't compile until it's listed here.
-    State { names, families, homes } = after
+    State { names, families, homes, terms, ledgers: _ } = after
     is_coordinator = roles.is_coordinator(tx.role)
 
     only_own_name = names.all_changes(before.names, (id, _, _) => id == tx.user_id)
@@ -48,8 +55,28 @@ pub State is saved_state.Stored {
 
     is_setup_unchanged = families.all_changes(before.families, (_, _, _) => false)
       and homes.all_changes(before.homes, (_, _, _) => false)
+      and terms.all_changes(before.terms, (_, _, _) => false)
     kept_setup =
       tx.keeps_rule("only a coordinator sets up the school", is_coordinator or is_setup_unchanged)
     proved require kept_setup
   }
+}
+
+// Returns a term that can still be changed.
+pub fn State.open_term(self, id: Str) -> Term {
+  term = @terms.get(id) else fail calls.not_found("There's no such term.")
+  if term.is_closed {
+    fail calls.invalid("{term.plan.name} has been closed, so its hours are final.")
+  }
+
+  term
+}
+
+pub fn State.put_ledger(edit self, term_id: Str, family_id: Str, take row: Ledger) {
+  @ledgers.put((term_id, family_id), Private(family_id, row))
+}
+
+// Puts a family in a term, unless it's there already.
+pub fn State.start_ledger(edit self, term_id: Str, family_id: Str, required: Requirement) {
+  if not @ledgers.has((term_id, family_id)) { @put_ledger(term_id, family_id, Ledger { required }) }
 }

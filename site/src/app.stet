@@ -7,6 +7,7 @@ import ./account_screen
 import ./home_screen
 import ./setup/families_screen
 import ./setup/people_screen
+import ./setup/terms_screen
 import ./reset_screens
 import ./sign_in { SignInForm }
 

@@ -9,6 +9,7 @@ pub view InviteDialog(choices: List<ListedFamily>, family_id: Str = "", on.close
   <FormDialog title="Invite someone" on.close={on.close()}>
     <form
       on.submit={
+        // allow(unchecked-edit): the family is only a suggestion for someone new.
         await Server.people.invite(form)
         toasts.show("The invitation is on its way.", kind: :success)
         on.close()

@@ -6,6 +6,7 @@ import ../layout { Shell }
 table Section | label: Str {
   families    | "Families"
   people      | "People"
+  terms       | "Terms"
 }
 
 pub view SetupLayout(children: view()) in Shell {

@@ -1,0 +1,49 @@
+// Who may see and do what. A family's rows are private, so queries and mutations get them from
+// these functions, and don't test the user themselves.
+import calls
+import server/backend { Staff, User }
+import server/private_rows { Private }
+import ./ledger { Ledger }
+import ./roles
+import ./state { State }
+
+// Who is asking. Only this module can make one, so an export can't ask as someone else.
+pub check Viewer {
+  pub readonly id: Text,
+  pub readonly family_id: Text?,
+  pub readonly is_coordinator: Bool,
+}
+
+pub fn viewer(db: State, user: User) -> Viewer {
+  Viewer {
+    id: user.id,
+    family_id: db.homes.get(user.id),
+    is_coordinator: roles.is_coordinator(user.role),
+  }
+}
+
+pub fn coordinator(db: State, staff: Staff) -> Viewer { viewer(db, User.of_staff(staff)) }
+
+pub fn Viewer.is_parent_in(self, family_id: Str) -> Bool { @family_id == family_id }
+
+pub fn Viewer.may_see(self, family_id: Str) -> Bool { @is_coordinator or @is_parent_in(family_id) }
+
+// Returns none if the row is another family's.
+pub fn Viewer.open<T>(self, stored: Private<T>) -> read T? {
+  from stored
+  claim (result is not none) == (@is_coordinator or @family_id == stored.owner)
+
+  if not @may_see(stored.owner) { return none }
+  stored.read(private_rows.read_as(stored.owner))
+}
+
+// Returns none if the family isn't in the term, or if the viewer may not see it.
+pub fn find_ledger(db: State, who: Viewer, term_id: Str, family_id: Str) -> Ledger? {
+  stored = try db.ledgers.get((term_id, family_id))
+  who.open(stored)
+}
+
+pub fn ledger_of(db: State, who: Viewer, term_id: Str, family_id: Str) -> Ledger {
+  find_ledger(db, who, term_id, family_id)
+    else fail calls.not_found("That family isn't in this term.")
+}

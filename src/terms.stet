@@ -1,0 +1,54 @@
+// The school's terms, and what each family is required to work in them.
+import calls { Edit }
+import server/backend { Staff, Tx, User }
+import ./access
+import ./ledger { Ledger }
+import ./rows { Term, TermPlan }
+import ./state { State }
+
+pub data ListedTerm { key id: Text, plan: TermPlan, is_closed: Bool }
+
+fn listed(id: Str, term: Term) -> ListedTerm {
+  ListedTerm { id, plan: term.plan, is_closed: term.is_closed }
+}
+
+pub fn newest_first(db: State) -> List<ListedTerm> {
+  db.terms.all()
+    .map(row => listed(row.key(), row.value()))
+    .sorted_by(term => term.plan.first_day)
+    .reversed()
+}
+
+export query list(_: User, db: State) -> List<ListedTerm> { newest_first(db) }
+
+// Every family that's enrolled starts out in the term.
+export mutation add(_: Staff, edit db: State, edit tx: Tx, plan: TermPlan) -> Text {
+  check_days(plan)
+  id = tx.new_id()
+  db.terms.insert(id, Term { plan })
+  for (family_id, family) in db.families.all().to_list() {
+    if family.is_enrolled { db.start_ledger(id, family_id, plan.required) }
+  }
+
+  id
+}
+
+export mutation update(staff: Staff, edit db: State, id: Text, change: Edit<TermPlan>) -> TermPlan {
+  viewer = access.coordinator(db, staff)
+  plan = change.over(db.open_term(id).plan)
+  check_days(plan)
+  db.terms.put(id, Term { plan })
+  for family_id in db.families.all().keys() {
+    saved = access.find_ledger(db, viewer, id, family_id) else continue
+    if saved.has_own_requirement { continue }
+    db.put_ledger(id, family_id, Ledger { ..saved, required: plan.required })
+  }
+
+  plan
+}
+
+fn check_days(plan: TermPlan) {
+  if plan.last_day < plan.first_day {
+    fail calls.invalid("A term can't end before it begins.", field: "last_day")
+  }
+}

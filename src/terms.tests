@@ -1,0 +1,42 @@
+import test_tabs { css }
+import server/scenarios
+import ./account { signed_in }
+import ./main { play }
+import ./test_school { School, spring }
+
+with scenarios
+
+test "a coordinator adds a term, is told of their mistakes, and edits it" with test_tabs {
+  play(() => {
+    tab = signed_in("admin").open_tab("/setup/terms")
+    tab.click("New term")
+    tab.type("Name", "Spring")
+    tab.type("First day", "2027-01-04")
+    tab.type("Last day", "2026-05-28")
+    tab.type("Hours per family", "10.1")
+    tab.type("Fee per hour ($)", "30")
+    tab.click("Add term")
+    expect tab.is_visible("Enter 0 to 500 hours, to the quarter hour.")
+    tab.type("Hours per family", "10.5")
+    tab.click("Add term")
+    expect tab.is_visible("A term can't end before it begins.")
+    tab.type("Last day", "2027-05-28")
+    tab.click("Add term")
+
+    tab.click("Edit Spring")
+    tab.type("Fee per hour ($)", "22.5")
+    tab.click("Save")
+    expect tab.texts(css(".list small"))
+      == ["Jan 4 to May 28, 2027 · 10.5 hours · $22.50 for each one missed"]
+  })
+}
+
+test "a parent can't add a term or lower its fee" {
+  play(() => {
+    school = School()
+    (ann, _) = school.family("Alder", "ann")
+    for_free = Edit.of(spring(), TermPlan { ..spring(), rate: 0 })
+    expect ann.send(Server.terms.add(spring())) fails e and e.kind is :forbidden
+    expect ann.send(Server.terms.update(school.term_id, for_free)) fails e and e.kind is :forbidden
+  })
+}

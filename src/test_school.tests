@@ -1,0 +1,34 @@
+// A small school for the scenes to play in. A scene starts on March 1, 2027.
+import time
+import server/scenarios { TestClient }
+import ./account { signed_in }
+import ./families
+import ./people { invited }
+import ./rows { TermPlan, Title }
+import ./terms
+
+// Cora is the coordinator.
+pub data School { cora: TestClient, term_id: Text }
+
+pub fn day(text: Str) -> time.Date { time.Date.parse(text) else panic("that isn't a date") }
+
+pub fn spring() -> TermPlan {
+  TermPlan {
+    name: "Spring",
+    first_day: day("2027-01-04"),
+    last_day: day("2027-05-28"),
+    required: 10,
+    rate: 30,
+  }
+}
+
+pub fn School.new() -> School {
+  cora = signed_in("admin")
+  School { term_id: cora.send(Server.terms.add(spring())), cora }
+}
+
+// Adds a family, and returns its first parent and its id.
+pub fn School.family(self, name: Title, parent: Str) -> (TestClient, Text) {
+  id = @cora.send(Server.families.add(name))
+  (invited(parent, family_id: id).0, id)
+}
