@@ -18,8 +18,8 @@ The brief is silent on these. Each says what the app does until the owner decide
 ### Hours
 - Hours count only once a coordinator has approved them, and they count once.
 - Only a family's own parents log, change or remove its hours.
-- A coordinator approves exactly what they were shown, and approved hours can't be changed or removed.
-- Hours are for a day in their term.
+- A coordinator approves exactly what they were shown, and approved hours can't be changed or removed until the approval is undone.
+- Hours are logged for a day in their term.
 
 ### The pool
 - Only approved hours above a family's own requirement can be given away, even when both parents give at once.
@@ -38,3 +38,4 @@ The brief is silent on these. Each says what the app does until the owner decide
 - A person is in one family at most. If they're moved, what they logged stays with the old one.
 - A new term takes in every enrolled family. A new family is put in each open term that hasn't ended.
 - Hours go by the quarter hour. Fees are in dollars, and a fraction of a cent is dropped.
+- Hours can be logged until a term is closed, even after its last day, but not for a day that has yet to begin anywhere on Earth. If a term's dates are changed, the hours already in it stay.

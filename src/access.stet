@@ -5,6 +5,7 @@ import server/backend { Staff, User }
 import server/private_rows { Private }
 import ./ledger { Ledger }
 import ./roles
+import ./rows { Entry }
 import ./state { State }
 
 // Who is asking. Only this module can make one, so an export can't ask as someone else.
@@ -46,4 +47,28 @@ pub fn find_ledger(db: State, who: Viewer, term_id: Str, family_id: Str) -> Ledg
 pub fn ledger_of(db: State, who: Viewer, term_id: Str, family_id: Str) -> Ledger {
   find_ledger(db, who, term_id, family_id)
     else fail calls.not_found("That family isn't in this term.")
+}
+
+// The id and the ledger of the family that the viewer may act for.
+pub fn own_ledger(db: State, who: Viewer, term_id: Str) -> (Text, Ledger) {
+  family_id = who.family_id else fail calls.forbidden("You aren't in a family yet.")
+  (family_id, ledger_of(db, who, term_id, family_id))
+}
+
+// An entry that the viewer may see, after its family's id.
+pub fn entry_of(db: State, who: Viewer, id: Str) -> (Text, Entry) {
+  if db.entries.get(id) is some(stored) and who.open(stored) is some(entry) {
+    return (stored.owner, entry)
+  }
+
+  fail calls.not_found("Those hours have been removed.")
+}
+
+pub fn own_entry(db: State, who: Viewer, id: Str) -> (Text, Entry) {
+  (family_id, entry) = entry_of(db, who, id)
+  if not who.is_parent_in(family_id) {
+    fail calls.forbidden("Only a family's own parents can change its hours.")
+  }
+
+  (family_id, entry)
 }

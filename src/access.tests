@@ -4,6 +4,9 @@ import server/two_worlds
 import ./account { joined, signed_in }
 import ./main { play }
 import ./people { invited }
+import ./rows { Note, Title, Work }
+import ./test_school { School, work_of }
+import ./entries
 
 // This finds each export by itself, and fails if one lets a family see or change what's another's,
 // or use what's only for coordinators.
@@ -12,7 +15,9 @@ test "each route keeps users apart" with scenarios {
   access_test.run(play, set_up_users, [
     :shared("/_calls/account/join"),
     :shared("/_calls/reset/*"),
+    // A term belongs to the whole school.
     :shared("/_calls/terms/list"),
+    :shared_input("/*", "term_id"),
   ])
 }
 
@@ -31,10 +36,17 @@ test "only a coordinator can tell what a parent's email address is" with scenari
   })
 }
 
+// Each set-up adds a term of its own, since the test may have edited the last one's as a
+// coordinator. Both families end up in both terms.
 fn set_up_users(name: Str) -> Customer {
-  (user, signed_out, admin) = (joined(name), joined("old-{name}"), signed_in("admin"))
+  (signed_out, admin) = (joined("old-{name}"), signed_in("admin"))
   expect signed_out.post("/_calls/sign_out", "").status() == 204
   (leaver, leaver_id) = invited("left-{name}", :coordinator)
+
+  school = School()
+  (user, _) = school.family(Title.of(name) else panic("that's short"), name)
+  note = Note.of("{name} swept") else panic("that's short")
+  _ = user.send(Server.entries.log(school.term_id, Work { ..work_of(2), note }))
   Customer {
     people: [user],
     staff: [copy admin],

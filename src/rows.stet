@@ -1,5 +1,8 @@
 // The rows that the server saves. A form shows the message that follows each `where`.
+import fields
 import time
+import /share/jobs { Job }
+import /share/units { Hours, is_in_quarters }
 import ./ledger { Rate, Requirement }
 
 pub type UserName = Text
@@ -7,6 +10,15 @@ pub type UserName = Text
 
 pub type Title = Text
   where not it.is_blank() and it.char_count() <= 40, "Enter a name of up to 40 characters."
+
+pub type Note = Text where it.char_count() <= 300, "Keep this to 300 characters."
+
+pub type Reason = Text
+  where not it.is_blank() and it.char_count() <= 300, "Say why, in up to 300 characters."
+
+pub type HoursWorked = Hours
+  where 0 < it <= 24 and is_in_quarters(it),
+    "Enter up to 24 hours, to the quarter hour, such as 1.5."
 
 // A family that has left the school is no longer enrolled, and keeps its records.
 pub data Family { name: Title, is_enrolled: Bool = true }
@@ -21,3 +33,13 @@ pub data TermPlan {
 }
 
 pub data Term { plan: TermPlan, is_closed: Bool = false }
+
+pub data Work { day: time.Date, hours: HoursWorked, job: Job = :classroom, note: Note }
+
+pub Work is fields.Fields
+
+pub type Status = waiting | approved(user_id: Text) | sent_back(user_id: Text, reason: Reason)
+
+pub data Entry { term_id: Text, work: Work, logged_by: Text, status: Status = :waiting }
+
+pub fn Entry.is_approved(self) -> Bool { @status is :approved(_) }

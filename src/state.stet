@@ -1,5 +1,7 @@
 // What the server saves, and the rules that it follows. Rows are held in memory, and each change is
 // synced to a log on disk before the reply is sent.
+part rules
+
 import calls
 import server/members
 import server/private_rows { Private }
@@ -7,7 +9,7 @@ import server/saved_state
 import server/store
 import ./ledger { Ledger, Requirement }
 import ./roles { Role }
-import ./rows { Family, Term, UserName }
+import ./rows { Entry, Family, Term, UserName }
 
 pub type State {
   // By user id. Show these to others, and not email addresses.
@@ -18,9 +20,20 @@ pub type State {
 
   // By term and family. Each family in a term has one, so the keys give nothing away.
   pub ledgers: store.Table<(Text, Text), Private<Ledger>> = store.Table(),
+
+  // By id. Like a ledger, each is owned by its family.
+  pub entries: store.Table<Text, Private<Entry>, store.InMemory, EntryIndexes> = store.Table(),
 }
 
 pub State is store.Tables
+
+pub data EntryIndexes { ledger: store.Index<(Text, Text)> }
+
+pub EntryIndexes is store.Indexes<Text, Private<Entry>> {
+  fn add_keys(edit self, _id: Text, stored: Private<Entry>) {
+    @ledger.add((stored.read_for_index(@ledger).term_id, stored.owner))
+  }
+}
 
 pub const database = saved_state.Database<State>.new()
 
@@ -43,7 +56,7 @@ pub State is saved_state.Stored {
   // also has the prover show that no mutation breaks that rule.
   fn rules(before: State, after: State, edit tx: saved_state.Tx) {
     // A new table won't compile until it's listed here.
-    State { names, families, homes, terms, ledgers: _ } = after
+    State { names, families: _, homes: _, terms: _, ledgers: _, entries: _ } = after
     is_coordinator = roles.is_coordinator(tx.role)
 
     only_own_name = names.all_changes(before.names, (id, _, _) => id == tx.user_id)
@@ -53,12 +66,33 @@ pub State is saved_state.Stored {
     )
     proved require kept_names
 
-    is_setup_unchanged = families.all_changes(before.families, (_, _, _) => false)
-      and homes.all_changes(before.homes, (_, _, _) => false)
-      and terms.all_changes(before.terms, (_, _, _) => false)
-    kept_setup =
-      tx.keeps_rule("only a coordinator sets up the school", is_coordinator or is_setup_unchanged)
+    kept_setup = tx.keeps_rule(
+      "only a coordinator sets up the school",
+      is_coordinator or is_setup_unchanged(before, after),
+    )
     proved require kept_setup
+
+    kept_own_work = tx.keeps_rule(
+      "only a family's own parents log, change or remove its hours",
+      changes_only_own_work(before, after, tx.user_id),
+    )
+    proved require kept_own_work
+
+    kept_decisions = tx.keeps_rule(
+      "only a coordinator approves hours, or undoes that",
+      is_coordinator or decides_nothing(before, after),
+    )
+    proved require kept_decisions
+
+    kept_approved = tx.keeps_rule(
+      "approved hours can't be changed or removed",
+      keeps_approved_work(before, after),
+    )
+    proved require kept_approved
+
+    kept_days =
+      tx.keeps_rule("hours are logged for a day in their term", is_new_work_in_term(before, after))
+    proved require kept_days
   }
 }
 

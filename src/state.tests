@@ -1,14 +1,27 @@
 // These tests break each rule on purpose. The mutations never do, so nothing else would notice if
 // one were weakened.
+import ./rows { Status, Work }
+import ./test_school { spring, work_of }
 
-// Ann is a parent in the Alder family, and Bo in the Birch family. Cora is the coordinator.
+// Ann is a parent in the Alder family, and Bo in the Birch family. Cora is the coordinator. The
+// Alders have 12 of their 10 hours approved, and 2 more waiting.
 fn sample_state() -> State {
   var db = State {}
   db.families.insert("alder", Family { name: "Alder" })
   db.families.insert("birch", Family { name: "Birch" })
   db.homes.insert("ann", "alder")
   db.homes.insert("bo", "birch")
+  db.terms.insert("spring", Term { plan: spring() })
+  db.put_ledger("spring", "alder", alders_ledger())
+  put_entry(edit db, "approved", work_of(12), :approved("cora"))
+  put_entry(edit db, "waiting", work_of(2))
   db
+}
+
+fn alders_ledger() -> Ledger { Ledger { required: 10, approved: 12 } }
+
+fn put_entry(edit db: State, id: Str, work: Work, status: Status = :waiting) {
+  db.entries.put(id, Private("alder", Entry { term_id: "spring", work, logged_by: "ann", status }))
 }
 
 fn is_allowed(user_id: Str, before: State = sample_state(), make_edit: fn(edit State)) -> Bool {
@@ -28,4 +41,41 @@ test "only a coordinator sets up the school" {
   (user_id, may) = each(("ann", false), ("cora", true))
   expect is_allowed(user_id, db => db.families.put("alder", Family { name: "Ash" })) == may
   expect is_allowed(user_id, db => db.homes.put("ann", "birch")) == may
+  expect is_allowed(user_id, db => db.terms.put("fall", Term { plan: spring() })) == may
+}
+
+test "only a family's own parents log, change or remove its hours" {
+  (user_id, may) = each(("ann", true), ("bo", false), ("cora", false))
+  expect is_allowed(user_id, db => put_entry(edit db, each("new", "waiting"), work_of(3))) == may
+  expect is_allowed(user_id, db => db.entries.remove("waiting")) == may
+}
+
+test "only a coordinator approves hours, or undoes that" {
+  (user_id, may) = each(("ann", false), ("cora", true))
+  expect may == is_allowed(user_id, db => {
+    put_entry(edit db, "waiting", work_of(2), :approved(user_id))
+    db.put_ledger("spring", "alder", Ledger { ..alders_ledger(), approved: 14 })
+  })
+
+  expect may == is_allowed(user_id, db => {
+    put_entry(edit db, "approved", work_of(12))
+    db.put_ledger("spring", "alder", Ledger { ..alders_ledger(), approved: 0 })
+  })
+}
+
+test "approved hours can't be changed, even by a coordinator in that family" {
+  var before = sample_state()
+  before.homes.put("cora", "alder")
+  expect not is_allowed(
+    "cora",
+    before,
+    db => put_entry(edit db, "approved", work_of(12, "2027-02-11"), :approved("cora")),
+  )
+}
+
+test "hours are logged for a day in their term" {
+  expect not is_allowed(
+    "ann",
+    db => put_entry(edit db, "new", work_of(1, each("2027-01-03", "2027-05-29"))),
+  )
 }

@@ -2,9 +2,10 @@
 import time
 import server/scenarios { TestClient }
 import ./account { signed_in }
+import ./entries { ShownEntry }
 import ./families
 import ./people { invited }
-import ./rows { TermPlan, Title }
+import ./rows { HoursWorked, TermPlan, Title, Work }
 import ./terms
 
 // Cora is the coordinator.
@@ -31,4 +32,12 @@ pub fn School.new() -> School {
 pub fn School.family(self, name: Title, parent: Str) -> (TestClient, Text) {
   id = @cora.send(Server.families.add(name))
   (invited(parent, family_id: id).0, id)
+}
+
+pub fn work_of(hours: HoursWorked, date: Str = "2027-02-10") -> Work {
+  Work { day: day(date), hours, note: "" }
+}
+
+pub fn School.log(self, parent: TestClient, hours: HoursWorked) -> ShownEntry {
+  parent.send(Server.entries.log(@term_id, work_of(hours)))
 }

@@ -1,0 +1,98 @@
+// The hours that parents log for their own family.
+import calls { Edit, Seen }
+import fields
+import time
+import server/backend { Now, Tx, User }
+import server/private_rows { Private }
+import ./access { Viewer }
+import ./account
+import ./rows { Entry, TermPlan, Work }
+import ./state { State }
+
+pub type Verdict = waiting | approved | sent_back
+
+pub data ShownEntry {
+  key id: Text,
+  work: Work,
+  logged_by: Text,
+  verdict: Verdict = :waiting,
+  decided_by: Text = "",
+  reason: Text = "",
+}
+
+pub Verdict is fields.Fields
+pub ShownEntry is fields.Fields
+
+pub fn shown(db: State, id: Str, entry: Entry) -> ShownEntry {
+  waiting = ShownEntry { id, work: entry.work, logged_by: account.name_of(db, entry.logged_by) }
+  match entry.status {
+    :waiting => waiting
+    :approved(user_id) => ShownEntry {
+      ..waiting,
+      verdict: :approved,
+      decided_by: account.name_of(db, user_id),
+    }
+    :sent_back(user_id, reason) => ShownEntry {
+      ..waiting,
+      verdict: :sent_back,
+      decided_by: account.name_of(db, user_id),
+      reason,
+    }
+  }
+}
+
+export mutation log(
+  user: User,
+  now: Now,
+  edit db: State,
+  edit tx: Tx,
+  term_id: Text,
+  work: Work,
+) -> ShownEntry {
+  (family_id, _) = access.own_ledger(db, access.viewer(db, user), term_id)
+  check_day(work.day, db.open_term(term_id).plan, now)
+  (id, entry) = (tx.new_id(), Entry { term_id, work, logged_by: user.id })
+  db.entries.insert(id, Private(family_id, entry))
+  shown(db, id, entry)
+}
+
+// Hours that were sent back go to the coordinator again.
+export mutation update(user: User, now: Now, edit db: State, id: Text, change: Edit<Work>) -> Work {
+  (family_id, saved) = changeable(db, access.viewer(db, user), id)
+  work = change.over(saved.work)
+  check_day(work.day, db.open_term(saved.term_id).plan, now)
+  db.entries.put(id, Private(family_id, Entry { ..saved, work, status: :waiting }))
+  work
+}
+
+export mutation remove(user: User, edit db: State, seen: Seen<ShownEntry>) {
+  id = seen.value.id
+  (_, saved) = changeable(db, access.viewer(db, user), id)
+  _ = db.open_term(saved.term_id)
+  seen.check_unchanged(shown(db, id, saved))
+  db.entries.remove(id)
+}
+
+fn changeable(db: State, viewer: Viewer, id: Str) -> (Text, Entry) {
+  (family_id, entry) = access.own_entry(db, viewer, id)
+  if entry.is_approved() {
+    fail calls.invalid(
+      "Those hours have been approved. To change them, ask the coordinator to undo that."
+    )
+  }
+
+  (family_id, entry)
+}
+
+// The server doesn't know the school's time zone, so it takes any day that has begun somewhere.
+const furthest_ahead_of_utc = 14h
+
+fn check_day(day: time.Date, plan: TermPlan, now: Moment) {
+  if not (plan.first_day <= day <= plan.last_day) {
+    fail calls.invalid("That day isn't in {plan.name}.", field: "day")
+  }
+
+  if day > time.date(now + furthest_ahead_of_utc) {
+    fail calls.invalid("Log these hours once you've worked them.", field: "day")
+  }
+}
