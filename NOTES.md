@@ -39,3 +39,4 @@ The brief is silent on these. Each says what the app does until the owner decide
 - A new term takes in every enrolled family. A new family is put in each open term that hasn't ended.
 - Hours go by the quarter hour. Fees are in dollars, and a fraction of a cent is dropped.
 - Hours can be logged until a term is closed, even after its last day, but not for a day that has yet to begin anywhere on Earth. If a term's dates are changed, the hours already in it stay.
+- Screens open on the last term to have begun, by the date in UTC, or else on the first that will.

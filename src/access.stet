@@ -5,7 +5,7 @@ import server/backend { Staff, User }
 import server/private_rows { Private }
 import ./ledger { Ledger }
 import ./roles
-import ./rows { Entry }
+import ./rows { Entry, Family }
 import ./state { State }
 
 // Who is asking. Only this module can make one, so an export can't ask as someone else.
@@ -36,6 +36,11 @@ pub fn Viewer.open<T>(self, stored: Private<T>) -> read T? {
 
   if not @may_see(stored.owner) { return none }
   stored.read(private_rows.read_as(stored.owner))
+}
+
+pub fn family_of(db: State, who: Viewer, id: Str) -> Family {
+  if who.may_see(id) and db.families.get(id) is some(family) { return family }
+  fail calls.not_found()
 }
 
 // Returns none if the family isn't in the term, or if the viewer may not see it.
@@ -71,4 +76,15 @@ pub fn own_entry(db: State, who: Viewer, id: Str) -> (Text, Entry) {
   }
 
   (family_id, entry)
+}
+
+// A family's entries for a term, each after its id.
+pub fn entries_of(db: State, who: Viewer, term_id: Str, family_id: Str) -> List<(Text, Entry)> {
+  var found = List<(Text, Entry)>()
+  for row in db.entries.all_with_key(it => it.ledger, (term_id, family_id)) {
+    stored = row.value()
+    if who.open(stored) is some(entry) { found.push((row.key(), entry)) }
+  }
+
+  found
 }

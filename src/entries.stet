@@ -41,6 +41,10 @@ pub fn shown(db: State, id: Str, entry: Entry) -> ShownEntry {
   }
 }
 
+pub fn of_family(db: State, viewer: Viewer, term_id: Str, family_id: Str) -> List<ShownEntry> {
+  access.entries_of(db, viewer, term_id, family_id).map(((id, entry)) => shown(db, id, entry))
+}
+
 export mutation log(
   user: User,
   now: Now,

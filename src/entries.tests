@@ -1,7 +1,8 @@
-import server/scenarios { anonymous }
+import test_tabs
+import server/scenarios { anonymous, wait }
 import ./main { play }
 import ./people { invited }
-import ./test_school { School, day, work_of }
+import ./test_school { School, day, figures, table_rows, work_of }
 
 with scenarios
 
@@ -37,5 +38,42 @@ test "either parent can change a family's hours, and nobody else can" {
     expect anonymous().send(removing) fails e and e.kind is :signed_out
     expect al.send(changing).hours == 3
     expect ann.send(removing) fails e and e.code == "changed_elsewhere"
+  })
+}
+
+test "a parent logs hours, which don't count yet, and edits and removes them" with test_tabs {
+  play(() => {
+    tab = School().family("Alder", "ann").0.open_tab("/")
+    tab.click("Log hours")
+    tab.type("Hours worked", each("0", "1.1", "25"))
+    tab.type("Kind of work", "Garden")
+    tab.type("Note (optional)", "Weeding")
+    tab.click("Send for approval")
+    expect tab.is_visible("Enter up to 24 hours, to the quarter hour, such as 1.5.")
+    tab.type("Hours worked", "2.5")
+    tab.click("Send for approval")
+    expect table_rows(tab) == ["Garden Weeding Mar 1 2.5 ann Waiting"]
+    expect figures(tab) == ["10", "0", "10", "$300"] and tab.is_visible("2.5 more waiting")
+
+    tab.click("Actions for 2.5 hours on Mar 1")
+    tab.click("Edit")
+    tab.type("Hours worked", "1")
+    tab.click("Send for approval")
+    tab.click("Actions for 1 hour on Mar 1")
+    tab.click("Remove")
+    tab.click("Yes, remove")
+    expect tab.is_visible("No hours have been logged in this term.")
+  })
+}
+
+test "hours are logged once, whatever the network does" with test_tabs {
+  play(() => {
+    tab = School().family("Alder", "ann").0.open_tab("/")
+    tab.click("Log hours")
+    tab.type("Hours worked", "3")
+    tab.set_network(each(:lost_request(1), :lost_reply(1), :repeat(5s)))
+    tab.click("Send for approval")
+    wait(45s)
+    expect table_rows(tab) == ["Classroom Mar 1 3 ann Waiting"]
   })
 }

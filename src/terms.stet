@@ -1,5 +1,6 @@
 // The school's terms, and what each family is required to work in them.
 import calls { Edit }
+import time
 import server/backend { Staff, Tx, User }
 import ./access
 import ./ledger { Ledger }
@@ -12,11 +13,22 @@ fn listed(id: Str, term: Term) -> ListedTerm {
   ListedTerm { id, plan: term.plan, is_closed: term.is_closed }
 }
 
+// Of two that begin on one day, the one that was added first leads, so that adding a term twice by
+// mistake doesn't hide everyone's hours.
 pub fn newest_first(db: State) -> List<ListedTerm> {
-  db.terms.all()
-    .map(row => listed(row.key(), row.value()))
-    .sorted_by(term => term.plan.first_day)
-    .reversed()
+  var all = db.terms.all().map(row => listed(row.key(), row.value()))
+  all.sort_with((a, b) => a.plan.first_day > b.plan.first_day)
+  all
+}
+
+// The current term is the last one to have begun, or else the first that will.
+pub fn chosen_or_current(db: State, id: Text?, now: Moment) -> ListedTerm? {
+  if id is some(chosen) {
+    return listed(chosen, db.terms.get(chosen) else fail calls.not_found("There's no such term."))
+  }
+
+  all = newest_first(db)
+  all.first_where(term => term.plan.first_day <= time.date(now)) else try all.last()
 }
 
 export query list(_: User, db: State) -> List<ListedTerm> { newest_first(db) }

@@ -1,4 +1,5 @@
 // A small school for the scenes to play in. A scene starts on March 1, 2027.
+import test_tabs { BrowserTab, css }
 import time
 import server/scenarios { TestClient }
 import ./account { signed_in }
@@ -23,6 +24,10 @@ pub fn spring() -> TermPlan {
   }
 }
 
+pub fn fall() -> TermPlan {
+  TermPlan { ..spring(), name: "Fall", first_day: day("2026-09-01"), last_day: day("2026-12-18") }
+}
+
 pub fn School.new() -> School {
   cora = signed_in("admin")
   School { term_id: cora.send(Server.terms.add(spring())), cora }
@@ -41,3 +46,8 @@ pub fn work_of(hours: HoursWorked, date: Str = "2027-02-10") -> Work {
 pub fn School.log(self, parent: TestClient, hours: HoursWorked) -> ShownEntry {
   parent.send(Server.entries.log(@term_id, work_of(hours)))
 }
+
+// The large numbers on a screen, in order.
+pub fn figures(tab: BrowserTab) -> List<Text> { tab.texts(css(".stats .figure")) }
+
+pub fn table_rows(tab: BrowserTab) -> List<Text> { tab.texts(css("tbody tr")) }

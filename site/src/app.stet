@@ -4,7 +4,7 @@ import calls { CallError }
 import site
 import ./layout { Doorstep }
 import ./account_screen
-import ./home_screen
+import ./family/family_screen
 import ./setup/families_screen
 import ./setup/people_screen
 import ./setup/terms_screen

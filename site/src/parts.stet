@@ -1,6 +1,7 @@
 // Small views that several screens use.
 import icons { Icon }
 import widgets/dialog
+import /src/rows { Work }
 
 // An input and its label. If what's typed is refused, Stet puts the reason after the label, inside
 // the div.
@@ -22,4 +23,20 @@ pub view FormButtons(submit: Str, on.cancel) {
 
 pub view Empty(icon: icons.Drawing, children: view()) {
   <div class="empty"><Icon name={icon}/> children()</div>
+}
+
+// One figure in a `<dl class="stats">`.
+pub view Stat(label: Str, value: Str, note: Str = "") {
+  <div>
+    <dt>{label}</dt>
+    <dd class="figure">{value}</dd>
+    if not note.is_empty() { <dd>{note}</dd> }
+  </div>
+}
+
+pub view WorkCell(work: Work) {
+  <div class="two-lines">
+    <strong>{work.job.label}</strong>
+    if not work.note.is_blank() { <small>{work.note}</small> }
+  </div>
 }

@@ -1,7 +1,7 @@
 // How amounts and dates are written on the page.
 import locale
-import /share/units { Usd }
-import /src/rows { TermPlan }
+import /share/units { Usd, in_words }
+import /src/rows { TermPlan, Work }
 
 pub fn dollars(amount: Usd) -> Text {
   locale.money(amount, "USD", decimals: if amount.units % 100 == 0 { 0 } else { 2 })
@@ -9,4 +9,8 @@ pub fn dollars(amount: Usd) -> Text {
 
 pub fn term_days(plan: TermPlan) -> Text {
   "{locale.date(plan.first_day, :month_and_day)} to {locale.date(plan.last_day)}"
+}
+
+pub fn describe(work: Work) -> Text {
+  "{in_words(work.hours)} on {locale.date(work.day, :month_and_day)}"
 }

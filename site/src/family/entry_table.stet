@@ -1,0 +1,92 @@
+// The hours that a family has logged in a term.
+import calls
+import icons { Icon }
+import locale
+import extra/data_table { column }
+import widgets/dialog
+import widgets/menus { MenuItem }
+import /share/units { figure }
+import /src/entries { ShownEntry }
+import /src/terms { ListedTerm }
+import ../parts { WorkCell }
+import ../wording { describe }
+import ./work_forms { WorkEditor }
+
+pub view EntryTable(logged: List<ShownEntry>, term: ListedTerm, is_own: Bool) {
+  live columns = [
+    column("work.job", "Work", cell_class: "card-top wrap"),
+    column("work.day", "Day"),
+    column("work.hours", "Hours"),
+    column("logged_by", "Logged by", cell_class: "wide-only"),
+    column("verdict", "Status", cell_class: "wrap"),
+    data_table.actions_column("Actions"),
+  ]
+  live table = data_table.table(logged, entry => entry.id, @columns, default_sort: "-work.day")
+
+  <section>
+    <h2>"Logged hours"</h2>
+    <data_table.Table
+      table={@table}
+      label="Logged hours"
+      empty="No hours have been logged in this term."
+    >
+      view cell(entry, field) {
+        match field {
+          "work.job" => <WorkCell work={entry.work}/>
+          "work.day" => "{locale.date(entry.work.day, :month_and_day)}"
+          "work.hours" => "{figure(entry.work.hours)}"
+          "logged_by" => "{entry.logged_by}"
+          "verdict" => <VerdictCell entry={entry}/>
+          else => if not term.is_closed { <EntryMenu entry={entry} term={term} is_own={is_own}/> }
+        }
+      }
+    </data_table.Table>
+    if @table.page_count > 1 { <data_table.Footer table={@table}/> }
+  </section>
+}
+
+view VerdictCell(entry: ShownEntry) {
+  <div class="two-lines">
+    match entry.verdict {
+      :waiting => <span class="status warning">"Waiting"</span>
+      :approved => {
+        <span class="status success">"Approved"</span>
+        <small>"by {entry.decided_by}"</small>
+      }
+      :sent_back => {
+        <span class="status danger">"Sent back"</span>
+        <small>"{entry.decided_by}: “{entry.reason}”"</small>
+      }
+    }
+  </div>
+}
+
+view EntryMenu(entry: ShownEntry, term: ListedTerm, is_own: Bool) {
+  live decision = calls.deciding_on(entry)
+  var is_editing = false
+
+  action remove() {
+    skip if running
+
+    if await dialog.confirm(
+      "Remove {describe(entry.work)}?",
+      accept: "Yes, remove",
+      is_destructive: true,
+    ) {
+      await Server.entries.remove(@decision.seen)
+    }
+  }
+
+  if is_own and entry.verdict is not :approved {
+    <menus.Menu class="ghost icon small" aria-label="Actions for {describe(entry.work)}">
+      view label() { <Icon name={icons.ellipsis}/> }
+      <MenuItem on.click={@is_editing = true}>
+        if entry.verdict is :sent_back { "Fix and send again" } else { "Edit" }
+      </MenuItem>
+      <MenuItem on.click={remove()}>"Remove"</MenuItem>
+    </menus.Menu>
+  }
+  if @is_editing {
+    <WorkEditor entry={entry} term={term} on.close={@is_editing = false}/>
+  }
+}

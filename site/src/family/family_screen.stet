@@ -1,0 +1,68 @@
+// One family's term. Parents see their own, and a coordinator can see any.
+import icons { Icon }
+import locale
+import /src/statements { FamilyTerm }
+import /src/terms { ListedTerm }
+import ../layout { Shell }
+import ../parts { Empty }
+import ../term_picker { TermPicker }
+import ../wording { term_days }
+import ./entry_table { EntryTable }
+import ./standing_card { StandingCard }
+import ./work_forms { LogDialog }
+
+view OwnFamilyScreen(edit term: Text? = none) at "/" in Shell {
+  live found = await Server.statements.of_family(none, @term)
+
+  if @found is some(family) {
+    <FamilyView family={family} on.pick={@term = value}/>
+  } else {
+    <h1>"Welcome"</h1>
+    <Empty icon={icons.house}>
+      <p>"You aren't in a family yet. Ask the coordinator to add you to yours."</p>
+    </Empty>
+  }
+}
+
+view AnyFamilyScreen(id: Text, edit term: Text? = none) at "/families/{id}" in Shell {
+  live found = await Server.statements.of_family(id, @term)
+
+  if @found is some(family) { <FamilyView family={family} on.pick={@term = value}/> }
+}
+
+view FamilyView(family: FamilyTerm, on.pick: Text) {
+  <title>"{family.name} family"</title>
+  if family.term is some(term) {
+    <FamilyHeader family={family} term={term} on.pick={on.pick(value)}/>
+    if family.statement is some(statement) {
+      <StandingCard standing={statement.standing} term={term}/>
+      <EntryTable logged={statement.entries} term={term} is_own={family.is_own}/>
+    } else {
+      <Empty icon={icons.calendar}><p>"This family isn't in {term.plan.name}."</p></Empty>
+    }
+  } else {
+    <h1>"{family.name} family"</h1>
+    <Empty icon={icons.calendar}><p>"The coordinator hasn't set up a term yet."</p></Empty>
+  }
+}
+
+view FamilyHeader(family: FamilyTerm, term: ListedTerm, on.pick: Text) {
+  var is_logging = false
+
+  <header>
+    <hgroup>
+      <h1>"{family.name} family"</h1>
+      <p>
+        if not family.parents.is_empty() { "{locale.list(family.parents)} · " }
+        {term_days(term.plan)}
+      </p>
+    </hgroup>
+    <TermPicker shown={term} on.pick={on.pick(value)}/>
+    if family.is_own and family.statement is not none and not term.is_closed {
+      <button class="primary" on.click={@is_logging = true}>
+        <Icon name={icons.plus}/>"Log hours"
+      </button>
+    }
+  </header>
+  if @is_logging { <LogDialog term={term} on.close={@is_logging = false}/> }
+}

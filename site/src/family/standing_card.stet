@@ -1,0 +1,31 @@
+// A family's remaining hours and fee, and the sum that leads to them.
+import /share/units { figure, in_words }
+import /src/statements { Standing }
+import /src/terms { ListedTerm }
+import ../parts { Stat }
+import ../wording { dollars }
+
+pub view StandingCard(standing: Standing, term: ListedTerm) {
+  <div class="card stack standing">
+    <h2>{headline(standing)}</h2>
+    <dl class="stats">
+      <Stat label="Required" value={figure(standing.required)}/>
+      <Stat
+        label="Approved"
+        value={figure(standing.approved)}
+        note={if standing.waiting > 0 { "{figure(standing.waiting)} more waiting" } else { "" }}
+      />
+      <Stat label="Remaining" value={figure(standing.remaining)}/>
+      <Stat
+        label="Fee if the term ended today"
+        value={dollars(standing.fee)}
+        note="{dollars(term.plan.rate)} an hour"
+      />
+    </dl>
+  </div>
+}
+
+fn headline(standing: Standing) -> Text {
+  if standing.remaining > 0 { return "{in_words(standing.remaining)} to go" }
+  "All hours done"
+}

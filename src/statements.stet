@@ -1,0 +1,63 @@
+// What a family sees of its own term, and what a coordinator sees of any family's.
+import server/backend { Now, User }
+import /share/units { Hours, Usd }
+import ./access { Viewer }
+import ./entries { ShownEntry }
+import ./families
+import ./ledger { Ledger, fee_for }
+import ./state { State }
+import ./terms { ListedTerm }
+
+// Where a family stands in a term. `remaining` is what the fee is charged on.
+pub data Standing { required: Hours, approved: Hours, waiting: Hours, remaining: Hours, fee: Usd }
+
+pub data Statement { standing: Standing, entries: List<ShownEntry> }
+
+// `term` is none if the school has no terms, and `statement` if the family isn't in that one.
+pub data FamilyTerm {
+  family_id: Text,
+  name: Text,
+  parents: List<Text>,
+  is_own: Bool,
+  term: ListedTerm?,
+  statement: Statement?,
+}
+
+// With no ids, this is the user's own family in the current term. It's none if they have no family.
+export query of_family(
+  user: User,
+  now: Now,
+  db: State,
+  family_id: Text?,
+  term_id: Text?,
+) -> FamilyTerm? {
+  viewer = access.viewer(db, user)
+  id = family_id else try viewer.family_id
+  family = access.family_of(db, viewer, id)
+  term = terms.chosen_or_current(db, term_id, now)
+  FamilyTerm {
+    family_id: id,
+    name: family.name,
+    parents: families.parents_of(db, id),
+    is_own: viewer.is_parent_in(id),
+    statement: if term is some(shown) { statement_for(db, viewer, shown, id) } else { none },
+    term,
+  }
+}
+
+fn statement_for(db: State, viewer: Viewer, term: ListedTerm, family_id: Str) -> Statement? {
+  saved = try access.find_ledger(db, viewer, term.id, family_id)
+  logged = entries.of_family(db, viewer, term.id, family_id)
+  Statement { standing: standing_of(term, saved, logged), entries: logged }
+}
+
+fn standing_of(term: ListedTerm, saved: Ledger, logged: [ShownEntry]) -> Standing {
+  remaining = saved.gap()
+  Standing {
+    required: saved.required,
+    approved: saved.approved,
+    waiting: logged.filter(entry => entry.verdict is :waiting).sum(entry => entry.work.hours),
+    remaining,
+    fee: fee_for(remaining, term.plan.rate),
+  }
+}

@@ -1,0 +1,49 @@
+import test_tabs { css }
+import server/scenarios
+import ./account { joined }
+import ./main { play }
+import ./rows { TermPlan }
+import ./test_school { School, day, fall, figures, spring }
+
+with scenarios
+
+test "a parent sees only their own family, and a coordinator sees any" {
+  play(() => {
+    school = School()
+    ((ann, alder), (bo, _)) = (school.family("Alder", "ann"), school.family("Birch", "bo"))
+    reading = Server.statements.of_family(alder, none)
+    expect ann.send(reading)?.is_own == true and school.cora.send(reading)?.is_own == false
+    expect bo.send(reading) fails e and e.kind is :not_found
+    expect joined("mal").send(reading) fails e and e.kind is :not_found
+  })
+}
+
+test "the page opens on the term that has begun, and a new family isn't in one that has ended"
+    with test_tabs {
+  play(() => {
+    school = School()
+    summer = TermPlan {
+      name: "Summer",
+      first_day: day("2027-06-07"),
+      last_day: day("2027-08-06"),
+      required: 4,
+      rate: 25,
+    }
+
+    for plan in [summer, fall()] { _ = school.cora.send(Server.terms.add(plan)) }
+    tab = school.family("Alder", "ann").0.open_tab("/")
+    expect figures(tab) == ["10", "0", "10", "$300"]
+    tab.click("Term: Spring")
+    tab.click("Summer")
+    expect figures(tab) == ["4", "0", "4", "$100"]
+    tab.click("Term: Summer")
+    tab.click("Fall")
+    expect tab.is_visible("This family isn't in Fall.") and not tab.is_visible("Log hours")
+  })
+}
+
+test "someone with no family is told whom to ask" with test_tabs {
+  play(() => {
+    expect joined("ann").open_tab("/").has_text(css("main"), "Ask the coordinator to add you")
+  })
+}
