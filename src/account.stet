@@ -2,8 +2,8 @@
 import calls { Edit }
 import server/backend { Password, Session, User }
 import ../share/joining { anyone_may_join }
+import ./access
 import ./account_mail
-import ./roles
 import ./rows
 import ./state { database, State }
 
@@ -13,10 +13,15 @@ pub fn name_of(db: State, user_id: Str) -> UserName {
   db.names.get(user_id) else panic("an account is saved with its name")
 }
 
-pub data Me { name: UserName, is_coordinator: Bool }
+pub data Me { name: UserName, is_coordinator: Bool, has_family: Bool }
 
 export query me(user: User, db: State) -> Me {
-  Me { name: name_of(db, user.id), is_coordinator: roles.is_coordinator(user.role) }
+  viewer = access.viewer(db, user)
+  Me {
+    name: name_of(db, user.id),
+    is_coordinator: viewer.is_coordinator,
+    has_family: viewer.family_id is not none,
+  }
 }
 
 export mutation rename(user: User, edit db: State, change: Edit<UserName>) -> UserName {

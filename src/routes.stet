@@ -7,6 +7,7 @@ import ./entries
 import ./families
 import ./people
 import ./reset
+import ./review
 import ./state { database }
 import ./statements
 import ./terms
@@ -25,6 +26,7 @@ pub fn add(edit router: backend.Router) {
   families.add_routes(edit router)
   people.add_routes(edit router)
   reset.add_routes(edit router)
+  review.add_routes(edit router)
   statements.add_routes(edit router)
   terms.add_routes(edit router)
   backend.add_sign_out(edit router, database)

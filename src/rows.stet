@@ -43,3 +43,7 @@ pub type Status = waiting | approved(user_id: Text) | sent_back(user_id: Text, r
 pub data Entry { term_id: Text, work: Work, logged_by: Text, status: Status = :waiting }
 
 pub fn Entry.is_approved(self) -> Bool { @status is :approved(_) }
+
+pub fn Entry.approved_hours(self) -> Hours {
+  if @is_approved() { @work.hours } else { 0 }
+}

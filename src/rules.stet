@@ -2,10 +2,11 @@
 // rows, which main.stet lets no query or mutation do.
 part of state
 
-fn inside<T>(stored: Private<T>) -> read T {
+// This is never none.
+fn inside<T>(stored: Private<T>) -> read T? {
   from stored
 
-  stored.read(private_rows.read_as(stored.owner)) else panic("an owner can read their row")
+  stored.read(private_rows.read_as(stored.owner))
 }
 
 fn is_setup_unchanged(before: State, after: State) -> Bool {
@@ -15,11 +16,16 @@ fn is_setup_unchanged(before: State, after: State) -> Bool {
 }
 
 // Whether the two differ in nothing but their status.
-fn is_same_work(old_row: Private<Entry>?, new_row: Private<Entry>?) -> Bool {
-  was = old_row else return false
-  now = new_row else return false
-  was.owner == now.owner and Entry { ..inside(was), status: inside(now).status } == inside(now)
+pub fn is_same_work(old_row: Private<Entry>?, new_row: Private<Entry>?) -> Bool {
+  was = inside(old_row else return false) else return false
+  now = inside(new_row else return false) else return false
+  old_row?.owner == new_row?.owner
+    and was.term_id == now.term_id
+    and was.work == now.work
+    and was.logged_by == now.logged_by
 }
+
+fn status_of(row: Private<Entry>?) -> Status? { inside(try row)?.status }
 
 fn changes_only_own_work(before: State, after: State, user_id: Str) -> Bool {
   home = before.homes.get(user_id)
@@ -32,24 +38,32 @@ fn changes_only_own_work(before: State, after: State, user_id: Str) -> Bool {
 
 fn decides_nothing(before: State, after: State) -> Bool {
   after.entries.all_changes(before.entries, (_, old_row, new_row) => {
-    if old_row is some(was) and inside(was).is_approved() { return false }
-    now = new_row else return true
-    inside(now).status is :waiting
+    status_of(old_row) is not some(:approved(_)) and status_of(new_row) is none | some(:waiting)
   })
 }
 
 fn keeps_approved_work(before: State, after: State) -> Bool {
   after.entries.all_changes(before.entries, (_, old_row, new_row) => {
-    was = old_row else return true
-    not inside(was).is_approved() or is_same_work(old_row, new_row)
+    status_of(old_row) is not some(:approved(_)) or is_same_work(old_row, new_row)
   })
 }
 
 fn is_new_work_in_term(before: State, after: State) -> Bool {
   after.entries.all_changes(before.entries, (_, old_row, new_row) => {
-    entry = inside(new_row else return true)
-    is_same_work(old_row, new_row)
-      or (after.terms.get(entry.term_id) is some(term)
-        and term.plan.first_day <= entry.work.day <= term.plan.last_day)
+    if is_same_work(old_row, new_row) { return true }
+    entry = inside(new_row else return true) else return false
+    after.terms.get(entry.term_id) is some(term)
+      and term.plan.first_day <= entry.work.day <= term.plan.last_day
   })
+}
+
+fn approved_hours_add_up(before: State, after: State) -> Bool {
+  after.entries.totals_match(
+    before.entries,
+    key: row => (inside(row)?.term_id else "", row.owner),
+    amount: row => inside(row)?.approved_hours().units else 0,
+    totals: after.ledgers,
+    totals_before: before.ledgers,
+    total: row => inside(row)?.approved.units else 0,
+  )
 }

@@ -9,7 +9,7 @@ import server/saved_state
 import server/store
 import ./ledger { Ledger, Requirement }
 import ./roles { Role }
-import ./rows { Entry, Family, Term, UserName }
+import ./rows { Entry, Family, Status, Term, UserName }
 
 pub type State {
   // By user id. Show these to others, and not email addresses.
@@ -93,6 +93,14 @@ pub State is saved_state.Stored {
     kept_days =
       tx.keeps_rule("hours are logged for a day in their term", is_new_work_in_term(before, after))
     proved require kept_days
+  }
+
+  // This runs after every change too, and on the rows that a new release starts with.
+  fn invariants(before: State, after: State, edit checks: saved_state.Checks) {
+    checks.guard_rule(
+      "a family's approved hours are the sum of its approved entries",
+      approved_hours_add_up(before, after),
+    )
   }
 }
 

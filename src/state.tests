@@ -1,6 +1,6 @@
 // These tests break each rule on purpose. The mutations never do, so nothing else would notice if
 // one were weakened.
-import ./rows { Status, Work }
+import ./rows { Work }
 import ./test_school { spring, work_of }
 
 // Ann is a parent in the Alder family, and Bo in the Birch family. Cora is the coordinator. The
@@ -78,4 +78,12 @@ test "hours are logged for a day in their term" {
     "ann",
     db => put_entry(edit db, "new", work_of(1, each("2027-01-03", "2027-05-29"))),
   )
+}
+
+test "a family's approved hours are the sum of its approved entries" {
+  expect not is_allowed("cora", db => put_entry(edit db, "waiting", work_of(2), :approved("cora")))
+  expect not is_allowed("cora", db => db.put_ledger("spring", "alder", Ledger {
+    ..alders_ledger(),
+    approved: 14,
+  }))
 }

@@ -19,6 +19,7 @@ pub data FamilyTerm {
   name: Text,
   parents: List<Text>,
   is_own: Bool,
+  may_manage: Bool,
   term: ListedTerm?,
   statement: Statement?,
 }
@@ -40,6 +41,7 @@ export query of_family(
     name: family.name,
     parents: families.parents_of(db, id),
     is_own: viewer.is_parent_in(id),
+    may_manage: viewer.is_coordinator,
     statement: if term is some(shown) { statement_for(db, viewer, shown, id) } else { none },
     term,
   }

@@ -1,4 +1,5 @@
 // A small school for the scenes to play in. A scene starts on March 1, 2027.
+import calls { Seen }
 import test_tabs { BrowserTab, css }
 import time
 import server/scenarios { TestClient }
@@ -6,7 +7,9 @@ import ./account { signed_in }
 import ./entries { ShownEntry }
 import ./families
 import ./people { invited }
+import ./review
 import ./rows { HoursWorked, TermPlan, Title, Work }
+import ./statements { Standing, Statement }
 import ./terms
 
 // Cora is the coordinator.
@@ -46,6 +49,19 @@ pub fn work_of(hours: HoursWorked, date: Str = "2027-02-10") -> Work {
 pub fn School.log(self, parent: TestClient, hours: HoursWorked) -> ShownEntry {
   parent.send(Server.entries.log(@term_id, work_of(hours)))
 }
+
+// Logs hours, and has them approved.
+pub fn School.work(self, parent: TestClient, hours: HoursWorked) -> ShownEntry {
+  entry = @log(parent, hours)
+  @cora.send(Server.review.approve(Seen.of(entry)))
+  ShownEntry { ..entry, verdict: :approved, decided_by: "Coordinator" }
+}
+
+pub fn statement(parent: TestClient, term_id: Text? = none) -> Statement {
+  parent.send(Server.statements.of_family(none, term_id))?.statement else panic("not in the term")
+}
+
+pub fn standing(parent: TestClient) -> Standing { statement(parent).standing }
 
 // The large numbers on a screen, in order.
 pub fn figures(tab: BrowserTab) -> List<Text> { tab.texts(css(".stats .figure")) }

@@ -4,6 +4,7 @@ import calls { CallError }
 import site
 import ./layout { Doorstep }
 import ./account_screen
+import ./coordinator/review_screen
 import ./family/family_screen
 import ./setup/families_screen
 import ./setup/people_screen

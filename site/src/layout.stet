@@ -7,6 +7,7 @@ import widgets/menus
 import widgets/toasts
 import /src/account
 import ./sign_in { SignInAgain }
+import /src/review
 
 // Goes around every screen, including the sign-in form.
 pub view Layout(children: view()) {
@@ -41,7 +42,7 @@ pub view Shell(children: view()) in Layout {
   <div class="shell">
     <header>
       <Brand/>
-      if @me.is_coordinator { <CoordinatorNav/> }
+      if @me.is_coordinator { <CoordinatorNav has_family={@me.has_family}/> }
       <AccountMenu name={@me.name}/>
     </header>
     <main class="flow">children()</main>
@@ -52,14 +53,30 @@ view Brand() {
   <a class="brand" href="/"><Icon name={icons.sprout}/>"Work Hours Owed"</a>
 }
 
-view CoordinatorNav() {
-  live section = router.segments().first() else ""
+view CoordinatorNav(has_family: Bool) {
+  live queue = Server.review.queue()
+  live waiting = @queue?.size else 0
 
   <nav>
-    <a href="/setup/families" aria-current={if @section == "setup" { "page" }}>
-      <Icon name={icons.settings}/>"Setup"
-    </a>
+    if has_family {
+      <NavLink to="/" section="" icon={icons.house}>"My family"</NavLink>
+    }
+    <NavLink to="/review" section="review" icon={icons.clipboard_check}>
+      "Review"
+      if @waiting > 0 { <span class="badge primary">"{@waiting}"</span> }
+    </NavLink>
+    <NavLink to="/setup/families" section="setup" icon={icons.settings}>"Setup"</NavLink>
   </nav>
+}
+
+// The link keeps the term that's being looked at.
+view NavLink(to: Href, section: Str, icon: icons.Drawing, children: view()) {
+  live is_current = (router.segments().first() else "") == section
+
+  <a href={router.with_current_query(to)} aria-current={if @is_current { "page" }}>
+    <Icon name={icon}/>
+    children()
+  </a>
 }
 
 view AccountMenu(name: Str) {

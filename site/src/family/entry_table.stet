@@ -7,12 +7,14 @@ import widgets/dialog
 import widgets/menus { MenuItem }
 import /share/units { figure }
 import /src/entries { ShownEntry }
+import /src/statements { FamilyTerm }
 import /src/terms { ListedTerm }
 import ../parts { WorkCell }
 import ../wording { describe }
 import ./work_forms { WorkEditor }
+import /src/review
 
-pub view EntryTable(logged: List<ShownEntry>, term: ListedTerm, is_own: Bool) {
+pub view EntryTable(logged: List<ShownEntry>, term: ListedTerm, family: FamilyTerm) {
   live columns = [
     column("work.job", "Work", cell_class: "card-top wrap"),
     column("work.day", "Day"),
@@ -37,7 +39,7 @@ pub view EntryTable(logged: List<ShownEntry>, term: ListedTerm, is_own: Bool) {
           "work.hours" => "{figure(entry.work.hours)}"
           "logged_by" => "{entry.logged_by}"
           "verdict" => <VerdictCell entry={entry}/>
-          else => if not term.is_closed { <EntryMenu entry={entry} term={term} is_own={is_own}/> }
+          else => if not term.is_closed { <EntryMenu entry={entry} term={term} family={family}/> }
         }
       }
     </data_table.Table>
@@ -61,8 +63,10 @@ view VerdictCell(entry: ShownEntry) {
   </div>
 }
 
-view EntryMenu(entry: ShownEntry, term: ListedTerm, is_own: Bool) {
+view EntryMenu(entry: ShownEntry, term: ListedTerm, family: FamilyTerm) {
   live decision = calls.deciding_on(entry)
+  live may_change = family.is_own and entry.verdict is not :approved
+  live may_undo = family.may_manage and entry.verdict is not :waiting
   var is_editing = false
 
   action remove() {
@@ -77,13 +81,18 @@ view EntryMenu(entry: ShownEntry, term: ListedTerm, is_own: Bool) {
     }
   }
 
-  if is_own and entry.verdict is not :approved {
+  if @may_change or @may_undo {
     <menus.Menu class="ghost icon small" aria-label="Actions for {describe(entry.work)}">
       view label() { <Icon name={icons.ellipsis}/> }
-      <MenuItem on.click={@is_editing = true}>
-        if entry.verdict is :sent_back { "Fix and send again" } else { "Edit" }
-      </MenuItem>
-      <MenuItem on.click={remove()}>"Remove"</MenuItem>
+      if @may_change {
+        <MenuItem on.click={@is_editing = true}>
+          if entry.verdict is :sent_back { "Fix and send again" } else { "Edit" }
+        </MenuItem>
+        <MenuItem on.click={remove()}>"Remove"</MenuItem>
+      }
+      if @may_undo {
+        <MenuItem on.click={await Server.review.undo(@decision.seen)}>"Undo the decision"</MenuItem>
+      }
     </menus.Menu>
   }
   if @is_editing {

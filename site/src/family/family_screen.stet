@@ -36,7 +36,7 @@ view FamilyView(family: FamilyTerm, on.pick: Text) {
     <FamilyHeader family={family} term={term} on.pick={on.pick(value)}/>
     if family.statement is some(statement) {
       <StandingCard standing={statement.standing} term={term}/>
-      <EntryTable logged={statement.entries} term={term} is_own={family.is_own}/>
+      <EntryTable logged={statement.entries} term={term} family={family}/>
     } else {
       <Empty icon={icons.calendar}><p>"This family isn't in {term.plan.name}."</p></Empty>
     }

@@ -1,0 +1,87 @@
+// A coordinator's decisions on the hours that parents have logged.
+import calls { Seen }
+import fields
+import server/backend { Staff }
+import server/private_rows { Private }
+import ./access { Viewer }
+import ./entries { ShownEntry }
+import ./rows { Entry, Reason, Status }
+import ./state { State }
+import ./terms
+
+pub data QueuedEntry {
+  entry: ShownEntry,
+  term_id: Text,
+  family_id: Text,
+  family: Text,
+  may_be_duplicate: Bool,
+}
+
+pub QueuedEntry is fields.Fields
+
+// The hours that are waiting, in any term.
+export query queue(staff: Staff, db: State) -> List<QueuedEntry> {
+  viewer = access.coordinator(db, staff)
+  open_terms = terms.newest_first(db).filter(term => not term.is_closed)
+  open_terms.flat_map(term => waiting_in(db, viewer, term.id))
+}
+
+pub fn waiting_in(db: State, viewer: Viewer, term_id: Str) -> List<QueuedEntry> {
+  var waiting = List<QueuedEntry>()
+  for (family_id, family) in db.families.all().to_list() {
+    logged = entries.of_family(db, viewer, term_id, family_id)
+    for entry in logged.filter(it => it.verdict is :waiting) {
+      may_be_duplicate = logged.any(other => repeats(entry, other))
+      waiting.push(QueuedEntry { entry, term_id, family_id, family: family.name, may_be_duplicate })
+    }
+  }
+
+  waiting
+}
+
+// Two parents may each log the same morning. They may also both have worked it, so this only warns.
+fn repeats(entry: ShownEntry, other: ShownEntry) -> Bool {
+  other.id != entry.id
+    and other.verdict is not :sent_back
+    and (other.work.day, other.work.job) == (entry.work.day, entry.work.job)
+}
+
+export mutation approve(staff: Staff, edit db: State, seen: Seen<ShownEntry>) {
+  decide(edit db, staff, seen, :approved(staff.id))
+}
+
+// If any of them has changed, none is approved.
+export mutation approve_all(staff: Staff, edit db: State, seen: Seen<List<ShownEntry>>) {
+  for entry in seen.value {
+    // Only statuses change, which the proofs of the rules need to know.
+    invariant every id: Text {
+      (was, now) = ((old db).entries.row(id), db.entries.row(id))
+      (was is none and now is none) or state.is_same_work(was, now)
+    }
+
+    decide(edit db, staff, Seen.of(entry), :approved(staff.id))
+  }
+}
+
+export mutation send_back(staff: Staff, edit db: State, seen: Seen<ShownEntry>, reason: Reason) {
+  decide(edit db, staff, seen, :sent_back(staff.id, reason))
+}
+
+// Puts hours back in the queue.
+export mutation undo(staff: Staff, edit db: State, seen: Seen<ShownEntry>) {
+  decide(edit db, staff, seen, :waiting)
+}
+
+fn decide(edit db: State, staff: Staff, seen: Seen<ShownEntry>, status: Status) {
+  viewer = access.coordinator(db, staff)
+  id = seen.value.id
+  (family_id, saved) = access.entry_of(db, viewer, id)
+  _ = db.open_term(saved.term_id)
+  seen.check_unchanged(entries.shown(db, id, saved))
+
+  decided = Entry { ..saved, status }
+  var hours = access.ledger_of(db, viewer, saved.term_id, family_id)
+  hours.approved += decided.approved_hours() - saved.approved_hours()
+  db.entries.put(id, Private(family_id, decided))
+  db.put_ledger(saved.term_id, family_id, hours)
+}

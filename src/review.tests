@@ -1,0 +1,108 @@
+import tasks
+import test_tabs { css }
+import server/scenarios
+import ./main { play }
+import ./people { invited }
+import ./test_school { School, figures, standing, table_rows, work_of }
+
+with scenarios
+
+test "hours count once they're approved, and stop counting if that's undone" with test_tabs {
+  play(() => {
+    school = School()
+    (ann, alder) = school.family("Alder", "ann")
+    _ = school.log(ann, 2.5)
+    office = school.cora.open_tab("/review")
+    expect office.is_visible("2.5 hours waiting for approval")
+    expect office.texts(css("nav .badge")) == ["1"]
+    office.click("Approve 2.5 hours on Feb 10 for Alder")
+    expect office.is_visible("You're all caught up.")
+
+    home = ann.open_tab("/")
+    expect figures(home) == ["10", "2.5", "7.5", "$225"] and home.is_visible("7.5 hours to go")
+    expect table_rows(home) == ["Classroom Feb 10 2.5 ann Approved by Coordinator"]
+
+    office.visit("/families/{alder}")
+    office.click("Actions for 2.5 hours on Feb 10")
+    office.click("Undo the decision")
+    expect figures(office) == ["10", "0", "10", "$300"]
+  })
+}
+
+test "hours that are sent back say why, and can be fixed and sent again" with test_tabs {
+  play(() => {
+    school = School()
+    (ann, _) = school.family("Alder", "ann")
+    _ = school.log(ann, 20)
+    office = school.cora.open_tab("/review")
+    office.click("Send back 20 hours on Feb 10 for Alder")
+    office.type("Tell the family why", "Was it 2?")
+    office.click("Send them back")
+    expect standing(ann).waiting == 0 and standing(ann).approved == 0
+
+    home = ann.open_tab("/")
+    expect home.is_visible("Coordinator: “Was it 2?”")
+    home.click("Actions for 20 hours on Feb 10")
+    home.click("Fix and send again")
+    home.type("Hours worked", "2")
+    home.click("Send for approval")
+    expect school.cora.send(Server.review.queue()).map(queued => queued.entry.work.hours) == [2]
+  })
+}
+
+test "a likely duplicate is marked, and only the selected hours are approved" with test_tabs {
+  play(() => {
+    school = School()
+    ((ann, _), (bo, _)) = (school.family("Alder", "ann"), school.family("Birch", "bo"))
+    _ = (school.log(ann, 1), school.log(ann, 2), school.log(bo, 4))
+    office = school.cora.open_tab("/review")
+    expect table_rows(office).map(row => row.contains("Logged twice?")) == [true, true, false]
+    office.click(css("tbody tr:nth-child(2) input"))
+    office.click(css("tbody tr:nth-child(3) input"))
+    office.click("Approve selected")
+    expect office.is_visible("Approved 6 hours.")
+    expect standing(ann).approved == 2 and standing(bo).approved == 4
+  })
+}
+
+test "hours that have changed since the coordinator saw them aren't approved" {
+  play(() => {
+    school = School()
+    (ann, _) = school.family("Alder", "ann")
+    (first, second) = (school.log(ann, 1), school.log(ann, 2))
+    _ = ann.send(Server.entries.update(second.id, calls.Edit.of(second.work, work_of(20))))
+    expect school.cora.send(Server.review.approve(Seen.of(second))) fails e
+      and e.code == "changed_elsewhere"
+    expect school.cora.send(Server.review.approve_all(Seen.of([first, second]))) fails e
+      and e.code == "changed_elsewhere"
+    expect standing(ann).approved == 0
+  })
+}
+
+test "hours that two coordinators approve at once count once" {
+  play(() => {
+    school = School()
+    (ann, _) = school.family("Alder", "ann")
+    coordinators = [school.cora, invited("dee", :coordinator).0]
+    seen = Seen.of(school.log(ann, 3))
+    replies = simulate(
+      only: [],
+      () => tasks.map_index(2, i => coordinators[i].post_call(Server.review.approve(seen))),
+    )
+    expect replies.count(reply => reply.status() == 200) == 1 and standing(ann).approved == 3
+  })
+}
+
+test "a parent can't approve hours, or change them once they're approved" {
+  play(() => {
+    school = School()
+    (ann, _) = school.family("Alder", "ann")
+    expect ann.send(Server.review.approve(Seen.of(school.log(ann, 1)))) fails e
+      and e.kind is :forbidden
+    entry = school.work(ann, 2)
+    expect ann.send(Server.entries.update(entry.id, calls.Edit.of(entry.work, work_of(20)))) fails e
+      and e.message.contains("have been approved")
+    expect ann.send(Server.entries.remove(Seen.of(entry))) fails e
+      and e.message.contains("have been approved")
+  })
+}
