@@ -47,12 +47,14 @@ fn set_up_users(name: Str) -> Customer {
   (user, _) = school.family(Title.of(name) else panic("that's short"), name)
   note = Note.of("{name} swept") else panic("that's short")
   _ = user.send(Server.entries.log(school.term_id, Work { ..work_of(2), note }))
+  _ = school.work(user, 20)
+  school.give(user, 1)
   Customer {
     people: [user],
     staff: [copy admin],
     staff_only: [
-      "/_calls/people/*", "/_calls/families/*", "/_calls/review/*", "/_calls/terms/add",
-      "/_calls/terms/update",
+      "/_calls/people/*", "/_calls/families/*", "/_calls/review/*", "/_calls/gifts/give_back",
+      "/_calls/terms/add", "/_calls/terms/update",
     ],
     refused: [(signed_out, "/_calls/account/me")],
     leavers: [(leaver, admin.new_call(Server.people.set_disabled(leaver_id, true)))],

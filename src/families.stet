@@ -39,6 +39,8 @@ export mutation add(_: Staff, now: Now, edit db: State, edit tx: Tx, name: Title
   check_name_is_free(db, id, name)
   db.families.insert(id, Family { name })
   for (term_id, term) in db.terms.all().to_list() {
+    invariant state.is_bookkeeping(old db, db)
+
     if term.is_closed or term.plan.last_day < time.date(now) { continue }
     db.start_ledger(term_id, id, term.plan.required)
   }

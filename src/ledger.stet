@@ -6,10 +6,16 @@ pub type Requirement = Hours
 
 pub type Rate = Usd where 0 <= it <= 1000, "Enter a fee from $0 to $1,000."
 
+pub type HoursGiven = Hours
+  where it > 0 and is_in_quarters(it), "Enter some hours, to the quarter hour, such as 1.5."
+
+pub data Gift { id: Text, hours: HoursGiven, given_by: Text, given_at: Moment }
+
 pub data Ledger {
   required: Requirement,
   has_own_requirement: Bool = false,  // If not, `required` follows the term's.
   approved: Hours = 0,
+  gifts: List<Gift> = [],
 }
 
 // The hours that the family is short, before any help from the pool.
@@ -17,6 +23,30 @@ pub fn Ledger.gap(self) -> Hours {
   claim result.units == max(0, @required.units - @approved.units)
 
   if @approved < @required { @required - @approved } else { 0 }
+}
+
+// The approved hours above the family's own requirement.
+pub fn Ledger.surplus(self) -> Hours {
+  if @approved > @required { @approved - @required } else { 0 }
+}
+
+pub fn Ledger.given(self) -> Hours { Hours.units(@gifts.sum(gift => gift.hours.units)) }
+
+pub fn Ledger.spare(self) -> Hours { @surplus() - @given() }
+
+// Returns none if the family can't spare that much.
+pub fn Ledger.with_gift(self, gift: Gift) -> Ledger? {
+  // A gift is accepted exactly when the family would still have met its requirement without any of
+  // the hours that it has given.
+  spec kept = @approved.units - @gifts.sum(it => it.hours.units) - gift.hours.units
+  claim (result is not none) == (kept >= @required.units)
+  claim if result is some(changed) { changed.gifts == @gifts + [gift] }
+
+  // Giving never costs a family a fee.
+  claim if result is some(changed) { changed.gap() == 0 }
+
+  if gift.hours > @spare() { return none }
+  Ledger { ..self, gifts: @gifts + [gift] }
 }
 
 // A fraction of a cent is dropped.

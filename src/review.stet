@@ -5,6 +5,7 @@ import server/backend { Staff }
 import server/private_rows { Private }
 import ./access { Viewer }
 import ./entries { ShownEntry }
+import ./gifts
 import ./rows { Entry, Reason, Status }
 import ./state { State }
 import ./terms
@@ -53,11 +54,7 @@ export mutation approve(staff: Staff, edit db: State, seen: Seen<ShownEntry>) {
 // If any of them has changed, none is approved.
 export mutation approve_all(staff: Staff, edit db: State, seen: Seen<List<ShownEntry>>) {
   for entry in seen.value {
-    // Only statuses change, which the proofs of the rules need to know.
-    invariant every id: Text {
-      (was, now) = ((old db).entries.row(id), db.entries.row(id))
-      (was is none and now is none) or state.is_same_work(was, now)
-    }
+    invariant state.is_bookkeeping(old db, db)
 
     decide(edit db, staff, Seen.of(entry), :approved(staff.id))
   }
@@ -80,8 +77,9 @@ fn decide(edit db: State, staff: Staff, seen: Seen<ShownEntry>, status: Status) 
   seen.check_unchanged(entries.shown(db, id, saved))
 
   decided = Entry { ..saved, status }
-  var hours = access.ledger_of(db, viewer, saved.term_id, family_id)
-  hours.approved += decided.approved_hours() - saved.approved_hours()
+  var changed = access.ledger_of(db, viewer, saved.term_id, family_id)
+  changed.approved += decided.approved_hours() - saved.approved_hours()
+  gifts.check_still_spare(db, family_id, changed)
   db.entries.put(id, Private(family_id, decided))
-  db.put_ledger(saved.term_id, family_id, hours)
+  db.put_ledger(saved.term_id, family_id, changed)
 }

@@ -5,6 +5,7 @@ import ./account
 import ./account_mail
 import ./entries
 import ./families
+import ./gifts
 import ./people
 import ./reset
 import ./review
@@ -24,6 +25,7 @@ pub fn add(edit router: backend.Router) {
   account.add_routes(edit router)
   entries.add_routes(edit router)
   families.add_routes(edit router)
+  gifts.add_routes(edit router)
   people.add_routes(edit router)
   reset.add_routes(edit router)
   review.add_routes(edit router)

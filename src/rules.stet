@@ -15,8 +15,10 @@ fn is_setup_unchanged(before: State, after: State) -> Bool {
     and after.terms.all_changes(before.terms, (_, _, _) => false)
 }
 
+// ## Entries
+
 // Whether the two differ in nothing but their status.
-pub fn is_same_work(old_row: Private<Entry>?, new_row: Private<Entry>?) -> Bool {
+fn is_same_work(old_row: Private<Entry>?, new_row: Private<Entry>?) -> Bool {
   was = inside(old_row else return false) else return false
   now = inside(new_row else return false) else return false
   old_row?.owner == new_row?.owner
@@ -66,4 +68,58 @@ fn approved_hours_add_up(before: State, after: State) -> Bool {
     totals_before: before.ledgers,
     total: row => inside(row)?.approved.units else 0,
   )
+}
+
+// ## Ledgers
+
+const empty_ledger = Ledger { required: 0 }
+
+// A family that isn't in a term counts as having an empty ledger.
+fn ledger_in(row: Private<Ledger>?) -> read Ledger {
+  if row is some(stored) and inside(stored) is some(found) { found } else { empty_ledger }
+}
+
+fn acts_only_for_own_family(before: State, after: State, user_id: Str) -> Bool {
+  home = before.homes.get(user_id)
+  after.ledgers.all_changes(before.ledgers, ((_, family_id), old_row, new_row) => {
+    (was, now) = (ledger_in(old_row), ledger_in(new_row))
+    home == family_id or now.gifts.all(gift => was.gifts.has(gift))
+  })
+}
+
+fn keeps_the_books(before: State, after: State) -> Bool {
+  after.ledgers.all_changes(before.ledgers, (_, old_row, new_row) => {
+    (was, now) = (ledger_in(old_row), ledger_in(new_row))
+    now.required == was.required
+      and now.approved == was.approved
+      and was.gifts.all(gift => now.gifts.has(gift))
+  })
+}
+
+fn has_given_too_much(row: Ledger) -> Bool {
+  row.given() > 0 and row.given() + row.required > row.approved
+}
+
+// A proof starts from any rows at all, so this lets off one that was wrong before the change. At a
+// start every row is new, so none is let off there.
+fn gives_only_spare_hours(before: State, after: State) -> Bool {
+  after.ledgers.all_changes(before.ledgers, (_, old_row, new_row) => {
+    has_given_too_much(ledger_in(old_row)) or not has_given_too_much(ledger_in(new_row))
+  })
+}
+
+// ## For proofs
+
+// The invariant of each loop in which a coordinator edits many rows. The rules follow from it.
+pub spec fn is_bookkeeping(before: State, after: State) -> Bool {
+  (every id: Text {
+    (was, now) = (before.entries.row(id), after.entries.row(id))
+    identical(was, now) or is_same_work(was, now)
+  })
+    and (every key: (Text, Text) {
+      (old_row, new_row) = (before.ledgers.row(key), after.ledgers.row(key))
+      (was, now) = (ledger_in(old_row), ledger_in(new_row))
+      identical(old_row, new_row)
+        or (identical(was.gifts, now.gifts) and not has_given_too_much(now))
+    })
 }

@@ -93,10 +93,28 @@ pub State is saved_state.Stored {
     kept_days =
       tx.keeps_rule("hours are logged for a day in their term", is_new_work_in_term(before, after))
     proved require kept_days
+
+    kept_own_name = tx.keeps_rule(
+      "nobody gives hours in another family's name",
+      acts_only_for_own_family(before, after, tx.user_id),
+    )
+    proved require kept_own_name
+
+    kept_accounts = tx.keeps_rule(
+      "only a coordinator changes what a family owes, or returns a gift",
+      is_coordinator or keeps_the_books(before, after),
+    )
+    proved require kept_accounts
   }
 
   // This runs after every change too, and on the rows that a new release starts with.
   fn invariants(before: State, after: State, edit checks: saved_state.Checks) {
+    kept_spare = checks.keeps_rule(
+      "only approved hours above a family's own requirement are given away",
+      gives_only_spare_hours(before, after),
+    )
+    proved require kept_spare
+
     checks.guard_rule(
       "a family's approved hours are the sum of its approved entries",
       approved_hours_add_up(before, after),

@@ -1,5 +1,6 @@
 // These tests break each rule on purpose. The mutations never do, so nothing else would notice if
 // one were weakened.
+import ./ledger { Gift, HoursGiven }
 import ./rows { Work }
 import ./test_school { spring, work_of }
 
@@ -86,4 +87,33 @@ test "a family's approved hours are the sum of its approved entries" {
     ..alders_ledger(),
     approved: 14,
   }))
+}
+
+fn put_gifts(edit db: State, amounts: [HoursGiven], required: Requirement = 10) {
+  gifts =
+    amounts.map(hours => Gift { id: "gift", hours, given_by: "ann", given_at: Moment.epoch() })
+  db.put_ledger("spring", "alder", Ledger { ..alders_ledger(), gifts, required })
+}
+
+fn after_a_gift() -> State {
+  var db = sample_state()
+  put_gifts(edit db, [1])
+  db
+}
+
+test "only approved hours above a family's own requirement are given away" {
+  expect is_allowed("ann", after_a_gift(), db => put_gifts(edit db, [1, 1]))
+  expect not is_allowed("ann", after_a_gift(), db => put_gifts(edit db, [1, 1.25]))
+  expect is_allowed("cora", after_a_gift(), db => put_gifts(edit db, [1], required: 11))
+  expect not is_allowed("cora", after_a_gift(), db => put_gifts(edit db, [1], required: 11.25))
+}
+
+test "nobody gives hours in another family's name" {
+  expect not is_allowed(each("bo", "cora"), db => put_gifts(edit db, [1]))
+}
+
+test "only a coordinator changes what a family owes, or returns a gift" {
+  (user_id, may) = each(("ann", false), ("cora", true))
+  expect is_allowed(user_id, db => put_gifts(edit db, [], required: 5)) == may
+  expect is_allowed(user_id, after_a_gift(), db => put_gifts(edit db, [])) == may
 }

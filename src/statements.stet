@@ -4,14 +4,23 @@ import /share/units { Hours, Usd }
 import ./access { Viewer }
 import ./entries { ShownEntry }
 import ./families
+import ./gifts { ShownGift }
 import ./ledger { Ledger, fee_for }
 import ./state { State }
 import ./terms { ListedTerm }
 
 // Where a family stands in a term. `remaining` is what the fee is charged on.
-pub data Standing { required: Hours, approved: Hours, waiting: Hours, remaining: Hours, fee: Usd }
+pub data Standing {
+  required: Hours,
+  approved: Hours,
+  waiting: Hours,
+  given: Hours,
+  spare: Hours,
+  remaining: Hours,
+  fee: Usd,
+}
 
-pub data Statement { standing: Standing, entries: List<ShownEntry> }
+pub data Statement { standing: Standing, entries: List<ShownEntry>, gifts: List<ShownGift> }
 
 // `term` is none if the school has no terms, and `statement` if the family isn't in that one.
 pub data FamilyTerm {
@@ -50,7 +59,11 @@ export query of_family(
 fn statement_for(db: State, viewer: Viewer, term: ListedTerm, family_id: Str) -> Statement? {
   saved = try access.find_ledger(db, viewer, term.id, family_id)
   logged = entries.of_family(db, viewer, term.id, family_id)
-  Statement { standing: standing_of(term, saved, logged), entries: logged }
+  Statement {
+    standing: standing_of(term, saved, logged),
+    entries: logged,
+    gifts: saved.gifts.map(gift => gifts.shown(db, gift)),
+  }
 }
 
 fn standing_of(term: ListedTerm, saved: Ledger, logged: [ShownEntry]) -> Standing {
@@ -59,6 +72,8 @@ fn standing_of(term: ListedTerm, saved: Ledger, logged: [ShownEntry]) -> Standin
     required: saved.required,
     approved: saved.approved,
     waiting: logged.filter(entry => entry.verdict is :waiting).sum(entry => entry.work.hours),
+    given: saved.given(),
+    spare: saved.spare(),
     remaining,
     fee: fee_for(remaining, term.plan.rate),
   }

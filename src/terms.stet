@@ -3,6 +3,7 @@ import calls { Edit }
 import time
 import server/backend { Staff, Tx, User }
 import ./access
+import ./gifts
 import ./ledger { Ledger }
 import ./rows { Term, TermPlan }
 import ./state { State }
@@ -39,6 +40,8 @@ export mutation add(_: Staff, edit db: State, edit tx: Tx, plan: TermPlan) -> Te
   id = tx.new_id()
   db.terms.insert(id, Term { plan })
   for (family_id, family) in db.families.all().to_list() {
+    invariant state.is_bookkeeping(old db, db)
+
     if family.is_enrolled { db.start_ledger(id, family_id, plan.required) }
   }
 
@@ -51,9 +54,13 @@ export mutation update(staff: Staff, edit db: State, id: Text, change: Edit<Term
   check_days(plan)
   db.terms.put(id, Term { plan })
   for family_id in db.families.all().keys() {
+    invariant state.is_bookkeeping(old db, db)
+
     saved = access.find_ledger(db, viewer, id, family_id) else continue
     if saved.has_own_requirement { continue }
-    db.put_ledger(id, family_id, Ledger { ..saved, required: plan.required })
+    changed = Ledger { ..saved, required: plan.required }
+    gifts.check_still_spare(db, family_id, changed)
+    db.put_ledger(id, family_id, changed)
   }
 
   plan

@@ -1,11 +1,13 @@
 // A small school for the scenes to play in. A scene starts on March 1, 2027.
-import calls { Seen }
+import calls { Edit, Seen }
 import test_tabs { BrowserTab, css }
 import time
 import server/scenarios { TestClient }
 import ./account { signed_in }
 import ./entries { ShownEntry }
 import ./families
+import ./gifts
+import ./ledger { HoursGiven, Requirement }
 import ./people { invited }
 import ./review
 import ./rows { HoursWorked, TermPlan, Title, Work }
@@ -55,6 +57,17 @@ pub fn School.work(self, parent: TestClient, hours: HoursWorked) -> ShownEntry {
   entry = @log(parent, hours)
   @cora.send(Server.review.approve(Seen.of(entry)))
   ShownEntry { ..entry, verdict: :approved, decided_by: "Coordinator" }
+}
+
+pub fn School.give(self, parent: TestClient, hours: HoursGiven) {
+  parent.send(Server.gifts.give(@term_id, hours))
+}
+
+pub fn School.require_of_all(self, required: Requirement) {
+  _ = @cora.send(Server.terms.update(@term_id, Edit.of(spring(), TermPlan {
+    ..spring(),
+    required,
+  })))
 }
 
 pub fn statement(parent: TestClient, term_id: Text? = none) -> Statement {

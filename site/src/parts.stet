@@ -40,3 +40,10 @@ pub view WorkCell(work: Work) {
     if not work.note.is_blank() { <small>{work.note}</small> }
   </div>
 }
+
+pub view Card(title: Str, icon: icons.Drawing, children: view(), ...div) {
+  <div class="card stack" ...>
+    <h2 class="with-icon"><Icon name={icon}/>{title}</h2>
+    children()
+  </div>
+}

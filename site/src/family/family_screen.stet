@@ -8,6 +8,7 @@ import ../parts { Empty }
 import ../term_picker { TermPicker }
 import ../wording { term_days }
 import ./entry_table { EntryTable }
+import ./giving_card { GivingCard }
 import ./standing_card { StandingCard }
 import ./work_forms { LogDialog }
 
@@ -36,6 +37,7 @@ view FamilyView(family: FamilyTerm, on.pick: Text) {
     <FamilyHeader family={family} term={term} on.pick={on.pick(value)}/>
     if family.statement is some(statement) {
       <StandingCard standing={statement.standing} term={term}/>
+      <GivingCard family={family} term={term} statement={statement}/>
       <EntryTable logged={statement.entries} term={term} family={family}/>
     } else {
       <Empty icon={icons.calendar}><p>"This family isn't in {term.plan.name}."</p></Empty>
