@@ -8,6 +8,7 @@ The brief is silent on these. Each says what the app does until the owner decide
 3. **What if a gap is less than an hour?** The family gets just that part, and the rest stays in the pool.
 4. **What happens to hours that nobody needs?** They lapse with the term, whether they were pooled or kept.
 5. **May a coordinator approve their own family's hours?** Yes, since a small school may have only one coordinator. Each approval shows who made it.
+6. **Is it enough that nobody learns who asked?** A family that asks and gets less than the pool holds can work out that someone else has asked, and roughly how short they are, though not who they are. A family that doesn't ask can't tell even that.
 
 ## Rules that must always hold
 ### Who may see and do what
@@ -40,3 +41,5 @@ The brief is silent on these. Each says what the app does until the owner decide
 - Hours go by the quarter hour. Fees are in dollars, and a fraction of a cent is dropped.
 - Hours can be logged until a term is closed, even after its last day, but not for a day that has yet to begin anywhere on Earth. If a term's dates are changed, the hours already in it stay.
 - Screens open on the last term to have begun, by the date in UTC, or else on the first that will.
+- A parent can't take back a gift, but a coordinator can return it. An approval can't be undone, or a requirement raised, while a gift rests on it.
+- Only a family that's short can ask for help. Its gap counts approved hours alone. If it withdraws and asks again, it goes last in a tie.

@@ -3,7 +3,9 @@
 import calls
 import server/backend { Staff, User }
 import server/private_rows { Private }
+import /share/units { Hours }
 import ./ledger { Ledger }
+import ./pool { Pool }
 import ./roles
 import ./rows { Entry, Family }
 import ./state { State }
@@ -87,4 +89,22 @@ pub fn entries_of(db: State, who: Viewer, term_id: Str, family_id: Str) -> List<
   }
 
   found
+}
+
+// All that a family may know of the pool.
+pub data PoolShare { total: Hours, covered: Hours }
+
+// One family's share depends on every ledger in the term, so this looks inside them all.
+pub fn share_of_pool(db: State, who: Viewer, term_id: Str, family_id: Str) -> PoolShare {
+  claim if succeeds { who.is_coordinator or who.family_id == family_id }
+
+  if not who.may_see(family_id) { fail calls.not_found() }
+  var ledgers = List<(Text, Ledger)>()
+  for stored in db.ledgers.all().under(term_id).values() {
+    row = stored.read(private_rows.read_as(stored.owner)) else panic("an owner can read their row")
+    ledgers.push((stored.owner, row))
+  }
+
+  whole = Pool(ledgers)
+  PoolShare { total: whole.given, covered: whole.share_of(family_id) }
 }

@@ -1,12 +1,16 @@
+import calls { Edit, Seen }
 import server/access_test { Customer }
-import server/scenarios { anonymous }
+import server/scenarios { TestClient, anonymous }
 import server/two_worlds
 import ./account { joined, signed_in }
+import ./gifts
+import ./help
 import ./main { play }
 import ./people { invited }
 import ./rows { Note, Title, Work }
-import ./test_school { School, work_of }
+import ./test_school { School }
 import ./entries
+import ./review
 
 // This finds each export by itself, and fails if one lets a family see or change what's another's,
 // or use what's only for coordinators.
@@ -26,14 +30,87 @@ test "each route keeps users apart" with scenarios {
 test "only a coordinator can tell what a parent's email address is" with scenarios {
   set_time_limit(5m)
   two_worlds.run(play, worlds => {
-    (admin, (bo, _)) = (signed_in("admin"), invited("bo"))
+    (school, giver) = school_with_a_pool()
     _ = worlds.secretly_either(
-      owner: admin,
-      outsiders: [bo, anonymous()],
-      () => admin.post_call(Server.people.invite("Ann", "ann@example.com", :parent, none)),
-      () => admin.post_call(Server.people.invite("Ann", "amy@example.com", :parent, none)),
+      owner: school.cora,
+      outsiders: [giver, anonymous()],
+      () => school.cora.post_call(Server.people.invite("Ann", "ann@example.com", :parent, none)),
+      () => school.cora.post_call(Server.people.invite("Ann", "amy@example.com", :parent, none)),
     )
   })
+}
+
+// A family that asks is shown its share, which has to depend on the others'. The next test is for
+// it.
+test "a family that hasn't asked for help can't tell whether anyone has" with scenarios {
+  set_time_limit(5m)
+  two_worlds.run(
+    play,
+    worlds => {
+      (school, giver) = school_with_a_pool()
+      ((ann, _), (bo, _)) = (school.family("Alder", "ann"), school.family("Birch", "bo"))
+      _ = worlds.secretly(
+        owner: ann,
+        outsiders: [giver, bo, joined("mal"), anonymous()],
+        () => ann.post_call(Server.help.ask(school.term_id, "We have a new baby.")),
+      )
+    },
+    except: ["POST /_calls/help/ask"],
+  )
+}
+
+test "a family that shares the pool can't tell whom with" with scenarios {
+  set_time_limit(5m)
+  two_worlds.run(play, worlds => {
+    (school, giver) = school_with_a_pool()
+    ((ann, _), (bo, _)) = (school.family("Alder", "ann"), school.family("Birch", "bo"))
+    (cy, _) = school.family("Cedar", "cy")
+    school.ask(cy)
+    asking = Server.help.ask(school.term_id, "")
+    _ = worlds.secretly_either(
+      owner: school.cora,
+      outsiders: [cy, giver],
+      () => ann.post_call(asking),
+      () => bo.post_call(asking),
+    )
+  })
+}
+
+test "a family that's helped can't tell who gave" with scenarios {
+  set_time_limit(5m)
+  two_worlds.run(play, worlds => {
+    (school, giver) = school_with_a_pool()
+    ((ann, _), (bo, _)) = (school.family("Alder", "ann"), school.family("Birch", "bo"))
+    (cy, _) = school.family("Cedar", "cy")
+    school.ask(cy)
+    _ = (school.work(ann, 12), school.work(bo, 12))
+    giving = Server.gifts.give(school.term_id, 2)
+    _ = worlds.secretly_either(
+      owner: school.cora,
+      outsiders: [cy, giver],
+      () => ann.post_call(giving),
+      () => bo.post_call(giving),
+    )
+  })
+}
+
+// Also returns the parent who gave.
+fn school_with_a_pool() -> (School, TestClient) {
+  school = School()
+  (giver, _) = school.family("Ginkgo", "gil")
+  _ = school.work(giver, 20)
+  school.give(giver, 5)
+  edit_and_remove_hours(school, giver, "")
+  expect giver.send(Server.review.approve_all(Seen.of([school.log(giver, 1)]))) fails e
+    and e.kind is :forbidden
+  (school, giver)
+}
+
+// The tests can't make up these calls, whose arguments have to agree, so they copy them.
+fn edit_and_remove_hours(school: School, parent: TestClient, note: Note) {
+  parent.send(Server.entries.remove(Seen.of(school.log(parent, 1))))
+  entry = school.log(parent, 2)
+  _ = parent.send(Server.entries.update(entry.id, Edit.of(entry.work, Work { ..entry.work, note })))
 }
 
 // Each set-up adds a term of its own, since the test may have edited the last one's as a
@@ -46,9 +123,10 @@ fn set_up_users(name: Str) -> Customer {
   school = School()
   (user, _) = school.family(Title.of(name) else panic("that's short"), name)
   note = Note.of("{name} swept") else panic("that's short")
-  _ = user.send(Server.entries.log(school.term_id, Work { ..work_of(2), note }))
+  user.send(Server.help.ask(school.term_id, note))
   _ = school.work(user, 20)
   school.give(user, 1)
+  edit_and_remove_hours(school, user, note)
   Customer {
     people: [user],
     staff: [copy admin],

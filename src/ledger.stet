@@ -1,5 +1,6 @@
 // One family's hours for one term, and the sums that follow from them.
 import /share/units { Hours, Usd, is_in_quarters }
+import ./rows { Note }
 
 pub type Requirement = Hours
   where 0 <= it <= 500 and is_in_quarters(it), "Enter 0 to 500 hours, to the quarter hour."
@@ -11,11 +12,15 @@ pub type HoursGiven = Hours
 
 pub data Gift { id: Text, hours: HoursGiven, given_by: Text, given_at: Moment }
 
+// A request for help from the pool.
+pub data Request { asked_at: Moment, note: Note }
+
 pub data Ledger {
   required: Requirement,
   has_own_requirement: Bool = false,  // If not, `required` follows the term's.
   approved: Hours = 0,
   gifts: List<Gift> = [],
+  request: Request? = none,
 }
 
 // The hours that the family is short, before any help from the pool.

@@ -6,6 +6,7 @@ import ./account_mail
 import ./entries
 import ./families
 import ./gifts
+import ./help
 import ./people
 import ./reset
 import ./review
@@ -26,6 +27,7 @@ pub fn add(edit router: backend.Router) {
   entries.add_routes(edit router)
   families.add_routes(edit router)
   gifts.add_routes(edit router)
+  help.add_routes(edit router)
   people.add_routes(edit router)
   reset.add_routes(edit router)
   review.add_routes(edit router)

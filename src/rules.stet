@@ -83,7 +83,7 @@ fn acts_only_for_own_family(before: State, after: State, user_id: Str) -> Bool {
   home = before.homes.get(user_id)
   after.ledgers.all_changes(before.ledgers, ((_, family_id), old_row, new_row) => {
     (was, now) = (ledger_in(old_row), ledger_in(new_row))
-    home == family_id or now.gifts.all(gift => was.gifts.has(gift))
+    home == family_id or (now.request == was.request and now.gifts.all(gift => was.gifts.has(gift)))
   })
 }
 
@@ -120,6 +120,8 @@ pub spec fn is_bookkeeping(before: State, after: State) -> Bool {
       (old_row, new_row) = (before.ledgers.row(key), after.ledgers.row(key))
       (was, now) = (ledger_in(old_row), ledger_in(new_row))
       identical(old_row, new_row)
-        or (identical(was.gifts, now.gifts) and not has_given_too_much(now))
+        or (identical(was.gifts, now.gifts)
+          and identical(was.request, now.request)
+          and not has_given_too_much(now))
     })
 }

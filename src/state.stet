@@ -95,7 +95,7 @@ pub State is saved_state.Stored {
     proved require kept_days
 
     kept_own_name = tx.keeps_rule(
-      "nobody gives hours in another family's name",
+      "nobody gives hours or asks for help in another family's name",
       acts_only_for_own_family(before, after, tx.user_id),
     )
     proved require kept_own_name

@@ -1,6 +1,6 @@
 // These tests break each rule on purpose. The mutations never do, so nothing else would notice if
 // one were weakened.
-import ./ledger { Gift, HoursGiven }
+import ./ledger { Gift, HoursGiven, Request }
 import ./rows { Work }
 import ./test_school { spring, work_of }
 
@@ -108,8 +108,12 @@ test "only approved hours above a family's own requirement are given away" {
   expect not is_allowed("cora", after_a_gift(), db => put_gifts(edit db, [1], required: 11.25))
 }
 
-test "nobody gives hours in another family's name" {
+test "nobody gives hours or asks for help in another family's name" {
   expect not is_allowed(each("bo", "cora"), db => put_gifts(edit db, [1]))
+
+  asking = Ledger { ..alders_ledger(), request: Request { asked_at: Moment.epoch(), note: "" } }
+  (user_id, may) = each(("ann", true), ("bo", false), ("cora", false))
+  expect is_allowed(user_id, db => db.put_ledger("spring", "alder", asking)) == may
 }
 
 test "only a coordinator changes what a family owes, or returns a gift" {

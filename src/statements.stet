@@ -5,7 +5,7 @@ import ./access { Viewer }
 import ./entries { ShownEntry }
 import ./families
 import ./gifts { ShownGift }
-import ./ledger { Ledger, fee_for }
+import ./ledger { Ledger, Request, fee_for }
 import ./state { State }
 import ./terms { ListedTerm }
 
@@ -16,11 +16,18 @@ pub data Standing {
   waiting: Hours,
   given: Hours,
   spare: Hours,
+  covered: Hours,
   remaining: Hours,
   fee: Usd,
 }
 
-pub data Statement { standing: Standing, entries: List<ShownEntry>, gifts: List<ShownGift> }
+pub data Statement {
+  standing: Standing,
+  entries: List<ShownEntry>,
+  gifts: List<ShownGift>,
+  request: Request?,
+  pool_total: Hours,
+}
 
 // `term` is none if the school has no terms, and `statement` if the family isn't in that one.
 pub data FamilyTerm {
@@ -59,21 +66,25 @@ export query of_family(
 fn statement_for(db: State, viewer: Viewer, term: ListedTerm, family_id: Str) -> Statement? {
   saved = try access.find_ledger(db, viewer, term.id, family_id)
   logged = entries.of_family(db, viewer, term.id, family_id)
+  share = access.share_of_pool(db, viewer, term.id, family_id)
   Statement {
-    standing: standing_of(term, saved, logged),
+    standing: standing_of(term, saved, logged, share.covered),
     entries: logged,
     gifts: saved.gifts.map(gift => gifts.shown(db, gift)),
+    request: saved.request,
+    pool_total: share.total,
   }
 }
 
-fn standing_of(term: ListedTerm, saved: Ledger, logged: [ShownEntry]) -> Standing {
-  remaining = saved.gap()
+fn standing_of(term: ListedTerm, saved: Ledger, logged: [ShownEntry], covered: Hours) -> Standing {
+  remaining = saved.gap() - covered
   Standing {
     required: saved.required,
     approved: saved.approved,
     waiting: logged.filter(entry => entry.verdict is :waiting).sum(entry => entry.work.hours),
     given: saved.given(),
     spare: saved.spare(),
+    covered,
     remaining,
     fee: fee_for(remaining, term.plan.rate),
   }

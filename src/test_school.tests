@@ -7,6 +7,7 @@ import ./account { signed_in }
 import ./entries { ShownEntry }
 import ./families
 import ./gifts
+import ./help
 import ./ledger { HoursGiven, Requirement }
 import ./people { invited }
 import ./review
@@ -62,6 +63,8 @@ pub fn School.work(self, parent: TestClient, hours: HoursWorked) -> ShownEntry {
 pub fn School.give(self, parent: TestClient, hours: HoursGiven) {
   parent.send(Server.gifts.give(@term_id, hours))
 }
+
+pub fn School.ask(self, parent: TestClient) { parent.send(Server.help.ask(@term_id, "")) }
 
 pub fn School.require_of_all(self, required: Requirement) {
   _ = @cora.send(Server.terms.update(@term_id, Edit.of(spring(), TermPlan {

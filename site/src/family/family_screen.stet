@@ -9,6 +9,7 @@ import ../term_picker { TermPicker }
 import ../wording { term_days }
 import ./entry_table { EntryTable }
 import ./giving_card { GivingCard }
+import ./help_card { HelpCard }
 import ./standing_card { StandingCard }
 import ./work_forms { LogDialog }
 
@@ -37,7 +38,10 @@ view FamilyView(family: FamilyTerm, on.pick: Text) {
     <FamilyHeader family={family} term={term} on.pick={on.pick(value)}/>
     if family.statement is some(statement) {
       <StandingCard standing={statement.standing} term={term}/>
-      <GivingCard family={family} term={term} statement={statement}/>
+      <div class="columns">
+        <HelpCard family={family} term={term} statement={statement}/>
+        <GivingCard family={family} term={term} statement={statement}/>
+      </div>
       <EntryTable logged={statement.entries} term={term} family={family}/>
     } else {
       <Empty icon={icons.calendar}><p>"This family isn't in {term.plan.name}."</p></Empty>

@@ -15,6 +15,9 @@ pub view StandingCard(standing: Standing, term: ListedTerm) {
         value={figure(standing.approved)}
         note={if standing.waiting > 0 { "{figure(standing.waiting)} more waiting" } else { "" }}
       />
+      if standing.covered > 0 {
+        <Stat label="From the pool" value={figure(standing.covered)}/>
+      }
       <Stat label="Remaining" value={figure(standing.remaining)}/>
       <Stat
         label="Fee if the term ended today"
@@ -27,5 +30,5 @@ pub view StandingCard(standing: Standing, term: ListedTerm) {
 
 fn headline(standing: Standing) -> Text {
   if standing.remaining > 0 { return "{in_words(standing.remaining)} to go" }
-  "All hours done"
+  if standing.covered > 0 { "The pool covers the rest" } else { "All hours done" }
 }
