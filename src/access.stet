@@ -91,20 +91,34 @@ pub fn entries_of(db: State, who: Viewer, term_id: Str, family_id: Str) -> List<
   found
 }
 
+// ## The pool
+
+// Every ledger in a term, each after its family's id.
+pub fn all_ledgers(db: State, who: Viewer, term_id: Str) -> List<(Text, Ledger)> {
+  claim succeeds == who.is_coordinator
+
+  if not who.is_coordinator { fail calls.forbidden("Only a coordinator can see every family.") }
+  unlock_ledgers(db, term_id)
+}
+
 // All that a family may know of the pool.
 pub data PoolShare { total: Hours, covered: Hours }
 
 // One family's share depends on every ledger in the term, so this looks inside them all.
 pub fn share_of_pool(db: State, who: Viewer, term_id: Str, family_id: Str) -> PoolShare {
-  claim if succeeds { who.is_coordinator or who.family_id == family_id }
+  claim succeeds == (who.is_coordinator or who.family_id == family_id)
 
   if not who.may_see(family_id) { fail calls.not_found() }
+  whole = Pool(unlock_ledgers(db, term_id))
+  PoolShare { total: whole.given, covered: whole.share_of(family_id) }
+}
+
+fn unlock_ledgers(db: State, term_id: Str) -> List<(Text, Ledger)> {
   var ledgers = List<(Text, Ledger)>()
   for stored in db.ledgers.all().under(term_id).values() {
     row = stored.read(private_rows.read_as(stored.owner)) else panic("an owner can read their row")
     ledgers.push((stored.owner, row))
   }
 
-  whole = Pool(ledgers)
-  PoolShare { total: whole.given, covered: whole.share_of(family_id) }
+  ledgers
 }

@@ -20,6 +20,7 @@ import ./state { database }
 // Nothing else can look inside a family's rows.
 claim never uses private_rows.read_as except [
   access.Viewer.open,
+  access.all_ledgers,
   access.share_of_pool,
   state.State.rules,
   state.State.invariants,

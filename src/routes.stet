@@ -7,6 +7,7 @@ import ./entries
 import ./families
 import ./gifts
 import ./help
+import ./overview
 import ./people
 import ./reset
 import ./review
@@ -28,6 +29,7 @@ pub fn add(edit router: backend.Router) {
   families.add_routes(edit router)
   gifts.add_routes(edit router)
   help.add_routes(edit router)
+  overview.add_routes(edit router)
   people.add_routes(edit router)
   reset.add_routes(edit router)
   review.add_routes(edit router)

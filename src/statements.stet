@@ -1,4 +1,5 @@
 // What a family sees of its own term, and what a coordinator sees of any family's.
+import fields
 import server/backend { Now, User }
 import /share/units { Hours, Usd }
 import ./access { Viewer }
@@ -20,6 +21,8 @@ pub data Standing {
   remaining: Hours,
   fee: Usd,
 }
+
+pub Standing is fields.Fields
 
 pub data Statement {
   standing: Standing,
@@ -76,7 +79,7 @@ fn statement_for(db: State, viewer: Viewer, term: ListedTerm, family_id: Str) ->
   }
 }
 
-fn standing_of(term: ListedTerm, saved: Ledger, logged: [ShownEntry], covered: Hours) -> Standing {
+pub fn standing_of(term: ListedTerm, saved: Ledger, logged: [ShownEntry], covered: Hours) -> Standing {
   remaining = saved.gap() - covered
   Standing {
     required: saved.required,

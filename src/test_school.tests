@@ -73,6 +73,18 @@ pub fn School.require_of_all(self, required: Requirement) {
   })))
 }
 
+// Adds four families, and returns their parents. The Alders give 5 of their 6 spare hours. The
+// Birches and the Cedars ask, and are 3.5 and 6 short. The Dogwoods do nothing.
+pub fn School.fill(self) -> (TestClient, TestClient, TestClient, TestClient) {
+  ((ann, _), (bo, _)) = (@family("Alder", "ann"), @family("Birch", "bo"))
+  ((cy, _), (di, _)) = (@family("Cedar", "cy"), @family("Dogwood", "di"))
+  _ = (@work(ann, 16), @work(bo, 6.5), @work(cy, 4))
+  @give(ann, 5)
+  @ask(bo)
+  @ask(cy)
+  (ann, bo, cy, di)
+}
+
 pub fn statement(parent: TestClient, term_id: Text? = none) -> Statement {
   parent.send(Server.statements.of_family(none, term_id))?.statement else panic("not in the term")
 }

@@ -4,6 +4,8 @@ import calls { CallError }
 import site
 import ./layout { Doorstep }
 import ./account_screen
+import ./coordinator/overview_screen
+import ./coordinator/pool_screen
 import ./coordinator/review_screen
 import ./family/family_screen
 import ./setup/families_screen

@@ -61,10 +61,12 @@ view CoordinatorNav(has_family: Bool) {
     if has_family {
       <NavLink to="/" section="" icon={icons.house}>"My family"</NavLink>
     }
+    <NavLink to="/families" section="families" icon={icons.users}>"Overview"</NavLink>
     <NavLink to="/review" section="review" icon={icons.clipboard_check}>
       "Review"
       if @waiting > 0 { <span class="badge primary">"{@waiting}"</span> }
     </NavLink>
+    <NavLink to="/pool" section="pool" icon={icons.heart_handshake}>"Pool"</NavLink>
     <NavLink to="/setup/families" section="setup" icon={icons.settings}>"Setup"</NavLink>
   </nav>
 }

@@ -1,6 +1,8 @@
 // One family's term. Parents see their own, and a coordinator can see any.
 import icons { Icon }
 import locale
+import router
+import /src/account
 import /src/statements { FamilyTerm }
 import /src/terms { ListedTerm }
 import ../layout { Shell }
@@ -15,10 +17,17 @@ import ./work_forms { LogDialog }
 
 view OwnFamilyScreen(edit term: Text? = none) at "/" in Shell {
   live found = await Server.statements.of_family(none, @term)
+  live me = await Server.account.me()
+
+  task leave_for_overview {
+    run while @me.is_coordinator and not @me.has_family
+
+    router.replace("/families")
+  }
 
   if @found is some(family) {
     <FamilyView family={family} on.pick={@term = value}/>
-  } else {
+  } else if not @me.is_coordinator {
     <h1>"Welcome"</h1>
     <Empty icon={icons.house}>
       <p>"You aren't in a family yet. Ask the coordinator to add you to yours."</p>

@@ -1,0 +1,76 @@
+// Every family's hours and fee for a term.
+import extra/data_table { DataTable, column }
+import /share/units { Hours, figure }
+import /src/overview { FamilyLine, TermOverview }
+import ../layout { Shell }
+import ../parts { Stat }
+import ../term_picker { TermPicker }
+import ../wording { dollars, term_days }
+import ./first_steps { FirstSteps }
+
+view OverviewScreen(edit term: Text? = none) at "/families" in Shell {
+  live found = await Server.overview.of_term(@term)
+
+  <title>"Overview"</title>
+  if @found is some(shown) {
+    <header>
+      <hgroup><h1>"Overview"</h1><p>{term_days(shown.term.plan)}</p></hgroup>
+      <TermPicker shown={shown.term} on.pick={@term = value}/>
+    </header>
+    <Totals shown={shown}/>
+    <FamilyTable shown={shown}/>
+  } else {
+    <FirstSteps/>
+  }
+}
+
+view Totals(shown: TermOverview) {
+  live all = shown.families.map(family => family.standing)
+
+  <dl class="stats card">
+    <Stat label="Families with no fee" value="{@all.count(it => it.fee == 0)} of {@all.size}"/>
+    <Stat label="Hours approved" value={figure(@all.sum(it => it.approved))}/>
+    <Stat label="Covered by the pool" value={figure(@all.sum(it => it.covered))}/>
+    <Stat label="Hours remaining" value={figure(@all.sum(it => it.remaining))}/>
+    <Stat label="Fees as things stand" value={dollars(@all.sum(it => it.fee))}/>
+  </dl>
+}
+
+view FamilyTable(shown: TermOverview) {
+  live columns = [
+    column("name", "Family", cell_class: "card-top"),
+    column("standing.required", "Required"),
+    column("standing.approved", "Approved"),
+    column("standing.given", "Given", cell_class: "wide-only"),
+    column("standing.covered", "From pool"),
+    column("standing.remaining", "Remaining"),
+    column("standing.fee", "Fee"),
+  ]
+  live table = data_table.table(shown.families, family => family.id, @columns, default_sort: "name")
+
+  <DataTable table={@table} label="Families" empty="No families are in this term. Add them under Setup.">
+    view cell(family, field) {
+      standing = family.standing
+      match field {
+        "name" => <NameCell family={family} term_id={shown.term.id}/>
+        "standing.required" => "{figure(standing.required)}"
+        "standing.approved" => "{figure(standing.approved)}"
+        "standing.given" => "{unless_zero(standing.given)}"
+        "standing.covered" => "{unless_zero(standing.covered)}"
+        "standing.remaining" => "{unless_zero(standing.remaining)}"
+        else => if standing.fee > 0 { <strong>{dollars(standing.fee)}</strong> } else { "–" }
+      }
+    }
+  </DataTable>
+}
+
+view NameCell(family: FamilyLine, term_id: Str) {
+  <span class="with-badges">
+    <a href="/families/{family.id}?term={term_id}">{family.name}</a>
+    if family.has_asked { " " <span class="badge pooled">"Asked"</span> }
+  </span>
+}
+
+fn unless_zero(hours: Hours) -> Text {
+  if hours == 0 { "–" } else { figure(hours) }
+}

@@ -1,0 +1,94 @@
+// What a coordinator sees of a whole term.
+import fields
+import server/backend { Now, Staff }
+import /share/units { Hours }
+import ./access { Viewer }
+import ./entries
+import ./pool { Pool }
+import ./state { State }
+import ./statements { Standing }
+import ./terms { ListedTerm }
+
+pub data FamilyLine { key id: Text, name: Text, has_asked: Bool, standing: Standing }
+
+pub FamilyLine is fields.Fields
+
+pub data TermOverview { term: ListedTerm, families: List<FamilyLine> }
+
+// This is none if the school has no terms.
+export query of_term(staff: Staff, now: Now, db: State, term_id: Text?) -> TermOverview? {
+  term = try terms.chosen_or_current(db, term_id, now)
+  TermOverview { families: family_lines(db, access.coordinator(db, staff), term), term }
+}
+
+pub fn family_lines(db: State, viewer: Viewer, term: ListedTerm) -> List<FamilyLine> {
+  ledgers = access.all_ledgers(db, viewer, term.id)
+  whole = Pool(ledgers)
+  ledgers.map(((id, row)) => FamilyLine {
+    id,
+    name: access.family_of(db, viewer, id).name,
+    has_asked: row.request is not none,
+    standing: statements.standing_of(
+      term,
+      row,
+      entries.of_family(db, viewer, term.id, id),
+      whole.share_of(id),
+    ),
+  })
+}
+
+// One hour that a family gets, or part of one. The pool's first is number 1.
+pub data PooledHour { key number: Int, hours: Hours }
+
+pub data AskerLine {
+  key id: Text,
+  name: Text,
+  asked_at: Moment,
+  note: Text,
+  gap: Hours,
+  remaining: Hours,
+  received: List<PooledHour> = [],
+}
+
+pub data GiverLine { key id: Text, name: Text, given: Hours }
+
+pub data PoolOverview { term: ListedTerm, askers: List<AskerLine>, givers: List<GiverLine> }
+
+export query of_pool(staff: Staff, now: Now, db: State, term_id: Text?) -> PoolOverview? {
+  viewer = access.coordinator(db, staff)
+  term = try terms.chosen_or_current(db, term_id, now)
+  ledgers = access.all_ledgers(db, viewer, term.id)
+  givers = ledgers
+    .map(((id, row)) => GiverLine {
+      id,
+      name: access.family_of(db, viewer, id).name,
+      given: row.given(),
+    })
+    .filter(giver => giver.given > 0)
+
+  PoolOverview {
+    term,
+    askers: asker_lines(db, viewer, Pool(ledgers)).sorted_by(asker => -asker.gap),
+    givers: givers.sorted_by(giver => -giver.given),
+  }
+}
+
+fn asker_lines(db: State, viewer: Viewer, whole: Pool) -> List<AskerLine> {
+  var lines = List<AskerLine>()
+  for position, asker in whole.askers {
+    lines.push(AskerLine {
+      id: asker.family_id,
+      name: access.family_of(db, viewer, asker.family_id).name,
+      asked_at: asker.request.asked_at,
+      note: asker.request.note,
+      gap: asker.gap,
+      remaining: whole.spread.remaining[position],
+    })
+  }
+
+  for i, turn in whole.spread.turns {
+    lines[turn.family].received.push(PooledHour { number: i + 1, hours: turn.hours })
+  }
+
+  lines
+}

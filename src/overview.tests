@@ -1,0 +1,55 @@
+import test_tabs { css }
+import server/scenarios
+import ./account { signed_in }
+import ./main { play }
+import ./test_school { School, figures, table_rows }
+
+with scenarios
+
+test "the overview has each family's hours and fee, and their totals" with test_tabs {
+  play(() => {
+    school = School()
+    _ = school.fill()
+    tab = school.cora.open_tab("/")
+    expect figures(tab) == ["1 of 4", "26.5", "5", "14.5", "$435"]
+    expect table_rows(tab) == [
+      "Alder 10 16 5 – – –",
+      "Birch Asked 10 6.5 – 1 2.5 $75",
+      "Cedar Asked 10 4 – 4 2 $60",
+      "Dogwood 10 0 – – 10 $300",
+    ]
+  })
+}
+
+test "the pool's screen shows where each hour goes" with test_tabs {
+  play(() => {
+    school = School()
+    _ = school.fill()
+    tab = school.cora.open_tab("/pool")
+    expect figures(tab) == ["5", "5", "0", "4.5"]
+    expect tab.texts(css(".askers a")) == ["Cedar", "Birch"]
+    expect tab.texts(css(".askers .sum"))
+      == ["6 short − 4 covered = 2 remaining", "3.5 short − 1 covered = 2.5 remaining"]
+    expect tab.texts(css(".blocks .pooled")) == ["1", "2", "3", "5", "4"]
+    expect tab.count(css(".blocks span")) == 5 + 2 + 3
+    expect tab.texts(css(".giving li")) == ["Alder 5 hours"]
+
+    school.require_of_all(7)
+    tab.reload()
+    expect figures(tab) == ["5", "3.5", "1.5", "0"]
+  })
+}
+
+test "a parent can't open either screen" {
+  play(() => {
+    (ann, _) = School().family("Alder", "ann")
+    expect ann.send(Server.overview.of_term(none)) fails e and e.kind is :forbidden
+    expect ann.send(Server.overview.of_pool(none)) fails e and e.kind is :forbidden
+  })
+}
+
+test "a new school's coordinator is shown what to do first" with test_tabs {
+  play(() => {
+    expect signed_in("admin").open_tab(each("/", "/pool")).is_visible("Let's set up your school")
+  })
+}
