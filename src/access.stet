@@ -97,7 +97,10 @@ pub fn entries_of(db: State, who: Viewer, term_id: Str, family_id: Str) -> List<
 pub fn all_ledgers(db: State, who: Viewer, term_id: Str) -> List<(Text, Ledger)> {
   claim succeeds == who.is_coordinator
 
-  if not who.is_coordinator { fail calls.forbidden("Only a coordinator can see every family.") }
+  if not who.is_coordinator {
+    fail calls.forbidden("Only a coordinator can see every family.")
+  }
+
   unlock_ledgers(db, term_id)
 }
 

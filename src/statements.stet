@@ -79,7 +79,12 @@ fn statement_for(db: State, viewer: Viewer, term: ListedTerm, family_id: Str) ->
   }
 }
 
-pub fn standing_of(term: ListedTerm, saved: Ledger, logged: [ShownEntry], covered: Hours) -> Standing {
+pub fn standing_of(
+  term: ListedTerm,
+  saved: Ledger,
+  logged: [ShownEntry],
+  covered: Hours,
+) -> Standing {
   remaining = saved.gap() - covered
   Standing {
     required: saved.required,

@@ -26,9 +26,13 @@ pub view Layout(children: view()) {
 }
 
 // Goes around the screens that a visitor can see.
-pub view Doorstep(children: view()) in Layout {
+pub view VisitorLayout(children: view()) in Layout { <Doorstep>children()</Doorstep> }
+
+pub view Doorstep(children: view()) {
   <main class="flow narrow doorstep">
-    <Brand/>
+    <hgroup>
+      <Brand/><p>"Log your co-op hours, and quietly share the ones you can spare."</p>
+    </hgroup>
     children()
   </main>
 }

@@ -48,7 +48,11 @@ view FamilyTable(shown: TermOverview) {
   ]
   live table = data_table.table(shown.families, family => family.id, @columns, default_sort: "name")
 
-  <DataTable table={@table} label="Families" empty="No families are in this term. Add them under Setup.">
+  <DataTable
+    table={@table}
+    label="Families"
+    empty="No families are in this term. Add them under Setup."
+  >
     view cell(family, field) {
       standing = family.standing
       match field {

@@ -90,7 +90,7 @@ view DecisionButtons(queued: QueuedEntry) {
   live what = "{describe(queued.entry.work)} for {queued.family}"
   var is_sending_back = false
 
-  <div class="row">
+  <div class="row decision">
     <button class="ghost small" aria-label="Send back {@what}" on.click={@is_sending_back = true}>
       "Send back"
     </button>

@@ -9,7 +9,7 @@ import /share/units { figure }
 import /src/entries { ShownEntry }
 import /src/statements { FamilyTerm }
 import /src/terms { ListedTerm }
-import ../parts { WorkCell }
+import ../parts { Card, WorkCell }
 import ../wording { describe }
 import ./work_forms { WorkEditor }
 import /src/review
@@ -25,8 +25,7 @@ pub view EntryTable(logged: List<ShownEntry>, term: ListedTerm, family: FamilyTe
   ]
   live table = data_table.table(logged, entry => entry.id, @columns, default_sort: "-work.day")
 
-  <section>
-    <h2>"Logged hours"</h2>
+  <Card title="Logged hours" icon={icons.clock} class="logged">
     <data_table.Table
       table={@table}
       label="Logged hours"
@@ -44,7 +43,7 @@ pub view EntryTable(logged: List<ShownEntry>, term: ListedTerm, family: FamilyTe
       }
     </data_table.Table>
     if @table.page_count > 1 { <data_table.Footer table={@table}/> }
-  </section>
+  </Card>
 }
 
 view VerdictCell(entry: ShownEntry) {

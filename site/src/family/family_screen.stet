@@ -2,8 +2,9 @@
 import icons { Icon }
 import locale
 import router
+import /share/units { in_words }
 import /src/account
-import /src/statements { FamilyTerm }
+import /src/statements { FamilyTerm, Statement }
 import /src/terms { ListedTerm }
 import ../layout { Shell }
 import ../parts { Empty }
@@ -47,11 +48,10 @@ view FamilyView(family: FamilyTerm, on.pick: Text) {
     <FamilyHeader family={family} term={term} on.pick={on.pick(value)}/>
     if family.statement is some(statement) {
       <StandingCard standing={statement.standing} term={term}/>
-      <div class="columns">
-        <HelpCard family={family} term={term} statement={statement}/>
-        <GivingCard family={family} term={term} statement={statement}/>
+      <div class="family-columns">
+        <PoolCards family={family} term={term} statement={statement}/>
+        <EntryTable logged={statement.entries} term={term} family={family}/>
       </div>
-      <EntryTable logged={statement.entries} term={term} family={family}/>
     } else {
       <Empty icon={icons.calendar}><p>"This family isn't in {term.plan.name}."</p></Empty>
     }
@@ -80,4 +80,18 @@ view FamilyHeader(family: FamilyTerm, term: ListedTerm, on.pick: Text) {
     }
   </header>
   if @is_logging { <LogDialog term={term} on.close={@is_logging = false}/> }
+}
+
+view PoolCards(family: FamilyTerm, term: ListedTerm, statement: Statement) {
+  live is_short = statement.standing.approved < statement.standing.required
+
+  <aside class="stack">
+    if not @is_short {
+      <GivingCard family={family} term={term} statement={statement}/>
+    }
+    if @is_short or statement.request is not none {
+      <HelpCard family={family} term={term} statement={statement}/>
+    }
+    <p class="muted">"{in_words(statement.pool_total)} given to the pool this term"</p>
+  </aside>
 }

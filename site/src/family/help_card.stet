@@ -32,17 +32,14 @@ pub view HelpCard(family: FamilyTerm, term: ListedTerm, statement: Statement) {
       if @may_act {
         <div><button on.click={withdraw()}>"Withdraw request"</button></div>
       }
-    } else if @may_act and statement.standing.remaining > 0 {
+    } else if @may_act {
       <p>
         "Some terms are harder than others. Ask, and hours that other families have given can cover yours. Only the coordinator will know."
       </p>
       <div><button on.click={@is_asking = true}>"Ask for help"</button></div>
     } else {
-      <p class="muted">
-        "Each hour in the pool goes to whichever family is furthest behind, among those who asked. Only the coordinator sees who they are."
-      </p>
+      <p class="muted">"This family hasn't asked for help."</p>
     }
-    <small class="pool-total">"{in_words(statement.pool_total)} given to the pool this term"</small>
   </Card>
   if @is_asking { <AskDialog term={term} on.close={@is_asking = false}/> }
 }

@@ -4,10 +4,12 @@ import /src/statements { Standing }
 import /src/terms { ListedTerm }
 import ../parts { Stat }
 import ../wording { dollars }
+import ./hours_bar { HoursBar }
 
 pub view StandingCard(standing: Standing, term: ListedTerm) {
   <div class="card stack standing">
     <h2>{headline(standing)}</h2>
+    <HoursBar standing={standing}/>
     <dl class="stats">
       <Stat label="Required" value={figure(standing.required)}/>
       <Stat
@@ -20,7 +22,7 @@ pub view StandingCard(standing: Standing, term: ListedTerm) {
       }
       <Stat label="Remaining" value={figure(standing.remaining)}/>
       <Stat
-        label="Fee if the term ended today"
+        label="Fee as things stand"
         value={dollars(standing.fee)}
         note="{dollars(term.plan.rate)} an hour"
       />

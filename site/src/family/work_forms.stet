@@ -60,7 +60,7 @@ view WorkFields(edit work: Draft<Work>) {
     <Field
       label="Hours worked"
       inputmode="decimal"
-      placeholder="1.5"
+      placeholder="Such as 1.5"
       value={edit @work.hours}
       required
       autofocus
