@@ -43,3 +43,4 @@ The brief is silent on these. Each says what the app does until the owner decide
 - Screens open on the last term to have begun, by the date in UTC, or else on the first that will.
 - A parent can't take back a gift, but a coordinator can return it. An approval can't be undone, or a requirement raised, while a gift rests on it.
 - Only a family that's short can ask for help. Its gap counts approved hours alone. If it withdraws and asks again, it goes last in a tie.
+- A family's requirement follows the term's, unless a coordinator has set a different one. A family that leaves still owes for the terms that it's in, until its requirement is lowered.

@@ -131,7 +131,7 @@ fn set_up_users(name: Str) -> Customer {
     people: [user],
     staff: [copy admin],
     staff_only: [
-      "/_calls/people/*", "/_calls/families/*", "/_calls/review/*", "/_calls/overview/*",
+      "/_calls/people/*", "/_calls/families/*", "/_calls/review/*", "/_calls/requirements/*", "/_calls/overview/*",
       "/_calls/gifts/give_back", "/_calls/terms/add", "/_calls/terms/update",
     ],
     refused: [(signed_out, "/_calls/account/me")],

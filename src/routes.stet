@@ -9,6 +9,7 @@ import ./gifts
 import ./help
 import ./overview
 import ./people
+import ./requirements
 import ./reset
 import ./review
 import ./state { database }
@@ -31,6 +32,7 @@ pub fn add(edit router: backend.Router) {
   help.add_routes(edit router)
   overview.add_routes(edit router)
   people.add_routes(edit router)
+  requirements.add_routes(edit router)
   reset.add_routes(edit router)
   review.add_routes(edit router)
   statements.add_routes(edit router)

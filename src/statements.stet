@@ -6,13 +6,13 @@ import ./access { Viewer }
 import ./entries { ShownEntry }
 import ./families
 import ./gifts { ShownGift }
-import ./ledger { Ledger, Request, fee_for }
+import ./ledger { Ledger, Request, Requirement, fee_for }
 import ./state { State }
 import ./terms { ListedTerm }
 
 // Where a family stands in a term. `remaining` is what the fee is charged on.
 pub data Standing {
-  required: Hours,
+  required: Requirement,
   approved: Hours,
   waiting: Hours,
   given: Hours,

@@ -4,6 +4,7 @@ import locale
 import router
 import /share/units { in_words }
 import /src/account
+import /src/requirements
 import /src/statements { FamilyTerm, Statement }
 import /src/terms { ListedTerm }
 import ../layout { Shell }
@@ -13,6 +14,7 @@ import ../wording { term_days }
 import ./entry_table { EntryTable }
 import ./giving_card { GivingCard }
 import ./help_card { HelpCard }
+import ./requirement_form { RequirementDialog }
 import ./standing_card { StandingCard }
 import ./work_forms { LogDialog }
 
@@ -53,7 +55,7 @@ view FamilyView(family: FamilyTerm, on.pick: Text) {
         <EntryTable logged={statement.entries} term={term} family={family}/>
       </div>
     } else {
-      <Empty icon={icons.calendar}><p>"This family isn't in {term.plan.name}."</p></Empty>
+      <NotInTerm family={family} term={term}/>
     }
   } else {
     <h1>"{family.name} family"</h1>
@@ -62,7 +64,9 @@ view FamilyView(family: FamilyTerm, on.pick: Text) {
 }
 
 view FamilyHeader(family: FamilyTerm, term: ListedTerm, on.pick: Text) {
+  live can_change = family.statement is not none and not term.is_closed
   var is_logging = false
+  var is_adjusting = false
 
   <header>
     <hgroup>
@@ -73,12 +77,16 @@ view FamilyHeader(family: FamilyTerm, term: ListedTerm, on.pick: Text) {
       </p>
     </hgroup>
     <TermPicker shown={term} on.pick={on.pick(value)}/>
-    if family.is_own and family.statement is not none and not term.is_closed {
+    if family.may_manage and @can_change { <button on.click={@is_adjusting = true}>"Change requirement"</button> }
+    if family.is_own and @can_change {
       <button class="primary" on.click={@is_logging = true}>
         <Icon name={icons.plus}/>"Log hours"
       </button>
     }
   </header>
+  if @is_adjusting and family.statement is some(statement) {
+    <RequirementDialog family_id={family.family_id} term={term} required={statement.standing.required} on.close={@is_adjusting = false}/>
+  }
   if @is_logging { <LogDialog term={term} on.close={@is_logging = false}/> }
 }
 
@@ -94,4 +102,13 @@ view PoolCards(family: FamilyTerm, term: ListedTerm, statement: Statement) {
     }
     <p class="muted">"{in_words(statement.pool_total)} given to the pool this term"</p>
   </aside>
+}
+
+view NotInTerm(family: FamilyTerm, term: ListedTerm) {
+  <Empty icon={icons.calendar}>
+    <p>"This family isn't in {term.plan.name}."</p>
+    if family.may_manage and not term.is_closed {
+      <button on.click={await Server.requirements.add_to_term(term.id, family.family_id)}>"Add it to {term.plan.name}"</button>
+    }
+  </Empty>
 }
