@@ -44,3 +44,4 @@ The brief is silent on these. Each says what the app does until the owner decide
 - A parent can't take back a gift, but a coordinator can return it. An approval can't be undone, or a requirement raised, while a gift rests on it.
 - Only a family that's short can ask for help. Its gap counts approved hours alone. If it withdraws and asks again, it goes last in a tie.
 - A family's requirement follows the term's, unless a coordinator has set a different one. A family that leaves still owes for the terms that it's in, until its requirement is lowered.
+- A term stays open until a coordinator closes it, which they can't while any hours are waiting. They can reopen it.

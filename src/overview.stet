@@ -1,5 +1,6 @@
 // What a coordinator sees of a whole term.
 import fields
+import unicode
 import server/backend { Now, Staff }
 import /share/units { Hours }
 import ./access { Viewer }
@@ -18,13 +19,14 @@ pub data TermOverview { term: ListedTerm, families: List<FamilyLine> }
 // This is none if the school has no terms.
 export query of_term(staff: Staff, now: Now, db: State, term_id: Text?) -> TermOverview? {
   term = try terms.chosen_or_current(db, term_id, now)
-  TermOverview { families: family_lines(db, access.coordinator(db, staff), term), term }
+  overview_of(db, access.coordinator(db, staff), term.id)
 }
 
-pub fn family_lines(db: State, viewer: Viewer, term: ListedTerm) -> List<FamilyLine> {
+pub fn overview_of(db: State, viewer: Viewer, term_id: Str) -> TermOverview {
+  term = terms.with_id(db, term_id)
   ledgers = access.all_ledgers(db, viewer, term.id)
   whole = Pool(ledgers)
-  ledgers.map(((id, row)) => FamilyLine {
+  lines = ledgers.map(((id, row)) => FamilyLine {
     id,
     name: access.family_of(db, viewer, id).name,
     has_asked: row.request is not none,
@@ -35,6 +37,8 @@ pub fn family_lines(db: State, viewer: Viewer, term: ListedTerm) -> List<FamilyL
       whole.share_of(id),
     ),
   })
+
+  TermOverview { term, families: lines.sorted_by(line => unicode.name_key(line.name)) }
 }
 
 // One hour that a family gets, or part of one. The pool's first is number 1.

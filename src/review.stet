@@ -54,7 +54,7 @@ export mutation approve(staff: Staff, edit db: State, seen: Seen<ShownEntry>) {
 // If any of them has changed, none is approved.
 export mutation approve_all(staff: Staff, edit db: State, seen: Seen<List<ShownEntry>>) {
   for entry in seen.value {
-    invariant state.is_bookkeeping(old db, db)
+    invariant state.is_bookkeeping(old db, db) and identical(db.terms, old db.terms)
 
     decide(edit db, staff, Seen.of(entry), :approved(staff.id))
   }
@@ -70,6 +70,9 @@ export mutation undo(staff: Staff, edit db: State, seen: Seen<ShownEntry>) {
 }
 
 fn decide(edit db: State, staff: Staff, seen: Seen<ShownEntry>, status: Status) {
+  claim if succeeds { state.is_bookkeeping(old db, db) }
+  claim identical(db.terms, old db.terms)
+
   viewer = access.coordinator(db, staff)
   id = seen.value.id
   (family_id, saved) = access.entry_of(db, viewer, id)

@@ -108,13 +108,37 @@ fn gives_only_spare_hours(before: State, after: State) -> Bool {
   })
 }
 
+// ## Closed terms
+
+fn State.is_closed(self, term_id: Str) -> Bool { @terms.get(term_id)?.is_closed == true }
+
+fn State.is_in_closed_term(self, row: Private<Entry>?) -> Bool {
+  row is some(stored) and inside(stored) is some(entry) and @is_closed(entry.term_id)
+}
+
+fn keeps_closed_terms(before: State, after: State) -> Bool {
+  keeps_plans = after.terms.all_changes(before.terms, (_, was, now) => {
+    was?.is_closed != true or now?.plan == was?.plan
+  })
+
+  keeps_entries = after.entries.all_changes(before.entries, (_, old_row, new_row) => {
+    not before.is_in_closed_term(old_row) and not before.is_in_closed_term(new_row)
+  })
+
+  keeps_ledgers = after.ledgers.all_changes(before.ledgers, ((term_id, _), _, _) => {
+    not before.is_closed(term_id)
+  })
+
+  keeps_plans and keeps_entries and keeps_ledgers
+}
+
 // ## For proofs
 
 // The invariant of each loop in which a coordinator edits many rows. The rules follow from it.
 pub spec fn is_bookkeeping(before: State, after: State) -> Bool {
   (every id: Text {
     (was, now) = (before.entries.row(id), after.entries.row(id))
-    identical(was, now) or is_same_work(was, now)
+    identical(was, now) or (is_same_work(was, now) and not before.is_in_closed_term(was))
   })
     and (every key: (Text, Text) {
       (old_row, new_row) = (before.ledgers.row(key), after.ledgers.row(key))
@@ -122,6 +146,7 @@ pub spec fn is_bookkeeping(before: State, after: State) -> Bool {
       identical(old_row, new_row)
         or (identical(was.gifts, now.gifts)
           and identical(was.request, now.request)
-          and not has_given_too_much(now))
+          and not has_given_too_much(now)
+          and not before.is_closed(key.0))
     })
 }

@@ -105,6 +105,12 @@ pub State is saved_state.Stored {
       is_coordinator or keeps_the_books(before, after),
     )
     proved require kept_accounts
+
+    kept_closed = tx.keeps_rule(
+      "while a term is closed, nobody's hours or fee for it can change",
+      keeps_closed_terms(before, after),
+    )
+    proved require kept_closed
   }
 
   // This runs after every change too, and on the rows that a new release starts with.

@@ -121,3 +121,14 @@ test "only a coordinator changes what a family owes, or returns a gift" {
   expect is_allowed(user_id, db => put_gifts(edit db, [], required: 5)) == may
   expect is_allowed(user_id, after_a_gift(), db => put_gifts(edit db, [])) == may
 }
+
+test "while a term is closed, nobody's hours or fee for it can change" {
+  var closed = sample_state()
+  closed.terms.put("spring", Term { plan: spring(), is_closed: true })
+  dearer = Term { plan: rows.TermPlan { ..spring(), rate: 99 }, is_closed: true }
+  expect not is_allowed("cora", closed, db => db.terms.put("spring", dearer))
+  expect not is_allowed("ann", closed, db => put_entry(edit db, "new", work_of(1)))
+  expect not is_allowed("ann", closed, db => put_gifts(edit db, [1]))
+  expect not is_allowed("cora", closed, db => db.start_ledger("spring", "birch", 10))
+  expect is_allowed("cora", closed, db => db.terms.put("spring", Term { plan: spring() }))
+}

@@ -22,12 +22,13 @@ pub fn newest_first(db: State) -> List<ListedTerm> {
   all
 }
 
+pub fn with_id(db: State, id: Str) -> ListedTerm {
+  listed(id, db.terms.get(id) else fail calls.not_found("There's no such term."))
+}
+
 // The current term is the last one to have begun, or else the first that will.
 pub fn chosen_or_current(db: State, id: Text?, now: Moment) -> ListedTerm? {
-  if id is some(chosen) {
-    return listed(chosen, db.terms.get(chosen) else fail calls.not_found("There's no such term."))
-  }
-
+  if id is some(chosen) { return with_id(db, chosen) }
   all = newest_first(db)
   all.first_where(term => term.plan.first_day <= time.date(now)) else try all.last()
 }

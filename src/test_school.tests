@@ -4,11 +4,13 @@ import test_tabs { BrowserTab, css }
 import time
 import server/scenarios { TestClient }
 import ./account { signed_in }
+import ./closing
 import ./entries { ShownEntry }
 import ./families
 import ./gifts
 import ./help
 import ./ledger { HoursGiven, Requirement }
+import ./overview { TermOverview }
 import ./people { invited }
 import ./review
 import ./rows { HoursWorked, TermPlan, Title, Work }
@@ -72,6 +74,12 @@ pub fn School.require_of_all(self, required: Requirement) {
     required,
   })))
 }
+
+pub fn School.overview(self) -> TermOverview {
+  @cora.send(Server.overview.of_term(@term_id)) else panic("there's a term")
+}
+
+pub fn School.close(self) { @cora.send(Server.closing.close(Seen.of(@overview()))) }
 
 // Adds four families, and returns their parents. The Alders give 5 of their 6 spare hours. The
 // Birches and the Cedars ask, and are 3.5 and 6 short. The Dogwoods do nothing.

@@ -6,6 +6,7 @@ import ../layout { Shell }
 import ../parts { Stat }
 import ../term_picker { TermPicker }
 import ../wording { dollars, term_days }
+import ./closing_button { ClosingButton }
 import ./first_steps { FirstSteps }
 
 view OverviewScreen(edit term: Text? = none) at "/families" in Shell {
@@ -16,6 +17,7 @@ view OverviewScreen(edit term: Text? = none) at "/families" in Shell {
     <header>
       <hgroup><h1>"Overview"</h1><p>{term_days(shown.term.plan)}</p></hgroup>
       <TermPicker shown={shown.term} on.pick={@term = value}/>
+      <ClosingButton key={shown.term.id} shown={shown}/>
     </header>
     <Totals shown={shown}/>
     <FamilyTable shown={shown}/>
@@ -32,7 +34,10 @@ view Totals(shown: TermOverview) {
     <Stat label="Hours approved" value={figure(@all.sum(it => it.approved))}/>
     <Stat label="Covered by the pool" value={figure(@all.sum(it => it.covered))}/>
     <Stat label="Hours remaining" value={figure(@all.sum(it => it.remaining))}/>
-    <Stat label="Fees as things stand" value={dollars(@all.sum(it => it.fee))}/>
+    <Stat
+      label={if shown.term.is_closed { "Final fees" } else { "Fees as things stand" }}
+      value={dollars(@all.sum(it => it.fee))}
+    />
   </dl>
 }
 

@@ -77,7 +77,9 @@ view FamilyHeader(family: FamilyTerm, term: ListedTerm, on.pick: Text) {
       </p>
     </hgroup>
     <TermPicker shown={term} on.pick={on.pick(value)}/>
-    if family.may_manage and @can_change { <button on.click={@is_adjusting = true}>"Change requirement"</button> }
+    if family.may_manage and @can_change {
+      <button on.click={@is_adjusting = true}>"Change requirement"</button>
+    }
     if family.is_own and @can_change {
       <button class="primary" on.click={@is_logging = true}>
         <Icon name={icons.plus}/>"Log hours"
@@ -85,7 +87,12 @@ view FamilyHeader(family: FamilyTerm, term: ListedTerm, on.pick: Text) {
     }
   </header>
   if @is_adjusting and family.statement is some(statement) {
-    <RequirementDialog family_id={family.family_id} term={term} required={statement.standing.required} on.close={@is_adjusting = false}/>
+    <RequirementDialog
+      family_id={family.family_id}
+      term={term}
+      required={statement.standing.required}
+      on.close={@is_adjusting = false}
+    />
   }
   if @is_logging { <LogDialog term={term} on.close={@is_logging = false}/> }
 }
@@ -108,7 +115,9 @@ view NotInTerm(family: FamilyTerm, term: ListedTerm) {
   <Empty icon={icons.calendar}>
     <p>"This family isn't in {term.plan.name}."</p>
     if family.may_manage and not term.is_closed {
-      <button on.click={await Server.requirements.add_to_term(term.id, family.family_id)}>"Add it to {term.plan.name}"</button>
+      <button on.click={await Server.requirements.add_to_term(term.id, family.family_id)}>
+        "Add it to {term.plan.name}"
+      </button>
     }
   </Empty>
 }

@@ -18,7 +18,9 @@ pub view RequirementDialog(family_id: Str, term: ListedTerm, required: Requireme
         on.close()
       }
     >
-      <p>"The usual requirement for {term.plan.name} is {in_words(term.plan.required)}. To excuse this family, enter 0."</p>
+      <p>
+        "The usual requirement for {term.plan.name} is {in_words(term.plan.required)}. To excuse this family, enter 0."
+      </p>
       <Field label="Hours required" inputmode="decimal" value={edit @draft} required/>
       <FormButtons submit="Save" on.cancel={on.close()}/>
     </form>

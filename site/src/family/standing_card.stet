@@ -8,7 +8,7 @@ import ./hours_bar { HoursBar }
 
 pub view StandingCard(standing: Standing, term: ListedTerm) {
   <div class="card stack standing">
-    <h2>{headline(standing)}</h2>
+    <h2>{headline(standing, term.is_closed)}</h2>
     <HoursBar standing={standing}/>
     <dl class="stats">
       <Stat label="Required" value={figure(standing.required)}/>
@@ -22,7 +22,7 @@ pub view StandingCard(standing: Standing, term: ListedTerm) {
       }
       <Stat label="Remaining" value={figure(standing.remaining)}/>
       <Stat
-        label="Fee as things stand"
+        label={if term.is_closed { "Final fee" } else { "Fee as things stand" }}
         value={dollars(standing.fee)}
         note="{dollars(term.plan.rate)} an hour"
       />
@@ -30,7 +30,10 @@ pub view StandingCard(standing: Standing, term: ListedTerm) {
   </div>
 }
 
-fn headline(standing: Standing) -> Text {
-  if standing.remaining > 0 { return "{in_words(standing.remaining)} to go" }
+fn headline(standing: Standing, is_closed: Bool) -> Text {
+  if standing.remaining > 0 {
+    return in_words(standing.remaining) + (if is_closed { " missed" } else { " to go" })
+  }
+
   if standing.covered > 0 { "The pool covers the rest" } else { "All hours done" }
 }

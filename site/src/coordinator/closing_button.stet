@@ -1,0 +1,36 @@
+// The button that closes a term, or reopens it.
+import calls
+import widgets/dialog
+import /src/closing
+import /src/overview { TermOverview }
+import ../wording { dollars }
+
+pub view ClosingButton(shown: TermOverview) {
+  live decision = calls.deciding_on(shown)
+  live name = shown.term.plan.name
+
+  action close() {
+    skip if running
+
+    fees = dollars(shown.families.sum(family => family.standing.fee))
+    detail = "Nobody can then log hours, give or ask, and {fees} in fees becomes final."
+    if await dialog.confirm("Close {@name}?", detail, accept: "Yes, close") {
+      await Server.closing.close(@decision.seen)
+    }
+  }
+
+  action reopen() {
+    skip if running
+
+    detail = "A change to one family's hours may change other families' shares of the pool, and so their fees."
+    if await dialog.confirm("Reopen {@name}?", detail, accept: "Yes, reopen") {
+      await Server.closing.reopen(@decision.seen)
+    }
+  }
+
+  if shown.term.is_closed {
+    <button on.click={reopen()}>"Reopen term"</button>
+  } else {
+    <button on.click={close()}>"Close term"</button>
+  }
+}

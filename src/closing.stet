@@ -1,0 +1,27 @@
+// Closing a term, which makes its shares and fees final.
+import calls { Seen }
+import server/backend { Staff }
+import ./access
+import ./overview { TermOverview }
+import ./rows { Term }
+import ./state { State }
+
+// The fees that become final are the ones that the coordinator was looking at.
+export mutation close(staff: Staff, edit db: State, seen: Seen<TermOverview>) {
+  id = seen.value.term.id
+  term = db.open_term(id)
+  current = overview.overview_of(db, access.coordinator(db, staff), id)
+  if current.families.any(family => family.standing.waiting > 0) {
+    fail calls.invalid("Some hours are still waiting. Approve them or send them back first.")
+  }
+
+  seen.check_unchanged(current)
+  db.terms.put(id, Term { ..term, is_closed: true })
+}
+
+export mutation reopen(staff: Staff, edit db: State, seen: Seen<TermOverview>) {
+  id = seen.value.term.id
+  current = overview.overview_of(db, access.coordinator(db, staff), id)
+  seen.check_unchanged(current)
+  _ = db.terms.update(id, term => { term.is_closed = false })
+}
