@@ -45,3 +45,5 @@ The brief is silent on these. Each says what the app does until the owner decide
 - Only a family that's short can ask for help. Its gap counts approved hours alone. If it withdraws and asks again, it goes last in a tie.
 - A family's requirement follows the term's, unless a coordinator has set a different one. A family that leaves still owes for the terms that it's in, until its requirement is lowered.
 - A term stays open until a coordinator closes it, which they can't while any hours are waiting. They can reopen it.
+- Payments are recorded once a term is closed. If it's reopened and a fee falls below what was paid, the difference shows as a refund.
+- The fee sheet has no hours in it, so that it can go to a treasurer without showing who was helped.

@@ -131,9 +131,9 @@ fn set_up_users(name: Str) -> Customer {
     people: [user],
     staff: [copy admin],
     staff_only: [
-      "/_calls/people/*", "/_calls/families/*", "/_calls/review/*", "/_calls/closing/*",
-      "/_calls/requirements/*", "/_calls/overview/*", "/_calls/gifts/give_back",
-      "/_calls/terms/add", "/_calls/terms/update",
+      "/_calls/people/*", "/_calls/families/*", "/_calls/review/*", "/_calls/payments/*", "/fees/*",
+      "/_calls/closing/*", "/_calls/requirements/*", "/_calls/overview/*",
+      "/_calls/gifts/give_back", "/_calls/terms/add", "/_calls/terms/update",
     ],
     refused: [(signed_out, "/_calls/account/me")],
     leavers: [(leaver, admin.new_call(Server.people.set_disabled(leaver_id, true)))],

@@ -7,6 +7,9 @@ pub type Requirement = Hours
 
 pub type Rate = Usd where 0 <= it <= 1000, "Enter a fee from $0 to $1,000."
 
+// the largest fee
+pub type Paid = Usd where 0 <= it <= 500_000, "Enter an amount from $0 to $500,000."
+
 pub type HoursGiven = Hours
   where it > 0 and is_in_quarters(it), "Enter some hours, to the quarter hour, such as 1.5."
 
@@ -21,6 +24,7 @@ pub data Ledger {
   approved: Hours = 0,
   gifts: List<Gift> = [],
   request: Request? = none,
+  paid: Paid = 0,
 }
 
 // The hours that the family is short, before any help from the pool.

@@ -1,6 +1,7 @@
 // The server's routes.
 import server/backend
 import server/http
+import server/verbs { Verbs }
 import ./account
 import ./account_mail
 import ./closing
@@ -9,6 +10,7 @@ import ./families
 import ./gifts
 import ./help
 import ./overview
+import ./payments
 import ./people
 import ./requirements
 import ./reset
@@ -33,12 +35,14 @@ pub fn add(edit router: backend.Router) {
   gifts.add_routes(edit router)
   help.add_routes(edit router)
   overview.add_routes(edit router)
+  payments.add_routes(edit router)
   people.add_routes(edit router)
   requirements.add_routes(edit router)
   reset.add_routes(edit router)
   review.add_routes(edit router)
   statements.add_routes(edit router)
   terms.add_routes(edit router)
+  router.read("GET /fees/:term_id", payments.fee_sheet)
   backend.add_sign_out(edit router, database)
   router.background(() => account_mail.send_codes(database))
   router.background(() => account_mail.send_links(database))

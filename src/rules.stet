@@ -92,6 +92,7 @@ fn keeps_the_books(before: State, after: State) -> Bool {
     (was, now) = (ledger_in(old_row), ledger_in(new_row))
     now.required == was.required
       and now.approved == was.approved
+      and now.paid == was.paid
       and was.gifts.all(gift => now.gifts.has(gift))
   })
 }
@@ -125,8 +126,9 @@ fn keeps_closed_terms(before: State, after: State) -> Bool {
     not before.is_in_closed_term(old_row) and not before.is_in_closed_term(new_row)
   })
 
-  keeps_ledgers = after.ledgers.all_changes(before.ledgers, ((term_id, _), _, _) => {
-    not before.is_closed(term_id)
+  keeps_ledgers = after.ledgers.all_changes(before.ledgers, ((term_id, _), old_row, new_row) => {
+    (was, now) = (ledger_in(old_row), ledger_in(new_row))
+    not before.is_closed(term_id) or Ledger { ..was, paid: now.paid } == now
   })
 
   keeps_plans and keeps_entries and keeps_ledgers

@@ -119,6 +119,11 @@ test "nobody gives hours or asks for help in another family's name" {
 test "only a coordinator changes what a family owes, or returns a gift" {
   (user_id, may) = each(("ann", false), ("cora", true))
   expect is_allowed(user_id, db => put_gifts(edit db, [], required: 5)) == may
+  expect is_allowed(user_id, db => db.put_ledger("spring", "alder", Ledger {
+    ..alders_ledger(),
+    paid: 5,
+  })) == may
+
   expect is_allowed(user_id, after_a_gift(), db => put_gifts(edit db, [])) == may
 }
 

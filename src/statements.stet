@@ -6,7 +6,7 @@ import ./access { Viewer }
 import ./entries { ShownEntry }
 import ./families
 import ./gifts { ShownGift }
-import ./ledger { Ledger, Request, Requirement, fee_for }
+import ./ledger { Ledger, Paid, Request, Requirement, fee_for }
 import ./state { State }
 import ./terms { ListedTerm }
 
@@ -20,6 +20,7 @@ pub data Standing {
   covered: Hours,
   remaining: Hours,
   fee: Usd,
+  paid: Paid,
 }
 
 pub Standing is fields.Fields
@@ -32,6 +33,9 @@ pub data Statement {
   pool_total: Hours,
 }
 
+// What a family still owes for a closed term. It's negative if they've paid too much.
+pub data Balance { key term_id: Text, term_name: Text, due: Usd }
+
 // `term` is none if the school has no terms, and `statement` if the family isn't in that one.
 pub data FamilyTerm {
   family_id: Text,
@@ -41,6 +45,7 @@ pub data FamilyTerm {
   may_manage: Bool,
   term: ListedTerm?,
   statement: Statement?,
+  balances: List<Balance>,
 }
 
 // With no ids, this is the user's own family in the current term. It's none if they have no family.
@@ -63,7 +68,21 @@ export query of_family(
     may_manage: viewer.is_coordinator,
     statement: if term is some(shown) { statement_for(db, viewer, shown, id) } else { none },
     term,
+    balances: balances_of(db, viewer, id),
   }
+}
+
+fn balances_of(db: State, viewer: Viewer, family_id: Str) -> List<Balance> {
+  var balances = List<Balance>()
+  for term in terms.newest_first(db).filter(it => it.is_closed) {
+    statement = statement_for(db, viewer, term, family_id) else continue
+    due = statement.standing.fee - statement.standing.paid
+    if due != 0 {
+      balances.push(Balance { term_id: term.id, term_name: term.plan.name, due })
+    }
+  }
+
+  balances
 }
 
 fn statement_for(db: State, viewer: Viewer, term: ListedTerm, family_id: Str) -> Statement? {
@@ -95,5 +114,6 @@ pub fn standing_of(
     covered,
     remaining,
     fee: fee_for(remaining, term.plan.rate),
+    paid: saved.paid,
   }
 }

@@ -8,6 +8,7 @@ import ../term_picker { TermPicker }
 import ../wording { dollars, term_days }
 import ./closing_button { ClosingButton }
 import ./first_steps { FirstSteps }
+import ./payment_cell { PaymentCell }
 
 view OverviewScreen(edit term: Text? = none) at "/families" in Shell {
   live found = await Server.overview.of_term(@term)
@@ -28,6 +29,7 @@ view OverviewScreen(edit term: Text? = none) at "/families" in Shell {
 
 view Totals(shown: TermOverview) {
   live all = shown.families.map(family => family.standing)
+  live due = @all.sum(it => max(it.fee - it.paid, 0))
 
   <dl class="stats card">
     <Stat label="Families with no fee" value="{@all.count(it => it.fee == 0)} of {@all.size}"/>
@@ -37,12 +39,13 @@ view Totals(shown: TermOverview) {
     <Stat
       label={if shown.term.is_closed { "Final fees" } else { "Fees as things stand" }}
       value={dollars(@all.sum(it => it.fee))}
+      note={if shown.term.is_closed { "{dollars(@due)} still due" } else { "" }}
     />
   </dl>
 }
 
-view FamilyTable(shown: TermOverview) {
-  live columns = [
+fn columns_for(is_closed: Bool) -> List<data_table.Column> {
+  var columns: List<data_table.Column> = [
     column("name", "Family", cell_class: "card-top"),
     column("standing.required", "Required"),
     column("standing.approved", "Approved"),
@@ -51,6 +54,13 @@ view FamilyTable(shown: TermOverview) {
     column("standing.remaining", "Remaining"),
     column("standing.fee", "Fee"),
   ]
+
+  if is_closed { columns.push(column("payment", "Payment", has_data: false)) }
+  columns
+}
+
+view FamilyTable(shown: TermOverview) {
+  live columns = columns_for(shown.term.is_closed)
   live table = data_table.table(shown.families, family => family.id, @columns, default_sort: "name")
 
   <DataTable
@@ -58,6 +68,11 @@ view FamilyTable(shown: TermOverview) {
     label="Families"
     empty="No families are in this term. Add them under Setup."
   >
+    view buttons() {
+      if shown.term.is_closed {
+        <a class="button" href="/fees/{shown.term.id}" rel="external">"Download fees"</a>
+      }
+    }
     view cell(family, field) {
       standing = family.standing
       match field {
@@ -67,6 +82,7 @@ view FamilyTable(shown: TermOverview) {
         "standing.given" => "{unless_zero(standing.given)}"
         "standing.covered" => "{unless_zero(standing.covered)}"
         "standing.remaining" => "{unless_zero(standing.remaining)}"
+        "payment" => <PaymentCell family={family} term_id={shown.term.id}/>
         else => if standing.fee > 0 { <strong>{dollars(standing.fee)}</strong> } else { "–" }
       }
     }

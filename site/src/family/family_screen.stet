@@ -15,7 +15,7 @@ import ./entry_table { EntryTable }
 import ./giving_card { GivingCard }
 import ./help_card { HelpCard }
 import ./requirement_form { RequirementDialog }
-import ./standing_card { StandingCard }
+import ./standing_card { BalanceNotice, StandingCard }
 import ./work_forms { LogDialog }
 
 view OwnFamilyScreen(edit term: Text? = none) at "/" in Shell {
@@ -48,6 +48,7 @@ view FamilyView(family: FamilyTerm, on.pick: Text) {
   <title>"{family.name} family"</title>
   if family.term is some(term) {
     <FamilyHeader family={family} term={term} on.pick={on.pick(value)}/>
+    for balance in family.balances { <BalanceNotice balance={balance}/> }
     if family.statement is some(statement) {
       <StandingCard standing={statement.standing} term={term}/>
       <div class="family-columns">

@@ -1,6 +1,6 @@
 // A family's remaining hours and fee, and the sum that leads to them.
 import /share/units { figure, in_words }
-import /src/statements { Standing }
+import /src/statements { Balance, Standing }
 import /src/terms { ListedTerm }
 import ../parts { Stat }
 import ../wording { dollars }
@@ -26,6 +26,7 @@ pub view StandingCard(standing: Standing, term: ListedTerm) {
         value={dollars(standing.fee)}
         note="{dollars(term.plan.rate)} an hour"
       />
+      if standing.paid > 0 { <Stat label="Paid" value={dollars(standing.paid)}/> }
     </dl>
   </div>
 }
@@ -36,4 +37,14 @@ fn headline(standing: Standing, is_closed: Bool) -> Text {
   }
 
   if standing.covered > 0 { "The pool covers the rest" } else { "All hours done" }
+}
+
+pub view BalanceNotice(balance: Balance) {
+  if balance.due > 0 {
+    <p class="alert warning">"{dollars(balance.due)} is due for {balance.term_name}."</p>
+  } else {
+    <p class="alert">
+      "The school owes a refund of {dollars(-balance.due)} for {balance.term_name}."
+    </p>
+  }
 }
