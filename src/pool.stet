@@ -15,6 +15,18 @@ pub type Pool {
 
 // Takes every ledger in a term, each after its family's id.
 pub fn Pool.new(ledgers: [(Text, Ledger)]) -> Pool {
+  // The pool holds just what was given.
+  claim result.given.units == ledgers.sum(((_, row)) => row.gifts.sum(gift => gift.hours.units))
+
+  // Only the families who asked are in line for it, each with its own gap, and none is left out.
+  claim every asker in result.askers {
+    any (id, row) in ledgers {
+      id == asker.family_id and row.request is not none and row.gap() == asker.gap
+    }
+  }
+
+  claim result.askers.size == ledgers.count(((_, row)) => row.request is not none)
+
   var given: Hours = 0, askers = List<Asker>()
   for (family_id, row) in ledgers {
     given += row.given()
