@@ -1,5 +1,6 @@
 import calls { Edit, Seen }
 import server/access_test { Customer }
+import server/request_search
 import server/scenarios { TestClient, anonymous }
 import server/two_worlds
 import ./account { joined, signed_in }
@@ -9,6 +10,7 @@ import ./main { play }
 import ./people { invited }
 import ./rows { Note, Title, Work }
 import ./test_school { School }
+import ./closing
 import ./entries
 import ./review
 
@@ -23,6 +25,13 @@ test "each route keeps users apart" with scenarios {
     :shared("/_calls/terms/list"),
     :shared_input("/*", "term_id"),
   ])
+}
+
+// A seed takes half a minute, so this has four in place of a thorough run's usual 128. The search
+// can't replay most of a coordinator's decisions, which have scenes of their own.
+test "no request breaks a rule or panics" with scenarios {
+  set_time_limit(10m)
+  request_search.run(play, each(0, 1, 2, 3), set_up_users)
 }
 
 // Each test below plays a scene twice, changing only a secret, and fails if any route then sends an
@@ -66,6 +75,7 @@ test "a family that shares the pool can't tell whom with" with scenarios {
     ((ann, _), (bo, _)) = (school.family("Alder", "ann"), school.family("Birch", "bo"))
     (cy, _) = school.family("Cedar", "cy")
     school.ask(cy)
+    try_to_coordinate(school, cy)
     asking = Server.help.ask(school.term_id, "")
     _ = worlds.secretly_either(
       owner: school.cora,
@@ -83,6 +93,7 @@ test "a family that's helped can't tell who gave" with scenarios {
     ((ann, _), (bo, _)) = (school.family("Alder", "ann"), school.family("Birch", "bo"))
     (cy, _) = school.family("Cedar", "cy")
     school.ask(cy)
+    try_to_coordinate(school, cy)
     _ = (school.work(ann, 12), school.work(bo, 12))
     giving = Server.gifts.give(school.term_id, 2)
     _ = worlds.secretly_either(
@@ -101,8 +112,7 @@ fn school_with_a_pool() -> (School, TestClient) {
   _ = school.work(giver, 20)
   school.give(giver, 5)
   edit_and_remove_hours(school, giver, "")
-  expect giver.send(Server.review.approve_all(Seen.of([school.log(giver, 1)]))) fails e
-    and e.kind is :forbidden
+  try_to_coordinate(school, giver)
   (school, giver)
 }
 
@@ -111,6 +121,13 @@ fn edit_and_remove_hours(school: School, parent: TestClient, note: Note) {
   parent.send(Server.entries.remove(Seen.of(school.log(parent, 1))))
   entry = school.log(parent, 2)
   _ = parent.send(Server.entries.update(entry.id, Edit.of(entry.work, Work { ..entry.work, note })))
+}
+
+fn try_to_coordinate(school: School, parent: TestClient) {
+  approving = Server.review.approve_all(Seen.of([school.log(parent, 1)]))
+  expect parent.send(approving) fails e and e.kind is :forbidden
+  expect parent.send(Server.closing.close(Seen.of(school.overview()))) fails e
+    and e.kind is :forbidden
 }
 
 // Each set-up adds a term of its own, since the test may have edited the last one's as a
