@@ -34,7 +34,7 @@ dialog { text-align: start; white-space: normal; font-weight: normal }
 blockquote { overflow-wrap: anywhere; border-inline-start: 3px solid var(--pooled); padding-inline-start: 0.75rem }
 nav .badge { background: var(--primary); color: var(--primary-foreground) }
 .card.stack { --gap: 0.875rem }
-.stats.card { margin-bottom: 0.5rem }
+.stats.card { margin-bottom: 1.25rem }
 .stats.card > div { border: 0; padding-top: 0 }
 .decision { justify-content: end; flex-wrap: nowrap }
 .pair { display: grid; grid-template-columns: repeat(2, minmax(0, 1fr)); gap: 1rem }

@@ -22,11 +22,11 @@ test "a family is reminded of a fee in the next term too, until it's paid" with 
     expect bo.open_tab("/").texts(css(".alert")) == ["$75 is due for Spring."]
 
     office = school.cora.open_tab("/families?term={school.term_id}")
-    office.click("$75 due")
+    office.click("$75 due (Birch)")
     office.type("Total paid, less any refund ($)", "50")
     office.click("Record")
     expect bo.open_tab("/").texts(css(".alert")) == ["$25 is due for Spring."]
-    office.click("$25 due")
+    office.click("$25 due (Birch)")
     office.click("Record")
     expect office.is_visible("Paid") and office.is_visible("$360 still due")
     expect bo.open_tab("/").count(css(".alert")) == 0

@@ -65,6 +65,21 @@ test "a likely duplicate is marked, and only the selected hours are approved" wi
   })
 }
 
+test "a ticked row that's then sent back doesn't hold up the others" with test_tabs {
+  play(() => {
+    school = School()
+    (ann, _) = school.family("Alder", "ann")
+    _ = (school.log(ann, 1), school.log(ann, 2))
+    office = school.cora.open_tab("/review")
+    office.click(css("thead input"))
+    office.click("Send back 1 hour on Feb 10 for Alder")
+    office.type("Tell the family why", "Logged twice")
+    office.click("Send them back")
+    office.click("Approve selected")
+    expect office.is_visible("Approved 2 hours.") and standing(ann).approved == 2
+  })
+}
+
 test "hours that have changed since the coordinator saw them aren't approved" {
   play(() => {
     school = School()

@@ -46,8 +46,9 @@ test "the bar shows each of a family's hours once" with test_tabs {
   play(() => {
     (ann, bo, _, _) = School().fill()
     (ahead, behind) = (ann.open_tab("/"), bo.open_tab("/"))
-    expect ahead.texts(css(".legend li")) == ["10 worked", "5 given", "1 to spare"]
-    expect behind.texts(css(".legend li")) == ["6.5 worked", "1 from the pool", "2.5 remaining"]
+    expect ahead.texts(css(".legend li")) == ["10 toward the requirement", "5 given", "1 to spare"]
+    expect behind.texts(css(".legend li"))
+      == ["6.5 toward the requirement", "1 from the pool", "2.5 remaining"]
     expect ahead.attribute(css(".hours-bar .part-given"), "style") == "width: 31.25%;"
     expect behind.attribute(css(".hours-bar .part-worked"), "style") == "width: 65%;"
   })

@@ -47,10 +47,10 @@ view Totals(shown: TermOverview) {
 fn columns_for(is_closed: Bool) -> List<data_table.Column> {
   var columns: List<data_table.Column> = [
     column("name", "Family", cell_class: "card-top"),
-    column("standing.required", "Required"),
-    column("standing.approved", "Approved"),
+    column("standing.required", "Required", cell_class: "wide-only"),
+    column("standing.approved", "Approved", cell_class: "wide-only"),
     column("standing.given", "Given", cell_class: "wide-only"),
-    column("standing.covered", "From pool"),
+    column("standing.covered", "From pool", cell_class: "wide-only"),
     column("standing.remaining", "Remaining"),
     column("standing.fee", "Fee"),
   ]

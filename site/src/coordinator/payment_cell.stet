@@ -21,6 +21,7 @@ pub view PaymentCell(family: FamilyLine, term_id: Str) {
       } else {
         <span class="status success">"Paid"</span>
       }
+      <span class="sr-only">" ({family.name})"</span>
     </button>
   }
   if @is_recording {

@@ -45,7 +45,8 @@ view QueueTable(queue: List<QueuedEntry>) {
   action approve_selected() {
     skip if running
 
-    chosen = @table.rows_when_selected().map(queued => queued.entry)
+    ticked = @table.rows_when_selected().map(queued => queued.entry)
+    chosen = ticked.filter(entry => queue.any(queued => queued.entry.id == entry.id))
     @table.clear_selection()
 
     // allow(unchecked-edit): each row is as it was when it was ticked.

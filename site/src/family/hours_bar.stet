@@ -3,7 +3,7 @@ import /share/units { Hours, figure }
 import /src/statements { Standing }
 
 table Part  | label: Str {
-  worked    | "worked"
+  worked    | "toward the requirement"
   pooled    | "from the pool"
   remaining | "remaining"
   given     | "given"
