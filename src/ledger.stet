@@ -39,7 +39,12 @@ pub fn Ledger.surplus(self) -> Hours {
   if @approved > @required { @approved - @required } else { 0 }
 }
 
-pub fn Ledger.given(self) -> Hours { Hours.units(@gifts.sum(gift => gift.hours.units)) }
+pub fn Ledger.given(self) -> Hours {
+  // The rules and the mutations both call this, so only this claim would notice a mistake in it.
+  claim result.units == @gifts.sum(gift => gift.hours.units)
+
+  Hours.units(@gifts.sum(gift => gift.hours.units))
+}
 
 pub fn Ledger.spare(self) -> Hours { @surplus() - @given() }
 

@@ -2,7 +2,7 @@
 // rows, which main.stet lets no query or mutation do.
 part of state
 
-// This is never none.
+// This is never none, though its type can't say so.
 fn inside<T>(stored: Private<T>) -> read T? {
   from stored
 
@@ -63,7 +63,11 @@ fn approved_hours_add_up(before: State, after: State) -> Bool {
   after.entries.totals_match(
     before.entries,
     key: row => (inside(row)?.term_id else "", row.owner),
-    amount: row => inside(row)?.approved_hours().units else 0,
+    amount: row => if inside(row) is some(entry) and entry.status is :approved(_) {
+      entry.work.hours.units
+    } else {
+      0
+    },
     totals: after.ledgers,
     totals_before: before.ledgers,
     total: row => inside(row)?.approved.units else 0,
