@@ -18,6 +18,11 @@ test "the overview has each family's hours and fee, and their totals" with test_
       "Cedar Asked 10 4 – 4 2 $60",
       "Dogwood 10 0 – – 10 $300",
     ]
+
+    // The pool now covers both of the families who asked.
+    school.require_of_all(7)
+    tab.reload()
+    expect figures(tab) == ["3 of 4", "26.5", "3.5", "7", "$210"]
   })
 }
 

@@ -46,7 +46,8 @@ test "a fee that falls after it's paid leaves a refund" with test_tabs {
     school.cora.send(Server.closing.reopen(calls.Seen.of(school.overview())))
     _ = school.work(ann, 2)
     school.close()
-    expect school.cora.open_tab("/families").is_visible("Refund $60")
+    office = school.cora.open_tab("/families")
+    expect office.is_visible("Refund $60") and office.is_visible("$0 still due")
     expect ann.open_tab("/").texts(css(".alert")) == ["The school owes a refund of $60 for Spring."]
   })
 }
