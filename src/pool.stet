@@ -1,5 +1,7 @@
 // A term's pool. It isn't saved, but worked out from the term's ledgers whenever it's needed, so it
 // can't disagree with them.
+part shares
+
 import /share/units { Hours }
 import ./ledger { Ledger, Request }
 import ./spreading { Spread }
@@ -12,6 +14,14 @@ pub type Pool {
   pub readonly askers: List<Asker>,
   pub readonly spread: Spread,
 }
+  claim @spread.remaining.size == @askers.size
+  claim every i in 0..@askers.size { 0 <= @spread.remaining[i] <= @askers[i].gap }
+  // What's handed out is what was given, or else all that's needed.
+  claim @askers.sum(asker => asker.gap.units) - @spread.remaining.sum(hours => hours.units)
+    == min(@given.units, @askers.sum(asker => asker.gap.units))
+  claim every i in 0..@askers.size {
+    every j in 0..@askers.size { is_even_handed(@askers, @spread.remaining, i, j) }
+  }
 
 // Takes every ledger in a term, each after its family's id.
 pub fn Pool.new(ledgers: [(Text, Ledger)]) -> Pool {
@@ -26,9 +36,32 @@ pub fn Pool.new(ledgers: [(Text, Ledger)]) -> Pool {
   }
 
   claim result.askers.size == ledgers.count(((_, row)) => row.request is not none)
+  claim is_permutation(result.askers.map(asker => asker.family_id), who_asked(ledgers))
+  claim every (id, row) in ledgers { is_in_line_if_asked(result.askers, id, row) }
+  claim result.askers.sum(asker => asker.gap.units) == ledgers.sum(((_, row)) => need(row))
+  claim if ledgers.all_distinct(((id, _)) => id) {
+    result.askers.all_distinct(asker => asker.family_id)
+  }
+
+  // They stand in the order that they asked.
+  claim every later in 0..result.askers.size {
+    every first in 0..later {
+      result.askers[first].request.asked_at <= result.askers[later].request.asked_at
+    }
+  }
+
+  // What's spread is that pool, over those gaps.
+  claim result.spread == spreading.spread(result.given, result.askers.map(asker => asker.gap))
 
   var given: Hours = 0, askers = List<Asker>()
-  for (family_id, row) in ledgers {
+  for at, (family_id, row) in ledgers {
+    invariant every (id, done) in ledgers[..at] { is_in_line_if_asked(askers, id, done) }
+    invariant every asker in askers {
+      any i in 0..at { ledgers[i].0 == asker.family_id }
+    }
+
+    invariant if ledgers.all_distinct(((id, _)) => id) { askers.all_distinct(it => it.family_id) }
+
     given += row.given()
     if row.request is some(request) { askers.push(Asker { family_id, gap: row.gap(), request }) }
   }
@@ -41,6 +74,34 @@ pub fn Pool.new(ledgers: [(Text, Ledger)]) -> Pool {
 
 // The hours that go to a family.
 pub fn Pool.share_of(self, family_id: Str) -> Hours {
+  claim if @askers.all(asker => asker.family_id != family_id) { result == 0 }
+  claim if @askers.all_distinct(asker => asker.family_id) {
+    every i in 0..@askers.size {
+      if @askers[i].family_id == family_id {
+        result.units == @askers[i].gap.units - @spread.remaining[i].units
+      }
+    }
+  }
+
   position = @askers.find_where(asker => asker.family_id == family_id) else return 0
   @askers[position].gap - @spread.remaining[position]
+}
+
+spec fn who_asked(ledgers: [(Text, Ledger)]) -> [Text] {
+  ledgers.filter(((_, row)) => row.request is not none).map(((id, _)) => id)
+}
+
+spec fn is_in_line_if_asked(askers: [Asker], id: Str, row: Ledger) -> Bool {
+  request = row.request else return true
+  any asker in askers {
+    asker.family_id == id and identical(asker.request, request) and asker.gap.units == need(row)
+  }
+}
+
+// Whether the family in place `us` has no complaint about what the one in place `them` got.
+spec fn is_even_handed(askers: [Asker], remaining: [Hours], us: Int, them: Int) -> Bool {
+  require 0 <= us < askers.size and 0 <= them < askers.size and remaining.size == askers.size
+
+  (if remaining[them] < askers[them].gap { remaining[us].units <= remaining[them].units + 100 })
+    and (if us < them and askers[us].gap == askers[them].gap { remaining[us] <= remaining[them] })
 }

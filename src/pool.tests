@@ -102,3 +102,20 @@ test "each family's remaining hours and fee agree with a plain model" (deeds: Li
     }
   })
 }
+
+// The scenes ask a second apart, so they never meet the last of these.
+test "a tie goes to the first to ask, or if they asked at the same moment, to the older family" {
+  (birch_asked, shares) = each((1ms, [0, 1]), (3ms, [1, 0]), (2ms, [1, 0]))
+  gift = ledger.Gift { id: "gift", hours: 1, given_by: "cy", given_at: Moment.epoch() }
+  whole = Pool([
+    ("alder", asking_after(2ms)),
+    ("birch", asking_after(birch_asked)),
+    ("cedar", Ledger { required: 0, approved: 1, gifts: [gift] }),
+  ])
+
+  expect [whole.share_of("alder"), whole.share_of("birch")] == shares.map(hours => Hours(hours))
+}
+
+fn asking_after(delay: Duration) -> Ledger {
+  Ledger { required: 10, request: Request { asked_at: Moment.epoch() + delay, note: "" } }
+}

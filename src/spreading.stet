@@ -26,6 +26,13 @@ pub fn spread(pool: Hours, gaps: [Hours]) -> Spread {
   // Nobody is left more than an hour worse off than a family that was helped.
   claim is_level(gaps, result.remaining)
 
+  // Of two families that were equally short, the first never ends up worse off.
+  claim every later in 0..gaps.size {
+    every first in 0..later {
+      if gaps[first] == gaps[later] { result.remaining[first] <= result.remaining[later] }
+    }
+  }
+
   var turns = List<Turn>(), remaining: List<Hours> = copy gaps, left = pool
   while left > 0 {
     invariant remaining.size == gaps.size and left >= 0
@@ -35,6 +42,14 @@ pub fn spread(pool: Hours, gaps: [Hours]) -> Spread {
     invariant total(gaps) - total(remaining) == pool.units - left.units
     invariant left.units == pool.units - turns.sum(it => it.hours.units)
     invariant is_level(gaps, remaining)
+    invariant every later in 0..gaps.size {
+      every first in 0..later {
+        lead = remaining[later].units - remaining[first].units
+        if gaps[first] == gaps[later] {
+          lead == 0 or lead == 100 or (lead > 0 and (remaining[first] == 0 or left == 0))
+        }
+      }
+    }
 
     family = furthest_behind(remaining) else break
     hours = min(Hours(1), min(left, remaining[family]))

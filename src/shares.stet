@@ -1,0 +1,92 @@
+// What the claims on Pool mean for each family, by its id and not its place in line. Nothing calls
+// this code, which `stet prove` proves for any ledgers.
+part of pool
+
+// `whole` is the pool of these ledgers, in which no family comes twice.
+pub spec fn is_pool_of(whole: Pool, ledgers: [(Text, Ledger)]) -> Bool {
+  ledgers.all_distinct(((id, _)) => id)
+    and Pool(ledgers) returns _
+    and identical(Pool(ledgers), whole)
+}
+
+// The hundredths of an hour that a family has asked the pool for.
+pub spec fn need(row: Ledger) -> Int {
+  if row.request is none { 0 } else { max(0, row.required.units - row.approved.units) }
+}
+
+pub proof fn nobody_gets_more_than_they_need(whole: Pool, ledgers: [(Text, Ledger)]) {
+  require is_pool_of(whole, ledgers)
+  claim every (id, row) in ledgers { 0 <= whole.share_of(id).units <= need(row) }
+}
+
+// No hour is made up, and none is held back while a family that asked is short.
+pub proof fn the_shares_add_up(whole: Pool, ledgers: [(Text, Ledger)]) {
+  require is_pool_of(whole, ledgers)
+  claim ledgers.sum(((id, _)) => whole.share_of(id).units)
+    == min(whole.given.units, ledgers.sum(((_, row)) => need(row)))
+
+  nobody_gets_more_than_they_need(whole, ledgers)
+  only_askers_count(whole, ledgers)
+  shares_in_line(whole, whole.askers.size)
+  in_line = whole.askers.map(asker => asker.family_id)
+  permutation_sum(in_line, who_asked(ledgers), id => whole.share_of(id).units)
+  prove in_line.sum(id => whole.share_of(id).units)
+    == whole.askers.sum(asker => whole.share_of(asker.family_id).units)
+  prove whole.askers.sum(asker => asker.gap.units)
+      - whole.spread.remaining.sum(hours => hours.units)
+    == min(whole.given.units, whole.askers.sum(asker => asker.gap.units))
+}
+
+pub proof fn no_family_is_passed_over(
+  whole: Pool,
+  ledgers: [(Text, Ledger)],
+  us: Size,
+  them: Size,
+) {
+  require is_pool_of(whole, ledgers) and us < ledgers.size and them < ledgers.size
+
+  spec (ours, theirs) = (ledgers[us].1, ledgers[them].1)
+  spec our_share = whole.share_of(ledgers[us].0).units
+  spec their_share = whole.share_of(ledgers[them].0).units
+
+  // If they were helped, we aren't left more than an hour further behind than they are.
+  claim if their_share > 0 { need(ours) - our_share <= need(theirs) - their_share + 100 }
+
+  // If we were as short as they were and asked first, we get no less.
+  claim if ours.request is some(first) and theirs.request is some(later) {
+    if first.asked_at < later.asked_at and need(ours) == need(theirs) { our_share >= their_share }
+  }
+
+  nobody_gets_more_than_they_need(whole, ledgers)
+  has_place_in_line(whole, ledgers, us)
+  has_place_in_line(whole, ledgers, them)
+}
+
+// ## Lemmas
+
+proof fn has_place_in_line(whole: Pool, ledgers: [(Text, Ledger)], at: Size) {
+  require is_pool_of(whole, ledgers) and at < ledgers.size
+
+  (id, row) = (ledgers[at].0, ledgers[at].1)
+  claim if row.request is some(request) {
+    whole.askers.find_where(asker => asker.family_id == id) is some(place)
+      and whole.askers[place].request.asked_at == request.asked_at
+      and whole.askers[place].gap.units == need(row)
+      and whole.share_of(id).units == need(row) - whole.spread.remaining[place].units
+  }
+}
+
+proof fn only_askers_count(whole: Pool, ledgers: [(Text, Ledger)]) {
+  require every (id, row) in ledgers { 0 <= whole.share_of(id).units <= need(row) }
+  claim ledgers.sum(((id, _)) => whole.share_of(id).units)
+    == who_asked(ledgers).sum(id => whole.share_of(id).units)
+}
+
+proof fn shares_in_line(whole: Pool, count: Int) {
+  require whole.askers.all_distinct(asker => asker.family_id) and 0 <= count <= whole.askers.size
+  claim whole.askers[..count].sum(asker => whole.share_of(asker.family_id).units)
+    == whole.askers[..count].sum(asker => asker.gap.units)
+      - whole.spread.remaining[..count].sum(hours => hours.units)
+
+  if count > 0 { shares_in_line(whole, count - 1) }
+}
