@@ -52,6 +52,8 @@ pub fn find_ledger(db: State, who: Viewer, term_id: Str, family_id: Str) -> Ledg
 }
 
 pub fn ledger_of(db: State, who: Viewer, term_id: Str, family_id: Str) -> Ledger {
+  claim if succeeds { identical(result, db.ledger_at(term_id, family_id)) }
+
   find_ledger(db, who, term_id, family_id)
     else fail calls.not_found("That family isn't in this term.")
 }

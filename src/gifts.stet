@@ -30,7 +30,7 @@ export mutation give(
 ) {
   (family_id, saved) = access.own_ledger(db, access.viewer(db, user), term_id)
   _ = db.open_term(term_id)
-  gift = Gift { id: tx.new_id(), hours, given_by: user.id, given_at: now }
+  gift = Gift { id: tx.new_id(), hours, given_by: tx.user_id, given_at: now }
   changed = saved.with_gift(gift) else fail calls.invalid(too_much(saved.spare(), saved.given()))
   db.put_ledger(term_id, family_id, changed)
 }
@@ -52,12 +52,18 @@ export mutation give_back(
   family_id: Text,
   gift_id: Text,
 ) {
-  var changed = access.ledger_of(db, access.coordinator(db, staff), term_id, family_id)
+  claim if succeeds {
+    state.has_one_gift_less(
+      (old db).ledger_at(term_id, family_id),
+      db.ledger_at(term_id, family_id),
+    )
+  }
+
+  saved = access.ledger_of(db, access.coordinator(db, staff), term_id, family_id)
   _ = db.open_term(term_id)
-  position = changed.gifts.find_where(gift => gift.id == gift_id)
+  position = saved.gifts.find_where(gift => gift.id == gift_id)
     else fail calls.not_found("That gift has already been returned.")
-  _ = changed.gifts.remove(position)
-  db.put_ledger(term_id, family_id, changed)
+  db.put_ledger(term_id, family_id, saved.without_gift(position))
 }
 
 // Refuses a coordinator's change that would leave a family having given more than it could spare.

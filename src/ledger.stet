@@ -55,6 +55,7 @@ pub fn Ledger.with_gift(self, gift: Gift) -> Ledger? {
   spec kept = @approved.units - @gifts.sum(it => it.hours.units) - gift.hours.units
   claim (result is not none) == (kept >= @required.units)
   claim if result is some(changed) { changed.gifts == @gifts + [gift] }
+  claim if result is some(changed) { identical(changed, Ledger { ..self, gifts: changed.gifts }) }
 
   // Giving never costs a family a fee.
   claim if result is some(changed) { changed.gap() == 0 }
@@ -62,6 +63,23 @@ pub fn Ledger.with_gift(self, gift: Gift) -> Ledger? {
   if gift.hours > @spare() { return none }
   Ledger { ..self, gifts: @gifts + [gift] }
 }
+
+pub fn Ledger.without_gift(self, position: Size) -> Ledger {
+  require position < @gifts.size
+  claim are_among(result.gifts, @gifts)
+  claim result.gifts.size == @gifts.size - 1
+
+  var changed = copy self
+  _ = changed.gifts.remove(position)
+  changed
+}
+
+// This counts each gift, since asking whether it's there would miss its being repeated.
+pub fn are_among(gifts: [Gift], others: [Gift]) -> Bool {
+  gifts.all(gift => copies(gift, gifts) <= copies(gift, others))
+}
+
+fn copies(gift: Gift, gifts: [Gift]) -> Int { gifts.count(other => other == gift) }
 
 // A fraction of a cent is dropped.
 pub fn fee_for(missed: Hours, rate: Rate) -> Usd {

@@ -1,7 +1,7 @@
 // A coordinator's decisions on the hours that parents have logged.
 import calls { Seen }
 import fields
-import server/backend { Staff }
+import server/backend { Staff, Tx }
 import server/private_rows { Private }
 import ./access { Viewer }
 import ./entries { ShownEntry }
@@ -47,21 +47,33 @@ fn repeats(entry: ShownEntry, other: ShownEntry) -> Bool {
     and (other.work.day, other.work.job) == (entry.work.day, entry.work.job)
 }
 
-export mutation approve(staff: Staff, edit db: State, seen: Seen<ShownEntry>) {
-  decide(edit db, staff, seen, :approved(staff.id))
+export mutation approve(staff: Staff, edit db: State, edit tx: Tx, seen: Seen<ShownEntry>) {
+  decide(edit db, staff, seen, :approved(tx.user_id))
 }
 
 // If any of them has changed, none is approved.
-export mutation approve_all(staff: Staff, edit db: State, seen: Seen<List<ShownEntry>>) {
+export mutation approve_all(
+  staff: Staff,
+  edit db: State,
+  edit tx: Tx,
+  seen: Seen<List<ShownEntry>>,
+) {
   for entry in seen.value {
     invariant state.is_bookkeeping(old db, db) and identical(db.terms, old db.terms)
+    invariant state.sets_only_status(old db, db, :approved(tx.user_id))
 
-    decide(edit db, staff, Seen.of(entry), :approved(staff.id))
+    decide(edit db, staff, Seen.of(entry), :approved(tx.user_id))
   }
 }
 
-export mutation send_back(staff: Staff, edit db: State, seen: Seen<ShownEntry>, reason: Reason) {
-  decide(edit db, staff, seen, :sent_back(staff.id, reason))
+export mutation send_back(
+  staff: Staff,
+  edit db: State,
+  edit tx: Tx,
+  seen: Seen<ShownEntry>,
+  reason: Reason,
+) {
+  decide(edit db, staff, seen, :sent_back(tx.user_id, reason))
 }
 
 // Puts hours back in the queue.
@@ -71,6 +83,7 @@ export mutation undo(staff: Staff, edit db: State, seen: Seen<ShownEntry>) {
 
 fn decide(edit db: State, staff: Staff, seen: Seen<ShownEntry>, status: Status) {
   claim if succeeds { state.is_bookkeeping(old db, db) }
+  claim if succeeds { state.sets_only_status(old db, db, status) }
   claim identical(db.terms, old db.terms)
 
   viewer = access.coordinator(db, staff)

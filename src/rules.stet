@@ -44,6 +44,28 @@ fn decides_nothing(before: State, after: State) -> Bool {
   })
 }
 
+// An entry keeps the name of whoever logged it, even if the family's other parent edits it.
+fn is_logged_by(before: State, after: State, user_id: Str) -> Bool {
+  after.entries.all_changes(before.entries, (_, old_row, new_row) => {
+    new_row is none or logger_of(new_row) == (logger_of(old_row) else user_id)
+  })
+}
+
+fn logger_of(row: Private<Entry>?) -> Text? { inside(try row)?.logged_by }
+
+fn is_decided_by(before: State, after: State, user_id: Str) -> Bool {
+  after.entries.all_changes(before.entries, (_, old_row, new_row) => {
+    names_only(status_of(new_row), user_id) or status_of(new_row) == status_of(old_row)
+  })
+}
+
+fn names_only(status: Status?, user_id: Str) -> Bool {
+  match status {
+    some(:approved(decider)) | some(:sent_back(decider, _)) => decider == user_id
+    some(:waiting) | none => true
+  }
+}
+
 fn keeps_approved_work(before: State, after: State) -> Bool {
   after.entries.all_changes(before.entries, (_, old_row, new_row) => {
     status_of(old_row) is not some(:approved(_)) or is_same_work(old_row, new_row)
@@ -83,21 +105,62 @@ fn ledger_in(row: Private<Ledger>?) -> read Ledger {
   if row is some(stored) and inside(stored) is some(found) { found } else { empty_ledger }
 }
 
+// The key says whose hours they are, and the owner says who can read them.
+fn files_ledgers_under_their_owners(before: State, after: State) -> Bool {
+  after.ledgers.all_changes(before.ledgers, ((_, family_id), _, new_row) => {
+    new_row is none or new_row?.owner == family_id
+  })
+}
+
 fn acts_only_for_own_family(before: State, after: State, user_id: Str) -> Bool {
   home = before.homes.get(user_id)
   after.ledgers.all_changes(before.ledgers, ((_, family_id), old_row, new_row) => {
     (was, now) = (ledger_in(old_row), ledger_in(new_row))
-    home == family_id or (now.request == was.request and now.gifts.all(gift => was.gifts.has(gift)))
+    home == family_id or (now.request == was.request and now.gifts.size <= was.gifts.size)
+  })
+}
+
+fn is_given_by(before: State, after: State, user_id: Str) -> Bool {
+  after.ledgers.all_changes(before.ledgers, (_, old_row, new_row) => {
+    (was, now) = (ledger_in(old_row), ledger_in(new_row))
+    now.gifts.size <= was.gifts.size
+      or now.gifts[was.gifts.size..].all(gift => gift.given_by == user_id)
+  })
+}
+
+// By these two, a change either adds gifts at the end of a ledger or removes some. So the other
+// rules can tell which it did from their number.
+fn only_adds_gifts(before: State, after: State) -> Bool {
+  after.ledgers.all_changes(before.ledgers, (_, old_row, new_row) => {
+    (was, now) = (ledger_in(old_row), ledger_in(new_row))
+    now.gifts.size < was.gifts.size or now.gifts[..was.gifts.size] == was.gifts
+  })
+}
+
+fn only_removes_gifts(before: State, after: State) -> Bool {
+  after.ledgers.all_changes(before.ledgers, (_, old_row, new_row) => {
+    (was, now) = (ledger_in(old_row), ledger_in(new_row))
+    now.gifts.size >= was.gifts.size or are_among(now.gifts, was.gifts)
+  })
+}
+
+// A tie goes to whoever asked first, so an earlier time would jump the queue.
+fn dates_requests_truly(before: State, after: State, time: Moment) -> Bool {
+  after.ledgers.all_changes(before.ledgers, (_, old_row, new_row) => {
+    asked_at = ledger_in(new_row).request?.asked_at else return true
+    asked_at == time or asked_at == ledger_in(old_row).request?.asked_at
   })
 }
 
 fn keeps_the_books(before: State, after: State) -> Bool {
   after.ledgers.all_changes(before.ledgers, (_, old_row, new_row) => {
     (was, now) = (ledger_in(old_row), ledger_in(new_row))
-    now.required == was.required
+    (old_row is none) == (new_row is none)
+      and now.required == was.required
+      and now.has_own_requirement == was.has_own_requirement
       and now.approved == was.approved
       and now.paid == was.paid
-      and was.gifts.all(gift => now.gifts.has(gift))
+      and now.gifts.size >= was.gifts.size
   })
 }
 
@@ -132,13 +195,24 @@ fn keeps_closed_terms(before: State, after: State) -> Bool {
 
   keeps_ledgers = after.ledgers.all_changes(before.ledgers, ((term_id, _), old_row, new_row) => {
     (was, now) = (ledger_in(old_row), ledger_in(new_row))
-    not before.is_closed(term_id) or Ledger { ..was, paid: now.paid } == now
+    not before.is_closed(term_id)
+      or ((old_row is none) == (new_row is none) and Ledger { ..was, paid: now.paid } == now)
   })
 
   keeps_plans and keeps_entries and keeps_ledgers
 }
 
+fn pays_only_for_closed_terms(before: State, after: State) -> Bool {
+  after.ledgers.all_changes(before.ledgers, ((term_id, _), old_row, new_row) => {
+    before.is_closed(term_id) or ledger_in(new_row).paid == ledger_in(old_row).paid
+  })
+}
+
 // ## For proofs
+
+pub spec fn State.ledger_at(self, term_id: Str, family_id: Str) -> Ledger {
+  ledger_in(@ledgers.row((term_id, family_id)))
+}
 
 // The invariant of each loop in which a coordinator edits many rows. The rules follow from it.
 pub spec fn is_bookkeeping(before: State, after: State) -> Bool {
@@ -150,9 +224,25 @@ pub spec fn is_bookkeeping(before: State, after: State) -> Bool {
       (old_row, new_row) = (before.ledgers.row(key), after.ledgers.row(key))
       (was, now) = (ledger_in(old_row), ledger_in(new_row))
       identical(old_row, new_row)
-        or (identical(was.gifts, now.gifts)
+        or (new_row?.owner == key.1
+          and was.paid == now.paid
+          and identical(was.gifts, now.gifts)
           and identical(was.request, now.request)
           and not has_given_too_much(now)
           and not before.is_closed(key.0))
     })
+}
+
+// Each entry that has changed now has this status.
+pub spec fn sets_only_status(before: State, after: State, status: Status) -> Bool {
+  every id: Text {
+    now = after.entries.row(id)
+    identical(before.entries.row(id), now) or identical(status_of(now), some(status))
+  }
+}
+
+pub spec fn has_one_gift_less(was: Ledger, now: Ledger) -> Bool {
+  now.gifts.size == was.gifts.size - 1
+    and are_among(now.gifts, was.gifts)
+    and (has_given_too_much(was) or not has_given_too_much(now))
 }

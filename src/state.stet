@@ -7,7 +7,7 @@ import server/members
 import server/private_rows { Private }
 import server/saved_state
 import server/store
-import ./ledger { Ledger, Requirement }
+import ./ledger { Ledger, Requirement, are_among }
 import ./roles { Role }
 import ./rows { Entry, Family, Status, Term, UserName }
 
@@ -84,6 +84,18 @@ pub State is saved_state.Stored {
     )
     proved require kept_decisions
 
+    kept_logger = tx.keeps_rule(
+      "hours name whoever really logged them",
+      is_logged_by(before, after, tx.user_id),
+    )
+    proved require kept_logger
+
+    kept_decider = tx.keeps_rule(
+      "a decision names whoever really made it",
+      is_decided_by(before, after, tx.user_id),
+    )
+    proved require kept_decider
+
     kept_approved = tx.keeps_rule(
       "approved hours can't be changed or removed",
       keeps_approved_work(before, after),
@@ -100,6 +112,23 @@ pub State is saved_state.Stored {
     )
     proved require kept_own_name
 
+    kept_giver =
+      tx.keeps_rule("a gift names whoever really gave it", is_given_by(before, after, tx.user_id))
+    proved require kept_giver
+
+    kept_gifts = tx.keeps_rule("a gift stays as it was made", only_adds_gifts(before, after))
+    proved require kept_gifts
+
+    kept_other_gifts =
+      tx.keeps_rule("returning a gift alters no other", only_removes_gifts(before, after))
+    proved require kept_other_gifts
+
+    kept_line = tx.keeps_rule(
+      "a request for help is dated when it's made",
+      dates_requests_truly(before, after, tx.now),
+    )
+    proved require kept_line
+
     kept_accounts = tx.keeps_rule(
       "only a coordinator changes what a family owes, or returns a gift",
       is_coordinator or keeps_the_books(before, after),
@@ -111,10 +140,22 @@ pub State is saved_state.Stored {
       keeps_closed_terms(before, after),
     )
     proved require kept_closed
+
+    kept_payments = tx.keeps_rule(
+      "payments are recorded once a term is closed",
+      pays_only_for_closed_terms(before, after),
+    )
+    proved require kept_payments
   }
 
   // This runs after every change too, and on the rows that a new release starts with.
   fn invariants(before: State, after: State, edit checks: saved_state.Checks) {
+    kept_owners = checks.keeps_rule(
+      "a ledger is owned by the family in its key",
+      files_ledgers_under_their_owners(before, after),
+    )
+    proved require kept_owners
+
     kept_spare = checks.keeps_rule(
       "only approved hours above a family's own requirement are given away",
       gives_only_spare_hours(before, after),

@@ -4,13 +4,14 @@ import ./ledger { Gift, HoursGiven, Request }
 import ./rows { Work }
 import ./test_school { spring, work_of }
 
-// Ann is a parent in the Alder family, and Bo in the Birch family. Cora is the coordinator. The
-// Alders have 12 of their 10 hours approved, and 2 more waiting.
+// Ann and Al are parents in the Alder family, and Bo in the Birch family. Cora is the coordinator.
+// The Alders have 12 of their 10 hours approved, and 2 more waiting.
 fn sample_state() -> State {
   var db = State {}
   db.families.insert("alder", Family { name: "Alder" })
   db.families.insert("birch", Family { name: "Birch" })
   db.homes.insert("ann", "alder")
+  db.homes.insert("al", "alder")
   db.homes.insert("bo", "birch")
   db.terms.insert("spring", Term { plan: spring() })
   db.put_ledger("spring", "alder", alders_ledger())
@@ -21,8 +22,14 @@ fn sample_state() -> State {
 
 fn alders_ledger() -> Ledger { Ledger { required: 10, approved: 12 } }
 
-fn put_entry(edit db: State, id: Str, work: Work, status: Status = :waiting) {
-  db.entries.put(id, Private("alder", Entry { term_id: "spring", work, logged_by: "ann", status }))
+fn put_entry(
+  edit db: State,
+  id: Str,
+  work: Work,
+  status: Status = :waiting,
+  logged_by: Str = "ann",
+) {
+  db.entries.put(id, Private("alder", Entry { term_id: "spring", work, logged_by, status }))
 }
 
 fn is_allowed(user_id: Str, before: State = sample_state(), make_edit: fn(edit State)) -> Bool {
@@ -47,7 +54,8 @@ test "only a coordinator sets up the school" {
 
 test "only a family's own parents log, change or remove its hours" {
   (user_id, may) = each(("ann", true), ("bo", false), ("cora", false))
-  expect is_allowed(user_id, db => put_entry(edit db, each("new", "waiting"), work_of(3))) == may
+  expect is_allowed(user_id, db => put_entry(edit db, "new", work_of(3), logged_by: user_id)) == may
+  expect is_allowed(user_id, db => put_entry(edit db, "waiting", work_of(3))) == may
   expect is_allowed(user_id, db => db.entries.remove("waiting")) == may
 }
 
@@ -89,9 +97,13 @@ test "a family's approved hours are the sum of its approved entries" {
   }))
 }
 
-fn put_gifts(edit db: State, amounts: [HoursGiven], required: Requirement = 10) {
-  gifts =
-    amounts.map(hours => Gift { id: "gift", hours, given_by: "ann", given_at: Moment.epoch() })
+fn put_gifts(
+  edit db: State,
+  amounts: [HoursGiven],
+  required: Requirement = 10,
+  given_by: Str = "ann",
+) {
+  gifts = amounts.map(hours => Gift { id: "gift", hours, given_by, given_at: Moment.epoch() })
   db.put_ledger("spring", "alder", Ledger { ..alders_ledger(), gifts, required })
 }
 
@@ -109,7 +121,8 @@ test "only approved hours above a family's own requirement are given away" {
 }
 
 test "nobody gives hours or asks for help in another family's name" {
-  expect not is_allowed(each("bo", "cora"), db => put_gifts(edit db, [1]))
+  outsider = each("bo", "cora")
+  expect not is_allowed(outsider, db => put_gifts(edit db, [1], given_by: each("ann", outsider)))
 
   asking = Ledger { ..alders_ledger(), request: Request { asked_at: Moment.epoch(), note: "" } }
   (user_id, may) = each(("ann", true), ("bo", false), ("cora", false))
@@ -119,11 +132,6 @@ test "nobody gives hours or asks for help in another family's name" {
 test "only a coordinator changes what a family owes, or returns a gift" {
   (user_id, may) = each(("ann", false), ("cora", true))
   expect is_allowed(user_id, db => put_gifts(edit db, [], required: 5)) == may
-  expect is_allowed(user_id, db => db.put_ledger("spring", "alder", Ledger {
-    ..alders_ledger(),
-    paid: 5,
-  })) == may
-
   expect is_allowed(user_id, after_a_gift(), db => put_gifts(edit db, [])) == may
 }
 
@@ -134,6 +142,81 @@ test "while a term is closed, nobody's hours or fee for it can change" {
   expect not is_allowed("cora", closed, db => db.terms.put("spring", dearer))
   expect not is_allowed("ann", closed, db => put_entry(edit db, "new", work_of(1)))
   expect not is_allowed("ann", closed, db => put_gifts(edit db, [1]))
-  expect not is_allowed("cora", closed, db => db.start_ledger("spring", "birch", 10))
+  expect not is_allowed("cora", closed, db => db.start_ledger("spring", "birch", each(10, 0)))
   expect is_allowed("cora", closed, db => db.terms.put("spring", Term { plan: spring() }))
+}
+
+test "a ledger is owned by the family in its key" {
+  (owner, may) = each(("birch", true), ("alder", false))
+  row = Private(owner, Ledger { required: 10 })
+  expect is_allowed("cora", db => db.ledgers.put(("spring", "birch"), row)) == may
+
+  handed_over = Private("birch", alders_ledger())
+  expect not is_allowed(
+    each("ann", "bo", "cora"),
+    db => db.ledgers.put(("spring", "alder"), handed_over),
+  )
+}
+
+test "only a coordinator says whose requirement follows the term's, or who is in a term" {
+  (user_id, may) = each(("ann", false), ("bo", false), ("cora", true))
+  pinned = Ledger { ..alders_ledger(), has_own_requirement: true }
+  expect is_allowed(user_id, db => db.put_ledger("spring", "alder", pinned)) == may
+  expect is_allowed(user_id, db => db.start_ledger("spring", "birch", 0)) == may
+}
+
+test "a gift names the parent who gave it, and nobody else can repeat it" {
+  (user_id, may) = each(("ann", true), ("al", false), ("bo", false), ("cora", false))
+  expect is_allowed(user_id, db => put_gifts(edit db, [1])) == may
+  expect is_allowed(user_id, after_a_gift(), db => put_gifts(edit db, [1, 1])) == may
+}
+
+test "a parent can't take back one of two gifts that are alike" {
+  var before = sample_state()
+  put_gifts(edit before, [1, 1])
+  (user_id, may) = each(("ann", false), ("cora", true))
+  expect is_allowed(user_id, before, db => put_gifts(edit db, [1])) == may
+}
+
+test "hours name whoever really logged them, even after the other parent has edited them" {
+  (name, is_caller) = each(("al", true), ("ann", false))
+  expect is_allowed("al", db => put_entry(edit db, "new", work_of(3), logged_by: name)) == is_caller
+  expect is_allowed("al", db => put_entry(edit db, "waiting", work_of(3), logged_by: name))
+    != is_caller
+}
+
+test "a decision names the coordinator who really made it" {
+  (name, may) = each(("cora", true), ("dee", false))
+  expect may
+    == is_allowed("cora", db => put_entry(edit db, "waiting", work_of(2), :sent_back(name, "No")))
+  expect may == is_allowed("cora", db => {
+    put_entry(edit db, "waiting", work_of(2), :approved(name))
+    db.put_ledger("spring", "alder", Ledger { ..alders_ledger(), approved: 14 })
+  })
+}
+
+test "a request for help is dated when it's made" {
+  (asked_at, may) =
+    each((Moment.epoch(), true), (Moment.epoch() - 1ms, false), (Moment.epoch() + 1ms, false))
+  asking = Ledger { ..alders_ledger(), request: Request { asked_at, note: "" } }
+  expect is_allowed("ann", db => db.put_ledger("spring", "alder", asking)) == may
+}
+
+test "payments are recorded once a term is closed" {
+  is_closed = each(false, true)
+  var before = sample_state()
+  before.terms.put("spring", Term { plan: spring(), is_closed })
+  paying = Ledger { ..alders_ledger(), paid: 5 }
+  expect is_allowed("cora", before, db => db.put_ledger("spring", "alder", paying)) == is_closed
+  expect not is_allowed("ann", before, db => db.put_ledger("spring", "alder", paying))
+}
+
+test "a gift isn't altered, or swapped for another" {
+  var before = sample_state()
+  put_gifts(edit before, [0.25, 0.5, 0.75])
+  user_id = each("ann", "cora")
+  expect not is_allowed(user_id, before, db => put_gifts(edit db, [0.25, 0.25]))
+  expect not is_allowed(user_id, before, db => put_gifts(edit db, [0.25, 0.5, 0.5]))
+  expect not is_allowed(user_id, before, db => put_gifts(edit db, [0.25, 0.5, 0.25, 0.25]))
+  expect is_allowed("cora", before, db => put_gifts(edit db, [0.25, 0.75]))
 }
