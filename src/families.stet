@@ -40,6 +40,7 @@ export mutation add(_: Staff, now: Now, edit db: State, edit tx: Tx, name: Title
   db.families.insert(id, Family { name })
   for (term_id, term) in db.terms.all().to_list() {
     invariant state.is_bookkeeping(old db, db)
+    invariant state.totals_follow_entries(old db, db)
 
     if term.is_closed or term.plan.last_day < time.date(now) { continue }
     db.start_ledger(term_id, id, term.plan.required)

@@ -60,6 +60,7 @@ export mutation approve_all(
 ) {
   for entry in seen.value {
     invariant state.is_bookkeeping(old db, db) and identical(db.terms, old db.terms)
+    invariant state.totals_follow_entries(old db, db)
     invariant state.sets_only_status(old db, db, :approved(tx.user_id))
 
     decide(edit db, staff, Seen.of(entry), :approved(tx.user_id))
@@ -84,6 +85,7 @@ export mutation undo(staff: Staff, edit db: State, seen: Seen<ShownEntry>) {
 fn decide(edit db: State, staff: Staff, seen: Seen<ShownEntry>, status: Status) {
   claim if succeeds { state.is_bookkeeping(old db, db) }
   claim if succeeds { state.sets_only_status(old db, db, status) }
+  claim if succeeds { state.totals_follow_entries(old db, db) }
   claim identical(db.terms, old db.terms)
 
   viewer = access.coordinator(db, staff)

@@ -1,6 +1,7 @@
 // What the server saves, and the rules that it follows. Rows are held in memory, and each change is
 // synced to a log on disk before the reply is sent.
 part rules
+part totals
 
 import calls
 import server/members
@@ -146,6 +147,11 @@ pub State is saved_state.Stored {
       pays_only_for_closed_terms(before, after),
     )
     proved require kept_payments
+
+    // `invariants` guards this one, and tests it on the rows that a release starts with.
+    if not tx.skips_proof {
+      proved require if before.has_true_totals() { after.has_true_totals() }
+    }
   }
 
   // This runs after every change too, and on the rows that a new release starts with.

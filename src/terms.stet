@@ -42,6 +42,7 @@ export mutation add(_: Staff, edit db: State, edit tx: Tx, plan: TermPlan) -> Te
   db.terms.insert(id, Term { plan })
   for (family_id, family) in db.families.all().to_list() {
     invariant state.is_bookkeeping(old db, db)
+    invariant state.totals_follow_entries(old db, db)
 
     if family.is_enrolled { db.start_ledger(id, family_id, plan.required) }
   }
@@ -56,6 +57,7 @@ export mutation update(staff: Staff, edit db: State, id: Text, change: Edit<Term
   db.terms.put(id, Term { plan })
   for family_id in db.families.all().keys() {
     invariant state.is_bookkeeping(old db, db)
+    invariant state.totals_follow_entries(old db, db)
 
     saved = access.find_ledger(db, viewer, id, family_id) else continue
     if saved.has_own_requirement { continue }
