@@ -10,12 +10,11 @@ import ./state { State }
 export mutation close(staff: Staff, edit db: State, seen: Seen<TermOverview>) {
   id = seen.value.term.id
   term = db.open_term(id)
-  current = overview.overview_of(db, access.coordinator(db, staff), id)
-  if current.families.any(family => family.standing.waiting > 0) {
+  if db.has_waiting_hours(id) {
     fail calls.invalid("Some hours are still waiting. Approve them or send them back first.")
   }
 
-  seen.check_unchanged(current)
+  seen.check_unchanged(overview.overview_of(db, access.coordinator(db, staff), id))
   db.terms.put(id, Term { ..term, is_closed: true })
 }
 

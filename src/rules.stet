@@ -202,6 +202,12 @@ fn keeps_closed_terms(before: State, after: State) -> Bool {
   keeps_plans and keeps_entries and keeps_ledgers
 }
 
+fn closes_with_nothing_waiting(before: State, after: State) -> Bool {
+  after.terms.all_changes(before.terms, (id, _, now) => {
+    now?.is_closed != true or not after.has_waiting_hours(id)
+  })
+}
+
 fn pays_only_for_closed_terms(before: State, after: State) -> Bool {
   after.ledgers.all_changes(before.ledgers, ((term_id, _), old_row, new_row) => {
     before.is_closed(term_id) or ledger_in(new_row).paid == ledger_in(old_row).paid

@@ -28,11 +28,16 @@ pub type State {
 
 pub State is store.Tables
 
-pub data EntryIndexes { ledger: store.Index<(Text, Text)> }
+pub data EntryIndexes {
+  ledger: store.Index<(Text, Text)>,
+  waiting: store.Index<Text>,  // by term
+}
 
 pub EntryIndexes is store.Indexes<Text, Private<Entry>> {
   fn add_keys(edit self, _id: Text, stored: Private<Entry>) {
     @ledger.add((stored.read_for_index(@ledger).term_id, stored.owner))
+    entry = stored.read_for_index(@waiting)
+    if entry.status is :waiting { @waiting.add(entry.term_id) }
   }
 }
 
@@ -142,6 +147,12 @@ pub State is saved_state.Stored {
     )
     proved require kept_closed
 
+    kept_queue = tx.keeps_rule(
+      "a term isn't closed while hours are waiting",
+      closes_with_nothing_waiting(before, after),
+    )
+    proved require kept_queue
+
     kept_payments = tx.keeps_rule(
       "payments are recorded once a term is closed",
       pays_only_for_closed_terms(before, after),
@@ -183,6 +194,10 @@ pub fn State.open_term(self, id: Str) -> Term {
   }
 
   term
+}
+
+pub fn State.has_waiting_hours(self, term_id: Str) -> Bool {
+  @entries.count_by(it => it.waiting, term_id) > 0
 }
 
 pub fn State.put_ledger(edit self, term_id: Str, family_id: Str, take row: Ledger) {

@@ -220,3 +220,14 @@ test "a gift isn't altered, or swapped for another" {
   expect not is_allowed(user_id, before, db => put_gifts(edit db, [0.25, 0.5, 0.25, 0.25]))
   expect is_allowed("cora", before, db => put_gifts(edit db, [0.25, 0.75]))
 }
+
+test "a term isn't closed while its own hours are waiting" {
+  closed = Term { plan: spring(), is_closed: true }
+  var before = sample_state()
+  before.terms.put("fall", Term { plan: spring() })
+  expect not is_allowed("cora", before, db => db.terms.put("spring", closed))
+  expect is_allowed("cora", before, db => db.terms.put("fall", closed))
+
+  put_entry(edit before, "waiting", work_of(2), :sent_back("cora", "No"))
+  expect is_allowed("cora", before, db => db.terms.put("spring", closed))
+}
