@@ -47,6 +47,9 @@ pub fn family_of(db: State, who: Viewer, id: Str) -> Family {
 
 // Returns none if the family isn't in the term, or if the viewer may not see it.
 pub fn find_ledger(db: State, who: Viewer, term_id: Str, family_id: Str) -> Ledger? {
+  claim (result is not none) == has_ledger(db, who, term_id, family_id)
+  claim if result is some(found) { identical(found, db.ledger_at(term_id, family_id)) }
+
   stored = try db.ledgers.get((term_id, family_id))
   who.open(stored)
 }
@@ -98,6 +101,7 @@ pub fn entries_of(db: State, who: Viewer, term_id: Str, family_id: Str) -> List<
 // Every ledger in a term, each after its family's id.
 pub fn all_ledgers(db: State, who: Viewer, term_id: Str) -> List<(Text, Ledger)> {
   claim succeeds == who.is_coordinator
+  claim if succeeds { identical(result, db.ledgers_in(term_id)) }
 
   if not who.is_coordinator {
     fail calls.forbidden("Only a coordinator can see every family.")
@@ -112,6 +116,13 @@ pub data PoolShare { total: Hours, covered: Hours }
 // One family's share depends on every ledger in the term, so this looks inside them all.
 pub fn share_of_pool(db: State, who: Viewer, term_id: Str, family_id: Str) -> PoolShare {
   claim succeeds == (who.is_coordinator or who.family_id == family_id)
+  claim if succeeds { result.total.units == given_in(db, term_id) }
+  claim if succeeds { result.covered.units == share_in(db, term_id, family_id) }
+
+  // No family gets more than it's short, and one that didn't ask gets nothing.
+  claim if succeeds {
+    0 <= result.covered.units <= pool.need(db.ledger_at(term_id, family_id))
+  }
 
   if not who.may_see(family_id) { fail calls.not_found() }
   whole = Pool(unlock_ledgers(db, term_id))
@@ -119,11 +130,54 @@ pub fn share_of_pool(db: State, who: Viewer, term_id: Str, family_id: Str) -> Po
 }
 
 fn unlock_ledgers(db: State, term_id: Str) -> List<(Text, Ledger)> {
-  var ledgers = List<(Text, Ledger)>()
-  for stored in db.ledgers.all().under(term_id).values() {
-    row = stored.read(private_rows.read_as(stored.owner)) else panic("an owner can read their row")
-    ledgers.push((stored.owner, row))
+  claim identical(result, db.ledgers_in(term_id))
+
+  found = db.ledgers.all().under(term_id).to_list()
+
+  // The walk finds just the term's rows, since both lists are in order and have the same members.
+  spec wanted = db.ledgers.entries().filter(((key, _)) => key.0 == term_id)
+  prove every i in 1..found.size { found[i - 1].0 < found[i].0 }
+  prove every (key, stored) in found {
+    key.0 == term_id and identical(db.ledgers.row(key), some(stored))
   }
 
-  ledgers
+  prove every (key, stored) in wanted {
+    key.0 == term_id and identical(db.ledgers.row(key), some(stored))
+  }
+
+  prove every row in found {
+    any other in wanted { identical(row, other) }
+  }
+
+  prove every row in wanted {
+    any other in found { identical(row, other) }
+  }
+
+  proof same_members_sorted(found, wanted, (a, b) => a.0 < b.0)
+
+  found.map(((key, stored)) => {
+    row = stored.read(private_rows.read_as(stored.owner)) else panic("an owner can read their row")
+    (copy key.1, copy row)
+  })
+}
+
+// ## The words that the claims use, which count in hundredths of an hour
+
+// Whether the family has a ledger in that term which the viewer may see.
+pub spec fn has_ledger(db: State, who: Viewer, term_id: Str, family_id: Str) -> Bool {
+  db.ledgers.row((term_id, family_id)) is some(stored)
+    and (who.is_coordinator or who.family_id == stored.owner)
+}
+
+pub spec fn given_in(db: State, term_id: Str) -> Int {
+  db.ledgers_in(term_id).sum(((_, row)) => row.gifts.sum(gift => gift.hours.units))
+}
+
+// What a family gets from the pool of a term's saved ledgers. shares.stet proves that it's fair.
+pub spec fn share_in(db: State, term_id: Str, family_id: Str) -> Int {
+  opaque
+  if db.ledger_at(term_id, family_id).request is none { return 0 }
+  ledgers = db.ledgers_in(term_id)
+  if ledgers.size > Size.max_items() { return 0 }  // Only a proof's list can be that long.
+  Pool(ledgers).share_of(family_id).units
 }

@@ -5,6 +5,7 @@ import server/backend { Now, Staff }
 import /share/units { Hours }
 import ./access { Viewer }
 import ./entries
+import ./ledger { Ledger }
 import ./pool { Pool }
 import ./state { State }
 import ./statements { Standing }
@@ -23,22 +24,40 @@ export query of_term(staff: Staff, now: Now, db: State, term_id: Text?) -> TermO
 }
 
 pub fn overview_of(db: State, viewer: Viewer, term_id: Str) -> TermOverview {
+  // A coordinator is shown the same figures as each family is.
+  claim if succeeds {
+    every line in result.families { line.standing.is_true_of(db, term_id, line.id) }
+  }
+
+  claim if succeeds { result.families.size == db.ledgers_in(term_id).size }
+
   term = terms.with_id(db, term_id)
   ledgers = access.all_ledgers(db, viewer, term.id)
   whole = Pool(ledgers)
-  lines = ledgers.map(((id, row)) => FamilyLine {
+  lines = ledgers.map(((id, row)) => line_for(db, viewer, term, id, row, whole.share_of(id)))
+  prove every line in lines { line.standing.is_true_of(db, term_id, line.id) }
+  TermOverview { term, families: lines.sorted_by(line => unicode.name_key(line.name)) }
+}
+
+fn line_for(
+  db: State,
+  viewer: Viewer,
+  term: ListedTerm,
+  id: Str,
+  row: Ledger,
+  covered: Hours,
+) -> FamilyLine {
+  claim if succeeds {
+    result.id == id and result.standing.follows_from(row, term.plan.rate, covered.units)
+  }
+
+  logged = entries.of_family(db, viewer, term.id, id)
+  FamilyLine {
     id,
     name: access.family_of(db, viewer, id).name,
     has_asked: row.request is not none,
-    standing: statements.standing_of(
-      term,
-      row,
-      entries.of_family(db, viewer, term.id, id),
-      whole.share_of(id),
-    ),
-  })
-
-  TermOverview { term, families: lines.sorted_by(line => unicode.name_key(line.name)) }
+    standing: statements.standing_of(term, row, logged, covered),
+  }
 }
 
 // One hour that a family gets, or part of one. The pool's first is number 1.

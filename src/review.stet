@@ -96,8 +96,14 @@ fn decide(edit db: State, staff: Staff, seen: Seen<ShownEntry>, status: Status) 
 
   decided = Entry { ..saved, status }
   var changed = access.ledger_of(db, viewer, saved.term_id, family_id)
-  changed.approved += decided.approved_hours() - saved.approved_hours()
+  moved = decided.approved_hours() - saved.approved_hours()
+  changed.approved += moved
   gifts.check_still_spare(db, family_id, changed)
   db.entries.put(id, Private(family_id, decided))
+  prove every key: (Text, Text) {
+    db.approved_in_entries(key) - (old db).approved_in_entries(key)
+      == if key.0 == saved.term_id and key.1 == family_id { moved.units } else { 0 }
+  }
+
   db.put_ledger(saved.term_id, family_id, changed)
 }

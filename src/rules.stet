@@ -220,6 +220,16 @@ pub spec fn State.ledger_at(self, term_id: Str, family_id: Str) -> Ledger {
   ledger_in(@ledgers.row((term_id, family_id)))
 }
 
+// Every ledger that's saved for a term, after the family in its key.
+pub spec fn State.ledgers_in(self, term_id: Str) -> [(Text, Ledger)] {
+  claim result.all_distinct(((id, _)) => id)
+  claim every (id, row) in result { identical(row, @ledger_at(term_id, id)) }
+
+  @ledgers.entries()
+    .filter(((key, _)) => key.0 == term_id)
+    .map(((key, row)) => (key.1, ledger_in(row)))
+}
+
 // The invariant of each loop in which a coordinator edits many rows. The rules follow from it.
 pub spec fn is_bookkeeping(before: State, after: State) -> Bool {
   (every id: Text {

@@ -6,7 +6,8 @@ import ./access { Viewer }
 import ./entries { ShownEntry }
 import ./families
 import ./gifts { ShownGift }
-import ./ledger { Ledger, Paid, Request, Requirement, fee_for }
+import ./ledger { Ledger, Paid, Rate, Request, Requirement, fee_for }
+import ./roles
 import ./state { State }
 import ./terms { ListedTerm }
 
@@ -56,6 +57,25 @@ export query of_family(
   family_id: Text?,
   term_id: Text?,
 ) -> FamilyTerm? {
+  // A parent is only ever shown their own family.
+  claim if succeeds and result is some(page) {
+    roles.is_coordinator(user.role) or db.homes.row(user.id) == page.family_id
+  }
+
+  // Its figures follow from what's saved for that family and that term.
+  claim if succeeds and result is some(page) and page.statement is some(statement) {
+    page.term is some(listed) and statement.standing.is_true_of(db, listed.id, page.family_id)
+  }
+
+  // A parent who asks for a term that their family is in isn't refused.
+  claim if family_id is none and term_id is some(chosen) and db.homes.row(user.id) is some(home) {
+    if db.terms.row(chosen) is not none
+        and db.families.row(home) is not none
+        and db.ledgers.row((chosen, home))?.owner == home {
+      succeeds and result?.statement is not none
+    }
+  }
+
   viewer = access.viewer(db, user)
   id = family_id else try viewer.family_id
   family = access.family_of(db, viewer, id)
@@ -68,24 +88,49 @@ export query of_family(
     may_manage: viewer.is_coordinator,
     statement: if term is some(shown) { statement_for(db, viewer, shown, id) } else { none },
     term,
-    balances: balances_of(db, viewer, id),
+    balances: balances_of(db, viewer, id).filter(balance => balance.due != 0),
   }
 }
 
+// One for each closed term, even if nothing is due.
 fn balances_of(db: State, viewer: Viewer, family_id: Str) -> List<Balance> {
-  var balances = List<Balance>()
-  for term in terms.newest_first(db).filter(it => it.is_closed) {
-    statement = statement_for(db, viewer, term, family_id) else continue
-    due = statement.standing.fee - statement.standing.paid
-    if due != 0 {
-      balances.push(Balance { term_id: term.id, term_name: term.plan.name, due })
+  spec closed = terms.closed(db)
+  claim if viewer.may_see(family_id) { succeeds }
+  claim if succeeds {
+    result.size == closed.size and every i in 0..closed.size {
+      result[i].term_id == closed[i].id
+        and result[i].term_name == closed[i].plan.name
+        and result[i].due.units == due_in(db, viewer, closed[i], family_id)
     }
   }
 
-  balances
+  terms.closed(db).map(term => balance_for(db, viewer, term, family_id))
+}
+
+fn balance_for(db: State, viewer: Viewer, term: ListedTerm, family_id: Str) -> Balance {
+  claim if viewer.may_see(family_id) { succeeds }
+  claim if succeeds {
+    result.term_id == term.id and result.term_name == term.plan.name
+  }
+
+  claim if succeeds { result.due.units == due_in(db, viewer, term, family_id) }
+
+  standing = statement_for(db, viewer, term, family_id)?.standing
+  due = standing.map(it => it.fee - it.paid) else 0
+  Balance { term_id: term.id, term_name: term.plan.name, due }
 }
 
 fn statement_for(db: State, viewer: Viewer, term: ListedTerm, family_id: Str) -> Statement? {
+  claim if viewer.may_see(family_id) { succeeds }
+  claim if succeeds {
+    (result is not none) == access.has_ledger(db, viewer, term.id, family_id)
+  }
+
+  claim if succeeds and result is some(statement) {
+    share = access.share_in(db, term.id, family_id)
+    statement.standing.follows_from(db.ledger_at(term.id, family_id), term.plan.rate, share)
+  }
+
   saved = try access.find_ledger(db, viewer, term.id, family_id)
   logged = entries.of_family(db, viewer, term.id, family_id)
   share = access.share_of_pool(db, viewer, term.id, family_id)
@@ -104,6 +149,8 @@ pub fn standing_of(
   logged: [ShownEntry],
   covered: Hours,
 ) -> Standing {
+  claim result.follows_from(saved, term.plan.rate, covered.units)
+
   remaining = saved.gap() - covered
   Standing {
     required: saved.required,
@@ -116,4 +163,31 @@ pub fn standing_of(
     fee: fee_for(remaining, term.plan.rate),
     paid: saved.paid,
   }
+}
+
+// ## The words that the claims use, which count in hundredths of an hour and in cents
+
+pub spec fn Standing.is_true_of(self, db: State, term_id: Str, family_id: Str) -> Bool {
+  term = db.terms.row(term_id) else return false
+  share = access.share_in(db, term_id, family_id)
+  @follows_from(db.ledger_at(term_id, family_id), term.plan.rate, share)
+}
+
+// A family pays for just the hours that are neither approved nor covered by the pool.
+pub spec fn Standing.follows_from(self, saved: Ledger, rate: Rate, share: Int) -> Bool {
+  ahead = saved.approved.units - saved.required.units
+  (@required, @approved, @paid) == (saved.required, saved.approved, saved.paid)
+    and @given.units == saved.gifts.sum(gift => gift.hours.units)
+    and @spare.units == max(0, ahead) - @given.units
+    and @covered.units == share
+    and @remaining.units == max(0, -ahead) - share
+    and @remaining >= 0
+    and 0 <= @remaining.units * rate.units - @fee.units * 100 < 100
+}
+
+spec fn due_in(db: State, viewer: Viewer, term: ListedTerm, family_id: Str) -> Int {
+  if not access.has_ledger(db, viewer, term.id, family_id) { return 0 }
+  saved = db.ledger_at(term.id, family_id)
+  short = max(0, saved.required.units - saved.approved.units)
+  (short - access.share_in(db, term.id, family_id)) * term.plan.rate.units / 100 - saved.paid.units
 }

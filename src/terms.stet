@@ -10,6 +10,10 @@ import ./state { State }
 
 pub data ListedTerm { key id: Text, plan: TermPlan, is_closed: Bool }
 
+pub spec fn ListedTerm.is_saved_in(self, db: State) -> Bool {
+  db.terms.row(@id) is some(term) and term.plan == @plan and term.is_closed == @is_closed
+}
+
 fn listed(id: Str, term: Term) -> ListedTerm {
   ListedTerm { id, plan: term.plan, is_closed: term.is_closed }
 }
@@ -17,10 +21,14 @@ fn listed(id: Str, term: Term) -> ListedTerm {
 // Of two that begin on one day, the one that was added first leads, so that adding a term twice by
 // mistake doesn't hide everyone's hours.
 pub fn newest_first(db: State) -> List<ListedTerm> {
-  var all = db.terms.all().map(row => listed(row.key(), row.value()))
+  claim every term in result { term.is_saved_in(db) }
+
+  var all = db.terms.all().to_list().map(((id, term)) => listed(id, term))
   all.sort_with((a, b) => a.plan.first_day > b.plan.first_day)
   all
 }
+
+pub fn closed(db: State) -> List<ListedTerm> { newest_first(db).filter(term => term.is_closed) }
 
 pub fn with_id(db: State, id: Str) -> ListedTerm {
   listed(id, db.terms.get(id) else fail calls.not_found("There's no such term."))
@@ -28,6 +36,10 @@ pub fn with_id(db: State, id: Str) -> ListedTerm {
 
 // The current term is the last one to have begun, or else the first that will.
 pub fn chosen_or_current(db: State, id: Text?, now: Moment) -> ListedTerm? {
+  claim if succeeds and result is some(term) {
+    term.is_saved_in(db) and (id is none or id == term.id)
+  }
+
   if id is some(chosen) { return with_id(db, chosen) }
   all = newest_first(db)
   all.first_where(term => term.plan.first_day <= time.date(now)) else try all.last()

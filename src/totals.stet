@@ -12,7 +12,7 @@ pub spec fn State.has_true_totals(self) -> Bool {
 pub proof fn a_new_server_has_true_totals() { claim State {}.has_true_totals() }
 
 // The hundredths of an hour in a family's approved entries for a term.
-spec fn State.approved_in_entries(self, key: (Text, Text)) -> Int {
+pub spec fn State.approved_in_entries(self, key: (Text, Text)) -> Int {
   @entries.sum(row => approved_for(key, row))
 }
 
