@@ -87,13 +87,8 @@ pub fn own_entry(db: State, who: Viewer, id: Str) -> (Text, Entry) {
 
 // A family's entries for a term, each after its id.
 pub fn entries_of(db: State, who: Viewer, term_id: Str, family_id: Str) -> List<(Text, Entry)> {
-  var found = List<(Text, Entry)>()
-  for row in db.entries.all_with_key(it => it.ledger, (term_id, family_id)) {
-    stored = row.value()
-    if who.open(stored) is some(entry) { found.push((row.key(), entry)) }
-  }
-
-  found
+  found = db.entries.all_with_key(it => it.ledger, (term_id, family_id)).to_list()
+  found.filter_map(((id, stored)) => (copy id, copy try who.open(stored)))
 }
 
 // ## The pool

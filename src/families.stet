@@ -15,12 +15,8 @@ fn details_of(family: Family) -> FamilyDetails {
 }
 
 pub fn parents_of(db: State, family_id: Str) -> List<Text> {
-  var names = List<Text>()
-  for home in db.homes.all() {
-    if home.value() == family_id { names.push(account.name_of(db, home.key())) }
-  }
-
-  names.sorted()
+  homes = db.homes.all().to_list().filter(((_, home)) => home == family_id)
+  homes.map(((user_id, _)) => Text(account.name_of(db, user_id))).sorted()
 }
 
 export query list(_: Staff, db: State) -> List<ListedFamily> {

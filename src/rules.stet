@@ -220,6 +220,10 @@ pub spec fn State.ledger_at(self, term_id: Str, family_id: Str) -> Ledger {
   ledger_in(@ledgers.row((term_id, family_id)))
 }
 
+pub spec fn given_from(row: Private<Ledger>) -> Int {
+  ledger_in(row).gifts.sum(gift => gift.hours.units)
+}
+
 // Every ledger that's saved for a term, after the family in its key.
 pub spec fn State.ledgers_in(self, term_id: Str) -> [(Text, Ledger)] {
   claim result.all_distinct(((id, _)) => id)

@@ -90,3 +90,20 @@ proof fn shares_in_line(whole: Pool, count: Int) {
 
   if count > 0 { shares_in_line(whole, count - 1) }
 }
+
+// A share is worked out from the pool's size, the gaps in line and the family's own place among
+// them. So it says nothing of whose the other gaps are, what they wrote, or who gave.
+pub proof fn a_share_names_nobody(
+  a: [(Text, Ledger)],
+  b: [(Text, Ledger)],
+  one: Pool,
+  other: Pool,
+  id: Str,
+) {
+  require is_pool_of(one, a) and is_pool_of(other, b)
+  require one.given == other.given
+  require one.askers.map(asker => asker.gap) == other.askers.map(asker => asker.gap)
+  require one.askers.find_where(asker => asker.family_id == id)
+    == other.askers.find_where(asker => asker.family_id == id)
+  claim one.share_of(id) == other.share_of(id)
+}

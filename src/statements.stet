@@ -93,7 +93,7 @@ export query of_family(
 }
 
 // One for each closed term, even if nothing is due.
-fn balances_of(db: State, viewer: Viewer, family_id: Str) -> List<Balance> {
+pub fn balances_of(db: State, viewer: Viewer, family_id: Str) -> List<Balance> {
   spec closed = terms.closed(db)
   claim if viewer.may_see(family_id) { succeeds }
   claim if succeeds {

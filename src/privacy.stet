@@ -1,0 +1,209 @@
+// Proves that what a parent is sent doesn't give away who else asked for help, or who gave. Each
+// proof compares two States that differ in other families' ledgers. Nothing calls this code.
+import calls { Edit, Seen }
+import server/backend { Now, Tx, User }
+import server/private_rows { Private }
+import ./access { given_in, share_in }
+import ./account
+import ./entries { ShownEntry }
+import ./gifts
+import ./help
+import ./ledger { HoursGiven, Ledger, Request }
+import ./pool { Pool }
+import ./roles
+import ./rows { Note, Work }
+import ./state { State }
+import ./statements
+import ./terms
+
+// ## What a parent may know
+
+// The two States differ only in the ledgers of families that the user isn't in.
+spec fn differ_only_in_other_ledgers(a: State, b: State, user_id: Str) -> Bool {
+  State { names, families, homes, terms: all_terms, entries: all_entries, ledgers } = a
+  identical(names, b.names)
+    and identical(families, b.families)
+    and identical(homes, b.homes)
+    and identical(all_terms, b.terms)
+    and identical(all_entries, b.entries)
+    and (if homes.row(user_id) is some(home) {
+      every term_id: Text {
+        identical(ledgers.row((term_id, home)), b.ledgers.row((term_id, home)))
+      }
+    })
+}
+
+// Each term's pool holds as much in both, and gives this family as much.
+spec fn pools_look_alike(a: State, b: State, home: Str) -> Bool {
+  every term_id: Text {
+    given_in(a, term_id) == given_in(b, term_id)
+      and share_in(a, term_id, home) == share_in(b, term_id, home)
+  }
+}
+
+// A refusal can give a secret away too, so the proofs compare those as well.
+type Outcome<T, E> = replied(T) | refused(E)
+
+fn outcome<T, E>(call: fn() -> T fails E) -> Outcome<T, E> {
+  :replied(call() catch refusal { return :refused(refusal) })
+}
+
+// ## Queries
+
+// Other families' ledgers reach a parent's page only through the pool's total and their own share.
+pub fn a_page_shows_only_the_total_and_the_share(
+  a: State,
+  b: State,
+  user: User,
+  now: Now,
+  family_id: Text?,
+  term_id: Text?,
+) -> ProofOnly<Bool> fails nothing {
+  proved require not roles.is_coordinator(user.role) and differ_only_in_other_ledgers(a, b, user.id)
+  proved require if a.homes.row(user.id) is some(home) { pools_look_alike(a, b, home) }
+  claim result
+
+  // The prover has to be shown that the balances agree one by one.
+  viewer = access.viewer(a, user)
+  if viewer.family_id is some(home) {
+    in_a = statements.balances_of(a, viewer, home) catch _ { return proof_only(false) }
+    in_b = statements.balances_of(b, access.viewer(b, user), home) catch _ {
+      return proof_only(false)
+    }
+
+    prove in_a.size == in_b.size and every i in 0..in_a.size { identical(in_a[i], in_b[i]) }
+    prove identical(in_a, in_b)
+  }
+
+  from_a = outcome(() => statements.of_family(user, now, a, family_id, term_id))
+  from_b = outcome(() => statements.of_family(user, now, b, family_id, term_id))
+  proof_only(identical(from_a, from_b))
+}
+
+// These are the only other queries that a parent may call.
+pub fn other_queries_show_nothing(a: State, b: State, user: User) -> ProofOnly<Bool> fails nothing {
+  proved require differ_only_in_other_ledgers(a, b, user.id)
+  claim result
+
+  from_a = outcome(() => (account.me(user, a), terms.list(user, a)))
+  from_b = outcome(() => (account.me(user, b), terms.list(user, b)))
+  proof_only(identical(from_a, from_b))
+}
+
+// ## Mutations
+
+// Each mutation by which a parent reaches a ledger or an entry. Add a case for any new one.
+pub type ParentCall =
+  | log(term_id: Text, work: Work)
+  | update(id: Text, change: Edit<Work>)
+  | remove(Seen<ShownEntry>)
+  | give(term_id: Text, hours: HoursGiven)
+  | ask(term_id: Text, note: Note)
+  | withdraw(term_id: Text)
+
+type Reply = logged(ShownEntry) | updated(Work) | done
+
+fn reply_to(call: ParentCall, user: User, now: Now, edit db: State, edit tx: Tx) -> Reply {
+  match call {
+    :log(term_id, work) => return :logged(entries.log(user, now, edit db, edit tx, term_id, work))
+    :update(id, change) => return :updated(entries.update(user, now, edit db, id, change))
+    :remove(seen) => entries.remove(user, edit db, seen)
+    :give(term_id, hours) => gifts.give(user, now, edit db, edit tx, term_id, hours)
+    :ask(term_id, note) => help.ask(user, now, edit db, term_id, note)
+    :withdraw(term_id) => help.withdraw(user, edit db, term_id)
+  }
+
+  :done
+}
+
+// No reply to a parent's change depends on another family's ledger at all.
+pub fn a_change_shows_nothing(
+  edit a: State,
+  edit b: State,
+  edit tx: Tx,
+  user: User,
+  now: Now,
+  call: ParentCall,
+) -> ProofOnly<Bool> fails nothing {
+  proved require differ_only_in_other_ledgers(a, b, user.id)
+  claim result
+
+  var same_tx = copy tx
+  from_a = outcome(() => reply_to(call, user, now, edit a, edit tx))
+
+  // allow(lost-edit): Neither run is saved.
+  from_b = outcome(() => reply_to(call, user, now, edit b, edit same_tx))
+  proof_only(identical(from_a, from_b))
+}
+
+// ## Whether anyone has asked
+
+// A family that hasn't asked in a term is sent the same page, whether another family asks in it,
+// withdraws, or has asked at another time or in other words.
+pub fn a_request_changes_no_page(
+  edit db: State,
+  user: User,
+  now: Now,
+  family_id: Text?,
+  term_id: Text?,
+  key: (Text, Text),
+  request: Request?,
+) -> ProofOnly<Bool> fails nothing {
+  proved require not roles.is_coordinator(user.role)
+  proved require if db.homes.row(user.id) is some(home) {
+    home != key.1 and db.ledger_at(key.0, home).request is none
+  }
+
+  claim result
+
+  before = copy db
+  set_request(edit db, key, request)
+  if db.homes.get(user.id) is some(home) {
+    prove every id: Text {
+      identical(before.ledger_at(id, home), db.ledger_at(id, home))
+    }
+
+    prove every id: Text { share_in(before, id, home) == share_in(db, id, home) }
+  }
+
+  a_page_shows_only_the_total_and_the_share(before, db, user, now, family_id, term_id)
+}
+
+fn set_request(edit db: State, key: (Text, Text), request: Request?) {
+  claim every id: Text {
+    id == key.0 or identical((old db).ledgers_in(id), db.ledgers_in(id))
+  }
+
+  claim have_same_gifts((old db).ledgers.entries(), db.ledgers.entries())
+  claim every id: Text { given_in(old db, id) == given_in(db, id) } by {
+    same_gifts_make_the_same_total(old db, db, id)
+  }
+
+  stored = db.ledgers.get(key) else return
+  saved = stored.read(private_rows.read_as(stored.owner)) else panic("an owner can read their row")
+  db.put_ledger(key.0, key.1, Ledger { ..saved, request })
+}
+
+type SavedLedger = ((Text, Text), Private<Ledger>)
+
+spec fn have_same_gifts(a: [SavedLedger], b: [SavedLedger]) -> Bool {
+  a.size == b.size and every i in 0..a.size {
+    a[i].0 == b[i].0 and state.given_from(a[i].1) == state.given_from(b[i].1)
+  }
+}
+
+spec fn given_to(term_id: Str, row: SavedLedger) -> Int {
+  if row.0.0 == term_id { state.given_from(row.1) } else { 0 }
+}
+
+proof fn same_gifts_make_the_same_total(a: State, b: State, term_id: Str) {
+  require have_same_gifts(a.ledgers.entries(), b.ledgers.entries())
+  claim given_in(a, term_id) == given_in(b, term_id)
+
+  prove given_in(a, term_id) == a.ledgers.entries().sum(row => given_to(term_id, row))
+  prove given_in(b, term_id) == b.ledgers.entries().sum(row => given_to(term_id, row))
+  prove a.ledgers.entries().map(row => given_to(term_id, row))
+    == b.ledgers.entries().map(row => given_to(term_id, row))
+  prove a.ledgers.entries().map(row => given_to(term_id, row)).sum()
+    == b.ledgers.entries().map(row => given_to(term_id, row)).sum()
+}
