@@ -1,47 +1,132 @@
-// Plays random terms through the real server, and compares each family's figures with a plain model
-// of the brief. The model counts in quarter hours, and shares no code with the app.
+// Plays random terms through the real server, two side by side, and compares each family's figures
+// with a plain model of the brief. The model counts in quarter hours and cents, and shares no code
+// with the app.
 import calls { Edit, Seen }
-import server/scenarios { TestClient, wait }
+import server/scenarios { TestClient, kill, start, wait }
+import ./closing
 import ./entries { Verdict }
+import ./gifts
 import ./help
-import ./ledger { Requirement }
+import ./ledger { Paid, Requirement }
 import ./main { play }
+import ./payments
 import ./requirements
 import ./review
-import ./test_school { School, standing, statement }
+import ./rows { TermPlan }
+import ./statements { Standing }
+import ./terms
+import ./test_school { School, spring, statement }
+import /share/units { Usd }
 
 with scenarios
 
 type Quarters = Int where 1 <= it <= 64
+type Cents = Int where 0 <= it <= 100_000
 type Who = Int where 0 <= it <= 3
-type Deed = log(Quarters) | work(Quarters) | undo | give(Quarters) | ask | withdraw | owe(Quarters)
+type WhichTerm = Int where 0 <= it <= 1
 
-data ModelFamily { required: Int = 40, approved: List<Int> = [], given: Int = 0 }
-data Model { families: List<ModelFamily>, askers: List<Int> = [] }
+type Deed =
+  | log(Quarters)
+  | work(Quarters)
+  | undo
+  | approve_queue
+  | send_back
+  | give(Quarters)
+  | return_gift(is_first: Bool)
+  | ask
+  | withdraw
+  | owe(Quarters)
+  | require_of_all(Quarters)
+  | charge(Cents)
+  | close
+  | reopen
+  | pay(Cents)
 
-fn ModelFamily.gap(self) -> Int { max(0, @required - @approved.sum()) }
+type Step = (WhichTerm, Who, Deed)
 
-// Returns false if the deed should be refused.
-fn Model.apply(edit self, who: Who, deed: Deed) -> Bool {
-  var family = copy @families[who]
+// ## The model
+
+data ModelEntry { quarters: Int, verdict: Verdict }
+
+data ModelFamily {
+  own_requirement: Int? = none,
+  entries: List<ModelEntry> = [],
+  gifts: List<Int> = [],
+  paid: Int = 0,
+}
+
+data Model {
+  required: Int,
+  rate: Int,
+  families: List<ModelFamily> = List.filled(4, ModelFamily {}),
+  askers: List<Int> = [],
+  is_closed: Bool = false,
+}
+
+fn ModelFamily.total(self, verdict: Verdict) -> Int {
+  @entries.sum(entry => if entry.verdict == verdict { entry.quarters } else { 0 })
+}
+
+fn Model.required_of(self, who: Int) -> Int { @families[who].own_requirement else @required }
+
+// This is negative if the family is short.
+fn Model.ahead(self, who: Int) -> Int { @families[who].total(:approved) - @required_of(who) }
+
+fn Model.pooled(self) -> Int { @families.sum(family => family.gifts.sum()) }
+
+// Whether there's anything to do the deed to.
+fn Model.can_try(self, who: Who, deed: Deed) -> Bool {
   match deed {
-    :log(_) => {}
-    :work(quarters) => family.approved.push(quarters)
-    :undo => _ = family.approved.pop()
-    :give(quarters) => family.given += quarters
-    :owe(quarters) => family.required = quarters
-    :ask if family.gap() == 0 or @askers.has(who) => return false
-    :ask => @askers.push(who)
-    :withdraw => @askers.retain(asker => asker != who)
+    :undo => @families[who].total(:approved) > 0
+    :send_back => @families[who].total(:waiting) > 0
+    :approve_queue => @families.any(family => family.total(:waiting) > 0)
+    :return_gift(_) => not @families[who].gifts.is_empty()
+    else => true
+  }
+}
+
+// Returns none if the deed should be refused.
+fn Model.after(self, who: Who, deed: Deed) -> Model? {
+  if deed is not :reopen and @is_closed != (deed is :pay(_)) { return none }
+  var next = copy self
+  match deed {
+    :log(quarters) => next.families[who].entries.push(ModelEntry { quarters, verdict: :waiting })
+    :work(quarters) => next.families[who].entries.push(ModelEntry { quarters, verdict: :approved })
+    :undo => next.families[who].move_last(:approved, :waiting)
+    :send_back => next.families[who].move_last(:waiting, :sent_back)
+    :approve_queue => for edit family in next.families {
+      while family.total(:waiting) > 0 { family.move_last(:waiting, :approved) }
+    }
+    :give(quarters) => next.families[who].gifts.push(quarters)
+    :return_gift(true) => _ = next.families[who].gifts.remove(0)
+    :return_gift(false) => _ = next.families[who].gifts.pop()
+    :ask if @ahead(who) >= 0 or @askers.has(who) => return none
+    :ask => next.askers.push(who)
+    :withdraw => next.askers.retain(asker => asker != who)
+    :owe(quarters) if quarters == @required => next.families[who].own_requirement = none
+    :owe(quarters) => next.families[who].own_requirement = quarters
+    :require_of_all(quarters) => next.required = quarters
+    :charge(cents) => next.rate = cents
+    :close if @families.any(family => family.total(:waiting) > 0) => return none
+    :close => next.is_closed = true
+    :reopen => next.is_closed = false
+    :pay(cents) => next.families[who].paid = cents
   }
 
-  if family.given > max(0, family.approved.sum() - family.required) { return false }
-  @families[who] = family
-  true
+  for giver, family in next.families {
+    if family.gifts.sum() > max(0, next.ahead(giver)) { return none }
+  }
+
+  next
+}
+
+fn ModelFamily.move_last(edit self, was: Verdict, now: Verdict) {
+  position = @entries.find_last_where(entry => entry.verdict == was) else panic("can_try said so")
+  @entries[position].verdict = now
 }
 
 fn Model.remaining(self) -> List<Int> {
-  var gaps = @families.map(family => family.gap()), left = @families.sum(family => family.given)
+  var gaps = List.filled_by(4, who => max(0, -@ahead(who))), left = @pooled()
   while left > 0 and @askers.any(asker => gaps[asker] > 0) {
     neediest = @askers.sorted_by(asker => -gaps[asker])[0]
     quarters = min(4, min(left, gaps[neediest]))
@@ -52,54 +137,154 @@ fn Model.remaining(self) -> List<Int> {
   gaps
 }
 
+fn Model.standing(self, who: Int) -> Standing {
+  (family, remaining) = (@families[who], @remaining()[who])
+  Standing {
+    required: in_hours(@required_of(who)),
+    approved: in_hours(family.total(:approved)),
+    waiting: in_hours(family.total(:waiting)),
+    given: in_hours(family.gifts.sum()),
+    spare: in_hours(max(0, @ahead(who)) - family.gifts.sum()),
+    covered: in_hours(max(0, -@ahead(who)) - remaining),
+    remaining: in_hours(remaining),
+    fee: Usd.units(remaining * @rate / 4),
+    paid: Usd.units(family.paid),
+  }
+}
+
 fn in_hours(quarters: Int) -> Hours { Hours.units(quarters * 25) }
 
+// ## The server
+
 fn perform(school: School, parent: TestClient, family_id: Str, deed: Deed) {
+  (cora, term_id) = (school.cora, school.term_id)
+  shown = statement(parent, term_id)
   match deed {
     :log(quarters) => _ = school.log(parent, in_hours(quarters))
     :work(quarters) => _ = school.work(parent, in_hours(quarters))
-    :give(quarters) => school.give(parent, in_hours(quarters))
-    :ask => school.ask(parent)
-    :withdraw => parent.send(Server.help.withdraw(school.term_id))
     :undo => {
-      logged = statement(parent).entries
-      latest = logged.last_where(entry => entry.verdict == Verdict.approved) else return
-      school.cora.send(Server.review.undo(Seen.of(latest)))
+      latest =
+        shown.entries.last_where(entry => entry.verdict is :approved) else panic("none shown")
+      cora.send(Server.review.undo(Seen.of(latest)))
     }
+    :send_back => {
+      latest = shown.entries.last_where(entry => entry.verdict is :waiting) else panic("none shown")
+      cora.send(Server.review.send_back(Seen.of(latest), "No"))
+    }
+    :approve_queue => {
+      queue = cora.send(Server.review.queue()).filter(queued => queued.term_id == term_id)
+      cora.send(Server.review.approve_all(Seen.of(queue.map(queued => queued.entry))))
+    }
+    :give(quarters) => school.give(parent, in_hours(quarters))
+    :return_gift(is_first) => {
+      gift = shown.gifts[if is_first { 0 } else { shown.gifts.size - 1 }]
+      cora.send(Server.gifts.give_back(term_id, family_id, gift.id))
+    }
+    :ask => school.ask(parent)
+    :withdraw => parent.send(Server.help.withdraw(term_id))
     :owe(quarters) => {
-      change = Edit<Requirement>.of(standing(parent).required, in_hours(quarters))
-      _ = school.cora.send(Server.requirements.set(school.term_id, family_id, change))
+      change = Edit<Requirement>.of(shown.standing.required, in_hours(quarters))
+      _ = cora.send(Server.requirements.set(term_id, family_id, change))
+    }
+    :require_of_all(quarters) => edit_plan(school, plan => { plan.required = in_hours(quarters) })
+    :charge(cents) => edit_plan(school, plan => { plan.rate = Usd.units(cents) })
+    :close => school.close()
+    :reopen => cora.send(Server.closing.reopen(Seen.of(school.overview())))
+    :pay(cents) => {
+      change = Edit<Paid>.of(shown.standing.paid, Usd.units(cents))
+      _ = cora.send(Server.payments.record(term_id, family_id, change))
     }
   }
 }
 
-// Every term starts with two families sharing a pool, which random deeds would seldom reach.
-const opening: List<(Who, Deed)> = [(0, :work(64)), (0, :give(21)), (2, :ask), (1, :ask)]
+fn edit_plan(school: School, make_edit: fn(edit TermPlan)) {
+  was = school.overview().term.plan
+  var plan = copy was
+  make_edit(edit plan)
+  _ = school.cora.send(Server.terms.update(school.term_id, Edit.of(was, plan)))
+}
 
-test "each family's remaining hours and fee agree with a plain model" (deeds: List<(Who, Deed)>) {
-  set_time_limit(2m)
+// ## Comparing them
+
+// Returns the deeds that were refused.
+fn compare(steps: [Step]) -> List<Deed> {
+  school = School()
+  homes = [
+    school.family("Alder", "ann"), school.family("Birch", "bo"), school.family("Cedar", "cy"),
+    school.family("Dogwood", "di"),
+  ]
+
+  // The second term has the same days, so only its id keeps the two apart.
+  schools = [
+    copy school,
+    school.add_term(TermPlan { ..spring(), name: "Music", required: 4, rate: 12.35 }),
+  ]
+  var models = [Model { required: 40, rate: 3000 }, Model { required: 16, rate: 1235 }]
+  var refused = List<Deed>()
+  for (term, who, deed) in steps {
+    (parent, family_id) = homes[who]
+    if not models[term].can_try(who, deed) { continue }
+    if models[term].after(who, deed) is some(next) {
+      perform(schools[term], parent, family_id, deed)
+      models[term] = next
+    } else {
+      expect perform(schools[term], parent, family_id, deed) fails e and e.kind is :invalid
+      refused.push(deed)
+    }
+
+    expect schools[term].overview().families.map(line => line.standing)
+      == List.filled_by(4, other => models[term].standing(other))
+    wait(1s)
+  }
+
+  kill()
+  start([])
+  for who, (parent, _) in homes { compare_pages(schools, models, who, parent) }
+  refused
+}
+
+fn compare_pages(schools: [School], models: [Model], who: Int, parent: TestClient) {
+  var dues = List<(Text, Usd)>()
+  for term, model in models {
+    (shown, expected) = (statement(parent, schools[term].term_id), model.standing(who))
+    expect shown.standing == expected and shown.pool_total == in_hours(model.pooled())
+    expect shown.gifts.map(gift => gift.hours) == model.families[who].gifts.map(in_hours)
+    expect (shown.request is not none) == model.askers.has(who)
+    if model.is_closed and expected.fee != expected.paid {
+      dues.push((schools[term].term_id, expected.fee - expected.paid))
+    }
+  }
+
+  page = parent.send(Server.statements.of_family(none, none)) else panic("they have a family")
+  expect page.balances.map(balance => (balance.term_id, balance.due)) == dues
+}
+
+// Each term starts with two families sharing a pool, which random deeds would seldom reach.
+const opening: List<Step> = [
+  (0, 0, :work(64)), (0, 0, :give(21)), (0, 2, :ask), (0, 1, :ask),
+  (1, 1, :work(40)), (1, 1, :give(5)), (1, 1, :give(6)), (1, 0, :ask), (1, 2, :ask),
+]
+
+test "each family's remaining hours and fee agree with a plain model" (steps: List<Step>) {
+  set_time_limit(5m)
+  play(() => { _ = compare(opening + steps) })
+}
+
+// Random deeds seldom line up to make such a story.
+test "they agree through a term that's changed, closed, paid for, reopened and closed again" {
+  story: List<Step> = [
+    (1, 3, :owe(8)), (1, 0, :require_of_all(30)), (1, 1, :return_gift(true)),
+    (1, 0, :require_of_all(30)), (1, 0, :charge(1999)), (1, 2, :log(3)), (1, 2, :log(5)),
+    (1, 3, :log(1)), (0, 3, :log(7)), (1, 0, :close), (1, 2, :send_back), (1, 0, :approve_queue),
+    (1, 0, :pay(100)), (1, 0, :close), (1, 0, :pay(12_993)), (1, 0, :charge(1)),
+    (1, 1, :return_gift(false)), (0, 1, :work(2)), (0, 2, :withdraw), (1, 0, :reopen),
+    (1, 2, :withdraw), (1, 3, :undo), (1, 3, :send_back), (1, 3, :owe(30)),
+    (1, 0, :require_of_all(20)), (1, 0, :close),
+  ]
+
   play(() => {
-    school = School()
-    homes = [
-      school.family("Alder", "ann"), school.family("Birch", "bo"), school.family("Cedar", "cy"),
-      school.family("Dogwood", "di"),
-    ]
-    var model = Model { families: List.filled(4, ModelFamily {}) }
-    for (who, deed) in opening + deeds {
-      (parent, family_id) = homes[who]
-      if model.apply(who, deed) {
-        perform(school, parent, family_id, deed)
-      } else {
-        expect perform(school, parent, family_id, deed) fails e and e.kind is :invalid
-      }
-
-      wait(1s)
-    }
-
-    for who, quarters in model.remaining() {
-      shown = standing(homes[who].0)
-      expect shown.remaining == in_hours(quarters) and shown.fee.units == quarters * 750
-    }
+    expect compare(opening + story)
+      == [:require_of_all(30), :close, :pay(100), :charge(1), :return_gift(false)]
   })
 }
 

@@ -41,6 +41,11 @@ pub fn School.new() -> School {
   School { term_id: cora.send(Server.terms.add(spring())), cora }
 }
 
+// Returns the same school, working in a new term.
+pub fn School.add_term(self, plan: TermPlan) -> School {
+  School { cora: @cora, term_id: @cora.send(Server.terms.add(plan)) }
+}
+
 // Adds a family, and returns its first parent and its id.
 pub fn School.family(self, name: Title, parent: Str) -> (TestClient, Text) {
   id = @cora.send(Server.families.add(name))
