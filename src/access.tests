@@ -156,3 +156,6 @@ fn set_up_users(name: Str) -> Customer {
     leavers: [(leaver, admin.new_call(Server.people.set_disabled(leaver_id, true)))],
   }
 }
+
+// For a test that calls a coordinator's code with no server.
+pub fn a_coordinator() -> Viewer { Viewer { id: "cora", family_id: none, is_coordinator: true } }
