@@ -6,10 +6,13 @@ import server/two_worlds
 import ./account { joined, signed_in }
 import ./gifts
 import ./help
+import ./ledger { Paid }
 import ./main { play }
+import ./payments
 import ./people { invited }
-import ./rows { Note, Title, Work }
-import ./test_school { School }
+import ./rows { Note, TermPlan, Title, Work }
+import ./statements
+import ./test_school { School, day, spring }
 import ./closing
 import ./entries
 import ./review
@@ -103,6 +106,124 @@ test "a family that's helped can't tell who gave" with scenarios {
       () => bo.post_call(giving),
     )
   })
+}
+
+test "a family that shares the pool can't tell what another wrote in its request" with scenarios {
+  set_time_limit(5m)
+  two_worlds.run(play, worlds => {
+    (school, giver) = school_with_a_pool()
+    ((ann, _), (cy, _)) = (school.family("Alder", "ann"), school.family("Cedar", "cy"))
+    school.ask(cy)
+    try_to_coordinate(school, cy)
+    _ = worlds.secretly_either(
+      owner: ann,
+      outsiders: [cy, giver],
+      () => ann.post_call(Server.help.ask(school.term_id, "We have a new baby.")),
+      () => ann.post_call(Server.help.ask(school.term_id, "")),
+    )
+  })
+}
+
+test "a family that hasn't asked can't tell that a request was withdrawn" with scenarios {
+  set_time_limit(5m)
+  two_worlds.run(
+    play,
+    worlds => {
+      (school, giver) = school_with_a_pool()
+      ((ann, _), (bo, _)) = (school.family("Alder", "ann"), school.family("Birch", "bo"))
+      school.ask(ann)
+      _ = worlds.secretly(
+        owner: ann,
+        outsiders: [giver, bo],
+        () => ann.post_call(Server.help.withdraw(school.term_id)),
+      )
+    },
+    except: ["POST /_calls/help/ask"],
+  )
+}
+
+test "a family that shares the pool can't tell who withdrew" with scenarios {
+  set_time_limit(5m)
+  two_worlds.run(play, worlds => {
+    (school, giver) = school_with_a_pool()
+    ((ann, _), (bo, _)) = (school.family("Alder", "ann"), school.family("Birch", "bo"))
+    (cy, _) = school.family("Cedar", "cy")
+    for parent in [cy, ann, bo] { school.ask(parent) }
+    try_to_coordinate(school, cy)
+    withdrawing = Server.help.withdraw(school.term_id)
+    _ = worlds.secretly_either(
+      owner: school.cora,
+      outsiders: [cy, giver],
+      () => ann.post_call(withdrawing),
+      () => bo.post_call(withdrawing),
+    )
+  })
+}
+
+// Both outsiders are left with a balance. Cy shared the pool, and Di didn't.
+test "a closed term's balances don't tell who asked, even in the next term" with scenarios {
+  set_time_limit(5m)
+  two_worlds.run(play, worlds => {
+    (school, giver) = school_with_a_pool()
+    ((ann, _), (bo, _)) = (school.family("Alder", "ann"), school.family("Birch", "bo"))
+    ((cy, _), (di, _)) = (school.family("Cedar", "cy"), school.family("Dogwood", "di"))
+    school.ask(cy)
+    asking = Server.help.ask(school.term_id, "")
+    _ = worlds.secretly_either(
+      owner: school.cora,
+      outsiders: [cy, di],
+      () => ann.post_call(asking),
+      () => bo.post_call(asking),
+    )
+
+    move_to_next_term(school, [cy, di])
+    ginkgo = giver.send(Server.statements.of_family(none, none))?.family_id else panic("no family")
+    gift_id = test_school.statement(giver, school.term_id).gifts[0].id
+    for parent in [cy, di] {
+      expect parent.send(Server.gifts.give_back(school.term_id, ginkgo, gift_id)) fails e
+        and e.kind is :forbidden
+    }
+  })
+}
+
+test "a family that didn't ask can't tell whether anyone did in a closed term" with scenarios {
+  set_time_limit(5m)
+  two_worlds.run(play, worlds => {
+    (school, giver) = school_with_a_pool()
+    ((ann, _), (bo, _)) = (school.family("Alder", "ann"), school.family("Birch", "bo"))
+    _ = worlds.secretly(
+      owner: ann,
+      outsiders: [giver, bo],
+      () => ann.post_call(Server.help.ask(school.term_id, "We have a new baby.")),
+    )
+
+    move_to_next_term(school, [giver, bo])
+  })
+}
+
+// A payment that's less than the full fee would show that the pool had helped.
+test "a family can't tell what another has paid" with scenarios {
+  set_time_limit(5m)
+  two_worlds.run(play, worlds => {
+    (school, giver) = school_with_a_pool()
+    ((ann, alder), (cy, _)) = (school.family("Alder", "ann"), school.family("Cedar", "cy"))
+    for parent in [ann, cy] { school.ask(parent) }
+    move_to_next_term(school, [giver, cy])
+    paying = Server.payments.record(school.term_id, alder, Edit<Paid>.of(0, 210))
+    _ = worlds.secretly(owner: ann, outsiders: [giver, cy], () => school.cora.post_call(paying))
+  })
+}
+
+// Closes Spring, and gives these parents calls to copy in the term after it.
+fn move_to_next_term(school: School, parents: [TestClient]) {
+  queue = school.cora.send(Server.review.queue())
+  school.cora.send(Server.review.approve_all(Seen.of(queue.map(queued => queued.entry))))
+  school.close()
+  next = school.add_term(TermPlan { ..spring(), name: "Next", first_day: day("2027-02-01") })
+  for parent in parents {
+    edit_and_remove_hours(next, parent, "")
+    try_to_coordinate(next, parent)
+  }
 }
 
 // Also returns the parent who gave.
