@@ -4,7 +4,7 @@
 The brief is silent on these. Each says what the app does until the owner decides otherwise.
 
 1. **When is the pool spread?** All the time. Each share is worked out afresh from the term as it stands, so asking early wins nothing but a tie, and no hour is wasted on a family that catches up. The price is that a share can shrink until the term is closed, and the page says so.
-2. **Who gets the hour when two gaps are equal?** The family that asked first.
+2. **Who gets the hour when two gaps are equal?** The family that asked first, or if both asked in the same millisecond, the one that was added to the school first.
 3. **What if a gap is less than an hour?** The family gets just that part, and the rest stays in the pool.
 4. **What happens to hours that nobody needs?** They lapse with the term, whether they were pooled or kept.
 5. **May a coordinator approve their own family's hours?** Yes, since a small school may have only one coordinator. Each approval shows who made it.
@@ -21,10 +21,12 @@ The brief is silent on these. Each says what the app does until the owner decide
 - Only a family's own parents log, change or remove its hours.
 - A coordinator approves exactly what they were shown, and approved hours can't be changed or removed until the approval is undone.
 - Hours are logged for a day in their term.
+- Hours name the parent who first logged them, even if the other has edited them since. A decision names the coordinator who made it.
 
 ### The pool
 - Only approved hours above a family's own requirement can be given away, even when both parents give at once.
-- Nobody gives hours or asks for help in another family's name.
+- Nobody gives hours or asks for help in another family's name. A gift names the parent who gave it, and stays as it was made until it's returned.
+- A request for help is dated when it's made.
 - Each pooled hour goes to the asking family with the largest remaining gap.
 - No family gets more from the pool than it's short, and a family that didn't ask gets nothing.
 - The pool never hands out more than was given, and holds nothing back while an asking family is short.
@@ -32,7 +34,8 @@ The brief is silent on these. Each says what the app does until the owner decide
 
 ### Fees
 - A family pays only for hours that are neither approved nor covered by the pool.
-- While a term is closed, nobody's hours or fee for it can change.
+- A term isn't closed while any of its hours are waiting.
+- While a term is closed, nobody's hours or fee for it can change, even with a new release of the app.
 
 ## Other rules
 - Two families can't have the same name.
@@ -44,6 +47,6 @@ The brief is silent on these. Each says what the app does until the owner decide
 - A parent can't take back a gift, but a coordinator can return it. An approval can't be undone, or a requirement raised, while a gift rests on it.
 - Only a family that's short can ask for help. Its gap counts approved hours alone. If it withdraws and asks again, it goes last in a tie.
 - A family's requirement follows the term's, unless a coordinator has set a different one. A family that leaves still owes for the terms that it's in, until its requirement is lowered.
-- A term stays open until a coordinator closes it, which they can't while any hours are waiting. They can reopen it.
+- A term stays open until a coordinator closes it. They can reopen it.
 - Payments are recorded once a term is closed. If it's reopened and a fee falls below what was paid, the difference shows as a refund.
 - The fee sheet has no hours in it, so that it can go to a treasurer without showing who was helped.

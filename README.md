@@ -14,29 +14,51 @@ Open http://127.0.0.1:8081 and sign in with those details, as the first coordina
 To check a change, run `stet prove --thorough` and `stet test --thorough --scripts`.
 
 ## What's proved, and what's only tested
+The proofs are about the server, and take Stet's store and sign-in at their word. They say nothing of a call that panics.
+
+### What can be saved
 **Proved for every mutation,** and checked again as each change is saved (src/state.stet):
-- A family's gifts never come to more than its approved hours above its requirement.
+- A family's approved total is the sum of its approved entries, and its gifts never come to more than that total above its requirement.
+- A ledger is owned by the family that it's filed under.
 - Only a family's own parents log or change its hours, give them, or ask for help.
-- Only a coordinator sets up families and terms, approves hours, changes a requirement, returns a gift or records a payment.
+- New hours, decisions and gifts name the person who really made them. A gift can't be altered, or repeated by anyone else, and a request for help is dated when it's made.
+- Only a coordinator sets up families and terms, puts a family in a term, approves hours, changes a requirement or whether it follows the term's, returns a gift or records a payment.
 - Hours are logged for a day in their term, and can't be edited or removed while they're approved.
-- A closed term's rate, requirements, hours, gifts and requests can't change.
+- A term isn't closed while its hours are waiting, and its payments are recorded only while it's closed.
+- A closed term's rate, families, requirements, hours, gifts and requests can't change.
 
-**Proved of the sums** (src/spreading.stet, src/pool.stet and src/ledger.stet):
-- Each pooled hour goes to the largest remaining gap. No family gets more than it's short, no hour is made up, and none is held back while a family in line is short.
-- The pool holds just what was given, and just the families who asked are in line for it.
-- The function that decides on a gift accepts it exactly when the family can spare it.
-- The fee for some missed hours is those hours times the rate, rounded down to the cent.
+Those proofs cover this release's changes. The first two rules are also checked on the rows that a release starts with. A server that refused everything would keep them all, so there's one more proof, that the function which decides on a gift accepts it exactly when the family can spare it. That each mutation accepts a valid request, and saves what was asked for, is only tested.
 
-Feeding those sums from the saved rows, putting the first to ask first in line, and carrying the answers to each family's screen are only tested. Random terms are played against a plain model, and page tests read the figures back.
+### Shares and fees
+**Proved,** from the saved rows to the reply (src/spreading.stet, src/pool.stet, src/shares.stet, src/statements.stet and src/overview.stet):
+- A term's pool holds just what was given in it. Each family that asked is in line once, in the order that they asked, and no other is.
+- Each pooled hour goes to the largest remaining gap, and in a tie to whoever is first in line.
+- No family gets more than it's short, and one that didn't ask gets nothing. The shares add up to the whole pool, or else to all that the asking families need.
+- The remaining hours in a family's statement are its requirement less its approved hours and that share, or none if it's ahead. Its fee is those hours times the term's rate, rounded down to the cent. The same goes for each line of the coordinator's overview.
+- A parent who asks for a term that their family is in gets its statement.
 
-**Checked on every change, but not proved:** a family's approved total is the sum of its approved entries.
+**Only tested:** who is first of two that asked in the same millisecond, the hours shown as waiting, which term a screen opens on, which closed terms a family is reminded of, the coordinator's pool screen, the fee sheet, and how the page draws any figure. Two random terms at a time are played against a plain model, with returned gifts, new requirements and rates, closing, reopening and payments. Page tests read the figures back.
 
-**Privacy is mostly tested.** The compiler checks that only the rules and three functions in src/access.stet can look inside a family's rows, and those three are proved to answer only that family or a coordinator. That they're told who is really asking, and that no reply gives away who asked or who gave, is tested, by playing a scene twice with a different secret. Whoever runs the server can see who asked, in its log and its files.
+Shares and fees aren't saved, so no proof stops a later release from working them out differently for a closed term. src/closed_terms.tests holds closed terms to the first release's sums, so that such a change fails its tests.
 
+### Privacy
+**Proved** (src/privacy.stet), of refusals as well as answers:
+- Other families' ledgers reach a parent's family page only through each pool's total and that family's own share. A ledger has a family's request, gifts, totals and payments.
+- If a family hasn't asked in a term, its page is the same whether another family asks in it, withdraws or writes something else.
+- If it has, its share follows from the pool's size, the gaps in line and its own place among them, whoever the other families are (src/shares.stet). NOTES.md's sixth question says what that still lets it work out.
+- No other family's ledger affects the reply when a parent logs, edits or removes hours, gives, asks, withdraws, lists the terms or reads their account.
+
+The compiler checks that only the rules and three functions in src/access.stet can look inside a family's rows, and those three are proved to answer only that family or a coordinator. An entry's family, its term and whether it's waiting are in indexes, which that doesn't cover.
+
+**Only tested,** by playing scenes twice with a different secret, and by trying each route as the wrong person: every other route, that a coordinator's routes refuse parents, that logged hours are private, and that no mutation copies a secret to where it would be shown later.
+
+**Neither proved nor tested:** what someone could learn from how long a reply takes, or from when their page refreshes. Whoever runs the server can see who asked, in its log and its files.
+
+### The rest
 **Only tested:** the page, accounts, two people acting at once, screens that are out of date, lost replies and crashes.
 
 ## Reading the code
-Start with src/ledger.stet and src/spreading.stet, which have the sums. src/state.stet and src/rules.stet have the tables and their rules, and src/access.stet says who may see what. Most other files in src/ export what the screens in site/src/ call, and have their tests beside them.
+Start with src/ledger.stet and src/spreading.stet, which have the sums. src/state.stet and src/rules.stet have the tables and their rules, and src/access.stet says who may see what. src/shares.stet, src/totals.stet and src/privacy.stet are only for proofs. Most other files in src/ export what the screens in site/src/ call, and have their tests beside them.
 
 The page uses Stet's look, data tables, dialogs, menus, tabs, toasts, avatars and icons. It leaves out the combobox, since a school's families fit in a plain select, and tooltips and shortcuts, since parents mostly use it on phones. There's no part for charts, so the blocks of hours are drawn by hand.
 
