@@ -62,9 +62,17 @@ export query of_family(
     roles.is_coordinator(user.role) or db.homes.row(user.id) == page.family_id
   }
 
+  // It's for the family and the term that were asked for.
+  claim if succeeds and result is some(page) {
+    (family_id is none or family_id == page.family_id)
+      and (term_id is none or term_id == page.term?.id)
+  }
+
   // Its figures follow from what's saved for that family and that term.
   claim if succeeds and result is some(page) and page.statement is some(statement) {
-    page.term is some(listed) and statement.standing.is_true_of(db, listed.id, page.family_id)
+    page.term is some(listed)
+      and statement.standing.is_true_of(db, listed.id, page.family_id)
+      and statement.pool_total.units == access.given_in(db, listed.id)
   }
 
   // A parent who asks for a term that their family is in isn't refused.
@@ -129,6 +137,7 @@ fn statement_for(db: State, viewer: Viewer, term: ListedTerm, family_id: Str) ->
   claim if succeeds and result is some(statement) {
     share = access.share_in(db, term.id, family_id)
     statement.standing.follows_from(db.ledger_at(term.id, family_id), term.plan.rate, share)
+      and statement.pool_total.units == access.given_in(db, term.id)
   }
 
   saved = try access.find_ledger(db, viewer, term.id, family_id)
