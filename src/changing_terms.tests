@@ -31,7 +31,7 @@ test "a request for help that was begun in one term isn't sent for the next" {
 
     wait(3m)
     expect tab.is_visible("Term: Next")
-    if tab.is_visible("Ask") { tab.click("Ask") }
+    if tab.is_visible(css("button", text: "Ask")) { tab.click("Ask") }
     expect statement(ann, next.term_id).request is none
     expect tab.screen().contains("We have a new baby.")
   })

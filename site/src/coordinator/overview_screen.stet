@@ -82,7 +82,7 @@ view FamilyTable(shown: TermOverview) {
         "standing.given" => "{unless_zero(standing.given)}"
         "standing.covered" => "{unless_zero(standing.covered)}"
         "standing.remaining" => "{unless_zero(standing.remaining)}"
-        "payment" => <PaymentCell family={family} term_id={shown.term.id}/>
+        "payment" => <PaymentCell key={shown.term.id} family={family} term_id={shown.term.id}/>
         else => if standing.fee > 0 { <strong>{dollars(standing.fee)}</strong> } else { "–" }
       }
     }

@@ -52,7 +52,7 @@ view FamilyView(family: FamilyTerm, on.pick: Text) {
     if family.statement is some(statement) {
       <StandingCard standing={statement.standing} term={term}/>
       <div class="family-columns">
-        <PoolCards family={family} term={term} statement={statement}/>
+        <PoolCards key={ledger_key(family, term)} family={family} term={term} statement={statement}/>
         <EntryTable logged={statement.entries} term={term} family={family}/>
       </div>
     } else {
@@ -64,11 +64,11 @@ view FamilyView(family: FamilyTerm, on.pick: Text) {
   }
 }
 
-view FamilyHeader(family: FamilyTerm, term: ListedTerm, on.pick: Text) {
-  live can_change = family.statement is not none and not term.is_closed
-  var is_logging = false
-  var is_adjusting = false
+// The next term can begin while the screen is open, or the parent be moved. A view that has a
+// dialog takes this as its key, so that the dialog closes, and isn't sent for the wrong one.
+fn ledger_key(family: FamilyTerm, term: ListedTerm) -> Text { "{term.id} {family.family_id}" }
 
+view FamilyHeader(family: FamilyTerm, term: ListedTerm, on.pick: Text) {
   <header>
     <hgroup>
       <h1>"{family.name} family"</h1>
@@ -78,15 +78,23 @@ view FamilyHeader(family: FamilyTerm, term: ListedTerm, on.pick: Text) {
       </p>
     </hgroup>
     <TermPicker shown={term} on.pick={on.pick(value)}/>
-    if family.may_manage and @can_change {
-      <button on.click={@is_adjusting = true}>"Change requirement"</button>
-    }
-    if family.is_own and @can_change {
-      <button class="primary" on.click={@is_logging = true}>
-        <Icon name={icons.plus}/>"Log hours"
-      </button>
-    }
+    <HeaderButtons key={ledger_key(family, term)} family={family} term={term}/>
   </header>
+}
+
+view HeaderButtons(family: FamilyTerm, term: ListedTerm) {
+  live can_change = family.statement is not none and not term.is_closed
+  var is_logging = false
+  var is_adjusting = false
+
+  if family.may_manage and @can_change {
+    <button on.click={@is_adjusting = true}>"Change requirement"</button>
+  }
+  if family.is_own and @can_change {
+    <button class="primary" on.click={@is_logging = true}>
+      <Icon name={icons.plus}/>"Log hours"
+    </button>
+  }
   if @is_adjusting and family.statement is some(statement) {
     <RequirementDialog
       family_id={family.family_id}
