@@ -1,11 +1,12 @@
 import test_tabs { css }
-import server/scenarios { TestClient, anonymous, checkpoint }
+import server/scenarios { TestClient, anonymous, checkpoint, wait }
 import ./account { mailed_code, signed_in }
 import ./main { play }
 import ./people
 import ./reset
 import ./roles { Role }
 import ./families
+import ./statements
 
 // Returns someone whom the coordinator has invited, and their account's id.
 pub fn invited(name: Str, role: Role = :parent, family_id: Text? = none) -> (TestClient, Text) {
@@ -92,5 +93,25 @@ test "inviting someone who has already joined changes nothing" with scenarios {
     expect cora.send(Server.people.invite("Al", "bo@example.com", :coordinator, none)) fails e
       and e.message.contains("already has an account")
     expect bo.send(Server.account.me()).name == "bo"
+  })
+}
+
+test "inviting someone again doesn't put them back in the wrong family" with scenarios, test_tabs {
+  play(() => {
+    cora = signed_in("admin")
+    alder = cora.send(Server.families.add("Alder"))
+    birch = cora.send(Server.families.add("Birch"))
+    cora.send(Server.people.invite("Bo", "bo@example.com", :parent, alder))
+    tab = cora.open_tab("/setup/people")
+    tab.click("Actions for Bo")
+    tab.set_network(:late_request(2s))
+    tab.click("Invite again")
+    _ = cora.send(Server.people.set_family(id_of(cora, "bo"), Edit.of(alder, birch)))
+
+    since = checkpoint()
+    tab.set_network(:ok)
+    wait(15s)
+    anonymous().send(Server.reset.set_password(mailed_code("bo", since), "a-password"))
+    expect signed_in("bo").send(Server.statements.of_family(none, none))?.name == "Birch"
   })
 }
