@@ -115,3 +115,36 @@ test "inviting someone again doesn't put them back in the wrong family" with sce
     expect signed_in("bo").send(Server.statements.of_family(none, none))?.name == "Birch"
   })
 }
+
+type Meanwhile = moved | demoted | renamed | disabled | withdrawn
+
+test "a late press in someone's menu undoes nothing that was done to them"
+    with scenarios, test_tabs {
+  (item, meanwhile) = (each("Invite again", "Make just a parent", "Disable"), each(Meanwhile.all))
+  play(() => {
+    cora = signed_in("admin")
+    alder = cora.send(Server.families.add("Alder"))
+    cora.send(Server.people.invite("Bo", "bo@example.com", :coordinator, alder))
+    (id, tab) = (id_of(cora, "bo"), cora.open_tab("/setup/people"))
+    tab.click("Actions for Bo")
+    tab.set_network(:late_request(2s))
+    tab.click(item)
+    match meanwhile {
+      :moved => _ = cora.send(Server.people.set_family(id, Edit.of(alder, "")))
+      :demoted => cora.send(Server.people.set_role(id, :parent))
+      :renamed => cora.send(Server.people.invite("Beau", "bo@example.com", :coordinator, alder))
+      :disabled => cora.send(Server.people.set_disabled(id, true))
+      :withdrawn => cora.send(Server.people.withdraw(id))
+    }
+
+    var expected = cora.send(Server.people.list())
+    for edit person in expected {
+      if person.id == id and item == "Make just a parent" { person.role = :parent }
+      if person.id == id and item == "Disable" { person.is_disabled = true }
+    }
+
+    tab.set_network(:ok)
+    wait(15s)
+    expect cora.send(Server.people.list()) == expected
+  })
+}
