@@ -40,6 +40,7 @@ The brief is silent on these. Each says what the app does until the owner decide
 ## Other rules
 - Two families can't have the same name.
 - A person is in one family at most. If they're moved, what they logged stays with the old one.
+- "Invite again" only mails a new link. Filling in a new invitation for the same address replaces its name, role and family.
 - A new term takes in every enrolled family. A new family is put in each open term that hasn't ended.
 - Hours go by the quarter hour. Fees are in dollars, and a fraction of a cent is dropped.
 - Hours can be logged until a term is closed, even after its last day, but not for a day that has yet to begin anywhere on Earth. If a term's dates are changed, the hours already in it stay.

@@ -247,6 +247,8 @@ fn edit_and_remove_hours(school: School, parent: TestClient, note: Note) {
 fn try_to_coordinate(school: School, parent: TestClient) {
   approving = Server.review.approve_all(Seen.of([school.log(parent, 1)]))
   expect parent.send(approving) fails e and e.kind is :forbidden
+  someone = copy school.cora.send(Server.people.list())[0].id
+  expect parent.send(Server.people.invite_again(someone)) fails e and e.kind is :forbidden
   expect parent.send(Server.closing.close(Seen.of(school.overview()))) fails e
     and e.kind is :forbidden
 }

@@ -78,6 +78,23 @@ Invitation is backend.Change {
   }
 }
 
+// Mails a new link. It takes only the id, since the rest of the caller's list may be out of date.
+export mutation invite_again(_: Staff, id: Text) -> After<NewLink, ()> {
+  account_mail.check_can_send()
+  After(NewLink { id })
+}
+
+data NewLink { id: Text }
+
+NewLink is backend.Change {
+  fn save(self, staff: Staff, edit _db: State, edit tx: Tx) {
+    email = tx.members.get(@id)?.name else fail calls.not_found(was_withdrawn)
+    _ = password_reset.invite(edit tx, email, members.as_staff(staff), database)
+  }
+}
+
+const was_withdrawn = "That person's invitation has been withdrawn."
+
 // Removes someone who hasn't accepted, which ends their link and frees their address.
 export mutation withdraw(staff: Staff, edit db: State, edit tx: Tx, id: Text) {
   members.withdraw_invitation(edit tx, id, members.as_staff(staff), database)
@@ -87,10 +104,7 @@ export mutation withdraw(staff: Staff, edit db: State, edit tx: Tx, id: Text) {
 
 // The hours that someone has logged stay with the family that they were logged for.
 export mutation set_family(_: Staff, edit db: State, id: Text, change: Edit<Text>) -> Text {
-  if not db.names.has(id) {
-    fail calls.not_found("That person's invitation has been withdrawn.")
-  }
-
+  if not db.names.has(id) { fail calls.not_found(was_withdrawn) }
   family_id = change.over(db.homes.get(id) else "")
   place(edit db, id, family_id)
   family_id

@@ -89,8 +89,10 @@ test "a parent can't put themselves in a family, or make themselves a coordinato
 
 test "inviting someone who has already joined changes nothing" with scenarios {
   play(() => {
-    ((bo, _), cora) = (invited("bo"), signed_in("admin"))
+    ((bo, id), cora) = (invited("bo"), signed_in("admin"))
     expect cora.send(Server.people.invite("Al", "bo@example.com", :coordinator, none)) fails e
+      and e.message.contains("already has an account")
+    expect cora.send(Server.people.invite_again(id)) fails e
       and e.message.contains("already has an account")
     expect bo.send(Server.account.me()).name == "bo"
   })

@@ -83,7 +83,7 @@ view PersonMenu(person: Person) {
   action invite_again() {
     skip if running
 
-    await Server.people.invite(person.name, person.email, person.role, person.family_id)
+    await Server.people.invite_again(person.id)
     toasts.show("A new invitation is on its way.", kind: :success)
   }
 
