@@ -1,8 +1,10 @@
 import test_tabs { css }
-import server/scenarios
+import server/scenarios { wait }
 import ./account { signed_in }
+import ./help
 import ./main { play }
-import ./test_school { School, spring }
+import ./statements
+import ./test_school { School, day, spring, statement }
 
 with scenarios
 
@@ -38,5 +40,17 @@ test "a parent can't add a term or lower its fee" {
     for_free = Edit.of(spring(), TermPlan { ..spring(), rate: 0 })
     expect ann.send(Server.terms.add(spring())) fails e and e.kind is :forbidden
     expect ann.send(Server.terms.update(school.term_id, for_free)) fails e and e.kind is :forbidden
+  })
+}
+
+test "a term that was added twice keeps a family's request on its page when it begins" {
+  play(() => {
+    (cora, plan) = (signed_in("admin"), TermPlan { ..spring(), first_day: day("2027-03-02") })
+    school = School { term_id: cora.send(Server.terms.add(plan)), cora }.add_term(plan)
+    (ann, _) = school.family("Alder", "ann")
+    shown = ann.send(Server.statements.of_family(none, none))?.term else panic("there are two")
+    ann.send(Server.help.ask(shown.id, ""))
+    wait(24h)
+    expect statement(ann).request is not none
   })
 }
