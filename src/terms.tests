@@ -54,3 +54,22 @@ test "a term that was added twice keeps a family's request on its page when it b
     expect statement(ann).request is not none
   })
 }
+
+type DayNumber = Int where 0 <= it <= 4  // There are few, so that terms often begin together.
+
+fn start_of(number: DayNumber) -> Moment { Moment.epoch() + 24h * number }
+
+test "screens open on the nearest term that has begun, or else that will, and the older in a tie" (
+  first_days: List<DayNumber>,
+  today: DayNumber,
+) {
+  var db = State {}
+  for i, first_day in first_days {
+    plan = TermPlan { ..spring(), first_day: time.date(start_of(first_day)) }
+    db.terms.put(i.zero_pad(6), Term { plan })
+  }
+
+  positions = List.filled_by(first_days.size, i => i)
+  nearest = positions.min_by(i => (first_days[i] > today, (first_days[i] - today).abs(), i))
+  expect chosen_or_current(db, none, start_of(today))?.id == nearest?.zero_pad(6)
+}
