@@ -44,7 +44,7 @@ The brief is silent on these. Each says what the app does until the owner decide
 - A new term takes in every enrolled family. A new family is put in each open term that hasn't ended.
 - Hours go by the quarter hour. Fees are in dollars, and a fraction of a cent is dropped.
 - Hours can be logged until a term is closed, even after its last day, but not for a day that has yet to begin anywhere on Earth. If a term's dates are changed, the hours already in it stay.
-- Screens open on the last term to have begun, by the date in UTC, or else on the first that will. An open screen moves on when the next term begins, which closes any dialog and quotes what was typed in it.
+- Screens open on the last term to have begun, by the date in UTC, or else on the first that will. Of two that begin together, it's the one that was added first. An open screen moves on when the next term begins, which closes any dialog and quotes what was typed in it.
 - A parent can't take back a gift, but a coordinator can return it. An approval can't be undone, or a requirement raised, while a gift rests on it.
 - Only a family that's short can ask for help. Its gap counts approved hours alone. If it withdraws and asks again, it goes last in a tie.
 - A family's requirement follows the term's, unless a coordinator has set a different one. A family that leaves still owes for the terms that it's in, until its requirement is lowered.

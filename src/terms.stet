@@ -42,7 +42,8 @@ pub fn chosen_or_current(db: State, id: Text?, now: Moment) -> ListedTerm? {
 
   if id is some(chosen) { return with_id(db, chosen) }
   all = newest_first(db)
-  all.first_where(term => term.plan.first_day <= time.date(now)) else try all.last()
+  all.first_where(term => term.plan.first_day <= time.date(now))
+    else try all.min_by(term => term.plan.first_day)
 }
 
 export query list(_: User, db: State) -> List<ListedTerm> { newest_first(db) }
