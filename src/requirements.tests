@@ -1,9 +1,11 @@
-import test_tabs
+import test_tabs { css }
 import server/scenarios
+import ./account
 import ./families { FamilyDetails }
 import ./main { play }
+import ./rows { TermPlan }
 import ./terms
-import ./test_school { School, fall, figures, standing }
+import ./test_school { School, fall, figures, spring, standing }
 
 with scenarios
 
@@ -51,6 +53,23 @@ test "a family that has left isn't in a new term until it's added" with test_tab
     office = cora.open_tab("/families/{alder}?term={cora.send(Server.terms.add(fall()))}")
     expect office.is_visible("This family isn't in Fall.")
     office.click("Add it to Fall")
+    expect figures(office) == ["10", "0", "10", "$300"]
+  })
+}
+
+test "a family that's in no term can be found under Setup, and put in one" with test_tabs {
+  play(() => {
+    cora = account.signed_in("admin")
+    mistyped = TermPlan { ..fall(), name: "Spring" }
+    term_id = cora.send(Server.terms.add(mistyped))
+    _ = cora.send(Server.families.add("Alder"))
+    _ = cora.send(Server.terms.update(term_id, Edit.of(mistyped, spring())))
+
+    office = cora.open_tab("/families")
+    expect office.is_visible("No families are in this term. Add them under Setup.")
+    office.click("Setup")
+    office.click(css("a", text: "Alder"))
+    office.click("Add it to Spring")
     expect figures(office) == ["10", "0", "10", "$300"]
   })
 }
