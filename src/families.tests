@@ -2,6 +2,8 @@ import test_tabs { css }
 import server/scenarios
 import ./account { joined, signed_in }
 import ./main { play }
+import ./terms
+import ./test_school { fall, spring }
 
 with scenarios
 
@@ -29,5 +31,22 @@ test "two families can't share a name, and a parent can't add one" {
     _ = cora.send(Server.families.add("Alder"))
     expect cora.send(Server.families.add(" ALDER ")) fails e and e.message.contains("has that name")
     expect joined("ann").send(Server.families.add("Birch")) fails e and e.kind is :forbidden
+  })
+}
+
+test "Setup links to every family's page, whichever terms it's in" with test_tabs {
+  (terms_before, terms_after, is_enrolled) = (each(0, 1, 2), each(0, 1), each(false, true))
+  play(() => {
+    cora = signed_in("admin")
+    for plan in [fall(), spring()][..terms_before] { _ = cora.send(Server.terms.add(plan)) }
+    (id, details) =
+      (cora.send(Server.families.add("Alder")), FamilyDetails { name: "Alder", is_enrolled: true })
+    change = Edit.of(details, FamilyDetails { ..details, is_enrolled })
+    _ = cora.send(Server.families.update(id, change))
+    for _ in 0..terms_after { _ = cora.send(Server.terms.add(spring())) }
+
+    tab = cora.open_tab("/setup/families")
+    tab.click(css("a", text: "Alder"))
+    expect tab.is_visible("Alder family")
   })
 }
