@@ -41,7 +41,7 @@ The brief is silent on these. Each says what the app does until the owner decide
 - Two families can't have the same name.
 - A person is in one family at most. If they're moved, what they logged stays with the old one.
 - "Invite again" only mails a new link. Filling in a new invitation for the same address replaces its name, role and family.
-- A new term takes in every enrolled family. A new family is put in each open term that hasn't ended.
+- A new term takes in every enrolled family. A new family is put in each open term that hasn't ended. A coordinator can put it in any other open term from its page, which Setup links to.
 - Hours go by the quarter hour. Fees are in dollars, and a fraction of a cent is dropped.
 - Hours can be logged until a term is closed, even after its last day, but not for a day that has yet to begin anywhere on Earth. If a term's dates are changed, the hours already in it stay.
 - Screens open on the last term to have begun, by the date in UTC, or else on the first that will. Of two that begin together, it's the one that was added first. An open screen moves on when the next term begins, which closes any dialog and quotes what was typed in it.

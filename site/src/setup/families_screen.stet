@@ -48,7 +48,7 @@ view FamilyRow(family: ListedFamily, on.invite) {
 
   <li>
     <div>
-      <strong>{@name}</strong>
+      <strong><a href="/families/{family.id}">{@name}</a></strong>
       <small>
         if family.parents.is_empty() { "No parents yet" } else { {locale.list(family.parents)} }
       </small>
