@@ -1,10 +1,13 @@
 // Nothing limits how many entries a parent logs, so reading them has to take time in proportion.
 import tasks
+import server/backend
 import server/private_rows { Private }
 import ./access
+import ./overview
 import ./review
 import ./rows { Entry, Family, Term, Work }
 import ./state { State }
+import ./statements
 import ./test_school { spring, work_of }
 
 const many = 30_000
@@ -38,4 +41,39 @@ test "one parent's entries don't stall the coordinator's queue" {
 
   queue = promptly(() => review.waiting_in(db, access.a_coordinator(), "spring"))
   expect queue.count(queued => queued.may_be_duplicate) == many
+}
+
+type Pattern = all_alike | all_different | in_runs | half_sent_back
+
+fn Pattern.entry_at(self, i: Int) -> Entry {
+  match self {
+    :all_alike => on_day(0)
+    :all_different => on_day(i)
+    :in_runs => on_day(i / 300)
+    :half_sent_back if i < many / 2 => Entry { ..on_day(0), status: :sent_back("ann", "No") }
+    :half_sent_back => on_day(0)
+  }
+}
+
+fn on_day(number: Int) -> Entry {
+  day = spring().first_day.plus_days(number) else panic("that's within a century")
+  entry_for(Work { ..work_of(1), day })
+}
+
+test "every screen that reads entries is prompt, however they fall" {
+  (pattern, duplicates) = each(
+    (Pattern.all_alike, many),
+    (Pattern.all_different, 0),
+    (Pattern.in_runs, many),
+    (Pattern.half_sent_back, many / 2),
+  )
+
+  db = school_with_entries(i => pattern.entry_at(i))
+  page =
+    promptly(() => statements.of_family(backend.fake_user("ann"), Moment.epoch(), db, none, none))
+  expect page?.statement?.entries.size == many
+  shown = promptly(() => overview.overview_of(db, access.a_coordinator(), "spring"))
+  expect shown.families[0].standing == page?.statement?.standing
+  queue = promptly(() => review.waiting_in(db, access.a_coordinator(), "spring"))
+  expect queue.count(queued => queued.may_be_duplicate) == duplicates
 }
