@@ -1,8 +1,10 @@
 // A coordinator's decisions on the hours that parents have logged.
 import calls { Seen }
 import fields
+import time
 import server/backend { Staff, Tx }
 import server/private_rows { Private }
+import /share/jobs { Job }
 import ./access { Viewer }
 import ./entries { ShownEntry }
 import ./gifts
@@ -31,8 +33,9 @@ pub fn waiting_in(db: State, viewer: Viewer, term_id: Str) -> List<QueuedEntry> 
   var waiting = List<QueuedEntry>()
   for (family_id, family) in db.families.all().to_list() {
     logged = entries.of_family(db, viewer, term_id, family_id)
+    repeated = logged_twice(logged)
     for entry in logged.filter(it => it.verdict is :waiting) {
-      may_be_duplicate = logged.any(other => repeats(entry, other))
+      may_be_duplicate = repeated.has((entry.work.day, entry.work.job))
       waiting.push(QueuedEntry { entry, term_id, family_id, family: family.name, may_be_duplicate })
     }
   }
@@ -41,10 +44,16 @@ pub fn waiting_in(db: State, viewer: Viewer, term_id: Str) -> List<QueuedEntry> 
 }
 
 // Two parents may each log the same morning. They may also both have worked it, so this only warns.
-fn repeats(entry: ShownEntry, other: ShownEntry) -> Bool {
-  other.id != entry.id
-    and other.verdict is not :sent_back
-    and (other.work.day, other.work.job) == (entry.work.day, entry.work.job)
+fn logged_twice(logged: [ShownEntry]) -> Set<(time.Date, Job)> {
+  var seen = Set<(time.Date, Job)>(), repeated = Set<(time.Date, Job)>()
+  for entry in logged {
+    if entry.verdict is :sent_back { continue }
+    shift = (entry.work.day, entry.work.job)
+    if seen.has(shift) { repeated.add(shift) }
+    seen.add(shift)
+  }
+
+  repeated
 }
 
 export mutation approve(staff: Staff, edit db: State, edit tx: Tx, seen: Seen<ShownEntry>) {
