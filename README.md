@@ -48,7 +48,7 @@ Shares and fees aren't saved, so no proof stops a later release from working the
 - If it has, its share follows from the pool's size, the gaps in line and its own place among them, whoever the other families are (src/shares.stet). NOTES.md's sixth question says what that still lets it work out.
 - No other family's ledger affects the reply when a parent logs, edits or removes hours, gives, asks, withdraws, lists the terms or reads their account.
 
-The compiler checks that only the rules and three functions in src/access.stet can look inside a family's rows, and those three are proved to answer only that family or a coordinator. An entry's family, its term and whether it's waiting are in indexes, which that doesn't cover.
+The compiler checks that only the rules and three functions in src/access.stet can look inside a family's rows, and those three are proved to answer only that family or a coordinator. It also checks that a family's share is worked out only by way of its page's query, so a new export for parents has no other way to other families' ledgers. An entry's family, its term and whether it's waiting are in indexes, which that doesn't cover.
 
 **Only tested,** by playing scenes twice with a different secret, and by trying each route as the wrong person: every other route, that a coordinator's routes refuse parents, that logged hours are private, and that no mutation copies a secret to where it would be shown later.
 

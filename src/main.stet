@@ -17,6 +17,7 @@ import ./people
 import ./privacy  // so that a release proves it
 import ./routes
 import ./state { database }
+import ./statements
 
 // Nothing else can look inside a family's rows.
 claim never uses private_rows.read_as except [
@@ -26,6 +27,10 @@ claim never uses private_rows.read_as except [
   state.State.rules,
   state.State.invariants,
 ]
+
+// Of those, only the share reads other families' ledgers for a parent. privacy.stet proves what
+// this query gives away by it, so prove the same of any export before listing it here.
+claim never uses access.share_of_pool except [statements.of_family]
 
 fn main() {
   system.private_file_modes()  // so that this machine's other users can't read what it saves

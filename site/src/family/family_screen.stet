@@ -52,7 +52,12 @@ view FamilyView(family: FamilyTerm, on.pick: Text) {
     if family.statement is some(statement) {
       <StandingCard standing={statement.standing} term={term}/>
       <div class="family-columns">
-        <PoolCards key={ledger_key(family, term)} family={family} term={term} statement={statement}/>
+        <PoolCards
+          key={ledger_key(family, term)}
+          family={family}
+          term={term}
+          statement={statement}
+        />
         <EntryTable logged={statement.entries} term={term} family={family}/>
       </div>
     } else {
