@@ -9,7 +9,13 @@ pub table Role.rank(self) -> Int {
   :coordinator => 5
 }
 
-pub fn is_coordinator(rank: Int) -> Bool { rank >= Role.coordinator.rank() }
+pub fn is_coordinator(rank: Int) -> Bool {
+  // The rules and the privacy proofs let off whoever this says yes to.
+  claim if rank == Role.parent.rank() { not result }
+  claim if rank == Role.coordinator.rank() { result }
+
+  rank >= Role.coordinator.rank()
+}
 
 pub fn with_rank(rank: Int) -> Role {
   if is_coordinator(rank) { :coordinator } else { :parent }

@@ -220,6 +220,12 @@ pub spec fn State.ledger_at(self, term_id: Str, family_id: Str) -> Ledger {
   ledger_in(@ledgers.row((term_id, family_id)))
 }
 
+pub spec fn is_waiting_in(row: Private<Entry>?, term_id: Str) -> Bool {
+  stored = row else return false
+  entry = inside(stored) else return false
+  entry.term_id == term_id and entry.status is :waiting
+}
+
 pub spec fn given_from(row: Private<Ledger>) -> Int {
   ledger_in(row).gifts.sum(gift => gift.hours.units)
 }

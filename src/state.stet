@@ -197,6 +197,9 @@ pub fn State.open_term(self, id: Str) -> Term {
 }
 
 pub fn State.has_waiting_hours(self, term_id: Str) -> Bool {
+  // The rule and the mutation both call this, so only this claim would notice a mistake in it.
+  claim result or every id: Text { not is_waiting_in(@entries.row(id), term_id) }
+
   @entries.count_by(it => it.waiting, term_id) > 0
 }
 
