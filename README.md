@@ -34,7 +34,8 @@ Those proofs cover this release's changes. The first two rules are also checked 
 - A term's pool holds just what was given in it. Each family that asked is in line once, in the order that they asked, and no other is.
 - Each pooled hour goes to the largest remaining gap, and in a tie to whoever is first in line.
 - No family gets more than it's short, and one that didn't ask gets nothing. The shares add up to the whole pool, or else to all that the asking families need.
-- The remaining hours in a family's statement are its requirement less its approved hours and that share, or none if it's ahead. Its fee is those hours times the term's rate, rounded down to the cent. The same goes for each line of the coordinator's overview.
+- The remaining hours in a family's statement are its requirement less its approved hours and that share, or none if it's ahead. Its fee is those hours times the term's rate, rounded down to the cent.
+- The coordinator's overview has those same figures for each family in the chosen term, once, and marks just those who asked.
 - A parent who asks for a term that their family is in gets its statement.
 
 **Only tested:** who is first of two that asked in the same millisecond, the hours shown as waiting, which term a screen opens on, which closed terms a family is reminded of, the coordinator's pool screen, the fee sheet, and how the page draws any figure. Two random terms at a time are played against a plain model, with returned gifts, new requirements and rates, closing, reopening and payments. Page tests read the figures back.

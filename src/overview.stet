@@ -17,19 +17,29 @@ pub FamilyLine is fields.Fields
 
 pub data TermOverview { term: ListedTerm, families: List<FamilyLine> }
 
+// A coordinator is shown each family in the term once, with the same figures as the family is.
+pub spec fn TermOverview.is_true_of(self, db: State) -> Bool {
+  @families.size == db.ledgers_in(@term.id).size
+    and (every (id, _) in db.ledgers_in(@term.id) {
+      any line in @families { line.id == id }
+    })
+    and (every line in @families {
+      line.standing.is_true_of(db, @term.id, line.id)
+        and line.has_asked == (db.ledger_at(@term.id, line.id).request is not none)
+    })
+}
+
 // This is none if the school has no terms.
 export query of_term(staff: Staff, now: Now, db: State, term_id: Text?) -> TermOverview? {
+  claim if succeeds and term_id is not none { result?.term.id == term_id }
+  claim if succeeds and result is some(shown) { shown.is_true_of(db) }
+
   term = try terms.chosen_or_current(db, term_id, now)
   overview_of(db, access.coordinator(db, staff), term.id)
 }
 
 pub fn overview_of(db: State, viewer: Viewer, term_id: Str) -> TermOverview {
-  // A coordinator is shown the same figures as each family is.
-  claim if succeeds {
-    every line in result.families { line.standing.is_true_of(db, term_id, line.id) }
-  }
-
-  claim if succeeds { result.families.size == db.ledgers_in(term_id).size }
+  claim if succeeds { result.term.id == term_id and result.is_true_of(db) }
 
   term = terms.with_id(db, term_id)
   ledgers = access.all_ledgers(db, viewer, term.id)
@@ -50,6 +60,8 @@ fn line_for(
   claim if succeeds {
     result.id == id and result.standing.follows_from(row, term.plan.rate, covered.units)
   }
+
+  claim if succeeds { result.has_asked == (row.request is not none) }
 
   logged = entries.of_family(db, viewer, term.id, id)
   FamilyLine {
