@@ -36,6 +36,7 @@ The brief is silent on these. Each says what the app does until the owner decide
 - A family pays only for hours that are neither approved nor covered by the pool.
 - A term isn't closed while any of its hours are waiting.
 - While a term is closed, nobody's hours or fee for it can change, even with a new release of the app.
+- A family that leaves keeps its records, and is never removed.
 
 ## Other rules
 - Two families can't have the same name.

@@ -20,6 +20,7 @@ The proofs are about the server, and take Stet's store and sign-in at their word
 **Proved for every mutation,** and checked again as each change is saved (src/state.stet):
 - A family's approved total is the sum of its approved entries, and its gifts never come to more than that total above its requirement.
 - A ledger is owned by the family that it's filed under.
+- No family is ever removed.
 - Only a family's own parents log or change its hours, give them, or ask for help.
 - New hours, decisions and gifts name the person who really made them. A gift can't be altered, or repeated by anyone else, and a request for help is dated when it's made.
 - Only a coordinator sets up families and terms, puts a family in a term, approves hours, changes a requirement or whether it follows the term's, returns a gift or records a payment.

@@ -15,6 +15,11 @@ fn is_setup_unchanged(before: State, after: State) -> Bool {
     and after.terms.all_changes(before.terms, (_, _, _) => false)
 }
 
+// A term's overview and its fee sheet need the name of each family that was in it.
+fn keeps_every_family(before: State, after: State) -> Bool {
+  after.families.all_changes(before.families, (_, _, now) => now is not none)
+}
+
 // ## Entries
 
 // Whether the two differ in nothing but their status.

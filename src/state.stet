@@ -78,6 +78,9 @@ pub State is saved_state.Stored {
     )
     proved require kept_setup
 
+    kept_families = tx.keeps_rule("a family is never removed", keeps_every_family(before, after))
+    proved require kept_families
+
     kept_own_work = tx.keeps_rule(
       "only a family's own parents log, change or remove its hours",
       changes_only_own_work(before, after, tx.user_id),

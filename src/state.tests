@@ -52,6 +52,15 @@ test "only a coordinator sets up the school" {
   expect is_allowed(user_id, db => db.terms.put("fall", Term { plan: spring() })) == may
 }
 
+test "a family that leaves isn't removed" {
+  expect is_allowed("cora", db => db.families.put("alder", Family {
+    name: "Alder",
+    is_enrolled: false,
+  }))
+
+  expect not is_allowed("cora", db => db.families.remove("alder"))
+}
+
 test "only a family's own parents log, change or remove its hours" {
   (user_id, may) = each(("ann", true), ("bo", false), ("cora", false))
   expect is_allowed(user_id, db => put_entry(edit db, "new", work_of(3), logged_by: user_id)) == may
