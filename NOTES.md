@@ -7,8 +7,13 @@ The brief is silent on these. Each says what the app does until the owner decide
 2. **Who gets the hour when two gaps are equal?** The family that asked first, or if both asked in the same millisecond, the one that was added to the school first.
 3. **What if a gap is less than an hour?** The family gets just that part, and the rest stays in the pool.
 4. **What happens to hours that nobody needs?** They lapse with the term, whether they were pooled or kept.
-5. **May a coordinator approve their own family's hours?** Yes, since a small school may have only one coordinator. Each approval shows who made it.
-6. **Is it enough that nobody learns who asked?** A family that asks and gets less than the pool holds can work out that someone else has asked, and roughly how short they are, though not who they are. A family that doesn't ask can't tell even that.
+5. **May a coordinator decide for their own family?** Yes, since a small school may have only one. They can approve its hours, lower its requirement and record its payments. Only an approval shows who made it, and a returned gift disappears. The alternative is to need a second coordinator, or to show a history.
+6. **Is it enough that nobody is told who asked?** A family that asks can work out from its share whether someone else has, and often just how short they are. Any family that's short can ask, look and withdraw, as often as it likes, and the coordinator sees no trace afterwards. If its share rises just after a neighbor's hours are approved, it can guess that the neighbor asked. The alternative is to show shares only once the term is closed. **Settle this before a release.**
+7. **May whoever runs the server learn who asked?** They can, from its files. Its log also has the account's id, though no name or note, for each request and gift. Those lines can be turned off with `audit_before_write`, but only together with the record of what each coordinator did. **Settle this before a release.**
+8. **May a treasurer see the fees?** The fee sheet has no hours, but someone who knows how little a family worked can tell from its fee that it was helped or excused. If they mayn't, the coordinator has to do the billing.
+9. **Whose name goes on edited hours?** That of the parent who first logged them, even if the other has turned 2 hours into 20. The alternative is the last to edit them.
+10. **May terms overlap?** Yes. The same morning can then be logged in both. The queue doesn't name the term, and only warns of hours that are logged twice in one. The alternative is to refuse an overlap.
+11. **Is there a limit on a family's waiting entries?** No. A parent with a script can log thousands, and the coordinator would have to send each back before closing the term. The alternative is a limit, such as 200.
 
 ## Rules that must always hold
 ### Who may see and do what
@@ -21,7 +26,7 @@ The brief is silent on these. Each says what the app does until the owner decide
 - Only a family's own parents log, change or remove its hours.
 - A coordinator approves exactly what they were shown, and approved hours can't be changed or removed until the approval is undone.
 - Hours are logged for a day in their term.
-- Hours name the parent who first logged them, even if the other has edited them since. A decision names the coordinator who made it.
+- Hours name the parent who first logged them. A decision names the coordinator who made it.
 
 ### The pool
 - Only approved hours above a family's own requirement can be given away, even when both parents give at once.
@@ -51,4 +56,4 @@ The brief is silent on these. Each says what the app does until the owner decide
 - A family's requirement follows the term's, unless a coordinator has set a different one. A family that leaves still owes for the terms that it's in, until its requirement is lowered.
 - A term stays open until a coordinator closes it. They can reopen it.
 - Payments are recorded once a term is closed. If it's reopened and a fee falls below what was paid, the difference shows as a refund.
-- The fee sheet has no hours in it, so that it can go to a treasurer without showing who was helped.
+- The fee sheet has each family's fee, payment and balance, and no hours. It's offered once a term is closed.

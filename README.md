@@ -39,7 +39,7 @@ Those proofs cover this release's changes. The first two rules are also checked 
 - The coordinator's overview has those same figures for each family in the chosen term, once, and marks just those who asked.
 - A parent who asks for a term that their family is in gets its statement.
 
-**Only tested:** who is first of two that asked in the same millisecond, the hours shown as waiting, which term a screen opens on, which closed terms a family is reminded of, the coordinator's pool screen, the fee sheet, and how the page draws any figure. Two random terms at a time are played against a plain model, with returned gifts, new requirements and rates, closing, reopening and payments. Page tests read the figures back.
+**Only tested:** which families a term takes in, that their requirements follow the term's, who is first of two that asked in the same millisecond, the hours shown as waiting, which term a screen opens on, which closed terms a family is reminded of, the coordinator's pool screen, the fee sheet, and how the page draws any figure. Two random terms at a time are played against a plain model, with returned gifts, new requirements and rates, closing, reopening and payments. Page tests read the figures back.
 
 Shares and fees aren't saved, so no proof stops a later release from working them out differently for a closed term. src/closed_terms.tests holds closed terms to the first release's sums, so that such a change fails its tests.
 
@@ -47,17 +47,17 @@ Shares and fees aren't saved, so no proof stops a later release from working the
 **Proved** (src/privacy.stet), of refusals as well as answers:
 - Other families' ledgers reach a parent's family page only through each pool's total and that family's own share. A ledger has a family's request, gifts, totals and payments.
 - If a family hasn't asked in a term, its page is the same whether another family asks in it, withdraws or writes something else.
-- If it has, its share follows from the pool's size, the gaps in line and its own place among them, whoever the other families are (src/shares.stet). NOTES.md's sixth question says what that still lets it work out.
+- If it has, its share follows from the pool's size, the gaps in line and its own place among them, whoever the other families are (src/shares.stet). That can still let it guess who else asked, as NOTES.md's sixth question explains.
 - No other family's ledger affects the reply when a parent logs, edits or removes hours, gives, asks, withdraws, lists the terms or reads their account.
 
 The compiler checks that only the rules and three functions in src/access.stet can look inside a family's rows, and those three are proved to answer only that family or a coordinator. It also checks that a family's share is worked out only by way of its page's query, so a new export for parents has no other way to other families' ledgers. An entry's family, its term and whether it's waiting are in indexes, which that doesn't cover.
 
 **Only tested,** by playing scenes twice with a different secret, and by trying each route as the wrong person: every other route, that a coordinator's routes refuse parents, that logged hours are private, and that no mutation copies a secret to where it would be shown later.
 
-**Neither proved nor tested:** what someone could learn from how long a reply takes, or from when their page refreshes. Whoever runs the server can see who asked, in its log and its files.
+**Neither proved nor tested:** what someone could learn from how long a reply takes, or from when their page refreshes. Whoever runs the server can see who asked, in its log and its files (NOTES.md's seventh question).
 
 ### The rest
-**Only tested:** the page, accounts, two people acting at once, screens that are out of date, lost replies and crashes.
+**Only tested:** the page, accounts, two people acting at once, screens that are out of date, dialogs that are open as a term begins, the time to read many entries, lost replies and crashes.
 
 ## Reading the code
 Start with src/ledger.stet and src/spreading.stet, which have the sums. src/state.stet and src/rules.stet have the tables and their rules, and src/access.stet says who may see what. src/shares.stet, src/totals.stet and src/privacy.stet are only for proofs. Most other files in src/ export what the screens in site/src/ call, and have their tests beside them.
