@@ -60,12 +60,18 @@ export mutation log(
   shown(db, id, entry)
 }
 
-// Hours that were sent back go to the coordinator again.
+// The hours take this parent's name. Any that were sent back go to the coordinator again.
 export mutation update(user: User, now: Now, edit db: State, id: Text, change: Edit<Work>) -> Work {
   (family_id, saved) = changeable(db, access.viewer(db, user), id)
   work = change.over(saved.work)
   check_day(work.day, db.open_term(saved.term_id).plan, now)
-  db.entries.put(id, Private(family_id, Entry { ..saved, work, status: :waiting }))
+  db.entries.put(id, Private(family_id, Entry {
+    ..saved,
+    work,
+    logged_by: user.id,
+    status: :waiting,
+  }))
+
   work
 }
 

@@ -1,8 +1,9 @@
-import test_tabs
+import test_tabs { css }
 import server/scenarios { anonymous, wait }
 import ./main { play }
 import ./people { invited }
-import ./test_school { School, day, figures, table_rows, work_of }
+import ./review
+import ./test_school { School, day, figures, statement, table_rows, work_of }
 
 with scenarios
 
@@ -38,6 +39,45 @@ test "either parent can change a family's hours, and nobody else can" {
     expect anonymous().send(removing) fails e and e.kind is :signed_out
     expect al.send(changing).hours == 3
     expect ann.send(removing) fails e and e.code == "changed_elsewhere"
+  })
+}
+
+test "hours name the parent who last saved them, whatever is then decided" with test_tabs {
+  play(() => {
+    school = School()
+    (ann, alder) = school.family("Alder", "ann")
+    (al, _) = invited("al", family_id: alder)
+    entry = school.log(ann, 2)
+    _ = al.send(Server.entries.update(entry.id, Edit.of(entry.work, work_of(20))))
+    (office, home) = (school.cora.open_tab("/review"), ann.open_tab("/"))
+    expect office.texts(css("tbody small")) == ["al"]
+    expect table_rows(home) == ["Classroom Feb 10 20 al Waiting"]
+
+    office.click("Send back 20 hours on Feb 10 for Alder")
+    office.type("Tell the family why", "Was it 2?")
+    office.click("Send them back")
+    wait(5s)
+    expect table_rows(home) == ["Classroom Feb 10 20 al Sent back Coordinator: “Was it 2?”"]
+
+    _ = ann.send(Server.entries.update(entry.id, Edit.of(work_of(20), work_of(3))))
+    wait(5s)
+    expect office.texts(css("tbody small")) == ["ann"]
+    expect table_rows(home) == ["Classroom Feb 10 3 ann Waiting"]
+    office.click("Approve 3 hours on Feb 10 for Alder")
+    wait(5s)
+    expect table_rows(home) == ["Classroom Feb 10 3 ann Approved by Coordinator"]
+  })
+}
+
+test "hours that are sent again unchanged name the parent who sent them" {
+  play(() => {
+    school = School()
+    (ann, alder) = school.family("Alder", "ann")
+    (al, _) = invited("al", family_id: alder)
+    entry = school.log(ann, 2)
+    school.cora.send(Server.review.send_back(Seen.of(entry), "Are you sure?"))
+    _ = al.send(Server.entries.update(entry.id, Edit.of(entry.work, entry.work)))
+    expect statement(ann).entries == [ShownEntry { ..entry, logged_by: "al" }]
   })
 }
 

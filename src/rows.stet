@@ -40,6 +40,7 @@ pub Work is fields.Fields
 
 pub type Status = waiting | approved(user_id: Text) | sent_back(user_id: Text, reason: Reason)
 
+// `logged_by` is the parent who last logged or edited it.
 pub data Entry { term_id: Text, work: Work, logged_by: Text, status: Status = :waiting }
 
 pub fn Entry.is_approved(self) -> Bool { @status is :approved(_) }

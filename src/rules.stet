@@ -49,10 +49,12 @@ fn decides_nothing(before: State, after: State) -> Bool {
   })
 }
 
-// An entry keeps the name of whoever logged it, even if the family's other parent edits it.
+// Only hours that are being sent for approval take a name, so a decision never changes one.
 fn is_logged_by(before: State, after: State, user_id: Str) -> Bool {
   after.entries.all_changes(before.entries, (_, old_row, new_row) => {
-    new_row is none or logger_of(new_row) == (logger_of(old_row) else user_id)
+    new_row is none
+      or is_same_work(old_row, new_row)
+      or (logger_of(new_row) == user_id and status_of(new_row) is some(:waiting))
   })
 }
 

@@ -94,7 +94,7 @@ pub State is saved_state.Stored {
     proved require kept_decisions
 
     kept_logger = tx.keeps_rule(
-      "hours name whoever really logged them",
+      "hours name whoever really logged or last edited them",
       is_logged_by(before, after, tx.user_id),
     )
     proved require kept_logger

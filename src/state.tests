@@ -64,7 +64,8 @@ test "a family that leaves isn't removed" {
 test "only a family's own parents log, change or remove its hours" {
   (user_id, may) = each(("ann", true), ("bo", false), ("cora", false))
   expect is_allowed(user_id, db => put_entry(edit db, "new", work_of(3), logged_by: user_id)) == may
-  expect is_allowed(user_id, db => put_entry(edit db, "waiting", work_of(3))) == may
+  expect is_allowed(user_id, db => put_entry(edit db, "waiting", work_of(3), logged_by: user_id))
+    == may
   expect is_allowed(user_id, db => db.entries.remove("waiting")) == may
 }
 
@@ -89,6 +90,12 @@ test "approved hours can't be changed, even by a coordinator in that family" {
     before,
     db => put_entry(edit db, "approved", work_of(12, "2027-02-11"), :approved("cora")),
   )
+
+  // No other rule refuses this one.
+  expect not is_allowed("cora", before, db => {
+    put_entry(edit db, "approved", work_of(11), logged_by: "cora")
+    db.put_ledger("spring", "alder", Ledger { ..alders_ledger(), approved: 0 })
+  })
 }
 
 test "hours are logged for a day in their term" {
@@ -187,11 +194,21 @@ test "a parent can't take back one of two gifts that are alike" {
   expect is_allowed(user_id, before, db => put_gifts(edit db, [1])) == may
 }
 
-test "hours name whoever really logged them, even after the other parent has edited them" {
+test "hours name whoever really logged or last edited them" {
   (name, is_caller) = each(("al", true), ("ann", false))
   expect is_allowed("al", db => put_entry(edit db, "new", work_of(3), logged_by: name)) == is_caller
   expect is_allowed("al", db => put_entry(edit db, "waiting", work_of(3), logged_by: name))
-    != is_caller
+    == is_caller
+  expect not is_allowed("ann", db => put_entry(edit db, "waiting", work_of(2), logged_by: "al"))
+}
+
+test "a decision leaves the parent's name, even if the coordinator is in that family" {
+  var before = sample_state()
+  before.homes.put("cora", "alder")
+  (name, may) = each(("ann", true), ("cora", false))
+  expect may == is_allowed("cora", before, db => {
+    put_entry(edit db, "waiting", work_of(2), :sent_back("cora", "No"), logged_by: name)
+  })
 }
 
 test "a decision names the coordinator who really made it" {
