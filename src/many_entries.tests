@@ -39,7 +39,15 @@ test "one parent's entries don't stall the coordinator's queue" {
     job: if i < many / 2 { :garden } else { :snacks },
   }))
 
-  queue = promptly(() => review.waiting_in(db, access.a_coordinator(), "spring"))
+  queue = promptly(() => review.all_waiting(db, access.a_coordinator()))
+  expect queue.count(queued => queued.may_be_duplicate) == many
+}
+
+test "nor do entries that are spread over many open terms" {
+  term_count = 100
+  var db = school_with_entries(i => Entry { ..on_day(i / 2), term_id: "term {i % term_count}" })
+  for i in 0..term_count { db.terms.put("term {i}", Term { plan: spring() }) }
+  queue = promptly(() => review.all_waiting(db, access.a_coordinator()))
   expect queue.count(queued => queued.may_be_duplicate) == many
 }
 
@@ -74,6 +82,6 @@ test "every screen that reads entries is prompt, however they fall" {
   expect page?.statement?.entries.size == many
   shown = promptly(() => overview.overview_of(db, access.a_coordinator(), "spring"))
   expect shown.families[0].standing == page?.statement?.standing
-  queue = promptly(() => review.waiting_in(db, access.a_coordinator(), "spring"))
+  queue = promptly(() => review.all_waiting(db, access.a_coordinator()))
   expect queue.count(queued => queued.may_be_duplicate) == duplicates
 }

@@ -186,8 +186,8 @@ fn perform(school: School, parent: TestClient, family_id: Str, deed: Deed) {
       change = Edit<Requirement>.of(shown.standing.required, in_hours(quarters))
       _ = cora.send(Server.requirements.set(term_id, family_id, change))
     }
-    :require_of_all(quarters) => edit_plan(school, plan => { plan.required = in_hours(quarters) })
-    :charge(cents) => edit_plan(school, plan => { plan.rate = Usd.units(cents) })
+    :require_of_all(quarters) => school.edit_plan(plan => { plan.required = in_hours(quarters) })
+    :charge(cents) => school.edit_plan(plan => { plan.rate = Usd.units(cents) })
     :close => school.close()
     :reopen => cora.send(Server.closing.reopen(Seen.of(school.overview())))
     :pay(cents) => {
@@ -195,13 +195,6 @@ fn perform(school: School, parent: TestClient, family_id: Str, deed: Deed) {
       _ = cora.send(Server.payments.record(term_id, family_id, change))
     }
   }
-}
-
-fn edit_plan(school: School, make_edit: fn(edit TermPlan)) {
-  was = school.overview().term.plan
-  var plan = copy was
-  make_edit(edit plan)
-  _ = school.cora.send(Server.terms.update(school.term_id, Edit.of(was, plan)))
 }
 
 // ## Comparing them

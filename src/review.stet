@@ -24,33 +24,47 @@ pub QueuedEntry is fields.Fields
 
 // The hours that are waiting, in any term.
 export query queue(staff: Staff, db: State) -> List<QueuedEntry> {
-  viewer = access.coordinator(db, staff)
-  open_terms = terms.newest_first(db).filter(term => not term.is_closed)
-  open_terms.flat_map(term => waiting_in(db, viewer, term.id))
+  all_waiting(db, access.coordinator(db, staff))
 }
 
-pub fn waiting_in(db: State, viewer: Viewer, term_id: Str) -> List<QueuedEntry> {
+pub fn all_waiting(db: State, viewer: Viewer) -> List<QueuedEntry> {
   var waiting = List<QueuedEntry>()
-  for (family_id, family) in db.families.all().to_list() {
-    logged = entries.of_family(db, viewer, term_id, family_id)
-    repeated = logged_twice(logged)
-    for entry in logged.filter(it => it.verdict is :waiting) {
-      may_be_duplicate = repeated.has((entry.work.day, entry.work.job))
-      waiting.push(QueuedEntry { entry, term_id, family_id, family: family.name, may_be_duplicate })
+
+  // By family. Its past terms are read once, and only if it has hours waiting.
+  var repeated = Map<Text, Set<Shift>>()
+  for term in terms.newest_first(db).filter(it => not it.is_closed) {
+    for (family_id, family) in db.families.all().to_list() {
+      logged = entries.of_family(db, viewer, term.id, family_id)
+      for entry in logged.filter(it => it.verdict is :waiting) {
+        if not repeated.has(family_id) { repeated[family_id] = logged_twice(db, viewer, family_id) }
+        may_be_duplicate = repeated[family_id].has((entry.work.day, entry.work.job))
+        waiting.push(QueuedEntry {
+          entry,
+          term_id: term.id,
+          family_id,
+          family: family.name,
+          may_be_duplicate,
+        })
+      }
     }
   }
 
   waiting
 }
 
+type Shift = (time.Date, Job)
+
 // Two parents may each log the same morning. They may also both have worked it, so this only warns.
-fn logged_twice(logged: [ShownEntry]) -> Set<(time.Date, Job)> {
-  var seen = Set<(time.Date, Job)>(), repeated = Set<(time.Date, Job)>()
-  for entry in logged {
-    if entry.verdict is :sent_back { continue }
-    shift = (entry.work.day, entry.work.job)
-    if seen.has(shift) { repeated.add(shift) }
-    seen.add(shift)
+// It looks in every term, since hours stay in theirs when its dates change.
+fn logged_twice(db: State, viewer: Viewer, family_id: Str) -> Set<Shift> {
+  var seen = Set<Shift>(), repeated = Set<Shift>()
+  for term_id in db.terms.all().keys() {
+    for (_, entry) in access.entries_of(db, viewer, term_id, family_id) {
+      if entry.status is :sent_back(_, _) { continue }
+      shift = (entry.work.day, entry.work.job)
+      if seen.has(shift) { repeated.add(shift) }
+      seen.add(shift)
+    }
   }
 
   repeated

@@ -3,7 +3,8 @@ import test_tabs { css }
 import server/scenarios
 import ./main { play }
 import ./people { invited }
-import ./test_school { School, figures, standing, table_rows, work_of }
+import ./rows { Work }
+import ./test_school { School, fall, figures, standing, statement, table_rows, winter, work_of }
 
 with scenarios
 
@@ -62,6 +63,52 @@ test "a likely duplicate is marked, and only the selected hours are approved" wi
     office.click("Approve selected")
     expect office.is_visible("Approved 6 hours.")
     expect standing(ann).approved == 2 and standing(bo).approved == 4
+  })
+}
+
+test "hours that are also in a closed term are marked, and can still be approved" with test_tabs {
+  garden = Work { ..work_of(3, "2026-12-05"), job: :garden }
+  (was_sent_back, who, work, is_marked) = each(
+    (false, "di", copy garden, true),
+    (true, "di", copy garden, false),
+    (false, "bo", copy garden, false),
+    (false, "di", Work { ..garden, job: :snacks }, false),
+    (false, "di", Work { ..garden, day: test_school.day("2026-12-06") }, false),
+  )
+
+  play(() => {
+    school = School(fall())
+    ((bo, _), (di, _)) = (school.late_family("Birch", "bo"), school.late_family("Dogwood", "di"))
+    first = Seen.of(di.send(Server.entries.log(school.term_id, garden)))
+    if was_sent_back {
+      school.cora.send(Server.review.send_back(first, "No"))
+    } else {
+      school.cora.send(Server.review.approve(first))
+    }
+
+    school.end_on("2026-11-30")
+    school.close()
+    next = school.add_term(winter("2026-12-01"))
+    parent = if who == "di" { di } else { bo }
+    _ = parent.send(Server.entries.log(next.term_id, work))
+    office = school.cora.open_tab("/review")
+    expect table_rows(office).map(row => row.contains("Logged twice?")) == [is_marked]
+    office.click(css("button", text: "Approve"))
+    expect statement(parent, next.term_id).standing.approved == 3
+  })
+}
+
+test "hours that are waiting in two open terms are marked in both" {
+  play(() => {
+    school = School(fall())
+    (di, _) = school.late_family("Dogwood", "di")
+    _ = di.send(Server.entries.log(school.term_id, work_of(3, "2026-12-05")))
+    school.end_on("2026-11-30")
+    next = school.add_term(winter("2026-12-01"))
+    _ = di.send(Server.entries.log(next.term_id, work_of(2, "2026-12-05")))
+    queue = school.cora.send(Server.review.queue())
+    expect queue.map(queued => (queued.entry.work.hours, queued.may_be_duplicate))
+      == [(2, true), (3, true)]
   })
 }
 

@@ -12,6 +12,7 @@ import ./help
 import ./ledger { HoursGiven, Requirement }
 import ./overview { TermOverview }
 import ./people { invited }
+import ./requirements
 import ./review
 import ./rows { HoursWorked, TermPlan, Title, Work }
 import ./statements { Standing, Statement }
@@ -36,9 +37,14 @@ pub fn fall() -> TermPlan {
   TermPlan { ..spring(), name: "Fall", first_day: day("2026-09-01"), last_day: day("2026-12-18") }
 }
 
-pub fn School.new() -> School {
+// This follows `fall`, and clashes with `spring`.
+pub fn winter(first_day: Str = "2026-12-19") -> TermPlan {
+  TermPlan { ..spring(), name: "Winter", first_day: day(first_day), last_day: day("2027-03-12") }
+}
+
+pub fn School.new(plan: TermPlan = spring()) -> School {
   cora = signed_in("admin")
-  School { term_id: cora.send(Server.terms.add(spring())), cora }
+  School { term_id: cora.send(Server.terms.add(plan)), cora }
 }
 
 // Returns the same school, working in a new term.
@@ -50,6 +56,13 @@ pub fn School.add_term(self, plan: TermPlan) -> School {
 pub fn School.family(self, name: Title, parent: Str) -> (TestClient, Text) {
   id = @cora.send(Server.families.add(name))
   (invited(parent, family_id: id).0, id)
+}
+
+// The same for a term that has ended, which a new family isn't put in by itself.
+pub fn School.late_family(self, name: Title, parent: Str) -> (TestClient, Text) {
+  (client, id) = @family(name, parent)
+  @cora.send(Server.requirements.add_to_term(@term_id, id))
+  (client, id)
 }
 
 pub fn work_of(hours: HoursWorked, date: Str = "2027-02-10") -> Work {
@@ -79,6 +92,15 @@ pub fn School.require_of_all(self, required: Requirement) {
     required,
   })))
 }
+
+pub fn School.edit_plan(self, make_edit: fn(edit TermPlan)) {
+  was = @overview().term.plan
+  var plan = copy was
+  make_edit(edit plan)
+  _ = @cora.send(Server.terms.update(@term_id, Edit.of(was, plan)))
+}
+
+pub fn School.end_on(self, date: Str) { @edit_plan(plan => { plan.last_day = day(date) }) }
 
 pub fn School.overview(self) -> TermOverview {
   @cora.send(Server.overview.of_term(@term_id)) else panic("there's a term")
