@@ -12,7 +12,7 @@ import ./payments
 import ./people { invited }
 import ./rows { Note, TermPlan, Title, Work }
 import ./statements
-import ./test_school { School, day, spring }
+import ./test_school { School, day, fall, spring }
 import ./closing
 import ./entries
 import ./review
@@ -218,8 +218,9 @@ test "a family can't tell what another has paid" with scenarios {
 fn move_to_next_term(school: School, parents: [TestClient]) {
   queue = school.cora.send(Server.review.queue())
   school.cora.send(Server.review.approve_all(Seen.of(queue.map(queued => queued.entry))))
+  school.end_on("2027-02-14")
   school.close()
-  next = school.add_term(TermPlan { ..spring(), name: "Next", first_day: day("2027-02-01") })
+  next = school.add_term(TermPlan { ..spring(), name: "Next", first_day: day("2027-02-15") })
   for parent in parents {
     edit_and_remove_hours(next, parent, "")
     try_to_coordinate(next, parent)
@@ -260,8 +261,9 @@ fn set_up_users(name: Str) -> Customer {
   expect signed_out.post("/_calls/sign_out", "").status() == 204
   (leaver, leaver_id) = invited("left-{name}", :coordinator)
 
-  school = School()
-  (user, _) = school.family(Title.of(name) else panic("that's short"), name)
+  // Two terms can't share a day, and a new family is only put in one that hasn't ended.
+  school = School.starting_with(if name == access_test.names[0] { spring() } else { fall() })
+  (user, _) = school.late_family(Title.of(name) else panic("that's short"), name)
   note = Note.of("{name} swept") else panic("that's short")
   user.send(Server.help.ask(school.term_id, note))
   _ = school.work(user, 20)

@@ -14,6 +14,7 @@ with scenarios, test_tabs
 
 // Adds the next term, and waits until two minutes before it begins.
 fn eve_of_next_term(school: School) -> School {
+  school.end_on("2027-03-01")
   next = school.add_term(TermPlan { ..spring(), name: "Next", first_day: day("2027-03-02") })
   wait(14h + 58m)
   next

@@ -3,7 +3,7 @@ import server/scenarios
 import ./account { joined, signed_in }
 import ./main { play }
 import ./terms
-import ./test_school { fall, spring }
+import ./test_school { fall, spring, summer }
 
 with scenarios
 
@@ -43,7 +43,7 @@ test "Setup links to every family's page, whichever terms it's in" with test_tab
       (cora.send(Server.families.add("Alder")), FamilyDetails { name: "Alder", is_enrolled: true })
     change = Edit.of(details, FamilyDetails { ..details, is_enrolled })
     _ = cora.send(Server.families.update(id, change))
-    for _ in 0..terms_after { _ = cora.send(Server.terms.add(spring())) }
+    for plan in [summer()][..terms_after] { _ = cora.send(Server.terms.add(plan)) }
 
     tab = cora.open_tab("/setup/families")
     tab.click(css("a", text: "Alder"))

@@ -12,6 +12,7 @@ test "a family is reminded of a fee in the next term too, until it's paid" with 
     school = School()
     (_, bo, _, _) = school.fill()
     expect bo.open_tab("/").count(css(".alert")) == 0
+    school.end_on("2027-02-28")
     school.close()
     _ = school.cora.send(Server.terms.add(TermPlan {
       ..spring(),

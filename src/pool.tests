@@ -15,7 +15,7 @@ import ./review
 import ./rows { TermPlan }
 import ./statements { Standing }
 import ./terms
-import ./test_school { School, spring, statement }
+import ./test_school { School, fall, statement }
 import /share/units { Usd }
 
 with scenarios
@@ -207,11 +207,7 @@ fn compare(steps: [Step]) -> List<Deed> {
     school.family("Dogwood", "di"),
   ]
 
-  // The second term has the same days, so only its id keeps the two apart.
-  schools = [
-    copy school,
-    school.add_term(TermPlan { ..spring(), name: "Music", required: 4, rate: 12.35 }),
-  ]
+  schools = [copy school, school.add_term(TermPlan { ..fall(), required: 4, rate: 12.35 })]
   var models = [Model { required: 40, rate: 3000 }, Model { required: 16, rate: 1235 }]
   var refused = List<Deed>()
   for (term, who, deed) in steps {

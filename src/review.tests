@@ -77,7 +77,7 @@ test "hours that are also in a closed term are marked, and can still be approved
   )
 
   play(() => {
-    school = School(fall())
+    school = School.starting_with(fall())
     ((bo, _), (di, _)) = (school.late_family("Birch", "bo"), school.late_family("Dogwood", "di"))
     first = Seen.of(di.send(Server.entries.log(school.term_id, garden)))
     if was_sent_back {
@@ -100,7 +100,7 @@ test "hours that are also in a closed term are marked, and can still be approved
 
 test "hours that are waiting in two open terms are marked in both" {
   play(() => {
-    school = School(fall())
+    school = School.starting_with(fall())
     (di, _) = school.late_family("Dogwood", "di")
     _ = di.send(Server.entries.log(school.term_id, work_of(3, "2026-12-05")))
     school.end_on("2026-11-30")

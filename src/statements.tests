@@ -3,7 +3,7 @@ import server/scenarios
 import ./account { joined }
 import ./main { play }
 import ./rows { TermPlan }
-import ./test_school { School, day, fall, figures, spring }
+import ./test_school { School, fall, figures, summer }
 
 with scenarios
 
@@ -22,15 +22,8 @@ test "the page opens on the term that has begun, and a new family isn't in one t
     with test_tabs {
   play(() => {
     school = School()
-    summer = TermPlan {
-      name: "Summer",
-      first_day: day("2027-06-07"),
-      last_day: day("2027-08-06"),
-      required: 4,
-      rate: 25,
-    }
-
-    for plan in [summer, fall()] { _ = school.cora.send(Server.terms.add(plan)) }
+    lighter = TermPlan { ..summer(), required: 4, rate: 25 }
+    for plan in [lighter, fall()] { _ = school.cora.send(Server.terms.add(plan)) }
     tab = school.family("Alder", "ann").0.open_tab("/")
     expect figures(tab) == ["10", "0", "10", "$300"]
     tab.click("Term: Spring")

@@ -1,10 +1,10 @@
 import test_tabs { css }
-import server/scenarios { wait }
+import server/scenarios
 import ./account { signed_in }
 import ./help
 import ./main { play }
 import ./statements
-import ./test_school { School, day, spring, statement }
+import ./test_school { School, spring }
 
 with scenarios
 
@@ -43,16 +43,21 @@ test "a parent can't add a term or lower its fee" {
   })
 }
 
+// Only an earlier release could add it twice.
 test "a term that was added twice keeps a family's request on its page when it begins" {
-  play(() => {
-    (cora, plan) = (signed_in("admin"), TermPlan { ..spring(), first_day: day("2027-03-02") })
-    school = School { term_id: cora.send(Server.terms.add(plan)), cora }.add_term(plan)
-    (ann, _) = school.family("Alder", "ann")
-    shown = ann.send(Server.statements.of_family(none, none))?.term else panic("there are two")
-    ann.send(Server.help.ask(shown.id, ""))
-    wait(24h)
-    expect statement(ann).request is not none
-  })
+  var db = State {}
+  db.families.put("alder", rows.Family { name: "Alder" })
+  db.names.put("ann", "Ann")
+  db.homes.put("ann", "alder")
+  for id in ["first", "second"] {
+    db.terms.put(id, Term { plan: TermPlan { ..spring(), first_day: time.date(start_of(1)) } })
+    db.start_ledger(id, "alder", 10)
+  }
+
+  ann = backend.fake_user("ann")
+  shown = statements.of_family(ann, start_of(0), db, none, none)?.term else panic("there are two")
+  help.ask(ann, start_of(0), edit db, shown.id, "")
+  expect statements.of_family(ann, start_of(1), db, none, none)?.statement?.request is not none
 }
 
 type DayNumber = Int where 0 <= it <= 4  // There are few, so that terms often begin together.

@@ -18,8 +18,8 @@ import ./rows { HoursWorked, TermPlan, Title, Work }
 import ./statements { Standing, Statement }
 import ./terms
 
-// Cora is the coordinator.
-pub data School { cora: TestClient, term_id: Text }
+// Cora is the coordinator. `log` and `work` are for `work_day`.
+pub data School { cora: TestClient, term_id: Text, work_day: Text }
 
 pub fn day(text: Str) -> time.Date { time.Date.parse(text) else panic("that isn't a date") }
 
@@ -37,19 +37,27 @@ pub fn fall() -> TermPlan {
   TermPlan { ..spring(), name: "Fall", first_day: day("2026-09-01"), last_day: day("2026-12-18") }
 }
 
+pub fn summer() -> TermPlan {
+  TermPlan { ..spring(), name: "Summer", first_day: day("2027-06-07"), last_day: day("2027-08-06") }
+}
+
 // This follows `fall`, and clashes with `spring`.
 pub fn winter(first_day: Str = "2026-12-19") -> TermPlan {
   TermPlan { ..spring(), name: "Winter", first_day: day(first_day), last_day: day("2027-03-12") }
 }
 
-pub fn School.new(plan: TermPlan = spring()) -> School {
+pub fn School.new() -> School {
+  School { ..School.starting_with(spring()), work_day: "2027-02-10" }
+}
+
+pub fn School.starting_with(plan: TermPlan) -> School {
   cora = signed_in("admin")
-  School { term_id: cora.send(Server.terms.add(plan)), cora }
+  School { term_id: cora.send(Server.terms.add(plan)), cora, work_day: "{plan.first_day}" }
 }
 
 // Returns the same school, working in a new term.
 pub fn School.add_term(self, plan: TermPlan) -> School {
-  School { cora: @cora, term_id: @cora.send(Server.terms.add(plan)) }
+  School { cora: @cora, term_id: @cora.send(Server.terms.add(plan)), work_day: "{plan.first_day}" }
 }
 
 // Adds a family, and returns its first parent and its id.
@@ -70,7 +78,7 @@ pub fn work_of(hours: HoursWorked, date: Str = "2027-02-10") -> Work {
 }
 
 pub fn School.log(self, parent: TestClient, hours: HoursWorked) -> ShownEntry {
-  parent.send(Server.entries.log(@term_id, work_of(hours)))
+  parent.send(Server.entries.log(@term_id, work_of(hours, @work_day)))
 }
 
 // Logs hours, and has them approved.
