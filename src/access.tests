@@ -12,10 +12,12 @@ import ./payments
 import ./people { invited }
 import ./rows { Note, TermPlan, Title, Work }
 import ./statements
-import ./test_school { School, day, fall, spring }
+import ./test_school { School, day, fall, spring, summer }
 import ./closing
 import ./entries
 import ./review
+import ./families
+import ./terms
 
 // This finds each export by itself, and fails if one lets a family see or change what's another's,
 // or use what's only for coordinators.
@@ -261,9 +263,17 @@ fn set_up_users(name: Str) -> Customer {
   expect signed_out.post("/_calls/sign_out", "").status() == 204
   (leaver, leaver_id) = invited("left-{name}", :coordinator)
 
-  // Two terms can't share a day, and a new family is only put in one that hasn't ended.
-  school = School.starting_with(if name == access_test.names[0] { spring() } else { fall() })
-  (user, _) = school.late_family(Title.of(name) else panic("that's short"), name)
+  family_id = admin.send(Server.families.add(Title.of(name) else panic("that's short")))
+  (user, _) = invited(name, family_id: family_id)
+
+  // Two terms can't share a day. The first hasn't ended, so the second family is put in it too.
+  // Each is added on other days and then moved, so that the tests can add it again.
+  plan = if name == access_test.names[0] { spring() } else { fall() }
+  school = School { ..School.starting_with(summer()), work_day: "{plan.first_day}" }
+  _ = admin.send(Server.terms.update(school.term_id, Edit.of(summer(), plan)))
+
+  // That edit only works once, and this one can be repeated.
+  _ = admin.send(Server.terms.update(school.term_id, Edit.of(plan, plan)))
   note = Note.of("{name} swept") else panic("that's short")
   user.send(Server.help.ask(school.term_id, note))
   _ = school.work(user, 20)

@@ -14,7 +14,6 @@ import ./requirements
 import ./review
 import ./rows { TermPlan }
 import ./statements { Standing }
-import ./terms
 import ./test_school { School, fall, statement }
 import /share/units { Usd }
 

@@ -32,6 +32,17 @@ pub data TermPlan {
   rate: Rate,
 }
 
+// First and last days count.
+pub fn TermPlan.shares_a_day_with(self, other: TermPlan) -> Bool {
+  // The rule and the mutations both call this, so only this claim would notice a mistake in it.
+  claim result == any day: time.Date {
+    @first_day <= day <= @last_day and other.first_day <= day <= other.last_day
+  }
+
+  latest_start = if @first_day < other.first_day { other.first_day } else { @first_day }
+  latest_start <= @last_day and latest_start <= other.last_day
+}
+
 pub data Term { plan: TermPlan, is_closed: Bool = false }
 
 pub data Work { day: time.Date, hours: HoursWorked, job: Job = :classroom, note: Note }

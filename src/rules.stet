@@ -20,6 +20,17 @@ fn keeps_every_family(before: State, after: State) -> Bool {
   after.families.all_changes(before.families, (_, _, now) => now is not none)
 }
 
+// This lets off a term whose dates haven't changed, since an earlier release let terms overlap.
+fn keeps_terms_apart(before: State, after: State) -> Bool {
+  after.terms.all_changes(before.terms, (id, was, now) => {
+    plan = now?.plan else return true
+    (was?.plan.first_day == plan.first_day and was?.plan.last_day == plan.last_day)
+      or after.terms.all()
+        .to_list()
+        .all(((other_id, other)) => { other_id == id or not other.plan.shares_a_day_with(plan) })
+  })
+}
+
 // ## Entries
 
 // Whether the two differ in nothing but their status.

@@ -81,6 +81,12 @@ pub State is saved_state.Stored {
     kept_families = tx.keeps_rule("a family is never removed", keeps_every_family(before, after))
     proved require kept_families
 
+    kept_terms_apart = tx.keeps_rule(
+      "no new term or change of dates puts a day in two terms",
+      keeps_terms_apart(before, after),
+    )
+    proved require kept_terms_apart
+
     kept_own_work = tx.keeps_rule(
       "only a family's own parents log, change or remove its hours",
       changes_only_own_work(before, after, tx.user_id),

@@ -2,7 +2,7 @@
 // one were weakened.
 import ./ledger { Gift, HoursGiven, Request }
 import ./rows { Work }
-import ./test_school { spring, work_of }
+import ./test_school { day, fall, spring, work_of }
 
 // Ann and Al are parents in the Alder family, and Bo in the Birch family. Cora is the coordinator.
 // The Alders have 12 of their 10 hours approved, and 2 more waiting.
@@ -49,7 +49,7 @@ test "only a coordinator sets up the school" {
   (user_id, may) = each(("ann", false), ("cora", true))
   expect is_allowed(user_id, db => db.families.put("alder", Family { name: "Ash" })) == may
   expect is_allowed(user_id, db => db.homes.put("ann", "birch")) == may
-  expect is_allowed(user_id, db => db.terms.put("fall", Term { plan: spring() })) == may
+  expect is_allowed(user_id, db => db.terms.put("fall", Term { plan: fall() })) == may
 }
 
 test "a family that leaves isn't removed" {
@@ -59,6 +59,29 @@ test "a family that leaves isn't removed" {
   }))
 
   expect not is_allowed("cora", db => db.families.remove("alder"))
+}
+
+fn fall_until(last_day: Str) -> Term {
+  Term { plan: rows.TermPlan { ..fall(), last_day: day(last_day) } }
+}
+
+test "no new term or change of dates puts a day in two terms, open or closed" {
+  (last_day, may) = each(("2027-01-03", true), ("2027-01-04", false), ("2027-12-31", false))
+  var before = sample_state()
+  before.terms.put("spring", Term { plan: spring(), is_closed: each(false, true) })
+  expect is_allowed("cora", before, db => db.terms.put("fall", fall_until(last_day))) == may
+  before.terms.put("fall", Term { plan: fall() })
+  expect is_allowed("cora", before, db => db.terms.put("fall", fall_until(last_day))) == may
+}
+
+test "terms that already overlap can change in anything but their dates" {
+  var before = sample_state()
+  before.terms.put("fall", fall_until("2027-01-31"))
+  closed = Term { ..fall_until("2027-01-31"), is_closed: true }
+  expect is_allowed("cora", before, db => db.terms.put("fall", closed))
+  expect not is_allowed("cora", before, db => db.terms.put("fall", fall_until("2027-01-30")))
+  later = Term { plan: rows.TermPlan { ..spring(), first_day: day("2027-01-05") } }
+  expect not is_allowed("cora", before, db => db.terms.put("spring", later))
 }
 
 test "only a family's own parents log, change or remove its hours" {
@@ -250,9 +273,12 @@ test "a gift isn't altered, or swapped for another" {
 test "a term isn't closed while its own hours are waiting" {
   closed = Term { plan: spring(), is_closed: true }
   var before = sample_state()
-  before.terms.put("fall", Term { plan: spring() })
+  before.terms.put("fall", Term { plan: fall() })
   expect not is_allowed("cora", before, db => db.terms.put("spring", closed))
-  expect is_allowed("cora", before, db => db.terms.put("fall", closed))
+  expect is_allowed("cora", before, db => db.terms.put("fall", Term {
+    plan: fall(),
+    is_closed: true,
+  }))
 
   put_entry(edit before, "waiting", work_of(2), :sent_back("cora", "No"))
   expect is_allowed("cora", before, db => db.terms.put("spring", closed))

@@ -52,6 +52,7 @@ export query list(_: User, db: State) -> List<ListedTerm> { newest_first(db) }
 export mutation add(_: Staff, edit db: State, edit tx: Tx, plan: TermPlan) -> Text {
   check_days(plan)
   id = tx.new_id()
+  check_days_are_free(db, id, plan)
   db.terms.insert(id, Term { plan })
   for (family_id, family) in db.families.all().to_list() {
     invariant state.is_bookkeeping(old db, db)
@@ -65,8 +66,15 @@ export mutation add(_: Staff, edit db: State, edit tx: Tx, plan: TermPlan) -> Te
 
 export mutation update(staff: Staff, edit db: State, id: Text, change: Edit<TermPlan>) -> TermPlan {
   viewer = access.coordinator(db, staff)
-  plan = change.over(db.open_term(id).plan)
+  was = db.open_term(id).plan
+  plan = change.over(was)
   check_days(plan)
+
+  // An earlier release let terms overlap, and those can still be edited in other ways.
+  if plan.first_day != was.first_day or plan.last_day != was.last_day {
+    check_days_are_free(db, id, plan)
+  }
+
   db.terms.put(id, Term { plan })
   for family_id in db.families.all().keys() {
     invariant state.is_bookkeeping(old db, db)
@@ -85,5 +93,16 @@ export mutation update(staff: Staff, edit db: State, id: Text, change: Edit<Term
 fn check_days(plan: TermPlan) {
   if plan.last_day < plan.first_day {
     fail calls.invalid("A term can't end before it begins.", field: "last_day")
+  }
+}
+
+// Otherwise the same work could be logged in two terms, and lower both fees.
+fn check_days_are_free(db: State, id: Str, plan: TermPlan) {
+  in_the_way = db.terms.all()
+    .to_list()
+    .first_where(((other_id, other)) => { other_id != id and other.plan.shares_a_day_with(plan) })
+
+  if in_the_way is some((_, other)) {
+    fail calls.invalid("Those dates overlap with {other.plan.name}. Two terms can't share a day.")
   }
 }

@@ -1,10 +1,11 @@
+import tasks
 import test_tabs { css }
 import server/scenarios
 import ./account { signed_in }
 import ./help
 import ./main { play }
 import ./statements
-import ./test_school { School, spring }
+import ./test_school { School, day, fall, spring, winter }
 
 with scenarios
 
@@ -40,6 +41,70 @@ test "a parent can't add a term or lower its fee" {
     for_free = Edit.of(spring(), TermPlan { ..spring(), rate: 0 })
     expect ann.send(Server.terms.add(spring())) fails e and e.kind is :forbidden
     expect ann.send(Server.terms.update(school.term_id, for_free)) fails e and e.kind is :forbidden
+  })
+}
+
+fn overlap_with(name: Str) -> Text {
+  "Those dates overlap with {name}. Two terms can't share a day."
+}
+
+test "a term can't be added or moved onto another's days, even a closed one's" {
+  play(() => {
+    school = School.starting_with(fall())
+    for (first, last) in [
+      ("2026-09-01", "2026-12-18"), ("2026-10-01", "2026-10-31"), ("2026-08-01", "2027-01-31"),
+      ("2026-12-18", "2027-03-12"), ("2026-08-01", "2026-09-01"),
+    ] {
+      plan = TermPlan { ..winter(), first_day: day(first), last_day: day(last) }
+      expect school.add_term(plan) fails e and e.message == overlap_with("Fall")
+    }
+
+    next = school.add_term(winter("2026-12-19"))
+    expect school.end_on("2026-12-19") fails e and e.message == overlap_with("Winter")
+    school.end_on("2026-12-17")
+    school.close()
+    expect next.begin_on("2026-12-17") fails e and e.message == overlap_with("Fall")
+    expect school.cora.send(Server.terms.list()).map(term => term.plan)
+      == [winter("2026-12-19"), TermPlan { ..fall(), last_day: day("2026-12-17") }]
+  })
+}
+
+test "both forms say which term is in the way, and keep what was typed" with test_tabs {
+  play(() => {
+    tab = School.starting_with(fall()).cora.open_tab("/setup/terms")
+    tab.click("New term")
+    tab.type("Name", "Winter")
+    tab.type("First day", "2026-12-18")
+    tab.type("Last day", "2027-03-12")
+    tab.type("Hours per family", "20")
+    tab.type("Fee per hour ($)", "30")
+    tab.click("Add term")
+    expect tab.is_visible(overlap_with("Fall"))
+    tab.type("First day", "2026-12-19")
+    tab.click("Add term")
+
+    tab.click("Edit Fall")
+    tab.type("Last day", "2026-12-19")
+    tab.click("Save")
+    expect tab.is_visible(overlap_with("Winter"))
+    expect tab.texts(css(".list strong")) == ["Winter", "Fall"]
+  })
+}
+
+test "of a new term and a change of dates that want the same day at once, one is refused" {
+  play(() => {
+    cora = signed_in("admin")
+    id = cora.send(Server.terms.add(fall()))
+    longer = Edit.of(fall(), TermPlan { ..fall(), last_day: day("2026-12-19") })
+    requests = [
+      cora.new_call(Server.terms.update(id, longer)),
+      cora.new_call(Server.terms.add(winter("2026-12-19"))),
+      cora.new_call(Server.terms.add(winter("2026-12-19"))),
+    ]
+
+    replies = simulate(only: [], () => tasks.map_index(3, i => requests[i].send()))
+    expect replies.count(reply => reply.status() == 200) == 1
+    expect replies.count(reply => reply.contains("Those dates overlap")) == 2
   })
 }
 

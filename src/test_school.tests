@@ -108,7 +108,13 @@ pub fn School.edit_plan(self, make_edit: fn(edit TermPlan)) {
   _ = @cora.send(Server.terms.update(@term_id, Edit.of(was, plan)))
 }
 
-pub fn School.end_on(self, date: Str) { @edit_plan(plan => { plan.last_day = day(date) }) }
+pub fn School.begin_on(self, date: Str) {
+  @edit_plan(plan => { plan.first_day = day(date) })
+}
+
+pub fn School.end_on(self, date: Str) {
+  @edit_plan(plan => { plan.last_day = day(date) })
+}
 
 pub fn School.overview(self) -> TermOverview {
   @cora.send(Server.overview.of_term(@term_id)) else panic("there's a term")

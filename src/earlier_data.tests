@@ -1,0 +1,80 @@
+// earlier_data/ is the data folder of a scene that was played on the last release to let terms
+// overlap. It can't be made again with today's code.
+//
+// Fall runs from September 1 to December 18, 2026, and Winter from December 1 to March 12. Both
+// require 20 hours at $30. In Fall, Alder has 30 hours and gave 10, and Birch and then Cedar asked,
+// with 12 and 8. In Winter, Birch has 4, and Al has changed Ann's 2 waiting hours to 20.
+import calls { Edit }
+import test_tabs
+import server/scenarios { wait }
+import ./account { signed_in }
+import ./entries
+import ./main { play_with_files }
+import ./terms
+import ./test_school { School, statement, table_rows, work_of }
+
+with scenarios, test_tabs
+
+const saved_files = embed "earlier_data/"
+
+fn play_on_earlier_data(scene: fn()) {
+  paths = saved_files.map(((name, _)) => "data/{name}")
+  play_with_files(List.filled_by(paths.size, i => (paths[i][..], saved_files[i].1[..])), () => {
+    // Every scene's clients use the same idempotency keys, so the saved ones have to expire.
+    wait(48h)
+    scene()
+  })
+}
+
+fn in_term(name: Str, work_day: Str) -> School {
+  cora = signed_in("admin")
+  listed = cora.send(Server.terms.list())
+  term = listed.first_where(it => it.plan.name == name) else panic("it was saved")
+  School { cora, term_id: term.id, work_day }
+}
+
+fn overview_rows(school: School) -> List<Text> {
+  table_rows(school.cora.open_tab("/families?term={school.term_id}"))
+}
+
+test "terms that already overlap open with the figures that the earlier release showed" {
+  play_on_earlier_data(() => {
+    expect overview_rows(in_term("Fall", "2026-12-05")) == [
+      "Alder 20 30 10 – – –",
+      "Birch Asked 20 12 – 3 5 $150",
+      "Cedar Asked 20 8 – 7 5 $150",
+      "Dogwood 20 0 – – 20 $600",
+    ]
+
+    expect overview_rows(in_term("Winter", "2026-12-05")) == [
+      "Alder 20 0 – – 20 $600",
+      "Birch 20 4 – – 16 $480",
+      "Cedar 20 0 – – 20 $600",
+      "Dogwood 20 0 – – 20 $600",
+    ]
+  })
+}
+
+test "they still work, and can be edited unless that leaves new dates overlapping" {
+  play_on_earlier_data(() => {
+    (fall, winter) = (in_term("Fall", "2026-12-05"), in_term("Winter", "2026-12-05"))
+    di = signed_in("di")
+    _ = (fall.work(di, 3), winter.work(di, 2))
+    fall.close()
+    winter.edit_plan(plan => { plan.rate = 35 })
+    expect winter.begin_on("2026-12-10") fails e and e.message.contains("overlap with Fall")
+    expect winter.end_on("2027-03-13") fails e and e.message.contains("overlap with Fall")
+    winter.begin_on("2026-12-19")
+    expect [fall, winter].map(term => statement(di, term.term_id).standing.fee) == [510, 630]
+  })
+}
+
+test "hours that were already saved keep their name until they're next edited" {
+  play_on_earlier_data(() => {
+    al = signed_in("al")
+    entry = copy statement(al).entries[0]
+    expect entry.work.hours == 20 and entry.logged_by == "ann"
+    _ = al.send(Server.entries.update(entry.id, Edit.of(entry.work, work_of(3))))
+    expect statement(al).entries[0].logged_by == "al"
+  })
+}
