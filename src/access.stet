@@ -105,23 +105,26 @@ pub fn all_ledgers(db: State, who: Viewer, term_id: Str) -> List<(Text, Ledger)>
   unlock_ledgers(db, term_id)
 }
 
-// All that a family may know of the pool.
-pub data PoolShare { total: Hours, covered: Hours }
+// All that the viewer may know of the pool. `covered` is none while the share is hidden from them.
+pub data PoolShare { total: Hours, covered: Hours? }
 
-// One family's share depends on every ledger in the term, so this looks inside them all.
+// One family's share depends on every ledger in the term, so this looks inside them all. A parent
+// who watched it move could tell who else had asked, so they learn it once the term is closed.
 pub fn share_of_pool(db: State, who: Viewer, term_id: Str, family_id: Str) -> PoolShare {
   claim succeeds == (who.is_coordinator or who.family_id == family_id)
   claim if succeeds { result.total.units == given_in(db, term_id) }
-  claim if succeeds { result.covered.units == share_in(db, term_id, family_id) }
+  claim if succeeds { (result.covered is not none) == shows_shares(db, who.is_coordinator, term_id) }
+  claim if succeeds and result.covered is some(share) { share.units == share_in(db, term_id, family_id) }
 
   // No family gets more than it's short, and one that didn't ask gets nothing.
-  claim if succeeds {
-    0 <= result.covered.units <= pool.need(db.ledger_at(term_id, family_id))
+  claim if succeeds and result.covered is some(share) {
+    0 <= share.units <= pool.need(db.ledger_at(term_id, family_id))
   }
 
   if not who.may_see(family_id) { fail calls.not_found() }
   whole = Pool(unlock_ledgers(db, term_id))
-  PoolShare { total: whole.given, covered: whole.share_of(family_id) }
+  is_shown = who.is_coordinator or db.terms.get(term_id)?.is_closed == true
+  PoolShare { total: whole.given, covered: if is_shown { whole.share_of(family_id) } else { none } }
 }
 
 fn unlock_ledgers(db: State, term_id: Str) -> List<(Text, Ledger)> {
@@ -162,6 +165,10 @@ fn unlock_ledgers(db: State, term_id: Str) -> List<(Text, Ledger)> {
 pub spec fn has_ledger(db: State, who: Viewer, term_id: Str, family_id: Str) -> Bool {
   db.ledgers.row((term_id, family_id)) is some(stored)
     and (who.is_coordinator or who.family_id == stored.owner)
+}
+
+pub spec fn shows_shares(db: State, is_coordinator: Bool, term_id: Str) -> Bool {
+  is_coordinator or (db.terms.row(term_id) is some(term) and term.is_closed)
 }
 
 pub spec fn given_in(db: State, term_id: Str) -> Int {

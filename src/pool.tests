@@ -136,8 +136,15 @@ fn Model.remaining(self) -> List<Int> {
   gaps
 }
 
-fn Model.standing(self, who: Int) -> Standing {
-  (family, remaining) = (@families[who], @remaining()[who])
+// This is what a coordinator sees.
+fn Model.standing(self, who: Int) -> Standing { @standing_with(who, @remaining()[who]) }
+
+fn Model.standing_for_parents(self, who: Int) -> Standing {
+  if @is_closed { @standing(who) } else { @standing_with(who, max(0, -@ahead(who))) }
+}
+
+fn Model.standing_with(self, who: Int, remaining: Int) -> Standing {
+  family = @families[who]
   Standing {
     required: in_hours(@required_of(who)),
     approved: in_hours(family.total(:approved)),
@@ -188,7 +195,7 @@ fn perform(school: School, parent: TestClient, family_id: Str, deed: Deed) {
     :require_of_all(quarters) => school.edit_plan(plan => { plan.required = in_hours(quarters) })
     :charge(cents) => school.edit_plan(plan => { plan.rate = Usd.units(cents) })
     :close => school.close()
-    :reopen => cora.send(Server.closing.reopen(Seen.of(school.overview())))
+    :reopen => school.reopen()
     :pay(cents) => {
       change = Edit<Paid>.of(shown.standing.paid, Usd.units(cents))
       _ = cora.send(Server.payments.record(term_id, family_id, change))
@@ -234,8 +241,9 @@ fn compare(steps: [Step]) -> List<Deed> {
 fn compare_pages(schools: [School], models: [Model], who: Int, parent: TestClient) {
   var dues = List<(Text, Usd)>()
   for term, model in models {
-    (shown, expected) = (statement(parent, schools[term].term_id), model.standing(who))
+    (shown, expected) = (statement(parent, schools[term].term_id), model.standing_for_parents(who))
     expect shown.standing == expected and shown.pool_total == in_hours(model.pooled())
+    expect shown.is_share_hidden == not model.is_closed
     expect shown.gifts.map(gift => gift.hours) == model.families[who].gifts.map(in_hours)
     expect (shown.request is not none) == model.askers.has(who)
     if model.is_closed and expected.fee != expected.paid {

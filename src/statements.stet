@@ -26,8 +26,10 @@ pub data Standing {
 
 pub Standing is fields.Fields
 
+// While the share is hidden, `standing` is the family's before any help from the pool.
 pub data Statement {
   standing: Standing,
+  is_share_hidden: Bool,
   entries: List<ShownEntry>,
   gifts: List<ShownGift>,
   request: Request?,
@@ -71,7 +73,16 @@ export query of_family(
   // Its figures follow from what's saved for that family and that term.
   claim if succeeds and result is some(page) and page.statement is some(statement) {
     page.term is some(listed)
-      and statement.standing.is_true_of(db, listed.id, page.family_id)
+      and statement.is_share_hidden == not (listed.is_closed or roles.is_coordinator(user.role))
+      and (if statement.is_share_hidden {
+        statement.standing.follows_from(
+          db.ledger_at(listed.id, page.family_id),
+          listed.plan.rate,
+          0,
+        )
+      } else {
+        statement.standing.is_true_of(db, listed.id, page.family_id)
+      })
       and statement.pool_total.units == access.given_in(db, listed.id)
   }
 
@@ -135,8 +146,10 @@ fn statement_for(db: State, viewer: Viewer, term: ListedTerm, family_id: Str) ->
   }
 
   claim if succeeds and result is some(statement) {
-    share = access.share_in(db, term.id, family_id)
+    is_shown = access.shows_shares(db, viewer.is_coordinator, term.id)
+    share = if is_shown { access.share_in(db, term.id, family_id) } else { 0 }
     statement.standing.follows_from(db.ledger_at(term.id, family_id), term.plan.rate, share)
+      and statement.is_share_hidden == not is_shown
       and statement.pool_total.units == access.given_in(db, term.id)
   }
 
@@ -144,7 +157,8 @@ fn statement_for(db: State, viewer: Viewer, term: ListedTerm, family_id: Str) ->
   logged = entries.of_family(db, viewer, term.id, family_id)
   share = access.share_of_pool(db, viewer, term.id, family_id)
   Statement {
-    standing: standing_of(term, saved, logged, share.covered),
+    standing: standing_of(term, saved, logged, share.covered else 0),
+    is_share_hidden: share.covered is none,
     entries: logged,
     gifts: saved.gifts.map(gift => gifts.shown(db, gift)),
     request: saved.request,

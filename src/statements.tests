@@ -37,7 +37,11 @@ test "the page opens on the term that has begun, and a new family isn't in one t
 
 test "the bar shows each of a family's hours once" with test_tabs {
   play(() => {
-    (ann, bo, _, _) = School().fill()
+    school = School()
+    (ann, bo, _, _) = school.fill()
+    expect bo.open_tab("/").texts(css(".legend li"))
+      == ["6.5 toward the requirement", "3.5 remaining"]
+    school.close()
     (ahead, behind) = (ann.open_tab("/"), bo.open_tab("/"))
     expect ahead.texts(css(".legend li")) == ["10 toward the requirement", "5 given", "1 to spare"]
     expect behind.texts(css(".legend li"))

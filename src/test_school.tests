@@ -122,6 +122,11 @@ pub fn School.overview(self) -> TermOverview {
 
 pub fn School.close(self) { @cora.send(Server.closing.close(Seen.of(@overview()))) }
 
+pub fn School.reopen(self) { @cora.send(Server.closing.reopen(Seen.of(@overview()))) }
+
+// Each family's standing as the coordinator sees it, in the order of their names.
+pub fn School.standings(self) -> List<Standing> { @overview().families.map(line => line.standing) }
+
 // Adds four families, and returns their parents. The Alders give 5 of their 6 spare hours. The
 // Birches and the Cedars ask, and are 3.5 and 6 short. The Dogwoods do nothing.
 pub fn School.fill(self) -> (TestClient, TestClient, TestClient, TestClient) {

@@ -4,7 +4,7 @@ import locale
 import widgets/dialog
 import /share/units { in_words }
 import /src/help
-import /src/statements { FamilyTerm, Standing, Statement }
+import /src/statements { FamilyTerm, Statement }
 import /src/terms { ListedTerm }
 import ../parts { Card, FormButtons, FormDialog }
 
@@ -23,10 +23,14 @@ pub view HelpCard(family: FamilyTerm, term: ListedTerm, statement: Statement) {
 
   <Card title="Help from the pool" icon={icons.heart_handshake} class="help">
     if statement.request is some(request) {
-      <p><strong>{outcome(statement.standing)}</strong></p>
+      <p><strong>{outcome(statement)}</strong></p>
       <p class="muted">
         "Asked on {locale.moment_date(request.asked_at, :month_and_day)}."
-        if not term.is_closed { " This share can go up or down until the term is closed." }
+        if statement.is_share_hidden {
+          " You'll learn your share when the term is closed. Until then, the hours and fee shown are before any help."
+        } else if not term.is_closed {
+          " This share can go up or down until the term is closed."
+        }
       </p>
       if not request.note.is_blank() { <blockquote>{request.note}</blockquote> }
       if @may_act {
@@ -41,10 +45,10 @@ pub view HelpCard(family: FamilyTerm, term: ListedTerm, statement: Statement) {
       <p class="muted">"This family hasn't asked for help."</p>
     }
   </Card>
-  if @is_asking { <AskDialog term={term} on.close={@is_asking = false}/> }
+  if @is_asking { <AskDialog term={term} is_share_hidden={statement.is_share_hidden} on.close={@is_asking = false}/> }
 }
 
-view AskDialog(term: ListedTerm, on.close) {
+view AskDialog(term: ListedTerm, is_share_hidden: Bool, on.close) {
   <FormDialog title="Ask the pool for help" on.close={on.close()}>
     <form
       data-never-store=""
@@ -56,13 +60,22 @@ view AskDialog(term: ListedTerm, on.close) {
       <p>
         "You don't need a reason. Each pooled hour goes to the asking family with the largest gap, so the pool may not cover all of yours."
       </p>
+      <p>
+        if is_share_hidden {
+          "You'll learn your share when the term is closed."
+        } else {
+          "As a coordinator you'll see your share at once, but it isn't final until the term is closed."
+        }
+      </p>
       <label>"Note for the coordinator (optional)" <textarea name="note"></textarea></label>
       <FormButtons submit="Ask" on.cancel={on.close()}/>
     </form>
   </FormDialog>
 }
 
-fn outcome(standing: Standing) -> Text {
+fn outcome(statement: Statement) -> Text {
+  if statement.is_share_hidden { return "Your request is in." }
+  standing = statement.standing
   if standing.covered > 0 { return "The pool covers {in_words(standing.covered)}." }
   if standing.remaining > 0 {
     "No hours have come from the pool."

@@ -6,7 +6,7 @@ import ../parts { Stat }
 import ../wording { dollars }
 import ./hours_bar { HoursBar }
 
-pub view StandingCard(standing: Standing, term: ListedTerm) {
+pub view StandingCard(standing: Standing, term: ListedTerm, is_before_help: Bool) {
   <div class="card stack standing">
     <h2>{headline(standing, term.is_closed)}</h2>
     <HoursBar standing={standing}/>
@@ -22,13 +22,19 @@ pub view StandingCard(standing: Standing, term: ListedTerm) {
       }
       <Stat label="Remaining" value={figure(standing.remaining)}/>
       <Stat
-        label={if term.is_closed { "Final fee" } else { "Fee as things stand" }}
+        label={fee_label(term.is_closed, is_before_help)}
         value={dollars(standing.fee)}
         note="{dollars(term.plan.rate)} an hour"
       />
       if standing.paid > 0 { <Stat label="Paid" value={dollars(standing.paid)}/> }
     </dl>
   </div>
+}
+
+table fee_label(is_closed: Bool, is_before_help: Bool) -> Str {
+  true  | _     => "Final fee"
+  false | true  => "Fee before any help"
+  false | false => "Fee as things stand"
 }
 
 fn headline(standing: Standing, is_closed: Bool) -> Text {
