@@ -113,8 +113,13 @@ pub data PoolShare { total: Hours, covered: Hours? }
 pub fn share_of_pool(db: State, who: Viewer, term_id: Str, family_id: Str) -> PoolShare {
   claim succeeds == (who.is_coordinator or who.family_id == family_id)
   claim if succeeds { result.total.units == given_in(db, term_id) }
-  claim if succeeds { (result.covered is not none) == shows_shares(db, who.is_coordinator, term_id) }
-  claim if succeeds and result.covered is some(share) { share.units == share_in(db, term_id, family_id) }
+  claim if succeeds {
+    (result.covered is not none) == shows_shares(db, who.is_coordinator, term_id)
+  }
+
+  claim if succeeds and result.covered is some(share) {
+    share.units == share_in(db, term_id, family_id)
+  }
 
   // No family gets more than it's short, and one that didn't ask gets nothing.
   claim if succeeds and result.covered is some(share) {

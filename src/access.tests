@@ -54,24 +54,45 @@ test "only a coordinator can tell what a parent's email address is" with scenari
   })
 }
 
-// A family that asks is shown its share, which has to depend on the others'. The next test is for
-// it.
 test "a family that hasn't asked for help can't tell whether anyone has" with scenarios {
   set_time_limit(5m)
-  two_worlds.run(
-    play,
-    worlds => {
-      (school, giver) = school_with_a_pool()
-      ((ann, _), (bo, _)) = (school.family("Alder", "ann"), school.family("Birch", "bo"))
-      _ = worlds.secretly(
-        owner: ann,
-        outsiders: [giver, bo, joined("mal"), anonymous()],
-        () => ann.post_call(Server.help.ask(school.term_id, "We have a new baby.")),
-      )
-    },
-    except: ["POST /_calls/help/ask"],
-  )
+  two_worlds.run(play, worlds => {
+    (school, giver) = school_with_a_pool()
+    ((ann, _), (bo, _)) = (school.family("Alder", "ann"), school.family("Birch", "bo"))
+    _ = worlds.secretly(
+      owner: ann,
+      outsiders: [giver, bo, joined("mal"), anonymous()],
+      () => ann.post_call(Server.help.ask(school.term_id, "We have a new baby.")),
+    )
+  })
 }
+
+// Each secret changes Cy's share.
+test "while a term is open, a family that has asked can't tell what moves its share"
+    with scenarios {
+  set_time_limit(5m)
+  secret = each(ShareMover.request, ShareMover.hours, ShareMover.withdrawal_after_reopening)
+  two_worlds.run(play, worlds => {
+    (school, _) = school_with_a_pool()
+    ((ann, _), (cy, _)) = (school.family("Alder", "ann"), school.family("Cedar", "cy"))
+    school.ask(cy)
+    try_to_coordinate(school, cy)
+    if secret is not :request { school.ask(ann) }
+    if secret is :withdrawal_after_reopening {
+      approve_queue(school)
+      school.close()
+      school.reopen()
+    }
+
+    _ = worlds.secretly(owner: ann, outsiders: [cy], () => match secret {
+      :request => ann.post_call(Server.help.ask(school.term_id, ""))
+      :hours => school.cora.post_call(Server.review.approve(Seen.of(school.log(ann, 4))))
+      :withdrawal_after_reopening => ann.post_call(Server.help.withdraw(school.term_id))
+    })
+  })
+}
+
+type ShareMover = request | hours | withdrawal_after_reopening
 
 test "a family that shares the pool can't tell whom with" with scenarios {
   set_time_limit(5m)
@@ -128,20 +149,16 @@ test "a family that shares the pool can't tell what another wrote in its request
 
 test "a family that hasn't asked can't tell that a request was withdrawn" with scenarios {
   set_time_limit(5m)
-  two_worlds.run(
-    play,
-    worlds => {
-      (school, giver) = school_with_a_pool()
-      ((ann, _), (bo, _)) = (school.family("Alder", "ann"), school.family("Birch", "bo"))
-      school.ask(ann)
-      _ = worlds.secretly(
-        owner: ann,
-        outsiders: [giver, bo],
-        () => ann.post_call(Server.help.withdraw(school.term_id)),
-      )
-    },
-    except: ["POST /_calls/help/ask"],
-  )
+  two_worlds.run(play, worlds => {
+    (school, giver) = school_with_a_pool()
+    ((ann, _), (bo, _)) = (school.family("Alder", "ann"), school.family("Birch", "bo"))
+    school.ask(ann)
+    _ = worlds.secretly(
+      owner: ann,
+      outsiders: [giver, bo],
+      () => ann.post_call(Server.help.withdraw(school.term_id)),
+    )
+  })
 }
 
 test "a family that shares the pool can't tell who withdrew" with scenarios {
@@ -216,10 +233,14 @@ test "a family can't tell what another has paid" with scenarios {
   })
 }
 
-// Closes Spring, and gives these parents calls to copy in the term after it.
-fn move_to_next_term(school: School, parents: [TestClient]) {
+fn approve_queue(school: School) {
   queue = school.cora.send(Server.review.queue())
   school.cora.send(Server.review.approve_all(Seen.of(queue.map(queued => queued.entry))))
+}
+
+// Closes Spring, and gives these parents calls to copy in the term after it.
+fn move_to_next_term(school: School, parents: [TestClient]) {
+  approve_queue(school)
   school.end_on("2027-02-14")
   school.close()
   next = school.add_term(TermPlan { ..spring(), name: "Next", first_day: day("2027-02-15") })

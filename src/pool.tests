@@ -3,7 +3,6 @@
 // with the app.
 import calls { Edit, Seen }
 import server/scenarios { TestClient, kill, start, wait }
-import ./closing
 import ./entries { Verdict }
 import ./gifts
 import ./help

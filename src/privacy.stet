@@ -33,13 +33,16 @@ spec fn differ_only_in_other_ledgers(a: State, b: State, user_id: Str) -> Bool {
     })
 }
 
-// Each term's pool holds as much in both, and gives this family as much.
+// Each term's pool holds as much in both, and a closed term's gives this family as much. Its share
+// of an open term's may differ.
 spec fn pools_look_alike(a: State, b: State, home: Str) -> Bool {
   every term_id: Text {
     given_in(a, term_id) == given_in(b, term_id)
-      and share_in(a, term_id, home) == share_in(b, term_id, home)
+      and (is_open(a, term_id) or share_in(a, term_id, home) == share_in(b, term_id, home))
   }
 }
+
+spec fn is_open(db: State, term_id: Str) -> Bool { db.terms.row(term_id)?.is_closed != true }
 
 // A refusal can give a secret away too, so the proofs compare those as well.
 type Outcome<T, E> = replied(T) | refused(E)
@@ -50,7 +53,8 @@ fn outcome<T, E>(call: fn() -> T fails E) -> Outcome<T, E> {
 
 // ## Queries
 
-// Other families' ledgers reach a parent's page only through the pool's total and their own share.
+// Other families' ledgers reach a parent's page only through each pool's total, and their own share
+// in a term that's closed.
 pub fn a_page_shows_only_the_total_and_the_share(
   a: State,
   b: State,
@@ -71,8 +75,14 @@ pub fn a_page_shows_only_the_total_and_the_share(
       return proof_only(false)
     }
 
+    prove every term in terms.closed(a) { share_in(a, term.id, home) == share_in(b, term.id, home) }
     prove in_a.size == in_b.size and every i in 0..in_a.size { identical(in_a[i], in_b[i]) }
     prove identical(in_a, in_b)
+    prove every id: Text {
+      is_shown = access.shows_shares(a, false, id)
+      is_shown == access.shows_shares(b, false, id)
+        and (if is_shown { share_in(a, id, home) == share_in(b, id, home) })
+    }
   }
 
   from_a = outcome(() => statements.of_family(user, now, a, family_id, term_id))
@@ -138,8 +148,9 @@ pub fn a_change_shows_nothing(
 
 // ## Whether anyone has asked
 
-// A family that hasn't asked in a term is sent the same page, whether another family asks in it,
-// withdraws, or has asked at another time or in other words.
+// While a term is open, a family is sent the same page whether another family asks in it,
+// withdraws, or has asked at another time or in other words. If it hasn't asked, that's so after
+// closing too.
 pub fn a_request_changes_no_page(
   edit db: State,
   user: User,
@@ -151,7 +162,7 @@ pub fn a_request_changes_no_page(
 ) -> ProofOnly<Bool> fails nothing {
   proved require not roles.is_coordinator(user.role)
   proved require if db.homes.row(user.id) is some(home) {
-    home != key.1 and db.ledger_at(key.0, home).request is none
+    home != key.1 and (is_open(db, key.0) or db.ledger_at(key.0, home).request is none)
   }
 
   claim result
@@ -163,7 +174,9 @@ pub fn a_request_changes_no_page(
       identical(before.ledger_at(id, home), db.ledger_at(id, home))
     }
 
-    prove every id: Text { share_in(before, id, home) == share_in(db, id, home) }
+    prove every id: Text {
+      is_open(db, id) or share_in(before, id, home) == share_in(db, id, home)
+    }
   }
 
   a_page_shows_only_the_total_and_the_share(before, db, user, now, family_id, term_id)

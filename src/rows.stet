@@ -34,7 +34,6 @@ pub data TermPlan {
 
 // First and last days count.
 pub fn TermPlan.shares_a_day_with(self, other: TermPlan) -> Bool {
-  // The rule and the mutations both call this, so only this claim would notice a mistake in it.
   claim result == any day: time.Date {
     @first_day <= day <= @last_day and other.first_day <= day <= other.last_day
   }

@@ -25,9 +25,7 @@ fn keeps_terms_apart(before: State, after: State) -> Bool {
   after.terms.all_changes(before.terms, (id, was, now) => {
     plan = now?.plan else return true
     (was?.plan.first_day == plan.first_day and was?.plan.last_day == plan.last_day)
-      or after.terms.all()
-        .to_list()
-        .all(((other_id, other)) => { other_id == id or not other.plan.shares_a_day_with(plan) })
+      or after.term_in_the_way(id, plan) is none
   })
 }
 

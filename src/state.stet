@@ -10,7 +10,7 @@ import server/saved_state
 import server/store
 import ./ledger { Ledger, Requirement, are_among }
 import ./roles { Role }
-import ./rows { Entry, Family, Status, Term, UserName }
+import ./rows { Entry, Family, Status, Term, TermPlan, UserName }
 
 pub type State {
   // By user id. Show these to others, and not email addresses.
@@ -210,6 +210,22 @@ pub fn State.has_waiting_hours(self, term_id: Str) -> Bool {
   claim result or every id: Text { not is_waiting_in(@entries.row(id), term_id) }
 
   @entries.count_by(it => it.waiting, term_id) > 0
+}
+
+// Another term that shares a day with this plan, whether it's open or closed.
+pub fn State.term_in_the_way(self, id: Str, plan: TermPlan) -> TermPlan? {
+  // The rule and the mutations both call this, so only this claim would notice a mistake in it.
+  claim (result is none) == every other_id: Text {
+    if other_id != id and @terms.row(other_id) is some(other) {
+      not other.plan.shares_a_day_with(plan)
+    }
+  }
+
+  found = @terms.all()
+    .to_list()
+    .first_where(((other_id, other)) => { other_id != id and other.plan.shares_a_day_with(plan) })
+
+  found?.1.plan
 }
 
 pub fn State.put_ledger(edit self, term_id: Str, family_id: Str, take row: Ledger) {

@@ -127,6 +127,7 @@ pub fn balances_of(db: State, viewer: Viewer, family_id: Str) -> List<Balance> {
 }
 
 fn balance_for(db: State, viewer: Viewer, term: ListedTerm, family_id: Str) -> Balance {
+  proved require term.is_saved_in(db) and term.is_closed
   claim if viewer.may_see(family_id) { succeeds }
   claim if succeeds {
     result.term_id == term.id and result.term_name == term.plan.name

@@ -98,11 +98,7 @@ fn check_days(plan: TermPlan) {
 
 // Otherwise the same work could be logged in two terms, and lower both fees.
 fn check_days_are_free(db: State, id: Str, plan: TermPlan) {
-  in_the_way = db.terms.all()
-    .to_list()
-    .first_where(((other_id, other)) => { other_id != id and other.plan.shares_a_day_with(plan) })
-
-  if in_the_way is some((_, other)) {
-    fail calls.invalid("Those dates overlap with {other.plan.name}. Two terms can't share a day.")
+  if db.term_in_the_way(id, plan) is some(other) {
+    fail calls.invalid("Those dates overlap with {other.name}. Two terms can't share a day.")
   }
 }

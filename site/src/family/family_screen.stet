@@ -50,7 +50,11 @@ view FamilyView(family: FamilyTerm, on.pick: Text) {
     <FamilyHeader family={family} term={term} on.pick={on.pick(value)}/>
     for balance in family.balances { <BalanceNotice balance={balance}/> }
     if family.statement is some(statement) {
-      <StandingCard standing={statement.standing} term={term} is_before_help={statement.is_share_hidden and statement.request is not none}/>
+      <StandingCard
+        standing={statement.standing}
+        term={term}
+        is_before_help={statement.is_share_hidden and statement.request is not none}
+      />
       <div class="family-columns">
         <PoolCards
           key={ledger_key(family, term)}

@@ -45,7 +45,13 @@ pub view HelpCard(family: FamilyTerm, term: ListedTerm, statement: Statement) {
       <p class="muted">"This family hasn't asked for help."</p>
     }
   </Card>
-  if @is_asking { <AskDialog term={term} is_share_hidden={statement.is_share_hidden} on.close={@is_asking = false}/> }
+  if @is_asking {
+    <AskDialog
+      term={term}
+      is_share_hidden={statement.is_share_hidden}
+      on.close={@is_asking = false}
+    />
+  }
 }
 
 view AskDialog(term: ListedTerm, is_share_hidden: Bool, on.close) {
