@@ -78,10 +78,12 @@ pub fn a_page_shows_only_the_total_and_the_share(
     prove every term in terms.closed(a) { share_in(a, term.id, home) == share_in(b, term.id, home) }
     prove in_a.size == in_b.size and every i in 0..in_a.size { identical(in_a[i], in_b[i]) }
     prove identical(in_a, in_b)
-    prove every id: Text {
-      is_shown = access.shows_shares(a, false, id)
-      is_shown == access.shows_shares(b, false, id)
-        and (if is_shown { share_in(a, id, home) == share_in(b, id, home) })
+
+    // It's also shown that the chosen term's pool looks the same.
+    if outcome(() => terms.chosen_or_current(a, term_id, now)) is :replied(some(term)) {
+      pool_in_a = outcome(() => access.share_of_pool(a, viewer, term.id, home))
+      pool_in_b = outcome(() => access.share_of_pool(b, access.viewer(b, user), term.id, home))
+      prove identical(pool_in_a, pool_in_b)
     }
   }
 

@@ -64,9 +64,7 @@ view AskDialog(term: ListedTerm, is_share_hidden: Bool, on.close) {
       }
     >
       <p>
-        "You don't need a reason. Each pooled hour goes to the asking family with the largest gap, so the pool may not cover all of yours."
-      </p>
-      <p>
+        "You don't need a reason. Each pooled hour goes to the asking family with the largest gap, so the pool may not cover all of yours. "
         if is_share_hidden {
           "You'll learn your share when the term is closed."
         } else {
