@@ -44,7 +44,7 @@ None.
 - Whoever runs the server may learn who asked, from its files and its log. The log has the account's id for each request and gift, as it does for what each coordinator did.
 
 ### Terms and hours
-- The refusal of an overlap names a term that's in the way. Terms that were saved overlapping still work, and can be edited so long as their dates stay or stop overlapping.
+- The refusal of an overlap names a term that's in the way. Terms that were saved overlapping still work, and can be edited so long as their dates stay the same or no longer overlap.
 - A new term takes in every enrolled family. A new family is put in each open term that hasn't ended. A coordinator can put it in any other open term from its page, which Setup links to.
 - Hours go by the quarter hour. Fees are in dollars, and a fraction of a cent is dropped.
 - Hours can be logged until a term is closed, even after its last day, but not for a day that has yet to begin anywhere on Earth. If a term's dates are changed, the hours already in it stay.

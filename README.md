@@ -1,8 +1,13 @@
 # Work Hours Owed
 
-A cooperative preschool's record of required work hours. Parents log hours, and a coordinator approves them. A family that's ahead can give spare hours to a pool, which is spread an hour at a time among the families who asked for help. Each family sees its own remaining hours and fee. At the end of a term the coordinator closes it, which makes the fees final, and records the payments.
+A cooperative preschool's record of required work hours. Parents log hours, and a coordinator approves them. A family that's ahead can give spare hours to a pool, which is spread an hour at a time among the families who asked for help. Each family sees its own remaining hours and fee, before any help. At the end of a term the coordinator closes it, which shows each family its share and makes the fees final, and then records the payments.
 
-It's a web page and its server, written in Stet. NOTES.md has the rules, and the questions that the brief left open.
+It's a web page and its server, written in Stet. NOTES.md has the rules.
+
+## The limits of its privacy
+- **A final share can still show that someone else asked.** A family that gets less than it's short, and less than the pool held, knows that the rest went to others. If a term is reopened and closed again, it can compare its two shares.
+- **Whoever runs the server must be trusted as a coordinator is.** Its log and its files show who asked.
+- **So must whoever is given the fee sheet.** It has no hours, but a fee can show that a family was helped or excused.
 
 ## Starting it
 This needs Node 22.15 or later.
@@ -22,21 +27,23 @@ The proofs are about the server, and take Stet's store and sign-in at their word
 - A ledger is owned by the family that it's filed under.
 - No family is ever removed.
 - Only a family's own parents log or change its hours, give them, or ask for help.
-- New hours, decisions and gifts name the person who really made them. A gift can't be altered, or repeated by anyone else, and a request for help is dated when it's made.
+- Hours that are logged or changed name the parent who did that, and a decision leaves that name alone. Decisions and gifts name the person who really made them. A gift can't be altered, or repeated by anyone else, and a request for help is dated when it's made.
 - Only a coordinator sets up families and terms, puts a family in a term, approves hours, changes a requirement or whether it follows the term's, returns a gift or records a payment.
+- No new term or change of dates puts a day in two terms, open or closed. Terms that an earlier release saved may still overlap.
 - Hours are logged for a day in their term, and can't be edited or removed while they're approved.
 - A term isn't closed while its hours are waiting, and its payments are recorded only while it's closed.
 - A closed term's rate, families, requirements, hours, gifts and requests can't change.
 
-Those proofs cover this release's changes. The first two rules are also checked on the rows that a release starts with. A server that refused everything would keep them all, so there's one more proof, that the function which decides on a gift accepts it exactly when the family can spare it. That each mutation accepts a valid request, and saves what was asked for, is only tested.
+Those proofs cover this release's changes. The first two rules are also checked on the rows that a release starts with. A server that refused everything would keep them all, so there's one more proof, that the function which decides on a gift accepts it exactly when the family can spare it. That each mutation accepts a valid request, and saves what was asked for, is only tested. So is the name on hours that are saved again unchanged.
 
 ### Shares and fees
 **Proved,** from the saved rows to the reply (src/spreading.stet, src/pool.stet, src/shares.stet, src/statements.stet and src/overview.stet):
 - A term's pool holds just what was given in it. Each family that asked is in line once, in the order that they asked, and no other is.
 - Each pooled hour goes to the largest remaining gap, and in a tie to whoever is first in line.
 - No family gets more than it's short, and one that didn't ask gets nothing. The shares add up to the whole pool, or else to all that the asking families need.
-- The remaining hours in a family's statement are its requirement less its approved hours and that share, or none if it's ahead. Its fee is those hours times the term's rate, rounded down to the cent.
-- The coordinator's overview has those same figures for each family in the chosen term, once, and marks just those who asked.
+- A family's statement has its share just when the term is closed or the reader is a coordinator.
+- Its remaining hours are its requirement less its approved hours, and less the share if that's shown, or none if it's ahead. Its fee is those hours times the term's rate, rounded down to the cent.
+- The coordinator's overview has those figures, with the share, for each family in the chosen term, once, and marks just those who asked.
 - A parent who asks for a term that their family is in gets its statement.
 
 **Only tested:** which families a term takes in, that their requirements follow the term's, who is first of two that asked in the same millisecond, the hours shown as waiting, which term a screen opens on, which closed terms a family is reminded of, the coordinator's pool screen, the fee sheet, and how the page draws any figure. Two random terms at a time are played against a plain model, with returned gifts, new requirements and rates, closing, reopening and payments. Page tests read the figures back.
@@ -44,20 +51,20 @@ Those proofs cover this release's changes. The first two rules are also checked 
 Shares and fees aren't saved, so no proof stops a later release from working them out differently for a closed term. src/closed_terms.tests holds closed terms to the first release's sums, so that such a change fails its tests.
 
 ### Privacy
-**Proved** (src/privacy.stet), of refusals as well as answers:
-- Other families' ledgers reach a parent's family page only through each pool's total and that family's own share. A ledger has a family's request, gifts, totals and payments.
-- If a family hasn't asked in a term, its page is the same whether another family asks in it, withdraws or writes something else.
-- If it has, its share follows from the pool's size, the gaps in line and its own place among them, whoever the other families are (src/shares.stet). That can still let it guess who else asked, as NOTES.md's sixth question explains.
+**Proved** (src/privacy.stet) for a parent who isn't a coordinator, of refusals as well as answers:
+- Other families' ledgers reach a parent's family page only through each pool's total, and that family's own share in a term that's closed. A ledger has a family's request, gifts, approved total and payments.
+- While a term is open, a family's page is the same whether another family asks in it, withdraws or writes something else. If the family hasn't asked, that's so after closing too.
+- If it has, its final share follows from the pool's size, the gaps in line and its own place among them, whoever the other families are (src/shares.stet).
 - No other family's ledger affects the reply when a parent logs, edits or removes hours, gives, asks, withdraws, lists the terms or reads their account.
 
 The compiler checks that only the rules and three functions in src/access.stet can look inside a family's rows, and those three are proved to answer only that family or a coordinator. It also checks that a family's share is worked out only by way of its page's query, so a new export for parents has no other way to other families' ledgers. An entry's family, its term and whether it's waiting are in indexes, which that doesn't cover.
 
-**Only tested,** by playing scenes twice with a different secret, and by trying each route as the wrong person: every other route, that a coordinator's routes refuse parents, that logged hours are private, and that no mutation copies a secret to where it would be shown later.
+**Only tested,** by playing scenes twice with a different secret, and by trying each route as the wrong person: every other route, that a coordinator's routes refuse parents, that another family's entries are private and change nothing that a parent is sent, and that no mutation copies a secret to where it would be shown later.
 
-**Neither proved nor tested:** what someone could learn from how long a reply takes, or from when their page refreshes. Whoever runs the server can see who asked, in its log and its files (NOTES.md's seventh question).
+**Neither proved nor tested:** what someone could learn from how long a reply takes, or from when their page refreshes.
 
 ### The rest
-**Only tested:** the page, accounts, two people acting at once, screens that are out of date, dialogs that are open as a term begins, the time to read many entries, lost replies and crashes.
+**Only tested:** the page, accounts, the warning of hours logged twice, which term a refusal names, opening the data that an earlier release saved, two people acting at once, screens that are out of date, dialogs that are open as a term begins, the time to read many entries, lost replies and crashes.
 
 ## Reading the code
 Start with src/ledger.stet and src/spreading.stet, which have the sums. src/state.stet and src/rules.stet have the tables and their rules, and src/access.stet says who may see what. src/shares.stet, src/totals.stet and src/privacy.stet are only for proofs. Most other files in src/ export what the screens in site/src/ call, and have their tests beside them.

@@ -17,7 +17,8 @@ pub FamilyLine is fields.Fields
 
 pub data TermOverview { term: ListedTerm, families: List<FamilyLine> }
 
-// A coordinator is shown each family in the term once, with the same figures as the family is.
+// A coordinator is shown each family in the term once, with the figures that closing it would show
+// the family.
 pub spec fn TermOverview.is_true_of(self, db: State) -> Bool {
   @families.size == db.ledgers_in(@term.id).size
     and (every (id, _) in db.ledgers_in(@term.id) {
