@@ -18,6 +18,7 @@ import ./entries
 import ./review
 import ./families
 import ./terms
+import ./requirements
 
 // This finds each export by itself, and fails if one lets a family see or change what's another's,
 // or use what's only for coordinators.
@@ -300,6 +301,7 @@ fn set_up_users(name: Str) -> Customer {
   _ = school.work(user, 20)
   school.give(user, 1)
   edit_and_remove_hours(school, user, note)
+  correct_the_books(school, user, family_id, name)
   Customer {
     people: [user],
     staff: [copy admin],
@@ -311,6 +313,18 @@ fn set_up_users(name: Str) -> Customer {
     refused: [(signed_out, "/_calls/account/me")],
     leavers: [(leaver, admin.new_call(Server.people.set_disabled(leaver_id, true)))],
   }
+}
+
+// The search seldom finds these calls by itself.
+fn correct_the_books(school: School, parent: TestClient, family_id: Str, name: Str) {
+  (cora, term_id) = (school.cora, school.term_id)
+  cora.send(Server.review.send_back(Seen.of(school.log(parent, 1)), "No"))
+  cora.send(Server.review.undo(Seen.of(school.work(parent, 1))))
+  school.give(parent, 1)
+  gift_id = test_school.statement(parent, term_id).gifts[1].id
+  cora.send(Server.gifts.give_back(term_id, family_id, gift_id))
+  latecomer = cora.send(Server.families.add(Title.of("late {name}") else panic("that's short")))
+  cora.send(Server.requirements.add_to_term(term_id, latecomer))
 }
 
 // For a test that calls a coordinator's code with no server.
