@@ -1,24 +1,36 @@
 # Notes
 
 ## Open questions
-None.
+- **Whose name goes on credited hours that a correction leaves as they were?** For now they keep the coordinator who set that figure. If they took the corrector's, a parent could tell that another family's attendance had been corrected.
+- **Should attendance also flag a family that another shift has credited for the same day and job?** For now it doesn't, since only hours that the family logged itself are named. So a shift that's posted twice by mistake can credit a family twice, with no warning.
 
 ## Rules that must always hold
 ### Who may see and do what
 - **A visitor** can only sign in or reset a password. Nobody joins without an invitation.
-- **A parent** sees their own family's hours, gifts, request for help and fee, and the total that has been given to the pool. They log hours, give spare ones and ask for help, for their own family only.
-- **A coordinator** sees every family, and every share at all times. Only a coordinator sets up families and terms, invites people, gives roles, approves hours, returns a gift, closes a term and records payments. A coordinator can be a parent too.
+- **A parent** sees their own family's hours, gifts, request for help and fee, and the total that has been given to the pool. They log hours, give spare ones, ask for help and sign up for shifts, for their own family only.
+- **A coordinator** sees every family, and every share at all times. Only a coordinator sets up families and terms, invites people, gives roles, approves hours, posts, edits and cancels shifts, takes attendance, returns a gift, closes a term and records payments. A coordinator can be a parent too.
 - While a term is open, nothing that a parent who isn't a coordinator is sent about it depends on another family's hours, gifts or request, except the total given to the pool.
+- A parent who isn't a coordinator is sent nothing about other families' sign-ups or attendance, except the number of places free.
 
 ### Terms
 - No new term or change of dates puts a day in two terms, open or closed. First and last days count.
 
 ### Hours
 - Hours count only once a coordinator has approved them, and they count once.
-- Only a family's own parents log, change or remove its hours.
-- A coordinator approves exactly what they were shown, and approved hours can't be changed or removed until the approval is undone.
+- Only a family's own parents log, change or remove its hours. The one exception is hours that a shift credits.
+- A coordinator approves exactly what they were shown, and logged hours that are approved can't be changed or removed until the approval is undone.
 - Hours are logged for a day in their term.
-- Hours name the parent who last logged or edited them. A decision names the coordinator who made it, and leaves the parent's name alone.
+- Logged hours name the parent who last logged or edited them. A decision names the coordinator who made it, and leaves the parent's name alone.
+
+### Shifts
+- A shift never has more places held than it offers, even when families sign up at once.
+- A shift credits each family once at most, with exactly the hours on its last saved attendance. They're approved hours for the shift's day and job, and name the coordinator who last set them.
+- Credited hours change only by correcting the attendance. Nobody can edit, remove, undo or send them back otherwise.
+- A shift that isn't cancelled is on a day in its term, so the term's dates can't be changed to leave it out.
+- A shift can be edited until attendance is taken. While any place is held, only its note and places can change.
+- A shift can be cancelled only while it credits nobody, and that's for good.
+- A family in the term holds up to two places in a shift. They can change until attendance is taken, but a parent's say ends once the day has ended everywhere on Earth.
+- Hours that are signed up for count toward nothing.
 
 ### The pool
 - Only approved hours above a family's own requirement can be given away, even when both parents give at once.
@@ -31,7 +43,8 @@ None.
 
 ### Fees
 - A family pays only for hours that are neither approved nor covered by the pool.
-- A term isn't closed while any of its hours are waiting.
+- A term isn't closed while any of its hours are waiting, or while a shift that isn't cancelled has places held and no attendance.
+- While a term is closed, nothing about its shifts can change.
 - While a term is closed, nobody's hours, share or fee for it can change, even with a new release of the app.
 - A family that leaves keeps its records, and is never removed.
 
@@ -48,10 +61,24 @@ None.
 - A new term takes in every enrolled family. A new family is put in each open term that hasn't ended. A coordinator can put it in any other open term from its page, which Setup links to.
 - Hours go by the quarter hour. Fees are in dollars, and a fraction of a cent is dropped.
 - Hours can be logged until a term is closed, even after its last day, but not for a day that has yet to begin anywhere on Earth. If a term's dates are changed, the hours already in it stay.
-- The queue warns of hours that may have been logged twice: the same family, day and job in any term, open or closed, with neither sent back. They can still be approved.
+- The queue warns of hours that may have been logged twice: the same family, day and job in any term, open or closed, with neither sent back. Credited hours count as one of the two. They can still be approved.
 - Saving hours again counts as editing them, even with nothing changed. Hours that an earlier release saved keep their name until they're next edited.
 - Nothing limits how many of a family's entries can be waiting.
 - Screens open on the last term to have begun, by the date in UTC, or else on the first that will. Of two that were saved beginning together, it's the one that was added first. An open screen moves on when the next term begins, which closes any dialog and quotes what was typed in it.
+
+### Posting shifts and signing up
+- A shift is posted in an open term, for any of its days, past ones too. It lasts up to 12 hours, by the quarter hour, and has 1 to 100 places. Its start time is only shown, and puts a day's shifts in order.
+- Repeating weekly makes separate shifts, or none if it's refused. The day that it repeats up to has to be in the term, and not before the first shift.
+- The page of a family that's in the term lists its coming shifts, soonest first. A shift is coming until its day has ended everywhere, it's cancelled or its attendance is taken. After that a parent sees it only if their family held places in it.
+- A change of places is refused if the family's own places, or the shift's day, time, length or job, have changed since they were shown.
+- Hours signed up for are length times places, in shifts that are neither cancelled nor have had attendance taken. The family's page and the overview show them while there are any.
+- A refusal to close a term or to change its dates names the soonest shift that's in the way. The Shifts screen lists all that hold up closing, under "Awaiting attendance".
+
+### Attendance
+- It can be taken once hours could be logged for the shift's day. It may credit any family in the term, however full the shift, or nobody. Places stay as they were.
+- The first list has each family that signed up, ticked, at length times places. A correction starts from the saved list, with the others that signed up unticked.
+- A family that has logged that day and job itself, in any term and not sent back, is flagged. It starts unticked, even when it's added by hand, unless it's already credited.
+- A save is all or nothing. It's refused if it takes away hours that a gift rests on, naming the family. It's also refused if the shift, its sign-ups or its attendance changed since the list was opened, even if they were changed back, and the coordinator then starts again from the current list.
 
 ### Sharing the pool
 - Each share is worked out afresh from the term as it stands, so it can go up or down until the term is closed.
