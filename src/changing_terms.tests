@@ -49,6 +49,7 @@ test "no dialog outlasts the term that it was opened for" {
     ("admin", "/families/ALDER", false, "Change requirement"),
     ("admin", "/families/ALDER", false, "Return 5 hours"),
     ("admin", "/families", false, "Close term"),
+    ("admin", "/shifts", false, "Post a shift"),
     ("admin", "/families", true, "Reopen term"),
     ("admin", "/families", true, "$300 due (Dogwood)"),
   )

@@ -20,12 +20,13 @@ import ./terms
 
 // The two States differ only in the ledgers of families that the user isn't in.
 spec fn differ_only_in_other_ledgers(a: State, b: State, user_id: Str) -> Bool {
-  State { names, families, homes, terms: all_terms, entries: all_entries, ledgers } = a
+  State { names, families, homes, terms: all_terms, entries: all_entries, ledgers, shifts } = a
   identical(names, b.names)
     and identical(families, b.families)
     and identical(homes, b.homes)
     and identical(all_terms, b.terms)
     and identical(all_entries, b.entries)
+    and identical(shifts, b.shifts)
     and (if homes.row(user_id) is some(home) {
       every term_id: Text {
         identical(ledgers.row((term_id, home)), b.ledgers.row((term_id, home)))

@@ -15,6 +15,7 @@ import ./people
 import ./requirements
 import ./reset
 import ./review
+import ./shifts
 import ./state { database }
 import ./statements
 import ./terms
@@ -40,6 +41,7 @@ pub fn add(edit router: backend.Router) {
   requirements.add_routes(edit router)
   reset.add_routes(edit router)
   review.add_routes(edit router)
+  shifts.add_routes(edit router)
   statements.add_routes(edit router)
   terms.add_routes(edit router)
   router.read("GET /fees/:term_id", payments.fee_sheet)

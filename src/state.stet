@@ -1,6 +1,7 @@
 // What the server saves, and the rules that it follows. Rows are held in memory, and each change is
 // synced to a log on disk before the reply is sent.
 part rules
+part shift_rules
 part totals
 
 import calls
@@ -11,6 +12,7 @@ import server/store
 import ./ledger { Ledger, Requirement, are_among }
 import ./roles { Role }
 import ./rows { Entry, Family, Status, Term, TermPlan, UserName }
+import ./schedule { Shift }
 
 pub type State {
   // By user id. Show these to others, and not email addresses.
@@ -24,6 +26,7 @@ pub type State {
 
   // By id. Like a ledger, each is owned by its family.
   pub entries: store.Table<Text, Private<Entry>, store.InMemory, EntryIndexes> = store.Table(),
+  pub shifts: store.Table<Text, Shift, store.InMemory, ShiftIndexes> = store.Table(),  // by id
 }
 
 pub State is store.Tables
@@ -39,6 +42,12 @@ pub EntryIndexes is store.Indexes<Text, Private<Entry>> {
     entry = stored.read_for_index(@waiting)
     if entry.status is :waiting { @waiting.add(entry.term_id) }
   }
+}
+
+pub data ShiftIndexes { term: store.Index<Text> }
+
+pub ShiftIndexes is store.Indexes<Text, Shift> {
+  fn add_keys(edit self, _id: Text, shift: Shift) { @term.add(shift.term_id) }
 }
 
 pub const database = saved_state.Database<State>.new()
@@ -62,7 +71,7 @@ pub State is saved_state.Stored {
   // also has the prover show that no mutation breaks that rule.
   fn rules(before: State, after: State, edit tx: saved_state.Tx) {
     // A new table won't compile until it's listed here.
-    State { names, families: _, homes: _, terms: _, ledgers: _, entries: _ } = after
+    State { names, families: _, homes: _, terms: _, ledgers: _, entries: _, shifts: _ } = after
     is_coordinator = roles.is_coordinator(tx.role)
 
     only_own_name = names.all_changes(before.names, (id, _, _) => id == tx.user_id)
@@ -168,6 +177,26 @@ pub State is saved_state.Stored {
     )
     proved require kept_payments
 
+    kept_posting = tx.keeps_rule(
+      "only a coordinator posts or changes a shift",
+      is_coordinator or leaves_shifts_alone(before, after),
+    )
+    proved require kept_posting
+
+    kept_shifts =
+      tx.keeps_rule("a shift is never removed from its term", keeps_every_shift(before, after))
+    proved require kept_shifts
+
+    kept_shift_days =
+      tx.keeps_rule("a shift is on a day in its term", is_new_shift_in_term(before, after))
+    proved require kept_shift_days
+
+    kept_closed_shifts = tx.keeps_rule(
+      "while a term is closed, nothing about its shifts can change",
+      keeps_closed_shifts(before, after),
+    )
+    proved require kept_closed_shifts
+
     // `invariants` guards this one, and tests it on the rows that a release starts with.
     if not tx.skips_proof {
       proved require if before.has_true_totals() { after.has_true_totals() }
@@ -226,6 +255,12 @@ pub fn State.term_in_the_way(self, id: Str, plan: TermPlan) -> TermPlan? {
     .first_where(((other_id, other)) => { other_id != id and other.plan.shares_a_day_with(plan) })
 
   found?.1.plan
+}
+
+// A term's shifts, soonest first, each after its id.
+pub fn State.shifts_in(self, term_id: Str) -> List<(Text, Shift)> {
+  found = @shifts.all_with_key(it => it.term, term_id).to_list()
+  found.sorted_by(((_, shift)) => (shift.plan.slot.day, shift.plan.slot.start))
 }
 
 pub fn State.put_ledger(edit self, term_id: Str, family_id: Str, take row: Ledger) {

@@ -3,6 +3,7 @@
 import ./ledger { Gift, HoursGiven, Request }
 import ./rows { Work }
 import ./test_school { day, fall, spring, work_of }
+import ./test_shifts { gardening }
 
 // Ann and Al are parents in the Alder family, and Bo in the Birch family. Cora is the coordinator.
 // The Alders have 12 of their 10 hours approved, and 2 more waiting.
@@ -282,4 +283,44 @@ test "a term isn't closed while its own hours are waiting" {
 
   put_entry(edit before, "waiting", work_of(2), :sent_back("cora", "No"))
   expect is_allowed("cora", before, db => db.terms.put("spring", closed))
+}
+
+// ## Shifts
+
+fn garden_shift(date: Str = "2027-03-06") -> Shift {
+  Shift { term_id: "spring", plan: gardening(date) }
+}
+
+fn with_shift(shift: Shift = garden_shift()) -> State {
+  var db = sample_state()
+  db.shifts.put("garden", shift)
+  db
+}
+
+test "only a coordinator posts or changes a shift" {
+  (user_id, may) = each(("ann", false), ("cora", true))
+  before = each(sample_state(), with_shift(garden_shift("2027-03-07")))
+  expect is_allowed(user_id, before, db => db.shifts.put("garden", garden_shift())) == may
+}
+
+test "a shift is never removed from its term" {
+  var before = with_shift()
+  before.terms.put("fall", Term { plan: fall() })
+  expect not is_allowed("cora", before, db => db.shifts.remove("garden"))
+  moved = Shift { ..garden_shift("2026-12-05"), term_id: "fall" }
+  expect not is_allowed("cora", before, db => db.shifts.put("garden", moved))
+}
+
+test "a shift is on a day in its term" {
+  (date, may) =
+    each(("2027-01-03", false), ("2027-01-04", true), ("2027-05-28", true), ("2027-05-29", false))
+  before = each(sample_state(), with_shift())
+  expect is_allowed("cora", before, db => db.shifts.put("garden", garden_shift(date))) == may
+}
+
+test "while a term is closed, nothing about its shifts can change" {
+  var closed = with_shift()
+  closed.terms.put("spring", Term { plan: spring(), is_closed: true })
+  id = each("garden", "new")
+  expect not is_allowed("cora", closed, db => db.shifts.put(id, garden_shift("2027-03-07")))
 }

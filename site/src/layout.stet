@@ -70,6 +70,7 @@ view CoordinatorNav(has_family: Bool) {
       "Review"
       if @waiting > 0 { <span class="badge primary">"{@waiting}"</span> }
     </NavLink>
+    <NavLink to="/shifts" section="shifts" icon={icons.calendar_clock}>"Shifts"</NavLink>
     <NavLink to="/pool" section="pool" icon={icons.heart_handshake}>"Pool"</NavLink>
     <NavLink to="/setup/families" section="setup" icon={icons.settings}>"Setup"</NavLink>
   </nav>

@@ -1,5 +1,6 @@
 // How amounts and dates are written on the page.
 import locale
+import time
 import /share/units { Usd, in_words }
 import /src/rows { TermPlan, Work }
 
@@ -13,4 +14,8 @@ pub fn term_days(plan: TermPlan) -> Text {
 
 pub fn describe(work: Work) -> Text {
   "{in_words(work.hours)} on {locale.date(work.day, :month_and_day)}"
+}
+
+pub fn short_day(day: time.Date) -> Text {
+  "{locale.date(day, :short_weekday)}, {locale.date(day, :month_and_day)}"
 }

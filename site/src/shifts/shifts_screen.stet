@@ -1,0 +1,70 @@
+// Every shift in a term, for a coordinator.
+import extra/data_table { DataTable, column }
+import icons { Icon }
+import locale
+import /share/units { figure }
+import /src/shifts { ListedShift }
+import /src/terms { ListedTerm }
+import ../coordinator/first_steps { FirstSteps }
+import ../layout { Shell }
+import ../term_picker { TermPicker }
+import ../wording { short_day, term_days }
+import ./shift_forms { PostDialog }
+
+view ShiftsScreen(edit term: Text? = none) at "/shifts" in Shell {
+  live found = await Server.shifts.of_term(@term)
+
+  <title>"Shifts"</title>
+  if @found is some(shown) {
+    <header>
+      <hgroup><h1>"Shifts"</h1><p>{term_days(shown.term.plan)}</p></hgroup>
+      <TermPicker shown={shown.term} on.pick={@term = value}/>
+      <PostButton key={shown.term.id} term={shown.term}/>
+    </header>
+    <ShiftTable listed={shown.shifts}/>
+  } else {
+    <FirstSteps/>
+  }
+}
+
+view PostButton(term: ListedTerm) {
+  var is_posting = false
+
+  if not term.is_closed {
+    <button class="primary" on.click={@is_posting = true}>
+      <Icon name={icons.plus}/>"Post a shift"
+    </button>
+  }
+  if @is_posting { <PostDialog term={term} on.close={@is_posting = false}/> }
+}
+
+view ShiftTable(listed: List<ListedShift>) {
+  live columns = [
+    column("plan.slot.job", "Work", cell_class: "card-top wrap", also_shows: ["plan.note"]),
+    column("plan.slot.day", "Day"),
+    column("plan.slot.start", "Starts"),
+    column("plan.slot.length", "Hours"),
+    column("plan.places", "Places"),
+  ]
+  live table = data_table.table(listed, shift => shift.id, @columns, default_sort: "plan.slot.day")
+
+  <DataTable table={@table} label="Shifts" empty="There are no shifts to show.">
+    view cell(shift, field) {
+      slot = shift.plan.slot
+      match field {
+        "plan.slot.job" => <NameCell shift={shift}/>
+        "plan.slot.day" => "{short_day(slot.day)}"
+        "plan.slot.start" => "{locale.time(slot.start)}"
+        "plan.slot.length" => "{figure(slot.length)}"
+        else => "{shift.plan.places}"
+      }
+    }
+  </DataTable>
+}
+
+view NameCell(shift: ListedShift) {
+  <div class="two-lines">
+    <strong>{shift.plan.slot.job.label}</strong>
+    if not shift.plan.note.is_blank() { <small>{shift.plan.note}</small> }
+  </div>
+}

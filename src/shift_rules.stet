@@ -1,0 +1,28 @@
+// What each rule about shifts in `State.rules` and `State.invariants` means.
+part of state
+
+fn leaves_shifts_alone(before: State, after: State) -> Bool {
+  after.shifts.all_changes(before.shifts, (_, _, _) => false)
+}
+
+fn is_new_shift_in_term(before: State, after: State) -> Bool {
+  after.shifts.all_changes(before.shifts, (_, was, now) => {
+    shift = now else return true
+    was?.plan.slot.day == shift.plan.slot.day
+      or (after.terms.get(shift.term_id) is some(term)
+        and term.plan.first_day <= shift.plan.slot.day <= term.plan.last_day)
+  })
+}
+
+// By this, the other rules needn't allow for a shift that has gone or moved.
+fn keeps_every_shift(before: State, after: State) -> Bool {
+  after.shifts.all_changes(before.shifts, (_, was, now) => {
+    was is none or was?.term_id == now?.term_id
+  })
+}
+
+fn keeps_closed_shifts(before: State, after: State) -> Bool {
+  after.shifts.all_changes(before.shifts, (_, _, now) => {
+    now is some(shift) and not before.is_closed(shift.term_id)
+  })
+}

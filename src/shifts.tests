@@ -1,0 +1,88 @@
+import test_tabs { BrowserTab }
+import server/scenarios
+import ./main { play }
+import ./test_school { day, table_rows }
+import ./test_shifts { Coop, clock, gardening, post_in }
+
+with scenarios, test_tabs
+
+// Fills in a classroom shift, and doesn't send it.
+fn begin_posting(coop: Coop) -> BrowserTab {
+  tab = coop.school.cora.open_tab("/shifts")
+  tab.click("Post a shift")
+  tab.type("Day", "2027-03-02")
+  tab.type("Start time", "08:30")
+  tab.type("Length in hours", "2.5")
+  tab.type("Places", "2")
+  tab
+}
+
+test "a weekly shift makes one for each week, up to and including the chosen day" {
+  play(() => {
+    tab = begin_posting(Coop())
+    tab.type("Repeat weekly up to (optional)", each("2027-03-30", "2027-04-05"))
+    tab.click("Post")
+    expect tab.is_visible("Posted 5 shifts.")
+    expect table_rows(tab) == [
+      "Classroom Tue, Mar 2 8:30 AM 2.5 2",
+      "Garden Sat, Mar 6 9:00 AM 3 3",
+      "Classroom Tue, Mar 9 8:30 AM 2.5 2",
+      "Classroom Tue, Mar 16 8:30 AM 2.5 2",
+      "Classroom Tue, Mar 23 8:30 AM 2.5 2",
+      "Classroom Tue, Mar 30 8:30 AM 2.5 2",
+    ]
+  })
+}
+
+test "a shift that's outside its term or its limits is refused, and makes none" {
+  too_long = "Enter up to 12 hours, to the quarter hour, such as 2.5."
+  (label, typed, message) = each(
+    ("Repeat weekly up to (optional)", "2027-06-01", "That day isn't in Spring."),
+    ("Repeat weekly up to (optional)", "2027-05-29", "That day isn't in Spring."),
+    ("Repeat weekly up to (optional)", "2027-03-01", "That's before the first shift."),
+    ("Day", "2027-05-29", "That day isn't in Spring."),
+    ("Day", "2027-01-03", "That day isn't in Spring."),
+    ("Places", "0", "Enter 1 to 100 places."),
+    ("Places", "101", "Enter 1 to 100 places."),
+    ("Length in hours", "12.25", too_long),
+    ("Length in hours", "1.1", too_long),
+    ("Length in hours", "0", too_long),
+  )
+
+  play(() => {
+    coop = Coop()
+    tab = begin_posting(coop)
+    tab.type(label, typed)
+    tab.click("Post")
+    expect tab.is_visible(message) and tab.attribute(label, "aria-invalid") == "true"
+    expect coop.listed().size == 1
+  })
+}
+
+test "any day in the term will do, and shifts are listed by day and then by time" {
+  play(() => {
+    coop = Coop()
+    var early = ShiftPlan { ..gardening(), places: 100 }
+    (early.slot.start, early.slot.length) = (clock("07:00"), 12)
+    plans = [gardening("2027-05-28"), early, gardening("2027-01-04")]
+    for plan in plans { _ = post_in(coop.school, plan) }
+    expect coop.listed().map(shift => shift.plan) == [plans[2], plans[1], gardening(), plans[0]]
+  })
+}
+
+test "a weekly shift can run to the last day that there is" {
+  play(() => {
+    coop = Coop()
+    coop.school.end_on("9999-12-31")
+    posting = Server.shifts.post(coop.school.term_id, gardening("9999-12-24"), day("9999-12-31"))
+    expect coop.school.cora.send(posting).size == 2
+  })
+}
+
+test "a parent can't post a shift" {
+  play(() => {
+    coop = Coop()
+    expect coop.ann.send(Server.shifts.post(coop.school.term_id, gardening(), none)) fails e
+      and e.kind is :forbidden
+  })
+}

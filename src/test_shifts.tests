@@ -1,0 +1,50 @@
+// The school that the scenes about shifts play in. A scene starts on Monday, March 1, 2027.
+import time
+import server/scenarios { TestClient }
+import ./families
+import ./people { invited }
+import ./schedule { ShiftPlan, Slot }
+import ./shifts { ListedShift }
+import ./test_school { School, day }
+
+// Spring requires 10 hours at $30. Alder (Ann and Al) has 8 approved, Birch (Bo) 4, and Cedar (Cy)
+// none. Dogwood has none, and no accounts. `garden` is the id of the garden shift.
+pub data Coop {
+  school: School,
+  ann: TestClient,
+  al: TestClient,
+  bo: TestClient,
+  cy: TestClient,
+  alder: Text,
+  birch: Text,
+  cedar: Text,
+  dogwood: Text,
+  garden: Text,
+}
+
+pub fn Coop.new() -> Coop {
+  school = School()
+  ((ann, alder), (bo, birch)) = (school.family("Alder", "ann"), school.family("Birch", "bo"))
+  ((al, _), (cy, cedar)) = (invited("al", family_id: alder), school.family("Cedar", "cy"))
+  dogwood = school.cora.send(Server.families.add("Dogwood"))
+  _ = (school.work(ann, 8), school.work(bo, 4))
+  garden = post_in(school, gardening())
+  Coop { school, ann, al, bo, cy, alder, birch, cedar, dogwood, garden }
+}
+
+pub fn clock(text: Str) -> time.TimeOfDay {
+  time.TimeOfDay.parse(text) else panic("that isn't a time")
+}
+
+pub fn gardening(date: Str = "2027-03-06") -> ShiftPlan {
+  slot = Slot { day: day(date), start: clock("09:00"), length: 3, job: :garden }
+  ShiftPlan { slot, note: "", places: 3 }
+}
+
+pub fn post_in(school: School, plan: ShiftPlan) -> Text {
+  copy school.cora.send(Server.shifts.post(school.term_id, plan, none))[0]
+}
+
+pub fn Coop.listed(self) -> List<ListedShift> {
+  @school.cora.send(Server.shifts.of_term(@school.term_id))?.shifts else panic("there's a term")
+}
