@@ -3,7 +3,7 @@ import fields
 import time
 import /share/jobs { Job }
 import /share/units { Hours, is_in_quarters }
-import ./rows { Note }
+import ./rows { Note, TermPlan }
 
 pub type Length = Hours
   where 0 < it <= 12 and is_in_quarters(it),
@@ -17,7 +17,22 @@ pub data Slot { day: time.Date, start: time.TimeOfDay, length: Length, job: Job 
 // Everyone at the school may see this.
 pub data ShiftPlan { slot: Slot, note: Note, places: PlacesOffered }
 
+pub type Stage = planned | cancelled
+
 pub Slot is fields.Fields
 pub ShiftPlan is fields.Fields
+pub Stage is fields.Fields
 
-pub data Shift { term_id: Text, plan: ShiftPlan }
+// `revision` counts the changes, so that a decision can tell if there has been one since.
+pub data Shift { term_id: Text, plan: ShiftPlan, stage: Stage = :planned, revision: Int = 0 }
+
+pub fn Shift.is_left_out_of(self, term: TermPlan) -> Bool {
+  @stage is not :cancelled and not (term.first_day <= @plan.slot.day <= term.last_day)
+}
+
+// For a refusal, which has to say which shift is in the way.
+pub fn Shift.name(self) -> Text {
+  Slot { day, start, job, .. } = @plan.slot
+  date = "{time.month_names[day.month - 1]} {day.day}, {day.year}"
+  "{job.label} on {date} at {start.hour}:{start.minute.zero_pad(2)}"
+}

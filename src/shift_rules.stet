@@ -14,11 +14,22 @@ fn is_new_shift_in_term(before: State, after: State) -> Bool {
   })
 }
 
+fn leaves_out_no_shift(before: State, after: State) -> Bool {
+  after.terms.all_changes(before.terms, (id, was, now) => {
+    plan = now?.plan else return true
+    was is none or was?.plan == plan or after.shift_left_out(id, plan) is none
+  })
+}
+
 // By this, the other rules needn't allow for a shift that has gone or moved.
 fn keeps_every_shift(before: State, after: State) -> Bool {
   after.shifts.all_changes(before.shifts, (_, was, now) => {
     was is none or was?.term_id == now?.term_id
   })
+}
+
+fn keeps_cancelled_shifts(before: State, after: State) -> Bool {
+  after.shifts.all_old_rows(before.shifts, was => was.stage is not :cancelled)
 }
 
 fn keeps_closed_shifts(before: State, after: State) -> Bool {

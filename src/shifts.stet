@@ -1,26 +1,35 @@
 // The shifts that a coordinator posts.
-import calls
+import calls { Edit, Seen }
 import fields
 import time
 import server/backend { Now, Staff, Tx }
 import ./rows { TermPlan }
-import ./schedule { Shift, ShiftPlan }
+import ./schedule { Shift, ShiftPlan, Stage }
 import ./state { State }
 import ./terms { ListedTerm }
 
 // Only a coordinator may see this.
-pub data ListedShift { key id: Text, plan: ShiftPlan }
+pub data ListedShift { key id: Text, plan: ShiftPlan, stage: Stage, revision: Int }
 
 pub ListedShift is fields.Fields
 
 pub data TermShifts { term: ListedTerm, shifts: List<ListedShift> }
 
-pub fn listed(id: Str, shift: Shift) -> ListedShift { ListedShift { id, plan: shift.plan } }
+pub fn listed(id: Str, shift: Shift) -> ListedShift {
+  ListedShift { id, plan: shift.plan, stage: shift.stage, revision: shift.revision }
+}
 
 // This is none if the school has no terms.
 export query of_term(_: Staff, now: Now, db: State, term_id: Text?) -> TermShifts? {
   term = try terms.chosen_or_current(db, term_id, now)
   TermShifts { shifts: db.shifts_in(term.id).map(((id, shift)) => listed(id, shift)), term }
+}
+
+pub data ShiftSheet { shift: ListedShift, term: ListedTerm }
+
+export query sheet(_: Staff, db: State, id: Text) -> ShiftSheet {
+  shift = db.shift(id)
+  ShiftSheet { shift: listed(id, shift), term: terms.with_id(db, shift.term_id) }
 }
 
 // Returns the new shifts' ids, soonest first.
@@ -49,6 +58,21 @@ export mutation post(
   }
 
   ids
+}
+
+export mutation update(_: Staff, edit db: State, id: Text, change: Edit<ShiftPlan>) -> ShiftPlan {
+  saved = db.open_shift(id)
+  plan = change.over(saved.plan)
+  check_in_term(plan.slot.day, db.open_term(saved.term_id).plan, field: "slot.day")
+  if plan != saved.plan { db.revise_shift(id, Shift { ..saved, plan }) }
+  plan
+}
+
+export mutation cancel(_: Staff, edit db: State, seen: Seen<ListedShift>) {
+  id = seen.value.id
+  saved = db.open_shift(id)
+  seen.check_unchanged(listed(id, saved))
+  db.revise_shift(id, Shift { ..saved, stage: :cancelled })
 }
 
 fn check_in_term(day: time.Date, term: TermPlan, field: Str) {

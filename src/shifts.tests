@@ -17,20 +17,28 @@ fn begin_posting(coop: Coop) -> BrowserTab {
   tab
 }
 
-test "a weekly shift makes one for each week, up to and including the chosen day" {
+test "a weekly shift makes a separate one for each week, up to and including the chosen day" {
   play(() => {
     tab = begin_posting(Coop())
     tab.type("Repeat weekly up to (optional)", each("2027-03-30", "2027-04-05"))
     tab.click("Post")
     expect tab.is_visible("Posted 5 shifts.")
     expect table_rows(tab) == [
-      "Classroom Tue, Mar 2 8:30 AM 2.5 2",
-      "Garden Sat, Mar 6 9:00 AM 3 3",
-      "Classroom Tue, Mar 9 8:30 AM 2.5 2",
-      "Classroom Tue, Mar 16 8:30 AM 2.5 2",
-      "Classroom Tue, Mar 23 8:30 AM 2.5 2",
-      "Classroom Tue, Mar 30 8:30 AM 2.5 2",
+      "Classroom Tue, Mar 2 8:30 AM 2.5 2 Posted",
+      "Garden Sat, Mar 6 9:00 AM 3 3 Posted",
+      "Classroom Tue, Mar 9 8:30 AM 2.5 2 Posted",
+      "Classroom Tue, Mar 16 8:30 AM 2.5 2 Posted",
+      "Classroom Tue, Mar 23 8:30 AM 2.5 2 Posted",
+      "Classroom Tue, Mar 30 8:30 AM 2.5 2 Posted",
     ]
+
+    tab.click("Classroom on Tue, Mar 16")
+    tab.click("Cancel shift")
+    tab.click("Yes, cancel it")
+    expect not tab.is_visible("Edit") and not tab.is_visible("Cancel shift")
+    tab.click("All shifts in Spring")
+    expect table_rows(tab).map(row => row.ends_with("Cancelled"))
+      == [false, false, false, true, false, false]
   })
 }
 
@@ -79,10 +87,56 @@ test "a weekly shift can run to the last day that there is" {
   })
 }
 
-test "a parent can't post a shift" {
+test "a parent can't post, edit or cancel a shift" {
   play(() => {
     coop = Coop()
     expect coop.ann.send(Server.shifts.post(coop.school.term_id, gardening(), none)) fails e
       and e.kind is :forbidden
+    moving = Edit.of(gardening(), gardening("2027-03-07"))
+    expect coop.ann.send(Server.shifts.update(coop.garden, moving)) fails e and e.kind is :forbidden
+    expect coop.ann.send(Server.shifts.cancel(Seen.of(coop.sheet().shift))) fails e
+      and e.kind is :forbidden
+  })
+}
+
+test "a shift can be moved to another day in its term" {
+  play(() => {
+    coop = Coop()
+    tab = coop.school.cora.open_tab("/shifts/{coop.garden}")
+    tab.click("Edit")
+    tab.type("Day", "2027-05-29")
+    tab.click("Save")
+    expect tab.is_visible("That day isn't in Spring.")
+    tab.type("Day", "2027-03-07")
+    tab.type("Note (optional)", "Bring gloves")
+    tab.click("Save")
+    expect tab.is_visible("Garden on Sun, Mar 7") and tab.is_visible("Bring gloves")
+  })
+}
+
+test "a shift is cancelled for good, and not from a screen that's out of date" {
+  play(() => {
+    coop = Coop()
+    earlier = Seen.of(coop.sheet().shift)
+    coop.edit_shift(plan => { plan.places = 5 })
+    expect coop.school.cora.send(Server.shifts.cancel(earlier)) fails e
+      and e.code == "changed_elsewhere"
+    coop.cancel()
+    expect coop.edit_shift(plan => { plan.places = 6 }) fails e
+      and e.message == "That shift has been cancelled."
+  })
+}
+
+test "a term's dates can't leave out a shift until it's cancelled" {
+  play(() => {
+    coop = Coop()
+    refusal = "Those dates leave out a shift: Garden on March 6, 2027 at 9:00."
+    expect coop.school.end_on("2027-03-05") fails e and e.message == refusal
+    expect coop.school.begin_on("2027-03-07") fails e and e.message == refusal
+    coop.school.end_on("2027-03-06")
+    coop.school.begin_on("2027-03-06")
+    coop.school.begin_on("2027-01-04")
+    coop.cancel()
+    coop.school.end_on("2027-03-05")
   })
 }

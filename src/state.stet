@@ -191,6 +191,16 @@ pub State is saved_state.Stored {
       tx.keeps_rule("a shift is on a day in its term", is_new_shift_in_term(before, after))
     proved require kept_shift_days
 
+    kept_term_days = tx.keeps_rule(
+      "a term's dates don't leave out a shift that isn't cancelled",
+      leaves_out_no_shift(before, after),
+    )
+    proved require kept_term_days
+
+    kept_cancelled =
+      tx.keeps_rule("a shift is cancelled for good", keeps_cancelled_shifts(before, after))
+    proved require kept_cancelled
+
     kept_closed_shifts = tx.keeps_rule(
       "while a term is closed, nothing about its shifts can change",
       keeps_closed_shifts(before, after),
@@ -261,6 +271,34 @@ pub fn State.term_in_the_way(self, id: Str, plan: TermPlan) -> TermPlan? {
 pub fn State.shifts_in(self, term_id: Str) -> List<(Text, Shift)> {
   found = @shifts.all_with_key(it => it.term, term_id).to_list()
   found.sorted_by(((_, shift)) => (shift.plan.slot.day, shift.plan.slot.start))
+}
+
+pub fn State.shift(self, id: Str) -> Shift {
+  @shifts.get(id) else fail calls.not_found("There's no such shift.")
+}
+
+// Returns a shift that isn't cancelled, in a term that can still be changed.
+pub fn State.open_shift(self, id: Str) -> Shift {
+  shift = @shift(id)
+  _ = @open_term(shift.term_id)
+  if shift.stage is :cancelled { fail calls.invalid("That shift has been cancelled.") }
+  shift
+}
+
+// The soonest of a term's shifts that these dates would leave out.
+pub fn State.shift_left_out(self, term_id: Str, plan: TermPlan) -> Shift? {
+  // The rule and the mutation both call this, so only this claim would notice a mistake in it.
+  claim (result is none) == every id: Text {
+    if @shifts.row(id) is some(shift) and shift.term_id == term_id {
+      shift.stage is :cancelled or plan.first_day <= shift.plan.slot.day <= plan.last_day
+    }
+  }
+
+  @shifts_in(term_id).first_where(((_, shift)) => shift.is_left_out_of(plan))?.1
+}
+
+pub fn State.revise_shift(edit self, id: Str, take changed: Shift) {
+  @shifts.put(id, Shift { ..changed, revision: changed.revision + 1 })
 }
 
 pub fn State.put_ledger(edit self, term_id: Str, family_id: Str, take row: Ledger) {

@@ -2,6 +2,7 @@
 // one were weakened.
 import ./ledger { Gift, HoursGiven, Request }
 import ./rows { Work }
+import ./schedule { Stage }
 import ./test_school { day, fall, spring, work_of }
 import ./test_shifts { gardening }
 
@@ -316,6 +317,27 @@ test "a shift is on a day in its term" {
     each(("2027-01-03", false), ("2027-01-04", true), ("2027-05-28", true), ("2027-05-29", false))
   before = each(sample_state(), with_shift())
   expect is_allowed("cora", before, db => db.shifts.put("garden", garden_shift(date))) == may
+}
+
+test "a term's dates don't leave out a shift that isn't cancelled" {
+  (stage, may) = each((Stage.planned, false), (Stage.cancelled, true))
+  shorter = each(
+    rows.TermPlan { ..spring(), last_day: day("2027-03-05") },
+    rows.TermPlan { ..spring(), first_day: day("2027-03-07") },
+  )
+
+  before = with_shift(Shift { ..garden_shift(), stage })
+  expect is_allowed("cora", before, db => db.terms.put("spring", Term { plan: shorter })) == may
+}
+
+test "a shift is cancelled for good" {
+  cancelled = Shift { ..garden_shift(), stage: :cancelled }
+  expect is_allowed("cora", with_shift(), db => db.revise_shift("garden", cancelled))
+  expect not is_allowed(
+    "cora",
+    with_shift(cancelled),
+    db => db.revise_shift("garden", garden_shift()),
+  )
 }
 
 test "while a term is closed, nothing about its shifts can change" {

@@ -75,6 +75,10 @@ export mutation update(staff: Staff, edit db: State, id: Text, change: Edit<Term
     check_days_are_free(db, id, plan)
   }
 
+  if db.shift_left_out(id, plan) is some(shift) {
+    fail calls.invalid("Those dates leave out a shift: {shift.name()}.")
+  }
+
   db.terms.put(id, Term { plan })
   for family_id in db.families.all().keys() {
     invariant state.is_bookkeeping(old db, db)

@@ -1,10 +1,11 @@
 // The school that the scenes about shifts play in. A scene starts on Monday, March 1, 2027.
+import calls { Edit, Seen }
 import time
 import server/scenarios { TestClient }
 import ./families
 import ./people { invited }
 import ./schedule { ShiftPlan, Slot }
-import ./shifts { ListedShift }
+import ./shifts { ListedShift, ShiftSheet }
 import ./test_school { School, day }
 
 // Spring requires 10 hours at $30. Alder (Ann and Al) has 8 approved, Birch (Bo) 4, and Cedar (Cy)
@@ -48,3 +49,15 @@ pub fn post_in(school: School, plan: ShiftPlan) -> Text {
 pub fn Coop.listed(self) -> List<ListedShift> {
   @school.cora.send(Server.shifts.of_term(@school.term_id))?.shifts else panic("there's a term")
 }
+
+// These are about the garden shift.
+pub fn Coop.sheet(self) -> ShiftSheet { @school.cora.send(Server.shifts.sheet(@garden)) }
+
+pub fn Coop.edit_shift(self, make_edit: fn(edit ShiftPlan)) {
+  was = @sheet().shift.plan
+  var plan = copy was
+  make_edit(edit plan)
+  _ = @school.cora.send(Server.shifts.update(@garden, Edit.of(was, plan)))
+}
+
+pub fn Coop.cancel(self) { @school.cora.send(Server.shifts.cancel(Seen.of(@sheet().shift))) }

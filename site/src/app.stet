@@ -11,6 +11,7 @@ import ./family/family_screen
 import ./setup/families_screen
 import ./setup/people_screen
 import ./setup/terms_screen
+import ./shifts/shift_screen
 import ./shifts/shifts_screen
 import ./reset_screens
 import ./sign_in { SignInForm }

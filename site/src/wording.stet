@@ -3,6 +3,7 @@ import locale
 import time
 import /share/units { Usd, in_words }
 import /src/rows { TermPlan, Work }
+import /src/schedule { Slot }
 
 pub fn dollars(amount: Usd) -> Text {
   locale.money(amount, "USD", decimals: if amount.units % 100 == 0 { 0 } else { 2 })
@@ -19,3 +20,5 @@ pub fn describe(work: Work) -> Text {
 pub fn short_day(day: time.Date) -> Text {
   "{locale.date(day, :short_weekday)}, {locale.date(day, :month_and_day)}"
 }
+
+pub fn shift_name(slot: Slot) -> Text { "{slot.job.label} on {short_day(slot.day)}" }

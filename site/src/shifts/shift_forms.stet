@@ -1,9 +1,9 @@
-// The dialogs in which a coordinator posts shifts.
+// The dialogs in which a coordinator posts shifts, and edits them.
 import editing { Draft }
 import widgets/toasts
 import /share/jobs { Job }
 import /src/schedule { ShiftPlan }
-import /src/shifts
+import /src/shifts { ListedShift }
 import /src/terms { ListedTerm }
 import ../parts { Field, FormButtons, FormDialog }
 
@@ -23,6 +23,24 @@ pub view PostDialog(term: ListedTerm, on.close) {
       <ShiftFields plan={edit @draft}/>
       <Field label="Repeat weekly up to (optional)" type="date" name="weekly_until"/>
       <FormButtons submit="Post" on.cancel={on.close()}/>
+    </form>
+  </FormDialog>
+}
+
+pub view ShiftEditor(shift: ListedShift, on.close) {
+  var draft = Draft.of(shift.plan)
+
+  <FormDialog title="Edit shift" on.close={on.close()}>
+    <form
+      edits={edit @draft}
+      key={shift.id}
+      on.submit={
+        await Server.shifts.update(shift.id, form)
+        on.close()
+      }
+    >
+      <ShiftFields plan={edit @draft}/>
+      <FormButtons submit="Save" on.cancel={on.close()}/>
     </form>
   </FormDialog>
 }

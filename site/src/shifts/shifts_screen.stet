@@ -8,7 +8,7 @@ import /src/terms { ListedTerm }
 import ../coordinator/first_steps { FirstSteps }
 import ../layout { Shell }
 import ../term_picker { TermPicker }
-import ../wording { short_day, term_days }
+import ../wording { shift_name, short_day, term_days }
 import ./shift_forms { PostDialog }
 
 view ShiftsScreen(edit term: Text? = none) at "/shifts" in Shell {
@@ -45,6 +45,7 @@ view ShiftTable(listed: List<ListedShift>) {
     column("plan.slot.start", "Starts"),
     column("plan.slot.length", "Hours"),
     column("plan.places", "Places"),
+    column("stage", "Status", sortable: false, cell_class: "wrap", searchable: false),
   ]
   live table = data_table.table(listed, shift => shift.id, @columns, default_sort: "plan.slot.day")
 
@@ -56,7 +57,8 @@ view ShiftTable(listed: List<ListedShift>) {
         "plan.slot.day" => "{short_day(slot.day)}"
         "plan.slot.start" => "{locale.time(slot.start)}"
         "plan.slot.length" => "{figure(slot.length)}"
-        else => "{shift.plan.places}"
+        "plan.places" => "{shift.plan.places}"
+        else => <StageLabel shift={shift}/>
       }
     }
   </DataTable>
@@ -64,7 +66,16 @@ view ShiftTable(listed: List<ListedShift>) {
 
 view NameCell(shift: ListedShift) {
   <div class="two-lines">
-    <strong>{shift.plan.slot.job.label}</strong>
+    <a class="row-link" href="/shifts/{shift.id}" aria-label={shift_name(shift.plan.slot)}>
+      {shift.plan.slot.job.label}
+    </a>
     if not shift.plan.note.is_blank() { <small>{shift.plan.note}</small> }
   </div>
+}
+
+pub view StageLabel(shift: ListedShift) {
+  match shift.stage {
+    :planned => <span class="status">"Posted"</span>
+    :cancelled => <span class="status danger">"Cancelled"</span>
+  }
 }

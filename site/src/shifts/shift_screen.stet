@@ -1,0 +1,54 @@
+// One shift, for a coordinator.
+import calls
+import locale
+import widgets/dialog
+import /share/units { in_words }
+import /src/shifts { ShiftSheet }
+import ../layout { Shell }
+import ../wording { shift_name }
+import ./shift_forms { ShiftEditor }
+import ./shifts_screen { StageLabel }
+
+view ShiftScreen(id: Text) at "/shifts/{id}" in Shell {
+  live sheet = await Server.shifts.sheet(id)
+  live plan = @sheet.shift.plan
+
+  <title>{shift_name(@plan.slot)}</title>
+  <p><a href="/shifts?term={@sheet.term.id}">"All shifts in {@sheet.term.plan.name}"</a></p>
+  <header>
+    <hgroup>
+      <h1>{shift_name(@plan.slot)}</h1>
+      <p>
+        "{locale.time(@plan.slot.start)} · {in_words(@plan.slot.length)} · "
+        <StageLabel shift={@sheet.shift}/>
+      </p>
+    </hgroup>
+    if not @sheet.term.is_closed { <ShiftButtons sheet={@sheet}/> }
+  </header>
+  if not @plan.note.is_blank() { <blockquote>{@plan.note}</blockquote> }
+}
+
+view ShiftButtons(sheet: ShiftSheet) {
+  live decision = calls.deciding_on(sheet.shift)
+  var is_editing = false
+
+  action cancel() {
+    skip if running
+
+    if await dialog.confirm(
+      "Cancel {shift_name(sheet.shift.plan.slot)}?",
+      "This can't be undone.",
+      accept: "Yes, cancel it",
+      decline: "Keep it",
+      is_destructive: true,
+    ) {
+      await Server.shifts.cancel(@decision.seen)
+    }
+  }
+
+  if sheet.shift.stage is :planned {
+    <button on.click={cancel()}>"Cancel shift"</button>
+    <button on.click={@is_editing = true}>"Edit"</button>
+  }
+  if @is_editing { <ShiftEditor shift={sheet.shift} on.close={@is_editing = false}/> }
+}
