@@ -1,6 +1,7 @@
 // Who may see and do what. A family's rows are private, so queries and mutations get them from
 // these functions, and don't test the user themselves.
 import calls
+import time
 import server/backend { Staff, User }
 import server/private_rows { Private }
 import /share/units { Hours }
@@ -8,6 +9,7 @@ import ./ledger { Ledger }
 import ./pool { Pool }
 import ./roles
 import ./rows { Entry, Family }
+import ./schedule { Places, Shift, has_ended_everywhere }
 import ./state { State }
 
 // Who is asking. Only this module can make one, so an export can't ask as someone else.
@@ -89,6 +91,19 @@ pub fn own_entry(db: State, who: Viewer, id: Str) -> (Text, Entry) {
 pub fn entries_of(db: State, who: Viewer, term_id: Str, family_id: Str) -> List<(Text, Entry)> {
   found = db.entries.all_with_key(it => it.ledger, (term_id, family_id)).to_list()
   found.filter_map(((id, stored)) => (copy id, copy try who.open(stored)))
+}
+
+// ## Shifts
+
+pub fn places_of(who: Viewer, shift: Shift, family_id: Str) -> Places {
+  claim succeeds == (who.is_coordinator or who.family_id == family_id)
+
+  if not who.may_see(family_id) { fail calls.not_found() }
+  shift.places_of(family_id)
+}
+
+pub fn Viewer.may_sign_up_for(self, day: time.Date, now: Moment) -> Bool {
+  @is_coordinator or not has_ended_everywhere(day, now)
 }
 
 // ## The pool

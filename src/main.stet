@@ -16,6 +16,8 @@ import ./access
 import ./people
 import ./privacy  // so that a release proves it
 import ./routes
+import ./schedule
+import ./sign_ups
 import ./state { database }
 import ./statements
 
@@ -31,6 +33,9 @@ claim never uses private_rows.read_as except [
 // Of those, only the share reads other families' ledgers for a parent. privacy.stet proves what
 // this query gives away by it, so prove the same of any export before listing it here.
 claim never uses access.share_of_pool except [statements.of_family]
+
+// Nothing else can tell whose a shift's places are.
+claim never uses schedule.Shift.places_of except [access.places_of, sign_ups.set, state.State.rules]
 
 fn main() {
   system.private_file_modes()  // so that this machine's other users can't read what it saves

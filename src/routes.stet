@@ -16,6 +16,7 @@ import ./requirements
 import ./reset
 import ./review
 import ./shifts
+import ./sign_ups
 import ./state { database }
 import ./statements
 import ./terms
@@ -42,6 +43,7 @@ pub fn add(edit router: backend.Router) {
   reset.add_routes(edit router)
   review.add_routes(edit router)
   shifts.add_routes(edit router)
+  sign_ups.add_routes(edit router)
   statements.add_routes(edit router)
   terms.add_routes(edit router)
   router.read("GET /fees/:term_id", payments.fee_sheet)

@@ -1,6 +1,7 @@
 // A shift as it's saved. A form shows the message that follows each `where`.
 import fields
 import time
+import server/store
 import /share/jobs { Job }
 import /share/units { Hours, is_in_quarters }
 import ./rows { Note, TermPlan }
@@ -10,6 +11,7 @@ pub type Length = Hours
     "Enter up to 12 hours, to the quarter hour, such as 2.5."
 
 pub type PlacesOffered = Int where 1 <= it <= 100, "Enter 1 to 100 places."
+pub type Places = Int where 0 <= it <= 2, "A family can hold one or two places."
 
 // What a family signs up for. `start` is by the school's clock, and is only shown.
 pub data Slot { day: time.Date, start: time.TimeOfDay, length: Length, job: Job = :classroom }
@@ -23,8 +25,57 @@ pub Slot is fields.Fields
 pub ShiftPlan is fields.Fields
 pub Stage is fields.Fields
 
+// Who holds places is private. main.stet lists the code that may call the functions that tell.
+pub type SignUps { by_family: Map<Text, Places> = Map() }
+
+pub SignUps is store.Row
+
 // `revision` counts the changes, so that a decision can tell if there has been one since.
-pub data Shift { term_id: Text, plan: ShiftPlan, stage: Stage = :planned, revision: Int = 0 }
+pub data Shift {
+  term_id: Text,
+  plan: ShiftPlan,
+  sign_ups: SignUps = SignUps {},
+  stage: Stage = :planned,
+  revision: Int = 0,
+}
+
+pub fn Shift.places_of(self, family_id: Str) -> Places { @sign_ups.by_family.get(family_id) else 0 }
+
+pub fn Shift.held(self) -> Int { @sign_ups.by_family.values().sum() }
+
+pub fn Shift.free(self) -> Int { @plan.places - @held() }
+
+// Returns none if there's no room.
+pub fn Shift.with_places(self, family_id: Str, places: Places) -> Shift? {
+  spec wanted = @held() - @places_of(family_id) + places
+  claim (result is not none) == (wanted <= @plan.places)
+  claim if result is some(changed) { changed.held() == wanted }
+  claim if result is some(changed) { changed.places_of(family_id) == places }
+  claim if result is some(changed) { changed.differs_only_in_places_of(self, family_id) }
+
+  if places - @places_of(family_id) > @free() { return none }
+  var changed = copy self
+  if places == 0 {
+    _ = changed.sign_ups.by_family.swap_remove(family_id)
+  } else {
+    changed.sign_ups.by_family[family_id] = places
+  }
+
+  changed
+}
+
+pub fn Shift.differs_only_in_places_of(self, other: Shift, family_id: Str) -> Bool {
+  (@term_id, @plan, @stage) == (other.term_id, other.plan, other.stage)
+    and @sign_ups.by_family.all((id, places) => id == family_id or other.places_of(id) == places)
+    and other.sign_ups.by_family.all((id, places) => id == family_id or @places_of(id) == places)
+}
+
+// The server doesn't know the school's time zone.
+const furthest_behind_utc = 12h
+
+pub fn has_ended_everywhere(day: time.Date, now: Moment) -> Bool {
+  day < time.date(now - furthest_behind_utc)
+}
 
 pub fn Shift.is_left_out_of(self, term: TermPlan) -> Bool {
   @stage is not :cancelled and not (term.first_day <= @plan.slot.day <= term.last_day)

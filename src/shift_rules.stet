@@ -1,8 +1,27 @@
 // What each rule about shifts in `State.rules` and `State.invariants` means.
 part of state
 
-fn leaves_shifts_alone(before: State, after: State) -> Bool {
-  after.shifts.all_changes(before.shifts, (_, _, _) => false)
+fn changes_only_own_places(before: State, after: State, user_id: Str, time: Moment) -> Bool {
+  home = before.homes.get(user_id)
+  after.shifts.all_changes(before.shifts, (_, old_row, new_row) => {
+    (some(was), some(now), some(family_id)) = (old_row, new_row, home) else return false
+    now.differs_only_in_places_of(was, family_id)
+      and not has_ended_everywhere(was.plan.slot.day, time)
+  })
+}
+
+// Like the rule on gifts, this lets off a row that was wrong before the change.
+fn overfills_no_shift(before: State, after: State) -> Bool {
+  after.shifts.all_changes(before.shifts, (_, was, now) => is_overfull(was) or not is_overfull(now))
+}
+
+fn is_overfull(row: Shift?) -> Bool { row is some(shift) and shift.held() > shift.plan.places }
+
+fn keeps_held_slots(before: State, after: State) -> Bool {
+  after.shifts.all_changes(before.shifts, (_, old_row, new_row) => {
+    was = old_row else return true
+    was.held() <= 0 or new_row?.plan.slot == was.plan.slot
+  })
 }
 
 fn is_new_shift_in_term(before: State, after: State) -> Bool {

@@ -64,6 +64,14 @@ export mutation update(_: Staff, edit db: State, id: Text, change: Edit<ShiftPla
   saved = db.open_shift(id)
   plan = change.over(saved.plan)
   check_in_term(plan.slot.day, db.open_term(saved.term_id).plan, field: "slot.day")
+  if saved.held() > 0 and plan.slot != saved.plan.slot {
+    fail calls.invalid("Families hold places in this shift, so only its note and places can change.")
+  }
+
+  if plan.places < saved.held() {
+    fail calls.invalid("Families already hold {saved.held()} places.", field: "places")
+  }
+
   if plan != saved.plan { db.revise_shift(id, Shift { ..saved, plan }) }
   plan
 }

@@ -12,7 +12,7 @@ import server/store
 import ./ledger { Ledger, Requirement, are_among }
 import ./roles { Role }
 import ./rows { Entry, Family, Status, Term, TermPlan, UserName }
-import ./schedule { Shift }
+import ./schedule { Shift, has_ended_everywhere }
 
 pub type State {
   // By user id. Show these to others, and not email addresses.
@@ -177,11 +177,11 @@ pub State is saved_state.Stored {
     )
     proved require kept_payments
 
-    kept_posting = tx.keeps_rule(
-      "only a coordinator posts or changes a shift",
-      is_coordinator or leaves_shifts_alone(before, after),
+    kept_own_places = tx.keeps_rule(
+      "a parent changes only their own family's places, and only until the day has ended",
+      is_coordinator or changes_only_own_places(before, after, tx.user_id, tx.now),
     )
-    proved require kept_posting
+    proved require kept_own_places
 
     kept_shifts =
       tx.keeps_rule("a shift is never removed from its term", keeps_every_shift(before, after))
@@ -196,6 +196,12 @@ pub State is saved_state.Stored {
       leaves_out_no_shift(before, after),
     )
     proved require kept_term_days
+
+    kept_slots = tx.keeps_rule(
+      "while any place is held, only a shift's note and places can change",
+      keeps_held_slots(before, after),
+    )
+    proved require kept_slots
 
     kept_cancelled =
       tx.keeps_rule("a shift is cancelled for good", keeps_cancelled_shifts(before, after))
@@ -226,6 +232,12 @@ pub State is saved_state.Stored {
       gives_only_spare_hours(before, after),
     )
     proved require kept_spare
+
+    kept_places = checks.keeps_rule(
+      "a shift never has more places held than it offers",
+      overfills_no_shift(before, after),
+    )
+    proved require kept_places
 
     checks.guard_rule(
       "a family's approved hours are the sum of its approved entries",

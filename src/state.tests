@@ -2,7 +2,7 @@
 // one were weakened.
 import ./ledger { Gift, HoursGiven, Request }
 import ./rows { Work }
-import ./schedule { Stage }
+import ./schedule { Places, Stage }
 import ./test_school { day, fall, spring, work_of }
 import ./test_shifts { gardening }
 
@@ -345,4 +345,40 @@ test "while a term is closed, nothing about its shifts can change" {
   closed.terms.put("spring", Term { plan: spring(), is_closed: true })
   id = each("garden", "new")
   expect not is_allowed("cora", closed, db => db.shifts.put(id, garden_shift("2027-03-07")))
+}
+
+fn held_by(family_id: Str, places: Places, shift: Shift = garden_shift()) -> Shift {
+  shift.with_places(family_id, places) else panic("there's room")
+}
+
+test "a parent changes only their own family's places" {
+  (user_id, may) = each(("ann", true), ("bo", false), ("mal", false), ("cora", true))
+  (was, now) = each((0, 1), (1, 2), (2, 0))
+  before = with_shift(held_by("alder", was))
+  expect is_allowed(user_id, before, db => db.revise_shift("garden", held_by("alder", now))) == may
+}
+
+test "and only until the day has ended everywhere" {
+  (user_id, date, may) =
+    each(("ann", "1969-12-31", true), ("ann", "1969-12-30", false), ("cora", "1969-12-30", true))
+  shift = garden_shift(date)
+  expect may == is_allowed(
+    user_id,
+    with_shift(shift),
+    db => db.revise_shift("garden", held_by("alder", 1, shift)),
+  )
+}
+
+test "a shift never has more places held than it offers" {
+  (offered, may) = each((2, false), (3, true))
+  var changed = held_by("birch", 1, held_by("alder", 2))
+  changed.plan.places = offered
+  expect is_allowed("cora", with_shift(), db => db.revise_shift("garden", changed)) == may
+}
+
+test "while any place is held, a shift can't be moved" {
+  (places, may) = each((0, true), (1, false))
+  moved = held_by("alder", places, garden_shift("2027-03-07"))
+  before = with_shift(held_by("alder", places))
+  expect is_allowed("cora", before, db => db.revise_shift("garden", moved)) == may
 }

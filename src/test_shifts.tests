@@ -1,11 +1,12 @@
 // The school that the scenes about shifts play in. A scene starts on Monday, March 1, 2027.
 import calls { Edit, Seen }
 import time
-import server/scenarios { TestClient }
+import server/scenarios { TestClient, wait }
 import ./families
 import ./people { invited }
-import ./schedule { ShiftPlan, Slot }
+import ./schedule { Places, ShiftPlan, Slot }
 import ./shifts { ListedShift, ShiftSheet }
+import ./sign_ups { FamilyShifts, SignUp }
 import ./test_school { School, day }
 
 // Spring requires 10 hours at $30. Alder (Ann and Al) has 8 approved, Birch (Bo) 4, and Cedar (Cy)
@@ -46,6 +47,14 @@ pub fn post_in(school: School, plan: ShiftPlan) -> Text {
   copy school.cora.send(Server.shifts.post(school.term_id, plan, none))[0]
 }
 
+pub fn wait_until(moment: Str) {
+  wait((time.parse(moment) else panic("that isn't a moment")) - Clock.now())
+}
+
+pub fn offered_to(parent: TestClient) -> FamilyShifts {
+  parent.send(Server.sign_ups.of_family(none, none)) else panic("not in the term")
+}
+
 pub fn Coop.listed(self) -> List<ListedShift> {
   @school.cora.send(Server.shifts.of_term(@school.term_id))?.shifts else panic("there's a term")
 }
@@ -61,3 +70,16 @@ pub fn Coop.edit_shift(self, make_edit: fn(edit ShiftPlan)) {
 }
 
 pub fn Coop.cancel(self) { @school.cora.send(Server.shifts.cancel(Seen.of(@sheet().shift))) }
+
+pub fn Coop.sign_up(self, parent: TestClient, places: Places) {
+  seen = offered_to(parent).shifts.first_where(it => it.sign_up.shift_id == @garden)?.sign_up
+  parent.send(Server.sign_ups.set(Seen.of(seen else panic("it isn't offered")), places))
+}
+
+// This works even if the sender isn't shown the shift.
+pub fn Coop.set_places(self, sender: TestClient, family_id: Str, places: Places) {
+  offered = @school.cora.send(Server.sign_ups.of_family(Text(family_id), none))?.shifts else []
+  seen = offered.first_where(it => it.sign_up.shift_id == @garden)?.sign_up
+    else SignUp { shift_id: @garden, family_id, slot: gardening().slot, places: 0 }
+  sender.send(Server.sign_ups.set(Seen.of(seen), places))
+}

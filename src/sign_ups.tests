@@ -1,0 +1,122 @@
+import calls { Seen }
+import tasks
+import server/scenarios
+import ./account { joined }
+import ./main { play }
+import ./test_school { fall, standing }
+import ./test_shifts { Coop, gardening, offered_to, post_in, wait_until }
+import ./families
+
+with scenarios
+
+test "either parent can take, change or give up a family's places, which count toward nothing" {
+  play(() => {
+    coop = Coop()
+    coop.sign_up(coop.ann, 2)
+    expect offered_to(coop.al).shifts[0].sign_up.places == 2 and offered_to(coop.al).signed_up == 6
+    expect standing(coop.al).remaining == 2 and standing(coop.al).fee == 60
+    coop.sign_up(coop.al, 1)
+    expect offered_to(coop.ann).signed_up == 3 and offered_to(coop.bo).shifts[0].free == 2
+    coop.sign_up(coop.ann, 0)
+    expect offered_to(coop.al).signed_up == 0 and offered_to(coop.bo).shifts[0].free == 3
+  })
+}
+
+test "of two families that try for the last place at once, one is told that it's full" {
+  play(() => {
+    coop = Coop()
+    coop.sign_up(coop.ann, 2)
+    expect coop.sign_up(coop.bo, 2) fails e and e.message == "That shift has only 1 place free."
+    requests = [coop.bo, coop.cy].map(parent => {
+      parent.new_call(Server.sign_ups.set(Seen.of(offered_to(parent).shifts[0].sign_up), 1))
+    })
+
+    replies = simulate(only: [], () => tasks.map_index(2, i => requests[i].send()))
+    expect replies.count(reply => reply.status() == 200) == 1
+    expect replies.count(reply => reply.contains("That shift is full.")) == 1
+    expect [coop.bo, coop.cy].map(parent => offered_to(parent).signed_up == 3)
+      == replies.map(reply => reply.status() == 200)
+  })
+}
+
+test "places aren't changed if the other parent has changed them, or the shift has moved" {
+  play(() => {
+    coop = Coop()
+    seen = Seen.of(offered_to(coop.al).shifts[0].sign_up)
+    if each(true, false) {
+      coop.sign_up(coop.ann, 2)
+    } else {
+      coop.edit_shift(plan => { plan = gardening("2027-03-07") })
+    }
+
+    expect coop.al.send(Server.sign_ups.set(seen, 1)) fails e and e.code == "changed_elsewhere"
+  })
+}
+
+test "while a place is held, only the note and places can change, and never to fewer than are held" {
+  play(() => {
+    coop = Coop()
+    coop.sign_up(coop.ann, 2)
+    coop.sign_up(coop.bo, 1)
+    expect coop.edit_shift(plan => { plan.places = 2 }) fails e
+      and e.message == "Families already hold 3 places."
+    slot = gardening().slot
+    for changed in [
+      gardening("2027-03-07").slot,
+      Slot { ..slot, start: test_shifts.clock("10:00") },
+      Slot { ..slot, length: 2 },
+      Slot { ..slot, job: :repairs },
+    ] {
+      expect coop.edit_shift(plan => { plan.slot = changed }) fails e
+        and e.message.contains("only its note and places can change")
+    }
+
+    coop.edit_shift(plan => { (plan.note, plan.places) = ("Bring gloves", 4) })
+    expect offered_to(coop.cy).shifts.map(shift => (shift.note, shift.free))
+      == [("Bring gloves", 1)]
+    coop.edit_shift(plan => { plan.places = 3 })
+  })
+}
+
+test "a parent's say ends once the day has ended everywhere, and a coordinator's doesn't" {
+  play(() => {
+    coop = Coop()
+    wait_until("2027-03-07T11:59:00Z")
+    coop.sign_up(coop.bo, 1)
+    wait_until("2027-03-07T12:00:00Z")
+    expect coop.set_places(coop.bo, coop.birch, 0) fails e and e.message.contains("is over")
+    expect coop.set_places(coop.cy, coop.cedar, 1) fails e and e.message.contains("is over")
+    coop.set_places(coop.school.cora, coop.dogwood, 1)
+    expect offered_to(coop.cy).shifts.is_empty()
+    expect offered_to(coop.bo).shifts.map(shift => (shift.free, shift.may_change)) == [(1, false)]
+  })
+}
+
+test "a cancelled shift is shown only to the families that held places, and takes no more" {
+  play(() => {
+    coop = Coop()
+    coop.sign_up(coop.bo, 1)
+    coop.cancel()
+    expect offered_to(coop.bo).shifts.map(shift => shift.stage) == [:cancelled]
+    expect offered_to(coop.bo).signed_up == 0 and offered_to(coop.cy).shifts.is_empty()
+    expect coop.set_places(coop.cy, coop.cedar, 1) fails e and e.message.contains("cancelled")
+  })
+}
+
+test "nobody else can see or change a family's places, and a family has to be in the term" {
+  play(() => {
+    coop = Coop()
+    for outsider in [coop.bo, joined("mal")] {
+      expect coop.set_places(outsider, coop.alder, 1) fails e and e.kind is :not_found
+      expect outsider.send(Server.sign_ups.of_family(coop.alder, none)) fails e
+        and e.kind is :not_found
+    }
+
+    earlier = coop.school.add_term(fall())
+    elm = earlier.cora.send(Server.families.add("Elm"))
+    plan = gardening("2026-12-05")
+    wanted = SignUp { shift_id: post_in(earlier, plan), family_id: elm, slot: plan.slot, places: 0 }
+    expect earlier.cora.send(Server.sign_ups.set(Seen.of(wanted), 1)) fails e
+      and e.message == "That family isn't in this term."
+  })
+}
