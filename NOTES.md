@@ -71,7 +71,7 @@
 - Repeating weekly makes separate shifts, or none if it's refused. The day that it repeats up to has to be in the term, and not before the first shift.
 - The page of a family that's in the term lists its coming shifts, soonest first. A shift is coming until its day has ended everywhere, it's cancelled or its attendance is taken. After that a parent sees it only if their family held places in it.
 - A change of places is refused if the family's own places, or the shift's day, time, length or job, have changed since they were shown.
-- Hours signed up for are length times places, in shifts that are neither cancelled nor have had attendance taken. The family's page and the overview show them while there are any.
+- Hours signed up for are length times places, in shifts that are neither cancelled nor have had attendance taken. The family's page shows them above its shifts, and the overview has a column for them while any family has some.
 - A refusal to close a term or to change its dates names the soonest shift that's in the way. The Shifts screen lists all that hold up closing, under "Awaiting attendance".
 
 ### Attendance

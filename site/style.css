@@ -43,7 +43,7 @@ nav .badge { background: var(--primary); color: var(--primary-foreground) }
 .with-icon { display: flex; align-items: center; gap: 0.75rem }
 .with-icon svg { width: 2.25rem; height: 2.25rem; padding: 0.45rem; border-radius: 0.65rem }
 .help .with-icon svg, .badge.pooled { background: color-mix(in srgb, var(--pooled) 40%, transparent); color: var(--foreground) }
-.logged .with-icon svg { background: color-mix(in srgb, var(--worked) 30%, transparent) }
+.logged .with-icon svg, .shifts .with-icon svg { background: color-mix(in srgb, var(--worked) 30%, transparent) }
 .giving .with-icon svg { background: color-mix(in srgb, var(--given) 40%, transparent) }
 .first-steps { display: grid; gap: 1rem; padding-inline-start: 3rem; list-style: decimal }
 
@@ -66,6 +66,17 @@ nav .badge { background: var(--primary); color: var(--primary-foreground) }
 .legend { display: flex; flex-wrap: wrap; gap: 0.25rem 1.25rem; margin: 0; padding: 0; list-style: none; color: var(--muted-foreground) }
 .legend li { display: flex; align-items: center; gap: 0.4rem; margin: 0 }
 .legend li::before { content: ""; width: 0.75rem; height: 0.75rem; border-radius: 0.2rem; background: var(--part) }
+
+/* Shifts. On a phone, the buttons get a line of their own, and room for a thumb. */
+.shifts .list > li { flex-wrap: wrap; align-items: center; overflow-wrap: anywhere }
+.shifts .list > li > div:first-child { flex: 1 1 10rem }
+.shifts .list small { white-space: normal }
+.places { flex: none }
+.places > button:not(:first-child)[aria-pressed=true] { background: var(--primary); color: var(--primary-foreground) }
+@media (max-width: 40rem) {
+  .places { display: flex; width: 100% }
+  .places > button { flex: 1; min-height: 2.75rem }
+}
 
 /* The pool */
 .pool { align-items: start }

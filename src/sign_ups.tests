@@ -1,11 +1,13 @@
 import calls { Seen }
 import tasks
-import server/scenarios
+import test_tabs { BrowserTab, css }
+import server/scenarios { wait }
 import ./account { joined }
 import ./main { play }
-import ./test_school { fall, standing }
+import ./test_school { day, fall, figures, standing }
 import ./test_shifts { Coop, gardening, offered_to, post_in, wait_until }
 import ./families
+import ./shifts
 
 with scenarios
 
@@ -118,5 +120,86 @@ test "nobody else can see or change a family's places, and a family has to be in
     wanted = SignUp { shift_id: post_in(earlier, plan), family_id: elm, slot: plan.slot, places: 0 }
     expect earlier.cora.send(Server.sign_ups.set(Seen.of(wanted), 1)) fails e
       and e.message == "That family isn't in this term."
+  })
+}
+
+// ## The family's page
+
+const garden = "Garden on Sat, Mar 6 at 9:00 AM"
+
+fn names_on(tab: BrowserTab) -> List<Text> { tab.texts(css(".shifts li strong")) }
+
+test "a parent sees the coming shifts soonest first, and their own however far off" with test_tabs {
+  play(() => {
+    coop = Coop()
+    (cora, term_id) = (coop.school.cora, coop.school.term_id)
+    tab = coop.bo.open_tab("/")
+    var weekly = gardening("2027-02-23")
+    weekly.slot.job = :classroom
+    ids = cora.send(Server.shifts.post(term_id, weekly, day("2027-03-30")))
+    cora.send(Server.shifts.cancel(Seen.of(cora.send(Server.shifts.sheet(ids[3])).shift)))
+    wait(5s)
+    soonest: List<Text> = [
+      "Classroom on Tue, Mar 2",
+      "Garden on Sat, Mar 6",
+      "Classroom on Tue, Mar 9",
+      "Classroom on Tue, Mar 23",
+    ]
+
+    expect names_on(tab) == soonest
+    tab.click("Show all 5 coming shifts")
+    tab.click("1 place for Classroom on Tue, Mar 30 at 9:00 AM")
+    tab.reload()
+    expect names_on(tab) == soonest + ["Classroom on Tue, Mar 30"]
+  })
+}
+
+test "a parent signs up with one tap, and another family sees only the places free" with test_tabs {
+  play(() => {
+    coop = Coop()
+    coop.ann.open_tab("/").click("2 places for {garden}")
+    (home, other) = (coop.al.open_tab("/"), coop.bo.open_tab("/"))
+    expect home.is_visible("6 hours signed up for.")
+    expect home.texts(css(".places [aria-pressed=true]")) == ["2 places"]
+    expect home.is_visible("2 hours to go") and figures(home) == ["10", "8", "2", "$60"]
+    expect other.is_visible("9:00 AM · 3 hours · 1 place free")
+    expect other.is_disabled("2 places for {garden}") and not other.screen().contains("Alder")
+
+    other.click("1 place for {garden}")
+    expect other.is_visible("9:00 AM · 3 hours · Full")
+    home.click("None for {garden}")
+    expect home.is_visible("9:00 AM · 3 hours · 2 places free")
+    expect home.is_visible("0 hours signed up for.")
+  })
+}
+
+test "a parent who is beaten to the last place is told on their page" with test_tabs {
+  play(() => {
+    coop = Coop()
+    coop.sign_up(coop.ann, 2)
+    tab = coop.cy.open_tab("/")
+    tab.set_network(:late_request(2s))
+    tab.click("1 place for {garden}")
+    coop.sign_up(coop.bo, 1)
+    tab.set_network(:ok)
+    wait(5s)
+    expect tab.screen().contains("That shift is full.") and offered_to(coop.cy).signed_up == 0
+  })
+}
+
+test "a family still sees its shift once the day is over, and that it was cancelled"
+    with test_tabs {
+  play(() => {
+    coop = Coop()
+    coop.sign_up(coop.bo, 1)
+    wait_until("2027-03-07T12:00:00Z")
+    tab = coop.bo.open_tab("/")
+    expect tab.is_visible("No shifts are coming up.") and tab.is_visible("3 hours signed up for.")
+    expect tab.texts(css(".shifts li"))
+      == ["Garden on Sat, Mar 6 9:00 AM · 3 hours Signed up for 1 place"]
+    coop.cancel()
+    wait(5s)
+    expect tab.texts(css(".shifts li")) == ["Garden on Sat, Mar 6 9:00 AM · 3 hours Cancelled"]
+    expect tab.is_visible("0 hours signed up for.")
   })
 }

@@ -22,3 +22,7 @@ pub fn short_day(day: time.Date) -> Text {
 }
 
 pub fn shift_name(slot: Slot) -> Text { "{slot.job.label} on {short_day(slot.day)}" }
+
+pub fn places_free(free: Int) -> Text {
+  if free == 0 { "Full" } else { "{free.with_noun("place", "places")} free" }
+}

@@ -5,6 +5,7 @@ import router
 import /share/units { in_words }
 import /src/account
 import /src/requirements
+import /src/sign_ups { FamilyShifts }
 import /src/statements { FamilyTerm, Statement }
 import /src/terms { ListedTerm }
 import ../layout { Shell }
@@ -15,11 +16,13 @@ import ./entry_table { EntryTable }
 import ./giving_card { GivingCard }
 import ./help_card { HelpCard }
 import ./requirement_form { RequirementDialog }
+import ./shifts_card { ShiftsCard }
 import ./standing_card { BalanceNotice, StandingCard }
 import ./work_forms { LogDialog }
 
 view OwnFamilyScreen(edit term: Text? = none) at "/" in Shell {
   live found = await Server.statements.of_family(none, @term)
+  live offered = await Server.sign_ups.of_family(none, @term)
   live me = await Server.account.me()
 
   task leave_for_overview {
@@ -29,7 +32,7 @@ view OwnFamilyScreen(edit term: Text? = none) at "/" in Shell {
   }
 
   if @found is some(family) {
-    <FamilyView family={family} on.pick={@term = value}/>
+    <FamilyView family={family} offered={@offered} on.pick={@term = value}/>
   } else if not @me.is_coordinator {
     <h1>"Welcome"</h1>
     <Empty icon={icons.house}>
@@ -40,11 +43,12 @@ view OwnFamilyScreen(edit term: Text? = none) at "/" in Shell {
 
 view AnyFamilyScreen(id: Text, edit term: Text? = none) at "/families/{id}" in Shell {
   live found = await Server.statements.of_family(id, @term)
+  live offered = await Server.sign_ups.of_family(id, @term)
 
-  if @found is some(family) { <FamilyView family={family} on.pick={@term = value}/> }
+  if @found is some(family) { <FamilyView family={family} offered={@offered} on.pick={@term = value}/> }
 }
 
-view FamilyView(family: FamilyTerm, on.pick: Text) {
+view FamilyView(family: FamilyTerm, offered: FamilyShifts?, on.pick: Text) {
   <title>"{family.name} family"</title>
   if family.term is some(term) {
     <FamilyHeader family={family} term={term} on.pick={on.pick(value)}/>
@@ -55,6 +59,9 @@ view FamilyView(family: FamilyTerm, on.pick: Text) {
         term={term}
         is_before_help={statement.is_share_hidden and statement.request is not none}
       />
+      if offered is some(found) and not (term.is_closed and found.shifts.is_empty()) {
+        <ShiftsCard key={ledger_key(family, term)} offered={found}/>
+      }
       <div class="family-columns">
         <PoolCards
           key={ledger_key(family, term)}
