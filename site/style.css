@@ -71,6 +71,7 @@ nav .badge { background: var(--primary); color: var(--primary-foreground) }
 .shifts .list > li { flex-wrap: wrap; align-items: center; overflow-wrap: anywhere }
 .shifts .list > li > div:first-child { flex: 1 1 10rem }
 .shifts .list small { white-space: normal }
+.chooser > select { flex: 1 1 10rem; width: auto }
 .places { flex: none }
 .places > button:not(:first-child)[aria-pressed=true] { background: var(--primary); color: var(--primary-foreground) }
 @media (max-width: 40rem) {

@@ -7,11 +7,19 @@ import ./access { Viewer }
 import ./entries
 import ./ledger { Ledger }
 import ./pool { Pool }
+import ./schedule { Shift }
+import ./sign_ups
 import ./state { State }
 import ./statements { Standing }
 import ./terms { ListedTerm }
 
-pub data FamilyLine { key id: Text, name: Text, has_asked: Bool, standing: Standing }
+pub data FamilyLine {
+  key id: Text,
+  name: Text,
+  has_asked: Bool,
+  standing: Standing,
+  signed_up: Hours,
+}
 
 pub FamilyLine is fields.Fields
 
@@ -45,7 +53,9 @@ pub fn overview_of(db: State, viewer: Viewer, term_id: Str) -> TermOverview {
   term = terms.with_id(db, term_id)
   ledgers = access.all_ledgers(db, viewer, term.id)
   whole = Pool(ledgers)
-  lines = ledgers.map(((id, row)) => line_for(db, viewer, term, id, row, whole.share_of(id)))
+  posted = db.shifts_in(term.id)
+  lines =
+    ledgers.map(((id, row)) => line_for(db, viewer, term, id, row, whole.share_of(id), posted))
   prove every line in lines { line.standing.is_true_of(db, term_id, line.id) }
   TermOverview { term, families: lines.sorted_by(line => unicode.name_key(line.name)) }
 }
@@ -57,6 +67,7 @@ fn line_for(
   id: Str,
   row: Ledger,
   covered: Hours,
+  posted: [(Text, Shift)],
 ) -> FamilyLine {
   claim if succeeds {
     result.id == id and result.standing.follows_from(row, term.plan.rate, covered.units)
@@ -70,6 +81,7 @@ fn line_for(
     name: access.family_of(db, viewer, id).name,
     has_asked: row.request is not none,
     standing: statements.standing_of(term, row, logged, covered),
+    signed_up: sign_ups.hours_of(viewer, posted, id),
   }
 }
 

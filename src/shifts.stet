@@ -2,21 +2,30 @@
 import calls { Edit, Seen }
 import fields
 import time
+import unicode
 import server/backend { Now, Staff, Tx }
+import ./access
 import ./rows { TermPlan }
 import ./schedule { Shift, ShiftPlan, Stage }
+import ./sign_ups { SignUp }
 import ./state { State }
 import ./terms { ListedTerm }
 
 // Only a coordinator may see this.
-pub data ListedShift { key id: Text, plan: ShiftPlan, stage: Stage, revision: Int }
+pub data ListedShift { key id: Text, plan: ShiftPlan, held: Int, stage: Stage, revision: Int }
 
 pub ListedShift is fields.Fields
 
 pub data TermShifts { term: ListedTerm, shifts: List<ListedShift> }
 
 pub fn listed(id: Str, shift: Shift) -> ListedShift {
-  ListedShift { id, plan: shift.plan, stage: shift.stage, revision: shift.revision }
+  ListedShift {
+    id,
+    plan: shift.plan,
+    held: shift.held(),
+    stage: shift.stage,
+    revision: shift.revision,
+  }
 }
 
 // This is none if the school has no terms.
@@ -25,11 +34,25 @@ export query of_term(_: Staff, now: Now, db: State, term_id: Text?) -> TermShift
   TermShifts { shifts: db.shifts_in(term.id).map(((id, shift)) => listed(id, shift)), term }
 }
 
-pub data ShiftSheet { shift: ListedShift, term: ListedTerm }
+pub data SheetLine { key id: Text, name: Text, sign_up: SignUp }
 
-export query sheet(_: Staff, db: State, id: Text) -> ShiftSheet {
+// This has a line for every family in the term, in the order of their names.
+pub data ShiftSheet { shift: ListedShift, term: ListedTerm, families: List<SheetLine> }
+
+export query sheet(staff: Staff, db: State, id: Text) -> ShiftSheet {
+  viewer = access.coordinator(db, staff)
   shift = db.shift(id)
-  ShiftSheet { shift: listed(id, shift), term: terms.with_id(db, shift.term_id) }
+  lines = access.all_ledgers(db, viewer, shift.term_id).map(((family_id, _)) => SheetLine {
+    id: family_id,
+    name: access.family_of(db, viewer, family_id).name,
+    sign_up: sign_ups.shown(viewer, id, shift, family_id),
+  })
+
+  ShiftSheet {
+    shift: listed(id, shift),
+    term: terms.with_id(db, shift.term_id),
+    families: lines.sorted_by(line => unicode.name_key(line.name)),
+  }
 }
 
 // Returns the new shifts' ids, soonest first.
@@ -65,7 +88,9 @@ export mutation update(_: Staff, edit db: State, id: Text, change: Edit<ShiftPla
   plan = change.over(saved.plan)
   check_in_term(plan.slot.day, db.open_term(saved.term_id).plan, field: "slot.day")
   if saved.held() > 0 and plan.slot != saved.plan.slot {
-    fail calls.invalid("Families hold places in this shift, so only its note and places can change.")
+    fail calls.invalid(
+      "Families hold places in this shift, so only its note and places can change."
+    )
   }
 
   if plan.places < saved.held() {

@@ -24,12 +24,12 @@ test "a weekly shift makes a separate one for each week, up to and including the
     tab.click("Post")
     expect tab.is_visible("Posted 5 shifts.")
     expect table_rows(tab) == [
-      "Classroom Tue, Mar 2 8:30 AM 2.5 2 Posted",
-      "Garden Sat, Mar 6 9:00 AM 3 3 Posted",
-      "Classroom Tue, Mar 9 8:30 AM 2.5 2 Posted",
-      "Classroom Tue, Mar 16 8:30 AM 2.5 2 Posted",
-      "Classroom Tue, Mar 23 8:30 AM 2.5 2 Posted",
-      "Classroom Tue, Mar 30 8:30 AM 2.5 2 Posted",
+      "Classroom Tue, Mar 2 8:30 AM 2.5 0 of 2 Posted",
+      "Garden Sat, Mar 6 9:00 AM 3 0 of 3 Posted",
+      "Classroom Tue, Mar 9 8:30 AM 2.5 0 of 2 Posted",
+      "Classroom Tue, Mar 16 8:30 AM 2.5 0 of 2 Posted",
+      "Classroom Tue, Mar 23 8:30 AM 2.5 0 of 2 Posted",
+      "Classroom Tue, Mar 30 8:30 AM 2.5 0 of 2 Posted",
     ]
 
     tab.click("Classroom on Tue, Mar 16")

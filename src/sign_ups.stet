@@ -44,11 +44,10 @@ export query of_family(
   term = try terms.chosen_or_current(db, term_id, now)
   _ = try access.find_ledger(db, viewer, term.id, id)
 
-  all = db.shifts_in(term.id)
-    .map(((shift_id, shift)) => { offered(viewer, now, term.is_closed, shift_id, shift, id) })
-
+  posted = db.shifts_in(term.id)
+  all = posted.map(((shift_id, shift)) => offered(viewer, now, term.is_closed, shift_id, shift, id))
   FamilyShifts {
-    signed_up: all.sum(it => hours_signed_up(it.sign_up.slot, it.stage, it.sign_up.places)),
+    signed_up: hours_of(viewer, posted, id),
     shifts: all.filter(it => it.sign_up.places > 0 or (it.stage is :planned and not it.is_past)),
   }
 }
@@ -72,8 +71,12 @@ fn offered(
   }
 }
 
-pub fn hours_signed_up(slot: Slot, stage: Stage, places: Places) -> Hours {
-  if stage is :planned { Hours(slot.length) * places } else { 0 }
+// The hours that a family has signed up for, which count toward nothing.
+pub fn hours_of(viewer: Viewer, posted: [(Text, Shift)], family_id: Str) -> Hours {
+  Hours.units(posted.sum(((_, shift)) => {
+    places = access.places_of(viewer, shift, family_id)
+    if shift.stage is :planned { shift.plan.slot.length.units * places } else { 0 }
+  }))
 }
 
 // Changes are made one at a time, so if two families want the last place, the second finds it gone.

@@ -4,7 +4,7 @@ import test_tabs { BrowserTab, css }
 import server/scenarios { wait }
 import ./account { joined }
 import ./main { play }
-import ./test_school { day, fall, figures, standing }
+import ./test_school { day, fall, figures, standing, table_rows }
 import ./test_shifts { Coop, gardening, offered_to, post_in, wait_until }
 import ./families
 import ./shifts
@@ -201,5 +201,40 @@ test "a family still sees its shift once the day is over, and that it was cancel
     wait(5s)
     expect tab.texts(css(".shifts li")) == ["Garden on Sat, Mar 6 9:00 AM · 3 hours Cancelled"]
     expect tab.is_visible("0 hours signed up for.")
+  })
+}
+
+// ## A coordinator's screens
+
+test "the overview has each family's hours signed up for, in that term" with test_tabs {
+  play(() => {
+    coop = Coop()
+    coop.sign_up(coop.ann, 2)
+    coop.sign_up(coop.bo, 1)
+    expect table_rows(coop.school.cora.open_tab("/families")) == [
+      "Alder 10 8 – – 2 $60 6",
+      "Birch 10 4 – – 6 $180 3",
+      "Cedar 10 0 – – 10 $300 –",
+      "Dogwood 10 0 – – 10 $300 –",
+    ]
+
+    expect coop.school.add_term(fall()).overview().families.all(line => line.signed_up == 0)
+  })
+}
+
+test "a coordinator sees who signed up, and does so for a family with no account" with test_tabs {
+  play(() => {
+    coop = Coop()
+    coop.sign_up(coop.ann, 2)
+    tab = coop.school.cora.open_tab("/shifts/{coop.garden}")
+    tab.type("Sign up a family", "Dogwood")
+    tab.click("Give it a place")
+    expect tab.texts(css(".sign-ups a")) == ["Alder", "Dogwood"]
+    expect tab.is_visible("3 of 3 places held") and not tab.is_visible("Give it a place")
+    tab.click("None for Alder")
+    tab.click("2 places for Dogwood")
+    expect coop.school.overview().families.map(line => line.signed_up) == [0, 0, 0, 6]
+    tab.click("Dogwood")
+    expect tab.is_visible("6 hours signed up for.")
   })
 }

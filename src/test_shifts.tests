@@ -6,7 +6,7 @@ import ./families
 import ./people { invited }
 import ./schedule { Places, ShiftPlan, Slot }
 import ./shifts { ListedShift, ShiftSheet }
-import ./sign_ups { FamilyShifts, SignUp }
+import ./sign_ups { FamilyShifts }
 import ./test_school { School, day }
 
 // Spring requires 10 hours at $30. Alder (Ann and Al) has 8 approved, Birch (Bo) 4, and Cedar (Cy)
@@ -69,7 +69,9 @@ pub fn Coop.edit_shift(self, make_edit: fn(edit ShiftPlan)) {
   _ = @school.cora.send(Server.shifts.update(@garden, Edit.of(was, plan)))
 }
 
-pub fn Coop.cancel(self) { @school.cora.send(Server.shifts.cancel(Seen.of(@sheet().shift))) }
+pub fn Coop.cancel(self) {
+  @school.cora.send(Server.shifts.cancel(Seen.of(@sheet().shift)))
+}
 
 pub fn Coop.sign_up(self, parent: TestClient, places: Places) {
   seen = offered_to(parent).shifts.first_where(it => it.sign_up.shift_id == @garden)?.sign_up
@@ -78,8 +80,7 @@ pub fn Coop.sign_up(self, parent: TestClient, places: Places) {
 
 // This works even if the sender isn't shown the shift.
 pub fn Coop.set_places(self, sender: TestClient, family_id: Str, places: Places) {
-  offered = @school.cora.send(Server.sign_ups.of_family(Text(family_id), none))?.shifts else []
-  seen = offered.first_where(it => it.sign_up.shift_id == @garden)?.sign_up
-    else SignUp { shift_id: @garden, family_id, slot: gardening().slot, places: 0 }
+  seen = @sheet().families.first_where(line => line.id == family_id)?.sign_up
+    else panic("it isn't in the term")
   sender.send(Server.sign_ups.set(Seen.of(seen), places))
 }

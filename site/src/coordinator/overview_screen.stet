@@ -44,7 +44,7 @@ view Totals(shown: TermOverview) {
   </dl>
 }
 
-fn columns_for(is_closed: Bool) -> List<data_table.Column> {
+fn columns_for(shown: TermOverview) -> List<data_table.Column> {
   var columns: List<data_table.Column> = [
     column("name", "Family", cell_class: "card-top"),
     column("standing.required", "Required", cell_class: "wide-only"),
@@ -55,12 +55,16 @@ fn columns_for(is_closed: Bool) -> List<data_table.Column> {
     column("standing.fee", "Fee"),
   ]
 
-  if is_closed { columns.push(column("payment", "Payment", has_data: false)) }
+  if shown.families.any(family => family.signed_up > 0) {
+    columns.push(column("signed_up", "Signed up for"))
+  }
+
+  if shown.term.is_closed { columns.push(column("payment", "Payment", has_data: false)) }
   columns
 }
 
 view FamilyTable(shown: TermOverview) {
-  live columns = columns_for(shown.term.is_closed)
+  live columns = columns_for(shown)
   live table = data_table.table(shown.families, family => family.id, @columns, default_sort: "name")
 
   <DataTable
@@ -82,6 +86,7 @@ view FamilyTable(shown: TermOverview) {
         "standing.given" => "{unless_zero(standing.given)}"
         "standing.covered" => "{unless_zero(standing.covered)}"
         "standing.remaining" => "{unless_zero(standing.remaining)}"
+        "signed_up" => "{unless_zero(family.signed_up)}"
         "payment" => <PaymentCell key={shown.term.id} family={family} term_id={shown.term.id}/>
         else => if standing.fee > 0 { <strong>{dollars(standing.fee)}</strong> } else { "–" }
       }

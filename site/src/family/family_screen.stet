@@ -45,7 +45,9 @@ view AnyFamilyScreen(id: Text, edit term: Text? = none) at "/families/{id}" in S
   live found = await Server.statements.of_family(id, @term)
   live offered = await Server.sign_ups.of_family(id, @term)
 
-  if @found is some(family) { <FamilyView family={family} offered={@offered} on.pick={@term = value}/> }
+  if @found is some(family) {
+    <FamilyView family={family} offered={@offered} on.pick={@term = value}/>
+  }
 }
 
 view FamilyView(family: FamilyTerm, offered: FamilyShifts?, on.pick: Text) {

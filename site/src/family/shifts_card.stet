@@ -22,7 +22,9 @@ pub view ShiftsCard(offered: FamilyShifts) {
         "Hours count once attendance is taken, so there's no need to log them."
       </p>
     }
-    if @coming.is_empty() { <p class="muted">"No shifts are coming up."</p> } else {
+    if @coming.is_empty() {
+      <p class="muted">"No shifts are coming up."</p>
+    } else {
       <ShiftList shifts={@coming} kind="coming"/>
     }
     if not @earlier.is_empty() {
@@ -47,7 +49,8 @@ view ShiftList(shifts: List<OfferedShift>, kind: Str) {
 // A coming shift that the family has places in is never left out, since it may have been cancelled.
 fn first_few(shifts: [OfferedShift]) -> List<OfferedShift> {
   end = min(shown_at_first, shifts.size)
-  shifts[..end].list() + shifts[end..].filter(shift => shift.sign_up.places > 0 and not shift.is_past)
+  shifts[..end].list()
+    + shifts[end..].filter(shift => shift.sign_up.places > 0 and not shift.is_past)
 }
 
 view ShiftRow(shift: OfferedShift) {
@@ -71,7 +74,9 @@ view ShiftRow(shift: OfferedShift) {
     } else if shift.stage is :cancelled {
       <span class="status danger">"Cancelled"</span>
     } else if shift.sign_up.places > 0 {
-      <span class="status">"Signed up for {shift.sign_up.places.with_noun("place", "places")}"</span>
+      <span class="status">
+        "Signed up for {shift.sign_up.places.with_noun("place", "places")}"
+      </span>
     }
   </li>
 }

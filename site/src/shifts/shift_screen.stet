@@ -8,6 +8,7 @@ import ../layout { Shell }
 import ../wording { shift_name }
 import ./shift_forms { ShiftEditor }
 import ./shifts_screen { StageLabel }
+import ./sign_ups_card { SignUpsCard }
 
 view ShiftScreen(id: Text) at "/shifts/{id}" in Shell {
   live sheet = await Server.shifts.sheet(id)
@@ -26,6 +27,7 @@ view ShiftScreen(id: Text) at "/shifts/{id}" in Shell {
     if not @sheet.term.is_closed { <ShiftButtons sheet={@sheet}/> }
   </header>
   if not @plan.note.is_blank() { <blockquote>{@plan.note}</blockquote> }
+  <SignUpsCard sheet={@sheet}/>
 }
 
 view ShiftButtons(sheet: ShiftSheet) {
@@ -37,7 +39,7 @@ view ShiftButtons(sheet: ShiftSheet) {
 
     if await dialog.confirm(
       "Cancel {shift_name(sheet.shift.plan.slot)}?",
-      "This can't be undone.",
+      "This can't be undone. Families that hold places will see it marked as cancelled.",
       accept: "Yes, cancel it",
       decline: "Keep it",
       is_destructive: true,
@@ -50,5 +52,7 @@ view ShiftButtons(sheet: ShiftSheet) {
     <button on.click={cancel()}>"Cancel shift"</button>
     <button on.click={@is_editing = true}>"Edit"</button>
   }
-  if @is_editing { <ShiftEditor shift={sheet.shift} on.close={@is_editing = false}/> }
+  if @is_editing {
+    <ShiftEditor shift={sheet.shift} on.close={@is_editing = false}/>
+  }
 }

@@ -1,7 +1,7 @@
 // Every shift in a term, for a coordinator.
-import extra/data_table { DataTable, column }
 import icons { Icon }
 import locale
+import extra/data_table { DataTable, column }
 import /share/units { figure }
 import /src/shifts { ListedShift }
 import /src/terms { ListedTerm }
@@ -44,7 +44,7 @@ view ShiftTable(listed: List<ListedShift>) {
     column("plan.slot.day", "Day"),
     column("plan.slot.start", "Starts"),
     column("plan.slot.length", "Hours"),
-    column("plan.places", "Places"),
+    column("held", "Places held"),
     column("stage", "Status", sortable: false, cell_class: "wrap", searchable: false),
   ]
   live table = data_table.table(listed, shift => shift.id, @columns, default_sort: "plan.slot.day")
@@ -57,7 +57,7 @@ view ShiftTable(listed: List<ListedShift>) {
         "plan.slot.day" => "{short_day(slot.day)}"
         "plan.slot.start" => "{locale.time(slot.start)}"
         "plan.slot.length" => "{figure(slot.length)}"
-        "plan.places" => "{shift.plan.places}"
+        "held" => "{shift.held} of {shift.plan.places}"
         else => <StageLabel shift={shift}/>
       }
     }
