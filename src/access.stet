@@ -8,7 +8,7 @@ import /share/units { Hours }
 import ./ledger { Ledger }
 import ./pool { Pool }
 import ./roles
-import ./rows { Entry, Family }
+import ./rows { Entry, Family, credit_id }
 import ./schedule { Places, Shift, has_ended_everywhere }
 import ./state { State }
 
@@ -100,6 +100,12 @@ pub fn places_of(who: Viewer, shift: Shift, family_id: Str) -> Places {
 
   if not who.may_see(family_id) { fail calls.not_found() }
   shift.places_of(family_id)
+}
+
+// Returns none if the shift doesn't credit the family, or if the viewer may not see that.
+pub fn credit_of(db: State, who: Viewer, shift_id: Str, family_id: Str) -> Entry? {
+  stored = try db.entries.get(credit_id(shift_id, family_id))
+  who.open(stored)
 }
 
 pub fn Viewer.may_sign_up_for(self, day: time.Date, now: Moment) -> Bool {

@@ -308,7 +308,8 @@ fn set_up_users(name: Str) -> Customer {
     staff_only: [
       "/_calls/people/*", "/_calls/families/*", "/_calls/review/*", "/_calls/payments/*", "/fees/*",
       "/_calls/closing/*", "/_calls/requirements/*", "/_calls/overview/*", "/_calls/shifts/*",
-      "/_calls/gifts/give_back", "/_calls/terms/add", "/_calls/terms/update",
+      "/_calls/attendance/*", "/_calls/gifts/give_back", "/_calls/terms/add",
+      "/_calls/terms/update",
     ],
     refused: [(signed_out, "/_calls/account/me")],
     leavers: [(leaver, admin.new_call(Server.people.set_disabled(leaver_id, true)))],

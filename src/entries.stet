@@ -18,6 +18,7 @@ pub data ShownEntry {
   verdict: Verdict = :waiting,
   decided_by: Text = "",
   reason: Text = "",
+  is_credited: Bool = false,
 }
 
 pub Verdict is fields.Fields
@@ -31,6 +32,7 @@ pub fn shown(db: State, id: Str, entry: Entry) -> ShownEntry {
       ..waiting,
       verdict: :approved,
       decided_by: account.name_of(db, user_id),
+      is_credited: entry.is_credited(),
     }
     :sent_back(user_id, reason) => ShownEntry {
       ..waiting,
@@ -85,6 +87,7 @@ export mutation remove(user: User, edit db: State, seen: Seen<ShownEntry>) {
 
 fn changeable(db: State, viewer: Viewer, id: Str) -> (Text, Entry) {
   (family_id, entry) = access.own_entry(db, viewer, id)
+  check_not_credited(entry)
   if entry.is_approved() {
     fail calls.invalid(
       "Those hours have been approved. To change them, ask the coordinator to undo that."
@@ -94,15 +97,27 @@ fn changeable(db: State, viewer: Viewer, id: Str) -> (Text, Entry) {
   (family_id, entry)
 }
 
+pub fn check_not_credited(entry: Entry) {
+  if entry.is_credited() {
+    fail calls.invalid(
+      "Those hours were credited from a shift. They change only if its attendance is corrected."
+    )
+  }
+}
+
 // The server doesn't know the school's time zone, so it takes any day that has begun somewhere.
 const furthest_ahead_of_utc = 14h
+
+pub fn has_begun_somewhere(day: time.Date, now: Moment) -> Bool {
+  day <= time.date(now + furthest_ahead_of_utc)
+}
 
 fn check_day(day: time.Date, plan: TermPlan, now: Moment) {
   if not (plan.first_day <= day <= plan.last_day) {
     fail calls.invalid("That day isn't in {plan.name}.", field: "day")
   }
 
-  if day > time.date(now + furthest_ahead_of_utc) {
+  if not has_begun_somewhere(day, now) {
     fail calls.invalid("Log these hours once you've worked them.", field: "day")
   }
 }

@@ -31,7 +31,7 @@ pub fn all_waiting(db: State, viewer: Viewer) -> List<QueuedEntry> {
   var waiting = List<QueuedEntry>()
 
   // By family. Its past terms are read once, and only if it has hours waiting.
-  var repeated = Map<Text, Set<Shift>>()
+  var repeated = Map<Text, Set<DayAndJob>>()
   for term in terms.newest_first(db).filter(it => not it.is_closed) {
     for (family_id, family) in db.families.all().to_list() {
       logged = entries.of_family(db, viewer, term.id, family_id)
@@ -52,18 +52,18 @@ pub fn all_waiting(db: State, viewer: Viewer) -> List<QueuedEntry> {
   waiting
 }
 
-type Shift = (time.Date, Job)
+type DayAndJob = (time.Date, Job)
 
 // Two parents may each log the same morning. They may also both have worked it, so this only warns.
 // It looks in every term, since hours stay in theirs when its dates change.
-fn logged_twice(db: State, viewer: Viewer, family_id: Str) -> Set<Shift> {
-  var seen = Set<Shift>(), repeated = Set<Shift>()
+fn logged_twice(db: State, viewer: Viewer, family_id: Str) -> Set<DayAndJob> {
+  var seen = Set<DayAndJob>(), repeated = Set<DayAndJob>()
   for term_id in db.terms.all().keys() {
     for (_, entry) in access.entries_of(db, viewer, term_id, family_id) {
       if entry.status is :sent_back(_, _) { continue }
-      shift = (entry.work.day, entry.work.job)
-      if seen.has(shift) { repeated.add(shift) }
-      seen.add(shift)
+      worked = (entry.work.day, entry.work.job)
+      if seen.has(worked) { repeated.add(worked) }
+      seen.add(worked)
     }
   }
 
@@ -115,6 +115,7 @@ fn decide(edit db: State, staff: Staff, seen: Seen<ShownEntry>, status: Status) 
   id = seen.value.id
   (family_id, saved) = access.entry_of(db, viewer, id)
   _ = db.open_term(saved.term_id)
+  entries.check_not_credited(saved)
   seen.check_unchanged(entries.shown(db, id, saved))
 
   decided = Entry { ..saved, status }

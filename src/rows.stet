@@ -50,8 +50,21 @@ pub Work is fields.Fields
 
 pub type Status = waiting | approved(user_id: Text) | sent_back(user_id: Text, reason: Reason)
 
-// `logged_by` is the parent who last logged or edited it.
-pub data Entry { term_id: Text, work: Work, logged_by: Text, status: Status = :waiting }
+// `logged_by` is the parent who last logged or edited it. If a shift credited it, it's the
+// coordinator who last set its hours.
+pub data Entry {
+  term_id: Text,
+  work: Work,
+  logged_by: Text,
+  status: Status = :waiting,
+  shift_id: Text? = none,
+}
+
+// The id of the hours that a shift credits to a family. There's only the one, so a shift can't
+// credit a family twice, and it tells that family nothing about who else was credited.
+pub fn credit_id(shift_id: Str, family_id: Str) -> Text { "{shift_id}-{family_id}" }
+
+pub fn Entry.is_credited(self) -> Bool { @shift_id is not none }
 
 pub fn Entry.is_approved(self) -> Bool { @status is :approved(_) }
 

@@ -39,6 +39,7 @@ fn is_same_work(old_row: Private<Entry>?, new_row: Private<Entry>?) -> Bool {
     and was.term_id == now.term_id
     and was.work == now.work
     and was.logged_by == now.logged_by
+    and was.shift_id == now.shift_id
 }
 
 fn status_of(row: Private<Entry>?) -> Status? { inside(try row)?.status }
@@ -47,6 +48,7 @@ fn changes_only_own_work(before: State, after: State, user_id: Str) -> Bool {
   home = before.homes.get(user_id)
   after.entries.all_changes(before.entries, (_, old_row, new_row) => {
     is_same_work(old_row, new_row)
+      or is_credit(old_row, new_row)
       or ((old_row is none or old_row?.owner == home)
         and (new_row is none or new_row?.owner == home))
   })
@@ -58,12 +60,14 @@ fn decides_nothing(before: State, after: State) -> Bool {
   })
 }
 
-// Only hours that are being sent for approval take a name, so a decision never changes one.
+// Only hours that are being sent for approval or credited take a name, so a decision never changes
+// one.
 fn is_logged_by(before: State, after: State, user_id: Str) -> Bool {
   after.entries.all_changes(before.entries, (_, old_row, new_row) => {
     new_row is none
       or is_same_work(old_row, new_row)
-      or (logger_of(new_row) == user_id and status_of(new_row) is some(:waiting))
+      or (logger_of(new_row) == user_id
+        and (status_of(new_row) is some(:waiting) or is_credit(old_row, new_row)))
   })
 }
 
@@ -84,7 +88,9 @@ fn names_only(status: Status?, user_id: Str) -> Bool {
 
 fn keeps_approved_work(before: State, after: State) -> Bool {
   after.entries.all_changes(before.entries, (_, old_row, new_row) => {
-    status_of(old_row) is not some(:approved(_)) or is_same_work(old_row, new_row)
+    status_of(old_row) is not some(:approved(_))
+      or is_same_work(old_row, new_row)
+      or is_credit(old_row, new_row)
   })
 }
 

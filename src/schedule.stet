@@ -19,7 +19,7 @@ pub data Slot { day: time.Date, start: time.TimeOfDay, length: Length, job: Job 
 // Everyone at the school may see this.
 pub data ShiftPlan { slot: Slot, note: Note, places: PlacesOffered }
 
-pub type Stage = planned | cancelled
+pub type Stage = planned | attended | cancelled
 
 pub Slot is fields.Fields
 pub ShiftPlan is fields.Fields

@@ -47,6 +47,14 @@ fn keeps_every_shift(before: State, after: State) -> Bool {
   })
 }
 
+fn keeps_attended_shifts(before: State, after: State) -> Bool {
+  after.shifts.all_changes(before.shifts, (_, old_row, new_row) => {
+    (some(was), some(now)) = (old_row, new_row) else return true
+    (was.stage is :planned and now.stage is :planned)
+      or (now.stage is not :planned and now.plan == was.plan and now.sign_ups == was.sign_ups)
+  })
+}
+
 fn keeps_cancelled_shifts(before: State, after: State) -> Bool {
   after.shifts.all_old_rows(before.shifts, was => was.stage is not :cancelled)
 }
@@ -54,5 +62,45 @@ fn keeps_cancelled_shifts(before: State, after: State) -> Bool {
 fn keeps_closed_shifts(before: State, after: State) -> Bool {
   after.shifts.all_changes(before.shifts, (_, _, now) => {
     now is some(shift) and not before.is_closed(shift.term_id)
+  })
+}
+
+// ## Credited hours
+
+fn shift_of(row: Private<Entry>?) -> Text? { inside(try row)?.shift_id }
+
+// Whether a change is to credited hours alone. Some rules on logged hours let those off, since
+// `credits_only_by_attendance` covers them.
+fn is_credit(old_row: Private<Entry>?, new_row: Private<Entry>?) -> Bool {
+  (old_row is none or shift_of(old_row) is not none)
+    and (new_row is none or shift_of(new_row) is not none)
+}
+
+fn credits_only_by_attendance(before: State, after: State) -> Bool {
+  after.entries.all_changes(before.entries, (id, old_row, new_row) => {
+    (shift_of(old_row) is none and shift_of(new_row) is none)
+      or (is_from_saved_attendance(before, after, id, old_row)
+        and is_from_saved_attendance(before, after, id, new_row))
+  })
+}
+
+// Whether the row, if there is one, is its family's credit for a shift whose attendance was saved
+// in this change.
+fn is_from_saved_attendance(before: State, after: State, id: Str, row: Private<Entry>?) -> Bool {
+  stored = row else return true
+  entry = inside(stored) else return false
+  shift_id = entry.shift_id else return false
+  shift = after.shifts.get(shift_id) else return false
+  shift.stage is :attended
+    and before.shifts.get(shift_id)?.revision != shift.revision
+    and id == credit_id(shift_id, stored.owner)
+    and entry.is_approved()
+    and entry.term_id == shift.term_id
+    and (entry.work.day, entry.work.job) == (shift.plan.slot.day, shift.plan.slot.job)
+}
+
+fn cancels_with_no_credits(before: State, after: State) -> Bool {
+  after.shifts.all_changes(before.shifts, (id, _, now) => {
+    now?.stage is not some(:cancelled) or not after.has_credits(id)
   })
 }

@@ -84,7 +84,7 @@ export mutation post(
 }
 
 export mutation update(_: Staff, edit db: State, id: Text, change: Edit<ShiftPlan>) -> ShiftPlan {
-  saved = db.open_shift(id)
+  saved = db.planned_shift(id)
   plan = change.over(saved.plan)
   check_in_term(plan.slot.day, db.open_term(saved.term_id).plan, field: "slot.day")
   if saved.held() > 0 and plan.slot != saved.plan.slot {
@@ -105,6 +105,10 @@ export mutation cancel(_: Staff, edit db: State, seen: Seen<ListedShift>) {
   id = seen.value.id
   saved = db.open_shift(id)
   seen.check_unchanged(listed(id, saved))
+  if db.has_credits(id) {
+    fail calls.invalid("That shift has credited hours. Correct its attendance to nobody first.")
+  }
+
   db.revise_shift(id, Shift { ..saved, stage: :cancelled })
 }
 

@@ -83,7 +83,7 @@ pub fn hours_of(viewer: Viewer, posted: [(Text, Shift)], family_id: Str) -> Hour
 export mutation set(user: User, now: Now, edit db: State, seen: Seen<SignUp>, places: Places) {
   viewer = access.viewer(db, user)
   (id, family_id) = (seen.value.shift_id, seen.value.family_id)
-  saved = db.open_shift(id)
+  saved = db.planned_shift(id)
   _ = access.ledger_of(db, viewer, saved.term_id, family_id)
   if not viewer.may_sign_up_for(saved.plan.slot.day, now) {
     fail calls.invalid("That shift is over, so only a coordinator can change its places.")

@@ -11,7 +11,7 @@ import server/saved_state
 import server/store
 import ./ledger { Ledger, Requirement, are_among }
 import ./roles { Role }
-import ./rows { Entry, Family, Status, Term, TermPlan, UserName }
+import ./rows { Entry, Family, Status, Term, TermPlan, UserName, credit_id }
 import ./schedule { Shift, has_ended_everywhere }
 
 pub type State {
@@ -33,7 +33,8 @@ pub State is store.Tables
 
 pub data EntryIndexes {
   ledger: store.Index<(Text, Text)>,
-  waiting: store.Index<Text>,  // by term
+  waiting: store.Index<Text>,   // by term
+  credited: store.Index<Text>,  // by shift
 }
 
 pub EntryIndexes is store.Indexes<Text, Private<Entry>> {
@@ -41,6 +42,7 @@ pub EntryIndexes is store.Indexes<Text, Private<Entry>> {
     @ledger.add((stored.read_for_index(@ledger).term_id, stored.owner))
     entry = stored.read_for_index(@waiting)
     if entry.status is :waiting { @waiting.add(entry.term_id) }
+    if stored.read_for_index(@credited).shift_id is some(shift_id) { @credited.add(shift_id) }
   }
 }
 
@@ -97,7 +99,7 @@ pub State is saved_state.Stored {
     proved require kept_terms_apart
 
     kept_own_work = tx.keeps_rule(
-      "only a family's own parents log, change or remove its hours",
+      "only a family's own parents log, change or remove its hours, unless a shift credits them",
       changes_only_own_work(before, after, tx.user_id),
     )
     proved require kept_own_work
@@ -121,7 +123,7 @@ pub State is saved_state.Stored {
     proved require kept_decider
 
     kept_approved = tx.keeps_rule(
-      "approved hours can't be changed or removed",
+      "logged hours that are approved can't be changed or removed",
       keeps_approved_work(before, after),
     )
     proved require kept_approved
@@ -202,6 +204,24 @@ pub State is saved_state.Stored {
       keeps_held_slots(before, after),
     )
     proved require kept_slots
+
+    kept_attended = tx.keeps_rule(
+      "once attendance is taken, a shift and its places stay as they were",
+      keeps_attended_shifts(before, after),
+    )
+    proved require kept_attended
+
+    kept_credits = tx.keeps_rule(
+      "credited hours change only as a shift's attendance is saved, and once for each family",
+      credits_only_by_attendance(before, after),
+    )
+    proved require kept_credits
+
+    kept_uncredited = tx.keeps_rule(
+      "a shift is cancelled only while it credits nobody",
+      cancels_with_no_credits(before, after),
+    )
+    proved require kept_uncredited
 
     kept_cancelled =
       tx.keeps_rule("a shift is cancelled for good", keeps_cancelled_shifts(before, after))
@@ -295,6 +315,23 @@ pub fn State.open_shift(self, id: Str) -> Shift {
   _ = @open_term(shift.term_id)
   if shift.stage is :cancelled { fail calls.invalid("That shift has been cancelled.") }
   shift
+}
+
+// Returns a shift whose plan and places can still be changed.
+pub fn State.planned_shift(self, id: Str) -> Shift {
+  shift = @open_shift(id)
+  if shift.stage is :attended {
+    fail calls.invalid("Attendance has been taken for that shift.")
+  }
+
+  shift
+}
+
+pub fn State.has_credits(self, shift_id: Str) -> Bool {
+  // The rule and the mutation both call this, so only this claim would notice a mistake in it.
+  claim result or every id: Text { shift_of(@entries.row(id)) != shift_id }
+
+  @entries.count_by(it => it.credited, shift_id) > 0
 }
 
 // The soonest of a term's shifts that these dates would leave out.

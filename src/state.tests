@@ -382,3 +382,84 @@ test "while any place is held, a shift can't be moved" {
   before = with_shift(held_by("alder", places))
   expect is_allowed("cora", before, db => db.revise_shift("garden", moved)) == may
 }
+
+fn attended_shift() -> Shift { Shift { ..garden_shift(), stage: :attended } }
+
+test "once attendance is taken, a shift and its places stay as they were" {
+  changed = each(garden_shift(), held_by("alder", 1, attended_shift()), Shift {
+    ..garden_shift("2027-03-07"),
+    stage: :attended,
+  })
+
+  expect not is_allowed(
+    "cora",
+    with_shift(attended_shift()),
+    db => db.revise_shift("garden", changed),
+  )
+}
+
+fn garden_credit(hours: rows.HoursWorked = 3, by: Str = "cora") -> Entry {
+  work = Work { ..work_of(hours, "2027-03-06"), job: :garden }
+  Entry { term_id: "spring", work, logged_by: by, status: :approved(by), shift_id: "garden" }
+}
+
+// This keeps the Alders' total true.
+fn put_credit(edit db: State, entry: Entry?, id: Str = "garden-alder") {
+  if entry is some(kept) {
+    db.entries.put(id, Private("alder", kept))
+  } else {
+    db.entries.remove(id)
+  }
+
+  approved = alders_ledger().approved + (entry?.approved_hours() else 0)
+  db.put_ledger("spring", "alder", Ledger { ..alders_ledger(), approved })
+}
+
+fn after_a_credit() -> State {
+  var db = with_shift(attended_shift())
+  put_credit(edit db, garden_credit())
+  db
+}
+
+test "only a coordinator credits hours, in their own name, as the shift's attendance says" {
+  credit = garden_credit()
+  (user_id, entry, id, may) = each(
+    ("cora", copy credit, "garden-alder", true),
+    ("ann", garden_credit(by: "ann"), "garden-alder", false),
+    ("cora", Entry { ..credit, logged_by: "dee" }, "garden-alder", false),
+    ("cora", Entry { ..credit, status: :approved("dee") }, "garden-alder", false),
+    ("cora", Entry { ..credit, status: :waiting }, "garden-alder", false),
+    ("cora", Entry { ..credit, shift_id: none }, "garden-alder", false),
+    ("cora", Entry { ..credit, work: Work { ..credit.work, job: :snacks } }, "garden-alder", false),
+    (
+      "cora",
+      Entry { ..credit, work: Work { ..credit.work, day: day("2027-03-07") } },
+      "garden-alder",
+      false,
+    ),
+    ("cora", copy credit, "again", false),
+    ("cora", copy credit, "waiting", false),
+  )
+
+  expect may == is_allowed(user_id, with_shift(), db => {
+    db.revise_shift("garden", attended_shift())
+    put_credit(edit db, entry, id)
+  })
+}
+
+test "credited hours change only by correcting the attendance" {
+  (is_corrected, entry) = (each(false, true), each(none, some(garden_credit(2))))
+  expect is_corrected == is_allowed("cora", after_a_credit(), db => {
+    if is_corrected { db.revise_shift("garden", attended_shift()) }
+    put_credit(edit db, entry)
+  })
+
+  undone = Entry { ..garden_credit(), status: :waiting }
+  expect not is_allowed("cora", after_a_credit(), db => put_credit(edit db, undone))
+}
+
+test "a shift is cancelled only while it credits nobody" {
+  (before, may) = each((with_shift(attended_shift()), true), (after_a_credit(), false))
+  cancelled = Shift { ..garden_shift(), stage: :cancelled }
+  expect is_allowed("cora", before, db => db.revise_shift("garden", cancelled)) == may
+}

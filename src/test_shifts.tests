@@ -1,9 +1,11 @@
 // The school that the scenes about shifts play in. A scene starts on Monday, March 1, 2027.
-import calls { Edit, Seen }
+import calls { Edit, ExportCall, Seen }
 import time
 import server/scenarios { TestClient, wait }
+import ./attendance { Credit }
 import ./families
 import ./people { invited }
+import ./rows { HoursWorked }
 import ./schedule { Places, ShiftPlan, Slot }
 import ./shifts { ListedShift, ShiftSheet }
 import ./sign_ups { FamilyShifts }
@@ -32,6 +34,22 @@ pub fn Coop.new() -> Coop {
   _ = (school.work(ann, 8), school.work(bo, 4))
   garden = post_in(school, gardening())
   Coop { school, ann, al, bo, cy, alder, birch, cedar, dogwood, garden }
+}
+
+// Alder holds two places in the garden shift, and Birch the third.
+pub fn Coop.signed_up() -> Coop {
+  coop = Coop()
+  coop.sign_up(coop.ann, 2)
+  coop.sign_up(coop.bo, 1)
+  coop
+}
+
+// Birch didn't come, and Cedar and Dogwood did.
+pub fn Coop.attended() -> Coop {
+  coop = Coop.signed_up()
+  wait_until("2027-03-06T18:00:00Z")
+  coop.credit([(coop.alder, 6), (coop.cedar, 2.5), (coop.dogwood, 3)])
+  coop
 }
 
 pub fn clock(text: Str) -> time.TimeOfDay {
@@ -84,3 +102,11 @@ pub fn Coop.set_places(self, sender: TestClient, family_id: Str, places: Places)
     else panic("it isn't in the term")
   sender.send(Server.sign_ups.set(Seen.of(seen), places))
 }
+
+// The call that would save this list, from a screen that's opened now.
+pub fn Coop.saving(self, list: [(Text, HoursWorked)]) -> ExportCall<()> {
+  credits = list.map(((family_id, hours)) => Credit { family_id, hours })
+  Server.attendance.save(Seen.of(@sheet().shift), credits)
+}
+
+pub fn Coop.credit(self, list: [(Text, HoursWorked)]) { @school.cora.send(@saving(list)) }

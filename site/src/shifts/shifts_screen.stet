@@ -76,6 +76,7 @@ view NameCell(shift: ListedShift) {
 pub view StageLabel(shift: ListedShift) {
   match shift.stage {
     :planned => <span class="status">"Posted"</span>
+    :attended => <span class="status success">"Attendance taken"</span>
     :cancelled => <span class="status danger">"Cancelled"</span>
   }
 }

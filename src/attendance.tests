@@ -1,0 +1,170 @@
+import calls { Edit, Seen }
+import tasks
+import server/scenarios { kill, start }
+import ./entries
+import ./families
+import ./main { play }
+import ./people { invited }
+import ./review
+import ./test_school { fall, standing, statement }
+import ./test_shifts { Coop, gardening, post_in, wait_until }
+
+with scenarios
+
+fn approved(coop: Coop) -> List<Hours> { coop.school.standings().map(it => it.approved) }
+
+test "attendance can be taken once the day has begun somewhere, and credits who came" {
+  play(() => {
+    coop = Coop.signed_up()
+    wait_until("2027-03-05T09:59:00Z")
+    expect coop.credit([]) fails e and e.message == "Take attendance once the shift's day has come."
+    wait_until("2027-03-05T10:00:00Z")
+    saving = coop.saving([(coop.alder, 6), (coop.cedar, 2.5), (coop.dogwood, 3)])
+    coop.school.cora.send(saving)
+    expect coop.school.cora.send(saving) fails e and e.code == "changed_elsewhere"
+
+    expect coop.school.standings().map(it => (it.approved, it.spare, it.fee))
+      == [(14, 4, 0), (4, 0, 180), (2.5, 0, 225), (3, 0, 210)]
+    expect coop.school.overview().families.all(line => line.signed_up == 0)
+    expect coop.school.cora.send(Server.review.queue()).is_empty()
+    expect coop.sheet().families.map(line => line.sign_up.places) == [2, 1, 0, 0]
+    expect statement(coop.cy).entries.map(it => (it.work.day, it.work.job, it.is_credited))
+      == [(gardening().slot.day, :garden, true)]
+  })
+}
+
+test "after attendance, nothing but a correction changes the hours, the places or the shift" {
+  play(() => {
+    coop = Coop.attended()
+    cora = coop.school.cora
+    entry = statement(coop.ann).entries.first_where(it => it.is_credited) else panic("it was")
+    for reply in [
+      coop.ann.post_call(Server.entries.update(entry.id, Edit.of(entry.work, entry.work))),
+      coop.ann.post_call(Server.entries.remove(Seen.of(entry))),
+      cora.post_call(Server.review.undo(Seen.of(entry))),
+      cora.post_call(Server.review.send_back(Seen.of(entry), "No")),
+      cora.post_call(Server.review.approve(Seen.of(entry))),
+      cora.post_call(Server.review.approve_all(Seen.of([entry]))),
+    ] {
+      expect reply.contains("Those hours were credited from a shift")
+    }
+
+    taken = "Attendance has been taken for that shift."
+    expect coop.sign_up(coop.ann, 0) fails e and e.message == taken
+    expect coop.set_places(cora, coop.alder, 0) fails e and e.message == taken
+    expect coop.edit_shift(plan => { plan.note = "Thanks" }) fails e and e.message == taken
+    expect coop.cancel() fails e and e.message.contains("has credited hours")
+    expect coop.ann.send(coop.saving([])) fails e and e.kind is :forbidden
+
+    coop.credit([])
+    coop.cancel()
+    expect coop.credit([(coop.alder, 6)]) fails e and e.message.contains("cancelled")
+    expect approved(coop) == [8, 4, 0, 0]
+  })
+}
+
+test "a correction that takes away hours which a gift rests on saves nothing" {
+  play(() => {
+    coop = Coop.attended()
+    coop.school.give(coop.ann, 3)
+    coop.school.ask(coop.bo)
+    (dee, _) = invited("dee", :coordinator)
+    stale = coop.saving([(coop.alder, 6)])
+    others: List<(Text, HoursWorked)> = [(coop.birch, 3), (coop.cedar, 2.5), (coop.dogwood, 3)]
+    expect coop.credit(others + [(coop.alder, 4.75)]) fails e and e.message.contains("Alder")
+    expect coop.credit(others) fails e and e.message.contains("Alder")
+    expect approved(coop) == [14, 4, 2.5, 3]
+
+    coop.credit(others + [(coop.alder, 5)])
+    expect coop.school.standings()[..2].map(it => (it.approved, it.spare, it.covered, it.fee))
+      == [(13, 0, 0, 0), (7, 0, 3, 0)]
+    expect standing(coop.bo).fee == 90 and statement(coop.bo).is_share_hidden
+    expect dee.send(stale) fails e and e.code == "changed_elsewhere"
+  })
+}
+
+type Change = note | places_swapped | places_and_back
+
+test "a save is refused if the shift or its sign-ups have changed, even if they were changed back" {
+  change = each(Change.note, Change.places_swapped, Change.places_and_back)
+  play(() => {
+    coop = Coop.signed_up()
+    wait_until("2027-03-06T12:00:00Z")
+    stale = coop.saving([(coop.alder, 6)])
+    if change is :note {
+      coop.edit_shift(plan => { plan.note = "Rain" })
+    } else {
+      coop.sign_up(coop.bo, 0)
+      coop.sign_up(if change is :places_swapped { coop.cy } else { coop.bo }, 1)
+    }
+
+    expect coop.school.cora.send(stale) fails e and e.code == "changed_elsewhere"
+  })
+}
+
+test "a list can't have a family twice, or one that isn't in the term" {
+  play(() => {
+    earlier = Coop.before_fall()
+    elm = earlier.school.cora.send(Server.families.add("Elm"))
+    expect earlier.credit([(earlier.alder, 1), (earlier.alder, 2)]) fails e
+      and e.message == "A family can only be listed once."
+    expect earlier.credit([(earlier.alder, 1), (each(elm, "nobody"), 2)]) fails e
+      and e.message == "That family isn't in this term."
+    expect approved(earlier) == [0, 0, 0, 0]
+  })
+}
+
+fn Coop.before_fall() -> Coop {
+  coop = Coop()
+  school = coop.school.add_term(fall())
+  Coop { ..coop, garden: post_in(school, gardening("2026-12-05")), school }
+}
+
+test "a shift that's posted for a past day can credit a family with no account at once" {
+  play(() => {
+    coop = Coop()
+    past = Coop { ..coop, garden: post_in(coop.school, gardening("2027-02-20")) }
+    past.credit([(coop.dogwood, 3)])
+    expect approved(coop) == [8, 4, 0, 3]
+  })
+}
+
+test "credited hours name the coordinator who last set them" {
+  play(() => {
+    coop = Coop.attended()
+    invited("dee", :coordinator).0.send(coop.saving([(coop.alder, 6), (coop.cedar, 3)]))
+    for (parent, name) in [(coop.ann, "Coordinator"), (coop.cy, "dee")] {
+      expect statement(parent).entries.filter(it => it.is_credited).map(it => it.decided_by)
+        == [name]
+    }
+  })
+}
+
+test "of two coordinators who save at once, one is refused, and the other's list stands" {
+  play(() => {
+    coop = Coop.attended()
+    requests = [
+      coop.school.cora.new_call(coop.saving([(coop.alder, 1), (coop.birch, 1)])),
+      invited("dee", :coordinator).0.new_call(coop.saving([(coop.birch, 2), (coop.cedar, 2)])),
+    ]
+
+    replies = simulate(only: [], () => tasks.map_index(2, i => requests[i].send()))
+    expect replies.count(reply => reply.status() == 200) == 1
+    expected: List<Hours> = if replies[0].status() == 200 { [9, 5, 0, 0] } else { [8, 6, 2, 0] }
+    expect approved(coop) == expected
+  })
+}
+
+test "a save credits once, even if the server crashes or its disk fails" {
+  play(() => {
+    coop = Coop()
+    past = Coop { ..coop, garden: post_in(coop.school, gardening("2027-02-20")) }
+    same_call = coop.school.cora.with_header("idempotency-key", "attendance")
+    saving = past.saving([(coop.alder, 6), (coop.dogwood, 3)])
+    _ = simulate(() => same_call.post_call(saving))
+    same_call.send(saving)
+    kill()
+    start([])
+    expect approved(coop) == [14, 4, 0, 3]
+  })
+}
