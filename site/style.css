@@ -71,6 +71,9 @@ nav .badge { background: var(--primary); color: var(--primary-foreground) }
 .shifts .list > li { flex-wrap: wrap; align-items: center; overflow-wrap: anywhere }
 .shifts .list > li > div:first-child { flex: 1 1 10rem }
 .shifts .list small { white-space: normal }
+.sheet-cards { align-items: start; --column-width: 22rem }
+.attendee { display: grid; grid-template-columns: minmax(0, 1fr) 5rem auto; align-items: center; gap: 0.25rem 0.5rem }
+.attendee > .field-error { grid-column: 1 / -1; order: 1 }
 .chooser > select { flex: 1 1 10rem; width: auto }
 .places { flex: none }
 .places > button:not(:first-child)[aria-pressed=true] { background: var(--primary); color: var(--primary-foreground) }

@@ -1,12 +1,14 @@
 import calls { Edit, Seen }
 import tasks
-import server/scenarios { kill, start }
+import test_tabs { BrowserTab, css }
+import server/scenarios { kill, start, wait }
 import ./entries
 import ./families
 import ./main { play }
 import ./people { invited }
 import ./review
-import ./test_school { fall, standing, statement }
+import ./rows { Work }
+import ./test_school { fall, figures, standing, statement, table_rows, winter, work_of }
 import ./test_shifts { Coop, gardening, post_in, wait_until }
 
 with scenarios
@@ -166,5 +168,147 @@ test "a save credits once, even if the server crashes or its disk fails" {
     kill()
     start([])
     expect approved(coop) == [14, 4, 0, 3]
+  })
+}
+
+// ## The list
+
+fn open_list(coop: Coop, button: Str = "Take attendance") -> BrowserTab {
+  tab = coop.school.cora.open_tab("/shifts/{coop.garden}")
+  tab.click(button)
+  tab
+}
+
+// Each row, as in "[x] Alder 6".
+fn list_on(tab: BrowserTab) -> List<Text> {
+  tab.texts(css(".attendee label")).map(label => {
+    name = label.cut(' ').0
+    "[{if tab.is_checked(name) { "x" } else { " " }}] {label} {tab.value("Hours for {name}")}"
+  })
+}
+
+fn add_to_list(tab: BrowserTab, name: Str) {
+  tab.type("Add a family", name)
+  tab.click("Add")
+}
+
+test "the list starts with who signed up, and a correction with what was saved" with test_tabs {
+  play(() => {
+    coop = Coop.signed_up()
+    early = coop.school.cora.open_tab("/shifts/{coop.garden}")
+    expect not early.is_visible("Take attendance")
+    early.close()  // A scene takes any tab that's open for days to be stuck in a loop.
+    wait_until("2027-03-06T18:00:00Z")
+    tab = open_list(coop)
+    expect list_on(tab) == ["[x] Alder 6", "[x] Birch 3"]
+    tab.click("Birch")
+    for name in ["Cedar", "Dogwood"] { add_to_list(tab, name) }
+    for typed in ["24.25", "0", "1.1"] {
+      tab.type("Hours for Cedar", typed)
+      tab.click("Save attendance")
+      expect tab.is_visible("Enter up to 24 hours, to the quarter hour, such as 1.5.")
+    }
+
+    tab.type("Hours for Cedar", "2.5")
+    tab.click("Save attendance")
+    expect tab.texts(css(".attendance li"))
+      == ["Alder 6 hours", "Cedar 2.5 hours", "Dogwood 3 hours"]
+    expect tab.texts(css(".sign-ups li")) == ["Alder 2 places", "Birch 1 place"]
+    expect not tab.is_visible("Cancel shift") and not tab.is_visible("Edit")
+
+    tab.click("Correct attendance")
+    expect list_on(tab) == ["[x] Alder 6", "[ ] Birch 3", "[x] Cedar 2.5", "[x] Dogwood 3"]
+    for name in ["Alder", "Cedar", "Dogwood"] { tab.click(name) }
+    tab.click("Save attendance")
+    expect tab.is_visible("Nobody was credited.") and tab.is_visible("Cancel shift")
+    expect approved(coop) == [8, 4, 0, 0]
+  })
+}
+
+test "credited hours say so on the family's page, and have no menu" with test_tabs {
+  play(() => {
+    coop = Coop.attended()
+    tab = each(coop.ann, coop.school.cora).open_tab("/families/{coop.alder}")
+    expect table_rows(tab)[0] == "Garden Mar 6 6 – Credited from a shift, by Coordinator"
+    expect figures(tab) == ["10", "14", "0", "$0"] and tab.is_visible("0 hours signed up for.")
+    expect not tab.is_visible("Actions for 6 hours on Mar 6") and tab.count(css(".places")) == 0
+  })
+}
+
+test "a list that's out of date is refused however often it's saved, until it's started again"
+    with test_tabs {
+  play(() => {
+    coop = Coop.attended()
+    tab = open_list(coop, "Correct attendance")
+    invited("dee", :coordinator).0.send(coop.saving([(coop.alder, 5), (coop.birch, 3)]))
+    wait(5s)
+    for _ in 0..2 { tab.click("Save attendance") }
+    expect tab.screen().contains("so nothing was saved") and approved(coop) == [13, 7, 0, 0]
+    tab.click("Start again")
+    expect list_on(tab) == ["[x] Alder 5", "[x] Birch 3"]
+    tab.type("Hours for Birch", "2")
+    tab.click("Save attendance")
+    expect approved(coop) == [13, 6, 0, 0]
+  })
+}
+
+fn garden_work(date: Str = "2027-03-06") -> Work { Work { ..work_of(3, date), job: :garden } }
+
+test "a family that has logged that day and job is flagged and unticked, and can still be credited"
+    with test_tabs {
+  (work, verdict, row) = each(
+    (garden_work(), entries.Verdict.waiting, "[ ] Birch Already logged 3"),
+    (garden_work(), entries.Verdict.approved, "[ ] Birch Already logged 3"),
+    (garden_work(), entries.Verdict.sent_back, "[x] Birch 3"),
+    (garden_work("2027-03-05"), entries.Verdict.waiting, "[x] Birch 3"),
+    (work_of(3, "2027-03-06"), entries.Verdict.waiting, "[x] Birch 3"),
+  )
+
+  play(() => {
+    coop = Coop.signed_up()
+    wait_until("2027-03-06T18:00:00Z")
+    seen = Seen.of(coop.bo.send(Server.entries.log(coop.school.term_id, work)))
+    if verdict is :approved { coop.school.cora.send(Server.review.approve(seen)) }
+    if verdict is :sent_back { coop.school.cora.send(Server.review.send_back(seen, "No")) }
+    tab = open_list(coop)
+    expect list_on(tab) == ["[x] Alder 6", row]
+    if not tab.is_checked("Birch") { tab.click("Birch") }
+    tab.click("Save attendance")
+    expect standing(coop.bo).approved == if verdict is :approved { 10 } else { 7 }
+    tab.click("Correct attendance")
+    expect list_on(tab) == ["[x] Alder 6", row.replace("[ ]", "[x]")]
+  })
+}
+
+test "so is one that logged it in a closed term, and is added by hand" with test_tabs {
+  play(() => {
+    coop = Coop()
+    earlier = coop.school.add_term(fall())
+    logged = coop.cy.send(Server.entries.log(earlier.term_id, garden_work("2026-12-05")))
+    earlier.cora.send(Server.review.approve(Seen.of(logged)))
+    earlier.end_on("2026-11-30")
+    earlier.close()
+    school = earlier.add_term(rows.TermPlan {
+      ..winter("2026-12-01"),
+      last_day: test_school.day("2026-12-31"),
+    })
+
+    tab = open_list(Coop { ..coop, garden: post_in(school, gardening("2026-12-05")) })
+    for name in ["Cedar", "Dogwood"] { add_to_list(tab, name) }
+    expect list_on(tab) == ["[ ] Cedar Already logged 3", "[x] Dogwood 3"]
+  })
+}
+
+test "the queue warns of hours that are logged after they were credited" {
+  play(() => {
+    coop = Coop.signed_up()
+    wait_until("2027-03-06T18:00:00Z")
+    coop.credit([(coop.birch, 3)])
+    for parent in [coop.bo, coop.cy] {
+      _ = parent.send(Server.entries.log(coop.school.term_id, garden_work()))
+    }
+
+    expect coop.school.cora.send(Server.review.queue()).map(it => (it.family, it.may_be_duplicate))
+      == [("Birch", true), ("Cedar", false)]
   })
 }

@@ -4,9 +4,10 @@ import fields
 import time
 import unicode
 import server/backend { Now, Staff, Tx }
-import ./access
-import ./rows { TermPlan }
-import ./schedule { Shift, ShiftPlan, Stage }
+import ./access { Viewer }
+import ./entries
+import ./rows { HoursWorked, TermPlan }
+import ./schedule { Shift, ShiftPlan, Slot, Stage }
 import ./sign_ups { SignUp }
 import ./state { State }
 import ./terms { ListedTerm }
@@ -34,25 +35,51 @@ export query of_term(_: Staff, now: Now, db: State, term_id: Text?) -> TermShift
   TermShifts { shifts: db.shifts_in(term.id).map(((id, shift)) => listed(id, shift)), term }
 }
 
-pub data SheetLine { key id: Text, name: Text, sign_up: SignUp }
+// `has_logged` is whether the family has logged the shift's day and job itself.
+pub data SheetLine {
+  key id: Text,
+  name: Text,
+  sign_up: SignUp,
+  credited: HoursWorked?,
+  has_logged: Bool,
+}
 
 // This has a line for every family in the term, in the order of their names.
-pub data ShiftSheet { shift: ListedShift, term: ListedTerm, families: List<SheetLine> }
+pub data ShiftSheet {
+  shift: ListedShift,
+  term: ListedTerm,
+  has_begun: Bool,
+  families: List<SheetLine>,
+}
 
-export query sheet(staff: Staff, db: State, id: Text) -> ShiftSheet {
+export query sheet(staff: Staff, now: Now, db: State, id: Text) -> ShiftSheet {
   viewer = access.coordinator(db, staff)
   shift = db.shift(id)
   lines = access.all_ledgers(db, viewer, shift.term_id).map(((family_id, _)) => SheetLine {
     id: family_id,
     name: access.family_of(db, viewer, family_id).name,
     sign_up: sign_ups.shown(viewer, id, shift, family_id),
+    credited: access.credit_of(db, viewer, id, family_id)?.work.hours,
+    has_logged: has_logged(db, viewer, family_id, shift.plan.slot),
   })
 
   ShiftSheet {
     shift: listed(id, shift),
     term: terms.with_id(db, shift.term_id),
+    has_begun: entries.has_begun_somewhere(shift.plan.slot.day, now),
     families: lines.sorted_by(line => unicode.name_key(line.name)),
   }
+}
+
+// This looks in every term, since hours stay in theirs when its dates change.
+fn has_logged(db: State, viewer: Viewer, family_id: Str, slot: Slot) -> Bool {
+  db.terms.all().keys().any(term_id => {
+    access.entries_of(db, viewer, term_id, family_id).any(((_, entry)) => {
+      (entry.work.day, entry.work.job) == (slot.day, slot.job)
+        and not entry.is_credited()
+        and entry.status is not :sent_back(_, _)
+    })
+  })
 }
 
 // Returns the new shifts' ids, soonest first.

@@ -36,7 +36,7 @@ pub view EntryTable(logged: List<ShownEntry>, term: ListedTerm, family: FamilyTe
           "work.job" => <WorkCell work={entry.work}/>
           "work.day" => "{locale.date(entry.work.day, :month_and_day)}"
           "work.hours" => "{figure(entry.work.hours)}"
-          "logged_by" => "{entry.logged_by}"
+          "logged_by" => if entry.is_credited { "–" } else { "{entry.logged_by}" }
           "verdict" => <VerdictCell entry={entry}/>
           else => if not term.is_closed { <EntryMenu entry={entry} term={term} family={family}/> }
         }
@@ -50,6 +50,10 @@ view VerdictCell(entry: ShownEntry) {
   <div class="two-lines">
     match entry.verdict {
       :waiting => <span class="status warning">"Waiting"</span>
+      :approved if entry.is_credited => {
+        <span class="status success">"Credited"</span>
+        <small>"from a shift, by {entry.decided_by}"</small>
+      }
       :approved => {
         <span class="status success">"Approved"</span>
         <small>"by {entry.decided_by}"</small>
@@ -65,7 +69,7 @@ view VerdictCell(entry: ShownEntry) {
 view EntryMenu(entry: ShownEntry, term: ListedTerm, family: FamilyTerm) {
   live decision = calls.deciding_on(entry)
   live may_change = family.is_own and entry.verdict is not :approved
-  live may_undo = family.may_manage and entry.verdict is not :waiting
+  live may_undo = family.may_manage and entry.verdict is not :waiting and not entry.is_credited
   var is_editing = false
 
   action remove() {

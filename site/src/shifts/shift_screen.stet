@@ -6,6 +6,7 @@ import /share/units { in_words }
 import /src/shifts { ShiftSheet }
 import ../layout { Shell }
 import ../wording { shift_name }
+import ./attendance_card { AttendanceCard }
 import ./shift_forms { ShiftEditor }
 import ./shifts_screen { StageLabel }
 import ./sign_ups_card { SignUpsCard }
@@ -19,15 +20,18 @@ view ShiftScreen(id: Text) at "/shifts/{id}" in Shell {
   <header>
     <hgroup>
       <h1>{shift_name(@plan.slot)}</h1>
-      <p>
-        "{locale.time(@plan.slot.start)} · {in_words(@plan.slot.length)} · "
+      <p class="row">
+        <span>"{locale.time(@plan.slot.start)} · {in_words(@plan.slot.length)}"</span>
         <StageLabel shift={@sheet.shift}/>
       </p>
     </hgroup>
     if not @sheet.term.is_closed { <ShiftButtons sheet={@sheet}/> }
   </header>
   if not @plan.note.is_blank() { <blockquote>{@plan.note}</blockquote> }
-  <SignUpsCard sheet={@sheet}/>
+  <div class="columns sheet-cards">
+    <SignUpsCard sheet={@sheet}/>
+    if @sheet.shift.stage is not :cancelled { <AttendanceCard sheet={@sheet}/> }
+  </div>
 }
 
 view ShiftButtons(sheet: ShiftSheet) {
@@ -48,8 +52,10 @@ view ShiftButtons(sheet: ShiftSheet) {
     }
   }
 
-  if sheet.shift.stage is :planned {
+  if sheet.shift.stage is not :cancelled and sheet.families.all(line => line.credited is none) {
     <button on.click={cancel()}>"Cancel shift"</button>
+  }
+  if sheet.shift.stage is :planned {
     <button on.click={@is_editing = true}>"Edit"</button>
   }
   if @is_editing {
