@@ -14,6 +14,12 @@ export mutation close(staff: Staff, edit db: State, seen: Seen<TermOverview>) {
     fail calls.invalid("Some hours are still waiting. Approve them or send them back first.")
   }
 
+  if db.shift_awaiting_attendance(id) is some(shift) {
+    fail calls.invalid(
+      "{shift.name()} has places held and no attendance. Take it, or cancel the shift. Any others are under Shifts, in “Awaiting attendance”."
+    )
+  }
+
   seen.check_unchanged(overview.overview_of(db, access.coordinator(db, staff), id))
   db.terms.put(id, Term { ..term, is_closed: true })
 }

@@ -1,4 +1,5 @@
 import calls { Edit }
+import tasks
 import test_tabs
 import server/scenarios
 import ./entries
@@ -8,7 +9,9 @@ import ./ledger { Requirement }
 import ./main { play }
 import ./requirements
 import ./review
-import ./test_school { School, figures, standing, statement }
+import ./test_school { School, figures, standing, statement, table_rows }
+import ./test_shifts { Coop, gardening, offered_to, post_in }
+import ./sign_ups
 
 with scenarios
 
@@ -71,5 +74,81 @@ test "a term isn't closed while hours are waiting, or from a screen that's out o
     expect school.cora.send(Server.closing.close(earlier)) fails e and e.code == "changed_elsewhere"
     _ = school.log(ann, 1)
     expect school.close() fails e and e.message.contains("still waiting")
+  })
+}
+
+// ## Shifts
+
+test "a term isn't closed while shifts await attendance, and the coordinator can find them all"
+    with test_tabs {
+  play(() => {
+    coop = Coop.signed_up()
+    _ = post_in(coop.school, gardening("2027-02-13"))
+    past = Coop { ..coop, garden: post_in(coop.school, gardening("2027-02-20")) }
+    past.set_places(coop.school.cora, coop.dogwood, 1)
+    office = coop.school.cora.open_tab("/families")
+    office.click("Close term")
+    office.click("Yes, close")
+    expect office.screen().contains("Garden on February 20, 2027 at 9:00 has places held")
+
+    office.click("Shifts")
+    office.click("Awaiting attendance (2)")
+    expect table_rows(office) == [
+      "Garden Sat, Feb 20 9:00 AM 3 1 of 3 Awaiting attendance",
+      "Garden Sat, Mar 6 9:00 AM 3 3 of 3 Awaiting attendance",
+    ]
+
+    past.credit([])
+    expect coop.school.close() fails e and e.message.starts_with("Garden on March 6, 2027 at 9:00")
+    coop.cancel()
+    coop.school.end_on("2027-03-05")
+    coop.school.close()
+  })
+}
+
+test "nothing about a closed term's shifts can change, until it's reopened" with test_tabs {
+  play(() => {
+    coop = Coop.attended()
+    school = coop.school
+    school.give(coop.ann, 3)
+    school.ask(coop.bo)
+    coop.credit([(coop.alder, 5), (coop.birch, 3), (coop.cedar, 2.5), (coop.dogwood, 3)])
+    empty = Coop { ..coop, garden: post_in(school, gardening("2027-03-13")) }
+    school.close()
+    expect school.standings().map(it => it.fee) == [0, 0, 225, 210]
+
+    closed = "Spring has been closed, so its hours are final."
+    correction: List<(Text, rows.HoursWorked)> = [(coop.alder, 5), (coop.birch, 3), (coop.cedar, 3)]
+    expect post_in(school, gardening()) fails e and e.message == closed
+    expect coop.credit(correction) fails e and e.message == closed
+    expect empty.edit_shift(plan => { plan.places = 4 }) fails e and e.message == closed
+    expect empty.cancel() fails e and e.message == closed
+    expect empty.sign_up(coop.cy, 1) fails e and e.message == closed
+    expect empty.set_places(school.cora, coop.cedar, 1) fails e and e.message == closed
+    expect offered_to(coop.cy).shifts.map(shift => shift.may_change) == [false]
+    for path in ["/shifts", "/shifts/{coop.garden}", "/shifts/{empty.garden}"] {
+      tab = school.cora.open_tab(path)
+      for button in ["Post a shift", "Correct attendance", "Edit", "Give it a place"] {
+        expect not tab.is_visible(button)
+      }
+    }
+
+    school.reopen()
+    coop.credit(correction)
+    school.close()
+    expect school.standings().map(it => it.fee) == [0, 0, 210, 300]
+  })
+}
+
+test "of closing a term and signing up for one of its shifts at once, one is refused" {
+  play(() => {
+    coop = Coop()
+    requests = [
+      coop.school.cora.new_call(Server.closing.close(Seen.of(coop.school.overview()))),
+      coop.bo.new_call(Server.sign_ups.set(Seen.of(offered_to(coop.bo).shifts[0].sign_up), 1)),
+    ]
+
+    replies = simulate(only: [], () => tasks.map_index(2, i => requests[i].send()))
+    expect replies.map(reply => reply.status()).sorted() == [200, 400]
   })
 }

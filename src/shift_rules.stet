@@ -59,6 +59,12 @@ fn keeps_cancelled_shifts(before: State, after: State) -> Bool {
   after.shifts.all_old_rows(before.shifts, was => was.stage is not :cancelled)
 }
 
+fn closes_with_attendance_taken(before: State, after: State) -> Bool {
+  after.terms.all_changes(before.terms, (id, _, now) => {
+    now?.is_closed != true or after.shift_awaiting_attendance(id) is none
+  })
+}
+
 fn keeps_closed_shifts(before: State, after: State) -> Bool {
   after.shifts.all_changes(before.shifts, (_, _, now) => {
     now is some(shift) and not before.is_closed(shift.term_id)

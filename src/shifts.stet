@@ -13,7 +13,14 @@ import ./state { State }
 import ./terms { ListedTerm }
 
 // Only a coordinator may see this.
-pub data ListedShift { key id: Text, plan: ShiftPlan, held: Int, stage: Stage, revision: Int }
+pub data ListedShift {
+  key id: Text,
+  plan: ShiftPlan,
+  held: Int,
+  stage: Stage,
+  awaits_attendance: Bool,
+  revision: Int,
+}
 
 pub ListedShift is fields.Fields
 
@@ -25,6 +32,7 @@ pub fn listed(id: Str, shift: Shift) -> ListedShift {
     plan: shift.plan,
     held: shift.held(),
     stage: shift.stage,
+    awaits_attendance: shift.awaits_attendance(),
     revision: shift.revision,
   }
 }

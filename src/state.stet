@@ -227,6 +227,12 @@ pub State is saved_state.Stored {
       tx.keeps_rule("a shift is cancelled for good", keeps_cancelled_shifts(before, after))
     proved require kept_cancelled
 
+    kept_attendance = tx.keeps_rule(
+      "a term isn't closed while a shift has places held and no attendance",
+      closes_with_attendance_taken(before, after),
+    )
+    proved require kept_attendance
+
     kept_closed_shifts = tx.keeps_rule(
       "while a term is closed, nothing about its shifts can change",
       keeps_closed_shifts(before, after),
@@ -344,6 +350,18 @@ pub fn State.shift_left_out(self, term_id: Str, plan: TermPlan) -> Shift? {
   }
 
   @shifts_in(term_id).first_where(((_, shift)) => shift.is_left_out_of(plan))?.1
+}
+
+// The soonest of the shifts that keep a term from being closed.
+pub fn State.shift_awaiting_attendance(self, term_id: Str) -> Shift? {
+  // The rule and the mutation both call this, so only this claim would notice a mistake in it.
+  claim (result is none) == every id: Text {
+    if @shifts.row(id) is some(shift) and shift.term_id == term_id {
+      shift.stage is :cancelled | :attended or shift.held() <= 0
+    }
+  }
+
+  @shifts_in(term_id).first_where(((_, shift)) => shift.awaits_attendance())?.1
 }
 
 pub fn State.revise_shift(edit self, id: Str, take changed: Shift) {

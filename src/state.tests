@@ -398,6 +398,20 @@ test "once attendance is taken, a shift and its places stay as they were" {
   )
 }
 
+test "a term isn't closed while a shift has places held and no attendance" {
+  (places, stage, may) = each(
+    (1, Stage.planned, false),
+    (0, Stage.planned, true),
+    (1, Stage.attended, true),
+    (1, Stage.cancelled, true),
+  )
+
+  var before = with_shift(Shift { ..held_by("alder", places), stage })
+  before.entries.remove("waiting")
+  closed = Term { plan: spring(), is_closed: true }
+  expect is_allowed("cora", before, db => db.terms.put("spring", closed)) == may
+}
+
 fn garden_credit(hours: rows.HoursWorked = 3, by: Str = "cora") -> Entry {
   work = Work { ..work_of(hours, "2027-03-06"), job: :garden }
   Entry { term_id: "spring", work, logged_by: by, status: :approved(by), shift_id: "garden" }

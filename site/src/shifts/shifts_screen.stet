@@ -39,6 +39,9 @@ view PostButton(term: ListedTerm) {
 }
 
 view ShiftTable(listed: List<ListedShift>) {
+  var only_awaiting = false
+  live awaiting = listed.filter(shift => shift.awaits_attendance)
+  live shown = if @only_awaiting { @awaiting } else { listed }
   live columns = [
     column("plan.slot.job", "Work", cell_class: "card-top wrap", also_shows: ["plan.note"]),
     column("plan.slot.day", "Day"),
@@ -47,9 +50,17 @@ view ShiftTable(listed: List<ListedShift>) {
     column("held", "Places held"),
     column("stage", "Status", sortable: false, cell_class: "wrap", searchable: false),
   ]
-  live table = data_table.table(listed, shift => shift.id, @columns, default_sort: "plan.slot.day")
+  live table = data_table.table(@shown, shift => shift.id, @columns, default_sort: "plan.slot.day")
 
   <DataTable table={@table} label="Shifts" empty="There are no shifts to show.">
+    view filters() {
+      <div class="segmented" role="group" aria-label="Show">
+        <button aria-pressed={not @only_awaiting} on.click={@only_awaiting = false}>"All"</button>
+        <button aria-pressed={@only_awaiting} on.click={@only_awaiting = true}>
+          "Awaiting attendance ({@awaiting.size})"
+        </button>
+      </div>
+    }
     view cell(shift, field) {
       slot = shift.plan.slot
       match field {
@@ -75,6 +86,7 @@ view NameCell(shift: ListedShift) {
 
 pub view StageLabel(shift: ListedShift) {
   match shift.stage {
+    :planned if shift.awaits_attendance => <span class="status warning">"Awaiting attendance"</span>
     :planned => <span class="status">"Posted"</span>
     :attended => <span class="status success">"Attendance taken"</span>
     :cancelled => <span class="status danger">"Cancelled"</span>
