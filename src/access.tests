@@ -11,14 +11,17 @@ import ./main { play }
 import ./payments
 import ./people { invited }
 import ./rows { Note, TermPlan, Title, Work }
+import ./schedule { ShiftPlan }
 import ./statements
 import ./test_school { School, day, fall, spring, summer }
+import ./test_shifts { crediting, gardening, post_in, signing_up }
 import ./closing
 import ./entries
 import ./review
 import ./families
 import ./terms
 import ./requirements
+import ./shifts
 
 // This finds each export by itself, and fails if one lets a family see or change what's another's,
 // or use what's only for coordinators.
@@ -30,6 +33,9 @@ test "each route keeps users apart" with scenarios {
     // A term belongs to the whole school.
     :shared("/_calls/terms/list"),
     :shared_input("/*", "term_id"),
+    // So do its shifts and their places free. A test below checks that nothing else shows.
+    :shared_reply("/_calls/sign_ups/of_family"),
+    :shared_input("/_calls/sign_ups/set", "shift_id"),
   ])
 }
 
@@ -234,6 +240,40 @@ test "a family can't tell what another has paid" with scenarios {
   })
 }
 
+// The place is held by Cedar or by Dogwood, and the first world credits that family with 3 hours.
+test "a family can't tell who else signed up for a shift, or what it credited them" with scenarios {
+  set_time_limit(5m)
+  other_world = each(Outcome.no_attendance, Outcome.less, Outcome.nobody, Outcome.both)
+  two_worlds.run(play, worlds => {
+    (school, giver) = school_with_a_pool()
+    ((bo, birch), (cy, cedar)) = (school.family("Birch", "bo"), school.family("Cedar", "cy"))
+    dogwood = school.cora.send(Server.families.add("Dogwood"))
+    try_to_coordinate(school, bo)
+    id = post_in(school, gardening("2027-03-01"))
+    bo.send(signing_up(school, id, birch, 1))
+    _ = worlds.secretly_either(
+      owner: school.cora,
+      outsiders: [bo, giver],
+      () => {
+        reply = cy.post_call(signing_up(school, id, cedar, 1))
+        if other_world is :no_attendance { return reply }
+        school.cora.post_call(crediting(school, id, [(cedar, 3), (birch, 3)]))
+      },
+      () => {
+        reply = school.cora.post_call(signing_up(school, id, dogwood, 1))
+        school.cora.post_call(crediting(school, id, match other_world {
+          :no_attendance => return reply
+          :less => [(dogwood, 1), (birch, 3)]
+          :nobody => [(birch, 3)]
+          :both => [(cedar, 3), (dogwood, 3), (birch, 3)]
+        }))
+      },
+    )
+  })
+}
+
+type Outcome = no_attendance | less | nobody | both
+
 fn approve_queue(school: School) {
   queue = school.cora.send(Server.review.queue())
   school.cora.send(Server.review.approve_all(Seen.of(queue.map(queued => queued.entry))))
@@ -276,6 +316,26 @@ fn try_to_coordinate(school: School, parent: TestClient) {
   expect parent.send(Server.people.invite_again(someone)) fails e and e.kind is :forbidden
   expect parent.send(Server.closing.close(Seen.of(school.overview()))) fails e
     and e.kind is :forbidden
+  try_a_shift(school, parent)
+}
+
+// The shift is cancelled, so that it doesn't stop the term from being moved or closed.
+fn try_a_shift(school: School, parent: TestClient) {
+  plan = gardening("2027-05-01")
+  id = post_in(school, plan)
+  own = parent.send(Server.statements.of_family(none, none))?.family_id else panic("no family")
+  parent.send(signing_up(school, id, own, 1))
+  cancelling = Server.shifts.cancel(Seen.of(school.cora.send(Server.shifts.sheet(id)).shift))
+  for reply in [
+    parent.post_call(Server.shifts.post(school.term_id, plan, none)),
+    parent.post_call(Server.shifts.update(id, Edit.of(plan, plan))),
+    parent.post_call(crediting(school, id, [])),
+    parent.post_call(cancelling),
+  ] {
+    expect reply.status() == 403
+  }
+
+  school.cora.send(cancelling)
 }
 
 // Each set-up adds a term of its own, since the test may have edited the last one's as a
@@ -302,6 +362,7 @@ fn set_up_users(name: Str) -> Customer {
   school.give(user, 1)
   edit_and_remove_hours(school, user, note)
   correct_the_books(school, user, family_id, name)
+  work_shifts(school, user, family_id)
   Customer {
     people: [user],
     staff: [copy admin],
@@ -326,6 +387,22 @@ fn correct_the_books(school: School, parent: TestClient, family_id: Str, name: S
   cora.send(Server.gifts.give_back(term_id, family_id, gift_id))
   latecomer = cora.send(Server.families.add(Title.of("late {name}") else panic("that's short")))
   cora.send(Server.requirements.add_to_term(term_id, latecomer))
+}
+
+// This leaves a shift at each stage, and the family with a place in the one that's coming.
+fn work_shifts(school: School, parent: TestClient, family_id: Str) {
+  cora = school.cora
+  plan = gardening(school.work_day)
+  (attended, cancelled) = (post_in(school, plan), post_in(school, plan))
+  cora.send(crediting(school, attended, [(Text(family_id), 3)]))
+  cora.send(Server.shifts.cancel(Seen.of(cora.send(Server.shifts.sheet(cancelled)).shift)))
+
+  // A parent can only sign up in the current term, which both families are in.
+  current = cora.send(Server.shifts.of_term(none))?.term else panic("there's a term")
+  coming = gardening("{current.plan.last_day}")
+  id = post_in(School { ..school, term_id: current.id }, coming)
+  _ = cora.send(Server.shifts.update(id, Edit.of(coming, ShiftPlan { ..coming, places: 2 })))
+  parent.send(signing_up(school, id, family_id, 1))
 }
 
 // For a test that calls a coordinator's code with no server.

@@ -8,8 +8,12 @@ import ./main { play }
 import ./people { invited }
 import ./review
 import ./rows { Work }
+import ./sign_ups { SignUp }
 import ./test_school { fall, figures, standing, statement, table_rows, winter, work_of }
 import ./test_shifts { Coop, gardening, post_in, wait_until }
+import ./statements
+import ./terms
+import ./account
 
 with scenarios
 
@@ -168,6 +172,53 @@ test "a save credits once, even if the server crashes or its disk fails" {
     kill()
     start([])
     expect approved(coop) == [14, 4, 0, 3]
+  })
+}
+
+// The replies to each query that Bo may call, and to a change of places that's refused.
+fn sent_to_bo(coop: Coop) -> List<Text> {
+  seen = SignUp {
+    shift_id: coop.garden,
+    family_id: coop.birch,
+    slot: gardening("2027-03-07").slot,
+    places: 0,
+  }
+
+  [
+    coop.bo.post_call(Server.sign_ups.of_family(none, none)).body,
+    coop.bo.post_call(Server.statements.of_family(none, none)).body,
+    coop.bo.post_call(Server.terms.list()).body,
+    coop.bo.post_call(Server.account.me()).body,
+    coop.bo.post_call(Server.sign_ups.set(Seen.of(seen), 2)).body,
+  ]
+}
+
+test "a parent is sent the same, byte for byte, whoever else signed up or was credited" {
+  takes_part = each(false, true)
+  play(() => {
+    coop = Coop()
+    (cora, (dee, _)) = (coop.school.cora, invited("dee", :coordinator))
+    if takes_part { coop.sign_up(coop.bo, 1) }
+    coop.sign_up(coop.cy, 1)
+    before = sent_to_bo(coop)
+    coop.sign_up(coop.cy, 0)
+    coop.set_places(cora, coop.dogwood, 1)
+    expect sent_to_bo(coop) == before
+
+    wait_until("2027-03-06T18:00:00Z")
+    own: List<(Text, HoursWorked)> = if takes_part { [(coop.birch, 3)] } else { [] }
+    coop.credit(own + [(coop.dogwood, 3)])
+    after = sent_to_bo(coop)
+    lists: List<List<(Text, HoursWorked)>> = [
+      [(coop.dogwood, 1)],
+      [],
+      [(coop.cedar, 3)],
+      [(coop.cedar, 3), (coop.dogwood, 3)],
+    ]
+    for others in lists {
+      dee.send(coop.saving(others + own))
+      expect sent_to_bo(coop) == after
+    }
   })
 }
 

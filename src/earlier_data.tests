@@ -12,6 +12,8 @@ import ./entries
 import ./main { play_with_files }
 import ./terms
 import ./test_school { School, statement, table_rows, work_of }
+import ./test_shifts { crediting, gardening, post_in }
+import ./shifts
 
 with scenarios, test_tabs
 
@@ -76,5 +78,17 @@ test "hours that were already saved keep their name until they're next edited" {
     expect entry.work.hours == 20 and entry.logged_by == "ann"
     _ = al.send(Server.entries.update(entry.id, Edit.of(entry.work, work_of(3))))
     expect statement(al).entries[0].logged_by == "al"
+  })
+}
+
+test "it has no shifts and no credited hours, until a shift is posted and attended" {
+  play_on_earlier_data(() => {
+    (fall, bo) = (in_term("Fall", "2026-12-05"), signed_in("bo"))
+    expect fall.cora.send(Server.shifts.of_term(fall.term_id))?.shifts.size == 0
+    expect table_rows(bo.open_tab("/?term={fall.term_id}"))
+      == ["Classroom Sep 10 12 bo Approved by Coordinator"]
+    birch = copy fall.overview().families[1].id
+    fall.cora.send(crediting(fall, post_in(fall, gardening("2026-12-05")), [(birch, 3)]))
+    expect statement(bo, fall.term_id).standing.approved == 15
   })
 }

@@ -65,6 +65,17 @@ pub fn post_in(school: School, plan: ShiftPlan) -> Text {
   copy school.cora.send(Server.shifts.post(school.term_id, plan, none))[0]
 }
 
+// These two make a call as if from a screen that's opened now.
+pub fn signing_up(school: School, id: Str, family_id: Str, places: Places) -> ExportCall<()> {
+  line = school.cora.send(Server.shifts.sheet(id)).families.first_where(it => it.id == family_id)
+  Server.sign_ups.set(Seen.of(line?.sign_up else panic("it isn't in the term")), places)
+}
+
+pub fn crediting(school: School, id: Str, list: [(Text, HoursWorked)]) -> ExportCall<()> {
+  credits = list.map(((family_id, hours)) => Credit { family_id, hours })
+  Server.attendance.save(Seen.of(school.cora.send(Server.shifts.sheet(id)).shift), credits)
+}
+
 pub fn wait_until(moment: Str) {
   wait((time.parse(moment) else panic("that isn't a moment")) - Clock.now())
 }
@@ -98,15 +109,11 @@ pub fn Coop.sign_up(self, parent: TestClient, places: Places) {
 
 // This works even if the sender isn't shown the shift.
 pub fn Coop.set_places(self, sender: TestClient, family_id: Str, places: Places) {
-  seen = @sheet().families.first_where(line => line.id == family_id)?.sign_up
-    else panic("it isn't in the term")
-  sender.send(Server.sign_ups.set(Seen.of(seen), places))
+  sender.send(signing_up(@school, @garden, family_id, places))
 }
 
-// The call that would save this list, from a screen that's opened now.
 pub fn Coop.saving(self, list: [(Text, HoursWorked)]) -> ExportCall<()> {
-  credits = list.map(((family_id, hours)) => Credit { family_id, hours })
-  Server.attendance.save(Seen.of(@sheet().shift), credits)
+  crediting(@school, @garden, list)
 }
 
 pub fn Coop.credit(self, list: [(Text, HoursWorked)]) { @school.cora.send(@saving(list)) }
