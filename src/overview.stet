@@ -8,7 +8,6 @@ import ./entries
 import ./ledger { Ledger }
 import ./pool { Pool }
 import ./schedule { Shift }
-import ./sign_ups
 import ./state { State }
 import ./statements { Standing }
 import ./terms { ListedTerm }
@@ -81,7 +80,7 @@ fn line_for(
     name: access.family_of(db, viewer, id).name,
     has_asked: row.request is not none,
     standing: statements.standing_of(term, row, logged, covered),
-    signed_up: sign_ups.hours_of(viewer, posted, id),
+    signed_up: posted.sum(((_, shift)) => shift.hours_for(access.places_of(viewer, shift, id))),
   }
 }
 

@@ -1,9 +1,9 @@
-// Proves that what a parent is sent doesn't give away who else asked for help, or who gave. Each
-// proof compares two States that differ in other families' ledgers. Nothing calls this code.
+// Proves that what a parent is sent doesn't give away who else asked for help, gave or signed up.
+// Each proof compares two States that differ in what other families did. Nothing calls this code.
 import calls { Edit, Seen }
 import server/backend { Now, Tx, User }
 import server/private_rows { Private }
-import ./access { given_in, share_in }
+import ./access { Viewer, given_in, share_in }
 import ./account
 import ./entries { ShownEntry }
 import ./gifts
@@ -12,21 +12,22 @@ import ./ledger { HoursGiven, Ledger, Request }
 import ./pool { Pool }
 import ./roles
 import ./rows { Note, Work }
+import ./schedule { Places, Shift }
+import ./sign_ups { SignUp }
 import ./state { State }
 import ./statements
-import ./terms
+import ./terms { ListedTerm }
 
 // ## What a parent may know
 
-// The two States differ only in the ledgers of families that the user isn't in.
+// The two States differ only in their shifts, and the ledgers of families that the user isn't in.
 spec fn differ_only_in_other_ledgers(a: State, b: State, user_id: Str) -> Bool {
-  State { names, families, homes, terms: all_terms, entries: all_entries, ledgers, shifts } = a
+  State { names, families, homes, terms: all_terms, entries: all_entries, ledgers, shifts: _ } = a
   identical(names, b.names)
     and identical(families, b.families)
     and identical(homes, b.homes)
     and identical(all_terms, b.terms)
     and identical(all_entries, b.entries)
-    and identical(shifts, b.shifts)
     and (if homes.row(user_id) is some(home) {
       every term_id: Text {
         identical(ledgers.row((term_id, home)), b.ledgers.row((term_id, home)))
@@ -93,7 +94,7 @@ pub fn a_page_shows_only_the_total_and_the_share(
   proof_only(identical(from_a, from_b))
 }
 
-// These are the only other queries that a parent may call.
+// With the list of shifts, below, these are the only other queries that a parent may call.
 pub fn other_queries_show_nothing(a: State, b: State, user: User) -> ProofOnly<Bool> fails nothing {
   proved require differ_only_in_other_ledgers(a, b, user.id)
   claim result
@@ -105,7 +106,8 @@ pub fn other_queries_show_nothing(a: State, b: State, user: User) -> ProofOnly<B
 
 // ## Mutations
 
-// Each mutation by which a parent reaches a ledger or an entry. Add a case for any new one.
+// Each mutation by which a parent reaches a ledger or an entry, but for signing up, which is below.
+// Add a case for any new one.
 pub type ParentCall =
   | log(term_id: Text, work: Work)
   | update(id: Text, change: Edit<Work>)
@@ -222,4 +224,93 @@ proof fn same_gifts_make_the_same_total(a: State, b: State, term_id: Str) {
     == b.ledgers.entries().map(row => given_to(term_id, row))
   prove a.ledgers.entries().map(row => given_to(term_id, row)).sum()
     == b.ledgers.entries().map(row => given_to(term_id, row)).sum()
+}
+
+// ## Shifts
+
+// The two States may differ in any entries, and so in any attendance, in other families' ledgers,
+// and in who else holds a shift's places.
+spec fn differ_only_in_others_shifts(a: State, b: State, user_id: Str) -> Bool {
+  identical(a.families, b.families)
+    and identical(a.homes, b.homes)
+    and identical(a.terms, b.terms)
+    and (if a.homes.row(user_id) is some(home) {
+      (every term_id: Text {
+        identical(a.ledgers.row((term_id, home)), b.ledgers.row((term_id, home)))
+      }) and all_look_alike(a.shifts.entries(), b.shifts.entries(), home)
+    })
+}
+
+spec fn all_look_alike(a: [(Text, Shift)], b: [(Text, Shift)], home: Str) -> Bool {
+  a.size == b.size
+    and every i in 0..a.size { a[i].0 == b[i].0 and look_alike(a[i].1, b[i].1, home) }
+}
+
+spec fn look_alike(a: Shift, b: Shift, home: Str) -> Bool {
+  a.term_id == b.term_id
+    and identical(a.plan, b.plan)
+    and a.stage == b.stage
+    and a.free() == b.free()
+    and a.places_of(home) == b.places_of(home)
+}
+
+pub fn the_shifts_show_only_the_places_free(
+  a: State,
+  b: State,
+  user: User,
+  now: Now,
+  family_id: Text?,
+  term_id: Text?,
+) -> ProofOnly<Bool> fails nothing {
+  proved require not roles.is_coordinator(user.role) and differ_only_in_others_shifts(a, b, user.id)
+  claim result
+
+  // The prover has to be shown that the chosen term's shifts are offered alike.
+  viewer = access.viewer(a, user)
+  if viewer.family_id is some(home)
+      and outcome(() => terms.chosen_or_current(a, term_id, now)) is :replied(some(term)) {
+    proof offered_alike(a.shifts.entries(), b.shifts.entries(), viewer, now, term, home)
+    in_a = outcome(() => sign_ups.offered_in(a, viewer, now, term, home))
+    in_b = outcome(() => sign_ups.offered_in(b, access.viewer(b, user), now, term, home))
+    prove identical(in_a, in_b)
+  }
+
+  from_a = outcome(() => sign_ups.of_family(user, now, a, family_id, term_id))
+  from_b = outcome(() => sign_ups.of_family(user, now, b, family_id, term_id))
+  proof_only(identical(from_a, from_b))
+}
+
+proof fn offered_alike(
+  a: [(Text, Shift)],
+  b: [(Text, Shift)],
+  viewer: Viewer,
+  now: Moment,
+  term: ListedTerm,
+  home: Str,
+) {
+  require all_look_alike(a, b, home)
+  claim identical(
+    sign_ups.offered_from(a, viewer, now, term, home),
+    sign_ups.offered_from(b, viewer, now, term, home),
+  )
+
+  if a.size > 0 {
+    offered_alike(a[..a.size - 1], b[..b.size - 1], viewer, now, term, home)
+  }
+}
+
+pub fn signing_up_shows_only_the_places_free(
+  edit a: State,
+  edit b: State,
+  user: User,
+  now: Now,
+  seen: Seen<SignUp>,
+  places: Places,
+) -> ProofOnly<Bool> fails nothing {
+  proved require not roles.is_coordinator(user.role) and differ_only_in_others_shifts(a, b, user.id)
+  claim result
+
+  from_a = outcome(() => sign_ups.set(user, now, edit a, seen, places))
+  from_b = outcome(() => sign_ups.set(user, now, edit b, seen, places))
+  proof_only(identical(from_a, from_b))
 }

@@ -266,19 +266,23 @@ pub spec fn State.ledgers_in(self, term_id: Str) -> [(Text, Ledger)] {
 pub spec fn is_bookkeeping(before: State, after: State) -> Bool {
   (every id: Text {
     (was, now) = (before.entries.row(id), after.entries.row(id))
-    identical(was, now) or (is_same_work(was, now) and not before.is_in_closed_term(was))
-  })
-    and (every key: (Text, Text) {
-      (old_row, new_row) = (before.ledgers.row(key), after.ledgers.row(key))
-      (was, now) = (ledger_in(old_row), ledger_in(new_row))
-      identical(old_row, new_row)
-        or (new_row?.owner == key.1
-          and was.paid == now.paid
-          and identical(was.gifts, now.gifts)
-          and identical(was.request, now.request)
-          and not has_given_too_much(now)
-          and not before.is_closed(key.0))
-    })
+    identical(was, now)
+      or (is_same_work(was, now) and shift_of(was) is none and not before.is_in_closed_term(was))
+  }) and edits_ledgers_fairly(before, after)
+}
+
+spec fn edits_ledgers_fairly(before: State, after: State) -> Bool {
+  every key: (Text, Text) {
+    (old_row, new_row) = (before.ledgers.row(key), after.ledgers.row(key))
+    (was, now) = (ledger_in(old_row), ledger_in(new_row))
+    identical(old_row, new_row)
+      or (new_row?.owner == key.1
+        and was.paid == now.paid
+        and identical(was.gifts, now.gifts)
+        and identical(was.request, now.request)
+        and not has_given_too_much(now)
+        and not before.is_closed(key.0))
+  }
 }
 
 // Each entry that has changed now has this status.

@@ -4,7 +4,7 @@ import time
 import server/store
 import /share/jobs { Job }
 import /share/units { Hours, is_in_quarters }
-import ./rows { Note, TermPlan }
+import ./rows { Entry, Note, TermPlan }
 
 pub type Length = Hours
   where 0 < it <= 12 and is_in_quarters(it),
@@ -15,6 +15,8 @@ pub type Places = Int where 0 <= it <= 2, "A family can hold one or two places."
 
 // What a family signs up for. `start` is by the school's clock, and is only shown.
 pub data Slot { day: time.Date, start: time.TimeOfDay, length: Length, job: Job = :classroom }
+
+pub fn Slot.when(self) -> (time.Date, time.TimeOfDay) { (@day, @start) }
 
 // Everyone at the school may see this.
 pub data ShiftPlan { slot: Slot, note: Note, places: PlacesOffered }
@@ -45,6 +47,11 @@ pub fn Shift.held(self) -> Int { @sign_ups.by_family.values().sum() }
 
 pub fn Shift.free(self) -> Int { @plan.places - @held() }
 
+// The hours that these places are signed up for, which count toward nothing.
+pub fn Shift.hours_for(self, places: Places) -> Hours {
+  if @stage is :planned { Hours(@plan.slot.length) * places } else { 0 }
+}
+
 // Returns none if there's no room.
 pub fn Shift.with_places(self, family_id: Str, places: Places) -> Shift? {
   spec wanted = @held() - @places_of(family_id) + places
@@ -65,6 +72,10 @@ pub fn Shift.with_places(self, family_id: Str, places: Places) -> Shift? {
 }
 
 pub fn Shift.differs_only_in_places_of(self, other: Shift, family_id: Str) -> Bool {
+  claim if result {
+    every id: Text { id == family_id or @places_of(id) == other.places_of(id) }
+  }
+
   (@term_id, @plan, @stage) == (other.term_id, other.plan, other.stage)
     and @sign_ups.by_family.all((id, places) => id == family_id or other.places_of(id) == places)
     and other.sign_ups.by_family.all((id, places) => id == family_id or @places_of(id) == places)
@@ -81,6 +92,14 @@ pub fn Shift.awaits_attendance(self) -> Bool { @stage is :planned and @held() > 
 
 pub fn Shift.is_left_out_of(self, term: TermPlan) -> Bool {
   @stage is not :cancelled and not (term.first_day <= @plan.slot.day <= term.last_day)
+}
+
+// Whether the entry is as this shift would credit it, whatever its hours.
+pub fn Shift.could_credit(self, id: Str, entry: Entry) -> Bool {
+  entry.shift_id == id
+    and entry.is_approved()
+    and entry.term_id == @term_id
+    and (entry.work.day, entry.work.job) == (@plan.slot.day, @plan.slot.job)
 }
 
 // For a refusal, which has to say which shift is in the way.

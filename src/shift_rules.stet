@@ -93,20 +93,49 @@ fn credits_only_by_attendance(before: State, after: State) -> Bool {
 // Whether the row, if there is one, is its family's credit for a shift whose attendance was saved
 // in this change.
 fn is_from_saved_attendance(before: State, after: State, id: Str, row: Private<Entry>?) -> Bool {
-  stored = row else return true
-  entry = inside(stored) else return false
-  shift_id = entry.shift_id else return false
+  if row is none { return true }
+  shift_id = shift_of(row) else return false
   shift = after.shifts.get(shift_id) else return false
   shift.stage is :attended
     and before.shifts.get(shift_id)?.revision != shift.revision
-    and id == credit_id(shift_id, stored.owner)
-    and entry.is_approved()
-    and entry.term_id == shift.term_id
-    and (entry.work.day, entry.work.job) == (shift.plan.slot.day, shift.plan.slot.job)
+    and is_filed_as_credit(id, row, shift_id, shift)
+}
+
+fn is_filed_as_credit(id: Str, row: Private<Entry>?, shift_id: Str, shift: Shift) -> Bool {
+  stored = row else return true
+  entry = inside(stored) else return false
+  id == credit_id(shift_id, stored.owner) and shift.could_credit(shift_id, entry)
 }
 
 fn cancels_with_no_credits(before: State, after: State) -> Bool {
   after.shifts.all_changes(before.shifts, (id, _, now) => {
     now?.stage is not some(:cancelled) or not after.has_credits(id)
   })
+}
+
+// ## For proofs
+
+// The hours that a shift credits to a family.
+pub spec fn State.credited(self, shift_id: Str, family_id: Str) -> HoursWorked? {
+  stored = try @entries.row(credit_id(shift_id, family_id))
+  entry = try inside(stored)
+  if stored.owner == family_id and entry.is_approved() { entry.work.hours } else { none }
+}
+
+// The invariant of the loop that saves a shift's attendance. The rules follow from it.
+pub spec fn is_crediting(
+  before: State,
+  after: State,
+  shift_id: Str,
+  shift: Shift,
+  user_id: Str,
+) -> Bool {
+  edits_ledgers_fairly(before, after)
+    and (every id: Text {
+      (was, now) = (before.entries.row(id), after.entries.row(id))
+      identical(was, now)
+        or (is_filed_as_credit(id, was, shift_id, shift)
+          and is_filed_as_credit(id, now, shift_id, shift)
+          and (now is none or (logger_of(now) == user_id and names_only(status_of(now), user_id))))
+    })
 }

@@ -40,7 +40,8 @@ pub fn listed(id: Str, shift: Shift) -> ListedShift {
 // This is none if the school has no terms.
 export query of_term(_: Staff, now: Now, db: State, term_id: Text?) -> TermShifts? {
   term = try terms.chosen_or_current(db, term_id, now)
-  TermShifts { shifts: db.shifts_in(term.id).map(((id, shift)) => listed(id, shift)), term }
+  all = db.shifts_in(term.id).map(((id, shift)) => listed(id, shift))
+  TermShifts { term, shifts: all.sorted_by(shift => shift.plan.slot.when()) }
 }
 
 // `has_logged` is whether the family has logged the shift's day and job itself.
@@ -109,6 +110,11 @@ export mutation post(
 
   var ids = List<Text>(), next = copy plan
   while first <= next.slot.day <= last {
+    invariant every other: Text {
+      identical((old db).shifts.row(other), db.shifts.row(other))
+        or db.shifts.row(other)?.stage is some(:planned)
+    }
+
     id = tx.new_id()
     db.shifts.insert(id, Shift { term_id, plan: next })
     ids.push(id)

@@ -7,7 +7,7 @@ import ./access { Viewer }
 import ./rows { Note }
 import ./schedule { Places, Shift, Slot, Stage, has_ended_everywhere }
 import ./state { State }
-import ./terms
+import ./terms { ListedTerm }
 
 // All that a change of places depends on. The places free aren't here, so that a family which is
 // beaten to one place can still have another.
@@ -20,6 +20,7 @@ pub fn shown(viewer: Viewer, id: Str, shift: Shift, family_id: Str) -> SignUp {
 
 pub data OfferedShift {
   sign_up: SignUp,
+  hours: Hours,  // signed up for
   note: Note,
   free: Int,
   stage: Stage,
@@ -44,45 +45,72 @@ export query of_family(
   term = try terms.chosen_or_current(db, term_id, now)
   _ = try access.find_ledger(db, viewer, term.id, id)
 
-  posted = db.shifts_in(term.id)
-  all = posted.map(((shift_id, shift)) => offered(viewer, now, term.is_closed, shift_id, shift, id))
+  all = offered_in(db, viewer, now, term, id)
+  wanted = all.filter(it => it.sign_up.places > 0 or (it.stage is :planned and not it.is_past))
   FamilyShifts {
-    signed_up: hours_of(viewer, posted, id),
-    shifts: all.filter(it => it.sign_up.places > 0 or (it.stage is :planned and not it.is_past)),
+    signed_up: all.sum(it => it.hours),
+    shifts: wanted.sorted_by(it => it.sign_up.slot.when()),
   }
+}
+
+pub fn offered_in(
+  db: State,
+  viewer: Viewer,
+  now: Moment,
+  term: ListedTerm,
+  family_id: Str,
+) -> List<OfferedShift> {
+  claim if viewer.may_see(family_id) { succeeds }
+  claim if succeeds {
+    identical(result, offered_from(db.shifts.entries(), viewer, now, term, family_id))
+  }
+
+  db.shifts_in(term.id).map(((id, shift)) => {
+    offered(viewer, now, term, shift, shown(viewer, id, shift, family_id))
+  })
 }
 
 fn offered(
   viewer: Viewer,
   now: Moment,
-  is_closed: Bool,
-  id: Str,
+  term: ListedTerm,
   shift: Shift,
-  family_id: Str,
+  sign_up: SignUp,
 ) -> OfferedShift {
   day = shift.plan.slot.day
   OfferedShift {
-    sign_up: shown(viewer, id, shift, family_id),
+    sign_up,
+    hours: shift.hours_for(sign_up.places),
     note: shift.plan.note,
     free: shift.free(),
     stage: shift.stage,
     is_past: has_ended_everywhere(day, now),
-    may_change: shift.stage is :planned and not is_closed and viewer.may_sign_up_for(day, now),
+    may_change: shift.stage is :planned and not term.is_closed and viewer.may_sign_up_for(day, now),
   }
 }
 
-// The hours that a family has signed up for, which count toward nothing.
-pub fn hours_of(viewer: Viewer, posted: [(Text, Shift)], family_id: Str) -> Hours {
-  Hours.units(posted.sum(((_, shift)) => {
-    places = access.places_of(viewer, shift, family_id)
-    if shift.stage is :planned { shift.plan.slot.length.units * places } else { 0 }
-  }))
+pub spec fn offered_from(
+  saved: [(Text, Shift)],
+  viewer: Viewer,
+  now: Moment,
+  term: ListedTerm,
+  family_id: Str,
+) -> [OfferedShift] {
+  saved.filter(((_, shift)) => shift.term_id == term.id).map(((shift_id, shift)) => {
+    places = shift.places_of(family_id)
+    offered(viewer, now, term, shift, SignUp { shift_id, family_id, slot: shift.plan.slot, places })
+  })
 }
 
 // Changes are made one at a time, so if two families want the last place, the second finds it gone.
 export mutation set(user: User, now: Now, edit db: State, seen: Seen<SignUp>, places: Places) {
+  claim if succeeds {
+    db.shifts.row(seen.value.shift_id)?.places_of(seen.value.family_id) == places
+  }
+
   viewer = access.viewer(db, user)
   (id, family_id) = (seen.value.shift_id, seen.value.family_id)
+  _ = access.family_of(db, viewer, family_id)
   saved = db.planned_shift(id)
   _ = access.ledger_of(db, viewer, saved.term_id, family_id)
   if not viewer.may_sign_up_for(saved.plan.slot.day, now) {

@@ -11,7 +11,7 @@ import server/saved_state
 import server/store
 import ./ledger { Ledger, Requirement, are_among }
 import ./roles { Role }
-import ./rows { Entry, Family, Status, Term, TermPlan, UserName, credit_id }
+import ./rows { Entry, Family, HoursWorked, Status, Term, TermPlan, UserName, credit_id }
 import ./schedule { Shift, has_ended_everywhere }
 
 pub type State {
@@ -305,10 +305,34 @@ pub fn State.term_in_the_way(self, id: Str, plan: TermPlan) -> TermPlan? {
   found?.1.plan
 }
 
-// A term's shifts, soonest first, each after its id.
+// A term's shifts, each after its id.
 pub fn State.shifts_in(self, term_id: Str) -> List<(Text, Shift)> {
+  spec wanted = @shifts.entries().filter(((_, shift)) => shift.term_id == term_id)
+  claim identical(result, wanted)
+
   found = @shifts.all_with_key(it => it.term, term_id).to_list()
-  found.sorted_by(((_, shift)) => (shift.plan.slot.day, shift.plan.slot.start))
+
+  // The walk finds just the term's rows, since both lists are in order and have the same members.
+  prove every i in 1..found.size { found[i - 1].0 < found[i].0 }
+  prove every (id, shift) in found {
+    shift.term_id == term_id and identical(@shifts.row(id), some(shift))
+  }
+
+  prove every (id, shift) in wanted {
+    shift.term_id == term_id and identical(@shifts.row(id), some(shift))
+  }
+
+  prove every row in found {
+    any other in wanted { identical(row, other) }
+  }
+
+  prove every row in wanted {
+    any other in found { identical(row, other) }
+  }
+
+  proof same_members_sorted(found, wanted, (a, b) => a.0 < b.0)
+
+  found
 }
 
 pub fn State.shift(self, id: Str) -> Shift {
@@ -349,7 +373,7 @@ pub fn State.shift_left_out(self, term_id: Str, plan: TermPlan) -> Shift? {
     }
   }
 
-  @shifts_in(term_id).first_where(((_, shift)) => shift.is_left_out_of(plan))?.1
+  soonest(@shifts_in(term_id).filter(((_, shift)) => shift.is_left_out_of(plan)))
 }
 
 // The soonest of the shifts that keep a term from being closed.
@@ -361,7 +385,11 @@ pub fn State.shift_awaiting_attendance(self, term_id: Str) -> Shift? {
     }
   }
 
-  @shifts_in(term_id).first_where(((_, shift)) => shift.awaits_attendance())?.1
+  soonest(@shifts_in(term_id).filter(((_, shift)) => shift.awaits_attendance()))
+}
+
+fn soonest(shifts: [(Text, Shift)]) -> Shift? {
+  shifts.min_by(((_, shift)) => shift.plan.slot.when())?.1
 }
 
 pub fn State.revise_shift(edit self, id: Str, take changed: Shift) {

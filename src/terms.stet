@@ -65,6 +65,10 @@ export mutation add(_: Staff, edit db: State, edit tx: Tx, plan: TermPlan) -> Te
 }
 
 export mutation update(staff: Staff, edit db: State, id: Text, change: Edit<TermPlan>) -> TermPlan {
+  claim if succeeds {
+    state.is_bookkeeping(old db, db) and state.totals_follow_entries(old db, db)
+  }
+
   viewer = access.coordinator(db, staff)
   was = db.open_term(id).plan
   plan = change.over(was)
@@ -75,10 +79,7 @@ export mutation update(staff: Staff, edit db: State, id: Text, change: Edit<Term
     check_days_are_free(db, id, plan)
   }
 
-  if db.shift_left_out(id, plan) is some(shift) {
-    fail calls.invalid("Those dates leave out a shift: {shift.name()}.")
-  }
-
+  check_shifts_are_kept(db, id, plan)
   db.terms.put(id, Term { plan })
   for family_id in db.families.all().keys() {
     invariant state.is_bookkeeping(old db, db)
@@ -104,5 +105,11 @@ fn check_days(plan: TermPlan) {
 fn check_days_are_free(db: State, id: Str, plan: TermPlan) {
   if db.term_in_the_way(id, plan) is some(other) {
     fail calls.invalid("Those dates overlap with {other.name}. Two terms can't share a day.")
+  }
+}
+
+fn check_shifts_are_kept(db: State, id: Str, plan: TermPlan) {
+  if db.shift_left_out(id, plan) is some(shift) {
+    fail calls.invalid("Those dates leave out a shift: {shift.name()}.")
   }
 }
