@@ -71,6 +71,7 @@ nav .badge { background: var(--primary); color: var(--primary-foreground) }
 .shifts .list > li { flex-wrap: wrap; align-items: center; overflow-wrap: anywhere }
 .shifts .list > li > div:first-child { flex: 1 1 10rem }
 .shifts .list small { white-space: normal }
+.two-lines > .row-link { color: var(--primary-text); text-decoration: underline }
 .sheet-cards { align-items: start; --column-width: 22rem }
 .attendee { display: grid; grid-template-columns: minmax(0, 1fr) 5rem auto; align-items: center; gap: 0.25rem 0.5rem }
 .attendee > .field-error { grid-column: 1 / -1; order: 1 }

@@ -283,6 +283,7 @@ test "credited hours say so on the family's page, and have no menu" with test_ta
     expect table_rows(tab)[0] == "Garden Mar 6 6 – Credited from a shift, by Coordinator"
     expect figures(tab) == ["10", "14", "0", "$0"] and tab.is_visible("0 hours signed up for.")
     expect not tab.is_visible("Actions for 6 hours on Mar 6") and tab.count(css(".places")) == 0
+    expect tab.is_visible("No shifts are coming up.") and tab.is_visible("Attendance taken")
   })
 }
 

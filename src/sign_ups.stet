@@ -84,7 +84,7 @@ fn offered(
     note: shift.plan.note,
     free: shift.free(),
     stage: shift.stage,
-    is_past: has_ended_everywhere(day, now),
+    is_past: shift.stage is :attended or has_ended_everywhere(day, now),
     may_change: shift.stage is :planned and not term.is_closed and viewer.may_sign_up_for(day, now),
   }
 }

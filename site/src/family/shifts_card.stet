@@ -73,6 +73,8 @@ view ShiftRow(shift: OfferedShift) {
       />
     } else if shift.stage is :cancelled {
       <span class="status danger">"Cancelled"</span>
+    } else if shift.stage is :attended {
+      <span class="status">"Attendance taken"</span>
     } else if shift.sign_up.places > 0 {
       <span class="status">
         "Signed up for {shift.sign_up.places.with_noun("place", "places")}"
