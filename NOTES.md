@@ -69,15 +69,15 @@
 ### Posting shifts and signing up
 - A shift is posted in an open term, for any of its days, past ones too. It lasts up to 12 hours, by the quarter hour, and has 1 to 100 places. Its start time is only shown, and puts a day's shifts in order.
 - Repeating weekly makes separate shifts, or none if it's refused. The day that it repeats up to has to be in the term, and not before the first shift.
-- The page of a family that's in the term lists its coming shifts, soonest first. A shift is coming until its day has ended everywhere, it's cancelled or its attendance is taken. After that a parent sees it only if their family held places in it.
+- The page of a family that's in the term lists its coming shifts, soonest first. A shift is coming until its day has ended everywhere, it's cancelled or its attendance is taken. After that a parent sees it only if their family held places in it. The page starts with the first four coming shifts and the family's own, and a button shows the rest.
 - A change of places is refused if the family's own places, or the shift's day, time, length or job, have changed since they were shown.
 - Hours signed up for are length times places, in shifts that are neither cancelled nor have had attendance taken. The family's page shows them above its shifts, and the overview has a column for them while any family has some.
-- A refusal to close a term or to change its dates names the soonest shift that's in the way. The Shifts screen lists all that hold up closing, under "Awaiting attendance".
+- A refusal to close a term or to change its dates names the soonest shift that's in the way, though waiting hours or an overlap are reported first. The Shifts screen lists all that hold up closing, under "Awaiting attendance".
 
 ### Attendance
 - It can be taken once hours could be logged for the shift's day. It may credit any family in the term, however full the shift, or nobody. Places stay as they were.
 - The first list has each family that signed up, ticked, at length times places. A correction starts from the saved list, with the others that signed up unticked.
-- A family that has logged that day and job itself, in any term and not sent back, is flagged. It starts unticked, even when it's added by hand, unless it's already credited.
+- A family that has logged that day and job itself, in any term and not sent back, is flagged. It starts unticked, even when it's added by hand, unless it's already credited. If it logs while the list is open, the flag appears and its tick stays.
 - A save is all or nothing. It's refused if it takes away hours that a gift rests on, naming the family. It's also refused if the shift, its sign-ups or its attendance changed since the list was opened, even if they were changed back, and the coordinator then starts again from the current list.
 
 ### Sharing the pool

@@ -1,12 +1,13 @@
 # Work Hours Owed
 
-A cooperative preschool's record of required work hours. Parents log hours, and a coordinator approves them. A family that's ahead can give spare hours to a pool, which is spread an hour at a time among the families who asked for help. Each family sees its own remaining hours and fee, before any help. At the end of a term the coordinator closes it, which shows each family its share and makes the fees final, and then records the payments.
+A cooperative preschool's record of required work hours. Parents log hours, and a coordinator approves them. A coordinator also posts shifts, which families sign up for, and credits the families that came. A family that's ahead can give spare hours to a pool, which is spread an hour at a time among the families who asked for help. Each family sees its own remaining hours and fee, before any help. At the end of a term the coordinator closes it, which shows each family its share and makes the fees final, and then records the payments.
 
 It's a web page and its server, written in Stet. NOTES.md has the rules.
 
 ## The limits of its privacy
 - **A final share can still show that someone else asked.** A family that gets less than it's short, and less than the pool held, knows that the rest went to others. If a term is reopened and closed again, it can compare its two shares.
-- **Whoever runs the server must be trusted as a coordinator is.** Its log and its files show who asked.
+- **A shift shows its places free, and whether its attendance has been taken.** A family that held a place also sees if it's cancelled, which means that it credits nobody.
+- **Whoever runs the server must be trusted as a coordinator is.** Its log and its files show who asked, signed up and came.
 - **So must whoever is given the fee sheet.** It has no hours, but a fee can show that a family was helped or excused.
 
 ## Starting it
@@ -14,7 +15,7 @@ This needs Node 22.15 or later.
 
     ADMIN_EMAIL=you@example.com ADMIN_PASSWORD=a-long-password stet run --watch
 
-Open http://127.0.0.1:8081 and sign in with those details, as the first coordinator. Under Setup, add a term and the families, and invite their parents. `stet run` prints each invitation in place of mailing it. Coordinators can appoint, demote and disable each other.
+Open http://127.0.0.1:8081 and sign in with those details, as the first coordinator. Under Setup, add a term and the families, and invite their parents. Post shifts and take attendance under Shifts. `stet run` prints each invitation in place of mailing it. Coordinators can appoint, demote and disable each other.
 
 To check a change, run `stet prove --thorough` and `stet test --thorough --scripts`.
 
@@ -26,15 +27,23 @@ The proofs are about the server, and take Stet's store and sign-in at their word
 - A family's approved total is the sum of its approved entries, and its gifts never come to more than that total above its requirement.
 - A ledger is owned by the family that it's filed under.
 - No family is ever removed.
-- Only a family's own parents log or change its hours, give them, or ask for help.
-- Hours that are logged or changed name the parent who did that, and a decision leaves that name alone. Decisions and gifts name the person who really made them. A gift can't be altered, or repeated by anyone else, and a request for help is dated when it's made.
+- Only a family's own parents log or change its hours, give them, or ask for help. The one exception is hours that a shift credits.
+- Hours that are logged, credited or changed name the person who did that, and a decision leaves that name alone. Decisions and gifts name the person who really made them. A gift can't be altered, or repeated by anyone else, and a request for help is dated when it's made.
 - Only a coordinator sets up families and terms, puts a family in a term, approves hours, changes a requirement or whether it follows the term's, returns a gift or records a payment.
 - No new term or change of dates puts a day in two terms, open or closed. Terms that an earlier release saved may still overlap.
-- Hours are logged for a day in their term, and can't be edited or removed while they're approved.
-- A term isn't closed while its hours are waiting, and its payments are recorded only while it's closed.
-- A closed term's rate, families, requirements, hours, gifts and requests can't change.
+- Hours are logged or credited for a day in their term. Logged hours can't be edited or removed while they're approved.
+- A term isn't closed while its hours are waiting, or while a shift that isn't cancelled has places held and no attendance. Its payments are recorded only while it's closed.
+- A closed term's rate, families, requirements, hours, gifts, requests and shifts can't change.
+- A shift never has more places held than it offers.
+- A parent changes nothing about a shift but their own family's places, and only until its day has ended everywhere.
+- A shift is posted for a day in its term and is never removed, and neither it nor the term's dates can be moved to leave it out, unless it's cancelled.
+- While any place is held, a shift's day, time, length and job can't change. Once attendance is taken, nor can its note or anyone's places.
+- A shift is cancelled only while it credits nobody, and then never changes again.
+- Credited hours change only as their shift's attendance is saved. They're approved hours for its day and job, and it has one entry at most for each family.
 
-Those proofs cover this release's changes. The first two rules are also checked on the rows that a release starts with. A server that refused everything would keep them all, so there's one more proof, that the function which decides on a gift accepts it exactly when the family can spare it. That each mutation accepts a valid request, and saves what was asked for, is only tested. So is the name on hours that are saved again unchanged.
+Those proofs cover this release's changes. The first two rules, and the limit on places, are also checked on the rows that a release starts with. A server that refused everything would keep them all, so it's also proved that the function which decides on a gift accepts it exactly when the family can spare it, and the one which decides on places exactly when there's room.
+
+Two mutations are proved to save what was asked for, if they succeed. Saving attendance leaves each family on the list credited with exactly its hours, and every other family with none (src/attendance.stet). Signing up leaves the family with the places that it chose. That the others do so is only tested, as is that each mutation accepts a valid request. So is the name on hours that are saved again unchanged.
 
 ### Shares and fees
 **Proved,** from the saved rows to the reply (src/spreading.stet, src/pool.stet, src/shares.stet, src/statements.stet and src/overview.stet):
@@ -56,20 +65,21 @@ Shares and fees aren't saved, so no proof stops a later release from working the
 - While a term is open, a family's page is the same whether another family asks in it, withdraws or writes something else. If the family hasn't asked, that's so after closing too.
 - If it has, its final share follows from the pool's size, the gaps in line and its own place among them, whoever the other families are (src/shares.stet).
 - No other family's ledger affects the reply when a parent logs, edits or removes hours, gives, asks, withdraws, lists the terms or reads their account.
+- Other families' sign-ups reach a parent's list of shifts, and the reply when they sign up, only as the number of places free. Other families' attendance, entries and ledgers don't reach those at all. No sign-up affects any of the replies above.
 
-The compiler checks that only the rules and three functions in src/access.stet can look inside a family's rows, and those three are proved to answer only that family or a coordinator. It also checks that a family's share is worked out only by way of its page's query, so a new export for parents has no other way to other families' ledgers. An entry's family, its term and whether it's waiting are in indexes, which that doesn't cover.
+The compiler checks that only the rules and three functions in src/access.stet can look inside a family's rows, and those three are proved to answer only that family or a coordinator. It also checks that a family's share is worked out only by way of its page's query, so a new export for parents has no other way to other families' ledgers. And it checks that only the rules, the sign-up mutation and one such function in src/access.stet can ask a shift whose its places are. An entry's family, its term, whether it's waiting and the shift that credited it are in keys and indexes, which that doesn't cover.
 
-**Only tested,** by playing scenes twice with a different secret, and by trying each route as the wrong person: every other route, that a coordinator's routes refuse parents, that another family's entries are private and change nothing that a parent is sent, and that no mutation copies a secret to where it would be shown later.
+**Only tested,** by playing scenes twice with a different secret, and by trying each route as the wrong person: every other route, that a coordinator's routes refuse parents, that another family's entries are private and change nothing else that a parent is sent, which includes the hours that a shift credited it, and that no mutation copies a secret to where it would be shown later.
 
 **Neither proved nor tested:** what someone could learn from how long a reply takes, or from when their page refreshes.
 
 ### The rest
-**Only tested:** the page, accounts, the warning of hours logged twice, which term a refusal names, opening the data that an earlier release saved, two people acting at once, screens that are out of date, dialogs that are open as a term begins, the time to read many entries, lost replies and crashes.
+**Only tested:** the page, accounts, the warning of hours logged twice, weekly repeats, which shifts a family is shown and in what order, the hours signed up for, the moments when signing up ends and attendance can begin, that only a family in the term can sign up, how the attendance list starts and whom it flags, which term or shift a refusal names, opening the data that an earlier release saved, two people acting at once, screens that are out of date, dialogs that are open as a term begins, the time to read many entries, lost replies and crashes. Random changes to two shifts are played against a plain model.
 
 ## Reading the code
-Start with src/ledger.stet and src/spreading.stet, which have the sums. src/state.stet and src/rules.stet have the tables and their rules, and src/access.stet says who may see what. src/shares.stet, src/totals.stet and src/privacy.stet are only for proofs. Most other files in src/ export what the screens in site/src/ call, and have their tests beside them.
+Start with src/ledger.stet and src/spreading.stet, which have the sums. src/schedule.stet has a shift and its places. src/state.stet, src/rules.stet and src/shift_rules.stet have the tables and their rules, and src/access.stet says who may see what. src/shares.stet, src/totals.stet and src/privacy.stet are only for proofs. Most other files in src/ export what the screens in site/src/ call, and have their tests beside them.
 
-The page uses Stet's look, data tables, dialogs, menus, tabs, toasts, avatars and icons. It leaves out the combobox, since a school's families fit in a plain select, and tooltips and shortcuts, since parents mostly use it on phones. There's no part for charts, so the blocks of hours are drawn by hand.
+The page uses Stet's look, data tables, dialogs, menus, tabs, toasts, avatars and icons. It leaves out the combobox, since a school's families fit in a plain select, and tooltips and shortcuts, since parents mostly use it on phones. The attendance list is a form of ticks and fields, and not a data table or a MultiSelect, since each family has hours to edit and may stay on it unticked. There's no part for charts, so the blocks of hours are drawn by hand.
 
 ## Putting it online
 For a hosting service, run `stet release --verify --target x86_64-linux-gnu` and then `stet deploy docker`, which adds a Dockerfile and out/backup. Ship everything in out/, and give it these settings. `stet doc DEPLOY BACKUPS` has the rest.
