@@ -1,8 +1,8 @@
 # Notes
 
 ## Open questions
-- **Whose name goes on credited hours that a correction leaves as they were?** For now they keep the coordinator who set that figure. If they took the corrector's, a parent could tell that another family's attendance had been corrected.
-- **Should attendance also flag a family that another shift has credited for the same day and job?** For now it doesn't, since only hours that the family logged itself are named. So a shift that's posted twice by mistake can credit a family twice, with no warning.
+- **Should reopening a term apply the family dates that changed while it was closed?** For now it does, since a closed term's figures can't change and an open term's follow the dates. So if a family left and came back, and its last day was cleared, reopening the term that it left in gives it that term's whole requirement. The dialog for reopening warns of this.
+- **What if that would raise a requirement that a gift rests on?** For now reopening is refused, naming the family. A gift can't be returned while its term is closed, so the coordinator changes the dates back, reopens the term, and then returns the gift or types the requirement.
 
 ## Rules that must always hold
 ### Who may see and do what
@@ -15,6 +15,11 @@
 ### Terms
 - No new term or change of dates puts a day in two terms, open or closed. First and last days count.
 
+### Requirements
+- A requirement that comes from dates is never more than the term's.
+- A family's dates never change another family's requirement, or one that a coordinator typed.
+- A family with no dates has the term's whole requirement, unless a coordinator typed another. A closed term keeps the figure that it was closed with.
+
 ### Hours
 - Hours count only once a coordinator has approved them, and they count once.
 - Only a family's own parents log, change or remove its hours. The one exception is hours that a shift credits.
@@ -24,7 +29,7 @@
 
 ### Shifts
 - A shift never has more places held than it offers, even when families sign up at once.
-- A shift credits each family once at most, with exactly the hours on its last saved attendance. They're approved hours for the shift's day and job, and name the coordinator who last set them.
+- A shift credits each family once at most, with exactly the hours on its last saved attendance. They're approved hours for the shift's day and job, and name the coordinator who last set them. Hours that a correction leaves alone keep their name.
 - Credited hours change only by correcting the attendance. Nobody can edit, remove, undo or send them back otherwise.
 - A shift that isn't cancelled is on a day in its term, so the term's dates can't be changed to leave it out.
 - A shift can be edited until attendance is taken. While any place is held, only its note and places can change.
@@ -51,6 +56,7 @@
 ## Other rules
 ### People and families
 - Two families can't have the same name.
+- A coordinator can give a family a first day at the school, a last day, both or neither, and change or clear them. The last can't be before the first. They don't affect which terms take the family in, or the days on which it can work or sign up.
 - A person is in one family at most. If they're moved, what they logged stays with the old one.
 - "Invite again" only mails a new link. Filling in a new invitation for the same address replaces its name, role and family.
 - A coordinator may decide for their own family: approve its hours, lower its requirement and record its payments. Only an approval shows who made it, and a returned gift disappears.
@@ -72,12 +78,13 @@
 - The page of a family that's in the term lists its coming shifts, soonest first. A shift is coming until its day has ended everywhere, it's cancelled or its attendance is taken. After that a parent sees it only if their family held places in it. The page starts with the first four coming shifts and the family's own, and a button shows the rest.
 - A change of places is refused if the family's own places, or the shift's day, time, length or job, have changed since they were shown.
 - Hours signed up for are length times places, in shifts that are neither cancelled nor have had attendance taken. The family's page shows them above its shifts, and the overview has a column for them while any family has some.
-- A refusal to close a term or to change its dates names the soonest shift that's in the way, though waiting hours or an overlap are reported first. The Shifts screen lists all that hold up closing, under "Awaiting attendance".
+- A refusal to close a term or to change its dates names the soonest shift that's in the way, though waiting hours or an overlap are reported first. The Shifts screen lists all that hold up closing, under "Holding up closing". One of those reads "Awaiting attendance", and is listed under that too, only once its attendance can be taken.
 
 ### Attendance
 - It can be taken once hours could be logged for the shift's day. It may credit any family in the term, however full the shift, or nobody. Places stay as they were.
 - The first list has each family that signed up, ticked, at length times places. A correction starts from the saved list, with the others that signed up unticked.
-- A family that has logged that day and job itself, in any term and not sent back, is flagged. It starts unticked, even when it's added by hand, unless it's already credited. If it logs while the list is open, the flag appears and its tick stays.
+- A family that has logged that day and job itself, in any term and not sent back, is flagged "Already logged". It starts unticked, even when it's added by hand, unless this shift already credits it. If it logs while the list is open, the flag appears and its tick stays.
+- A family that another shift has credited for that day and job, in any term, is flagged "Already credited". That doesn't untick it. A family can have both flags.
 - A save is all or nothing. It's refused if it takes away hours that a gift rests on, naming the family. It's also refused if the shift, its sign-ups or its attendance changed since the list was opened, even if they were changed back, and the coordinator then starts again from the current list.
 
 ### Sharing the pool
@@ -86,11 +93,14 @@
 - Of two equal gaps, the hour goes to the family that asked first. If both asked in the same millisecond, it goes to the one that was added to the school first.
 - A family whose gap is less than an hour gets just that part, and the rest stays in the pool.
 - Hours that nobody needs lapse with the term, whether they were pooled or kept.
-- A parent can't take back a gift, but a coordinator can return it. An approval can't be undone, or a requirement raised, while a gift rests on it.
+- A parent can't take back a gift, but a coordinator can return it. An approval can't be undone, or a requirement raised, while a gift rests on it. A change to a family's dates or a term's that would raise one is refused whole.
 - Only a family that's short can ask for help. Its gap counts approved hours alone. If it withdraws and asks again, it goes last in a tie.
 
 ### Requirements, closing and payments
-- A family's requirement follows the term's, unless a coordinator has set a different one. A family that leaves still owes for the terms that it's in, until its requirement is lowered.
-- A term stays open until a coordinator closes it. They can reopen it.
+- A family's requirement is the term's, times the term's days that fall within the family's own, over all the term's days, rounded down to the quarter hour. First and last days count, and so do weekends. It follows changes to the family's dates and to the term, in every open term, even one that has ended.
+- A requirement that a coordinator typed wins, even the term's full figure, and even if the dates later come to give the same. Typing the figure that the dates give makes it follow them again, and the dialog says what that is.
+- A family's page says when its dates have reduced its requirement, and never says so of a typed one. While the term is open, it also says how many of the term's days are the family's.
+- Marking that a family has left doesn't set its last day. It still owes for the terms that it's in, until it's given one or its requirement is lowered.
+- A term stays open until a coordinator closes it. They can reopen it, and its requirements then follow the families' dates as they now are.
 - Payments are recorded once a term is closed. While it's reopened, a family still sees what it paid, with no notice of money due or a refund. If it's closed again with a fee below what was paid, the difference shows as a refund.
 - The fee sheet has each family's fee, payment and balance, and no hours. It's offered once a term is closed. A treasurer may be given it, though a fee can show that a family was helped or excused.
