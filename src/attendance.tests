@@ -351,6 +351,55 @@ test "so is one that logged it in a closed term, and is added by hand" with test
   })
 }
 
+test "a family that another shift credited is flagged, and stays ticked" with test_tabs {
+  play(() => {
+    coop = Coop()
+    (first, second) = (coop.on("2027-02-27"), coop.on("2027-02-27"))
+    for shift in [first, second] { shift.set_places(coop.school.cora, coop.birch, 1) }
+    first.credit([(coop.birch, 3), (coop.cedar, 3)])
+    expect list_on(open_list(first, "Correct attendance")) == ["[x] Birch 3", "[x] Cedar 3"]
+
+    tab = open_list(second)
+    expect list_on(tab) == ["[x] Birch Already credited 3"]
+    tab.click("Save attendance")
+    expect approved(coop) == [8, 10, 3, 0]
+    tab.click("Correct attendance")
+    add_to_list(tab, "Cedar")
+    expect list_on(tab) == ["[x] Birch Already credited 3", "[x] Cedar Already credited 3"]
+
+    invited("dee", :coordinator).0.send(first.saving([(coop.birch, 3), (coop.cedar, 2)]))
+    expect statement(coop.bo).entries.filter(it => it.is_credited).map(it => it.decided_by)
+      == ["Coordinator", "Coordinator"]
+    expect statement(coop.cy).entries.map(it => it.decided_by) == ["dee"]
+  })
+}
+
+test "that flag needs the same day and job, and goes when the credit does" with test_tabs {
+  play(() => {
+    coop = Coop()
+    var snacks = gardening("2027-02-27")
+    snacks.slot.job = :snacks
+    Coop { ..coop, garden: post_in(coop.school, snacks) }.credit([(coop.alder, 3)])
+    coop.on("2027-02-26").credit([(coop.birch, 3)])
+    twin = coop.on("2027-02-27")
+    twin.credit([(coop.cedar, 3), (coop.dogwood, 3)])
+    _ = coop.cy.send(Server.entries.log(coop.school.term_id, garden_work("2027-02-27")))
+
+    tab = open_list(coop.on("2027-02-27"))
+    for name in ["Alder", "Birch", "Cedar", "Dogwood"] { add_to_list(tab, name) }
+    expect list_on(tab) == [
+      "[x] Alder 3",
+      "[x] Birch 3",
+      "[ ] Cedar Already logged Already credited 3",
+      "[x] Dogwood Already credited 3",
+    ]
+
+    twin.credit([])
+    wait(5s)
+    expect list_on(tab)[2..] == ["[ ] Cedar Already logged 3", "[x] Dogwood 3"]
+  })
+}
+
 test "the queue warns of hours that are logged after they were credited" {
   play(() => {
     coop = Coop.signed_up()

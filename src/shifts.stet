@@ -6,7 +6,7 @@ import unicode
 import server/backend { Now, Staff, Tx }
 import ./access { Viewer }
 import ./entries
-import ./rows { HoursWorked, TermPlan }
+import ./rows { Entry, HoursWorked, TermPlan }
 import ./schedule { Shift, ShiftPlan, Slot, Stage }
 import ./sign_ups { SignUp }
 import ./state { State }
@@ -44,13 +44,15 @@ export query of_term(_: Staff, now: Now, db: State, term_id: Text?) -> TermShift
   TermShifts { term, shifts: all.sorted_by(shift => shift.plan.slot.when()) }
 }
 
-// `has_logged` is whether the family has logged the shift's day and job itself.
+// `has_logged` is whether the family has logged the shift's day and job itself, and
+// `has_other_credit` whether another shift has credited it for them.
 pub data SheetLine {
   key id: Text,
   name: Text,
   sign_up: SignUp,
   credited: HoursWorked?,
   has_logged: Bool,
+  has_other_credit: Bool,
 }
 
 // This has a line for every family in the term, in the order of their names.
@@ -64,12 +66,16 @@ pub data ShiftSheet {
 export query sheet(staff: Staff, now: Now, db: State, id: Text) -> ShiftSheet {
   viewer = access.coordinator(db, staff)
   shift = db.shift(id)
-  lines = access.all_ledgers(db, viewer, shift.term_id).map(((family_id, _)) => SheetLine {
-    id: family_id,
-    name: access.family_of(db, viewer, family_id).name,
-    sign_up: sign_ups.shown(viewer, id, shift, family_id),
-    credited: access.credit_of(db, viewer, id, family_id)?.work.hours,
-    has_logged: has_logged(db, viewer, family_id, shift.plan.slot),
+  lines = access.all_ledgers(db, viewer, shift.term_id).map(((family_id, _)) => {
+    alike = same_day_and_job(db, viewer, family_id, shift.plan.slot)
+    SheetLine {
+      id: family_id,
+      name: access.family_of(db, viewer, family_id).name,
+      sign_up: sign_ups.shown(viewer, id, shift, family_id),
+      credited: access.credit_of(db, viewer, id, family_id)?.work.hours,
+      has_logged: alike.any(entry => not entry.is_credited()),
+      has_other_credit: alike.any(entry => entry.is_credited() and entry.shift_id != id),
+    }
   })
 
   ShiftSheet {
@@ -81,14 +87,16 @@ export query sheet(staff: Staff, now: Now, db: State, id: Text) -> ShiftSheet {
 }
 
 // This looks in every term, since hours stay in theirs when its dates change.
-fn has_logged(db: State, viewer: Viewer, family_id: Str, slot: Slot) -> Bool {
-  db.terms.all().keys().any(term_id => {
-    access.entries_of(db, viewer, term_id, family_id).any(((_, entry)) => {
-      (entry.work.day, entry.work.job) == (slot.day, slot.job)
-        and not entry.is_credited()
-        and entry.status is not :sent_back(_, _)
-    })
-  })
+fn same_day_and_job(db: State, viewer: Viewer, family_id: Str, slot: Slot) -> List<Entry> {
+  var found = List<Entry>()
+  for term_id in db.terms.all().keys() {
+    for (_, entry) in access.entries_of(db, viewer, term_id, family_id) {
+      if entry.status is :sent_back(_, _) { continue }
+      if (entry.work.day, entry.work.job) == (slot.day, slot.job) { found.push(entry) }
+    }
+  }
+
+  found
 }
 
 // Returns the new shifts' ids, soonest first.

@@ -77,7 +77,8 @@ fn new_row(line: SheetLine) -> ListRow {
 view AttendanceForm(sheet: ShiftSheet, on.restart, on.close) {
   var opened = copy sheet.shift
   var rows = starting_rows(sheet)
-  live flagged = Set.of(sheet.families.filter(line => line.has_logged).map(line => line.id))
+  live logged = Set.of(sheet.families.filter(line => line.has_logged).map(line => line.id))
+  live credited = Set.of(sheet.families.filter(line => line.has_other_credit).map(line => line.id))
 
   <form
     data-never-store=""
@@ -102,7 +103,8 @@ view AttendanceForm(sheet: ShiftSheet, on.restart, on.close) {
           <input type="checkbox" aria-label={row.name} checked={edit @rows[i].is_ticked}/>
           <span class="with-badges">
             {row.name}
-            if @flagged.has(row.id) { " " <span class="badge warning">"Already logged"</span> }
+            if @logged.has(row.id) { " " <span class="badge warning">"Already logged"</span> }
+            if @credited.has(row.id) { " " <span class="badge warning">"Already credited"</span> }
           </span>
         </label>
         <input
@@ -123,8 +125,13 @@ view AttendanceForm(sheet: ShiftSheet, on.restart, on.close) {
         <span class="muted">"hours"</span>
       </div>
     }
-    if @rows.any(row => @flagged.has(row.id)) {
+    if @rows.any(row => @logged.has(row.id)) {
       <p class="muted">"A family that has already logged this day and job may be counted twice."</p>
+    }
+    if @rows.any(row => @credited.has(row.id)) {
+      <p class="muted">
+        "If another shift has already credited a family for this day and job, check that it worked both."
+      </p>
     }
     <FamilyChooser
       label="Add a family"
