@@ -14,9 +14,9 @@ export mutation close(staff: Staff, edit db: State, seen: Seen<TermOverview>) {
     fail calls.invalid("Some hours are still waiting. Approve them or send them back first.")
   }
 
-  if db.shift_awaiting_attendance(id) is some(shift) {
+  if db.shift_holding_up_closing(id) is some(shift) {
     fail calls.invalid(
-      "{shift.name()} has places held and no attendance. Take it, or cancel the shift. Any others are under Shifts, in “Awaiting attendance”."
+      "{shift.name()} has places held and no attendance. Take it once the day has come, or cancel the shift. Any others are under Shifts, in “Holding up closing”."
     )
   }
 

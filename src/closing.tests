@@ -1,6 +1,6 @@
 import calls { Edit }
 import tasks
-import test_tabs
+import test_tabs { css }
 import server/scenarios
 import ./entries
 import ./gifts
@@ -10,8 +10,9 @@ import ./main { play }
 import ./requirements
 import ./review
 import ./test_school { School, figures, standing, statement, table_rows }
-import ./test_shifts { Coop, gardening, offered_to, post_in }
+import ./test_shifts { Coop, gardening, offered_to, post_in, wait_until }
 import ./sign_ups
+import ./shifts
 
 with scenarios
 
@@ -92,10 +93,10 @@ test "a term isn't closed while shifts await attendance, and the coordinator can
     expect office.screen().contains("Garden on February 20, 2027 at 9:00 has places held")
 
     office.click("Shifts")
-    office.click("Awaiting attendance (2)")
+    office.click("Holding up closing (2)")
     expect table_rows(office) == [
       "Garden Sat, Feb 20 9:00 AM 3 1 of 3 Awaiting attendance",
-      "Garden Sat, Mar 6 9:00 AM 3 3 of 3 Awaiting attendance",
+      "Garden Sat, Mar 6 9:00 AM 3 3 of 3 Posted",
     ]
 
     past.credit([])
@@ -103,6 +104,56 @@ test "a term isn't closed while shifts await attendance, and the coordinator can
     coop.cancel()
     coop.school.end_on("2027-03-05")
     coop.school.close()
+  })
+}
+
+test "a shift whose day hasn't come doesn't read as awaiting attendance, but holds up closing"
+    with test_tabs {
+  play(() => {
+    coop = Coop()
+    past = coop.on("2027-02-27")
+    for shift in [coop, past] { shift.set_places(coop.school.cora, coop.cedar, 1) }
+    (overdue, coming) = (
+      "Garden Sat, Feb 27 9:00 AM 3 1 of 3 Awaiting attendance",
+      "Garden Sat, Mar 6 9:00 AM 3 1 of 3 Posted",
+    )
+
+    office = coop.school.cora.open_tab("/shifts")
+    expect table_rows(office) == [overdue, coming]
+    office.click("Awaiting attendance (1)")
+    expect table_rows(office) == [overdue]
+
+    past.credit([(coop.cedar, 3)])
+    office.click("Overview")
+    office.click("Close term")
+    office.click("Yes, close")
+    expect office.screen().contains(
+      "Garden on March 6, 2027 at 9:00 has places held and no attendance. Take it once the day has come, or cancel the shift. Any others are under Shifts, in “Holding up closing”."
+    )
+
+    office.click("Shifts")
+    expect office.is_visible("Awaiting attendance (0)")
+    office.click("Holding up closing (1)")
+    expect table_rows(office) == [coming]
+  })
+}
+
+test "open screens say that a shift awaits attendance once it can be taken" with test_tabs {
+  play(() => {
+    coop = Coop.signed_up()
+    wait_until("2027-03-05T09:58:00Z")
+    cancelling = Server.shifts.cancel(Seen.of(coop.sheet().shift))
+    tabs = ["/shifts", "/shifts/{coop.garden}"].map(path => coop.school.cora.open_tab(path))
+    for tab in tabs { expect tab.texts(css("span.status")) == ["Posted"] }
+    expect not tabs[1].is_visible("Take attendance")
+
+    wait_until("2027-03-05T10:01:00Z")
+    for tab in tabs {
+      expect tab.texts(css("span.status")) == ["Awaiting attendance"]
+    }
+
+    expect tabs[0].is_visible("Awaiting attendance (1)") and tabs[1].is_visible("Take attendance")
+    coop.school.cora.send(cancelling)  // The day's coming isn't a change to the shift.
   })
 }
 

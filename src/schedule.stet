@@ -88,7 +88,7 @@ pub fn has_ended_everywhere(day: time.Date, now: Moment) -> Bool {
   day < time.date(now - furthest_behind_utc)
 }
 
-pub fn Shift.awaits_attendance(self) -> Bool { @stage is :planned and @held() > 0 }
+pub fn Shift.holds_up_closing(self) -> Bool { @stage is :planned and @held() > 0 }
 
 pub fn Shift.is_left_out_of(self, term: TermPlan) -> Bool {
   @stage is not :cancelled and not (term.first_day <= @plan.slot.day <= term.last_day)

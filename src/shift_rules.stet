@@ -61,7 +61,7 @@ fn keeps_cancelled_shifts(before: State, after: State) -> Bool {
 
 fn closes_with_attendance_taken(before: State, after: State) -> Bool {
   after.terms.all_changes(before.terms, (id, _, now) => {
-    now?.is_closed != true or after.shift_awaiting_attendance(id) is none
+    now?.is_closed != true or after.shift_holding_up_closing(id) is none
   })
 }
 

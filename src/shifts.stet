@@ -12,19 +12,21 @@ import ./sign_ups { SignUp }
 import ./state { State }
 import ./terms { ListedTerm }
 
-// Only a coordinator may see this.
+// Only a coordinator may see this. A decision is refused if it has changed, so nothing in it depends
+// on the time.
 pub data ListedShift {
   key id: Text,
   plan: ShiftPlan,
   held: Int,
   stage: Stage,
-  awaits_attendance: Bool,
+  holds_up_closing: Bool,
   revision: Int,
 }
 
 pub ListedShift is fields.Fields
 
-pub data TermShifts { term: ListedTerm, shifts: List<ListedShift> }
+// Attendance can be taken for days up to `latest_day_begun`.
+pub data TermShifts { term: ListedTerm, shifts: List<ListedShift>, latest_day_begun: time.Date }
 
 pub fn listed(id: Str, shift: Shift) -> ListedShift {
   ListedShift {
@@ -32,7 +34,7 @@ pub fn listed(id: Str, shift: Shift) -> ListedShift {
     plan: shift.plan,
     held: shift.held(),
     stage: shift.stage,
-    awaits_attendance: shift.awaits_attendance(),
+    holds_up_closing: shift.holds_up_closing(),
     revision: shift.revision,
   }
 }
@@ -41,7 +43,11 @@ pub fn listed(id: Str, shift: Shift) -> ListedShift {
 export query of_term(_: Staff, now: Now, db: State, term_id: Text?) -> TermShifts? {
   term = try terms.chosen_or_current(db, term_id, now)
   all = db.shifts_in(term.id).map(((id, shift)) => listed(id, shift))
-  TermShifts { term, shifts: all.sorted_by(shift => shift.plan.slot.when()) }
+  TermShifts {
+    term,
+    shifts: all.sorted_by(shift => shift.plan.slot.when()),
+    latest_day_begun: entries.latest_day_begun(now),
+  }
 }
 
 // `has_logged` is whether the family has logged the shift's day and job itself, and

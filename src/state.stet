@@ -377,7 +377,7 @@ pub fn State.shift_left_out(self, term_id: Str, plan: TermPlan) -> Shift? {
 }
 
 // The soonest of the shifts that keep a term from being closed.
-pub fn State.shift_awaiting_attendance(self, term_id: Str) -> Shift? {
+pub fn State.shift_holding_up_closing(self, term_id: Str) -> Shift? {
   // The rule and the mutation both call this, so only this claim would notice a mistake in it.
   claim (result is none) == every id: Text {
     if @shifts.row(id) is some(shift) and shift.term_id == term_id {
@@ -385,7 +385,7 @@ pub fn State.shift_awaiting_attendance(self, term_id: Str) -> Shift? {
     }
   }
 
-  soonest(@shifts_in(term_id).filter(((_, shift)) => shift.awaits_attendance()))
+  soonest(@shifts_in(term_id).filter(((_, shift)) => shift.holds_up_closing()))
 }
 
 fn soonest(shifts: [(Text, Shift)]) -> Shift? {

@@ -22,7 +22,7 @@ view ShiftScreen(id: Text) at "/shifts/{id}" in Shell {
       <h1>{shift_name(@plan.slot)}</h1>
       <p class="row">
         <span>"{locale.time(@plan.slot.start)} · {in_words(@plan.slot.length)}"</span>
-        <StageLabel shift={@sheet.shift}/>
+        <StageLabel shift={@sheet.shift} has_begun={@sheet.has_begun}/>
       </p>
     </hgroup>
     if not @sheet.term.is_closed { <ShiftButtons sheet={@sheet}/> }

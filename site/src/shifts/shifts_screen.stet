@@ -1,6 +1,7 @@
 // Every shift in a term, for a coordinator.
 import icons { Icon }
 import locale
+import time
 import extra/data_table { DataTable, column }
 import /share/units { figure }
 import /src/shifts { ListedShift }
@@ -21,7 +22,7 @@ view ShiftsScreen(edit term: Text? = none) at "/shifts" in Shell {
       <TermPicker shown={shown.term} on.pick={@term = value}/>
       <PostButton key={shown.term.id} term={shown.term}/>
     </header>
-    <ShiftTable listed={shown.shifts}/>
+    <ShiftTable listed={shown.shifts} latest_day_begun={shown.latest_day_begun}/>
   } else {
     <FirstSteps/>
   }
@@ -38,10 +39,17 @@ view PostButton(term: ListedTerm) {
   if @is_posting { <PostDialog term={term} on.close={@is_posting = false}/> }
 }
 
-view ShiftTable(listed: List<ListedShift>) {
-  var only_awaiting = false
-  live awaiting = listed.filter(shift => shift.awaits_attendance)
-  live shown = if @only_awaiting { @awaiting } else { listed }
+type Filter = every_shift | awaiting | holding_up
+
+view ShiftTable(listed: List<ListedShift>, latest_day_begun: time.Date) {
+  var filter = Filter.every_shift
+  live holding_up = listed.filter(shift => shift.holds_up_closing)
+  live awaiting = @holding_up.filter(shift => shift.plan.slot.day <= latest_day_begun)
+  live shown = match @filter {
+    :every_shift => listed
+    :awaiting => @awaiting
+    :holding_up => @holding_up
+  }
   live columns = [
     column("plan.slot.job", "Work", cell_class: "card-top wrap", also_shows: ["plan.note"]),
     column("plan.slot.day", "Day"),
@@ -55,9 +63,12 @@ view ShiftTable(listed: List<ListedShift>) {
   <DataTable table={@table} label="Shifts" empty="There are no shifts to show.">
     view filters() {
       <div class="segmented" role="group" aria-label="Show">
-        <button aria-pressed={not @only_awaiting} on.click={@only_awaiting = false}>"All"</button>
-        <button aria-pressed={@only_awaiting} on.click={@only_awaiting = true}>
+        <button aria-pressed={@filter is :every_shift} on.click={@filter = :every_shift}>"All"</button>
+        <button aria-pressed={@filter is :awaiting} on.click={@filter = :awaiting}>
           "Awaiting attendance ({@awaiting.size})"
+        </button>
+        <button aria-pressed={@filter is :holding_up} on.click={@filter = :holding_up}>
+          "Holding up closing ({@holding_up.size})"
         </button>
       </div>
     }
@@ -69,7 +80,7 @@ view ShiftTable(listed: List<ListedShift>) {
         "plan.slot.start" => "{locale.time(slot.start)}"
         "plan.slot.length" => "{figure(slot.length)}"
         "held" => "{shift.held} of {shift.plan.places}"
-        else => <StageLabel shift={shift}/>
+        else => <StageLabel shift={shift} has_begun={slot.day <= latest_day_begun}/>
       }
     }
   </DataTable>
@@ -84,9 +95,9 @@ view NameCell(shift: ListedShift) {
   </div>
 }
 
-pub view StageLabel(shift: ListedShift) {
+pub view StageLabel(shift: ListedShift, has_begun: Bool) {
   match shift.stage {
-    :planned if shift.awaits_attendance => <span class="status warning">"Awaiting attendance"</span>
+    :planned if shift.holds_up_closing and has_begun => <span class="status warning">"Awaiting attendance"</span>
     :planned => <span class="status">"Posted"</span>
     :attended => <span class="status success">"Attendance taken"</span>
     :cancelled => <span class="status danger">"Cancelled"</span>
