@@ -47,6 +47,12 @@ nav .badge { background: var(--primary); color: var(--primary-foreground) }
 .giving .with-icon svg { background: color-mix(in srgb, var(--given) 40%, transparent) }
 .first-steps { display: grid; gap: 1rem; padding-inline-start: 3rem; list-style: decimal }
 
+/* Adding a family. The fields stay level when one has a message below it. */
+.new-family { display: flex; flex-flow: row wrap; align-items: start; gap: 0.75rem }
+.new-family > div { flex: 1 1 9rem; min-width: 0 }
+.new-family > div:first-child { flex: 3 1 16rem }
+.new-family > button { margin-top: 1.7rem }
+
 /* A family's hours */
 .family-columns { display: grid; grid-template-columns: minmax(0, 1fr); gap: 1rem; align-items: start }
 .family-columns > aside > p { text-align: center }

@@ -4,14 +4,14 @@ import time
 import unicode
 import server/backend { Now, Staff, Tx }
 import ./account
-import ./rows { Family, Title }
+import ./rows { Family, Stay, Title }
 import ./state { State }
 
-pub data FamilyDetails { name: Title, is_enrolled: Bool }
+pub data FamilyDetails { name: Title, is_enrolled: Bool, stay: Stay }
 pub data ListedFamily { key id: Text, details: FamilyDetails, parents: List<Text> }
 
 fn details_of(family: Family) -> FamilyDetails {
-  FamilyDetails { name: family.name, is_enrolled: family.is_enrolled }
+  FamilyDetails { name: family.name, is_enrolled: family.is_enrolled, stay: family.stay }
 }
 
 pub fn parents_of(db: State, family_id: Str) -> List<Text> {
@@ -30,10 +30,18 @@ export query list(_: Staff, db: State) -> List<ListedFamily> {
 }
 
 // A new family owes nothing for a term that ended before it came.
-export mutation add(_: Staff, now: Now, edit db: State, edit tx: Tx, name: Title) -> Text {
+export mutation add(
+  _: Staff,
+  now: Now,
+  edit db: State,
+  edit tx: Tx,
+  name: Title,
+  stay: Stay = Stay {},
+) -> Text {
   id = tx.new_id()
   check_name_is_free(db, id, name)
-  db.families.insert(id, Family { name })
+  check_days(stay)
+  db.families.insert(id, Family { name, stay })
   for (term_id, term) in db.terms.all().to_list() {
     invariant state.is_bookkeeping(old db, db)
     invariant state.totals_follow_entries(old db, db)
@@ -54,8 +62,20 @@ export mutation update(
   saved = db.families.get(id) else fail calls.not_found()
   details = change.over(details_of(saved))
   check_name_is_free(db, id, details.name)
-  db.families.put(id, Family { name: details.name, is_enrolled: details.is_enrolled })
+  check_days(details.stay)
+  db.families.put(id, Family {
+    name: details.name,
+    is_enrolled: details.is_enrolled,
+    stay: details.stay,
+  })
+
   details
+}
+
+fn check_days(stay: Stay) {
+  if stay.first_day is some(first) and stay.last_day is some(last) and last < first {
+    fail calls.invalid("The last day can't be before the first.", field: "stay.last_day")
+  }
 }
 
 // A coordinator picks families by name, so two that were alike could put a parent in the wrong one.

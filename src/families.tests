@@ -3,7 +3,7 @@ import server/scenarios
 import ./account { joined, signed_in }
 import ./main { play }
 import ./terms
-import ./test_school { fall, spring, summer }
+import ./test_school { School, fall, spring, stay_of, summer }
 
 with scenarios
 
@@ -39,8 +39,10 @@ test "Setup links to every family's page, whichever terms it's in" with test_tab
   play(() => {
     cora = signed_in("admin")
     for plan in [fall(), spring()][..terms_before] { _ = cora.send(Server.terms.add(plan)) }
-    (id, details) =
-      (cora.send(Server.families.add("Alder")), FamilyDetails { name: "Alder", is_enrolled: true })
+    (id, details) = (
+      cora.send(Server.families.add("Alder")),
+      FamilyDetails { name: "Alder", is_enrolled: true, stay: Stay {} },
+    )
     change = Edit.of(details, FamilyDetails { ..details, is_enrolled })
     _ = cora.send(Server.families.update(id, change))
     for plan in [summer()][..terms_after] { _ = cora.send(Server.terms.add(plan)) }
@@ -48,5 +50,49 @@ test "Setup links to every family's page, whichever terms it's in" with test_tab
     tab = cora.open_tab("/setup/families")
     tab.click(css("a", text: "Alder"))
     expect tab.is_visible("Alder family")
+  })
+}
+
+// ## First and last days
+
+const backwards = "The last day can't be before the first."
+
+test "a coordinator gives a family its days, and changes and clears them" with test_tabs {
+  play(() => {
+    tab = signed_in("admin").open_tab("/setup/families")
+    tab.type("New family", "Elm")
+    tab.type("First day (optional)", "2027-03-01")
+    tab.type("Last day (optional)", "2027-02-28")
+    tab.click("Add family")
+    expect tab.texts(css(".field-error")) == [backwards]
+    tab.type("Last day (optional)", "")
+    tab.click("Add family")
+    expect tab.texts(css(".list small")) == ["No parents yet", "First day Mar 1, 2027"]
+    expect tab.value("First day (optional)") == ""
+
+    tab.click("Edit Elm")
+    tab.type("Last day", "2027-02-28")
+    tab.click("Save")
+    expect tab.texts(css(".field-error")) == [backwards]
+    tab.type("First day", "")
+    tab.click("Save")
+    expect tab.texts(css(".list small")) == ["No parents yet", "Last day Feb 28, 2027"]
+
+    tab.click("Edit Elm")
+    tab.type("Last day", "")
+    tab.click("Save")
+    expect tab.texts(css(".list small")) == ["No parents yet"]
+  })
+}
+
+test "a parent can't set either day" {
+  play(() => {
+    school = School()
+    (bo, birch) = school.family("Birch", "bo")
+    for stay in [stay_of(first: "2027-03-01"), stay_of(last: "2027-03-01")] {
+      expect bo.send(school.dating(birch, stay)) fails e and e.kind is :forbidden
+    }
+
+    expect school.details_of(birch).stay == Stay {}
   })
 }

@@ -3,7 +3,7 @@ import server/scenarios
 import ./account
 import ./families { FamilyDetails }
 import ./main { play }
-import ./rows { TermPlan }
+import ./rows { Stay, TermPlan }
 import ./terms
 import ./test_school { School, fall, figures, spring, standing }
 
@@ -43,8 +43,10 @@ test "a parent can't lower a requirement, and nobody can raise one over a gift" 
 test "a family that has left isn't in a new term until it's added" with test_tabs {
   play(() => {
     cora = School().cora
-    (alder, details) =
-      (cora.send(Server.families.add("Alder")), FamilyDetails { name: "Alder", is_enrolled: true })
+    (alder, details) = (
+      cora.send(Server.families.add("Alder")),
+      FamilyDetails { name: "Alder", is_enrolled: true, stay: Stay {} },
+    )
     _ = cora.send(Server.families.update(alder, Edit.of(details, FamilyDetails {
       ..details,
       is_enrolled: false,

@@ -20,8 +20,11 @@ pub type HoursWorked = Hours
   where 0 < it <= 24 and is_in_quarters(it),
     "Enter up to 24 hours, to the quarter hour, such as 1.5."
 
+// A family's first and last days at the school. Either may be left open.
+pub data Stay { first_day: time.Date? = none, last_day: time.Date? = none }
+
 // A family that has left the school is no longer enrolled, and keeps its records.
-pub data Family { name: Title, is_enrolled: Bool = true }
+pub data Family { name: Title, is_enrolled: Bool = true, stay: Stay = Stay {} }
 
 // Everyone at the school may see this. `rate` is the fee for each hour that's missed.
 pub data TermPlan {

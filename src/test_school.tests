@@ -1,12 +1,12 @@
 // A small school for the scenes to play in. A scene starts on March 1, 2027.
-import calls { Edit, Seen }
+import calls { Edit, ExportCall, Seen }
 import test_tabs { BrowserTab, css }
 import time
 import server/scenarios { TestClient }
 import ./account { signed_in }
 import ./closing
 import ./entries { ShownEntry }
-import ./families
+import ./families { FamilyDetails }
 import ./gifts
 import ./help
 import ./ledger { HoursGiven, Requirement }
@@ -14,7 +14,7 @@ import ./overview { TermOverview }
 import ./people { invited }
 import ./requirements
 import ./review
-import ./rows { HoursWorked, TermPlan, Title, Work }
+import ./rows { HoursWorked, Stay, TermPlan, Title, Work }
 import ./statements { Standing, Statement }
 import ./terms
 
@@ -71,6 +71,29 @@ pub fn School.late_family(self, name: Title, parent: Str) -> (TestClient, Text) 
   (client, id) = @family(name, parent)
   @cora.send(Server.requirements.add_to_term(@term_id, id))
   (client, id)
+}
+
+// A blank day is left open.
+pub fn stay_of(first: Str = "", last: Str = "") -> Stay {
+  Stay {
+    first_day: if first.is_empty() { none } else { day(first) },
+    last_day: if last.is_empty() { none } else { day(last) },
+  }
+}
+
+pub fn School.details_of(self, family_id: Str) -> FamilyDetails {
+  listed = @cora.send(Server.families.list())
+  listed.first_where(family => family.id == family_id)?.details else panic("there's no such family")
+}
+
+pub fn School.dating(self, family_id: Str, stay: Stay) -> ExportCall<FamilyDetails> {
+  was = @details_of(family_id)
+  Server.families.update(family_id, Edit.of(was, FamilyDetails { ..was, stay }))
+}
+
+// This sets both days, so one that's left out is cleared.
+pub fn School.set_days(self, family_id: Str, first: Str = "", last: Str = "") {
+  _ = @cora.send(@dating(family_id, stay_of(first, last)))
 }
 
 pub fn work_of(hours: HoursWorked, date: Str = "2027-02-10") -> Work {

@@ -12,21 +12,21 @@ view FamiliesScreen() at "/setup/families" in SetupLayout {
   var inviting_to: Text? = none
 
   <form
-    class="row"
+    class="new-family"
     on.submit={
       _ = await Server.families.add(form)
       form.reset()
     }
   >
-    <div>
-      <input
-        name="name"
-        aria-label="New family"
-        placeholder="Family name, such as Okafor"
-        required
-        autocomplete="off"
-      />
-    </div>
+    <Field
+      label="New family"
+      name="name"
+      placeholder="Family name, such as Okafor"
+      required
+      autocomplete="off"
+    />
+    <Field label="First day (optional)" type="date" name="stay.first_day"/>
+    <Field label="Last day (optional)" type="date" name="stay.last_day"/>
     <button class="primary">"Add family"</button>
   </form>
   if @listed.is_empty() {
@@ -52,6 +52,8 @@ view FamilyRow(family: ListedFamily, on.invite) {
       <small>
         if family.parents.is_empty() { "No parents yet" } else { {locale.list(family.parents)} }
       </small>
+      if family.details.stay.first_day is some(day) { <small>"First day {locale.date(day)}"</small> }
+      if family.details.stay.last_day is some(day) { <small>"Last day {locale.date(day)}"</small> }
     </div>
     if not family.details.is_enrolled { <span class="badge">"Has left"</span> }
     <button class="ghost small" aria-label="Invite a parent to {@name}" on.click={on.invite()}>
@@ -79,6 +81,10 @@ view FamilyEditor(family: ListedFamily, on.close) {
       }
     >
       <Field label="Family name" value={edit @draft.name} required/>
+      <div class="pair">
+        <Field label="First day" type="date" value={edit @draft.stay.first_day}/>
+        <Field label="Last day" type="date" value={edit @draft.stay.last_day}/>
+      </div>
       <label><input type="checkbox" checked={edit @draft.is_enrolled}/> "Enrolled"</label>
       <p class="muted">"A family that has left keeps its records, and isn't put in new terms."</p>
       <FormButtons submit="Save" on.cancel={on.close()}/>
