@@ -3,7 +3,9 @@ import calls { Edit }
 import time
 import unicode
 import server/backend { Now, Staff, Tx }
+import ./access
 import ./account
+import ./requirements
 import ./rows { Family, Stay, Title }
 import ./state { State }
 
@@ -47,14 +49,15 @@ export mutation add(
     invariant state.totals_follow_entries(old db, db)
 
     if term.is_closed or term.plan.last_day < time.date(now) { continue }
-    db.start_ledger(term_id, id, term.plan.required)
+    db.start_ledger(term_id, id, term.plan.required_for(stay))
   }
 
   id
 }
 
+// A closed term keeps its figures, whatever the dates become.
 export mutation update(
-  _: Staff,
+  staff: Staff,
   edit db: State,
   id: Text,
   change: Edit<FamilyDetails>,
@@ -68,6 +71,13 @@ export mutation update(
     is_enrolled: details.is_enrolled,
     stay: details.stay,
   })
+
+  viewer = access.coordinator(db, staff)
+  for (term_id, term) in db.terms.all().to_list() {
+    if term.is_closed { continue }
+    advice = "Return its gift in {term.plan.name} first."
+    requirements.follow_dates(edit db, viewer, term_id, id, advice)
+  }
 
   details
 }

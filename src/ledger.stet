@@ -20,7 +20,7 @@ pub data Request { asked_at: Moment, note: Note }
 
 pub data Ledger {
   required: Requirement,
-  has_own_requirement: Bool = false,  // If not, `required` follows the term's.
+  has_own_requirement: Bool = false,  // If not, `required` follows the term and the family's dates.
   approved: Hours = 0,
   gifts: List<Gift> = [],
   request: Request? = none,

@@ -45,6 +45,24 @@ pub fn TermPlan.shares_a_day_with(self, other: TermPlan) -> Bool {
   latest_start <= @last_day and latest_start <= other.last_day
 }
 
+// How many of the term's days fall within the stay. First and last days count.
+pub fn TermPlan.days_within(self, stay: Stay) -> Int {
+  first = max(@first_day.day_number(), (stay.first_day else @first_day).day_number())
+  last = min(@last_day.day_number(), (stay.last_day else @last_day).day_number())
+  max(0, last - first + 1)
+}
+
+pub fn TermPlan.days(self) -> Int { @days_within(Stay {}) }
+
+// The part of the requirement that falls to a family with these dates, rounded down to the quarter
+// hour.
+pub fn TermPlan.required_for(self, stay: Stay) -> Requirement {
+  (part, whole) = (@days_within(stay), @days())
+  if part == whole { return @required }
+  quarters = @required.units / 25 * part / whole
+  Hours.units(quarters * 25)
+}
+
 pub data Term { plan: TermPlan, is_closed: Bool = false }
 
 pub data Work { day: time.Date, hours: HoursWorked, job: Job = :classroom, note: Note }

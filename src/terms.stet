@@ -3,8 +3,7 @@ import calls { Edit }
 import time
 import server/backend { Staff, Tx, User }
 import ./access
-import ./gifts
-import ./ledger { Ledger }
+import ./requirements
 import ./rows { Term, TermPlan }
 import ./state { State }
 
@@ -58,7 +57,9 @@ export mutation add(_: Staff, edit db: State, edit tx: Tx, plan: TermPlan) -> Te
     invariant state.is_bookkeeping(old db, db)
     invariant state.totals_follow_entries(old db, db)
 
-    if family.is_enrolled { db.start_ledger(id, family_id, plan.required) }
+    if family.is_enrolled {
+      db.start_ledger(id, family_id, plan.required_for(family.stay))
+    }
   }
 
   id
@@ -81,17 +82,7 @@ export mutation update(staff: Staff, edit db: State, id: Text, change: Edit<Term
 
   check_shifts_are_kept(db, id, plan)
   db.terms.put(id, Term { plan })
-  for family_id in db.families.all().keys() {
-    invariant state.is_bookkeeping(old db, db)
-    invariant state.totals_follow_entries(old db, db)
-
-    saved = access.find_ledger(db, viewer, id, family_id) else continue
-    if saved.has_own_requirement { continue }
-    changed = Ledger { ..saved, required: plan.required }
-    gifts.check_still_spare(db, family_id, changed)
-    db.put_ledger(id, family_id, changed)
-  }
-
+  requirements.follow_term(edit db, viewer, id, "Return its gift first.")
   plan
 }
 

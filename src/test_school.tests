@@ -124,6 +124,12 @@ pub fn School.require_of_all(self, required: Requirement) {
   })))
 }
 
+pub fn School.require_of(self, family_id: Str, required: Requirement) {
+  line = @overview().families.first_where(it => it.id == family_id) else panic("not in the term")
+  change = Edit.of(line.standing.required, required)
+  _ = @cora.send(Server.requirements.set(@term_id, family_id, change))
+}
+
 pub fn School.edit_plan(self, make_edit: fn(edit TermPlan)) {
   was = @overview().term.plan
   var plan = copy was

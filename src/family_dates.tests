@@ -1,0 +1,180 @@
+// A family is charged only for its part of a term.
+// Spring has 145 days, and requires 10 hours at $30.
+import calls { Edit, Seen }
+import tasks
+import server/scenarios { wait }
+import /share/units { Hours }
+import ./entries
+import ./families { FamilyDetails }
+import ./gifts
+import ./main { play }
+import ./requirements
+import ./review
+import ./rows { TermPlan }
+import ./terms
+import ./test_school { School, day, fall, spring, standing, statement, stay_of, summer, work_of }
+import ./test_shifts { Coop }
+
+with scenarios
+
+// Each family's requirement, in the order of their names.
+fn required(school: School) -> List<Hours> { school.standings().map(it => Hours(it.required)) }
+
+test "a family that's added with a first day owes for the days from then on" {
+  play(() => {
+    school = School()
+    first_days = [
+      "2027-03-01", "2027-05-08", "2027-05-28", "2027-01-05", "2027-01-04", "2020-09-01",
+    ]
+    for i, first in first_days {
+      _ = school.cora.send(Server.families.add("Elm {i}", stay_of(first)))
+    }
+
+    expect school.standings().map(it => (it.required, it.fee))
+      == [(6, 180), (1.25, 37.5), (0, 0), (9.75, 292.5), (10, 300), (10, 300)]
+  })
+}
+
+test "a last day lowers the requirement in every open term, until it's cleared" {
+  play(() => {
+    coop = Coop()
+    later = coop.school.add_term(TermPlan { ..summer(), required: 8 })
+    coop.school.set_days(coop.birch, last: "2027-03-17")
+    expect required(coop.school) == [10, 5, 10, 10] and required(later) == [8, 0, 8, 8]
+    expect (standing(coop.bo).remaining, standing(coop.bo).fee) == (1, 30)
+    expect statement(coop.bo, later.term_id).standing.fee == 0
+
+    coop.school.set_days(coop.birch, last: "2027-03-16")
+    expect (standing(coop.bo).required, standing(coop.bo).fee) == (4.75, 22.5)
+    coop.school.set_days(coop.birch)
+    expect required(coop.school) == [10, 10, 10, 10] and required(later) == [8, 8, 8, 8]
+  })
+}
+
+test "a family can work outside its days, and they can be as few as one" {
+  play(() => {
+    coop = Coop()
+    school = coop.school
+    school.set_days(coop.birch, "2027-02-01", "2027-03-01")
+    expect (standing(coop.bo).required, standing(coop.bo).spare) == (2, 2)
+    _ = coop.bo.send(Server.entries.log(school.term_id, work_of(1, "2027-01-20")))
+    coop.sign_up(coop.bo, 1)
+
+    expect school.set_days(coop.birch, "2027-02-01", "2027-01-31") fails e
+      and e.message == "The last day can't be before the first."
+    expect standing(coop.bo).required == 2
+    school.set_days(coop.birch, "2027-02-01", "2027-02-01")
+    expect standing(coop.bo).required == 0
+  })
+}
+
+test "the requirement follows the term's hours and days" {
+  play(() => {
+    coop = Coop()
+    coop.school.set_days(coop.cedar, first: "2027-03-01")
+    coop.school.require_of_all(20)
+    expect required(coop.school) == [20, 20, 12.25, 20]
+    coop.school.end_on("2027-04-30")
+    expect required(coop.school) == [20, 20, 10.25, 20]
+  })
+}
+
+test "a typed requirement wins, until the figure that the dates give is typed" {
+  play(() => {
+    coop = Coop()
+    school = coop.school
+    school.set_days(coop.cedar, first: "2027-03-01")
+    school.require_of(coop.cedar, 10)
+    school.set_days(coop.cedar, first: "2027-04-01")
+    expect standing(coop.cy).required == 10
+    school.require_of(coop.cedar, 4)
+    school.set_days(coop.cedar, first: "2027-03-01")
+    expect standing(coop.cy).required == 6
+
+    // Dates that merely pass through the typed figure don't pick it up.
+    school.require_of(coop.cedar, 4)
+    for first in ["2027-04-01", "2027-03-01"] { school.set_days(coop.cedar, first) }
+    expect standing(coop.cy).required == 4
+  })
+}
+
+test "the pool is shared by the gaps that the dates leave" {
+  play(() => {
+    coop = Coop()
+    school = coop.school
+    _ = school.work(coop.ann, 6)
+    school.give(coop.ann, 4)
+    school.ask(coop.bo)
+    wait(1s)
+    school.ask(coop.cy)
+    expect school.standings().map(it => it.covered) == [0, 0, 4, 0]
+    school.set_days(coop.cedar, first: "2027-03-01")
+    expect school.standings().map(it => it.covered) == [0, 2, 2, 0]
+    school.close()
+    expect [standing(coop.bo).fee, standing(coop.cy).fee] == [120, 120]
+  })
+}
+
+test "the dates don't affect which terms take a family in, and count however it's put in one" {
+  play(() => {
+    school = School()
+    earlier = school.add_term(fall())
+    elm = school.cora.send(Server.families.add("Elm", stay_of("2026-10-01", "2026-10-31")))
+    expect required(school) == [0] and required(earlier) == []
+    expect required(school.add_term(summer())) == [0]
+    school.cora.send(Server.requirements.add_to_term(earlier.term_id, elm))
+    expect required(earlier) == [2.75]  // 31 of 109 days
+  })
+}
+
+test "no change of dates raises a requirement that a gift rests on, and none of it is saved" {
+  play(() => {
+    coop = Coop()
+    school = coop.school
+    earlier = school.add_term(fall())
+    school.set_days(coop.alder, first: "2027-03-01")
+    school.give(coop.ann, 2)
+    expect school.set_days(coop.alder) fails e
+      and e.message
+        == "The Alder family has given away hours that it would then need. Return its gift in Spring first."
+    expect school.begin_on("2027-02-01") fails e and e.message.starts_with("The Alder family")
+    expect school.details_of(coop.alder).stay == stay_of("2027-03-01")
+    expect required(school)[0] == 6 and required(earlier)[0] == 0
+
+    gift_id = statement(coop.ann).gifts[0].id
+    school.cora.send(Server.gifts.give_back(school.term_id, coop.alder, gift_id))
+    school.set_days(coop.alder)
+    expect required(school)[0] == 10 and required(earlier)[0] == 10
+  })
+}
+
+test "of a gift and a change of dates that would need those hours, at once, one is refused" {
+  play(() => {
+    coop = Coop()
+    school = coop.school
+    school.set_days(coop.alder, first: "2027-03-01")
+    requests = [
+      coop.ann.new_call(Server.gifts.give(school.term_id, 2)),
+      school.cora.new_call(school.dating(coop.alder, stay_of())),
+    ]
+
+    replies = simulate(only: [], () => tasks.map_index(2, i => requests[i].send()))
+    expect replies.map(reply => reply.status()).sorted() == [200, 400]
+    expect (standing(coop.ann).required, standing(coop.ann).given)
+      == if replies[0].status() == 200 { (6, 2) } else { (10, 0) }
+  })
+}
+
+test "the longest term and the furthest dates are counted exactly" {
+  plan = TermPlan {
+    ..spring(),
+    first_day: day("0000-01-01"),
+    last_day: day("9999-12-31"),
+    required: 500,
+  }
+
+  expect plan.required_for(stay_of("0000-01-01", "9999-12-31")) == 500
+  expect plan.required_for(stay_of("0000-01-02")) == 499.75
+  expect spring().required_for(stay_of("9999-12-31")) == 0
+  expect spring().required_for(stay_of(last: "0000-01-01")) == 0
+}
