@@ -3,6 +3,7 @@ import calls { Seen }
 import server/backend { Staff }
 import ./access
 import ./overview { TermOverview }
+import ./requirements
 import ./rows { Term }
 import ./state { State }
 
@@ -24,9 +25,15 @@ export mutation close(staff: Staff, edit db: State, seen: Seen<TermOverview>) {
   db.terms.put(id, Term { ..term, is_closed: true })
 }
 
+// Its requirements catch up with any family's dates that changed while it was closed.
 export mutation reopen(staff: Staff, edit db: State, seen: Seen<TermOverview>) {
+  viewer = access.coordinator(db, staff)
   id = seen.value.term.id
-  current = overview.overview_of(db, access.coordinator(db, staff), id)
+  current = overview.overview_of(db, viewer, id)
   seen.check_unchanged(current)
   _ = db.terms.update(id, term => { term.is_closed = false })
+
+  // A gift can't be returned while its term is closed.
+  advice = "Its dates have changed since this term was closed. Change them back under Setup first."
+  requirements.follow_term(edit db, viewer, id, advice)
 }

@@ -3,7 +3,7 @@
 import ./ledger { Gift, HoursGiven, Request }
 import ./rows { Work }
 import ./schedule { Places, Stage }
-import ./test_school { day, fall, spring, work_of }
+import ./test_school { day, fall, spring, stay_of, work_of }
 import ./test_shifts { gardening }
 
 // Ann and Al are parents in the Alder family, and Bo in the Birch family. Cora is the coordinator.
@@ -185,6 +185,24 @@ test "while a term is closed, nobody's hours or fee for it can change" {
   expect not is_allowed("ann", closed, db => put_gifts(edit db, [1]))
   expect not is_allowed("cora", closed, db => db.start_ledger("spring", "birch", each(10, 0)))
   expect is_allowed("cora", closed, db => db.terms.put("spring", Term { plan: spring() }))
+}
+
+test "a closed term's requirement moves only as it's reopened, and only if it wasn't typed" {
+  (is_closed, has_own_requirement) = (each(false, true), each(false, true))
+  was = Ledger { ..alders_ledger(), has_own_requirement }
+  var closed = with_stay(stay_of("2027-03-01"))
+  closed.terms.put("spring", Term { plan: spring(), is_closed: true })
+  closed.put_ledger("spring", "alder", was)
+  expect (not is_closed and not has_own_requirement) == is_allowed("cora", closed, db => {
+    db.terms.put("spring", Term { plan: spring(), is_closed })
+    db.put_ledger("spring", "alder", Ledger { ..was, required: 6 })
+  })
+}
+
+fn with_stay(stay: rows.Stay) -> State {
+  var db = sample_state()
+  db.families.put("alder", Family { name: "Alder", stay })
+  db
 }
 
 test "a ledger is owned by the family in its key" {

@@ -22,7 +22,7 @@ pub view ClosingButton(shown: TermOverview) {
   action reopen() {
     skip if running
 
-    detail = "A change to one family's hours may change other families' shares of the pool, and so their fees."
+    detail = "A change to one family's hours may change other families' shares of the pool, and so their fees. Requirements will follow any first or last days that have changed since it was closed."
     if await dialog.confirm("Reopen {@name}?", detail, accept: "Yes, reopen") {
       await Server.closing.reopen(@decision.seen)
     }
