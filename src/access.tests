@@ -13,7 +13,7 @@ import ./people { invited }
 import ./rows { Note, TermPlan, Title, Work }
 import ./schedule { ShiftPlan }
 import ./statements
-import ./test_school { School, day, fall, spring, summer }
+import ./test_school { School, day, fall, spring, stay_of, summer }
 import ./test_shifts { crediting, gardening, post_in, signing_up }
 import ./closing
 import ./entries
@@ -237,6 +237,17 @@ test "a family can't tell what another has paid" with scenarios {
     move_to_next_term(school, [giver, cy])
     paying = Server.payments.record(school.term_id, alder, Edit<Paid>.of(0, 210))
     _ = worlds.secretly(owner: ann, outsiders: [giver, cy], () => school.cora.post_call(paying))
+  })
+}
+
+test "a family can't tell another's first or last day" with scenarios {
+  set_time_limit(5m)
+  two_worlds.run(play, worlds => {
+    (school, giver) = school_with_a_pool()
+    ((ann, alder), (cy, _)) = (school.family("Alder", "ann"), school.family("Cedar", "cy"))
+    for parent in [ann, cy] { school.ask(parent) }
+    dating = school.dating(alder, stay_of("2027-02-01", "2027-03-17"))
+    _ = worlds.secretly(owner: ann, outsiders: [giver, cy], () => school.cora.post_call(dating))
   })
 }
 

@@ -2,17 +2,21 @@
 // Spring has 145 days, and requires 10 hours at $30.
 import calls { Edit, Seen }
 import tasks
+import test_tabs { BrowserTab, css }
 import server/scenarios { wait }
 import /share/units { Hours }
 import ./entries
 import ./families { FamilyDetails }
 import ./gifts
 import ./main { play }
+import ./people { invited }
 import ./requirements
 import ./review
 import ./rows { TermPlan }
 import ./terms
-import ./test_school { School, day, fall, spring, standing, statement, stay_of, summer, work_of }
+import ./test_school {
+  School, day, fall, figures, spring, standing, statement, stay_of, summer, work_of,
+}
 import ./test_shifts { Coop }
 
 with scenarios
@@ -212,4 +216,71 @@ test "the longest term and the furthest dates are counted exactly" {
   expect plan.required_for(stay_of("0000-01-02")) == 499.75
   expect spring().required_for(stay_of("9999-12-31")) == 0
   expect spring().required_for(stay_of(last: "0000-01-01")) == 0
+}
+
+// ## The family's page
+
+fn reasons(tab: BrowserTab) -> List<Text> { tab.texts(css(".reduced")) }
+
+const reduced = "This family's dates reduced its requirement from 10 hours."
+
+test "a family's page says when its dates have reduced its requirement" with test_tabs {
+  play(() => {
+    school = School()
+    elm = school.cora.send(Server.families.add("Elm", stay_of("2027-03-01")))
+    tab = invited("el", family_id: elm).0.open_tab("/")
+    expect figures(tab) == ["6", "0", "6", "$180"]
+    expect reasons(tab) == ["{reduced} It's at the school for 89 of Spring's 145 days."]
+
+    school.set_days(elm, first: "2027-05-29")
+    wait(5s)
+    expect figures(tab) == ["0", "0", "0", "$0"]
+    expect reasons(tab) == ["{reduced} It's at the school for 0 of Spring's 145 days."]
+
+    for first in ["2027-01-04", "2026-09-01"] {
+      school.set_days(elm, first)
+      wait(5s)
+      expect figures(tab) == ["10", "0", "10", "$300"] and not tab.screen().contains("dates")
+    }
+  })
+}
+
+test "it doesn't say so of a typed requirement, and the dialog has the dates' figure"
+    with test_tabs {
+  play(() => {
+    coop = Coop()
+    coop.school.set_days(coop.cedar, first: "2027-04-01")
+    office = coop.school.cora.open_tab("/families/{coop.cedar}")
+    for (typed, is_reduced) in [("10", false), ("3", false), ("4", true)] {
+      office.click("Change requirement")
+      expect office.is_visible("Its dates give 4 hours. Enter that to have it follow them.")
+      office.type("Hours required", typed)
+      office.click("Save")
+      expect figures(office)[0] == typed and reasons(office).is_empty() == not is_reduced
+    }
+  })
+}
+
+test "saving a typed figure that the dates have come to give makes it follow them" with test_tabs {
+  play(() => {
+    coop = Coop()
+    coop.school.require_of(coop.cedar, 6)
+    coop.school.set_days(coop.cedar, first: "2027-03-01")
+    office = coop.school.cora.open_tab("/families/{coop.cedar}")
+    expect reasons(office) == []
+    office.click("Change requirement")
+    office.click("Save")
+    expect reasons(office) == ["{reduced} It's at the school for 89 of Spring's 145 days."]
+  })
+}
+
+test "a closed term's page goes by the dates that it was closed with" with test_tabs {
+  play(() => {
+    coop = Coop()
+    coop.school.set_days(coop.birch, last: "2027-03-17")
+    coop.school.close()
+    coop.school.set_days(coop.birch)
+    coop.school.set_days(coop.cedar, first: "2027-03-01")
+    expect reasons(coop.bo.open_tab("/")) == [reduced] and reasons(coop.cy.open_tab("/")) == []
+  })
 }

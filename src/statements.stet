@@ -8,6 +8,7 @@ import ./families
 import ./gifts { ShownGift }
 import ./ledger { Ledger, Paid, Rate, Request, Requirement, fee_for }
 import ./roles
+import ./rows { Stay }
 import ./state { State }
 import ./terms { ListedTerm }
 
@@ -30,6 +31,7 @@ pub Standing is fields.Fields
 pub data Statement {
   standing: Standing,
   is_share_hidden: Bool,
+  is_reduced_by_dates: Bool,
   entries: List<ShownEntry>,
   gifts: List<ShownGift>,
   request: Request?,
@@ -39,7 +41,11 @@ pub data Statement {
 // What a family still owes for a closed term. It's negative if they've paid too much.
 pub data Balance { key term_id: Text, term_name: Text, due: Usd }
 
-// `term` is none if the school has no terms, and `statement` if the family isn't in that one.
+// How many of a term's days fall within a family's own, and the requirement that those give.
+pub data PartOfTerm { days: Int, term_days: Int, required: Requirement }
+
+// `term` is none if the school has no terms, and `statement` if the family isn't in that one. A
+// closed term has no `part`, since its figures may come from dates that have since been changed.
 pub data FamilyTerm {
   family_id: Text,
   name: Text,
@@ -48,6 +54,7 @@ pub data FamilyTerm {
   may_manage: Bool,
   term: ListedTerm?,
   statement: Statement?,
+  part: PartOfTerm?,
   balances: List<Balance>,
 }
 
@@ -106,9 +113,16 @@ export query of_family(
     is_own: viewer.is_parent_in(id),
     may_manage: viewer.is_coordinator,
     statement: if term is some(shown) { statement_for(db, viewer, shown, id) } else { none },
+    part: if term is some(shown) { part_of(shown, family.stay) } else { none },
     term,
     balances: balances_of(db, viewer, id).filter(balance => balance.due != 0),
   }
+}
+
+fn part_of(term: ListedTerm, stay: Stay) -> PartOfTerm? {
+  if term.is_closed { return none }
+  plan = term.plan
+  PartOfTerm { days: plan.days_within(stay), term_days: plan.days(), required: plan.required_for(stay) }
 }
 
 // One for each closed term, even if nothing is due.
@@ -160,6 +174,7 @@ fn statement_for(db: State, viewer: Viewer, term: ListedTerm, family_id: Str) ->
   Statement {
     standing: standing_of(term, saved, logged, share.covered else 0),
     is_share_hidden: share.covered is none,
+    is_reduced_by_dates: not saved.has_own_requirement and saved.required < term.plan.required,
     entries: logged,
     gifts: saved.gifts.map(gift => gifts.shown(db, gift)),
     request: saved.request,

@@ -17,7 +17,7 @@ import ./giving_card { GivingCard }
 import ./help_card { HelpCard }
 import ./requirement_form { RequirementDialog }
 import ./shifts_card { ShiftsCard }
-import ./standing_card { BalanceNotice, StandingCard }
+import ./standing_card { BalanceNotice, ReducedNote, StandingCard }
 import ./work_forms { LogDialog }
 
 view OwnFamilyScreen(edit term: Text? = none) at "/" in Shell {
@@ -60,7 +60,9 @@ view FamilyView(family: FamilyTerm, offered: FamilyShifts?, on.pick: Text) {
         standing={statement.standing}
         term={term}
         is_before_help={statement.is_share_hidden and statement.request is not none}
-      />
+      >
+        if statement.is_reduced_by_dates { <ReducedNote plan={term.plan} part={family.part}/> }
+      </StandingCard>
       if offered is some(found) and not (term.is_closed and found.shifts.is_empty()) {
         <ShiftsCard key={ledger_key(family, term)} offered={found}/>
       }
@@ -118,6 +120,7 @@ view HeaderButtons(family: FamilyTerm, term: ListedTerm) {
       family_id={family.family_id}
       term={term}
       required={statement.standing.required}
+      part={family.part}
       on.close={@is_adjusting = false}
     />
   }

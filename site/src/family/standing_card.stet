@@ -1,12 +1,13 @@
 // A family's remaining hours and fee, and the sum that leads to them.
 import /share/units { figure, in_words }
-import /src/statements { Balance, Standing }
+import /src/rows { TermPlan }
+import /src/statements { Balance, PartOfTerm, Standing }
 import /src/terms { ListedTerm }
 import ../parts { Stat }
 import ../wording { dollars }
 import ./hours_bar { HoursBar }
 
-pub view StandingCard(standing: Standing, term: ListedTerm, is_before_help: Bool) {
+pub view StandingCard(standing: Standing, term: ListedTerm, is_before_help: Bool, children: view()) {
   <div class="card stack standing">
     <h2>{headline(standing, term.is_closed)}</h2>
     <HoursBar standing={standing}/>
@@ -28,7 +29,17 @@ pub view StandingCard(standing: Standing, term: ListedTerm, is_before_help: Bool
       />
       if standing.paid > 0 { <Stat label="Paid" value={dollars(standing.paid)}/> }
     </dl>
+    children()
   </div>
+}
+
+pub view ReducedNote(plan: TermPlan, part: PartOfTerm?) {
+  <p class="muted reduced">
+    "This family's dates reduced its requirement from {in_words(plan.required)}."
+    if part is some(known) {
+      " It's at the school for {known.days} of {plan.name}'s {known.term_days.with_noun("day", "days")}."
+    }
+  </p>
 }
 
 table fee_label(is_closed: Bool, is_before_help: Bool) -> Str {

@@ -85,6 +85,7 @@ view FamilyEditor(family: ListedFamily, on.close) {
         <Field label="First day" type="date" value={edit @draft.stay.first_day}/>
         <Field label="Last day" type="date" value={edit @draft.stay.last_day}/>
       </div>
+      <p class="muted">"Both are optional. A family owes hours only for its part of each open term."</p>
       <label><input type="checkbox" checked={edit @draft.is_enrolled}/> "Enrolled"</label>
       <p class="muted">"A family that has left keeps its records, and isn't put in new terms."</p>
       <FormButtons submit="Save" on.cancel={on.close()}/>
