@@ -50,8 +50,12 @@ nav .badge { background: var(--primary); color: var(--primary-foreground) }
 /* Adding a family. The fields stay level when one has a message below it. */
 .new-family { display: flex; flex-flow: row wrap; align-items: start; gap: 0.75rem }
 .new-family > div { flex: 1 1 9rem; min-width: 0 }
-.new-family > div:first-child { flex: 3 1 16rem }
-.new-family > button { margin-top: 1.7rem }
+.new-family > div:first-child { flex: 3 1 100% }
+@media (min-width: 48rem) {
+  .new-family > div:first-child { flex-basis: 12rem }
+  .new-family > button { margin-top: 1.7rem }
+}
+@media (max-width: 47.99rem) { .new-family > button { width: 100% } }
 
 /* A family's hours */
 .family-columns { display: grid; grid-template-columns: minmax(0, 1fr); gap: 1rem; align-items: start }
@@ -85,6 +89,8 @@ nav .badge { background: var(--primary); color: var(--primary-foreground) }
 .places { flex: none }
 .places > button:not(:first-child)[aria-pressed=true] { background: var(--primary); color: var(--primary-foreground) }
 @media (max-width: 40rem) {
+  .shift-filters { display: flex; width: 100% }
+  .shift-filters > button { flex: 1 1 auto; height: auto; white-space: normal }
   .places { display: flex; width: 100% }
   .places > button { flex: 1; min-height: 2.75rem }
 }

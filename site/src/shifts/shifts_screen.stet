@@ -62,7 +62,7 @@ view ShiftTable(listed: List<ListedShift>, latest_day_begun: time.Date) {
 
   <DataTable table={@table} label="Shifts" empty="There are no shifts to show.">
     view filters() {
-      <div class="segmented" role="group" aria-label="Show">
+      <div class="segmented shift-filters" role="group" aria-label="Show">
         <button aria-pressed={@filter is :every_shift} on.click={@filter = :every_shift}>"All"</button>
         <button aria-pressed={@filter is :awaiting} on.click={@filter = :awaiting}>
           "Awaiting attendance ({@awaiting.size})"
