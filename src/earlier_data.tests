@@ -9,7 +9,9 @@ import test_tabs
 import server/scenarios { wait }
 import ./account { signed_in }
 import ./entries
+import ./families
 import ./main { play_with_files }
+import ./rows { Stay }
 import ./terms
 import ./test_school { School, statement, table_rows, work_of }
 import ./test_shifts { crediting, gardening, post_in }
@@ -19,9 +21,11 @@ with scenarios, test_tabs
 
 const saved_files = embed "earlier_data/"
 
-fn play_on_earlier_data(scene: fn()) {
-  paths = saved_files.map(((name, _)) => "data/{name}")
-  play_with_files(List.filled_by(paths.size, i => (paths[i][..], saved_files[i].1[..])), () => {
+fn play_on_earlier_data(scene: fn()) { play_on(saved_files, scene) }
+
+fn play_on(files: [(Str, [u8])], scene: fn()) {
+  paths = files.map(((name, _)) => "data/{name}")
+  play_with_files(List.filled_by(paths.size, i => (paths[i][..], files[i].1[..])), () => {
     // Every scene's clients use the same idempotency keys, so the saved ones have to expire.
     wait(48h)
     scene()
@@ -90,5 +94,34 @@ test "it has no shifts and no credited hours, until a shift is posted and attend
     birch = copy fall.overview().families[1].id
     fall.cora.send(crediting(fall, post_in(fall, gardening("2026-12-05")), [(birch, 3)]))
     expect statement(bo, fall.term_id).standing.approved == 15
+  })
+}
+
+// undated_data/ is from the last release in which families had no dates. Fall is closed. In Spring,
+// Dogwood's requirement was typed, a shift has credited Alder, and Cedar holds a place in another.
+const undated_files = embed "undated_data/"
+
+test "families that were saved without dates have none, and every figure is as it was" {
+  play_on(undated_files, () => {
+    (fall, spring) = (in_term("Fall", "2026-12-05"), in_term("Spring", "2027-02-10"))
+    listed = fall.cora.send(Server.families.list())
+    expect listed.map(family => family.details.stay) == List.filled(4, Stay {})
+    expect overview_rows(fall) == [
+      "Alder 10 13 3 – – – –",
+      "Birch Asked 10 5 – 3 2 $60 Paid (Birch)",
+      "Cedar 10 0 – – 10 $300 $300 due (Cedar)",
+      "Dogwood 10 0 – – 10 $300 $300 due (Dogwood)",
+    ]
+
+    expect overview_rows(spring) == [
+      "Alder 10 14 4 – – – –",
+      "Birch 10 4 – – 6 $180 –",
+      "Cedar Asked 10 0 – 4 6 $180 3",
+      "Dogwood 7 0 – – 7 $210 –",
+    ]
+
+    for family in listed { spring.set_days(family.id, first: "2027-03-01") }
+    expect spring.standings().map(it => it.required) == [6, 6, 6, 7]
+    expect fall.standings().map(it => it.required) == [10, 10, 10, 10]
   })
 }
