@@ -2,6 +2,7 @@
 // with a plain model of the brief. The model counts in quarter hours and cents, and shares no code
 // with the app.
 import calls { Edit, Seen }
+import time
 import server/scenarios { TestClient, kill, start, wait }
 import ./entries { Verdict }
 import ./gifts
@@ -11,7 +12,7 @@ import ./main { play }
 import ./payments
 import ./requirements
 import ./review
-import ./rows { TermPlan }
+import ./rows { Stay, TermPlan }
 import ./statements { Standing }
 import ./test_school { School, fall, statement }
 import /share/units { Usd }
@@ -22,6 +23,10 @@ type Quarters = Int where 1 <= it <= 64
 type Cents = Int where 0 <= it <= 100_000
 type Who = Int where 0 <= it <= 3
 type WhichTerm = Int where 0 <= it <= 1
+type Length = Int where 40 <= it <= 120  // so that a term keeps its work day, and overlaps no other
+
+// Fall begins on day 0, and Spring on day 125.
+type SchoolDay = Int where -10 <= it <= 280
 
 type Deed =
   | log(Quarters)
@@ -35,6 +40,8 @@ type Deed =
   | withdraw
   | owe(Quarters)
   | require_of_all(Quarters)
+  | set_days(first: SchoolDay?, last: SchoolDay?)
+  | last_for(Length)
   | charge(Cents)
   | close
   | reopen
@@ -48,24 +55,39 @@ data ModelEntry { quarters: Int, verdict: Verdict }
 
 data ModelFamily {
   own_requirement: Int? = none,
+  first_day: Int? = none,
+  last_day: Int? = none,
   entries: List<ModelEntry> = [],
   gifts: List<Int> = [],
   paid: Int = 0,
 }
 
 data Model {
+  first_day: Int,
+  length: Int,
   required: Int,
   rate: Int,
   families: List<ModelFamily> = List.filled(4, ModelFamily {}),
   askers: List<Int> = [],
   is_closed: Bool = false,
+  closed_with: List<Int> = [],  // each family's requirement
 }
 
 fn ModelFamily.total(self, verdict: Verdict) -> Int {
   @entries.sum(entry => if entry.verdict == verdict { entry.quarters } else { 0 })
 }
 
-fn Model.required_of(self, who: Int) -> Int { @families[who].own_requirement else @required }
+fn Model.required_of(self, who: Int) -> Int {
+  if @is_closed { return @closed_with[who] }
+  @families[who].own_requirement else @from_dates(who)
+}
+
+fn Model.from_dates(self, who: Int) -> Int {
+  family = @families[who]
+  days = List.filled_by(@length, i => @first_day + i)
+  own_days = days.count(day => (family.first_day else day) <= day <= (family.last_day else day))
+  @required * own_days / @length
+}
 
 // This is negative if the family is short.
 fn Model.ahead(self, who: Int) -> Int { @families[who].total(:approved) - @required_of(who) }
@@ -85,7 +107,7 @@ fn Model.can_try(self, who: Who, deed: Deed) -> Bool {
 
 // Returns none if the deed should be refused.
 fn Model.after(self, who: Who, deed: Deed) -> Model? {
-  if deed is not :reopen and @is_closed != (deed is :pay(_)) { return none }
+  if deed is not :reopen | :set_days(_, _) and @is_closed != (deed is :pay(_)) { return none }
   var next = copy self
   match deed {
     :log(quarters) => next.families[who].entries.push(ModelEntry { quarters, verdict: :waiting })
@@ -101,18 +123,38 @@ fn Model.after(self, who: Who, deed: Deed) -> Model? {
     :ask if @ahead(who) >= 0 or @askers.has(who) => return none
     :ask => next.askers.push(who)
     :withdraw => next.askers.retain(asker => asker != who)
-    :owe(quarters) if quarters == @required => next.families[who].own_requirement = none
+    :owe(quarters) if quarters == @from_dates(who) => next.families[who].own_requirement = none
     :owe(quarters) => next.families[who].own_requirement = quarters
     :require_of_all(quarters) => next.required = quarters
+    :set_days(some(first), some(last)) if last < first => return none
+    :set_days(first, last) => {
+      next.families[who].first_day = first
+      next.families[who].last_day = last
+    }
+    :last_for(length) => next.length = length
     :charge(cents) => next.rate = cents
     :close if @families.any(family => family.total(:waiting) > 0) => return none
-    :close => next.is_closed = true
+    :close => {
+      next.closed_with = List.filled_by(4, other => @required_of(other))
+      next.is_closed = true
+    }
     :reopen => next.is_closed = false
     :pay(cents) => next.families[who].paid = cents
   }
 
   for giver, family in next.families {
     if family.gifts.sum() > max(0, next.ahead(giver)) { return none }
+  }
+
+  next
+}
+
+// A family's days are the same in both terms, and either can refuse them.
+fn models_after(models: [Model], step: Step) -> List<Model>? {
+  (term, who, deed) = step
+  var next = models.list()
+  for i, model in models {
+    if i == term or deed is :set_days(_, _) { next[i] = try model.after(who, deed) }
   }
 
   next
@@ -161,6 +203,8 @@ fn in_hours(quarters: Int) -> Hours { Hours.units(quarters * 25) }
 
 // ## The server
 
+fn date_of(day: Int) -> time.Date { fall().first_day.plus_days(day) else panic("that's near") }
+
 fn perform(school: School, parent: TestClient, family_id: Str, deed: Deed) {
   (cora, term_id) = (school.cora, school.term_id)
   shown = statement(parent, term_id)
@@ -192,6 +236,17 @@ fn perform(school: School, parent: TestClient, family_id: Str, deed: Deed) {
       _ = cora.send(Server.requirements.set(term_id, family_id, change))
     }
     :require_of_all(quarters) => school.edit_plan(plan => { plan.required = in_hours(quarters) })
+    :set_days(first, last) => {
+      stay = Stay {
+        first_day: first.map(day => date_of(day)),
+        last_day: last.map(day => date_of(day)),
+      }
+
+      _ = cora.send(school.dating(family_id, stay))
+    }
+    :last_for(length) => school.edit_plan(plan => {
+      plan.last_day = plan.first_day.plus_days(length - 1) else panic("that's near")
+    })
     :charge(cents) => school.edit_plan(plan => { plan.rate = Usd.units(cents) })
     :close => school.close()
     :reopen => school.reopen()
@@ -213,14 +268,18 @@ fn compare(steps: [Step]) -> List<Deed> {
   ]
 
   schools = [copy school, school.add_term(TermPlan { ..fall(), required: 4, rate: 12.35 })]
-  var models = [Model { required: 40, rate: 3000 }, Model { required: 16, rate: 1235 }]
+  var models: List<Model> = [
+    Model { first_day: 125, length: 145, required: 40, rate: 3000 },
+    Model { first_day: 0, length: 109, required: 16, rate: 1235 },
+  ]
+
   var refused = List<Deed>()
   for (term, who, deed) in steps {
     (parent, family_id) = homes[who]
     if not models[term].can_try(who, deed) { continue }
-    if models[term].after(who, deed) is some(next) {
+    if models_after(models, (term, who, deed)) is some(next) {
       perform(schools[term], parent, family_id, deed)
-      models[term] = next
+      models = next
     } else {
       expect perform(schools[term], parent, family_id, deed) fails e and e.kind is :invalid
       refused.push(deed)
@@ -243,6 +302,8 @@ fn compare_pages(schools: [School], models: [Model], who: Int, parent: TestClien
     (shown, expected) = (statement(parent, schools[term].term_id), model.standing_for_parents(who))
     expect shown.standing == expected and shown.pool_total == in_hours(model.pooled())
     expect shown.is_share_hidden == not model.is_closed
+    expect shown.is_reduced_by_dates
+      == (model.families[who].own_requirement is none and model.required_of(who) < model.required)
     expect shown.gifts.map(gift => gift.hours) == model.families[who].gifts.map(in_hours)
     expect (shown.request is not none) == model.askers.has(who)
     if model.is_closed and expected.fee != expected.paid {
@@ -280,6 +341,20 @@ test "they agree through a term that's changed, closed, paid for, reopened and c
   play(() => {
     expect compare(opening + story)
       == [:require_of_all(30), :close, :pay(100), :charge(1), :return_gift(false)]
+  })
+}
+
+test "they agree as families' days change around gifts, typed figures and closing" {
+  story: List<Step> = [
+    (0, 0, :set_days(181, none)), (0, 0, :give(15)), (1, 0, :set_days(none, none)),
+    (0, 2, :set_days(30, 200)), (0, 3, :set_days(60, 59)), (0, 3, :set_days(none, 60)),
+    (1, 3, :owe(16)), (1, 2, :owe(11)), (1, 0, :last_for(80)), (0, 0, :last_for(100)),
+    (0, 0, :close), (1, 0, :set_days(none, none)), (0, 2, :set_days(50, 150)), (0, 0, :reopen),
+    (0, 0, :set_days(170, none)), (0, 0, :reopen), (1, 0, :close), (0, 2, :set_days(none, none)),
+  ]
+
+  play(() => {
+    expect compare(opening + story) == [:set_days(none, none), :set_days(60, 59), :reopen]
   })
 }
 
