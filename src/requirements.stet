@@ -39,7 +39,8 @@ fn from_dates(db: State, viewer: Viewer, term_id: Str, family_id: Str) -> Requir
 // Brings a requirement in an open term up to date, unless it was typed. If a gift is in the way,
 // the refusal ends with `advice`.
 pub fn follow_dates(edit db: State, viewer: Viewer, term_id: Str, family_id: Str, advice: Str) {
-  saved = access.find_ledger(db, viewer, term_id, family_id) else return
+  if not db.ledgers.has((term_id, family_id)) { return }
+  saved = access.ledger_of(db, viewer, term_id, family_id)
   required = from_dates(db, viewer, term_id, family_id)
   if saved.has_own_requirement or required == saved.required { return }
   changed = Ledger { ..saved, required }

@@ -1,6 +1,7 @@
 // What the server saves, and the rules that it follows. Rows are held in memory, and each change is
 // synced to a log on disk before the reply is sent.
 part rules
+part requirement_rules
 part shift_rules
 part totals
 
@@ -161,6 +162,12 @@ pub State is saved_state.Stored {
     )
     proved require kept_accounts
 
+    kept_typed = tx.keeps_rule(
+      "no change to a family or a term alters a requirement that was typed",
+      is_setup_unchanged(before, after) or keeps_typed_requirements(before, after),
+    )
+    proved require kept_typed
+
     kept_closed = tx.keeps_rule(
       "while a term is closed, nobody's hours or fee for it can change",
       keeps_closed_terms(before, after),
@@ -268,6 +275,11 @@ pub State is saved_state.Stored {
     checks.guard_rule(
       "a family's approved hours are the sum of its approved entries",
       approved_hours_add_up(before, after),
+    )
+
+    checks.guard_rule(
+      "a requirement that wasn't typed follows the term and the family's own dates",
+      requirements_follow_dates(before, after),
     )
   }
 }

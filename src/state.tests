@@ -145,7 +145,13 @@ fn put_gifts(
   given_by: Str = "ann",
 ) {
   gifts = amounts.map(hours => Gift { id: "gift", hours, given_by, given_at: Moment.epoch() })
-  db.put_ledger("spring", "alder", Ledger { ..alders_ledger(), gifts, required })
+  has_own_requirement = required != spring().required
+  db.put_ledger("spring", "alder", Ledger {
+    ..alders_ledger(),
+    gifts,
+    required,
+    has_own_requirement,
+  })
 }
 
 fn after_a_gift() -> State {
@@ -172,7 +178,10 @@ test "nobody gives hours or asks for help in another family's name" {
 
 test "only a coordinator changes what a family owes, or returns a gift" {
   (user_id, may) = each(("ann", false), ("cora", true))
-  expect is_allowed(user_id, db => put_gifts(edit db, [], required: 5)) == may
+  var typed = sample_state()
+  put_gifts(edit typed, [], required: 7)
+  before = each(sample_state(), typed)
+  expect is_allowed(user_id, before, db => put_gifts(edit db, [], required: 5)) == may
   expect is_allowed(user_id, after_a_gift(), db => put_gifts(edit db, [])) == may
 }
 
@@ -205,6 +214,38 @@ fn with_stay(stay: rows.Stay) -> State {
   db
 }
 
+test "a requirement that wasn't typed follows the term and the family's own dates" {
+  required: Requirement = each(6, 6.25, 5.75, 10)
+  may = required == 6
+  changed = Ledger { ..alders_ledger(), required }
+  expect may == is_allowed("cora", db => {
+    db.families.put("alder", Family { name: "Alder", stay: stay_of("2027-03-01") })
+    if required != 10 { db.put_ledger("spring", "alder", changed) }
+  })
+
+  expect may == is_allowed("cora", db => {
+    db.terms.put("spring", Term { plan: rows.TermPlan { ..spring(), required: 6 } })
+    if required != 10 { db.put_ledger("spring", "alder", changed) }
+  })
+}
+
+test "a family's dates don't change another's requirement, or one that was typed" {
+  (dated, has_own_requirement, may) =
+    each(("alder", false, true), ("birch", false, false), ("alder", true, false))
+  was = Ledger { ..alders_ledger(), has_own_requirement }
+  var before = sample_state()
+  before.put_ledger("spring", "alder", was)
+  stays_typed = has_own_requirement and each(false, true)
+  expect may == is_allowed("cora", before, db => {
+    db.families.put(dated, Family { name: "Dated", stay: stay_of("2027-03-01") })
+    db.put_ledger("spring", "alder", Ledger {
+      ..was,
+      required: 6,
+      has_own_requirement: stays_typed,
+    })
+  })
+}
+
 test "a ledger is owned by the family in its key" {
   (owner, may) = each(("birch", true), ("alder", false))
   row = Private(owner, Ledger { required: 10 })
@@ -221,7 +262,11 @@ test "only a coordinator says whose requirement follows the term's, or who is in
   (user_id, may) = each(("ann", false), ("bo", false), ("cora", true))
   pinned = Ledger { ..alders_ledger(), has_own_requirement: true }
   expect is_allowed(user_id, db => db.put_ledger("spring", "alder", pinned)) == may
-  expect is_allowed(user_id, db => db.start_ledger("spring", "birch", 0)) == may
+
+  // Birch has left, so its ledger is an empty one.
+  var before = sample_state()
+  before.families.put("birch", Family { name: "Birch", stay: stay_of(last: "2026-12-18") })
+  expect is_allowed(user_id, before, db => db.start_ledger("spring", "birch", 0)) == may
 }
 
 test "a gift names the parent who gave it, and nobody else can repeat it" {
