@@ -11,9 +11,7 @@ import ./gifts
 import ./main { play }
 import ./people { invited }
 import ./requirements
-import ./review
 import ./rows { TermPlan }
-import ./terms
 import ./test_school {
   School, day, fall, figures, spring, standing, statement, stay_of, summer, work_of,
 }

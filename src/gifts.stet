@@ -67,7 +67,12 @@ export mutation give_back(
 }
 
 // Refuses a coordinator's change that would leave a family having given more than it could spare.
-pub fn check_still_spare(db: State, family_id: Str, changed: Ledger, advice: Str = "Return its gift first.") {
+pub fn check_still_spare(
+  db: State,
+  family_id: Str,
+  changed: Ledger,
+  advice: Str = "Return its gift first.",
+) {
   if changed.given() > changed.surplus() {
     name = db.families.get(family_id)?.name else fail calls.not_found()
     fail calls.invalid("The {name} family has given away hours that it would then need. {advice}")

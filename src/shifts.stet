@@ -12,8 +12,8 @@ import ./sign_ups { SignUp }
 import ./state { State }
 import ./terms { ListedTerm }
 
-// Only a coordinator may see this. A decision is refused if it has changed, so nothing in it depends
-// on the time.
+// Only a coordinator may see this. A decision is refused if it has changed, so nothing in it
+// depends on the time.
 pub data ListedShift {
   key id: Text,
   plan: ShiftPlan,

@@ -122,7 +122,11 @@ export query of_family(
 fn part_of(term: ListedTerm, stay: Stay) -> PartOfTerm? {
   if term.is_closed { return none }
   plan = term.plan
-  PartOfTerm { days: plan.days_within(stay), term_days: plan.days(), required: plan.required_for(stay) }
+  PartOfTerm {
+    days: plan.days_within(stay),
+    term_days: plan.days(),
+    required: plan.required_for(stay),
+  }
 }
 
 // One for each closed term, even if nothing is due.

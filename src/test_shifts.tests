@@ -53,7 +53,9 @@ pub fn Coop.attended() -> Coop {
 }
 
 // Returns the same school, with a new garden shift on that day.
-pub fn Coop.on(self, date: Str) -> Coop { Coop { ..self, garden: post_in(@school, gardening(date)) } }
+pub fn Coop.on(self, date: Str) -> Coop {
+  Coop { ..self, garden: post_in(@school, gardening(date)) }
+}
 
 pub fn clock(text: Str) -> time.TimeOfDay {
   time.TimeOfDay.parse(text) else panic("that isn't a time")

@@ -7,7 +7,13 @@ import /src/statements { PartOfTerm }
 import /src/terms { ListedTerm }
 import ../parts { Field, FormButtons, FormDialog }
 
-pub view RequirementDialog(family_id: Str, term: ListedTerm, required: Requirement, part: PartOfTerm?, on.close) {
+pub view RequirementDialog(
+  family_id: Str,
+  term: ListedTerm,
+  required: Requirement,
+  part: PartOfTerm?,
+  on.close,
+) {
   var draft = Draft.of(required)
 
   <FormDialog title="This family's requirement" on.close={on.close()}>

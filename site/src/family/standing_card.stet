@@ -7,7 +7,12 @@ import ../parts { Stat }
 import ../wording { dollars }
 import ./hours_bar { HoursBar }
 
-pub view StandingCard(standing: Standing, term: ListedTerm, is_before_help: Bool, children: view()) {
+pub view StandingCard(
+  standing: Standing,
+  term: ListedTerm,
+  is_before_help: Bool,
+  children: view(),
+) {
   <div class="card stack standing">
     <h2>{headline(standing, term.is_closed)}</h2>
     <HoursBar standing={standing}/>

@@ -52,7 +52,9 @@ view FamilyRow(family: ListedFamily, on.invite) {
       <small>
         if family.parents.is_empty() { "No parents yet" } else { {locale.list(family.parents)} }
       </small>
-      if family.details.stay.first_day is some(day) { <small>"First day {locale.date(day)}"</small> }
+      if family.details.stay.first_day is some(day) {
+        <small>"First day {locale.date(day)}"</small>
+      }
       if family.details.stay.last_day is some(day) { <small>"Last day {locale.date(day)}"</small> }
     </div>
     if not family.details.is_enrolled { <span class="badge">"Has left"</span> }
@@ -85,7 +87,9 @@ view FamilyEditor(family: ListedFamily, on.close) {
         <Field label="First day" type="date" value={edit @draft.stay.first_day}/>
         <Field label="Last day" type="date" value={edit @draft.stay.last_day}/>
       </div>
-      <p class="muted">"Both are optional. A family owes hours only for its part of each open term."</p>
+      <p class="muted">
+        "Both are optional. A family owes hours only for its part of each open term."
+      </p>
       <label><input type="checkbox" checked={edit @draft.is_enrolled}/> "Enrolled"</label>
       <p class="muted">"A family that has left keeps its records, and isn't put in new terms."</p>
       <FormButtons submit="Save" on.cancel={on.close()}/>

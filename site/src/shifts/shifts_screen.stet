@@ -50,6 +50,7 @@ view ShiftTable(listed: List<ListedShift>, latest_day_begun: time.Date) {
     :awaiting => @awaiting
     :holding_up => @holding_up
   }
+
   live columns = [
     column("plan.slot.job", "Work", cell_class: "card-top wrap", also_shows: ["plan.note"]),
     column("plan.slot.day", "Day"),
@@ -63,7 +64,9 @@ view ShiftTable(listed: List<ListedShift>, latest_day_begun: time.Date) {
   <DataTable table={@table} label="Shifts" empty="There are no shifts to show.">
     view filters() {
       <div class="segmented shift-filters" role="group" aria-label="Show">
-        <button aria-pressed={@filter is :every_shift} on.click={@filter = :every_shift}>"All"</button>
+        <button aria-pressed={@filter is :every_shift} on.click={@filter = :every_shift}>
+          "All"
+        </button>
         <button aria-pressed={@filter is :awaiting} on.click={@filter = :awaiting}>
           "Awaiting attendance ({@awaiting.size})"
         </button>
@@ -97,7 +100,9 @@ view NameCell(shift: ListedShift) {
 
 pub view StageLabel(shift: ListedShift, has_begun: Bool) {
   match shift.stage {
-    :planned if shift.holds_up_closing and has_begun => <span class="status warning">"Awaiting attendance"</span>
+    :planned if shift.holds_up_closing and has_begun => <span class="status warning">
+      "Awaiting attendance"
+    </span>
     :planned => <span class="status">"Posted"</span>
     :attended => <span class="status success">"Attendance taken"</span>
     :cancelled => <span class="status danger">"Cancelled"</span>
