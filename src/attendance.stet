@@ -56,6 +56,7 @@ export mutation save(
   for done, family_id in family_ids {
     invariant state.is_crediting(old db, db, id, shift, tx.user_id)
     invariant state.totals_follow_entries(old db, db)
+    invariant state.keeps_requirements(old db, db)
     invariant every i in 0..done { is_set_to(db, id, family_ids[i], wanted.get(family_ids[i])) }
 
     set_credit(edit db, viewer, tx.user_id, id, shift, family_id, wanted.get(family_id))
@@ -105,6 +106,7 @@ fn set_credit(
 
   claim if succeeds { state.is_crediting(old db, db, shift_id, shift, user_id) }
   claim if succeeds { state.totals_follow_entries(old db, db) }
+  claim if succeeds { state.keeps_requirements(old db, db) }
 
   id = credit_id(shift_id, family_id)
   var was: HoursWorked? = none

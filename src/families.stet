@@ -33,7 +33,7 @@ export query list(_: Staff, db: State) -> List<ListedFamily> {
 
 // A new family owes nothing for a term that ended before it came.
 export mutation add(
-  _: Staff,
+  staff: Staff,
   now: Now,
   edit db: State,
   edit tx: Tx,
@@ -44,12 +44,14 @@ export mutation add(
   check_name_is_free(db, id, name)
   check_days(stay)
   db.families.insert(id, Family { name, stay })
+  viewer = access.coordinator(db, staff)
   for (term_id, term) in db.terms.all().to_list() {
     invariant state.is_bookkeeping(old db, db)
     invariant state.totals_follow_entries(old db, db)
+    invariant state.only_starts_ledgers(old db, db)
 
     if term.is_closed or term.plan.last_day < time.date(now) { continue }
-    db.start_ledger(term_id, id, term.plan.required_for(stay))
+    requirements.start(edit db, viewer, term_id, id)
   }
 
   id
@@ -62,6 +64,10 @@ export mutation update(
   id: Text,
   change: Edit<FamilyDetails>,
 ) -> FamilyDetails {
+  // The dates are saved, and no other family's ledger changes.
+  claim if succeeds { db.families.row(id)?.stay == result.stay }
+  claim if succeeds { keeps_other_ledgers(old db, db, id) }
+
   saved = db.families.get(id) else fail calls.not_found()
   details = change.over(details_of(saved))
   check_name_is_free(db, id, details.name)
@@ -73,13 +79,25 @@ export mutation update(
   })
 
   viewer = access.coordinator(db, staff)
-  for (term_id, term) in db.terms.all().to_list() {
+  all_terms = db.terms.all().to_list()
+  for done, (term_id, term) in all_terms {
+    invariant state.only_follows_dates(old db, db) and keeps_other_ledgers(old db, db, id)
+    invariant every i in 0..done {
+      all_terms[i].1.is_closed or db.has_true_requirement(all_terms[i].0, id)
+    }
+
     if term.is_closed { continue }
     advice = "Return its gift in {term.plan.name} first."
     requirements.follow_dates(edit db, viewer, term_id, id, advice)
   }
 
   details
+}
+
+spec fn keeps_other_ledgers(before: State, after: State, family_id: Str) -> Bool {
+  every key: (Text, Text) {
+    key.1 == family_id or identical(before.ledgers.row(key), after.ledgers.row(key))
+  }
 }
 
 fn check_days(stay: Stay) {

@@ -22,7 +22,7 @@ fn requirements_follow_dates(before: State, after: State) -> Bool {
 }
 
 // A closed term's figure may come from dates that have since been changed.
-fn State.has_true_requirement(self, term_id: Str, family_id: Str) -> Bool {
+pub fn State.has_true_requirement(self, term_id: Str, family_id: Str) -> Bool {
   stored = @ledgers.get((term_id, family_id)) else return true
   row = inside(stored) else return false
   term = @terms.get(term_id) else return false
@@ -30,4 +30,49 @@ fn State.has_true_requirement(self, term_id: Str, family_id: Str) -> Bool {
   row.has_own_requirement
     or (row.required <= term.plan.required
       and (term.is_closed or row.required == term.plan.required_for(family.stay)))
+}
+
+// ## For proofs
+
+pub spec fn State.has_true_requirements(self) -> Bool {
+  every key: (Text, Text) { @has_true_requirement(key.0, key.1) }
+}
+
+// `State.rules` has the other half, which is that every change keeps this true.
+pub proof fn a_new_server_has_true_requirements() { claim State {}.has_true_requirements() }
+
+// The invariant of each loop that edits ledgers, and not their requirements.
+pub spec fn keeps_requirements(before: State, after: State) -> Bool {
+  every key: (Text, Text) {
+    (old_row, new_row) = (before.ledgers.row(key), after.ledgers.row(key))
+    (was, now) = (ledger_in(old_row), ledger_in(new_row))
+    (old_row is none) == (new_row is none)
+      and now.required == was.required
+      and now.has_own_requirement == was.has_own_requirement
+  }
+}
+
+// The invariant of each loop that puts families in terms.
+pub spec fn only_starts_ledgers(before: State, after: State) -> Bool {
+  every key: (Text, Text) {
+    identical(before.ledgers.row(key), after.ledgers.row(key))
+      or (before.ledgers.row(key) is none and after.has_true_requirement(key.0, key.1))
+  }
+}
+
+// The invariant of each loop that brings requirements up to date. Only ones that weren't typed have
+// changed, in open terms, and nothing else in their ledgers.
+pub spec fn only_follows_dates(before: State, after: State) -> Bool {
+  every key: (Text, Text) {
+    (old_row, new_row) = (before.ledgers.row(key), after.ledgers.row(key))
+    (was, now) = (ledger_in(old_row), ledger_in(new_row))
+    identical(old_row, new_row)
+      or (old_row is not none
+        and new_row?.owner == key.1
+        and not was.has_own_requirement
+        and identical(now, Ledger { ..was, required: now.required })
+        and not has_given_too_much(now)
+        and not after.is_closed(key.0)
+        and after.has_true_requirement(key.0, key.1))
+  }
 }

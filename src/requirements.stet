@@ -22,12 +22,24 @@ export mutation set(
   changed = Ledger { ..saved, required, has_own_requirement: required != usual }
   gifts.check_still_spare(db, family_id, changed)
   db.put_ledger(term_id, family_id, changed)
+  prove state.is_bookkeeping(old db, db)
   required
 }
 
 // For a family that has come back, or that was added after the term's last day.
 export mutation add_to_term(staff: Staff, edit db: State, term_id: Text, family_id: Text) {
-  required = from_dates(db, access.coordinator(db, staff), term_id, family_id)
+  start(edit db, access.coordinator(db, staff), term_id, family_id)
+}
+
+// Puts a family in an open term, unless it's there already.
+pub fn start(edit db: State, viewer: Viewer, term_id: Str, family_id: Str) {
+  claim if succeeds {
+    state.is_bookkeeping(old db, db) and state.totals_follow_entries(old db, db)
+  }
+
+  claim if succeeds { state.only_starts_ledgers(old db, db) }
+
+  required = from_dates(db, viewer, term_id, family_id)
   db.start_ledger(term_id, family_id, required)
 }
 
@@ -39,6 +51,12 @@ fn from_dates(db: State, viewer: Viewer, term_id: Str, family_id: Str) -> Requir
 // Brings a requirement in an open term up to date, unless it was typed. If a gift is in the way,
 // the refusal ends with `advice`.
 pub fn follow_dates(edit db: State, viewer: Viewer, term_id: Str, family_id: Str, advice: Str) {
+  claim if succeeds { db.has_true_requirement(term_id, family_id) }
+  claim if succeeds { state.only_follows_dates(old db, db) }
+  claim if succeeds {
+    db.ledgers.differs_only_at(old db.ledgers, (term_id, family_id))
+  }
+
   if not db.ledgers.has((term_id, family_id)) { return }
   saved = access.ledger_of(db, viewer, term_id, family_id)
   required = from_dates(db, viewer, term_id, family_id)
@@ -46,11 +64,25 @@ pub fn follow_dates(edit db: State, viewer: Viewer, term_id: Str, family_id: Str
   changed = Ledger { ..saved, required }
   gifts.check_still_spare(db, family_id, changed, advice)
   db.put_ledger(term_id, family_id, changed)
+  spec was = (old db).ledger_at(term_id, family_id)
+  prove identical(db.ledger_at(term_id, family_id), Ledger { ..was, required })
+  prove db.has_true_requirement(term_id, family_id)
 }
 
 // The same for every family in the term.
 pub fn follow_term(edit db: State, viewer: Viewer, term_id: Str, advice: Str) {
-  for family_id in db.families.all().keys() {
+  claim if succeeds { state.only_follows_dates(old db, db) }
+  claim if succeeds {
+    every id: Text {
+      db.families.row(id) is none or db.has_true_requirement(term_id, id)
+    }
+  }
+
+  family_ids = db.families.all().keys()
+  for done, family_id in family_ids {
+    invariant state.only_follows_dates(old db, db)
+    invariant every i in 0..done { db.has_true_requirement(term_id, family_ids[i]) }
+
     follow_dates(edit db, viewer, term_id, family_id, advice)
   }
 }

@@ -84,6 +84,7 @@ export mutation approve_all(
   for entry in seen.value {
     invariant state.is_bookkeeping(old db, db) and identical(db.terms, old db.terms)
     invariant state.totals_follow_entries(old db, db)
+    invariant state.keeps_requirements(old db, db)
     invariant identical(db.shifts, old db.shifts)
     invariant state.sets_only_status(old db, db, :approved(tx.user_id))
 
@@ -110,6 +111,7 @@ fn decide(edit db: State, staff: Staff, seen: Seen<ShownEntry>, status: Status) 
   claim if succeeds { state.is_bookkeeping(old db, db) }
   claim if succeeds { state.sets_only_status(old db, db, status) }
   claim if succeeds { state.totals_follow_entries(old db, db) }
+  claim if succeeds { state.keeps_requirements(old db, db) }
   claim identical(db.terms, old db.terms) and identical(db.shifts, old db.shifts)
 
   viewer = access.coordinator(db, staff)

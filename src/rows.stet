@@ -23,6 +23,11 @@ pub type HoursWorked = Hours
 // A family's first and last days at the school. Either may be left open.
 pub data Stay { first_day: time.Date? = none, last_day: time.Date? = none }
 
+spec fn Stay.has_day(self, day_number: Int) -> Bool {
+  (if @first_day is some(first) { first.day_number() <= day_number })
+    and (if @last_day is some(last) { day_number <= last.day_number() })
+}
+
 // A family that has left the school is no longer enrolled, and keeps its records.
 pub data Family { name: Title, is_enrolled: Bool = true, stay: Stay = Stay {} }
 
@@ -47,9 +52,26 @@ pub fn TermPlan.shares_a_day_with(self, other: TermPlan) -> Bool {
 
 // How many of the term's days fall within the stay. First and last days count.
 pub fn TermPlan.days_within(self, stay: Stay) -> Int {
+  spec term_days = range_list(@first_day.day_number(), @last_day.day_number() + 1)
+  claim result == term_days.count(day => stay.has_day(day))
+
   first = max(@first_day.day_number(), (stay.first_day else @first_day).day_number())
   last = min(@last_day.day_number(), (stay.last_day else @last_day).day_number())
+  proof count_days(stay, @first_day.day_number(), @last_day.day_number() + 1)
   max(0, last - first + 1)
+}
+
+proof fn count_days(stay: Stay, start: Int, end: Int) {
+  spec from = if stay.first_day is some(first) { max(start, first.day_number()) } else { start }
+  spec to = if stay.last_day is some(last) { min(end, last.day_number() + 1) } else { end }
+  claim range_list(start, end).count(day => stay.has_day(day)) == max(0, to - from)
+
+  decreases max(0, end - start)
+
+  if start < end {
+    count_days(stay, start, end - 1)
+    prove range_list(start, end) == range_list(start, end - 1) + [end - 1]
+  }
 }
 
 pub fn TermPlan.days(self) -> Int { @days_within(Stay {}) }
@@ -57,10 +79,22 @@ pub fn TermPlan.days(self) -> Int { @days_within(Stay {}) }
 // The part of the requirement that falls to a family with these dates, rounded down to the quarter
 // hour.
 pub fn TermPlan.required_for(self, stay: Stay) -> Requirement {
+  // Dates never cost a family more, and having none changes nothing.
+  claim result <= @required
+  claim if stay.first_day is none and stay.last_day is none { result == @required }
+
   (part, whole) = (@days_within(stay), @days())
   if part == whole { return @required }
   quarters = @required.units / 25 * part / whole
   Hours.units(quarters * 25)
+}
+
+// This stands apart, since its products would slow every proof that calls `required_for`.
+pub proof fn a_part_is_rounded_down_to_the_quarter(plan: TermPlan, stay: Stay) {
+  // What rounding drops, times the term's days.
+  spec dropped =
+    plan.required.units * plan.days_within(stay) - plan.required_for(stay).units * plan.days()
+  claim if plan.first_day <= plan.last_day { 0 <= dropped < 25 * plan.days() }
 }
 
 pub data Term { plan: TermPlan, is_closed: Bool = false }

@@ -246,9 +246,10 @@ pub State is saved_state.Stored {
     )
     proved require kept_closed_shifts
 
-    // `invariants` guards this one, and tests it on the rows that a release starts with.
+    // `invariants` guards these, and tests them on the rows that a release starts with.
     if not tx.skips_proof {
       proved require if before.has_true_totals() { after.has_true_totals() }
+      proved require if before.has_true_requirements() { after.has_true_requirements() }
     }
   }
 

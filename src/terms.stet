@@ -48,18 +48,18 @@ pub fn chosen_or_current(db: State, id: Text?, now: Moment) -> ListedTerm? {
 export query list(_: User, db: State) -> List<ListedTerm> { newest_first(db) }
 
 // Every family that's enrolled starts out in the term.
-export mutation add(_: Staff, edit db: State, edit tx: Tx, plan: TermPlan) -> Text {
+export mutation add(staff: Staff, edit db: State, edit tx: Tx, plan: TermPlan) -> Text {
   check_days(plan)
   id = tx.new_id()
   check_days_are_free(db, id, plan)
   db.terms.insert(id, Term { plan })
+  viewer = access.coordinator(db, staff)
   for (family_id, family) in db.families.all().to_list() {
     invariant state.is_bookkeeping(old db, db)
     invariant state.totals_follow_entries(old db, db)
+    invariant state.only_starts_ledgers(old db, db)
 
-    if family.is_enrolled {
-      db.start_ledger(id, family_id, plan.required_for(family.stay))
-    }
+    if family.is_enrolled { requirements.start(edit db, viewer, id, family_id) }
   }
 
   id
