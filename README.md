@@ -1,6 +1,6 @@
 # Work Hours Owed
 
-A cooperative preschool's record of required work hours. Parents log hours, and a coordinator approves them. A coordinator also posts shifts, which families sign up for, and credits the families that came. A family that's ahead can give spare hours to a pool, which is spread an hour at a time among the families who asked for help. Each family sees its own remaining hours and fee, before any help. At the end of a term the coordinator closes it, which shows each family its share and makes the fees final, and then records the payments.
+A cooperative preschool's record of required work hours. Parents log hours, and a coordinator approves them. A coordinator also posts shifts, which families sign up for, and credits the families that came. A family that joins late or leaves early owes only for its part of a term. A family that's ahead can give spare hours to a pool, which is spread an hour at a time among the families who asked for help. Each family sees its own remaining hours and fee, before any help. At the end of a term the coordinator closes it, which shows each family its share and makes the fees final, and then records the payments.
 
 It's a web page and its server, written in Stet. NOTES.md has the rules.
 
@@ -15,7 +15,7 @@ This needs Node 22.15 or later.
 
     ADMIN_EMAIL=you@example.com ADMIN_PASSWORD=a-long-password stet run --watch
 
-Open http://127.0.0.1:8081 and sign in with those details, as the first coordinator. Under Setup, add a term and the families, and invite their parents. Post shifts and take attendance under Shifts. `stet run` prints each invitation in place of mailing it. Coordinators can appoint, demote and disable each other.
+Open http://127.0.0.1:8081 and sign in with those details, as the first coordinator. Under Setup, add a term and the families, with a first or last day for any that needs one, and invite their parents. Post shifts and take attendance under Shifts. `stet run` prints each invitation in place of mailing it. Coordinators can appoint, demote and disable each other.
 
 To check a change, run `stet prove --thorough` and `stet test --thorough --scripts`.
 
@@ -25,15 +25,17 @@ The proofs are about the server, and take Stet's store and sign-in at their word
 ### What can be saved
 **Proved for every mutation,** and checked again as each change is saved (src/state.stet):
 - A family's approved total is the sum of its approved entries, and its gifts never come to more than that total above its requirement.
+- In an open term, a requirement that wasn't typed is just what the term and that family's own dates give. In any term, it's no more than the term's.
 - A ledger is owned by the family that it's filed under.
 - No family is ever removed.
+- No change to a family or a term alters a requirement that was typed.
 - Only a family's own parents log or change its hours, give them, or ask for help. The one exception is hours that a shift credits.
 - Hours that are logged, credited or changed name the person who did that, and a decision leaves that name alone. Decisions and gifts name the person who really made them. A gift can't be altered, or repeated by anyone else, and a request for help is dated when it's made.
-- Only a coordinator sets up families and terms, puts a family in a term, approves hours, changes a requirement or whether it follows the term's, returns a gift or records a payment.
+- Only a coordinator sets up families and terms, puts a family in a term, approves hours, changes a requirement or whether it follows the dates, returns a gift or records a payment.
 - No new term or change of dates puts a day in two terms, open or closed. Terms that an earlier release saved may still overlap.
 - Hours are logged or credited for a day in their term. Logged hours can't be edited or removed while they're approved.
 - A term isn't closed while its hours are waiting, or while a shift that isn't cancelled has places held and no attendance. Its payments are recorded only while it's closed.
-- A closed term's rate, families, requirements, hours, gifts, requests and shifts can't change.
+- A closed term's rate, families, requirements, hours, gifts, requests and shifts can't change. Reopening it may move a requirement that wasn't typed, to what the dates now give.
 - A shift never has more places held than it offers.
 - A parent changes nothing about a shift but their own family's places, and only until its day has ended everywhere.
 - A shift is posted for a day in its term and is never removed, and neither it nor the term's dates can be moved to leave it out, unless it's cancelled.
@@ -41,9 +43,14 @@ The proofs are about the server, and take Stet's store and sign-in at their word
 - A shift is cancelled only while it credits nobody, and then never changes again.
 - Credited hours change only as their shift's attendance is saved. They're approved hours for its day and job, and it has one entry at most for each family.
 
-Those proofs cover this release's changes. The first two rules, and the limit on places, are also checked on the rows that a release starts with. A server that refused everything would keep them all, so it's also proved that the function which decides on a gift accepts it exactly when the family can spare it, and the one which decides on places exactly when there's room.
+Those proofs cover this release's changes. The first three rules, and the limit on places, are also checked on the rows that a release starts with. A server that refused everything would keep them all, so it's also proved that the function which decides on a gift accepts it exactly when the family can spare it, and the one which decides on places exactly when there's room.
 
-Two mutations are proved to save what was asked for, if they succeed. Saving attendance leaves each family on the list credited with exactly its hours, and every other family with none (src/attendance.stet). Signing up leaves the family with the places that it chose. That the others do so is only tested, as is that each mutation accepts a valid request. So is the name on hours that are saved again unchanged.
+Three mutations are proved to save what was asked for, if they succeed. Saving attendance leaves each family on the list credited with exactly its hours, and every other family with none (src/attendance.stet). Signing up leaves the family with the places that it chose. Editing a family saves the dates that it replies with, and changes no other family's ledger. That the others do so is only tested, as is that each mutation accepts a valid request. So is the name on hours that are saved again unchanged.
+
+### Requirements
+**Proved** (src/rows.stet): what the dates give is the term's requirement, times the term's days that fall within the family's, over all its days, rounded down to the quarter hour. It's never more than the term's, and with no dates it's the same.
+
+**Only tested:** that a requirement counts as typed just when a coordinator typed a figure that the dates didn't give, that a last day before the first is refused, that the dates don't limit a family's terms or work, and what its page says of them.
 
 ### Shares and fees
 **Proved,** from the saved rows to the reply (src/spreading.stet, src/pool.stet, src/shares.stet, src/statements.stet and src/overview.stet):
@@ -55,7 +62,7 @@ Two mutations are proved to save what was asked for, if they succeed. Saving att
 - The coordinator's overview has those figures, with the share, for each family in the chosen term, once, and marks just those who asked.
 - A parent who asks for a term that their family is in gets its statement.
 
-**Only tested:** which families a term takes in, that their requirements follow the term's, who is first of two that asked in the same millisecond, the hours shown as waiting, which term a screen opens on, which closed terms a family is reminded of, the coordinator's pool screen, the fee sheet, and how the page draws any figure. Two random terms at a time are played against a plain model, with returned gifts, new requirements and rates, closing, reopening and payments. Page tests read the figures back.
+**Only tested:** which families a term takes in, who is first of two that asked in the same millisecond, the hours shown as waiting, which term a screen opens on, which closed terms a family is reminded of, the coordinator's pool screen, the fee sheet, and how the page draws any figure. Two random terms at a time are played against a plain model, with returned gifts, new requirements, dates and rates, closing, reopening and payments. Page tests read the figures back.
 
 Shares and fees aren't saved, so no proof stops a later release from working them out differently for a closed term. src/closed_terms.tests holds closed terms to the first release's sums, so that such a change fails its tests.
 
@@ -69,15 +76,15 @@ Shares and fees aren't saved, so no proof stops a later release from working the
 
 The compiler checks that only the rules and three functions in src/access.stet can look inside a family's rows, and those three are proved to answer only that family or a coordinator. It also checks that a family's share is worked out only by way of its page's query, so a new export for parents has no other way to other families' ledgers. And it checks that only the rules, the sign-up mutation and one such function in src/access.stet can ask a shift whose its places are. An entry's family, its term, whether it's waiting and the shift that credited it are in keys and indexes, which that doesn't cover.
 
-**Only tested,** by playing scenes twice with a different secret, and by trying each route as the wrong person: every other route, that a coordinator's routes refuse parents, that another family's entries are private and change nothing else that a parent is sent, which includes the hours that a shift credited it, and that no mutation copies a secret to where it would be shown later.
+**Only tested,** by playing scenes twice with a different secret, and by trying each route as the wrong person: every other route, that a coordinator's routes refuse parents, that another family's dates and entries are private and change nothing else that a parent is sent, which includes the hours that a shift credited it, and that no mutation copies a secret to where it would be shown later.
 
 **Neither proved nor tested:** what someone could learn from how long a reply takes, or from when their page refreshes.
 
 ### The rest
-**Only tested:** the page, accounts, the warning of hours logged twice, weekly repeats, which shifts a family is shown and in what order, the hours signed up for, the moments when signing up ends and attendance can begin, that only a family in the term can sign up, how the attendance list starts and whom it flags, which term or shift a refusal names, opening the data that an earlier release saved, two people acting at once, screens that are out of date, dialogs that are open as a term begins, the time to read many entries, lost replies and crashes. Random changes to two shifts are played against a plain model.
+**Only tested:** the page, accounts, the warning of hours logged twice, weekly repeats, which shifts a family is shown and in what order, the hours signed up for, the moments when signing up ends and attendance can begin, that only a family in the term can sign up, how the attendance list starts and whom it flags, which shifts read as awaiting attendance, which term or shift a refusal names, opening the data that an earlier release saved, two people acting at once, screens that are out of date, dialogs that are open as a term begins, the time to read many entries, lost replies and crashes. Random changes to two shifts are played against a plain model.
 
 ## Reading the code
-Start with src/ledger.stet and src/spreading.stet, which have the sums. src/schedule.stet has a shift and its places. src/state.stet, src/rules.stet and src/shift_rules.stet have the tables and their rules, and src/access.stet says who may see what. src/shares.stet, src/totals.stet and src/privacy.stet are only for proofs. Most other files in src/ export what the screens in site/src/ call, and have their tests beside them.
+Start with src/ledger.stet and src/spreading.stet, which have the sums. src/rows.stet works out a family's part of a term. src/schedule.stet has a shift and its places. src/state.stet, src/rules.stet, src/requirement_rules.stet and src/shift_rules.stet have the tables and their rules, and src/access.stet says who may see what. src/shares.stet, src/totals.stet and src/privacy.stet are only for proofs. Most other files in src/ export what the screens in site/src/ call, and have their tests beside them.
 
 The page uses Stet's look, data tables, dialogs, menus, tabs, toasts, avatars and icons. It leaves out the combobox, since a school's families fit in a plain select, and tooltips and shortcuts, since parents mostly use it on phones. The attendance list is a form of ticks and fields, and not a data table or a MultiSelect, since each family has hours to edit and may stay on it unticked. There's no part for charts, so the blocks of hours are drawn by hand.
 
