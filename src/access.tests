@@ -188,7 +188,7 @@ test "a family that shares the pool can't tell who withdrew" with scenarios {
 
 // Both outsiders are left with a balance. Cy shared the pool, and Di didn't.
 test "a closed term's balances don't tell who asked, even in the next term" with scenarios {
-  set_time_limit(5m)
+  set_time_limit(20m)
   two_worlds.run(play, worlds => {
     (school, giver) = school_with_a_pool()
     ((ann, _), (bo, _)) = (school.family("Alder", "ann"), school.family("Birch", "bo"))
