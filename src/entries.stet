@@ -108,9 +108,9 @@ pub fn check_not_credited(entry: Entry) {
 // The server doesn't know the school's time zone, so it takes any day that has begun somewhere.
 const furthest_ahead_of_utc = 14h
 
-pub fn latest_day_begun(now: Moment) -> time.Date { time.date(now + furthest_ahead_of_utc) }
-
-pub fn has_begun_somewhere(day: time.Date, now: Moment) -> Bool { day <= latest_day_begun(now) }
+pub fn has_begun_somewhere(day: time.Date, now: Moment) -> Bool {
+  day <= time.date(now + furthest_ahead_of_utc)
+}
 
 fn check_day(day: time.Date, plan: TermPlan, now: Moment) {
   if not (plan.first_day <= day <= plan.last_day) {

@@ -25,8 +25,8 @@ pub data ListedShift {
 
 pub ListedShift is fields.Fields
 
-// Attendance can be taken for days up to `latest_day_begun`.
-pub data TermShifts { term: ListedTerm, shifts: List<ListedShift>, latest_day_begun: time.Date }
+// `begun` has the ids of the shifts whose day has come, so that attendance can be taken.
+pub data TermShifts { term: ListedTerm, shifts: List<ListedShift>, begun: Set<Text> }
 
 pub fn listed(id: Str, shift: Shift) -> ListedShift {
   ListedShift {
@@ -43,10 +43,11 @@ pub fn listed(id: Str, shift: Shift) -> ListedShift {
 export query of_term(_: Staff, now: Now, db: State, term_id: Text?) -> TermShifts? {
   term = try terms.chosen_or_current(db, term_id, now)
   all = db.shifts_in(term.id).map(((id, shift)) => listed(id, shift))
+  begun = all.filter(shift => entries.has_begun_somewhere(shift.plan.slot.day, now))
   TermShifts {
     term,
     shifts: all.sorted_by(shift => shift.plan.slot.when()),
-    latest_day_begun: entries.latest_day_begun(now),
+    begun: Set.of(begun.map(shift => shift.id)),
   }
 }
 

@@ -1,7 +1,6 @@
 // Every shift in a term, for a coordinator.
 import icons { Icon }
 import locale
-import time
 import extra/data_table { DataTable, column }
 import /share/units { figure }
 import /src/shifts { ListedShift }
@@ -22,7 +21,7 @@ view ShiftsScreen(edit term: Text? = none) at "/shifts" in Shell {
       <TermPicker shown={shown.term} on.pick={@term = value}/>
       <PostButton key={shown.term.id} term={shown.term}/>
     </header>
-    <ShiftTable listed={shown.shifts} latest_day_begun={shown.latest_day_begun}/>
+    <ShiftTable listed={shown.shifts} begun={shown.begun}/>
   } else {
     <FirstSteps/>
   }
@@ -41,10 +40,10 @@ view PostButton(term: ListedTerm) {
 
 type Filter = every_shift | awaiting | holding_up
 
-view ShiftTable(listed: List<ListedShift>, latest_day_begun: time.Date) {
+view ShiftTable(listed: List<ListedShift>, begun: Set<Text>) {
   var filter = Filter.every_shift
   live holding_up = listed.filter(shift => shift.holds_up_closing)
-  live awaiting = @holding_up.filter(shift => shift.plan.slot.day <= latest_day_begun)
+  live awaiting = @holding_up.filter(shift => begun.has(shift.id))
   live shown = match @filter {
     :every_shift => listed
     :awaiting => @awaiting
@@ -83,7 +82,7 @@ view ShiftTable(listed: List<ListedShift>, latest_day_begun: time.Date) {
         "plan.slot.start" => "{locale.time(slot.start)}"
         "plan.slot.length" => "{figure(slot.length)}"
         "held" => "{shift.held} of {shift.plan.places}"
-        else => <StageLabel shift={shift} has_begun={slot.day <= latest_day_begun}/>
+        else => <StageLabel shift={shift} has_begun={begun.has(shift.id)}/>
       }
     }
   </DataTable>
