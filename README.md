@@ -20,32 +20,48 @@ Open http://127.0.0.1:8081 and sign in with those details, as the first coordina
 To check a change, run `stet prove --thorough` and `stet test --thorough --scripts`.
 
 ## What's proved, and what's only tested
-The proofs are about the server, and take Stet's store and sign-in at their word. They say nothing of a call that panics.
+The proofs are about the server, and take Stet's store and sign-in at their word. They say nothing of a call that panics. Below, a *parent* is someone who isn't also a coordinator, and a *ledger* is one family's record for one term: its requirement, approved total, gifts, request for help and payments.
 
 ### What can be saved
-**Proved for every mutation,** and checked again as each change is saved (src/state.stet):
-- A family's approved total is the sum of its approved entries, and its gifts never come to more than that total above its requirement.
-- In an open term, a requirement that wasn't typed is just what the term and that family's own dates give. In any term, it's no more than the term's.
-- A ledger is owned by the family that it's filed under.
-- No family is ever removed.
+**Proved of every change that this release makes,** and checked again as each is saved (src/state.stet).
+
+Who may do what:
+- Only a family's own members log or change its hours, give them, or ask for help. The one exception is hours that a shift credits.
+- Only a coordinator sets up families and terms, puts a family in a term, approves or credits hours, changes a requirement or whether it follows the dates, returns a gift or records a payment.
+- Hours name the person who logged, credited or last changed them, and a decision leaves that name alone. Decisions and gifts name the person who really made them.
+- A gift can't be altered, or repeated by anyone else. A request for help is dated when it's made.
+- A ledger belongs to the family that it's filed under, and no family is ever removed.
+
+Hours and requirements:
+- A family's approved total is the sum of its approved entries. Its gifts never come to more than the part of that total above its requirement.
+- Logged hours can't be edited or removed while they're approved.
+- Hours are for a day in their term when they're logged or credited. A later change to the term's dates may leave logged hours outside it, and they still count.
+- A requirement that wasn't typed is never more than the term's. While the term is open, it's just what the term and that family's own dates give.
 - No change to a family or a term alters a requirement that was typed.
-- Only a family's own parents log or change its hours, give them, or ask for help. The one exception is hours that a shift credits.
-- Hours that are logged, credited or changed name the person who did that, and a decision leaves that name alone. Decisions and gifts name the person who really made them. A gift can't be altered, or repeated by anyone else, and a request for help is dated when it's made.
-- Only a coordinator sets up families and terms, puts a family in a term, approves hours, changes a requirement or whether it follows the dates, returns a gift or records a payment.
+
+Terms:
 - No new term or change of dates puts a day in two terms, open or closed. Terms that an earlier release saved may still overlap.
-- Hours are logged or credited for a day in their term. Logged hours can't be edited or removed while they're approved.
-- A term isn't closed while its hours are waiting, or while a shift that isn't cancelled has places held and no attendance. Its payments are recorded only while it's closed.
-- A closed term's rate, families, requirements, hours, gifts, requests and shifts can't change. Reopening it may move a requirement that wasn't typed, to what the dates now give.
+- A term isn't closed while its hours are waiting, or while a shift that isn't cancelled has places held and no attendance.
+- Payments are recorded only while their term is closed.
+- A closed term's rate, families, requirements, hours, gifts, requests and shifts can't change. Reopening it moves any requirement that wasn't typed to what the dates now give, which can change other families' shares and fees too.
+
+Shifts:
 - A shift never has more places held than it offers.
-- A parent changes nothing about a shift but their own family's places, and only until its day has ended everywhere.
-- A shift is posted for a day in its term and is never removed, and neither it nor the term's dates can be moved to leave it out, unless it's cancelled.
+- A parent changes nothing about a shift but their own family's places, and only until a cutoff. That the cutoff is when the shift's day has ended everywhere is only tested.
+- A shift is never removed. It's posted for a day in its term, and stays inside the term's dates unless it's cancelled.
 - While any place is held, a shift's day, time, length and job can't change. Once attendance is taken, nor can its note or anyone's places.
 - A shift is cancelled only while it credits nobody, and then never changes again.
 - Credited hours change only as their shift's attendance is saved. They're approved hours for its day and job, and it has one entry at most for each family.
 
-Those proofs cover this release's changes. The first three rules, and the limit on places, are also checked on the rows that a release starts with. A server that refused everything would keep them all, so it's also proved that the function which decides on a gift accepts it exactly when the family can spare it, and the one which decides on places exactly when there's room.
+Data that an earlier release saved is checked at each start, but only for approved totals, the limit on gifts, requirements that weren't typed, whose each ledger is, and the limit on places.
 
-Three mutations are proved to save what was asked for, if they succeed. Saving attendance leaves each family on the list credited with exactly its hours, and every other family with none (src/attendance.stet). Signing up leaves the family with the places that it chose. Editing a family saves the dates that it replies with, and changes no other family's ledger. That the others do so is only tested, as is that each mutation accepts a valid request. So is the name on hours that are saved again unchanged.
+A server that refused everything would keep all those rules, so this is **proved** too:
+- The function that decides on a gift accepts it exactly when the family can spare it. The one that decides on places accepts them exactly when there's room.
+- If attendance is saved, each family on the list is credited with exactly its hours, and every other family with none (src/attendance.stet).
+- If a sign-up is saved, the family has the places that were chosen.
+- Editing a family changes no other family's ledger, though it can move their shares of the pool.
+
+**Only tested:** that a valid request is accepted, that every other change saves what was asked for, including a family's dates, and the name on hours that are saved again unchanged.
 
 ### Requirements
 **Proved** (src/rows.stet): what the dates give is the term's requirement, times the term's days that fall within the family's, over all its days, rounded down to the quarter hour. It's never more than the term's, and with no dates it's the same.
@@ -57,26 +73,34 @@ Three mutations are proved to save what was asked for, if they succeed. Saving a
 - A term's pool holds just what was given in it. Each family that asked is in line once, in the order that they asked, and no other is.
 - Each pooled hour goes to the largest remaining gap, and in a tie to whoever is first in line.
 - No family gets more than it's short, and one that didn't ask gets nothing. The shares add up to the whole pool, or else to all that the asking families need.
-- A family's statement has its share just when the term is closed or the reader is a coordinator.
+- Anyone who asks for a term that their family is in gets its figures.
+- A family's figures include its share just when the term is closed or the reader is a coordinator.
 - Its remaining hours are its requirement less its approved hours, and less the share if that's shown, or none if it's ahead. Its fee is those hours times the term's rate, rounded down to the cent.
 - The coordinator's overview has those figures, with the share, for each family in the chosen term, once, and marks just those who asked.
-- A parent who asks for a term that their family is in gets its statement.
 
-**Only tested:** which families a term takes in, who is first of two that asked in the same millisecond, the hours shown as waiting, which term a screen opens on, which closed terms a family is reminded of, the coordinator's pool screen, the fee sheet, and how the page draws any figure. Two random terms at a time are played against a plain model, with returned gifts, new requirements, dates and rates, closing, reopening and payments. Page tests read the figures back.
+**Only tested:** which families a term takes in, who is first of two that asked in the same millisecond, the hours shown as waiting, which term a screen opens on, a family's notices of money due or a refund, the coordinator's pool screen, the fee sheet, and how the page draws any figure. Two random terms at a time are played against a plain model, with returned gifts, new requirements, dates and rates, closing, reopening and payments. Page tests read the figures back.
 
 Shares and fees aren't saved, so no proof stops a later release from working them out differently for a closed term. src/closed_terms.tests holds closed terms to the first release's sums, so that such a change fails its tests.
 
 ### Privacy
-**Proved** (src/privacy.stet) for a parent who isn't a coordinator, of refusals as well as answers:
-- Other families' ledgers reach a parent's family page only through each pool's total, and that family's own share in a term that's closed. A ledger has a family's request, gifts, approved total and payments.
-- While a term is open, a family's page is the same whether another family asks in it, withdraws or writes something else. If the family hasn't asked, that's so after closing too.
-- If it has, its final share follows from the pool's size, the gaps in line and its own place among them, whoever the other families are (src/shares.stet).
-- No other family's ledger affects the reply when a parent logs, edits or removes hours, gives, asks, withdraws, lists the terms or reads their account.
-- Other families' sign-ups reach a parent's list of shifts, and the reply when they sign up, only as the number of places free. Other families' attendance, entries and ledgers don't reach those at all. No sign-up affects any of the replies above.
+**Proved** of what a parent is sent, in refusals as well as answers (src/privacy.stet):
+- Other families' ledgers reach their family page only through each pool's total, and their own share in a term that's closed.
+- While a term is open, their page is the same whether or not another family asks in it, withdraws or words its request differently. If their family hasn't asked, that's so after closing too.
+- If it has asked, its final share follows from the pool's size, the gaps in line and its own place among them, whoever the other families are (src/shares.stet).
+- No other family's ledger affects the reply when they log, edit or remove hours, give, ask, withdraw, list the terms or read their account.
+- Other families' sign-ups reach their list of shifts, and the reply when they sign up, only as the number of places free, and reach none of the replies above. Neither that list nor that reply depends on who else was credited, or on other families' hours or ledgers.
 
-The compiler checks that only the rules and three functions in src/access.stet can look inside a family's rows, and those three are proved to answer only that family or a coordinator. It also checks that a family's share is worked out only by way of its page's query, so a new export for parents has no other way to other families' ledgers. And it checks that only the rules, the sign-up mutation and one such function in src/access.stet can ask a shift whose its places are. An entry's family, its term, whether it's waiting and the shift that credited it are in keys and indexes, which that doesn't cover.
+**Checked by the compiler,** so that new code can't go round those proofs:
+- Only the rules and three functions in src/access.stet can look inside a ledger or an entry. Those three are proved to answer only that family or a coordinator.
+- Of those, only the one that works out a share reads other families' ledgers for a parent, and only the family page's query can call it.
+- Only the rules, signing up and one function in src/access.stet can ask a shift who holds its places.
 
-**Only tested,** by playing scenes twice with a different secret, and by trying each route as the wrong person: every other route, that a coordinator's routes refuse parents, that another family's dates and entries are private and change nothing else that a parent is sent, which includes the hours that a shift credited it, and that no mutation copies a secret to where it would be shown later.
+Those checks don't cover a family's name and dates, or an entry's family, its term, whether it's waiting and the shift that credited it.
+
+**Only tested,** by playing scenes twice with a different secret, and by trying each route as the wrong person:
+- Every other route, and that a coordinator's routes refuse parents.
+- That another family's dates and entries, credited ones included, are private and change nothing else that a parent is sent.
+- That no change copies a secret to where it would be shown later.
 
 **Neither proved nor tested:** what someone could learn from how long a reply takes, or from when their page refreshes.
 
