@@ -125,3 +125,32 @@ test "families that were saved without dates have none, and every figure is as i
     expect fall.standings().map(it => it.required) == [10, 10, 10, 10]
   })
 }
+
+// dated_data/ is from the last release in which reopening a term applied the families' dates.
+// Spring was closed with Alder starting on March 1 and Birch leaving on March 17, and Dogwood's
+// requirement typed. Those two days were then cleared, and Cedar was given a first day of March 1.
+const dated_files = embed "dated_data/"
+
+test "a term that was closed before its families' dates changed keeps its figures when reopened" {
+  play_on(dated_files, () => {
+    (fall, spring) = (in_term("Fall", "2026-12-05"), in_term("Spring", "2027-02-10"))
+    expect overview_rows(fall) == [
+      "Alder 10 0 – – 10 $300",
+      "Birch 10 0 – – 10 $300",
+      "Cedar 0 0 – – – –",
+      "Dogwood 10 0 – – 10 $300",
+    ]
+
+    billed: List<Text> = [
+      "Alder 6 8 2 – – – –",
+      "Birch 5 4 – – 1 $30 Paid (Birch)",
+      "Cedar Asked 10 0 – 2 8 $240 $240 due (Cedar)",
+      "Dogwood 7 0 – – 7 $210 $210 due (Dogwood)",
+    ]
+
+    expect overview_rows(spring) == billed
+    spring.reopen()
+    spring.close()
+    expect overview_rows(spring) == billed
+  })
+}
