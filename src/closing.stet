@@ -27,6 +27,9 @@ export mutation close(staff: Staff, edit db: State, seen: Seen<TermOverview>) {
 
 // Its requirements catch up with any family's dates that changed while it was closed.
 export mutation reopen(staff: Staff, edit db: State, seen: Seen<TermOverview>) {
+  // Nothing blocks reopening a term from a screen that's up to date.
+  claim after calls.Seen.check_unchanged(_, _, _) returned _ { succeeds }
+
   viewer = access.coordinator(db, staff)
   id = seen.value.term.id
   current = overview.overview_of(db, viewer, id)

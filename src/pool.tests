@@ -138,7 +138,15 @@ fn Model.after(self, who: Who, deed: Deed) -> Model? {
       next.closed_with = List.filled_by(4, other => @required_of(other))
       next.is_closed = true
     }
-    :reopen => next.is_closed = false
+    :reopen => {
+      for other in 0..4 {
+        if @required_of(other) != @from_dates(other) {
+          next.families[other].own_requirement = @required_of(other)
+        }
+      }
+
+      next.is_closed = false
+    }
     :pay(cents) => next.families[who].paid = cents
   }
 
@@ -354,8 +362,28 @@ test "they agree as families' days change around gifts, typed figures and closin
   ]
 
   play(() => {
-    expect compare(opening + story) == [:set_days(none, none), :set_days(60, 59), :reopen]
+    expect compare(opening + story) == [:set_days(none, none), :set_days(60, 59)]
   })
+}
+
+type Days = (Who, SchoolDay?, SchoolDay?)
+
+// Random deeds seldom change a family's days between closing a term and reopening it.
+test "reopening and closing again changes no figure, whatever the days were and have become" (
+  while_open: List<Days>,
+  while_closed: List<Days>,
+) {
+  set_time_limit(5m)
+  play(() => {
+    closing: List<Step> = [(0, 0, :close), (1, 0, :close)]
+    reopening: List<Step> = [(0, 0, :reopen), (1, 0, :reopen)]
+    steps = opening + dating(while_open) + closing + dating(while_closed) + reopening + closing
+    expect compare(steps).all(refused => refused is :set_days(_, _))
+  })
+}
+
+fn dating(changes: [Days]) -> List<Step> {
+  changes.map(((who, first, last)) => (0, who, :set_days(first, last)))
 }
 
 // The scenes ask a second apart, so they never meet the last of these.

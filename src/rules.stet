@@ -218,12 +218,12 @@ fn keeps_closed_terms(before: State, after: State) -> Bool {
   keeps_ledgers = after.ledgers.all_changes(before.ledgers, ((term_id, _), old_row, new_row) => {
     (was, now) = (ledger_in(old_row), ledger_in(new_row))
 
-    // The change that reopens a term may also bring a requirement up to date with a family's dates.
-    may_catch_up = not after.is_closed(term_id) and not was.has_own_requirement
-    required = if may_catch_up { now.required } else { was.required }
+    // The change that reopens a term may also make a requirement count as typed.
+    has_own_requirement =
+      was.has_own_requirement or (now.has_own_requirement and not after.is_closed(term_id))
     not before.is_closed(term_id)
       or ((old_row is none) == (new_row is none)
-        and Ledger { ..was, required, paid: now.paid } == now)
+        and Ledger { ..was, has_own_requirement, paid: now.paid } == now)
   })
 
   keeps_plans and keeps_entries and keeps_ledgers

@@ -196,15 +196,18 @@ test "while a term is closed, nobody's hours or fee for it can change" {
   expect is_allowed("cora", closed, db => db.terms.put("spring", Term { plan: spring() }))
 }
 
-test "a closed term's requirement moves only as it's reopened, and only if it wasn't typed" {
-  (is_closed, has_own_requirement) = (each(false, true), each(false, true))
-  was = Ledger { ..alders_ledger(), has_own_requirement }
+// The Alders were closed with 10 hours, and their dates now give 6.
+test "a closed term's requirement doesn't move, and comes to count as typed only as it's reopened" {
+  (is_closed, was_typed, is_typed) = (each(false, true), each(false, true), each(false, true))
+  required: Requirement = each(10, 6)
+  was = Ledger { ..alders_ledger(), has_own_requirement: was_typed }
   var closed = with_stay(stay_of("2027-03-01"))
   closed.terms.put("spring", Term { plan: spring(), is_closed: true })
   closed.put_ledger("spring", "alder", was)
-  expect (not is_closed and not has_own_requirement) == is_allowed("cora", closed, db => {
+  may = required == 10 and (if is_closed { is_typed == was_typed } else { is_typed })
+  expect may == is_allowed("cora", closed, db => {
     db.terms.put("spring", Term { plan: spring(), is_closed })
-    db.put_ledger("spring", "alder", Ledger { ..was, required: 6 })
+    db.put_ledger("spring", "alder", Ledger { ..was, required, has_own_requirement: is_typed })
   })
 }
 
