@@ -1,8 +1,7 @@
 # Notes
 
 ## Open questions
-- **Should reopening a term apply the family dates that changed while it was closed?** For now it does, since a closed term's figures can't change and an open term's follow the dates. So if a family left and came back, and its last day was cleared, reopening the term that it left in gives it that term's whole requirement. The dialog for reopening warns of this.
-- **What if that would raise a requirement that a gift rests on?** For now reopening is refused, naming the family. A gift can't be returned while its term is closed, so the coordinator changes the dates back, reopens the term, and then returns the gift or types the requirement.
+None.
 
 ## Rules that must always hold
 ### Who may see and do what
@@ -17,8 +16,8 @@
 
 ### Requirements
 - A requirement that comes from dates is never more than the term's.
-- A family's dates never change another family's requirement, or one that a coordinator typed.
-- A family with no dates has the term's whole requirement, unless a coordinator typed another. A closed term keeps the figure that it was closed with.
+- A family's dates never change another family's requirement, or one that counts as typed.
+- A family with no dates has the term's whole requirement, unless it has another that counts as typed. A closed term keeps the figure that it was closed with.
 
 ### Hours
 - Hours count only once a coordinator has approved them, and they count once.
@@ -51,6 +50,7 @@
 - A term isn't closed while any of its hours are waiting, or while a shift that isn't cancelled has places held and no attendance.
 - While a term is closed, nothing about its shifts can change.
 - While a term is closed, nobody's hours, share or fee for it can change, even with a new release of the app.
+- Reopening a term changes no requirement, share or fee, and no gift can block it. Closing it again with no edit between leaves them all as they were.
 - A family that leaves keeps its records, and is never removed.
 
 ## Other rules
@@ -101,6 +101,7 @@
 - A requirement that a coordinator typed wins, even the term's full figure, and even if the dates later come to give the same. Typing the figure that the dates give makes it follow them again, and the dialog says what that is.
 - A family's page says when its dates have reduced its requirement, and never says so of a typed one. While the term is open, it also says how many of the term's days are the family's.
 - Marking that a family has left doesn't set its last day. It still owes for the terms that it's in, until it's given one or its requirement is lowered.
-- A term stays open until a coordinator closes it. They can reopen it, and its requirements then follow the families' dates as they now are.
+- A term stays open until a coordinator closes it. They can reopen it. A requirement that the family's dates no longer give is then kept, and from then on counts as typed. The rest follow their dates as before.
+- The dialog for reopening names the families whose requirements will come to count as typed, and not those whose already do. If that list changes while it's open, the term isn't reopened.
 - Payments are recorded once a term is closed. While it's reopened, a family still sees what it paid, with no notice of money due or a refund. If it's closed again with a fee below what was paid, the difference shows as a refund.
 - The fee sheet has each family's fee, payment and balance, and no hours. It's offered once a term is closed. A treasurer may be given it, though a fee can show that a family was helped or excused.

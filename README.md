@@ -43,7 +43,7 @@ Terms:
 - No new term or change of dates puts a day in two terms, open or closed. Terms that an earlier release saved may still overlap.
 - A term isn't closed while its hours are waiting, or while a shift that isn't cancelled has places held and no attendance.
 - Payments are recorded only while their term is closed.
-- A closed term's rate, families, requirements, hours, gifts, requests and shifts can't change. Reopening it moves any requirement that wasn't typed to what the dates now give, which can change other families' shares and fees too.
+- A closed term's rate, families, requirements, hours, gifts, requests and shifts can't change. That's so of the change that reopens it too, though that may make a requirement count as typed.
 
 Shifts:
 - A shift never has more places held than it offers.
@@ -59,6 +59,7 @@ A server that refused everything would keep all those rules, so this is **proved
 - The function that decides on a gift accepts it exactly when the family can spare it. The one that decides on places accepts them exactly when there's room.
 - If attendance is saved, each family on the list is credited with exactly its hours, and every other family with none (src/attendance.stet).
 - If a sign-up is saved, the family has the places that were chosen.
+- Reopening a term from a screen that's up to date is never refused. The requirements that then come to count as typed are just those that the dates no longer gave, and the overview marks just those families (src/closing.stet).
 - Editing a family changes no other family's ledger, though it can move their shares of the pool.
 
 **Only tested:** that a valid request is accepted, that every other change saves what was asked for, including a family's dates, and the name on hours that are saved again unchanged.
@@ -66,7 +67,7 @@ A server that refused everything would keep all those rules, so this is **proved
 ### Requirements
 **Proved** (src/rows.stet): what the dates give is the term's requirement, times the term's days that fall within the family's, over all its days, rounded down to the quarter hour. It's never more than the term's, and with no dates it's the same.
 
-**Only tested:** that a requirement counts as typed just when a coordinator typed a figure that the dates didn't give, that a last day before the first is refused, that the dates don't limit a family's terms or work, and what its page says of them.
+**Only tested:** that typing a figure makes it count as typed just when the dates don't give it, that the dialog for reopening names the families that are marked, that a last day before the first is refused, that the dates don't limit a family's terms or work, and what its page says of them.
 
 ### Shares and fees
 **Proved,** from the saved rows to the reply (src/spreading.stet, src/pool.stet, src/shares.stet, src/statements.stet and src/overview.stet):

@@ -25,18 +25,25 @@ export mutation close(staff: Staff, edit db: State, seen: Seen<TermOverview>) {
   db.terms.put(id, Term { ..term, is_closed: true })
 }
 
-// Its requirements catch up with any family's dates that changed while it was closed.
+// Its figures stay as they were closed, whatever the families' dates have become.
 export mutation reopen(staff: Staff, edit db: State, seen: Seen<TermOverview>) {
   // Nothing blocks reopening a term from a screen that's up to date.
   claim after calls.Seen.check_unchanged(_, _, _) returned _ { succeeds }
+
+  // The requirements that come to count as typed are just those that the dates no longer gave.
+  spec term_id = seen.value.term.id
+  claim if succeeds {
+    every family_id: Text {
+      db.ledger_at(term_id, family_id).has_own_requirement
+        == ((old db).ledger_at(term_id, family_id).has_own_requirement
+          or (old db).has_outdated_requirement(term_id, family_id))
+    }
+  }
 
   viewer = access.coordinator(db, staff)
   id = seen.value.term.id
   current = overview.overview_of(db, viewer, id)
   seen.check_unchanged(current)
+  requirements.keep_outdated(edit db, viewer, id)
   _ = db.terms.update(id, term => { term.is_closed = false })
-
-  // A gift can't be returned while its term is closed.
-  advice = "Its dates have changed since this term was closed. Change them back under Setup first."
-  requirements.follow_term(edit db, viewer, id, advice)
 }

@@ -167,7 +167,7 @@ test "of a gift and a change of dates that would need those hours, at once, one 
   })
 }
 
-test "a closed term keeps its figures, and follows the dates again once it's reopened" {
+test "a closed term keeps its figures, even once it's reopened" {
   play(() => {
     coop = Coop()
     school = coop.school
@@ -179,26 +179,7 @@ test "a closed term keeps its figures, and follows the dates again once it's reo
     for family_id in [coop.cedar, coop.dogwood] { school.set_days(family_id, "2027-03-01") }
     expect school.standings() == final and required(school) == [10, 5, 10, 7]
     school.reopen()
-    expect required(school) == [10, 10, 6, 7]
-  })
-}
-
-test "reopening doesn't raise a requirement that a gift rests on, and says what to do" {
-  play(() => {
-    coop = Coop()
-    school = coop.school
-    school.set_days(coop.alder, first: "2027-03-01")
-    school.give(coop.ann, 2)
-    school.close()
-    school.set_days(coop.alder)
-    expect school.reopen() fails e
-      and e.message
-        == "The Alder family has given away hours that it would then need. Its dates have changed since this term was closed. Change them back under Setup first."
-    expect school.overview().term.is_closed and required(school)[0] == 6
-
-    school.set_days(coop.alder, first: "2027-03-01")
-    school.reopen()
-    expect (standing(coop.ann).required, standing(coop.ann).given) == (6, 2)
+    expect school.standings() == final
   })
 }
 

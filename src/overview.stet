@@ -7,6 +7,7 @@ import ./access { Viewer }
 import ./entries
 import ./ledger { Ledger }
 import ./pool { Pool }
+import ./requirements
 import ./schedule { Shift }
 import ./state { State }
 import ./statements { Standing }
@@ -16,6 +17,7 @@ pub data FamilyLine {
   key id: Text,
   name: Text,
   has_asked: Bool,
+  is_outdated: Bool,  // Its dates no longer give its requirement, which wasn't typed.
   standing: Standing,
   signed_up: Hours,
 }
@@ -34,6 +36,7 @@ pub spec fn TermOverview.is_true_of(self, db: State) -> Bool {
     and (every line in @families {
       line.standing.is_true_of(db, @term.id, line.id)
         and line.has_asked == (db.ledger_at(@term.id, line.id).request is not none)
+        and line.is_outdated == db.has_outdated_requirement(@term.id, line.id)
     })
 }
 
@@ -48,6 +51,7 @@ export query of_term(staff: Staff, now: Now, db: State, term_id: Text?) -> TermO
 
 pub fn overview_of(db: State, viewer: Viewer, term_id: Str) -> TermOverview {
   claim if succeeds { result.term.id == term_id and result.is_true_of(db) }
+  claim if succeeds { viewer.is_coordinator }
 
   term = terms.with_id(db, term_id)
   ledgers = access.all_ledgers(db, viewer, term.id)
@@ -73,12 +77,16 @@ fn line_for(
   }
 
   claim if succeeds { result.has_asked == (row.request is not none) }
+  claim if succeeds {
+    result.is_outdated == requirements.is_outdated(db, term.id, id, row)
+  }
 
   logged = entries.of_family(db, viewer, term.id, id)
   FamilyLine {
     id,
     name: access.family_of(db, viewer, id).name,
     has_asked: row.request is not none,
+    is_outdated: requirements.is_outdated(db, term.id, id, row),
     standing: statements.standing_of(term, row, logged, covered),
     signed_up: posted.sum(((_, shift)) => shift.hours_for(access.places_of(viewer, shift, id))),
   }

@@ -54,6 +54,36 @@ test "a family that left and came back isn't billed for the months when it was a
   })
 }
 
+test "the dialog names nobody whose requirement was typed, or whose new dates give the same" {
+  play(() => {
+    coop = Coop()
+    school = coop.school
+    school.require_of(coop.alder, 7)
+    school.set_days(coop.birch, last: "2027-03-17")
+    school.close()
+    school.set_days(coop.alder, first: "2027-03-01")
+    school.set_days(coop.birch, last: "2027-03-18")
+    expect reopen_from_page(school) is none
+
+    school.close()
+    for family_id in [coop.birch, coop.dogwood] { school.set_days(family_id, "2027-03-01") }
+    expect reopen_from_page(school) == "Birch and Dogwood."
+  })
+}
+
+test "a term isn't reopened from a dialog that names the wrong families" {
+  play(() => {
+    coop = Coop()
+    coop.school.close()
+    office = coop.school.cora.open_tab("/families")
+    office.click("Reopen term")
+    coop.school.set_days(coop.birch, last: "2027-03-17")
+    wait(5s)
+    office.click("Yes, reopen")
+    expect coop.school.overview().term.is_closed
+  })
+}
+
 test "one family's dates don't move another's share" {
   play(() => {
     coop = Coop()
@@ -109,7 +139,7 @@ test "only a requirement that the dates no longer give is kept, and the rest fol
     school.require_of_all(20)
     expect required(school) == [20, 10, 12.25, 20]
 
-    school.require_of_all(10)
+    school.edit_plan(plan => { plan.required = 10 })
     office = school.cora.open_tab("/families/{coop.birch}")
     office.click("Change requirement")
     expect office.is_visible("Its dates give 5 hours. Enter that to have it follow them.")

@@ -76,3 +76,28 @@ pub spec fn only_follows_dates(before: State, after: State) -> Bool {
         and after.has_true_requirement(key.0, key.1))
   }
 }
+
+// The requirement wasn't typed, and the family's dates no longer give it.
+pub spec fn State.has_outdated_requirement(self, term_id: Str, family_id: Str) -> Bool {
+  stored = @ledgers.row((term_id, family_id)) else return false
+  term = @terms.row(term_id) else return false
+  family = @families.row(family_id) else return false
+  row = ledger_in(stored)
+  not row.has_own_requirement and row.required != term.plan.required_for(family.stay)
+}
+
+// The invariant of the loop that reopens a term. Some of its outdated requirements have come to
+// count as typed, and nothing else in any ledger has changed.
+pub spec fn only_keeps_outdated(before: State, after: State, term_id: Str) -> Bool {
+  every key: (Text, Text) {
+    (old_row, new_row) = (before.ledgers.row(key), after.ledgers.row(key))
+    identical(old_row, new_row)
+      or (key.0 == term_id
+        and before.has_outdated_requirement(key.0, key.1)
+        and new_row?.owner == key.1
+        and identical(ledger_in(new_row), Ledger {
+          ..ledger_in(old_row),
+          has_own_requirement: true,
+        }))
+  }
+}

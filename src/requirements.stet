@@ -1,5 +1,5 @@
 // What a family is required to work in a term. That follows the term and the family's dates, unless
-// a coordinator types a figure, as for a single parent.
+// it counts as typed: a coordinator typed it, as for a single parent, or reopening the term kept it.
 import calls { Edit }
 import server/backend { Staff }
 import ./access { Viewer }
@@ -70,7 +70,7 @@ pub fn follow_dates(edit db: State, viewer: Viewer, term_id: Str, family_id: Str
 }
 
 // The same for every family in the term.
-pub fn follow_term(edit db: State, viewer: Viewer, term_id: Str, advice: Str) {
+pub fn follow_term(edit db: State, viewer: Viewer, term_id: Str) {
   claim if succeeds { state.only_follows_dates(old db, db) }
   claim if succeeds {
     every id: Text {
@@ -83,6 +83,41 @@ pub fn follow_term(edit db: State, viewer: Viewer, term_id: Str, advice: Str) {
     invariant state.only_follows_dates(old db, db)
     invariant every i in 0..done { db.has_true_requirement(term_id, family_ids[i]) }
 
-    follow_dates(edit db, viewer, term_id, family_id, advice)
+    follow_dates(edit db, viewer, term_id, family_id, "Return its gift first.")
+  }
+}
+
+// Whether a requirement that wasn't typed is no longer what the family's dates give. That's only
+// ever so in a closed term.
+pub fn is_outdated(db: State, term_id: Str, family_id: Str, saved: Ledger) -> Bool {
+  term = db.terms.get(term_id) else return false
+  family = db.families.get(family_id) else return false
+  not saved.has_own_requirement and saved.required != term.plan.required_for(family.stay)
+}
+
+// Makes each of a term's outdated requirements count as typed, so that it's kept once that's open.
+pub fn keep_outdated(edit db: State, viewer: Viewer, term_id: Str) {
+  proved require viewer.is_coordinator
+  claim state.only_keeps_outdated(old db, db, term_id)
+  claim every id: Text { not db.has_outdated_requirement(term_id, id) }
+
+  family_ids = db.families.all().keys()
+  for done, family_id in family_ids {
+    invariant state.only_keeps_outdated(old db, db, term_id)
+    invariant every i in 0..done { not db.has_outdated_requirement(term_id, family_ids[i]) }
+
+    keep_if_outdated(edit db, viewer, term_id, family_id)
+  }
+}
+
+fn keep_if_outdated(edit db: State, viewer: Viewer, term_id: Str, family_id: Str) {
+  proved require viewer.is_coordinator
+  claim state.only_keeps_outdated(old db, db, term_id)
+  claim not db.has_outdated_requirement(term_id, family_id)
+  claim db.ledgers.differs_only_at(old db.ledgers, (term_id, family_id))
+
+  saved = access.find_ledger(db, viewer, term_id, family_id) else return
+  if is_outdated(db, term_id, family_id, saved) {
+    db.put_ledger(term_id, family_id, Ledger { ..saved, has_own_requirement: true })
   }
 }

@@ -82,7 +82,7 @@ export mutation update(staff: Staff, edit db: State, id: Text, change: Edit<Term
 
   check_shifts_are_kept(db, id, plan)
   db.terms.put(id, Term { plan })
-  requirements.follow_term(edit db, viewer, id, "Return its gift first.")
+  requirements.follow_term(edit db, viewer, id)
   plan
 }
 

@@ -1,5 +1,6 @@
 // The button that closes a term, or reopens it.
 import calls
+import locale
 import widgets/dialog
 import /src/closing
 import /src/overview { TermOverview }
@@ -22,7 +23,12 @@ pub view ClosingButton(shown: TermOverview) {
   action reopen() {
     skip if running
 
-    detail = "A change to one family's hours may change other families' shares of the pool, and so their fees. Requirements will follow any first or last days that have changed since it was closed."
+    var detail = "A change to one family's hours may change other families' shares of the pool, and so their fees."
+    kept = shown.families.filter(family => family.is_outdated).map(family => Text(family.name))
+    if not kept.is_empty() {
+      detail += " These families keep a requirement that their dates no longer give, as if it had been typed: {locale.list(kept)}."
+    }
+
     if await dialog.confirm("Reopen {@name}?", detail, accept: "Yes, reopen") {
       await Server.closing.reopen(@decision.seen)
     }
