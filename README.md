@@ -77,6 +77,7 @@ A server that refused everything would keep all those rules, so this is **proved
 - Anyone who asks for a term that their family is in gets its figures.
 - A family's figures include its share just when the term is closed or the reader is a coordinator.
 - Its remaining hours are its requirement less its approved hours, and less the share if that's shown, or none if it's ahead. Its fee is those hours times the term's rate, rounded down to the cent.
+- Neither reopening a term nor closing it changes any family's requirement or share, or anything else that its fee is worked out from (src/closing.stet).
 - The coordinator's overview has those figures, with the share, for each family in the chosen term, once, and marks just those who asked.
 
 **Only tested:** which families a term takes in, who is first of two that asked in the same millisecond, the hours shown as waiting, which term a screen opens on, a family's notices of money due or a refund, the coordinator's pool screen, the fee sheet, and how the page draws any figure. Two random terms at a time are played against a plain model, with returned gifts, new requirements, dates and rates, closing, reopening and payments. Page tests read the figures back.

@@ -3,12 +3,15 @@ import calls { Seen }
 import server/backend { Staff }
 import ./access
 import ./overview { TermOverview }
+import ./pool
 import ./requirements
 import ./rows { Term }
 import ./state { State }
 
 // The fees that become final are the ones that the coordinator was looking at.
 export mutation close(staff: Staff, edit db: State, seen: Seen<TermOverview>) {
+  claim if succeeds { keeps_figures(old db, db, seen.value.term.id) }
+
   id = seen.value.term.id
   term = db.open_term(id)
   if db.has_waiting_hours(id) {
@@ -23,10 +26,13 @@ export mutation close(staff: Staff, edit db: State, seen: Seen<TermOverview>) {
 
   seen.check_unchanged(overview.overview_of(db, access.coordinator(db, staff), id))
   db.terms.put(id, Term { ..term, is_closed: true })
+  proof access.same_figures_give_the_same_shares(old db, db, id)
 }
 
 // Its figures stay as they were closed, whatever the families' dates have become.
 export mutation reopen(staff: Staff, edit db: State, seen: Seen<TermOverview>) {
+  claim if succeeds { keeps_figures(old db, db, seen.value.term.id) }
+
   // Nothing blocks reopening a term from a screen that's up to date.
   claim after calls.Seen.check_unchanged(_, _, _) returned _ { succeeds }
 
@@ -46,4 +52,13 @@ export mutation reopen(staff: Staff, edit db: State, seen: Seen<TermOverview>) {
   seen.check_unchanged(current)
   requirements.keep_outdated(edit db, viewer, id)
   _ = db.terms.update(id, term => { term.is_closed = false })
+  proof access.same_figures_give_the_same_shares(old db, db, id)
+}
+
+// Each family's share is the same in both States, and so is all else that its fee is worked out
+// from.
+spec fn keeps_figures(before: State, after: State, term_id: Str) -> Bool {
+  before.terms.row(term_id)?.plan == after.terms.row(term_id)?.plan
+    and pool.have_same_figures(before.ledgers_in(term_id), after.ledgers_in(term_id))
+    and access.has_same_shares(before, after, term_id)
 }

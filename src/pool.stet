@@ -50,11 +50,19 @@ pub fn Pool.new(ledgers: [(Text, Ledger)]) -> Pool {
     }
   }
 
+  // Any that asked at the same moment stand in the order of their ledgers.
+  claim keeps_ties(
+    result.askers,
+    in_line(ledgers),
+    (a, b) => a.request.asked_at < b.request.asked_at,
+  )
+
   // What's spread is that pool, over those gaps.
   claim result.spread == spreading.spread(result.given, result.askers.map(asker => asker.gap))
 
   var given: Hours = 0, askers = List<Asker>()
   for at, (family_id, row) in ledgers {
+    invariant identical(askers, in_line(ledgers[..at]))
     invariant every (id, done) in ledgers[..at] { is_in_line_if_asked(askers, id, done) }
     invariant every asker in askers {
       any i in 0..at { ledgers[i].0 == asker.family_id }
@@ -67,6 +75,7 @@ pub fn Pool.new(ledgers: [(Text, Ledger)]) -> Pool {
   }
 
   // A tie goes to whoever is first in the list.
+  prove identical(askers, in_line(ledgers))
   askers.sort_by(asker => asker.request.asked_at)
   spread = spreading.spread(given, askers.map(asker => asker.gap))
   Pool { given, askers, spread }
@@ -85,6 +94,13 @@ pub fn Pool.share_of(self, family_id: Str) -> Hours {
 
   position = @askers.find_where(asker => asker.family_id == family_id) else return 0
   @askers[position].gap - @spread.remaining[position]
+}
+
+spec fn in_line(ledgers: [(Text, Ledger)]) -> [Asker] {
+  (family_id, row) = ledgers.last() else return []
+  earlier = in_line(ledgers[..ledgers.size - 1])
+  request = row.request else return earlier
+  earlier + [Asker { family_id, gap: row.gap(), request }]
 }
 
 spec fn who_asked(ledgers: [(Text, Ledger)]) -> [Text] {

@@ -1,10 +1,11 @@
 // What a family is required to work in a term. That follows the term and the family's dates, unless
-// it counts as typed: a coordinator typed it, as for a single parent, or reopening the term kept it.
+// it counts as typed: a coordinator typed it, as for a single parent, or reopening kept it.
 import calls { Edit }
 import server/backend { Staff }
 import ./access { Viewer }
 import ./gifts
 import ./ledger { Ledger, Requirement }
+import ./pool
 import ./state { State }
 
 // Setting it to the figure that the dates give makes it follow them again.
@@ -100,10 +101,12 @@ pub fn keep_outdated(edit db: State, viewer: Viewer, term_id: Str) {
   proved require viewer.is_coordinator
   claim state.only_keeps_outdated(old db, db, term_id)
   claim every id: Text { not db.has_outdated_requirement(term_id, id) }
+  claim pool.have_same_figures((old db).ledgers_in(term_id), db.ledgers_in(term_id))
 
   family_ids = db.families.all().keys()
   for done, family_id in family_ids {
     invariant state.only_keeps_outdated(old db, db, term_id)
+    invariant pool.have_same_figures((old db).ledgers_in(term_id), db.ledgers_in(term_id))
     invariant every i in 0..done { not db.has_outdated_requirement(term_id, family_ids[i]) }
 
     keep_if_outdated(edit db, viewer, term_id, family_id)
@@ -114,6 +117,7 @@ fn keep_if_outdated(edit db: State, viewer: Viewer, term_id: Str, family_id: Str
   proved require viewer.is_coordinator
   claim state.only_keeps_outdated(old db, db, term_id)
   claim not db.has_outdated_requirement(term_id, family_id)
+  claim pool.have_same_figures((old db).ledgers_in(term_id), db.ledgers_in(term_id))
   claim db.ledgers.differs_only_at(old db.ledgers, (term_id, family_id))
 
   saved = access.find_ledger(db, viewer, term_id, family_id) else return

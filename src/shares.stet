@@ -107,3 +107,40 @@ pub proof fn a_share_names_nobody(
     == other.askers.find_where(asker => asker.family_id == id)
   claim one.share_of(id) == other.share_of(id)
 }
+
+// Reopening a term may make some requirements count as typed, and that moves no share.
+pub proof fn typing_moves_no_share(
+  a: [(Text, Ledger)],
+  b: [(Text, Ledger)],
+  one: Pool,
+  other: Pool,
+) {
+  require is_pool_of(one, a) and is_pool_of(other, b) and have_same_figures(a, b)
+  claim every id: Text { one.share_of(id) == other.share_of(id) }
+
+  same_figures_make_the_same_line(a, b)
+  stable_sorts_agree(
+    one.askers,
+    other.askers,
+    in_line(a),
+    (x, y) => x.request.asked_at < y.request.asked_at,
+  )
+}
+
+pub spec fn have_same_figures(a: [(Text, Ledger)], b: [(Text, Ledger)]) -> Bool {
+  a.size == b.size and every i in 0..a.size {
+    a[i].0 == b[i].0
+      and identical(b[i].1, Ledger { ..a[i].1, has_own_requirement: b[i].1.has_own_requirement })
+  }
+}
+
+proof fn same_figures_make_the_same_line(a: [(Text, Ledger)], b: [(Text, Ledger)]) {
+  require have_same_figures(a, b)
+  claim identical(in_line(a), in_line(b))
+  claim a.sum(((_, row)) => row.gifts.sum(gift => gift.hours.units))
+    == b.sum(((_, row)) => row.gifts.sum(gift => gift.hours.units))
+
+  if a.size > 0 {
+    same_figures_make_the_same_line(a[..a.size - 1], b[..b.size - 1])
+  }
+}
