@@ -55,8 +55,7 @@ export mutation reopen(staff: Staff, edit db: State, seen: Seen<TermOverview>) {
   proof access.same_figures_give_the_same_shares(old db, db, id)
 }
 
-// Each family's share is the same in both States, and so is all else that its fee is worked out
-// from.
+// Each family's share is the same in both, and so is all else that its fee is worked out from.
 spec fn keeps_figures(before: State, after: State, term_id: Str) -> Bool {
   before.terms.row(term_id)?.plan == after.terms.row(term_id)?.plan
     and pool.have_same_figures(before.ledgers_in(term_id), after.ledgers_in(term_id))
