@@ -2,11 +2,12 @@
 import calls { Edit, Seen }
 import test_tabs { BrowserTab, css }
 import server/scenarios { TestClient, wait }
+import /share/units { Hours, in_words }
 import ./entries { ShownEntry }
 import ./main { play }
 import ./review
-import ./rows { HoursWorked }
-import ./test_school { School, fall, statement, table_rows }
+import ./rows { HoursWorked, TermPlan }
+import ./test_school { School, day, fall, statement, table_rows }
 import ./test_shifts { Coop }
 
 with scenarios, test_tabs
@@ -79,5 +80,84 @@ test "a coordinator who follows a family's notice stays on that family's page" {
     expect notices(office) == [question]
     office.click("Go to Fall")
     expect office.is_visible("Birch family") and office.is_visible("Term: Fall")
+  })
+}
+
+// ## Any hours, in any term
+
+type WhichTerm = Int where 0 <= it <= 2
+type Who = Int where 0 <= it <= 1
+type Quarters = Int where 1 <= it <= 96
+type Fate = approved | sent_back | sent_back_and_fixed | sent_back_and_removed
+data Logged { term: WhichTerm, who: Who, quarters: Quarters, fate: Fate }
+
+// These are newest first, as the notices are.
+const term_names: [Str] = ["Spring", "Fall", "Last spring"]
+const family_names: [Str] = ["Alder", "Birch"]
+
+fn act_out(school: School, parent: TestClient, logged: Logged) {
+  hours = Hours.units(logged.quarters * 25)
+  if logged.fate is :approved {
+    _ = school.work(parent, hours)
+    return
+  }
+
+  entry = send_back(school, parent, hours)
+  if logged.fate is :sent_back_and_fixed {
+    _ = parent.send(Server.entries.update(entry.id, Edit.of(entry.work, entry.work)))
+  } else if logged.fate is :sent_back_and_removed {
+    shown = statement(parent, school.term_id).entries.first_where(it => it.id == entry.id)
+    parent.send(Server.entries.remove(Seen.of(shown else panic("it was logged"))))
+  }
+}
+
+fn still_sent_back(all: [Logged], term: Int, who: Int) -> Text? {
+  wanted = all.filter(it => it.term == term and it.who == who and it.fate is :sent_back)
+  if wanted.is_empty() { none } else { in_words(Hours.units(wanted.sum(it => it.quarters * 25))) }
+}
+
+test "a family is told of just its own hours sent back in each other open term, and closing names all" (
+  drawn: List<Logged>,
+  closed: WhichTerm?,
+) {
+  set_time_limit(5m)
+  play(() => {
+    school = School()
+    parents = [school.family("Alder", "ann").0, school.family("Birch", "bo").0]
+    last_spring = TermPlan {
+      ..fall(),
+      name: "Last spring",
+      first_day: day("2026-01-05"),
+      last_day: day("2026-05-29"),
+    }
+
+    schools = [copy school, school.add_term(fall()), school.add_term(last_spring)]
+
+    // Each run has one that's still sent back, and the rest are drawn.
+    all = [Logged { term: 1, who: 1, quarters: 3, fate: :sent_back }] + drawn
+    for logged in all { act_out(schools[logged.term], parents[logged.who], logged) }
+    if closed is some(term) {
+      queue = school.cora.send(Server.review.queue())
+      school.cora.send(Server.review.approve_all(Seen.of(queue.map(queued => queued.entry))))
+      schools[term].close()
+    }
+
+    for shown, it in schools {
+      for who, parent in parents {
+        expected = [0, 1, 2].filter(term => term != shown and term != closed).filter_map(term => {
+          "{term_names[term]} has {try still_sent_back(all, term, who)} sent back. Go to {term_names[term]}"
+        })
+
+        home = parent.open_tab("/?term={it.term_id}")
+        expect notices(home).filter(notice => not notice.contains("is due")) == expected
+        home.close()
+      }
+
+      if shown == closed { continue }
+      named =
+        [0, 1].filter_map(who => "{family_names[who]} ({try still_sent_back(all, shown, who)})")
+      expect named_on_closing(school.cora.open_tab("/families?term={it.term_id}"))
+        == if named.is_empty() { none } else { some("{named.join(" and ")}.") }
+    }
   })
 }
