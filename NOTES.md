@@ -9,6 +9,7 @@ None.
 - **A parent** sees their own family's hours, gifts, request for help and fee, and the total that has been given to the pool. They log hours, give spare ones, ask for help and sign up for shifts, for their own family only.
 - **A coordinator** sees every family, and every share at all times. Only a coordinator sets up families and terms, invites people, gives roles, approves hours, posts, edits and cancels shifts, takes attendance, returns a gift, closes a term and records payments. A coordinator can be a parent too.
 - While a term is open, nothing that a parent who isn't a coordinator is sent about it depends on another family's hours, gifts or request, except the total given to the pool.
+- A parent learns nothing of another family's hours from the notices of hours sent back.
 - A parent who isn't a coordinator is sent nothing about other families' sign-ups or attendance, except the number of places free.
 
 ### Terms
@@ -68,6 +69,7 @@ None.
 - Hours go by the quarter hour. Fees are in dollars, and a fraction of a cent is dropped.
 - Hours can be logged until a term is closed, even after its last day, but not for a day that has yet to begin anywhere on Earth. If a term's dates are changed, the hours already in it stay.
 - The queue warns of hours that may have been logged twice: the same family, day and job in any term, open or closed, with neither sent back. Credited hours count as one of the two. They can still be approved.
+- A family's page has a notice for each other open term in which it has hours sent back, newest term first. It gives the term and their total, and leads there. The dialog for closing a term names each family with hours sent back in it, and how many. They don't prevent closing, but if they change while that dialog is open, the term isn't closed.
 - Saving hours again counts as editing them, even with nothing changed. Hours that an earlier release saved keep their name until they're next edited.
 - Nothing limits how many of a family's entries can be waiting.
 - Screens open on the last term to have begun, by the date in UTC, or else on the first that will. Of two that were saved beginning together, it's the one that was added first. An open screen moves on when the next term begins, which closes any dialog and quotes what was typed in it.

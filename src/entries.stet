@@ -4,6 +4,7 @@ import fields
 import time
 import server/backend { Now, Tx, User }
 import server/private_rows { Private }
+import /share/units { Hours }
 import ./access { Viewer }
 import ./account
 import ./rows { Entry, TermPlan, Work }
@@ -45,6 +46,10 @@ pub fn shown(db: State, id: Str, entry: Entry) -> ShownEntry {
 
 pub fn of_family(db: State, viewer: Viewer, term_id: Str, family_id: Str) -> List<ShownEntry> {
   access.entries_of(db, viewer, term_id, family_id).map(((id, entry)) => shown(db, id, entry))
+}
+
+pub fn total(logged: [ShownEntry], verdict: Verdict) -> Hours {
+  logged.filter(entry => entry.verdict == verdict).sum(entry => entry.work.hours)
 }
 
 export mutation log(

@@ -19,6 +19,7 @@ pub data FamilyLine {
   has_asked: Bool,
   is_outdated: Bool,  // Its dates no longer give its requirement, which wasn't typed.
   standing: Standing,
+  sent_back: Hours,
   signed_up: Hours,
 }
 
@@ -88,6 +89,7 @@ fn line_for(
     has_asked: row.request is not none,
     is_outdated: requirements.is_outdated(db, term.id, id, row),
     standing: statements.standing_of(term, row, logged, covered),
+    sent_back: entries.total(logged, :sent_back),
     signed_up: posted.sum(((_, shift)) => shift.hours_for(access.places_of(viewer, shift, id))),
   }
 }

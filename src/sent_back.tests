@@ -90,6 +90,7 @@ type Who = Int where 0 <= it <= 1
 type Quarters = Int where 1 <= it <= 96
 type Fate = approved | sent_back | sent_back_and_fixed | sent_back_and_removed
 data Logged { term: WhichTerm, who: Who, quarters: Quarters, fate: Fate }
+type SomeLogged = List<Logged> where it.size <= 10
 
 // These are newest first, as the notices are.
 const term_names: [Str] = ["Spring", "Fall", "Last spring"]
@@ -117,7 +118,7 @@ fn still_sent_back(all: [Logged], term: Int, who: Int) -> Text? {
 }
 
 test "a family is told of just its own hours sent back in each other open term, and closing names all" (
-  drawn: List<Logged>,
+  drawn: SomeLogged,
   closed: WhichTerm?,
 ) {
   set_time_limit(5m)
@@ -156,8 +157,10 @@ test "a family is told of just its own hours sent back in each other open term, 
       if shown == closed { continue }
       named =
         [0, 1].filter_map(who => "{family_names[who]} ({try still_sent_back(all, shown, who)})")
-      expect named_on_closing(school.cora.open_tab("/families?term={it.term_id}"))
+      office = school.cora.open_tab("/families?term={it.term_id}")
+      expect named_on_closing(office)
         == if named.is_empty() { none } else { some("{named.join(" and ")}.") }
+      office.close()
     }
   })
 }

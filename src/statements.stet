@@ -41,6 +41,9 @@ pub data Statement {
 // What a family still owes for a closed term. It's negative if they've paid too much.
 pub data Balance { key term_id: Text, term_name: Text, due: Usd }
 
+// The hours that a family has had sent back in an open term.
+pub data SentBack { key term_id: Text, term_name: Text, hours: Hours }
+
 // How many of a term's days fall within a family's own, and the requirement that those give.
 pub data PartOfTerm { days: Int, term_days: Int, required: Requirement }
 
@@ -56,6 +59,7 @@ pub data FamilyTerm {
   statement: Statement?,
   part: PartOfTerm?,
   balances: List<Balance>,
+  sent_back: List<SentBack>,  // in other terms
 }
 
 // With no ids, this is the user's own family in the current term. It's none if they have no family.
@@ -116,7 +120,24 @@ export query of_family(
     part: if term is some(shown) { part_of(shown, family.stay) } else { none },
     term,
     balances: balances_of(db, viewer, id).filter(balance => balance.due != 0),
+    sent_back: sent_back_elsewhere(db, viewer, term?.id, id),
   }
+}
+
+fn sent_back_elsewhere(
+  db: State,
+  viewer: Viewer,
+  shown_id: Text?,
+  family_id: Str,
+) -> List<SentBack> {
+  others = terms.newest_first(db).filter(term => not term.is_closed and term.id != shown_id)
+  others
+    .map(term => SentBack {
+      term_id: term.id,
+      term_name: term.plan.name,
+      hours: entries.total(entries.of_family(db, viewer, term.id, family_id), :sent_back),
+    })
+    .filter(notice => notice.hours > 0)
 }
 
 fn part_of(term: ListedTerm, stay: Stay) -> PartOfTerm? {
@@ -198,7 +219,7 @@ pub fn standing_of(
   Standing {
     required: saved.required,
     approved: saved.approved,
-    waiting: logged.filter(entry => entry.verdict is :waiting).sum(entry => entry.work.hours),
+    waiting: entries.total(logged, :waiting),
     given: saved.given(),
     spare: saved.spare(),
     covered,

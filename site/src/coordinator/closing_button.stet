@@ -2,6 +2,7 @@
 import calls
 import locale
 import widgets/dialog
+import /share/units { in_words }
 import /src/closing
 import /src/overview { TermOverview }
 import ../wording { dollars }
@@ -14,7 +15,14 @@ pub view ClosingButton(shown: TermOverview) {
     skip if running
 
     fees = dollars(shown.families.sum(family => family.standing.fee))
-    detail = "Nobody can then log hours, give or ask, and {fees} in fees becomes final."
+    var detail = "Nobody can then log hours, give or ask, and {fees} in fees becomes final."
+    unanswered = shown.families
+      .filter(family => family.sent_back > 0)
+      .map(family => "{family.name} ({in_words(family.sent_back)})")
+    if not unanswered.is_empty() {
+      detail += " These families have hours sent back, which won't count: {locale.list(unanswered)}."
+    }
+
     if await dialog.confirm("Close {@name}?", detail, accept: "Yes, close") {
       await Server.closing.close(@decision.seen)
     }

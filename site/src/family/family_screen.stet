@@ -17,7 +17,7 @@ import ./giving_card { GivingCard }
 import ./help_card { HelpCard }
 import ./requirement_form { RequirementDialog }
 import ./shifts_card { ShiftsCard }
-import ./standing_card { BalanceNotice, ReducedNote, StandingCard }
+import ./standing_card { BalanceNotice, ReducedNote, SentBackNotice, StandingCard }
 import ./work_forms { LogDialog }
 
 view OwnFamilyScreen(edit term: Text? = none) at "/" in Shell {
@@ -55,6 +55,7 @@ view FamilyView(family: FamilyTerm, offered: FamilyShifts?, on.pick: Text) {
   if family.term is some(term) {
     <FamilyHeader family={family} term={term} on.pick={on.pick(value)}/>
     for balance in family.balances { <BalanceNotice balance={balance}/> }
+    for sent_back in family.sent_back { <SentBackNotice sent_back={sent_back}/> }
     if family.statement is some(statement) {
       <StandingCard
         standing={statement.standing}

@@ -1,7 +1,7 @@
 // A family's remaining hours and fee, and the sum that leads to them.
 import /share/units { figure, in_words }
 import /src/rows { TermPlan }
-import /src/statements { Balance, PartOfTerm, Standing }
+import /src/statements { Balance, PartOfTerm, SentBack, Standing }
 import /src/terms { ListedTerm }
 import ../parts { Stat }
 import ../wording { dollars }
@@ -69,4 +69,11 @@ pub view BalanceNotice(balance: Balance) {
       "The school owes a refund of {dollars(-balance.due)} for {balance.term_name}."
     </p>
   }
+}
+
+pub view SentBackNotice(sent_back: SentBack) {
+  <p class="alert warning">
+    "{sent_back.term_name} has {in_words(sent_back.hours)} sent back. "
+    <a href="?term={sent_back.term_id}">"Go to {sent_back.term_name}"</a>
+  </p>
 }
