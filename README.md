@@ -87,6 +87,7 @@ Shares and fees aren't saved, so no proof stops a later release from working the
 ### Privacy
 **Proved** of what a parent is sent, in refusals as well as answers (src/privacy.stet):
 - Other families' ledgers reach their family page only through each pool's total, and their own share in a term that's closed.
+- Other families' entries don't reach that page at all, so its notices of hours sent back say nothing of theirs.
 - While a term is open, their page is the same whether or not another family asks in it, withdraws or words its request differently. If their family hasn't asked, that's so after closing too.
 - If it has asked, its final share follows from the pool's size, the gaps in line and its own place among them, whoever the other families are (src/shares.stet).
 - No other family's ledger affects the reply when they log, edit or remove hours, give, ask, withdraw, list the terms or read their account.

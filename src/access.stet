@@ -89,7 +89,34 @@ pub fn own_entry(db: State, who: Viewer, id: Str) -> (Text, Entry) {
 
 // A family's entries for a term, each after its id.
 pub fn entries_of(db: State, who: Viewer, term_id: Str, family_id: Str) -> List<(Text, Entry)> {
+  claim identical(result, entries_from(db.entries_in(term_id, family_id), who))
+
   found = db.entries.all_with_key(it => it.ledger, (term_id, family_id)).to_list()
+
+  // The walk finds just that family's rows, since both lists are in order and have the same
+  // members.
+  spec wanted = db.entries_in(term_id, family_id)
+  prove every i in 1..found.size { found[i - 1].0 < found[i].0 }
+  prove every (id, stored) in found {
+    state.is_filed_under(stored, term_id, family_id) and identical(db.entries.row(id), some(stored))
+  }
+
+  prove every (id, stored) in wanted {
+    state.is_filed_under(stored, term_id, family_id) and identical(db.entries.row(id), some(stored))
+  }
+
+  spec indexed = db.entries.rows_with(it => it.ledger, (Text(term_id), Text(family_id)))
+  prove every (id, _) in wanted { indexed.has(id) }
+  prove every row in found {
+    any other in wanted { identical(row, other) }
+  }
+
+  prove every row in wanted {
+    any other in found { identical(row, other) }
+  }
+
+  proof same_members_sorted(found, wanted, (a, b) => a.0 < b.0)
+
   found.filter_map(((id, stored)) => (copy id, copy try who.open(stored)))
 }
 
@@ -191,6 +218,10 @@ fn unlock_ledgers(db: State, term_id: Str) -> List<(Text, Ledger)> {
 pub spec fn has_ledger(db: State, who: Viewer, term_id: Str, family_id: Str) -> Bool {
   db.ledgers.row((term_id, family_id)) is some(stored)
     and (who.is_coordinator or who.family_id == stored.owner)
+}
+
+pub spec fn entries_from(saved: [(Text, Private<Entry>)], who: Viewer) -> [(Text, Entry)] {
+  saved.filter_map(((id, stored)) => (copy id, copy try who.open(stored)))
 }
 
 pub spec fn shows_shares(db: State, is_coordinator: Bool, term_id: Str) -> Bool {

@@ -251,6 +251,20 @@ test "a family can't tell another's first or last day" with scenarios {
   })
 }
 
+// Cedar has a notice of its own, and Birch has none.
+test "a family can't tell that another's hours were sent back in an earlier term" with scenarios {
+  set_time_limit(5m)
+  two_worlds.run(play, worlds => {
+    (school, _) = school_with_a_pool()
+    ((ann, _), (bo, _)) = (school.family("Alder", "ann"), school.family("Birch", "bo"))
+    (cy, _) = school.family("Cedar", "cy")
+    earlier = school.add_term(fall())
+    school.cora.send(Server.review.send_back(Seen.of(earlier.log(cy, 2)), "No"))
+    sending_back = Server.review.send_back(Seen.of(earlier.log(ann, 6)), "Which job?")
+    _ = worlds.secretly(owner: ann, outsiders: [bo, cy], () => school.cora.post_call(sending_back))
+  })
+}
+
 // The place is held by Cedar or by Dogwood, and the first world credits that family with 3 hours.
 test "a family can't tell who else signed up for a shift, or what it credited them" with scenarios {
   set_time_limit(5m)

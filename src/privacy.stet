@@ -20,19 +20,24 @@ import ./terms { ListedTerm }
 
 // ## What a parent may know
 
-// The two States differ only in their shifts, and the ledgers of families that the user isn't in.
-spec fn differ_only_in_other_ledgers(a: State, b: State, user_id: Str) -> Bool {
-  State { names, families, homes, terms: all_terms, entries: all_entries, ledgers, shifts: _ } = a
+// The two States differ only in their shifts, and the ledgers and entries of families that the user
+// isn't in.
+spec fn differ_only_in_other_families(a: State, b: State, user_id: Str) -> Bool {
+  State { names, families, homes, terms: all_terms, entries: _, ledgers, shifts: _ } = a
   identical(names, b.names)
     and identical(families, b.families)
     and identical(homes, b.homes)
     and identical(all_terms, b.terms)
-    and identical(all_entries, b.entries)
     and (if homes.row(user_id) is some(home) {
       every term_id: Text {
         identical(ledgers.row((term_id, home)), b.ledgers.row((term_id, home)))
+          and identical(a.entries_in(term_id, home), b.entries_in(term_id, home))
       }
     })
+}
+
+spec fn differ_only_in_other_ledgers(a: State, b: State, user_id: Str) -> Bool {
+  differ_only_in_other_families(a, b, user_id) and identical(a.entries, b.entries)
 }
 
 // Each term's pool holds as much in both, and a closed term's gives this family as much. Its share
@@ -56,7 +61,7 @@ fn outcome<T, E>(call: fn() -> T fails E) -> Outcome<T, E> {
 // ## Queries
 
 // Other families' ledgers reach a parent's page only through each pool's total, and their own share
-// in a term that's closed.
+// in a term that's closed. Their entries don't reach it at all.
 pub fn a_page_shows_only_the_total_and_the_share(
   a: State,
   b: State,
@@ -65,7 +70,8 @@ pub fn a_page_shows_only_the_total_and_the_share(
   family_id: Text?,
   term_id: Text?,
 ) -> ProofOnly<Bool> fails nothing {
-  proved require not roles.is_coordinator(user.role) and differ_only_in_other_ledgers(a, b, user.id)
+  proved require not roles.is_coordinator(user.role)
+    and differ_only_in_other_families(a, b, user.id)
   proved require if a.homes.row(user.id) is some(home) { pools_look_alike(a, b, home) }
   claim result
 
@@ -86,7 +92,17 @@ pub fn a_page_shows_only_the_total_and_the_share(
       pool_in_a = outcome(() => access.share_of_pool(a, viewer, term.id, home))
       pool_in_b = outcome(() => access.share_of_pool(b, access.viewer(b, user), term.id, home))
       prove identical(pool_in_a, pool_in_b)
+      logged_in_a = entries.of_family(a, viewer, term.id, home)
+      logged_in_b = entries.of_family(b, viewer, term.id, home)
+      prove identical(logged_in_a, logged_in_b)
     }
+
+    // And that the hours sent back agree.
+    back_in_a = statements.sent_back_to(a, viewer, home)
+    back_in_b = statements.sent_back_to(b, viewer, home)
+    prove back_in_a.size == back_in_b.size
+      and every i in 0..back_in_a.size { identical(back_in_a[i], back_in_b[i]) }
+    prove identical(back_in_a, back_in_b)
   }
 
   from_a = outcome(() => statements.of_family(user, now, a, family_id, term_id))

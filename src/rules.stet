@@ -267,6 +267,15 @@ pub spec fn State.ledgers_in(self, term_id: Str) -> [(Text, Ledger)] {
     .map(((key, row)) => (key.1, ledger_in(row)))
 }
 
+// Every entry that's saved for a family in a term, after its id.
+pub spec fn State.entries_in(self, term_id: Str, family_id: Str) -> [(Text, Private<Entry>)] {
+  @entries.entries().filter(((_, row)) => is_filed_under(row, term_id, family_id))
+}
+
+pub spec fn is_filed_under(row: Private<Entry>, term_id: Str, family_id: Str) -> Bool {
+  row.owner == family_id and inside(row)?.term_id == term_id
+}
+
 // The invariant of each loop in which a coordinator edits many rows. The rules follow from it.
 pub spec fn is_bookkeeping(before: State, after: State) -> Bool {
   (every id: Text {

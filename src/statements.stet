@@ -120,24 +120,29 @@ export query of_family(
     part: if term is some(shown) { part_of(shown, family.stay) } else { none },
     term,
     balances: balances_of(db, viewer, id).filter(balance => balance.due != 0),
-    sent_back: sent_back_elsewhere(db, viewer, term?.id, id),
+    sent_back: sent_back_to(db, viewer, id).filter(it => it.hours > 0 and it.term_id != term?.id),
   }
 }
 
-fn sent_back_elsewhere(
-  db: State,
-  viewer: Viewer,
-  shown_id: Text?,
-  family_id: Str,
-) -> List<SentBack> {
-  others = terms.newest_first(db).filter(term => not term.is_closed and term.id != shown_id)
-  others
-    .map(term => SentBack {
-      term_id: term.id,
-      term_name: term.plan.name,
-      hours: entries.total(entries.of_family(db, viewer, term.id, family_id), :sent_back),
-    })
-    .filter(notice => notice.hours > 0)
+// One for each open term, even if nothing was sent back.
+pub fn sent_back_to(db: State, viewer: Viewer, family_id: Str) -> List<SentBack> {
+  spec open = terms.open(db)
+  claim result.size == open.size and every i in 0..open.size {
+    result[i].term_id == open[i].id
+      and result[i].term_name == open[i].plan.name
+      and result[i].hours.units == sent_back_in(db, viewer, open[i].id, family_id)
+  }
+
+  terms.open(db).map(term => sent_back_for(db, viewer, term, family_id))
+}
+
+fn sent_back_for(db: State, viewer: Viewer, term: ListedTerm, family_id: Str) -> SentBack {
+  claim result.term_id == term.id and result.term_name == term.plan.name
+  claim result.hours.units == sent_back_in(db, viewer, term.id, family_id)
+
+  logged = access.entries_of(db, viewer, term.id, family_id)
+  hours = Hours.units(logged.sum(((_, entry)) => entry.sent_back_hours().units))
+  SentBack { term_id: term.id, term_name: term.plan.name, hours }
 }
 
 fn part_of(term: ListedTerm, stay: Stay) -> PartOfTerm? {
@@ -254,4 +259,10 @@ spec fn due_in(db: State, viewer: Viewer, term: ListedTerm, family_id: Str) -> I
   saved = db.ledger_at(term.id, family_id)
   short = max(0, saved.required.units - saved.approved.units)
   (short - access.share_in(db, term.id, family_id)) * term.plan.rate.units / 100 - saved.paid.units
+}
+
+spec fn sent_back_in(db: State, viewer: Viewer, term_id: Str, family_id: Str) -> Int {
+  access.entries_from(db.entries_in(term_id, family_id), viewer).sum(((_, entry)) => {
+    if entry.status is :sent_back(_, _) { entry.work.hours.units } else { 0 }
+  })
 }

@@ -29,6 +29,8 @@ pub fn newest_first(db: State) -> List<ListedTerm> {
 
 pub fn closed(db: State) -> List<ListedTerm> { newest_first(db).filter(term => term.is_closed) }
 
+pub fn open(db: State) -> List<ListedTerm> { newest_first(db).filter(term => not term.is_closed) }
+
 pub fn with_id(db: State, id: Str) -> ListedTerm {
   listed(id, db.terms.get(id) else fail calls.not_found("There's no such term."))
 }
