@@ -1,9 +1,12 @@
-import test_tabs { css }
-import server/scenarios { anonymous }
+import test_tabs { BrowserTab, css }
+import server/scenarios { TestClient, anonymous, wait }
+import /share/units { Usd }
 import ./closing
 import ./main { play }
+import ./people { invited }
 import ./rows { TermPlan }
 import ./test_school { School, day, spring }
+import ./test_shifts { Coop }
 
 with scenarios
 
@@ -67,5 +70,65 @@ test "the treasurer's sheet has the fees, and only a coordinator can download it
       "Spring,Dogwood,300.00,0.00,300.00",
     ]
     expect ann.get(path).status() == 403 and anonymous().get(path).status() == 401
+  })
+}
+
+// ## Two coordinators
+
+const total_field = "Total paid, less any refund ($)"
+
+// Spring is closed, and Birch owes $180. `tab` is Cora's, and Dee is another coordinator.
+data Office { coop: Coop, dee: TestClient, tab: BrowserTab }
+
+fn Office.new() -> Office {
+  coop = Coop()
+  coop.school.close()
+  Office { dee: invited("dee", :coordinator).0, tab: coop.school.cora.open_tab("/families"), coop }
+}
+
+fn Office.paid(self) -> Paid { @coop.school.standings()[1].paid }
+
+fn Office.dee_records(self, total: Paid) {
+  _ = @dee.send(Server.payments.record(@coop.school.term_id, @coop.birch, Edit.of(@paid(), total)))
+  wait(5s)
+}
+
+fn Office.open_dialog(self) { @tab.click(test_tabs.in_row("Birch", css("button.small"))) }
+
+fn Office.is_open(self) -> Bool { @tab.is_visible(css("dialog")) }
+
+fn Office.is_asking(self) -> Bool {
+  @tab.is_visible("Keep mine") and @tab.is_visible("Use theirs")
+}
+
+test "a payment that came after the dialog opened is replaced only by choice" with test_tabs {
+  (typed, own) = each(("80", Usd(80)), ("", Usd(180)))
+  keeps_own = each(false, true)
+  play(() => {
+    office = Office()
+    office.open_dialog()
+    office.dee_records(100)
+    expect office.tab.is_visible("The fee is $180, and $100 has been recorded so far.")
+    if not typed.is_empty() { office.tab.type(total_field, typed) }
+    for _ in 0..2 {
+      office.tab.click("Record")
+      expect office.paid() == 100 and office.is_asking()
+    }
+
+    office.tab.press_in(total_field, "enter")
+    expect office.paid() == 100 and office.is_asking()
+    office.tab.click(if keeps_own { "Keep mine" } else { "Use theirs" })
+    expect office.paid() == (if keeps_own { own } else { 100 }) and not office.is_open()
+  })
+}
+
+test "one that came before it opened takes one press to replace" with test_tabs {
+  play(() => {
+    office = Office()
+    office.dee_records(100)
+    office.open_dialog()
+    expect office.tab.value(total_field) == "180.00"
+    office.tab.click("Record")
+    expect office.paid() == 180 and not office.is_open()
   })
 }
