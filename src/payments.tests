@@ -132,3 +132,66 @@ test "one that came before it opened takes one press to replace" with test_tabs 
     expect office.paid() == 180 and not office.is_open()
   })
 }
+
+// There are few, so that two totals are often the same.
+table Total | amount: Paid {
+  nothing   | 0
+  part      | 80
+  more      | 100
+  in_full   | 180
+}
+
+type Move = dee_records(Total) | types(Total) | presses_record | keeps_own | keeps_theirs
+type Moves = List<Move> where it.size <= 12
+
+// The dialog is opened again whenever it has closed.
+test "in any order, a total that Cora didn't start from is replaced only if she chooses that" (
+  first: Total,
+  moves: Moves,
+) with test_tabs {
+  set_time_limit(5m)
+  play(() => {
+    office = Office()
+    office.dee_records(first.amount)
+    var saved = first.amount, own: Paid = 180
+    var is_open = false, has_changed = false, is_asking = false
+    for move in moves + [:presses_record] {
+      if not is_open {
+        office.open_dialog()
+        (is_open, has_changed, is_asking, own) = (true, false, false, 180)
+      }
+
+      match move {
+        :dee_records(total) => {
+          office.dee_records(total.amount)
+          if total.amount != saved {
+            (saved, has_changed, is_asking) = (total.amount, true, false)
+          }
+        }
+        :types(total) => {
+          office.tab.type(total_field, "{total.amount}")
+          own = total.amount
+        }
+        :presses_record => {
+          office.tab.click("Record")
+          if has_changed and own != saved {
+            is_asking = true
+          } else {
+            (saved, is_open) = (own, false)
+          }
+        }
+        :keeps_own => if is_asking {
+          office.tab.click("Keep mine")
+          (saved, is_open) = (own, false)
+        }
+        :keeps_theirs => if is_asking {
+          office.tab.click("Use theirs")
+          is_open = false
+        }
+      }
+
+      expect office.paid() == saved and office.is_open() == is_open
+      expect office.is_asking() == (is_open and is_asking)
+    }
+  })
+}
