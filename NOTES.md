@@ -52,6 +52,7 @@ None.
 - While a term is closed, nothing about its shifts can change.
 - While a term is closed, nobody's hours, share or fee for it can change, even with a new release of the app.
 - Reopening a term changes no requirement, share or fee, and no gift can block it. Closing it again with no edit between leaves them all as they were.
+- A payment total that was saved after a coordinator opened the dialog is replaced only if they choose that.
 - A family that leaves keeps its records, and is never removed.
 
 ## Other rules
@@ -106,4 +107,5 @@ None.
 - A term stays open until a coordinator closes it. They can reopen it. A requirement that the family's dates no longer give is then kept, and from then on counts as typed. The rest follow their dates as before.
 - The dialog for reopening names the families whose requirements will come to count as typed, and not those whose already do. If that list changes while it's open, the term isn't reopened.
 - Payments are recorded once a term is closed. While it's reopened, a family still sees what it paid, with no notice of money due or a refund. If it's closed again with a fee below what was paid, the difference shows as a refund.
+- A payment's field is the total paid, and starts at the whole fee. If the saved total has changed since the dialog opened, and differs from the field's, Record saves nothing and asks which to keep. "Keep mine" saves the field's, and "Use theirs" closes the dialog. If the total changes again, Record asks again. One that was changed and changed back before the page heard of either counts as unchanged.
 - The fee sheet has each family's fee, payment and balance, and no hours. It's offered once a term is closed. A treasurer may be given it, though a fee can show that a family was helped or excused.

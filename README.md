@@ -108,12 +108,12 @@ Those checks don't cover a family's name and dates, or an entry's family, its te
 **Neither proved nor tested:** what someone could learn from how long a reply takes, or from when their page refreshes.
 
 ### The rest
-**Only tested:** the page, accounts, the warning of hours logged twice, the notices of hours sent back and the families that closing names for them, weekly repeats, which shifts a family is shown and in what order, the hours signed up for, the moments when signing up ends and attendance can begin, that only a family in the term can sign up, how the attendance list starts and whom it flags, which shifts read as awaiting attendance, which term or shift a refusal names, opening the data that an earlier release saved, two people acting at once, screens that are out of date, dialogs that are open as a term begins, the time to read many entries, lost replies and crashes. Random changes to two shifts are played against a plain model.
+**Only tested:** the page, accounts, the warning of hours logged twice, the notices of hours sent back and the families that closing names for them, weekly repeats, which shifts a family is shown and in what order, the hours signed up for, the moments when signing up ends and attendance can begin, that only a family in the term can sign up, how the attendance list starts and whom it flags, which shifts read as awaiting attendance, which term or shift a refusal names, opening the data that an earlier release saved, two people acting at once, screens that are out of date, dialogs that are open as a term begins, the time to read many entries, lost replies and crashes. Random changes to two shifts are played against a plain model, and so are two coordinators at one payment's dialog.
 
 ## Reading the code
 Start with src/ledger.stet and src/spreading.stet, which have the sums. src/rows.stet works out a family's part of a term. src/schedule.stet has a shift and its places. src/state.stet, src/rules.stet, src/requirement_rules.stet and src/shift_rules.stet have the tables and their rules, and src/access.stet says who may see what. src/shares.stet, src/totals.stet and src/privacy.stet are only for proofs. Most other files in src/ export what the screens in site/src/ call, and have their tests beside them.
 
-The page uses Stet's look, data tables, dialogs, menus, tabs, toasts, avatars and icons. It leaves out the combobox, since a school's families fit in a plain select, and tooltips and shortcuts, since parents mostly use it on phones. The attendance list is a form of ticks and fields, and not a data table or a MultiSelect, since each family has hours to edit and may stay on it unticked. There's no part for charts, so the blocks of hours are drawn by hand.
+The page uses Stet's look, data tables, dialogs, menus, tabs, toasts, avatars and icons. It leaves out the combobox, since a school's families fit in a plain select, and tooltips and shortcuts, since parents mostly use it on phones. The attendance list is a form of ticks and fields, and not a data table or a MultiSelect, since each family has hours to edit and may stay on it unticked. The payment dialog asks its own question about someone else's total, since a form that edits a draft asks only once its person has typed. There's no part for charts, so the blocks of hours are drawn by hand.
 
 ## Putting it online
 For a hosting service, run `stet release --verify --target x86_64-linux-gnu` and then `stet deploy docker`, which adds a Dockerfile and out/backup. Ship everything in out/, and give it these settings. `stet doc DEPLOY BACKUPS` has the rest.

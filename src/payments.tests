@@ -122,7 +122,25 @@ test "a payment that came after the dialog opened is replaced only by choice" wi
   })
 }
 
-test "one that came before it opened takes one press to replace" with test_tabs {
+test "nor is one that the page hadn't heard of, or that overtakes Cora's" with test_tabs {
+  (is_late, own) = (each(false, true), each(Usd(80), Usd(100)))
+  play(() => {
+    office = Office()
+    office.open_dialog()
+    office.tab.type(total_field, "{own}")
+    office.tab.set_network(if is_late { :late_request(2s) } else { :offline })
+    if is_late { office.tab.click("Record") }
+    office.dee_records(100)
+    office.tab.set_network(:ok)
+    if not is_late { office.tab.click("Record") }
+    wait(5s)
+    expect office.paid() == 100 and office.is_asking() == (own != 100)
+    if own != 100 { office.tab.click("Keep mine") }
+    expect office.paid() == own and not office.is_open()
+  })
+}
+
+test "a payment that came before the dialog opened takes one press to replace" with test_tabs {
   play(() => {
     office = Office()
     office.dee_records(100)
@@ -130,6 +148,18 @@ test "one that came before it opened takes one press to replace" with test_tabs 
     expect office.tab.value(total_field) == "180.00"
     office.tab.click("Record")
     expect office.paid() == 180 and not office.is_open()
+  })
+}
+
+test "a payment whose reply is lost is recorded with no question" with test_tabs {
+  play(() => {
+    office = Office()
+    office.open_dialog()
+    office.tab.type(total_field, "80")
+    office.tab.set_network(:lost_reply(1))
+    office.tab.click("Record")
+    wait(30s)
+    expect office.paid() == 80 and not office.is_open()
   })
 }
 

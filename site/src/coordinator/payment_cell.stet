@@ -1,8 +1,9 @@
 // Whether a family has paid its fee, and the dialog that records that.
-import editing { Draft }
+import calls { Edit }
 import /src/ledger { Paid }
 import /src/overview { FamilyLine }
 import /src/payments
+import /src/statements
 import ../parts { Field, FormButtons, FormDialog }
 import ../wording { dollars }
 
@@ -29,27 +30,74 @@ pub view PaymentCell(family: FamilyLine, term_id: Str) {
   }
 }
 
+// This doesn't edit a Draft, which asks nothing about a change that comes before its own person's.
+// The field starts at the fee, so they wouldn't see that they were replacing it.
 view PaymentDialog(family: FamilyLine, term_id: Str, on.close) {
-  var draft = Draft.of(family.standing.paid).preset((edit new) => {
-    if Paid.of(family.standing.fee) is some(in_full) { new.set(in_full) }
-  })
+  live saved = family.standing.paid
+
+  // The total that the dialog opened on, or that its person has since chosen to replace.
+  var replaceable: Paid? = family.standing.paid
+  var asked_about: Paid? = none
+
+  task forget_on_change {
+    restart on @saved
+
+    if @replaceable != @saved { @replaceable = none }
+    if @asked_about != @saved { @asked_about = none }
+  }
+
+  fn record(total: Paid) {
+    if @replaceable != @saved and total != @saved {
+      @asked_about = @saved
+      return
+    }
+
+    _ = await Server.payments.record(term_id, family.id, Edit.of(@saved, total)) catch refusal {
+      if refusal.code != "changed_elsewhere" { fail refusal }
+
+      // Someone else's total was saved before this page had heard of it.
+      theirs = (await Server.statements.of_family(family.id, term_id))?.statement?.standing.paid
+      if theirs != total {
+        @asked_about = theirs
+        return
+      }
+    }
+
+    await on.close()
+  }
 
   <FormDialog title="Payment from the {family.name} family" on.close={on.close()}>
-    <form
-      edits={edit @draft}
-      key={term_id}
-      on.submit={
-        await Server.payments.record(term_id, family.id, form)
-        on.close()
-      }
-    >
+    // allow(unchecked-edit): `record` says which total it replaces, and the server checks that.
+    <form on.submit={await record(form)}>
       <p>
-        "The fee is {dollars(family.standing.fee)}, and {dollars(family.standing.paid)} has been recorded so far."
+        "The fee is {dollars(family.standing.fee)}, and {dollars(@saved)} has been recorded so far."
       </p>
+      // This is above the field, so that a double tap on Record can't land on an answer.
+      if @asked_about is some(theirs) {
+        <div class="alert warning stack" role="alert">
+          <p>
+            "Someone has recorded a total of {dollars(theirs)} since you opened this. Which should be kept?"
+          </p>
+          <div class="row">
+            <button
+              type="button"
+              on.click={
+                @replaceable = theirs
+                form.submit()
+              }
+            >
+              "Keep mine"
+            </button>
+            <button type="button" on.click={on.close()}>"Use theirs"</button>
+          </div>
+        </div>
+      }
       <Field
         label="Total paid, less any refund ($)"
+        name="total"
         inputmode="decimal"
-        value={edit @draft}
+        autocomplete="off"
+        value="{family.standing.fee}"
         required
       />
       <FormButtons submit="Record" on.cancel={on.close()}/>
