@@ -276,6 +276,29 @@ test "the list starts with who signed up, and a correction with what was saved" 
   })
 }
 
+fn not_added(name: Str) -> Text {
+  "{name} is chosen but not added. Press Add, or clear the choice."
+}
+
+test "a save is refused while a family is chosen but not added, and the list stays" with test_tabs {
+  is_added = each(true, false)
+  play(() => {
+    coop = Coop().on("2027-02-27")
+    coop.set_places(coop.school.cora, coop.birch, 1)
+    tab = open_list(coop)
+    tab.type("Hours for Birch", "2.5")
+    tab.type("Add a family", "Cedar")
+    tab.click("Save attendance")
+    expect approved(coop) == [8, 4, 0, 0] and coop.sheet().shift.stage is :planned
+    expect tab.is_visible(not_added("Cedar")) and list_on(tab) == ["[x] Birch 2.5"]
+
+    if is_added { tab.click("Add") } else { tab.type("Add a family", "Add a family…") }
+    expect not tab.is_visible(not_added("Cedar"))
+    tab.click("Save attendance")
+    expect approved(coop) == [8, 6.5, if is_added { 3 } else { 0 }, 0]
+  })
+}
+
 test "credited hours say so on the family's page, and have no menu" with test_tabs {
   play(() => {
     coop = Coop.attended()
