@@ -2,6 +2,7 @@ import calls { Edit, Seen }
 import tasks
 import test_tabs { BrowserTab, css }
 import server/scenarios { kill, start, wait }
+import /share/units { figure }
 import ./entries
 import ./families
 import ./main { play }
@@ -296,6 +297,67 @@ test "a save is refused while a family is chosen but not added, and the list sta
     expect not tab.is_visible(not_added("Cedar"))
     tab.click("Save attendance")
     expect approved(coop) == [8, 6.5, if is_added { 3 } else { 0 }, 0]
+  })
+}
+
+type Who = alder | birch | cedar | dogwood
+type Quarters = Int where 1 <= it <= 96
+type ListMove = choose(Who?) | add | tick(Who) | set_hours(Who, Quarters) | save | press_enter
+type ListMoves = List<ListMove> where it.size <= 12
+data ModelRow { who: Who, hours: Hours = 3, is_ticked: Bool = true }
+
+const names: [Str] = ["Alder", "Birch", "Cedar", "Dogwood"]
+
+fn Who.label(self) -> Str { names[Int(self)] }
+
+test "however the list is filled in, a save credits all that the dialog shows, or is refused" (
+  moves: ListMoves,
+) with test_tabs {
+  set_time_limit(5m)
+  play(() => {
+    coop = Coop().on("2027-02-27")
+    coop.set_places(coop.school.cora, coop.birch, 1)
+    (tab, before) = (open_list(coop), approved(coop))
+    var listed: List<ModelRow> = [ModelRow { who: :birch }], chosen: Who? = none
+    for move in moves + [:save] {
+      match move {
+        :choose(who) => if listed.size < names.size and not listed.any(row => row.who == who) {
+          tab.type("Add a family", who?.label() else "Add a family…")
+          chosen = who
+        }
+        :add => if chosen is some(who) {
+          tab.click("Add")
+          chosen = none
+          listed.push(ModelRow { who })
+        }
+        :tick(who) => for edit row in listed {
+          if row.who != who { continue }
+          tab.click(who.label())
+          row.is_ticked = not row.is_ticked
+        }
+        :set_hours(who, quarters) => for edit row in listed {
+          if row.who != who or not row.is_ticked { continue }
+          row.hours = Hours.units(quarters * 25)
+          tab.type("Hours for {who.label()}", figure(row.hours))
+        }
+        :save | :press_enter => {
+          if move is :save { tab.click("Save attendance") } else { tab.press_in("Birch", "enter") }
+          who = chosen else {
+            credits = Who.all.map(
+              it => listed.filter(row => row.who == it and row.is_ticked).sum(row => row.hours)
+            )
+            expect approved(coop) == List.filled_by(4, i => before[i] + credits[i])
+            return
+          }
+
+          expect approved(coop) == before and tab.is_visible(not_added(who.label()))
+        }
+      }
+
+      expect list_on(tab) == listed.map(row => {
+        "[{if row.is_ticked { "x" } else { " " }}] {row.who.label()} {figure(row.hours)}"
+      })
+    }
   })
 }
 
