@@ -88,6 +88,7 @@ None.
 - The first list has each family that signed up, ticked, at length times places. A correction starts from the saved list, with the others that signed up unticked.
 - A family that has logged that day and job itself, in any term and not sent back, is flagged "Already logged". It starts unticked, even when it's added by hand, unless this shift already credits it. If it logs while the list is open, the flag appears and its tick stays.
 - A family that another shift has credited for that day and job, in any term, is flagged "Already credited". That doesn't untick it. A family can have both flags.
+- While a family is chosen under "Add a family" but not added, a save is refused, naming the family, and the list stays as it is.
 - A save is all or nothing. It's refused if it takes away hours that a gift rests on, naming the family. It's also refused if the shift, its sign-ups or its attendance changed since the list was opened, even if they were changed back, and the coordinator then starts again from the current list.
 
 ### Sharing the pool

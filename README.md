@@ -108,7 +108,7 @@ Those checks don't cover a family's name and dates, or an entry's family, its te
 **Neither proved nor tested:** what someone could learn from how long a reply takes, or from when their page refreshes.
 
 ### The rest
-**Only tested:** the page, accounts, the warning of hours logged twice, the notices of hours sent back and the families that closing names for them, weekly repeats, which shifts a family is shown and in what order, the hours signed up for, the moments when signing up ends and attendance can begin, that only a family in the term can sign up, how the attendance list starts and whom it flags, which shifts read as awaiting attendance, which term or shift a refusal names, opening the data that an earlier release saved, two people acting at once, screens that are out of date, dialogs that are open as a term begins, the time to read many entries, lost replies and crashes. Random changes to two shifts are played against a plain model, and so are two coordinators at one payment's dialog.
+**Only tested:** the page, accounts, the warning of hours logged twice, the notices of hours sent back and the families that closing names for them, weekly repeats, which shifts a family is shown and in what order, the hours signed up for, the moments when signing up ends and attendance can begin, that only a family in the term can sign up, how the attendance list starts, whom it flags and that it isn't saved with a family chosen but not added, which shifts read as awaiting attendance, which term or shift a refusal names, opening the data that an earlier release saved, two people acting at once, screens that are out of date, dialogs that are open as a term begins, the time to read many entries, lost replies and crashes. Random changes to two shifts are played against a plain model, and so are the attendance list and two coordinators at one payment's dialog.
 
 ## Reading the code
 Start with src/ledger.stet and src/spreading.stet, which have the sums. src/rows.stet works out a family's part of a term. src/schedule.stet has a shift and its places. src/state.stet, src/rules.stet, src/requirement_rules.stet and src/shift_rules.stet have the tables and their rules, and src/access.stet says who may see what. src/shares.stet, src/totals.stet and src/privacy.stet are only for proofs. Most other files in src/ export what the screens in site/src/ call, and have their tests beside them.

@@ -86,6 +86,7 @@ nav .badge { background: var(--primary); color: var(--primary-foreground) }
 .attendee { display: grid; grid-template-columns: minmax(0, 1fr) 5rem auto; align-items: center; gap: 0.25rem 0.5rem }
 .attendee > .field-error { grid-column: 1 / -1; order: 1 }
 .chooser > select { flex: 1 1 10rem; width: auto }
+.chooser > .field-error { flex-basis: 100%; order: 1; color: var(--destructive) }
 .places { flex: none }
 .places > button:not(:first-child)[aria-pressed=true] { background: var(--primary); color: var(--primary-foreground) }
 @media (max-width: 40rem) {

@@ -2,7 +2,7 @@
 import calls { Seen }
 import icons
 import /share/units { Hours, figure, in_words }
-import /src/attendance
+import /src/attendance { Credit }
 import /src/shifts { SheetLine, ShiftSheet }
 import ../parts { Card, FormButtons, FormDialog }
 import ../wording { shift_name }
@@ -80,14 +80,21 @@ view AttendanceForm(sheet: ShiftSheet, on.restart, on.close) {
   live logged = Set.of(sheet.families.filter(line => line.has_logged).map(line => line.id))
   live credited = Set.of(sheet.families.filter(line => line.has_other_credit).map(line => line.id))
 
-  <form
-    data-never-store=""
-    on.submit={
-      // allow(unchecked-edit): This is the shift as it was when the list was drawn up.
-      await Server.attendance.save(Seen.of(@opened), form)
-      on.close()
+  fn save(credits: List<Credit>, chosen_id: Text?) {
+    if sheet.families.first_where(line => line.id == chosen_id) is some(line) {
+      fail calls.invalid(
+        "{line.name} is chosen but not added. Press Add, or clear the choice.",
+        field: "chosen_id",
+      )
     }
-  >
+
+    // allow(unchecked-edit): This is the shift as it was when the list was drawn up.
+    await Server.attendance.save(Seen.of(@opened), credits)
+    await on.close()
+  }
+
+  // allow(unchecked-edit): The server refuses a list that's out of date.
+  <form data-never-store="" on.submit={await save(form)}>
     if sheet.shift != @opened {
       <p class="alert warning">
         "Someone has changed this shift, so this list is out of date. "

@@ -1,4 +1,5 @@
-// Adds one of a term's families to a list.
+// Adds one of a term's families to a list. In a form, `chosen_id` is any family that has been
+// chosen and not yet added.
 import /src/shifts { SheetLine }
 
 pub view FamilyChooser(label: Str, button: Str, choices: List<SheetLine>, on.choose: SheetLine) {
@@ -15,7 +16,7 @@ pub view FamilyChooser(label: Str, button: Str, choices: List<SheetLine>, on.cho
 
   if not choices.is_empty() {
     <div class="row chooser">
-      <select aria-label={label} value={edit @chosen_id}>
+      <select aria-label={label} name="chosen_id" value={edit @chosen_id}>
         <option value="">"{label}…"</option>
         for line in choices { <option value={line.id}>{line.name}</option> }
       </select>
