@@ -154,6 +154,36 @@ test "a parent sees the coming shifts soonest first, and their own however far o
   })
 }
 
+fn more_button(tab: BrowserTab) -> List<Text> {
+  tab.texts(css(".shifts button")).filter(text => text.starts_with("Show all"))
+}
+
+test "cancelled shifts don't hide the ones that a family can take" with test_tabs {
+  play(() => {
+    coop = Coop()
+    later = coop.school.cora.send(
+      Server.shifts.post(coop.school.term_id, gardening("2027-03-13"), day("2027-04-24"))
+    )
+    for id in [copy coop.garden] + later[..3] {
+      shift = Coop { ..coop, garden: id }
+      shift.sign_up(coop.bo, 1)
+      shift.cancel()
+    }
+
+    tab = coop.bo.open_tab("/")
+    days = ["Mar 6", "Mar 13", "Mar 20", "Mar 27", "Apr 3", "Apr 10", "Apr 17", "Apr 24"]
+    expect names_on(tab) == days.map(date => "Garden on Sat, {date}")
+    expect tab.texts(css(".shifts li")).map(row => row.ends_with("Cancelled"))
+      == days.map(date => date.starts_with("Mar"))
+    expect more_button(tab) == []
+
+    _ = coop.on("2027-05-01")
+    for parent in [coop.bo, coop.cy] {
+      expect more_button(parent.open_tab("/")) == ["Show all 5 coming shifts"]
+    }
+  })
+}
+
 test "a parent signs up with one tap, and another family sees only the places free" with test_tabs {
   play(() => {
     coop = Coop()
