@@ -4,8 +4,8 @@ import test_tabs { BrowserTab, css }
 import server/scenarios { wait }
 import ./account { joined }
 import ./main { play }
-import ./test_school { day, fall, figures, standing, table_rows }
-import ./test_shifts { Coop, gardening, offered_to, post_in, wait_until }
+import ./test_school { School, day, fall, figures, standing, table_rows }
+import ./test_shifts { Coop, gardening, offered_to, post_in, signing_up, wait_until }
 import ./families
 import ./shifts
 
@@ -182,6 +182,46 @@ test "cancelled shifts don't hide the ones that a family can take" with test_tab
       expect more_button(parent.open_tab("/")) == ["Show all 5 coming shifts"]
     }
   })
+}
+
+data Posted { is_held: Bool, is_cancelled: Bool }
+type SomePosted = List<Posted> where it.size <= 12
+
+// There's a shift a day from March 1, each of which Birch may hold a place in.
+test "a family's page starts with the first four coming shifts and its own, whichever are cancelled" (
+  all: SomePosted,
+) with test_tabs {
+  set_time_limit(5m)
+  play(() => {
+    school = School()
+    (bo, birch) = school.family("Birch", "bo")
+    var at_first = List<Int>(), in_full = List<Int>(), coming = 0
+    for i, posted in all {
+      date = i + 1
+      id = post_in(school, gardening("2027-03-{date.zero_pad(2)}"))
+      if posted.is_held { bo.send(signing_up(school, id, birch, 1)) }
+      if posted.is_cancelled {
+        school.cora.send(
+          Server.shifts.cancel(Seen.of(school.cora.send(Server.shifts.sheet(id)).shift))
+        )
+      } else {
+        coming += 1
+      }
+
+      if posted.is_held or not posted.is_cancelled { in_full.push(date) }
+      if posted.is_held or (not posted.is_cancelled and coming <= 4) { at_first.push(date) }
+    }
+
+    tab = bo.open_tab("/")
+    expect dates_on(tab) == at_first
+    expect tab.is_visible("No shifts are coming up.") == (coming == 0)
+    if at_first != in_full { tab.click("Show all {coming} coming shifts") }
+    expect dates_on(tab) == in_full and more_button(tab) == []
+  })
+}
+
+fn dates_on(tab: BrowserTab) -> List<Int> {
+  names_on(tab).map(name => name.cut_last(' ').1?.to_int() else panic("a name ends with its date"))
 }
 
 test "a parent signs up with one tap, and another family sees only the places free" with test_tabs {
