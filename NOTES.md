@@ -78,7 +78,7 @@ None.
 ### Posting shifts and signing up
 - A shift is posted in an open term, for any of its days, past ones too. It lasts up to 12 hours, by the quarter hour, and has 1 to 100 places. Its start time is only shown, and puts a day's shifts in order.
 - Repeating weekly makes separate shifts, or none if it's refused. The day that it repeats up to has to be in the term, and not before the first shift.
-- The page of a family that's in the term lists its coming shifts, soonest first. A shift is coming until its day has ended everywhere, it's cancelled or its attendance is taken. After that a parent sees it only if their family held places in it. The page starts with the first four coming shifts and the family's own, and a button shows the rest.
+- The page of a family that's in the term lists its coming shifts, soonest first. A shift is coming until its day has ended everywhere, it's cancelled or its attendance is taken. After that a parent sees it only if their family held places in it. The page starts with the first four coming shifts and the family's own, and a button that counts the coming ones shows the rest. A cancelled shift isn't one of the four, and isn't counted. Until its day has ended everywhere, a family that held places in it sees it among them, by its date, without pressing anything.
 - A change of places is refused if the family's own places, or the shift's day, time, length or job, have changed since they were shown.
 - Hours signed up for are length times places, in shifts that are neither cancelled nor have had attendance taken. The family's page shows them above its shifts, and the overview has a column for them while any family has some.
 - A refusal to close a term or to change its dates names the soonest shift that's in the way, though waiting hours or an overlap are reported first. The Shifts screen lists all that hold up closing, under "Holding up closing". One of those reads "Awaiting attendance", and is listed under that too, only once its attendance can be taken.

@@ -11,7 +11,7 @@ import ../wording { places_free, shift_name }
 const shown_at_first = 4
 
 pub view ShiftsCard(offered: FamilyShifts) {
-  live coming = offered.shifts.filter(shift => not shift.is_past)
+  live ahead = offered.shifts.filter(shift => not shift.is_past)
   live earlier = offered.shifts.filter(shift => shift.is_past).reversed()
 
   <Card title="Shifts" icon={icons.calendar_clock} class="shifts">
@@ -22,11 +22,8 @@ pub view ShiftsCard(offered: FamilyShifts) {
         "Hours count once attendance is taken, so there's no need to log them."
       </p>
     }
-    if @coming.is_empty() {
-      <p class="muted">"No shifts are coming up."</p>
-    } else {
-      <ShiftList shifts={@coming} kind="coming"/>
-    }
+    if not @ahead.any(is_counted) { <p class="muted">"No shifts are coming up."</p> }
+    if not @ahead.is_empty() { <ShiftList shifts={@ahead} kind="coming"/> }
     if not @earlier.is_empty() {
       <h3>"Earlier"</h3>
       <ShiftList shifts={@earlier} kind="earlier"/>
@@ -42,15 +39,29 @@ view ShiftList(shifts: List<OfferedShift>, kind: Str) {
     for shift in @shown key shift.sign_up.shift_id { <ShiftRow shift={shift}/> }
   </ul>
   if @shown.size < shifts.size {
-    <div><button on.click={@shows_all = true}>"Show all {shifts.size} {kind} shifts"</button></div>
+    <div>
+      <button on.click={@shows_all = true}>
+        "Show all {shifts.count(is_counted)} {kind} shifts"
+      </button>
+    </div>
   }
 }
 
-// A coming shift that the family has places in is never left out, since it may have been cancelled.
+// A cancelled shift is listed among the coming ones until its day has ended, but isn't one of them.
+fn is_counted(shift: OfferedShift) -> Bool { shift.is_past or shift.stage is not :cancelled }
+
+// Until it's past, a shift that the family has places in is never left out.
 fn first_few(shifts: [OfferedShift]) -> List<OfferedShift> {
-  end = min(shown_at_first, shifts.size)
-  shifts[..end].list()
-    + shifts[end..].filter(shift => shift.sign_up.places > 0 and not shift.is_past)
+  var shown = List<OfferedShift>(), counted = 0
+  for shift in shifts {
+    if counted < shown_at_first or (shift.sign_up.places > 0 and not shift.is_past) {
+      shown.push(shift)
+    }
+
+    if is_counted(shift) { counted += 1 }
+  }
+
+  shown
 }
 
 view ShiftRow(shift: OfferedShift) {
