@@ -2,6 +2,7 @@
 import tasks
 import server/backend
 import server/private_rows { Private }
+import /share/units { Hours }
 import ./access
 import ./overview
 import ./review
@@ -49,6 +50,21 @@ test "nor do entries that are spread over many open terms" {
   for i in 0..term_count { db.terms.put("term {i}", Term { plan: spring() }) }
   queue = promptly(() => review.all_waiting(db, access.a_coordinator()))
   expect queue.count(queued => queued.may_be_duplicate) == many
+}
+
+test "nor do hours that were sent back in many open terms stall the family's page" {
+  term_count = 100
+  var db = school_with_entries(i => Entry {
+    ..on_day(0),
+    term_id: "term {i % term_count}",
+    status: :sent_back("ann", "No"),
+  })
+
+  for i in 0..term_count { db.terms.put("term {i}", Term { plan: spring() }) }
+  page = promptly(
+    () => statements.of_family(backend.fake_user("ann"), Moment.epoch(), db, none, "spring")
+  )
+  expect page?.sent_back.map(it => it.hours) == List.filled(term_count, Hours(many / term_count))
 }
 
 type Pattern = all_alike | all_different | in_runs | half_sent_back

@@ -73,6 +73,19 @@ test "the dialog for closing names a family with hours sent back, and they don't
   })
 }
 
+test "a term isn't closed from a dialog that leaves out some hours sent back" {
+  play(() => {
+    (coop, earlier) = with_a_question()
+    office = earlier.cora.open_tab("/families?term={earlier.term_id}")
+    office.click("Close term")
+    _ = send_back(earlier, coop.cy, 1)
+    wait(5s)
+    office.click("Yes, close")
+    expect not earlier.overview().term.is_closed
+    expect named_on_closing(office) == "Birch (6 hours) and Cedar (1 hour)."
+  })
+}
+
 test "a coordinator who follows a family's notice stays on that family's page" {
   play(() => {
     (coop, _) = with_a_question()
