@@ -34,7 +34,11 @@ export mutation reopen(staff: Staff, edit db: State, seen: Seen<TermOverview>) {
   claim if succeeds { keeps_figures(old db, db, seen.value.term.id) }
 
   // Nothing blocks reopening a term from a screen that's up to date.
-  claim after calls.Seen.check_unchanged(_, _, _) returned _ { succeeds }
+  claim if overview.overview_of never failed and calls.Seen.check_unchanged never failed {
+    succeeds
+  }
+
+  claim if succeeds { db.terms.row(seen.value.term.id)?.is_closed == false }
 
   // The requirements that come to count as typed are just those that the dates no longer gave.
   spec term_id = seen.value.term.id
