@@ -95,6 +95,9 @@ pub fn a_page_shows_only_the_total_and_the_share(
       logged_in_a = entries.of_family(a, viewer, term.id, home)
       logged_in_b = entries.of_family(b, viewer, term.id, home)
       prove identical(logged_in_a, logged_in_b)
+      statement_in_a = outcome(() => statements.statement_for(a, viewer, term, home))
+      statement_in_b = outcome(() => statements.statement_for(b, viewer, term, home))
+      prove identical(statement_in_a, statement_in_b)
     }
 
     // And that the hours sent back agree.

@@ -184,7 +184,7 @@ fn balance_for(db: State, viewer: Viewer, term: ListedTerm, family_id: Str) -> B
   Balance { term_id: term.id, term_name: term.plan.name, due }
 }
 
-fn statement_for(db: State, viewer: Viewer, term: ListedTerm, family_id: Str) -> Statement? {
+pub fn statement_for(db: State, viewer: Viewer, term: ListedTerm, family_id: Str) -> Statement? {
   claim if viewer.may_see(family_id) { succeeds }
   claim if succeeds {
     (result is not none) == access.has_ledger(db, viewer, term.id, family_id)
