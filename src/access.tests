@@ -14,7 +14,7 @@ import ./rows { Note, TermPlan, Title, Work }
 import ./schedule { ShiftPlan }
 import ./statements
 import ./test_school { School, day, fall, spring, stay_of, summer }
-import ./test_shifts { crediting, gardening, post_in, signing_up }
+import ./test_shifts { gardening, post_in }
 import ./closing
 import ./entries
 import ./review
@@ -274,19 +274,19 @@ test "a family can't tell who else signed up for a shift, or what it credited th
     ((bo, birch), (cy, cedar)) = (school.family("Birch", "bo"), school.family("Cedar", "cy"))
     dogwood = school.cora.send(Server.families.add("Dogwood"))
     try_to_coordinate(school, bo)
-    id = post_in(school, gardening("2027-03-01"))
-    bo.send(signing_up(school, id, birch, 1))
+    shift = post_in(school, gardening("2027-03-01"))
+    bo.send(shift.signing_up(birch, 1))
     _ = worlds.secretly_either(
       owner: school.cora,
       outsiders: [bo, giver],
       () => {
-        reply = cy.post_call(signing_up(school, id, cedar, 1))
+        reply = cy.post_call(shift.signing_up(cedar, 1))
         if other_world is :no_attendance { return reply }
-        school.cora.post_call(crediting(school, id, [(cedar, 3), (birch, 3)]))
+        school.cora.post_call(shift.crediting([(cedar, 3), (birch, 3)]))
       },
       () => {
-        reply = school.cora.post_call(signing_up(school, id, dogwood, 1))
-        school.cora.post_call(crediting(school, id, match other_world {
+        reply = school.cora.post_call(shift.signing_up(dogwood, 1))
+        school.cora.post_call(shift.crediting(match other_world {
           :no_attendance => return reply
           :less => [(dogwood, 1), (birch, 3)]
           :nobody => [(birch, 3)]
@@ -347,14 +347,14 @@ fn try_to_coordinate(school: School, parent: TestClient) {
 // The shift is cancelled, so that it doesn't stop the term from being moved or closed.
 fn try_a_shift(school: School, parent: TestClient) {
   plan = gardening("2027-05-01")
-  id = post_in(school, plan)
+  shift = post_in(school, plan)
   own = parent.send(Server.statements.of_family(none, none))?.family_id else panic("no family")
-  parent.send(signing_up(school, id, own, 1))
-  cancelling = Server.shifts.cancel(Seen.of(school.cora.send(Server.shifts.sheet(id)).shift))
+  parent.send(shift.signing_up(own, 1))
+  cancelling = shift.cancelling()
   for reply in [
     parent.post_call(Server.shifts.post(school.term_id, plan, none)),
-    parent.post_call(Server.shifts.update(id, Edit.of(plan, plan))),
-    parent.post_call(crediting(school, id, [])),
+    parent.post_call(Server.shifts.update(shift.id, Edit.of(plan, plan))),
+    parent.post_call(shift.crediting([])),
     parent.post_call(cancelling),
   ] {
     expect reply.status() == 403
@@ -419,15 +419,15 @@ fn work_shifts(school: School, parent: TestClient, family_id: Str) {
   cora = school.cora
   plan = gardening(school.work_day)
   (attended, cancelled) = (post_in(school, plan), post_in(school, plan))
-  cora.send(crediting(school, attended, [(Text(family_id), 3)]))
-  cora.send(Server.shifts.cancel(Seen.of(cora.send(Server.shifts.sheet(cancelled)).shift)))
+  attended.credit([(Text(family_id), 3)])
+  cancelled.cancel()
 
   // A parent can only sign up in the current term, which both families are in.
   current = cora.send(Server.shifts.of_term(none))?.term else panic("there's a term")
   coming = gardening("{current.plan.last_day}")
-  id = post_in(School { ..school, term_id: current.id }, coming)
-  _ = cora.send(Server.shifts.update(id, Edit.of(coming, ShiftPlan { ..coming, places: 2 })))
-  parent.send(signing_up(school, id, family_id, 1))
+  shift = post_in(School { ..school, term_id: current.id }, coming)
+  _ = cora.send(Server.shifts.update(shift.id, Edit.of(coming, ShiftPlan { ..coming, places: 2 })))
+  parent.send(shift.signing_up(family_id, 1))
 }
 
 // For a test that calls a coordinator's code with no server.

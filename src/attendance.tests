@@ -10,23 +10,27 @@ import ./people { invited }
 import ./review
 import ./rows { Work }
 import ./sign_ups { SignUp }
-import ./test_school { fall, figures, standing, statement, table_rows, winter, work_of }
-import ./test_shifts { Coop, gardening, post_in, wait_until }
+import ./test_coop { Coop }
+import ./test_school {
+  School, fall, figures, standing, statement, table_rows, winter, work_of, wait_until,
+}
+import ./test_shifts { PostedShift, gardening, post_in }
 import ./statements
 import ./terms
 import ./account
 
 with scenarios
 
-fn approved(coop: Coop) -> List<Hours> { coop.school.standings().map(it => it.approved) }
+fn approved(school: School) -> List<Hours> { school.standings().map(it => it.approved) }
 
 test "attendance can be taken once the day has begun somewhere, and credits who came" {
   play(() => {
     coop = Coop.signed_up()
     wait_until("2027-03-05T09:59:00Z")
-    expect coop.credit([]) fails e and e.message == "Take attendance once the shift's day has come."
+    expect coop.garden.credit([]) fails e
+      and e.message == "Take attendance once the shift's day has come."
     wait_until("2027-03-05T10:00:00Z")
-    saving = coop.saving([(coop.alder, 6), (coop.cedar, 2.5), (coop.dogwood, 3)])
+    saving = coop.garden.crediting([(coop.alder, 6), (coop.cedar, 2.5), (coop.dogwood, 3)])
     coop.school.cora.send(saving)
     expect coop.school.cora.send(saving) fails e and e.code == "changed_elsewhere"
 
@@ -34,7 +38,7 @@ test "attendance can be taken once the day has begun somewhere, and credits who 
       == [(14, 4, 0), (4, 0, 180), (2.5, 0, 225), (3, 0, 210)]
     expect coop.school.overview().families.all(line => line.signed_up == 0)
     expect coop.school.cora.send(Server.review.queue()).is_empty()
-    expect coop.sheet().families.map(line => line.sign_up.places) == [2, 1, 0, 0]
+    expect coop.garden.sheet().families.map(line => line.sign_up.places) == [2, 1, 0, 0]
     expect statement(coop.cy).entries.map(it => (it.work.day, it.work.job, it.is_credited))
       == [(gardening().slot.day, :garden, true)]
   })
@@ -57,16 +61,16 @@ test "after attendance, nothing but a correction changes the hours, the places o
     }
 
     taken = "Attendance has been taken for that shift."
-    expect coop.sign_up(coop.ann, 0) fails e and e.message == taken
-    expect coop.set_places(cora, coop.alder, 0) fails e and e.message == taken
-    expect coop.edit_shift(plan => { plan.note = "Thanks" }) fails e and e.message == taken
-    expect coop.cancel() fails e and e.message.contains("has credited hours")
-    expect coop.ann.send(coop.saving([])) fails e and e.kind is :forbidden
+    expect coop.garden.sign_up(coop.ann, 0) fails e and e.message == taken
+    expect coop.garden.set_places(cora, coop.alder, 0) fails e and e.message == taken
+    expect coop.garden.edit_plan(plan => { plan.note = "Thanks" }) fails e and e.message == taken
+    expect coop.garden.cancel() fails e and e.message.contains("has credited hours")
+    expect coop.ann.send(coop.garden.crediting([])) fails e and e.kind is :forbidden
 
-    coop.credit([])
-    coop.cancel()
-    expect coop.credit([(coop.alder, 6)]) fails e and e.message.contains("cancelled")
-    expect approved(coop) == [8, 4, 0, 0]
+    coop.garden.credit([])
+    coop.garden.cancel()
+    expect coop.garden.credit([(coop.alder, 6)]) fails e and e.message.contains("cancelled")
+    expect approved(coop.school) == [8, 4, 0, 0]
   })
 }
 
@@ -76,13 +80,13 @@ test "a correction that takes away hours which a gift rests on saves nothing" {
     coop.school.give(coop.ann, 3)
     coop.school.ask(coop.bo)
     (dee, _) = invited("dee", :coordinator)
-    stale = coop.saving([(coop.alder, 6)])
+    stale = coop.garden.crediting([(coop.alder, 6)])
     others: List<(Text, HoursWorked)> = [(coop.birch, 3), (coop.cedar, 2.5), (coop.dogwood, 3)]
-    expect coop.credit(others + [(coop.alder, 4.75)]) fails e and e.message.contains("Alder")
-    expect coop.credit(others) fails e and e.message.contains("Alder")
-    expect approved(coop) == [14, 4, 2.5, 3]
+    expect coop.garden.credit(others + [(coop.alder, 4.75)]) fails e and e.message.contains("Alder")
+    expect coop.garden.credit(others) fails e and e.message.contains("Alder")
+    expect approved(coop.school) == [14, 4, 2.5, 3]
 
-    coop.credit(others + [(coop.alder, 5)])
+    coop.garden.credit(others + [(coop.alder, 5)])
     expect coop.school.standings()[..2].map(it => (it.approved, it.spare, it.covered, it.fee))
       == [(13, 0, 0, 0), (7, 0, 3, 0)]
     expect standing(coop.bo).fee == 90 and statement(coop.bo).is_share_hidden
@@ -97,12 +101,12 @@ test "a save is refused if the shift or its sign-ups have changed, even if they 
   play(() => {
     coop = Coop.signed_up()
     wait_until("2027-03-06T12:00:00Z")
-    stale = coop.saving([(coop.alder, 6)])
+    stale = coop.garden.crediting([(coop.alder, 6)])
     if change is :note {
-      coop.edit_shift(plan => { plan.note = "Rain" })
+      coop.garden.edit_plan(plan => { plan.note = "Rain" })
     } else {
-      coop.sign_up(coop.bo, 0)
-      coop.sign_up(if change is :places_swapped { coop.cy } else { coop.bo }, 1)
+      coop.garden.sign_up(coop.bo, 0)
+      coop.garden.sign_up(if change is :places_swapped { coop.cy } else { coop.bo }, 1)
     }
 
     expect coop.school.cora.send(stale) fails e and e.code == "changed_elsewhere"
@@ -111,35 +115,31 @@ test "a save is refused if the shift or its sign-ups have changed, even if they 
 
 test "a list can't have a family twice, or one that isn't in the term" {
   play(() => {
-    earlier = Coop.before_fall()
-    elm = earlier.school.cora.send(Server.families.add("Elm"))
-    expect earlier.credit([(earlier.alder, 1), (earlier.alder, 2)]) fails e
+    coop = Coop()
+    earlier = coop.school.add_term(fall())
+    shift = post_in(earlier, gardening("2026-12-05"))
+    elm = earlier.cora.send(Server.families.add("Elm"))
+    expect shift.credit([(coop.alder, 1), (coop.alder, 2)]) fails e
       and e.message == "A family can only be listed once."
-    expect earlier.credit([(earlier.alder, 1), (each(elm, "nobody"), 2)]) fails e
+    expect shift.credit([(coop.alder, 1), (each(elm, "nobody"), 2)]) fails e
       and e.message == "That family isn't in this term."
     expect approved(earlier) == [0, 0, 0, 0]
   })
 }
 
-fn Coop.before_fall() -> Coop {
-  coop = Coop()
-  school = coop.school.add_term(fall())
-  Coop { ..coop, garden: post_in(school, gardening("2026-12-05")), school }
-}
-
 test "a shift that's posted for a past day can credit a family with no account at once" {
   play(() => {
     coop = Coop()
-    past = Coop { ..coop, garden: post_in(coop.school, gardening("2027-02-20")) }
+    past = coop.post_on("2027-02-20")
     past.credit([(coop.dogwood, 3)])
-    expect approved(coop) == [8, 4, 0, 3]
+    expect approved(coop.school) == [8, 4, 0, 3]
   })
 }
 
 test "credited hours name the coordinator who last set them" {
   play(() => {
     coop = Coop.attended()
-    invited("dee", :coordinator).0.send(coop.saving([(coop.alder, 6), (coop.cedar, 3)]))
+    invited("dee", :coordinator).0.send(coop.garden.crediting([(coop.alder, 6), (coop.cedar, 3)]))
     for (parent, name) in [(coop.ann, "Coordinator"), (coop.cy, "dee")] {
       expect statement(parent).entries.filter(it => it.is_credited).map(it => it.decided_by)
         == [name]
@@ -151,35 +151,36 @@ test "of two coordinators who save at once, one is refused, and the other's list
   play(() => {
     coop = Coop.attended()
     requests = [
-      coop.school.cora.new_call(coop.saving([(coop.alder, 1), (coop.birch, 1)])),
-      invited("dee", :coordinator).0.new_call(coop.saving([(coop.birch, 2), (coop.cedar, 2)])),
+      coop.school.cora.new_call(coop.garden.crediting([(coop.alder, 1), (coop.birch, 1)])),
+      invited("dee", :coordinator).0
+        .new_call(coop.garden.crediting([(coop.birch, 2), (coop.cedar, 2)])),
     ]
 
     replies = simulate(only: [], () => tasks.map_index(2, i => requests[i].send()))
     expect replies.count(reply => reply.status() == 200) == 1
     expected: List<Hours> = if replies[0].status() == 200 { [9, 5, 0, 0] } else { [8, 6, 2, 0] }
-    expect approved(coop) == expected
+    expect approved(coop.school) == expected
   })
 }
 
 test "a save credits once, even if the server crashes or its disk fails" {
   play(() => {
     coop = Coop()
-    past = Coop { ..coop, garden: post_in(coop.school, gardening("2027-02-20")) }
+    past = coop.post_on("2027-02-20")
     same_call = coop.school.cora.with_header("idempotency-key", "attendance")
-    saving = past.saving([(coop.alder, 6), (coop.dogwood, 3)])
+    saving = past.crediting([(coop.alder, 6), (coop.dogwood, 3)])
     _ = simulate(() => same_call.post_call(saving))
     same_call.send(saving)
     kill()
     start([])
-    expect approved(coop) == [14, 4, 0, 3]
+    expect approved(coop.school) == [14, 4, 0, 3]
   })
 }
 
 // The replies to each query that Bo may call, and to a change of places that's refused.
 fn sent_to_bo(coop: Coop) -> List<Text> {
   seen = SignUp {
-    shift_id: coop.garden,
+    shift_id: coop.garden.id,
     family_id: coop.birch,
     slot: gardening("2027-03-07").slot,
     places: 0,
@@ -199,16 +200,16 @@ test "a parent is sent the same, byte for byte, whoever else signed up or was cr
   play(() => {
     coop = Coop()
     (cora, (dee, _)) = (coop.school.cora, invited("dee", :coordinator))
-    if takes_part { coop.sign_up(coop.bo, 1) }
-    coop.sign_up(coop.cy, 1)
+    if takes_part { coop.garden.sign_up(coop.bo, 1) }
+    coop.garden.sign_up(coop.cy, 1)
     before = sent_to_bo(coop)
-    coop.sign_up(coop.cy, 0)
-    coop.set_places(cora, coop.dogwood, 1)
+    coop.garden.sign_up(coop.cy, 0)
+    coop.garden.set_places(cora, coop.dogwood, 1)
     expect sent_to_bo(coop) == before
 
     wait_until("2027-03-06T18:00:00Z")
     own: List<(Text, HoursWorked)> = if takes_part { [(coop.birch, 3)] } else { [] }
-    coop.credit(own + [(coop.dogwood, 3)])
+    coop.garden.credit(own + [(coop.dogwood, 3)])
     after = sent_to_bo(coop)
     lists: List<List<(Text, HoursWorked)>> = [
       [(coop.dogwood, 1)],
@@ -217,7 +218,7 @@ test "a parent is sent the same, byte for byte, whoever else signed up or was cr
       [(coop.cedar, 3), (coop.dogwood, 3)],
     ]
     for others in lists {
-      dee.send(coop.saving(others + own))
+      dee.send(coop.garden.crediting(others + own))
       expect sent_to_bo(coop) == after
     }
   })
@@ -225,8 +226,8 @@ test "a parent is sent the same, byte for byte, whoever else signed up or was cr
 
 // ## The list
 
-fn open_list(coop: Coop, button: Str = "Take attendance") -> BrowserTab {
-  tab = coop.school.cora.open_tab("/shifts/{coop.garden}")
+fn open_list(shift: PostedShift, button: Str = "Take attendance") -> BrowserTab {
+  tab = shift.cora.open_tab("/shifts/{shift.id}")
   tab.click(button)
   tab
 }
@@ -247,11 +248,11 @@ fn add_to_list(tab: BrowserTab, name: Str) {
 test "the list starts with who signed up, and a correction with what was saved" with test_tabs {
   play(() => {
     coop = Coop.signed_up()
-    early = coop.school.cora.open_tab("/shifts/{coop.garden}")
+    early = coop.school.cora.open_tab("/shifts/{coop.garden.id}")
     expect not early.is_visible("Take attendance")
     early.close()  // A scene takes any tab that's open for days to be stuck in a loop.
     wait_until("2027-03-06T18:00:00Z")
-    tab = open_list(coop)
+    tab = open_list(coop.garden)
     expect list_on(tab) == ["[x] Alder 6", "[x] Birch 3"]
     tab.click("Birch")
     for name in ["Cedar", "Dogwood"] { add_to_list(tab, name) }
@@ -273,7 +274,7 @@ test "the list starts with who signed up, and a correction with what was saved" 
     for name in ["Alder", "Cedar", "Dogwood"] { tab.click(name) }
     tab.click("Save attendance")
     expect tab.is_visible("Nobody was credited.") and tab.is_visible("Cancel shift")
-    expect approved(coop) == [8, 4, 0, 0]
+    expect approved(coop.school) == [8, 4, 0, 0]
   })
 }
 
@@ -284,19 +285,20 @@ fn not_added(name: Str) -> Text {
 test "a save is refused while a family is chosen but not added, and the list stays" with test_tabs {
   is_added = each(true, false)
   play(() => {
-    coop = Coop().on("2027-02-27")
-    coop.set_places(coop.school.cora, coop.birch, 1)
-    tab = open_list(coop)
+    coop = Coop()
+    past = coop.post_on("2027-02-27")
+    past.set_places(coop.school.cora, coop.birch, 1)
+    tab = open_list(past)
     tab.type("Hours for Birch", "2.5")
     tab.type("Add a family", "Cedar")
     tab.click("Save attendance")
-    expect approved(coop) == [8, 4, 0, 0] and coop.sheet().shift.stage is :planned
+    expect approved(coop.school) == [8, 4, 0, 0] and past.sheet().shift.stage is :planned
     expect tab.is_visible(not_added("Cedar")) and list_on(tab) == ["[x] Birch 2.5"]
 
     if is_added { tab.click("Add") } else { tab.type("Add a family", "Add a family…") }
     expect not tab.is_visible(not_added("Cedar"))
     tab.click("Save attendance")
-    expect approved(coop) == [8, 6.5, if is_added { 3 } else { 0 }, 0]
+    expect approved(coop.school) == [8, 6.5, if is_added { 3 } else { 0 }, 0]
   })
 }
 
@@ -315,9 +317,10 @@ test "however the list is filled in, a save credits all that the dialog shows, o
 ) with test_tabs {
   set_time_limit(5m)
   play(() => {
-    coop = Coop().on("2027-02-27")
-    coop.set_places(coop.school.cora, coop.birch, 1)
-    (tab, before) = (open_list(coop), approved(coop))
+    coop = Coop()
+    past = coop.post_on("2027-02-27")
+    past.set_places(coop.school.cora, coop.birch, 1)
+    (tab, before) = (open_list(past), approved(coop.school))
     var listed: List<ModelRow> = [ModelRow { who: :birch }], chosen: Who? = none
     for move in moves + [:save] {
       match move {
@@ -346,11 +349,11 @@ test "however the list is filled in, a save credits all that the dialog shows, o
             credits = Who.all.map(
               it => listed.filter(row => row.who == it and row.is_ticked).sum(row => row.hours)
             )
-            expect approved(coop) == List.filled_by(4, i => before[i] + credits[i])
+            expect approved(coop.school) == List.filled_by(4, i => before[i] + credits[i])
             return
           }
 
-          expect approved(coop) == before and tab.is_visible(not_added(who.label()))
+          expect approved(coop.school) == before and tab.is_visible(not_added(who.label()))
         }
       }
 
@@ -376,16 +379,16 @@ test "a list that's out of date is refused however often it's saved, until it's 
     with test_tabs {
   play(() => {
     coop = Coop.attended()
-    tab = open_list(coop, "Correct attendance")
-    invited("dee", :coordinator).0.send(coop.saving([(coop.alder, 5), (coop.birch, 3)]))
+    tab = open_list(coop.garden, "Correct attendance")
+    invited("dee", :coordinator).0.send(coop.garden.crediting([(coop.alder, 5), (coop.birch, 3)]))
     wait(5s)
     for _ in 0..2 { tab.click("Save attendance") }
-    expect tab.screen().contains("so nothing was saved") and approved(coop) == [13, 7, 0, 0]
+    expect tab.screen().contains("so nothing was saved") and approved(coop.school) == [13, 7, 0, 0]
     tab.click("Start again")
     expect list_on(tab) == ["[x] Alder 5", "[x] Birch 3"]
     tab.type("Hours for Birch", "2")
     tab.click("Save attendance")
-    expect approved(coop) == [13, 6, 0, 0]
+    expect approved(coop.school) == [13, 6, 0, 0]
   })
 }
 
@@ -407,7 +410,7 @@ test "a family that has logged that day and job is flagged and unticked, and can
     seen = Seen.of(coop.bo.send(Server.entries.log(coop.school.term_id, work)))
     if verdict is :approved { coop.school.cora.send(Server.review.approve(seen)) }
     if verdict is :sent_back { coop.school.cora.send(Server.review.send_back(seen, "No")) }
-    tab = open_list(coop)
+    tab = open_list(coop.garden)
     expect list_on(tab) == ["[x] Alder 6", row]
     if not tab.is_checked("Birch") { tab.click("Birch") }
     tab.click("Save attendance")
@@ -430,7 +433,7 @@ test "so is one that logged it in a closed term, and is added by hand" with test
       last_day: test_school.day("2026-12-31"),
     })
 
-    tab = open_list(Coop { ..coop, garden: post_in(school, gardening("2026-12-05")) })
+    tab = open_list(post_in(school, gardening("2026-12-05")))
     for name in ["Cedar", "Dogwood"] { add_to_list(tab, name) }
     expect list_on(tab) == ["[ ] Cedar Already logged 3", "[x] Dogwood 3"]
   })
@@ -439,7 +442,7 @@ test "so is one that logged it in a closed term, and is added by hand" with test
 test "a family that another shift credited is flagged, and stays ticked" with test_tabs {
   play(() => {
     coop = Coop()
-    (first, second) = (coop.on("2027-02-27"), coop.on("2027-02-27"))
+    (first, second) = (coop.post_on("2027-02-27"), coop.post_on("2027-02-27"))
     for shift in [first, second] { shift.set_places(coop.school.cora, coop.birch, 1) }
     first.credit([(coop.birch, 3), (coop.cedar, 3)])
     expect list_on(open_list(first, "Correct attendance")) == ["[x] Birch 3", "[x] Cedar 3"]
@@ -447,12 +450,12 @@ test "a family that another shift credited is flagged, and stays ticked" with te
     tab = open_list(second)
     expect list_on(tab) == ["[x] Birch Already credited 3"]
     tab.click("Save attendance")
-    expect approved(coop) == [8, 10, 3, 0]
+    expect approved(coop.school) == [8, 10, 3, 0]
     tab.click("Correct attendance")
     add_to_list(tab, "Cedar")
     expect list_on(tab) == ["[x] Birch Already credited 3", "[x] Cedar Already credited 3"]
 
-    invited("dee", :coordinator).0.send(first.saving([(coop.birch, 3), (coop.cedar, 2)]))
+    invited("dee", :coordinator).0.send(first.crediting([(coop.birch, 3), (coop.cedar, 2)]))
     expect statement(coop.bo).entries.filter(it => it.is_credited).map(it => it.decided_by)
       == ["Coordinator", "Coordinator"]
     expect statement(coop.cy).entries.map(it => it.decided_by) == ["dee"]
@@ -464,13 +467,13 @@ test "that flag needs the same day and job, and goes when the credit does" with 
     coop = Coop()
     var snacks = gardening("2027-02-27")
     snacks.slot.job = :snacks
-    Coop { ..coop, garden: post_in(coop.school, snacks) }.credit([(coop.alder, 3)])
-    coop.on("2027-02-26").credit([(coop.birch, 3)])
-    twin = coop.on("2027-02-27")
+    post_in(coop.school, snacks).credit([(coop.alder, 3)])
+    coop.post_on("2027-02-26").credit([(coop.birch, 3)])
+    twin = coop.post_on("2027-02-27")
     twin.credit([(coop.cedar, 3), (coop.dogwood, 3)])
     _ = coop.cy.send(Server.entries.log(coop.school.term_id, garden_work("2027-02-27")))
 
-    tab = open_list(coop.on("2027-02-27"))
+    tab = open_list(coop.post_on("2027-02-27"))
     for name in ["Alder", "Birch", "Cedar", "Dogwood"] { add_to_list(tab, name) }
     expect list_on(tab) == [
       "[x] Alder 3",
@@ -489,7 +492,7 @@ test "the queue warns of hours that are logged after they were credited" {
   play(() => {
     coop = Coop.signed_up()
     wait_until("2027-03-06T18:00:00Z")
-    coop.credit([(coop.birch, 3)])
+    coop.garden.credit([(coop.birch, 3)])
     for parent in [coop.bo, coop.cy] {
       _ = parent.send(Server.entries.log(coop.school.term_id, garden_work()))
     }

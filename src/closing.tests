@@ -9,10 +9,10 @@ import ./ledger { Requirement }
 import ./main { play }
 import ./requirements
 import ./review
-import ./test_school { School, figures, standing, statement, table_rows }
-import ./test_shifts { Coop, gardening, offered_to, post_in, wait_until }
+import ./test_coop { Coop }
+import ./test_school { School, figures, standing, statement, table_rows, wait_until }
+import ./test_shifts { gardening, offered_to, post_in }
 import ./sign_ups
-import ./shifts
 
 with scenarios
 
@@ -84,8 +84,8 @@ test "a term isn't closed while shifts await attendance, and the coordinator can
     with test_tabs {
   play(() => {
     coop = Coop.signed_up()
-    _ = post_in(coop.school, gardening("2027-02-13"))
-    past = Coop { ..coop, garden: post_in(coop.school, gardening("2027-02-20")) }
+    _ = coop.post_on("2027-02-13")
+    past = coop.post_on("2027-02-20")
     past.set_places(coop.school.cora, coop.dogwood, 1)
     office = coop.school.cora.open_tab("/families")
     office.click("Close term")
@@ -101,7 +101,7 @@ test "a term isn't closed while shifts await attendance, and the coordinator can
 
     past.credit([])
     expect coop.school.close() fails e and e.message.starts_with("Garden on March 6, 2027 at 9:00")
-    coop.cancel()
+    coop.garden.cancel()
     coop.school.end_on("2027-03-05")
     coop.school.close()
   })
@@ -111,8 +111,8 @@ test "a shift whose day hasn't come doesn't read as awaiting attendance, but hol
     with test_tabs {
   play(() => {
     coop = Coop()
-    past = coop.on("2027-02-27")
-    for shift in [coop, past] { shift.set_places(coop.school.cora, coop.cedar, 1) }
+    past = coop.post_on("2027-02-27")
+    for shift in [coop.garden, past] { shift.set_places(coop.school.cora, coop.cedar, 1) }
     (overdue, coming) = (
       "Garden Sat, Feb 27 9:00 AM 3 1 of 3 Awaiting attendance",
       "Garden Sat, Mar 6 9:00 AM 3 1 of 3 Posted",
@@ -142,8 +142,8 @@ test "open screens say that a shift awaits attendance once it can be taken" with
   play(() => {
     coop = Coop.signed_up()
     wait_until("2027-03-05T09:58:00Z")
-    cancelling = Server.shifts.cancel(Seen.of(coop.sheet().shift))
-    tabs = ["/shifts", "/shifts/{coop.garden}"].map(path => coop.school.cora.open_tab(path))
+    cancelling = coop.garden.cancelling()
+    tabs = ["/shifts", "/shifts/{coop.garden.id}"].map(path => coop.school.cora.open_tab(path))
     for tab in tabs { expect tab.texts(css("span.status")) == ["Posted"] }
     expect not tabs[1].is_visible("Take attendance")
 
@@ -163,21 +163,21 @@ test "nothing about a closed term's shifts can change, until it's reopened" with
     school = coop.school
     school.give(coop.ann, 3)
     school.ask(coop.bo)
-    coop.credit([(coop.alder, 5), (coop.birch, 3), (coop.cedar, 2.5), (coop.dogwood, 3)])
-    empty = Coop { ..coop, garden: post_in(school, gardening("2027-03-13")) }
+    coop.garden.credit([(coop.alder, 5), (coop.birch, 3), (coop.cedar, 2.5), (coop.dogwood, 3)])
+    empty = coop.post_on("2027-03-13")
     school.close()
     expect school.standings().map(it => it.fee) == [0, 0, 225, 210]
 
     closed = "Spring has been closed, so its hours are final."
     correction: List<(Text, rows.HoursWorked)> = [(coop.alder, 5), (coop.birch, 3), (coop.cedar, 3)]
     expect post_in(school, gardening()) fails e and e.message == closed
-    expect coop.credit(correction) fails e and e.message == closed
-    expect empty.edit_shift(plan => { plan.places = 4 }) fails e and e.message == closed
+    expect coop.garden.credit(correction) fails e and e.message == closed
+    expect empty.edit_plan(plan => { plan.places = 4 }) fails e and e.message == closed
     expect empty.cancel() fails e and e.message == closed
     expect empty.sign_up(coop.cy, 1) fails e and e.message == closed
     expect empty.set_places(school.cora, coop.cedar, 1) fails e and e.message == closed
     expect offered_to(coop.cy).shifts.map(shift => shift.may_change) == [false]
-    for path in ["/shifts", "/shifts/{coop.garden}", "/shifts/{empty.garden}"] {
+    for path in ["/shifts", "/shifts/{coop.garden.id}", "/shifts/{empty.id}"] {
       tab = school.cora.open_tab(path)
       for button in ["Post a shift", "Correct attendance", "Edit", "Give it a place"] {
         expect not tab.is_visible(button)
@@ -185,7 +185,7 @@ test "nothing about a closed term's shifts can change, until it's reopened" with
     }
 
     school.reopen()
-    coop.credit(correction)
+    coop.garden.credit(correction)
     school.close()
     expect school.standings().map(it => it.fee) == [0, 0, 210, 300]
   })

@@ -14,8 +14,7 @@ import ./main { play_with_files }
 import ./rows { Stay }
 import ./terms
 import ./test_school { School, statement, table_rows, work_of }
-import ./test_shifts { crediting, gardening, post_in }
-import ./shifts
+import ./test_shifts { gardening, listed_in, post_in }
 
 with scenarios, test_tabs
 
@@ -88,11 +87,11 @@ test "hours that were already saved keep their name until they're next edited" {
 test "it has no shifts and no credited hours, until a shift is posted and attended" {
   play_on_earlier_data(() => {
     (fall, bo) = (in_term("Fall", "2026-12-05"), signed_in("bo"))
-    expect fall.cora.send(Server.shifts.of_term(fall.term_id))?.shifts.size == 0
+    expect listed_in(fall).is_empty()
     expect table_rows(bo.open_tab("/?term={fall.term_id}"))
       == ["Classroom Sep 10 12 bo Approved by Coordinator"]
     birch = copy fall.overview().families[1].id
-    fall.cora.send(crediting(fall, post_in(fall, gardening("2026-12-05")), [(birch, 3)]))
+    post_in(fall, gardening("2026-12-05")).credit([(birch, 3)])
     expect statement(bo, fall.term_id).standing.approved == 15
   })
 }

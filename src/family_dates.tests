@@ -12,10 +12,10 @@ import ./main { play }
 import ./people { invited }
 import ./requirements
 import ./rows { TermPlan }
+import ./test_coop { Coop }
 import ./test_school {
   School, day, fall, figures, spring, standing, statement, stay_of, summer, work_of,
 }
-import ./test_shifts { Coop }
 
 with scenarios
 
@@ -60,7 +60,7 @@ test "a family can work outside its days, and they can be as few as one" {
     school.set_days(coop.birch, "2027-02-01", "2027-03-01")
     expect (standing(coop.bo).required, standing(coop.bo).spare) == (2, 2)
     _ = coop.bo.send(Server.entries.log(school.term_id, work_of(1, "2027-01-20")))
-    coop.sign_up(coop.bo, 1)
+    coop.garden.sign_up(coop.bo, 1)
 
     expect school.set_days(coop.birch, "2027-02-01", "2027-01-31") fails e
       and e.message == "The last day can't be before the first."

@@ -5,8 +5,8 @@ import ./closing
 import ./main { play }
 import ./people { invited }
 import ./rows { TermPlan }
+import ./test_coop { Coop }
 import ./test_school { School, day, spring }
-import ./test_shifts { Coop }
 
 with scenarios
 

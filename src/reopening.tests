@@ -8,8 +8,8 @@ import ./gifts
 import ./ledger { Paid }
 import ./main { play }
 import ./payments
+import ./test_coop { Coop }
 import ./test_school { School, figures, standing, statement }
-import ./test_shifts { Coop }
 
 with scenarios, test_tabs
 

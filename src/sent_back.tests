@@ -7,8 +7,8 @@ import ./entries { ShownEntry }
 import ./main { play }
 import ./review
 import ./rows { HoursWorked, TermPlan }
+import ./test_coop { Coop }
 import ./test_school { School, day, fall, statement, table_rows }
-import ./test_shifts { Coop }
 
 with scenarios, test_tabs
 

@@ -1,13 +1,14 @@
 // Plays random changes to two shifts through the real server, and compares what it accepts and
-// shows with a plain model of the ticket. The model counts in quarter hours, and shares no code
-// with the app.
+// shows with a plain model of the rules in NOTES.md. The model counts in quarter hours, and shares
+// no code with the app.
 import server/scenarios { kill, start }
 import /share/units { Hours }
 import ./main { play }
 import ./rows { HoursWorked }
 import ./schedule { Length }
+import ./test_coop { Coop }
 import ./test_school { statement }
-import ./test_shifts { Coop, gardening, offered_to, post_in }
+import ./test_shifts { PostedShift, gardening, offered_to }
 
 with scenarios
 
@@ -86,23 +87,23 @@ fn Model.after(self, which: WhichShift, who: Who, deed: Deed) -> Model? {
 
 fn in_hours(quarters: Int) -> Hours { Hours.units(quarters * 25) }
 
-fn carry_out(coop: Coop, who: Who, deed: Deed) {
+fn carry_out(coop: Coop, shift: PostedShift, who: Who, deed: Deed) {
   ids = [coop.alder, coop.birch, coop.cedar]
   (school, parent) = (coop.school, [coop.ann, coop.bo, coop.cy][who])
   match deed {
-    :hold(places) => coop.set_places(parent, ids[who], places)
-    :hold_by_coordinator(places) => coop.set_places(school.cora, ids[who], places)
-    :offer(places) => coop.edit_shift(plan => { plan.places = places })
-    :last_for(length) => coop.edit_shift(plan => { plan.slot.length = Length(in_hours(length)) })
+    :hold(places) => shift.set_places(parent, ids[who], places)
+    :hold_by_coordinator(places) => shift.set_places(school.cora, ids[who], places)
+    :offer(places) => shift.edit_plan(plan => { plan.places = places })
+    :last_for(length) => shift.edit_plan(plan => { plan.slot.length = Length(in_hours(length)) })
     :attend(alder, birch, cedar) => {
       var list = List<(Text, HoursWorked)>()
       for i, quarters in [alder, birch, cedar] {
         list.push((ids[i], HoursWorked(in_hours(quarters else continue))))
       }
 
-      coop.credit(list)
+      shift.credit(list)
     }
-    :cancel => coop.cancel()
+    :cancel => shift.cancel()
     :give(quarters) => school.give(parent, in_hours(quarters))
     :close_or_reopen => if school.overview().term.is_closed {
       school.reopen()
@@ -112,8 +113,7 @@ fn carry_out(coop: Coop, who: Who, deed: Deed) {
   }
 }
 
-fn expect_same(shifts: [Coop], model: Model) {
-  coop = shifts[0]
+fn expect_same(coop: Coop, model: Model) {
   lines = coop.school.overview().families
   for who, parent in [coop.ann, coop.bo, coop.cy] {
     expect lines[who].standing.approved == in_hours(model.approved(who))
@@ -133,23 +133,23 @@ test "random changes to shifts match the model" (steps: List<(WhichShift, Who, D
   set_time_limit(5m)
   play(() => {
     // Both are today, so parents can still sign up, and attendance can already be taken.
-    first = Coop()
-    first.edit_shift(plan => { plan = gardening("2027-03-01") })
-    shifts = [copy first, Coop { ..first, garden: post_in(first.school, gardening("2027-03-01")) }]
+    coop = Coop()
+    coop.garden.edit_plan(plan => { plan = gardening("2027-03-01") })
+    shifts = [copy coop.garden, coop.post_on("2027-03-01")]
     var model = Model {}
     for (which, who, deed) in steps {
       if model.after(which, who, deed) is some(next) {
-        carry_out(shifts[which], who, deed)
+        carry_out(coop, shifts[which], who, deed)
         model = next
       } else {
-        expect carry_out(shifts[which], who, deed) fails e and e.kind is :invalid
+        expect carry_out(coop, shifts[which], who, deed) fails e and e.kind is :invalid
       }
 
-      expect_same(shifts, model)
+      expect_same(coop, model)
     }
 
     kill()
     start([])
-    expect_same(shifts, model)
+    expect_same(coop, model)
   })
 }

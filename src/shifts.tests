@@ -1,8 +1,9 @@
 import test_tabs { BrowserTab }
 import server/scenarios
 import ./main { play }
+import ./test_coop { Coop }
 import ./test_school { day, table_rows }
-import ./test_shifts { Coop, clock, gardening, post_in }
+import ./test_shifts { clock, gardening, listed_in, post_in }
 
 with scenarios, test_tabs
 
@@ -63,7 +64,7 @@ test "a shift that's outside its term or its limits is refused, and makes none" 
     tab.type(label, typed)
     tab.click("Post")
     expect tab.is_visible(message) and tab.attribute(label, "aria-invalid") == "true"
-    expect coop.listed().size == 1
+    expect listed_in(coop.school).size == 1
   })
 }
 
@@ -74,7 +75,8 @@ test "any day in the term will do, and shifts are listed by day and then by time
     (early.slot.start, early.slot.length) = (clock("07:00"), 12)
     plans = [gardening("2027-05-28"), early, gardening("2027-01-04")]
     for plan in plans { _ = post_in(coop.school, plan) }
-    expect coop.listed().map(shift => shift.plan) == [plans[2], plans[1], gardening(), plans[0]]
+    expect listed_in(coop.school).map(shift => shift.plan)
+      == [plans[2], plans[1], gardening(), plans[0]]
   })
 }
 
@@ -93,16 +95,16 @@ test "a parent can't post, edit or cancel a shift" {
     expect coop.ann.send(Server.shifts.post(coop.school.term_id, gardening(), none)) fails e
       and e.kind is :forbidden
     moving = Edit.of(gardening(), gardening("2027-03-07"))
-    expect coop.ann.send(Server.shifts.update(coop.garden, moving)) fails e and e.kind is :forbidden
-    expect coop.ann.send(Server.shifts.cancel(Seen.of(coop.sheet().shift))) fails e
+    expect coop.ann.send(Server.shifts.update(coop.garden.id, moving)) fails e
       and e.kind is :forbidden
+    expect coop.ann.send(coop.garden.cancelling()) fails e and e.kind is :forbidden
   })
 }
 
 test "a shift can be moved to another day in its term" {
   play(() => {
     coop = Coop()
-    tab = coop.school.cora.open_tab("/shifts/{coop.garden}")
+    tab = coop.school.cora.open_tab("/shifts/{coop.garden.id}")
     tab.click("Edit")
     tab.type("Day", "2027-05-29")
     tab.click("Save")
@@ -117,12 +119,11 @@ test "a shift can be moved to another day in its term" {
 test "a shift is cancelled for good, and not from a screen that's out of date" {
   play(() => {
     coop = Coop()
-    earlier = Seen.of(coop.sheet().shift)
-    coop.edit_shift(plan => { plan.places = 5 })
-    expect coop.school.cora.send(Server.shifts.cancel(earlier)) fails e
-      and e.code == "changed_elsewhere"
-    coop.cancel()
-    expect coop.edit_shift(plan => { plan.places = 6 }) fails e
+    stale = coop.garden.cancelling()
+    coop.garden.edit_plan(plan => { plan.places = 5 })
+    expect coop.school.cora.send(stale) fails e and e.code == "changed_elsewhere"
+    coop.garden.cancel()
+    expect coop.garden.edit_plan(plan => { plan.places = 6 }) fails e
       and e.message == "That shift has been cancelled."
   })
 }
@@ -136,7 +137,7 @@ test "a term's dates can't leave out a shift until it's cancelled" {
     coop.school.end_on("2027-03-06")
     coop.school.begin_on("2027-03-06")
     coop.school.begin_on("2027-01-04")
-    coop.cancel()
+    coop.garden.cancel()
     coop.school.end_on("2027-03-05")
   })
 }

@@ -4,22 +4,22 @@ import test_tabs { BrowserTab, css }
 import server/scenarios { wait }
 import ./account { joined }
 import ./main { play }
-import ./test_school { School, day, fall, figures, standing, table_rows }
-import ./test_shifts { Coop, gardening, offered_to, post_in, signing_up, wait_until }
+import ./test_coop { Coop }
+import ./test_school { School, day, fall, figures, standing, table_rows, wait_until }
+import ./test_shifts { gardening, offered_to, post_in, post_weekly }
 import ./families
-import ./shifts
 
 with scenarios
 
 test "either parent can take, change or give up a family's places, which count toward nothing" {
   play(() => {
     coop = Coop()
-    coop.sign_up(coop.ann, 2)
+    coop.garden.sign_up(coop.ann, 2)
     expect offered_to(coop.al).shifts[0].sign_up.places == 2 and offered_to(coop.al).signed_up == 6
     expect standing(coop.al).remaining == 2 and standing(coop.al).fee == 60
-    coop.sign_up(coop.al, 1)
+    coop.garden.sign_up(coop.al, 1)
     expect offered_to(coop.ann).signed_up == 3 and offered_to(coop.bo).shifts[0].free == 2
-    coop.sign_up(coop.ann, 0)
+    coop.garden.sign_up(coop.ann, 0)
     expect offered_to(coop.al).signed_up == 0 and offered_to(coop.bo).shifts[0].free == 3
   })
 }
@@ -27,8 +27,9 @@ test "either parent can take, change or give up a family's places, which count t
 test "of two families that try for the last place at once, one is told that it's full" {
   play(() => {
     coop = Coop()
-    coop.sign_up(coop.ann, 2)
-    expect coop.sign_up(coop.bo, 2) fails e and e.message == "That shift has only 1 place free."
+    coop.garden.sign_up(coop.ann, 2)
+    expect coop.garden.sign_up(coop.bo, 2) fails e
+      and e.message == "That shift has only 1 place free."
     requests = [coop.bo, coop.cy].map(parent => {
       parent.new_call(Server.sign_ups.set(Seen.of(offered_to(parent).shifts[0].sign_up), 1))
     })
@@ -46,9 +47,9 @@ test "places aren't changed if the other parent has changed them, or the shift h
     coop = Coop()
     seen = Seen.of(offered_to(coop.al).shifts[0].sign_up)
     if each(true, false) {
-      coop.sign_up(coop.ann, 2)
+      coop.garden.sign_up(coop.ann, 2)
     } else {
-      coop.edit_shift(plan => { plan = gardening("2027-03-07") })
+      coop.garden.edit_plan(plan => { plan = gardening("2027-03-07") })
     }
 
     expect coop.al.send(Server.sign_ups.set(seen, 1)) fails e and e.code == "changed_elsewhere"
@@ -58,9 +59,9 @@ test "places aren't changed if the other parent has changed them, or the shift h
 test "while a place is held, only the note and places can change, and never to fewer than are held" {
   play(() => {
     coop = Coop()
-    coop.sign_up(coop.ann, 2)
-    coop.sign_up(coop.bo, 1)
-    expect coop.edit_shift(plan => { plan.places = 2 }) fails e
+    coop.garden.sign_up(coop.ann, 2)
+    coop.garden.sign_up(coop.bo, 1)
+    expect coop.garden.edit_plan(plan => { plan.places = 2 }) fails e
       and e.message == "Families already hold 3 places."
     slot = gardening().slot
     for changed in [
@@ -69,14 +70,14 @@ test "while a place is held, only the note and places can change, and never to f
       Slot { ..slot, length: 2 },
       Slot { ..slot, job: :repairs },
     ] {
-      expect coop.edit_shift(plan => { plan.slot = changed }) fails e
+      expect coop.garden.edit_plan(plan => { plan.slot = changed }) fails e
         and e.message.contains("only its note and places can change")
     }
 
-    coop.edit_shift(plan => { (plan.note, plan.places) = ("Bring gloves", 4) })
+    coop.garden.edit_plan(plan => { (plan.note, plan.places) = ("Bring gloves", 4) })
     expect offered_to(coop.cy).shifts.map(shift => (shift.note, shift.free))
       == [("Bring gloves", 1)]
-    coop.edit_shift(plan => { plan.places = 3 })
+    coop.garden.edit_plan(plan => { plan.places = 3 })
   })
 }
 
@@ -84,11 +85,11 @@ test "a parent's say ends once the day has ended everywhere, and a coordinator's
   play(() => {
     coop = Coop()
     wait_until("2027-03-07T11:59:00Z")
-    coop.sign_up(coop.bo, 1)
+    coop.garden.sign_up(coop.bo, 1)
     wait_until("2027-03-07T12:00:00Z")
-    expect coop.set_places(coop.bo, coop.birch, 0) fails e and e.message.contains("is over")
-    expect coop.set_places(coop.cy, coop.cedar, 1) fails e and e.message.contains("is over")
-    coop.set_places(coop.school.cora, coop.dogwood, 1)
+    expect coop.garden.set_places(coop.bo, coop.birch, 0) fails e and e.message.contains("is over")
+    expect coop.garden.set_places(coop.cy, coop.cedar, 1) fails e and e.message.contains("is over")
+    coop.garden.set_places(coop.school.cora, coop.dogwood, 1)
     expect offered_to(coop.cy).shifts.is_empty()
     expect offered_to(coop.bo).shifts.map(shift => (shift.free, shift.may_change)) == [(1, false)]
   })
@@ -97,11 +98,12 @@ test "a parent's say ends once the day has ended everywhere, and a coordinator's
 test "a cancelled shift is shown only to the families that held places, and takes no more" {
   play(() => {
     coop = Coop()
-    coop.sign_up(coop.bo, 1)
-    coop.cancel()
+    coop.garden.sign_up(coop.bo, 1)
+    coop.garden.cancel()
     expect offered_to(coop.bo).shifts.map(shift => shift.stage) == [:cancelled]
     expect offered_to(coop.bo).signed_up == 0 and offered_to(coop.cy).shifts.is_empty()
-    expect coop.set_places(coop.cy, coop.cedar, 1) fails e and e.message.contains("cancelled")
+    expect coop.garden.set_places(coop.cy, coop.cedar, 1) fails e
+      and e.message.contains("cancelled")
   })
 }
 
@@ -109,7 +111,7 @@ test "nobody else can see or change a family's places, and a family has to be in
   play(() => {
     coop = Coop()
     for outsider in [coop.bo, joined("mal")] {
-      expect coop.set_places(outsider, coop.alder, 1) fails e and e.kind is :not_found
+      expect coop.garden.set_places(outsider, coop.alder, 1) fails e and e.kind is :not_found
       expect outsider.send(Server.sign_ups.of_family(coop.alder, none)) fails e
         and e.kind is :not_found
     }
@@ -117,7 +119,13 @@ test "nobody else can see or change a family's places, and a family has to be in
     earlier = coop.school.add_term(fall())
     elm = earlier.cora.send(Server.families.add("Elm"))
     plan = gardening("2026-12-05")
-    wanted = SignUp { shift_id: post_in(earlier, plan), family_id: elm, slot: plan.slot, places: 0 }
+    wanted = SignUp {
+      shift_id: post_in(earlier, plan).id,
+      family_id: elm,
+      slot: plan.slot,
+      places: 0,
+    }
+
     expect earlier.cora.send(Server.sign_ups.set(Seen.of(wanted), 1)) fails e
       and e.message == "That family isn't in this term."
   })
@@ -132,12 +140,10 @@ fn names_on(tab: BrowserTab) -> List<Text> { tab.texts(css(".shifts li strong"))
 test "a parent sees the coming shifts soonest first, and their own however far off" with test_tabs {
   play(() => {
     coop = Coop()
-    (cora, term_id) = (coop.school.cora, coop.school.term_id)
     tab = coop.bo.open_tab("/")
     var weekly = gardening("2027-02-23")
     weekly.slot.job = :classroom
-    ids = cora.send(Server.shifts.post(term_id, weekly, day("2027-03-30")))
-    cora.send(Server.shifts.cancel(Seen.of(cora.send(Server.shifts.sheet(ids[3])).shift)))
+    post_weekly(coop.school, weekly, day("2027-03-30"))[3].cancel()
     wait(5s)
     soonest: List<Text> = [
       "Classroom on Tue, Mar 2",
@@ -161,11 +167,8 @@ fn more_button(tab: BrowserTab) -> List<Text> {
 test "cancelled shifts don't hide the ones that a family can take" with test_tabs {
   play(() => {
     coop = Coop()
-    later = coop.school.cora.send(
-      Server.shifts.post(coop.school.term_id, gardening("2027-03-13"), day("2027-04-24"))
-    )
-    for id in [copy coop.garden] + later[..3] {
-      shift = Coop { ..coop, garden: id }
+    later = post_weekly(coop.school, gardening("2027-03-13"), day("2027-04-24"))
+    for shift in [copy coop.garden] + later[..3] {
       shift.sign_up(coop.bo, 1)
       shift.cancel()
     }
@@ -177,7 +180,7 @@ test "cancelled shifts don't hide the ones that a family can take" with test_tab
       == days.map(date => date.starts_with("Mar"))
     expect more_button(tab) == []
 
-    _ = coop.on("2027-05-01")
+    _ = coop.post_on("2027-05-01")
     for parent in [coop.bo, coop.cy] {
       expect more_button(parent.open_tab("/")) == ["Show all 5 coming shifts"]
     }
@@ -198,15 +201,9 @@ test "a family's page starts with the first four coming shifts and its own, whic
     var at_first = List<Int>(), in_full = List<Int>(), coming = 0
     for i, posted in all {
       date = i + 1
-      id = post_in(school, gardening("2027-03-{date.zero_pad(2)}"))
-      if posted.is_held { bo.send(signing_up(school, id, birch, 1)) }
-      if posted.is_cancelled {
-        school.cora.send(
-          Server.shifts.cancel(Seen.of(school.cora.send(Server.shifts.sheet(id)).shift))
-        )
-      } else {
-        coming += 1
-      }
+      shift = post_in(school, gardening("2027-03-{date.zero_pad(2)}"))
+      if posted.is_held { shift.set_places(bo, birch, 1) }
+      if posted.is_cancelled { shift.cancel() } else { coming += 1 }
 
       if posted.is_held or not posted.is_cancelled { in_full.push(date) }
       if posted.is_held or (not posted.is_cancelled and coming <= 4) { at_first.push(date) }
@@ -246,11 +243,11 @@ test "a parent signs up with one tap, and another family sees only the places fr
 test "a parent who is beaten to the last place is told on their page" with test_tabs {
   play(() => {
     coop = Coop()
-    coop.sign_up(coop.ann, 2)
+    coop.garden.sign_up(coop.ann, 2)
     tab = coop.cy.open_tab("/")
     tab.set_network(:late_request(2s))
     tab.click("1 place for {garden}")
-    coop.sign_up(coop.bo, 1)
+    coop.garden.sign_up(coop.bo, 1)
     tab.set_network(:ok)
     wait(5s)
     expect tab.screen().contains("That shift is full.") and offered_to(coop.cy).signed_up == 0
@@ -261,13 +258,13 @@ test "a family still sees its shift once the day is over, and that it was cancel
     with test_tabs {
   play(() => {
     coop = Coop()
-    coop.sign_up(coop.bo, 1)
+    coop.garden.sign_up(coop.bo, 1)
     wait_until("2027-03-07T12:00:00Z")
     tab = coop.bo.open_tab("/")
     expect tab.is_visible("No shifts are coming up.") and tab.is_visible("3 hours signed up for.")
     expect tab.texts(css(".shifts li"))
       == ["Garden on Sat, Mar 6 9:00 AM · 3 hours Signed up for 1 place"]
-    coop.cancel()
+    coop.garden.cancel()
     wait(5s)
     expect tab.texts(css(".shifts li")) == ["Garden on Sat, Mar 6 9:00 AM · 3 hours Cancelled"]
     expect tab.is_visible("0 hours signed up for.")
@@ -279,8 +276,8 @@ test "a family still sees its shift once the day is over, and that it was cancel
 test "the overview has each family's hours signed up for, in that term" with test_tabs {
   play(() => {
     coop = Coop()
-    coop.sign_up(coop.ann, 2)
-    coop.sign_up(coop.bo, 1)
+    coop.garden.sign_up(coop.ann, 2)
+    coop.garden.sign_up(coop.bo, 1)
     expect table_rows(coop.school.cora.open_tab("/families")) == [
       "Alder 10 8 – – 2 $60 6",
       "Birch 10 4 – – 6 $180 3",
@@ -295,8 +292,8 @@ test "the overview has each family's hours signed up for, in that term" with tes
 test "a coordinator sees who signed up, and does so for a family with no account" with test_tabs {
   play(() => {
     coop = Coop()
-    coop.sign_up(coop.ann, 2)
-    tab = coop.school.cora.open_tab("/shifts/{coop.garden}")
+    coop.garden.sign_up(coop.ann, 2)
+    tab = coop.school.cora.open_tab("/shifts/{coop.garden.id}")
     tab.type("Sign up a family", "Dogwood")
     tab.click("Give it a place")
     expect tab.texts(css(".sign-ups a")) == ["Alder", "Dogwood"]

@@ -2,7 +2,7 @@
 import calls { Edit, ExportCall, Seen }
 import test_tabs { BrowserTab, css }
 import time
-import server/scenarios { TestClient }
+import server/scenarios { TestClient, wait }
 import ./account { signed_in }
 import ./closing
 import ./entries { ShownEntry }
@@ -22,6 +22,10 @@ import ./terms
 pub data School { cora: TestClient, term_id: Text, work_day: Text }
 
 pub fn day(text: Str) -> time.Date { time.Date.parse(text) else panic("that isn't a date") }
+
+pub fn wait_until(moment: Str) {
+  wait((time.parse(moment) else panic("that isn't a moment")) - Clock.now())
+}
 
 pub fn spring() -> TermPlan {
   TermPlan {
