@@ -6,9 +6,7 @@ import server/two_worlds
 import ./account { joined, signed_in }
 import ./gifts
 import ./help
-import ./ledger { Paid }
 import ./main { play }
-import ./payments
 import ./people { invited }
 import ./rows { Note, TermPlan, Title, Work }
 import ./schedule { ShiftPlan }
@@ -86,7 +84,7 @@ test "while a term is open, a family that has asked can't tell what moves its sh
     try_to_coordinate(school, cy)
     if secret is not :request { school.ask(ann) }
     if secret is :withdrawal_after_reopening {
-      approve_queue(school)
+      school.approve_queue()
       school.close()
       school.reopen()
     }
@@ -235,7 +233,7 @@ test "a family can't tell what another has paid" with scenarios {
     ((ann, alder), (cy, _)) = (school.family("Alder", "ann"), school.family("Cedar", "cy"))
     for parent in [ann, cy] { school.ask(parent) }
     move_to_next_term(school, [giver, cy])
-    paying = Server.payments.record(school.term_id, alder, Edit<Paid>.of(0, 210))
+    paying = school.paying(alder, 210)
     _ = worlds.secretly(owner: ann, outsiders: [giver, cy], () => school.cora.post_call(paying))
   })
 }
@@ -259,7 +257,7 @@ test "a family can't tell that another's hours were sent back in an earlier term
     ((ann, _), (bo, _)) = (school.family("Alder", "ann"), school.family("Birch", "bo"))
     (cy, _) = school.family("Cedar", "cy")
     earlier = school.add_term(fall())
-    school.cora.send(Server.review.send_back(Seen.of(earlier.log(cy, 2)), "No"))
+    earlier.send_back(earlier.log(cy, 2))
     sending_back = Server.review.send_back(Seen.of(earlier.log(ann, 6)), "Which job?")
     _ = worlds.secretly(owner: ann, outsiders: [bo, cy], () => school.cora.post_call(sending_back))
   })
@@ -299,14 +297,9 @@ test "a family can't tell who else signed up for a shift, or what it credited th
 
 type Outcome = no_attendance | less | nobody | both
 
-fn approve_queue(school: School) {
-  queue = school.cora.send(Server.review.queue())
-  school.cora.send(Server.review.approve_all(Seen.of(queue.map(queued => queued.entry))))
-}
-
 // Closes Spring, and gives these parents calls to copy in the term after it.
 fn move_to_next_term(school: School, parents: [TestClient]) {
-  approve_queue(school)
+  school.approve_queue()
   school.end_on("2027-02-14")
   school.close()
   next = school.add_term(TermPlan { ..spring(), name: "Next", first_day: day("2027-02-15") })
@@ -405,7 +398,7 @@ fn set_up_users(name: Str) -> Customer {
 // The search seldom finds these calls by itself.
 fn correct_the_books(school: School, parent: TestClient, family_id: Str, name: Str) {
   (cora, term_id) = (school.cora, school.term_id)
-  cora.send(Server.review.send_back(Seen.of(school.log(parent, 1)), "No"))
+  school.send_back(school.log(parent, 1))
   cora.send(Server.review.undo(Seen.of(school.work(parent, 1))))
   school.give(parent, 1)
   gift_id = test_school.statement(parent, term_id).gifts[1].id

@@ -1,5 +1,4 @@
 import calls { Edit, Seen }
-import tasks
 import test_tabs { BrowserTab, css }
 import server/scenarios { kill, start, wait }
 import /share/units { figure }
@@ -12,7 +11,7 @@ import ./rows { Work }
 import ./sign_ups { SignUp }
 import ./test_coop { Coop }
 import ./test_school {
-  School, fall, figures, standing, statement, table_rows, winter, work_of, wait_until,
+  School, fall, figures, race, standing, statement, table_rows, wait_until, winter, work_of,
 }
 import ./test_shifts { PostedShift, gardening, post_in }
 import ./statements
@@ -156,7 +155,7 @@ test "of two coordinators who save at once, one is refused, and the other's list
         .new_call(coop.garden.crediting([(coop.birch, 2), (coop.cedar, 2)])),
     ]
 
-    replies = simulate(only: [], () => tasks.map_index(2, i => requests[i].send()))
+    replies = race(requests)
     expect replies.count(reply => reply.status() == 200) == 1
     expected: List<Hours> = if replies[0].status() == 200 { [9, 5, 0, 0] } else { [8, 6, 2, 0] }
     expect approved(coop.school) == expected
@@ -407,9 +406,12 @@ test "a family that has logged that day and job is flagged and unticked, and can
   play(() => {
     coop = Coop.signed_up()
     wait_until("2027-03-06T18:00:00Z")
-    seen = Seen.of(coop.bo.send(Server.entries.log(coop.school.term_id, work)))
-    if verdict is :approved { coop.school.cora.send(Server.review.approve(seen)) }
-    if verdict is :sent_back { coop.school.cora.send(Server.review.send_back(seen, "No")) }
+    logged = coop.bo.send(Server.entries.log(coop.school.term_id, work))
+    if verdict is :approved {
+      coop.school.cora.send(Server.review.approve(Seen.of(logged)))
+    }
+
+    if verdict is :sent_back { coop.school.send_back(logged) }
     tab = open_list(coop.garden)
     expect list_on(tab) == ["[x] Alder 6", row]
     if not tab.is_checked("Birch") { tab.click("Birch") }

@@ -1,5 +1,4 @@
 import calls { Edit }
-import tasks
 import test_tabs { css }
 import server/scenarios
 import ./entries
@@ -10,7 +9,7 @@ import ./main { play }
 import ./requirements
 import ./review
 import ./test_coop { Coop }
-import ./test_school { School, figures, standing, statement, table_rows, wait_until }
+import ./test_school { School, figures, race, standing, statement, table_rows, wait_until }
 import ./test_shifts { gardening, offered_to, post_in }
 import ./sign_ups
 
@@ -42,7 +41,7 @@ test "a closed term refuses every change" {
     school = School()
     ((ann, alder), (bo, _)) = (school.family("Alder", "ann"), school.family("Birch", "bo"))
     (approved, returned) = (school.work(ann, 15), school.log(ann, 1))
-    school.cora.send(Server.review.send_back(Seen.of(returned), "No"))
+    school.send_back(returned)
     school.give(ann, 1)
     school.close()
 
@@ -199,7 +198,7 @@ test "of closing a term and signing up for one of its shifts at once, one is ref
       coop.bo.new_call(Server.sign_ups.set(Seen.of(offered_to(coop.bo).shifts[0].sign_up), 1)),
     ]
 
-    replies = simulate(only: [], () => tasks.map_index(2, i => requests[i].send()))
+    replies = race(requests)
     expect replies.map(reply => reply.status()).sorted() == [200, 400]
   })
 }

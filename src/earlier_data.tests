@@ -38,20 +38,16 @@ fn in_term(name: Str, work_day: Str) -> School {
   School { cora, term_id: term.id, work_day }
 }
 
-fn overview_rows(school: School) -> List<Text> {
-  table_rows(school.cora.open_tab("/families?term={school.term_id}"))
-}
-
 test "terms that already overlap open with the figures that the earlier release showed" {
   play_on_earlier_data(() => {
-    expect overview_rows(in_term("Fall", "2026-12-05")) == [
+    expect in_term("Fall", "2026-12-05").overview_rows() == [
       "Alder 20 30 10 – – –",
       "Birch Asked 20 12 – 3 5 $150",
       "Cedar Asked 20 8 – 7 5 $150",
       "Dogwood 20 0 – – 20 $600",
     ]
 
-    expect overview_rows(in_term("Winter", "2026-12-05")) == [
+    expect in_term("Winter", "2026-12-05").overview_rows() == [
       "Alder 20 0 – – 20 $600",
       "Birch 20 4 – – 16 $480",
       "Cedar 20 0 – – 20 $600",
@@ -105,14 +101,14 @@ test "families that were saved without dates have none, and every figure is as i
     (fall, spring) = (in_term("Fall", "2026-12-05"), in_term("Spring", "2027-02-10"))
     listed = fall.cora.send(Server.families.list())
     expect listed.map(family => family.details.stay) == List.filled(4, Stay {})
-    expect overview_rows(fall) == [
+    expect fall.overview_rows() == [
       "Alder 10 13 3 – – – –",
       "Birch Asked 10 5 – 3 2 $60 Paid (Birch)",
       "Cedar 10 0 – – 10 $300 $300 due (Cedar)",
       "Dogwood 10 0 – – 10 $300 $300 due (Dogwood)",
     ]
 
-    expect overview_rows(spring) == [
+    expect spring.overview_rows() == [
       "Alder 10 14 4 – – – –",
       "Birch 10 4 – – 6 $180 –",
       "Cedar Asked 10 0 – 4 6 $180 3",
@@ -120,8 +116,8 @@ test "families that were saved without dates have none, and every figure is as i
     ]
 
     for family in listed { spring.set_days(family.id, first: "2027-03-01") }
-    expect spring.standings().map(it => it.required) == [6, 6, 6, 7]
-    expect fall.standings().map(it => it.required) == [10, 10, 10, 10]
+    expect spring.required() == [6, 6, 6, 7]
+    expect fall.required() == [10, 10, 10, 10]
   })
 }
 
@@ -133,7 +129,7 @@ const dated_files = embed "dated_data/"
 test "a term that was closed before its families' dates changed keeps its figures when reopened" {
   play_on(dated_files, () => {
     (fall, spring) = (in_term("Fall", "2026-12-05"), in_term("Spring", "2027-02-10"))
-    expect overview_rows(fall) == [
+    expect fall.overview_rows() == [
       "Alder 10 0 – – 10 $300",
       "Birch 10 0 – – 10 $300",
       "Cedar 0 0 – – – –",
@@ -147,9 +143,9 @@ test "a term that was closed before its families' dates changed keeps its figure
       "Dogwood 7 0 – – 7 $210 $210 due (Dogwood)",
     ]
 
-    expect overview_rows(spring) == billed
+    expect spring.overview_rows() == billed
     spring.reopen()
     spring.close()
-    expect overview_rows(spring) == billed
+    expect spring.overview_rows() == billed
   })
 }

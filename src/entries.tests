@@ -2,7 +2,6 @@ import test_tabs { css }
 import server/scenarios { anonymous, wait }
 import ./main { play }
 import ./people { invited }
-import ./review
 import ./test_school { School, day, figures, statement, table_rows, work_of }
 
 with scenarios
@@ -75,7 +74,7 @@ test "hours that are sent again unchanged name the parent who sent them" {
     (ann, alder) = school.family("Alder", "ann")
     (al, _) = invited("al", family_id: alder)
     entry = school.log(ann, 2)
-    school.cora.send(Server.review.send_back(Seen.of(entry), "Are you sure?"))
+    school.send_back(entry, "Are you sure?")
     _ = al.send(Server.entries.update(entry.id, Edit.of(entry.work, entry.work)))
     expect statement(ann).entries == [ShownEntry { ..entry, logged_by: "al" }]
   })

@@ -1,10 +1,8 @@
 // A family is charged only for its part of a term.
 // Spring has 145 days, and requires 10 hours at $30.
 import calls { Edit, Seen }
-import tasks
 import test_tabs { BrowserTab, css }
 import server/scenarios { wait }
-import /share/units { Hours }
 import ./entries
 import ./families { FamilyDetails }
 import ./gifts
@@ -14,13 +12,10 @@ import ./requirements
 import ./rows { TermPlan }
 import ./test_coop { Coop }
 import ./test_school {
-  School, day, fall, figures, spring, standing, statement, stay_of, summer, work_of,
+  School, day, fall, figures, race, spring, standing, statement, stay_of, summer, work_of,
 }
 
 with scenarios
-
-// Each family's requirement, in the order of their names.
-fn required(school: School) -> List<Hours> { school.standings().map(it => Hours(it.required)) }
 
 test "a family that's added with a first day owes for the days from then on" {
   play(() => {
@@ -42,14 +37,14 @@ test "a last day lowers the requirement in every open term, until it's cleared" 
     coop = Coop()
     later = coop.school.add_term(TermPlan { ..summer(), required: 8 })
     coop.school.set_days(coop.birch, last: "2027-03-17")
-    expect required(coop.school) == [10, 5, 10, 10] and required(later) == [8, 0, 8, 8]
+    expect coop.school.required() == [10, 5, 10, 10] and later.required() == [8, 0, 8, 8]
     expect (standing(coop.bo).remaining, standing(coop.bo).fee) == (1, 30)
     expect statement(coop.bo, later.term_id).standing.fee == 0
 
     coop.school.set_days(coop.birch, last: "2027-03-16")
     expect (standing(coop.bo).required, standing(coop.bo).fee) == (4.75, 22.5)
     coop.school.set_days(coop.birch)
-    expect required(coop.school) == [10, 10, 10, 10] and required(later) == [8, 8, 8, 8]
+    expect coop.school.required() == [10, 10, 10, 10] and later.required() == [8, 8, 8, 8]
   })
 }
 
@@ -75,9 +70,9 @@ test "the requirement follows the term's hours and days" {
     coop = Coop()
     coop.school.set_days(coop.cedar, first: "2027-03-01")
     coop.school.require_of_all(20)
-    expect required(coop.school) == [20, 20, 12.25, 20]
+    expect coop.school.required() == [20, 20, 12.25, 20]
     coop.school.end_on("2027-04-30")
-    expect required(coop.school) == [20, 20, 10.25, 20]
+    expect coop.school.required() == [20, 20, 10.25, 20]
   })
 }
 
@@ -122,10 +117,10 @@ test "the dates don't affect which terms take a family in, and count however it'
     school = School()
     earlier = school.add_term(fall())
     elm = school.cora.send(Server.families.add("Elm", stay_of("2026-10-01", "2026-10-31")))
-    expect required(school) == [0] and required(earlier) == []
-    expect required(school.add_term(summer())) == [0]
+    expect school.required() == [0] and earlier.required() == []
+    expect school.add_term(summer()).required() == [0]
     school.cora.send(Server.requirements.add_to_term(earlier.term_id, elm))
-    expect required(earlier) == [2.75]  // 31 of 109 days
+    expect earlier.required() == [2.75]  // 31 of 109 days
   })
 }
 
@@ -141,12 +136,12 @@ test "no change of dates raises a requirement that a gift rests on, and none of 
         == "The Alder family has given away hours that it would then need. Return its gift in Spring first."
     expect school.begin_on("2027-02-01") fails e and e.message.starts_with("The Alder family")
     expect school.details_of(coop.alder).stay == stay_of("2027-03-01")
-    expect required(school)[0] == 6 and required(earlier)[0] == 0
+    expect school.required()[0] == 6 and earlier.required()[0] == 0
 
     gift_id = statement(coop.ann).gifts[0].id
     school.cora.send(Server.gifts.give_back(school.term_id, coop.alder, gift_id))
     school.set_days(coop.alder)
-    expect required(school)[0] == 10 and required(earlier)[0] == 10
+    expect school.required()[0] == 10 and earlier.required()[0] == 10
   })
 }
 
@@ -160,7 +155,7 @@ test "of a gift and a change of dates that would need those hours, at once, one 
       school.cora.new_call(school.dating(coop.alder, stay_of())),
     ]
 
-    replies = simulate(only: [], () => tasks.map_index(2, i => requests[i].send()))
+    replies = race(requests)
     expect replies.map(reply => reply.status()).sorted() == [200, 400]
     expect (standing(coop.ann).required, standing(coop.ann).given)
       == if replies[0].status() == 200 { (6, 2) } else { (10, 0) }
@@ -177,7 +172,7 @@ test "a closed term keeps its figures, even once it's reopened" {
     final = school.standings()
     school.set_days(coop.birch)
     for family_id in [coop.cedar, coop.dogwood] { school.set_days(family_id, "2027-03-01") }
-    expect school.standings() == final and required(school) == [10, 5, 10, 7]
+    expect school.standings() == final and school.required() == [10, 5, 10, 7]
     school.reopen()
     expect school.standings() == final
   })

@@ -1,11 +1,10 @@
 import calls { Seen }
-import tasks
 import test_tabs { css }
 import server/scenarios { kill, start, wait }
 import ./main { play }
 import ./people { invited }
 import ./review
-import ./test_school { School, standing }
+import ./test_school { School, race, standing }
 
 with scenarios
 
@@ -29,7 +28,7 @@ test "when both parents give the same spare hours at once, just one gift is made
     parents = [ann, invited("al", family_id: alder).0]
     _ = school.work(ann, 14)
     giving = Server.gifts.give(school.term_id, 3)
-    replies = simulate(only: [], () => tasks.map_index(2, i => parents[i].post_call(giving)))
+    replies = race(parents.map(parent => parent.new_call(giving)))
     expect replies.map(reply => reply.status()).sorted() == [200, 400]
     expect standing(ann).given == 3 and standing(ann).spare == 1
   })

@@ -3,12 +3,10 @@ import calls { Edit }
 import test_tabs { css }
 import server/scenarios { TestClient, wait }
 import ./help
-import ./ledger { Paid }
 import ./main { play }
-import ./payments
 import ./rows { TermPlan }
 import ./statements
-import ./test_school { School, fall, figures, table_rows }
+import ./test_school { School, fall, figures, notices, table_rows }
 
 with scenarios, test_tabs
 
@@ -30,9 +28,6 @@ fn Story.sent_to_birch(self) -> Text { @bo.post_call(Server.statements.of_family
 
 fn Story.withdraw(self, parent: TestClient) { parent.send(Server.help.withdraw(@school.term_id)) }
 
-// Birch's and Cedar's.
-fn Story.overview_rows(self) -> List<Text> { table_rows(@school.cora.open_tab("/families"))[1..3] }
-
 // Cedar asks and catches up with Birch, and the term is closed.
 fn Story.close_with_two_in_line(self) {
   @school.ask(@cy)
@@ -48,7 +43,7 @@ test "a family that has asked sees its fee before any help, and the coordinator 
     expect figures(home) == ["20", "12", "8", "$240"] and not home.is_visible("From the pool")
     expect home.is_visible("10 hours given to the pool this term")
 
-    expect story.overview_rows()[0] == "Birch Asked 20 12 – 8 – –"
+    expect story.school.overview_rows()[1] == "Birch Asked 20 12 – 8 – –"
     office = story.school.cora.open_tab("/families/{story.birch}")
     expect figures(office) == ["20", "12", "8", "0", "$0"]
     expect office.is_visible("The pool covers the rest")
@@ -65,11 +60,13 @@ test "it's sent the same, byte for byte, while others move its share" {
     expect story.sent_to_birch() == first
     story.withdraw(story.di)
     expect story.sent_to_birch() == first
-    expect story.overview_rows() == ["Birch Asked 20 12 – 3 5 $150", "Cedar Asked 20 8 – 7 5 $150"]
+    expect school.overview_rows()[1..3]
+      == ["Birch Asked 20 12 – 3 5 $150", "Cedar Asked 20 8 – 7 5 $150"]
 
     _ = school.work(story.cy, 4)
     expect story.sent_to_birch() == first
-    expect story.overview_rows() == ["Birch Asked 20 12 – 5 3 $90", "Cedar Asked 20 12 – 5 3 $90"]
+    expect school.overview_rows()[1..3]
+      == ["Birch Asked 20 12 – 5 3 $90", "Cedar Asked 20 12 – 5 3 $90"]
   })
 }
 
@@ -94,11 +91,11 @@ test "reopening hides the share and the balance, but not what was paid" {
     story = Story()
     school = story.school
     story.close_with_two_in_line()
-    _ = school.cora.send(Server.payments.record(school.term_id, story.birch, Edit<Paid>.of(0, 90)))
+    school.record_payment(story.birch, 90)
     home = story.bo.open_tab("/")
     school.reopen()
     wait(5s)
-    expect figures(home) == ["20", "12", "8", "$240", "$90"] and home.count(css(".alert")) == 0
+    expect figures(home) == ["20", "12", "8", "$240", "$90"] and notices(home) == []
     expect home.is_visible("8 hours to go") and home.is_visible("Fee before any help")
 
     reopened = story.sent_to_birch()
@@ -108,7 +105,7 @@ test "reopening hides the share and the balance, but not what was paid" {
     school.close()
     wait(5s)
     expect figures(home) == ["20", "12", "8", "0", "$0", "$90"] and home.is_visible("Final fee")
-    expect home.texts(css(".alert")) == ["The school owes a refund of $90 for Fall."]
+    expect notices(home) == ["The school owes a refund of $90 for Fall."]
     cedar = story.cy.open_tab("/")
     expect cedar.is_visible("8 hours missed") and figures(cedar) == ["20", "12", "8", "$240"]
   })

@@ -1,12 +1,11 @@
 import test_tabs { BrowserTab, css }
 import server/scenarios { TestClient, anonymous, wait }
 import /share/units { Usd }
-import ./closing
 import ./main { play }
 import ./people { invited }
 import ./rows { TermPlan }
 import ./test_coop { Coop }
-import ./test_school { School, day, spring }
+import ./test_school { School, day, notices, spring }
 
 with scenarios
 
@@ -14,7 +13,7 @@ test "a family is reminded of a fee in the next term too, until it's paid" with 
   play(() => {
     school = School()
     (_, bo, _, _) = school.fill()
-    expect bo.open_tab("/").count(css(".alert")) == 0
+    expect notices(bo.open_tab("/")) == []
     school.end_on("2027-02-28")
     school.close()
     _ = school.cora.send(Server.terms.add(TermPlan {
@@ -23,17 +22,17 @@ test "a family is reminded of a fee in the next term too, until it's paid" with 
       first_day: day("2027-03-01"),
     }))
 
-    expect bo.open_tab("/").texts(css(".alert")) == ["$75 is due for Spring."]
+    expect notices(bo.open_tab("/")) == ["$75 is due for Spring."]
 
     office = school.cora.open_tab("/families?term={school.term_id}")
     office.click("$75 due (Birch)")
     office.type("Total paid, less any refund ($)", "50")
     office.click("Record")
-    expect bo.open_tab("/").texts(css(".alert")) == ["$25 is due for Spring."]
+    expect notices(bo.open_tab("/")) == ["$25 is due for Spring."]
     office.click("$25 due (Birch)")
     office.click("Record")
     expect office.is_visible("Paid") and office.is_visible("$360 still due")
-    expect bo.open_tab("/").count(css(".alert")) == 0
+    expect notices(bo.open_tab("/")) == []
   })
 }
 
@@ -41,18 +40,18 @@ test "a fee that falls after it's paid leaves a refund" with test_tabs {
   play(() => {
     school = School()
     (ann, alder) = school.family("Alder", "ann")
-    paying = Server.payments.record(school.term_id, alder, Edit<Paid>.of(0, 300))
+    paying = school.paying(alder, 300)
     expect school.cora.send(paying) fails e and e.message.contains("until the term is closed")
     school.close()
     expect ann.send(paying) fails e and e.kind is :forbidden
     _ = school.cora.send(paying)
 
-    school.cora.send(Server.closing.reopen(calls.Seen.of(school.overview())))
+    school.reopen()
     _ = school.work(ann, 2)
     school.close()
     office = school.cora.open_tab("/families")
     expect office.is_visible("Refund $60") and office.is_visible("$0 still due")
-    expect ann.open_tab("/").texts(css(".alert")) == ["The school owes a refund of $60 for Spring."]
+    expect notices(ann.open_tab("/")) == ["The school owes a refund of $60 for Spring."]
   })
 }
 
@@ -89,7 +88,7 @@ fn Office.new() -> Office {
 fn Office.paid(self) -> Paid { @coop.school.standings()[1].paid }
 
 fn Office.dee_records(self, total: Paid) {
-  _ = @dee.send(Server.payments.record(@coop.school.term_id, @coop.birch, Edit.of(@paid(), total)))
+  _ = @dee.send(@coop.school.paying(@coop.birch, total, was: @paid()))
   wait(5s)
 }
 

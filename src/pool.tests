@@ -9,7 +9,6 @@ import ./gifts
 import ./help
 import ./ledger { Paid, Requirement }
 import ./main { play }
-import ./payments
 import ./requirements
 import ./review
 import ./rows { Stay, TermPlan }
@@ -226,7 +225,7 @@ fn perform(school: School, parent: TestClient, family_id: Str, deed: Deed) {
     }
     :send_back => {
       latest = shown.entries.last_where(entry => entry.verdict is :waiting) else panic("none shown")
-      cora.send(Server.review.send_back(Seen.of(latest), "No"))
+      school.send_back(latest)
     }
     :approve_queue => {
       queue = cora.send(Server.review.queue()).filter(queued => queued.term_id == term_id)
@@ -258,10 +257,7 @@ fn perform(school: School, parent: TestClient, family_id: Str, deed: Deed) {
     :charge(cents) => school.edit_plan(plan => { plan.rate = Usd.units(cents) })
     :close => school.close()
     :reopen => school.reopen()
-    :pay(cents) => {
-      change = Edit<Paid>.of(shown.standing.paid, Usd.units(cents))
-      _ = cora.send(Server.payments.record(term_id, family_id, change))
-    }
+    :pay(cents) => school.record_payment(family_id, Usd.units(cents), was: shown.standing.paid)
   }
 }
 

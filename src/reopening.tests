@@ -5,17 +5,13 @@ import test_tabs { css }
 import server/scenarios { wait }
 import /share/units { Hours, Usd }
 import ./gifts
-import ./ledger { Paid }
 import ./main { play }
-import ./payments
 import ./test_coop { Coop }
-import ./test_school { School, figures, standing, statement }
+import ./test_school { School, figures, notices, standing, statement }
 
 with scenarios, test_tabs
 
 // These are in the order of the families' names.
-fn required(school: School) -> List<Hours> { school.standings().map(it => Hours(it.required)) }
-
 fn fees(school: School) -> List<Usd> { school.standings().map(it => it.fee) }
 
 // Returns the families that the dialog named.
@@ -38,19 +34,19 @@ test "a family that left and came back isn't billed for the months when it was a
     school = coop.school
     school.set_days(coop.birch, last: "2027-03-17")
     school.close()
-    _ = school.cora.send(Server.payments.record(school.term_id, coop.birch, Edit<Paid>.of(0, 30)))
+    school.record_payment(coop.birch, 30)
     school.set_days(
       coop.birch,
       first: if first_day is :before_reopening { "2027-09-01" } else { "" },
     )
     named = reopen_from_page(school)
     if first_day is :after_reopening { school.set_days(coop.birch, first: "2027-09-01") }
-    expect required(school) == [10, 5, 10, 10]
+    expect school.required() == [10, 5, 10, 10]
     expect named == "Birch."
 
     school.close()
     home = coop.bo.open_tab("/")
-    expect figures(home) == ["5", "4", "1", "$30", "$30"] and home.count(css(".alert")) == 0
+    expect figures(home) == ["5", "4", "1", "$30", "$30"] and notices(home) == []
   })
 }
 
@@ -134,10 +130,10 @@ test "only a requirement that the dates no longer give is kept, and the rest fol
     school.close()
     school.set_days(coop.birch, last: "2027-03-17")
     named = reopen_from_page(school)
-    expect required(school) == [10, 10, 6, 10]
+    expect school.required() == [10, 10, 6, 10]
     expect named == "Birch."
     school.require_of_all(20)
-    expect required(school) == [20, 10, 12.25, 20]
+    expect school.required() == [20, 10, 12.25, 20]
 
     school.edit_plan(plan => { plan.required = 10 })
     office = school.cora.open_tab("/families/{coop.birch}")

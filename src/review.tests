@@ -1,10 +1,11 @@
-import tasks
 import test_tabs { css }
 import server/scenarios
 import ./main { play }
 import ./people { invited }
 import ./rows { Work }
-import ./test_school { School, fall, figures, standing, statement, table_rows, winter, work_of }
+import ./test_school {
+  School, fall, figures, race, standing, statement, table_rows, winter, work_of,
+}
 
 with scenarios
 
@@ -79,11 +80,11 @@ test "hours that are also in a closed term are marked, and can still be approved
   play(() => {
     school = School.starting_with(fall())
     ((bo, _), (di, _)) = (school.late_family("Birch", "bo"), school.late_family("Dogwood", "di"))
-    first = Seen.of(di.send(Server.entries.log(school.term_id, garden)))
+    first = di.send(Server.entries.log(school.term_id, garden))
     if was_sent_back {
-      school.cora.send(Server.review.send_back(first, "No"))
+      school.send_back(first)
     } else {
-      school.cora.send(Server.review.approve(first))
+      school.cora.send(Server.review.approve(Seen.of(first)))
     }
 
     school.end_on("2026-11-30")
@@ -147,10 +148,7 @@ test "hours that two coordinators approve at once count once" {
     (ann, _) = school.family("Alder", "ann")
     coordinators = [school.cora, invited("dee", :coordinator).0]
     seen = Seen.of(school.log(ann, 3))
-    replies = simulate(
-      only: [],
-      () => tasks.map_index(2, i => coordinators[i].post_call(Server.review.approve(seen))),
-    )
+    replies = race(coordinators.map(one => one.new_call(Server.review.approve(seen))))
     expect replies.count(reply => reply.status() == 200) == 1 and standing(ann).approved == 3
   })
 }

@@ -8,17 +8,9 @@ import ./main { play }
 import ./review
 import ./rows { HoursWorked, TermPlan }
 import ./test_coop { Coop }
-import ./test_school { School, day, fall, statement, table_rows }
+import ./test_school { School, day, fall, notices, statement, table_rows }
 
 with scenarios, test_tabs
-
-fn send_back(school: School, parent: TestClient, hours: HoursWorked) -> ShownEntry {
-  entry = school.log(parent, hours)
-  school.cora.send(Server.review.send_back(Seen.of(entry), "Which job?"))
-  entry
-}
-
-fn notices(tab: BrowserTab) -> List<Text> { tab.texts(css(".alert")) }
 
 // Opens the dialog for closing, and returns the families that it names.
 fn named_on_closing(office: BrowserTab) -> Text? {
@@ -31,7 +23,7 @@ fn named_on_closing(office: BrowserTab) -> Text? {
 fn with_a_question() -> (Coop, School) {
   coop = Coop()
   earlier = School { ..coop.school.add_term(fall()), work_day: "2026-12-10" }
-  _ = send_back(earlier, coop.bo, 6)
+  earlier.send_back(earlier.log(coop.bo, 6), "Which job?")
   (coop, earlier)
 }
 
@@ -78,7 +70,7 @@ test "a term isn't closed from a dialog that leaves out some hours sent back" {
     (coop, earlier) = with_a_question()
     office = earlier.cora.open_tab("/families?term={earlier.term_id}")
     office.click("Close term")
-    _ = send_back(earlier, coop.cy, 1)
+    earlier.send_back(earlier.log(coop.cy, 1))
     wait(5s)
     office.click("Yes, close")
     expect not earlier.overview().term.is_closed
@@ -116,7 +108,8 @@ fn act_out(school: School, parent: TestClient, logged: Logged) {
     return
   }
 
-  entry = send_back(school, parent, hours)
+  entry = school.log(parent, hours)
+  school.send_back(entry)
   if logged.fate is :sent_back_and_fixed {
     _ = parent.send(Server.entries.update(entry.id, Edit.of(entry.work, entry.work)))
   } else if logged.fate is :sent_back_and_removed {
@@ -151,8 +144,7 @@ test "a family is told of just its own hours sent back in each other open term, 
     all = [Logged { term: 1, who: 1, quarters: 3, fate: :sent_back }] + drawn
     for logged in all { act_out(schools[logged.term], parents[logged.who], logged) }
     if closed is some(term) {
-      queue = school.cora.send(Server.review.queue())
-      school.cora.send(Server.review.approve_all(Seen.of(queue.map(queued => queued.entry))))
+      school.approve_queue()
       schools[term].close()
     }
 

@@ -1,11 +1,10 @@
 import calls { Seen }
-import tasks
 import test_tabs { BrowserTab, css }
 import server/scenarios { wait }
 import ./account { joined }
 import ./main { play }
 import ./test_coop { Coop }
-import ./test_school { School, day, fall, figures, standing, table_rows, wait_until }
+import ./test_school { School, day, fall, figures, race, standing, table_rows, wait_until }
 import ./test_shifts { gardening, offered_to, post_in, post_weekly }
 import ./families
 
@@ -34,7 +33,7 @@ test "of two families that try for the last place at once, one is told that it's
       parent.new_call(Server.sign_ups.set(Seen.of(offered_to(parent).shifts[0].sign_up), 1))
     })
 
-    replies = simulate(only: [], () => tasks.map_index(2, i => requests[i].send()))
+    replies = race(requests)
     expect replies.count(reply => reply.status() == 200) == 1
     expect replies.count(reply => reply.contains("That shift is full.")) == 1
     expect [coop.bo, coop.cy].map(parent => offered_to(parent).signed_up == 3)

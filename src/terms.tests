@@ -1,11 +1,10 @@
-import tasks
 import test_tabs { css }
 import server/scenarios
 import ./account { signed_in }
 import ./help
 import ./main { play }
 import ./statements
-import ./test_school { School, day, fall, spring, winter }
+import ./test_school { School, day, fall, race, spring, winter }
 
 with scenarios
 
@@ -102,7 +101,7 @@ test "of a new term and a change of dates that want the same day at once, one is
       cora.new_call(Server.terms.add(winter("2026-12-19"))),
     ]
 
-    replies = simulate(only: [], () => tasks.map_index(3, i => requests[i].send()))
+    replies = race(requests)
     expect replies.count(reply => reply.status() == 200) == 1
     expect replies.count(reply => reply.contains("Those dates overlap")) == 2
   })

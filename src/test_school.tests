@@ -1,20 +1,22 @@
 // A small school for the scenes to play in. A scene starts on March 1, 2027.
 import calls { Edit, ExportCall, Seen }
+import tasks
 import test_tabs { BrowserTab, css }
 import time
-import server/scenarios { TestClient, wait }
+import server/scenarios { Call, Reply, TestClient, wait }
 import ./account { signed_in }
 import ./closing
 import ./entries { ShownEntry }
 import ./families { FamilyDetails }
 import ./gifts
 import ./help
-import ./ledger { HoursGiven, Requirement }
+import ./ledger { HoursGiven, Paid, Requirement }
 import ./overview { TermOverview }
+import ./payments
 import ./people { invited }
 import ./requirements
 import ./review
-import ./rows { HoursWorked, Stay, TermPlan, Title, Work }
+import ./rows { HoursWorked, Reason, Stay, TermPlan, Title, Work }
 import ./statements { Standing, Statement }
 import ./terms
 
@@ -115,6 +117,16 @@ pub fn School.work(self, parent: TestClient, hours: HoursWorked) -> ShownEntry {
   ShownEntry { ..entry, verdict: :approved, decided_by: "Coordinator" }
 }
 
+pub fn School.send_back(self, entry: ShownEntry, reason: Reason = "No") {
+  @cora.send(Server.review.send_back(Seen.of(entry), reason))
+}
+
+// This approves what's waiting in every term.
+pub fn School.approve_queue(self) {
+  queue = @cora.send(Server.review.queue())
+  @cora.send(Server.review.approve_all(Seen.of(queue.map(queued => queued.entry))))
+}
+
 pub fn School.give(self, parent: TestClient, hours: HoursGiven) {
   parent.send(Server.gifts.give(@term_id, hours))
 }
@@ -157,8 +169,23 @@ pub fn School.close(self) { @cora.send(Server.closing.close(Seen.of(@overview())
 
 pub fn School.reopen(self) { @cora.send(Server.closing.reopen(Seen.of(@overview()))) }
 
+// `total` replaces `was` as all that the family has paid.
+pub fn School.paying(self, family_id: Str, total: Paid, was: Paid = 0) -> ExportCall<Paid> {
+  Server.payments.record(@term_id, family_id, Edit.of(was, total))
+}
+
+pub fn School.record_payment(self, family_id: Str, total: Paid, was: Paid = 0) {
+  _ = @cora.send(@paying(family_id, total, was))
+}
+
 // Each family's standing as the coordinator sees it, in the order of their names.
 pub fn School.standings(self) -> List<Standing> { @overview().families.map(line => line.standing) }
+
+pub fn School.required(self) -> List<Requirement> { @standings().map(it => it.required) }
+
+pub fn School.overview_rows(self) -> List<Text> {
+  table_rows(@cora.open_tab("/families?term={@term_id}"))
+}
 
 // Adds four families, and returns their parents. The Alders give 5 of their 6 spare hours. The
 // Birches and the Cedars ask, and are 3.5 and 6 short. The Dogwoods do nothing.
@@ -182,3 +209,10 @@ pub fn standing(parent: TestClient) -> Standing { statement(parent).standing }
 pub fn figures(tab: BrowserTab) -> List<Text> { tab.texts(css(".stats .figure")) }
 
 pub fn table_rows(tab: BrowserTab) -> List<Text> { tab.texts(css("tbody tr")) }
+
+pub fn notices(tab: BrowserTab) -> List<Text> { tab.texts(css(".alert")) }
+
+// Sends the requests at once, with no faults, and returns their replies in the same order.
+pub fn race(requests: [Call]) -> List<Reply> {
+  simulate(only: [], () => tasks.map_index(requests.size, i => requests[i].send()))
+}
