@@ -1,9 +1,6 @@
-// earlier_data/ is the data folder of a scene that was played on the last release to let terms
-// overlap. It can't be made again with today's code.
-//
-// Fall runs from September 1 to December 18, 2026, and Winter from December 1 to March 12. Both
-// require 20 hours at $30. In Fall, Alder has 30 hours and gave 10, and Birch and then Cedar asked,
-// with 12 and 8. In Winter, Birch has 4, and Al has changed Ann's 2 waiting hours to 20.
+// Each folder in earlier_releases/ is the data of a scene that was played on the last release
+// before the change that it's named for. None can be made again with today's code, so keep their
+// bytes.
 import calls { Edit }
 import test_tabs
 import server/scenarios { wait }
@@ -17,10 +14,6 @@ import ./test_school { School, statement, table_rows, work_of }
 import ./test_shifts { gardening, listed_in, post_in }
 
 with scenarios, test_tabs
-
-const saved_files = embed "earlier_data/"
-
-fn play_on_earlier_data(scene: fn()) { play_on(saved_files, scene) }
 
 fn play_on(files: [(Str, [u8])], scene: fn()) {
   paths = files.map(((name, _)) => "data/{name}")
@@ -38,8 +31,13 @@ fn in_term(name: Str, work_day: Str) -> School {
   School { cora, term_id: term.id, work_day }
 }
 
+// Fall runs from September 1 to December 18, 2026, and Winter from December 1 to March 12. Both
+// require 20 hours at $30. In Fall, Alder has 30 hours and gave 10, and Birch and then Cedar asked,
+// with 12 and 8. In Winter, Birch has 4, and Al has changed Ann's 2 waiting hours to 20.
+const before_terms_were_kept_apart = embed "earlier_releases/before_terms_were_kept_apart/"
+
 test "terms that already overlap open with the figures that the earlier release showed" {
-  play_on_earlier_data(() => {
+  play_on(before_terms_were_kept_apart, () => {
     expect in_term("Fall", "2026-12-05").overview_rows() == [
       "Alder 20 30 10 – – –",
       "Birch Asked 20 12 – 3 5 $150",
@@ -57,7 +55,7 @@ test "terms that already overlap open with the figures that the earlier release 
 }
 
 test "they still work, and can be edited unless that leaves new dates overlapping" {
-  play_on_earlier_data(() => {
+  play_on(before_terms_were_kept_apart, () => {
     (fall, winter) = (in_term("Fall", "2026-12-05"), in_term("Winter", "2026-12-05"))
     di = signed_in("di")
     _ = (fall.work(di, 3), winter.work(di, 2))
@@ -71,7 +69,7 @@ test "they still work, and can be edited unless that leaves new dates overlappin
 }
 
 test "hours that were already saved keep their name until they're next edited" {
-  play_on_earlier_data(() => {
+  play_on(before_terms_were_kept_apart, () => {
     al = signed_in("al")
     entry = copy statement(al).entries[0]
     expect entry.work.hours == 20 and entry.logged_by == "ann"
@@ -81,7 +79,7 @@ test "hours that were already saved keep their name until they're next edited" {
 }
 
 test "it has no shifts and no credited hours, until a shift is posted and attended" {
-  play_on_earlier_data(() => {
+  play_on(before_terms_were_kept_apart, () => {
     (fall, bo) = (in_term("Fall", "2026-12-05"), signed_in("bo"))
     expect listed_in(fall).is_empty()
     expect table_rows(bo.open_tab("/?term={fall.term_id}"))
@@ -92,12 +90,12 @@ test "it has no shifts and no credited hours, until a shift is posted and attend
   })
 }
 
-// undated_data/ is from the last release in which families had no dates. Fall is closed. In Spring,
-// Dogwood's requirement was typed, a shift has credited Alder, and Cedar holds a place in another.
-const undated_files = embed "undated_data/"
+// Fall is closed. In Spring, Dogwood's requirement was typed, a shift has credited Alder, and Cedar
+// holds a place in another.
+const before_families_had_dates = embed "earlier_releases/before_families_had_dates/"
 
 test "families that were saved without dates have none, and every figure is as it was" {
-  play_on(undated_files, () => {
+  play_on(before_families_had_dates, () => {
     (fall, spring) = (in_term("Fall", "2026-12-05"), in_term("Spring", "2027-02-10"))
     listed = fall.cora.send(Server.families.list())
     expect listed.map(family => family.details.stay) == List.filled(4, Stay {})
@@ -121,13 +119,13 @@ test "families that were saved without dates have none, and every figure is as i
   })
 }
 
-// dated_data/ is from the last release in which reopening a term applied the families' dates.
 // Spring was closed with Alder starting on March 1 and Birch leaving on March 17, and Dogwood's
 // requirement typed. Those two days were then cleared, and Cedar was given a first day of March 1.
-const dated_files = embed "dated_data/"
+const before_reopening_kept_requirements =
+  embed "earlier_releases/before_reopening_kept_requirements/"
 
 test "a term that was closed before its families' dates changed keeps its figures when reopened" {
-  play_on(dated_files, () => {
+  play_on(before_reopening_kept_requirements, () => {
     (fall, spring) = (in_term("Fall", "2026-12-05"), in_term("Spring", "2027-02-10"))
     expect fall.overview_rows() == [
       "Alder 10 0 – – 10 $300",
