@@ -1,9 +1,10 @@
 // Scenes get their users from `joined`, `signed_in` and `join_by_form`, and from people.tests.
-import test_tabs { BrowserTab, open_tab }
+import test_tabs { BrowserTab, css, open_tab }
 import server/scenarios {
   Checkpoint, Reply, TestClient, anonymous, as_user, becomes_true, checkpoint, last_as_reply,
 }
 import ./main { play }
+import ./people
 import ./people { invited }
 
 // `Server.FILE.NAME(…)` makes the call that the page would. A client's `send` sends it and returns
@@ -78,6 +79,22 @@ test "nobody joins without the code that was mailed to their address" with scena
     refusal = if anyone_may_join { "That code is wrong" } else { "You need an invitation" }
     expect post_join("bo", code).contains(refusal)
     expect anonymous().send(Server.account.sign_in("bo@example.com", "a-password")) fails _
+  })
+}
+
+test "a visitor is offered no way to create an account, and a direct call makes none"
+    with scenarios, test_tabs {
+  play(() => {
+    tab = open_tab("/families")
+    expect tab.texts(css("button")) == ["Sign in"] and tab.is_visible("Forgot your password?")
+    expect tab.is_visible("New here? Ask your coordinator for an invitation.")
+
+    joining = Server.account.join("Bo", "bo@example.com", "a-password", each(none, some("123456")))
+    expect anonymous().send(joining) fails e
+      and e.kind is :forbidden
+      and e.message == "You need an invitation to join."
+    expect anonymous().send(Server.account.sign_in("bo@example.com", "a-password")) fails _
+    expect signed_in("admin").send(Server.people.list()).size == 1
   })
 }
 

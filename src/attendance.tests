@@ -93,6 +93,26 @@ test "a correction that takes away hours which a gift rests on saves nothing" {
   })
 }
 
+test "a gift rests on credited and logged hours alike, so either can go while the other covers it" {
+  play(() => {
+    coop = Coop()
+    (school, past) = (coop.school, coop.post_on("2027-02-27"))
+    past.credit([(coop.alder, 3)])
+    undoing = Server.review.undo(Seen.of(school.work(coop.ann, 2)))
+    school.give(coop.ann, 1)
+    school.cora.send(undoing)
+    expect (standing(coop.ann).approved, standing(coop.ann).waiting) == (11, 2)
+
+    refusal =
+      "The Alder family has given away hours that it would then need. Return its gift first."
+    expect past.credit([(coop.alder, 2.75)]) fails e and e.message == refusal
+    school.approve_queue()
+    past.credit([(coop.alder, 1)])
+    expect standing(coop.ann).approved == 11
+    expect school.cora.send(undoing) fails e and e.message == refusal
+  })
+}
+
 type Change = note | places_swapped | places_and_back
 
 test "a save is refused if the shift or its sign-ups have changed, even if they were changed back" {

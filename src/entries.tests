@@ -2,7 +2,7 @@ import test_tabs { css }
 import server/scenarios { anonymous, wait }
 import ./main { play }
 import ./people { invited }
-import ./test_school { School, day, figures, statement, table_rows, work_of }
+import ./test_school { School, day, figures, statement, table_rows, wait_until, work_of }
 
 with scenarios
 
@@ -19,6 +19,23 @@ test "hours are for a day in the term that has come, even if they're logged late
     too_late = Edit.of(entry.work, work_of(1, "2027-05-29"))
     expect ann.send(Server.entries.update(entry.id, too_late)) fails e
       and e.message == "That day isn't in Spring."
+  })
+}
+
+test "a day can be logged from when it begins somewhere, and being outside the term comes first" {
+  play(() => {
+    school = School()
+    (bo, _) = school.family("Birch", "bo")
+    tomorrow = Server.entries.log(school.term_id, work_of(2, "2027-03-02"))
+    wait_until("2027-03-01T09:59:00Z")
+    expect bo.send(tomorrow) fails e
+      and e.message == "Log these hours once you've worked them."
+      and e.field == "day"
+    wait_until("2027-03-01T10:00:00Z")
+    expect bo.send(tomorrow).work.hours == 2
+    expect bo.send(Server.entries.log(school.term_id, work_of(2, "2027-05-29"))) fails e
+      and e.message == "That day isn't in Spring."
+      and e.field == "day"
   })
 }
 

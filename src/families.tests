@@ -1,5 +1,5 @@
 import test_tabs { css }
-import server/scenarios
+import server/scenarios { wait }
 import ./account { joined, signed_in }
 import ./main { play }
 import ./terms
@@ -82,6 +82,26 @@ test "a coordinator gives a family its days, and changes and clears them" with t
     tab.type("Last day", "")
     tab.click("Save")
     expect tab.texts(css(".list small")) == ["No parents yet"]
+  })
+}
+
+test "an edit is stopped once if someone else has changed the family, and then saves both"
+    with test_tabs {
+  play(() => {
+    school = School()
+    (_, birch) = school.family("Birch", "bo")
+    tab = school.cora.open_tab("/setup/families")
+    tab.click("Edit Birch")
+    tab.type("Family name", "Beech")
+    school.set_days(birch, last: "2027-03-17")
+    wait(5s)
+    tab.click("Save")
+    expect school.details_of(birch).name == "Birch"
+    expect tab.value("Family name") == "Beech" and tab.value("Last day") == "2027-03-17"
+
+    tab.click("Save")
+    saved = school.details_of(birch)
+    expect saved.name == "Beech" and saved.stay == stay_of(last: "2027-03-17")
   })
 }
 

@@ -258,3 +258,20 @@ test "a closed term's page goes by the dates that it was closed with" with test_
     expect reasons(coop.bo.open_tab("/")) == [reduced] and reasons(coop.cy.open_tab("/")) == []
   })
 }
+
+test "once it's reopened, only a requirement that still follows the dates says so" with test_tabs {
+  play(() => {
+    coop = Coop()
+    coop.school.set_days(coop.birch, last: "2027-03-17")
+    coop.school.set_days(coop.cedar, first: "2027-03-01")
+    coop.school.close()
+    coop.school.set_days(coop.birch)
+    for parent in [coop.bo, coop.cy] { expect reasons(parent.open_tab("/")) == [reduced] }
+
+    coop.school.reopen()
+    (kept, following) = (coop.bo.open_tab("/"), coop.cy.open_tab("/"))
+    expect figures(kept)[0] == "5" and reasons(kept) == []
+    expect figures(following)[0] == "6"
+    expect reasons(following) == ["{reduced} It's at the school for 89 of Spring's 145 days."]
+  })
+}

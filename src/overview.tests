@@ -2,6 +2,7 @@ import test_tabs { css }
 import server/scenarios
 import ./account { signed_in }
 import ./main { play }
+import ./test_coop { Coop }
 import ./test_school { School, figures, table_rows }
 
 with scenarios
@@ -42,6 +43,29 @@ test "the pool's screen shows where each hour goes" with test_tabs {
     school.require_of_all(7)
     tab.reload()
     expect figures(tab) == ["5", "3.5", "1.5", "0"]
+  })
+}
+
+test "each of a coordinator's screens links to a family's page for that term" with test_tabs {
+  play(() => {
+    coop = Coop()
+    (school, past) = (coop.school, coop.post_on("2027-02-27"))
+    past.set_places(school.cora, coop.birch, 1)
+    past.credit([(coop.alder, 3)])
+    school.give(coop.ann, 1)
+    school.ask(coop.bo)
+    _ = school.log(coop.cy, 1)
+    for (path, name, id) in [
+      (Text("/families"), "Dogwood", coop.dogwood),
+      (Text("/review"), "Cedar", coop.cedar),
+      (Text("/pool"), "Alder", coop.alder),
+      (Text("/pool"), "Birch", coop.birch),
+      ("/shifts/{past.id}", "Alder", coop.alder),
+      ("/shifts/{past.id}", "Birch", coop.birch),
+    ] {
+      expect school.cora.open_tab(path).attribute(css("a", text: name), "href")
+        == "/families/{id}?term={school.term_id}"
+    }
   })
 }
 

@@ -100,6 +100,29 @@ fn Office.is_asking(self) -> Bool {
   @tab.is_visible("Keep mine") and @tab.is_visible("Use theirs")
 }
 
+test "a total has to be in range, and one above the fee leaves a refund" with test_tabs {
+  play(() => {
+    office = Office()
+    office.open_dialog()
+    for typed in ["-5", "500000.01"] {
+      office.tab.type(total_field, typed)
+      office.tab.click("Record")
+      expect office.tab.is_visible("Enter an amount from $0 to $500,000.") and office.paid() == 0
+    }
+
+    office.tab.type(total_field, "200.50")
+    office.tab.click("Record")
+    expect office.tab.is_visible("Refund $20.50")
+    expect notices(office.coop.bo.open_tab("/"))
+      == ["The school owes a refund of $20.50 for Spring."]
+    school = office.coop.school
+
+    // The sheet quotes a line in which a cell begins with a minus sign.
+    expect school.cora.get("/fees/{school.term_id}").body.lines()[2]
+      == `"Spring","Birch","180.00","200.50","-20.50"`
+  })
+}
+
 test "a payment that came after the dialog opened is replaced only by choice" with test_tabs {
   (typed, own) = each(("80", Usd(80)), ("", Usd(180)))
   keeps_own = each(false, true)

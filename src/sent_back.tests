@@ -88,6 +88,29 @@ test "a coordinator who follows a family's notice stays on that family's page" {
   })
 }
 
+test "a notice adds up the hours that are still sent back, while their term is open" {
+  play(() => {
+    coop = Coop()
+    earlier = coop.school.add_term(fall())
+    for entry in [earlier.log(coop.bo, 2.5), earlier.log(coop.bo, 1.25)] {
+      earlier.send_back(entry)
+    }
+
+    both = "Fall has 3.75 hours sent back. Go to Fall"
+    expect notices(coop.bo.open_tab("/")) == [both]
+    earlier.close()
+    expect notices(coop.bo.open_tab("/")) == ["$300 is due for Fall."]
+    earlier.reopen()
+    expect notices(coop.bo.open_tab("/")) == [both]
+
+    earlier.cora.send(Server.review.undo(Seen.of(statement(coop.bo, earlier.term_id).entries[0])))
+    expect notices(coop.bo.open_tab("/")) == ["Fall has 1.25 hours sent back. Go to Fall"]
+    queue = table_rows(earlier.cora.open_tab("/review"))
+    expect queue.map(row => (row.contains(" 2.5 "), row.contains("Logged twice?")))
+      == [(true, false)]
+  })
+}
+
 // ## Any hours, in any term
 
 type WhichTerm = Int where 0 <= it <= 2

@@ -270,6 +270,38 @@ test "a family still sees its shift once the day is over, and that it was cancel
   })
 }
 
+test "a family's earlier shifts start with the latest four, and a cancelled one counts"
+    with test_tabs {
+  play(() => {
+    coop = Coop()
+    saturdays = post_weekly(coop.school, gardening("2027-01-23"), day("2027-02-27"))
+    for shift in saturdays { shift.set_places(coop.school.cora, coop.birch, 1) }
+    saturdays[4].cancel()
+    saturdays[5].credit([(coop.birch, 3)])
+
+    tab = coop.bo.open_tab("/")
+    expect tab.is_visible("12 hours signed up for.") and figures(tab)[1] == "7"
+    days = ["Feb 27", "Feb 20", "Feb 13", "Feb 6", "Jan 30", "Jan 23"]
+    earlier = days.map(date => "Garden on Sat, {date}")
+    expect tab.is_visible("Earlier") and tab.texts(css(".shifts h3 + ul strong")) == earlier[..4]
+    tab.click("Show all 6 earlier shifts")
+    expect tab.texts(css(".shifts h3 + ul strong")) == earlier and more_button(tab) == []
+    expect not coop.cy.open_tab("/").is_visible("Earlier")
+  })
+}
+
+test "a shift is an earlier one once its attendance is taken, even on its own day" with test_tabs {
+  play(() => {
+    coop = Coop()
+    today = coop.post_on("2027-03-01")
+    today.sign_up(coop.bo, 1)
+    today.credit([(coop.birch, 3)])
+    expect coop.bo.open_tab("/").texts(css(".shifts h3 + ul li"))
+      == ["Garden on Mon, Mar 1 9:00 AM · 3 hours Attendance taken"]
+    expect names_on(coop.cy.open_tab("/")) == ["Garden on Sat, Mar 6"]
+  })
+}
+
 // ## A coordinator's screens
 
 test "the overview has each family's hours signed up for, in that term" with test_tabs {
