@@ -27,7 +27,6 @@
 .sign-in-again[open] { display: grid; gap: 1rem }
 .sign-in-again > .row { order: -1 }
 .sign-in-again::backdrop { background: var(--background) }
-fieldset[name=code] { display: contents }
 
 /* Small parts. A dialog may be drawn in a table's cell, and mustn't take after it. */
 dialog { text-align: start; white-space: normal; font-weight: normal }

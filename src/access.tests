@@ -3,7 +3,7 @@ import server/access_test { Customer }
 import server/request_search
 import server/scenarios { TestClient, anonymous }
 import server/two_worlds
-import ./account { joined, signed_in }
+import ./account { signed_in }
 import ./gifts
 import ./help
 import ./main { play }
@@ -66,7 +66,7 @@ test "a family that hasn't asked for help can't tell whether anyone has" with sc
     ((ann, _), (bo, _)) = (school.family("Alder", "ann"), school.family("Birch", "bo"))
     _ = worlds.secretly(
       owner: ann,
-      outsiders: [giver, bo, joined("mal"), anonymous()],
+      outsiders: [giver, bo, invited("mal").0, anonymous()],
       () => ann.post_call(Server.help.ask(school.term_id, "We have a new baby.")),
     )
   })
@@ -359,7 +359,7 @@ fn try_a_shift(school: School, parent: TestClient) {
 // Each set-up adds a term of its own, since the test may have edited the last one's as a
 // coordinator. Both families end up in both terms.
 fn set_up_users(name: Str) -> Customer {
-  (signed_out, admin) = (joined("old-{name}"), signed_in("admin"))
+  (signed_out, admin) = (invited("old-{name}").0, signed_in("admin"))
   expect signed_out.post("/_calls/sign_out", "").status() == 204
   (leaver, leaver_id) = invited("left-{name}", :coordinator)
 

@@ -1,7 +1,8 @@
 import test_tabs { css }
 import server/scenarios { wait }
-import ./account { joined, signed_in }
+import ./account { signed_in }
 import ./main { play }
+import ./people { invited }
 import ./terms
 import ./test_school { School, fall, spring, stay_of, summer }
 
@@ -30,7 +31,7 @@ test "two families can't share a name, and a parent can't add one" {
     cora = signed_in("admin")
     _ = cora.send(Server.families.add("Alder"))
     expect cora.send(Server.families.add(" ALDER ")) fails e and e.message.contains("has that name")
-    expect joined("ann").send(Server.families.add("Birch")) fails e and e.kind is :forbidden
+    expect invited("ann").0.send(Server.families.add("Birch")) fails e and e.kind is :forbidden
   })
 }
 

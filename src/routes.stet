@@ -50,7 +50,6 @@ pub fn add(edit router: backend.Router) {
   terms.add_routes(edit router)
   router.read("GET /fees/:term_id", payments.fee_sheet)
   backend.add_sign_out(edit router, database)
-  router.background(() => account_mail.send_codes(database))
   router.background(() => account_mail.send_links(database))
 }
 

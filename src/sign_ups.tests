@@ -1,8 +1,8 @@
 import calls { Seen }
 import test_tabs { BrowserTab, css }
 import server/scenarios { wait }
-import ./account { joined }
 import ./main { play }
+import ./people { invited }
 import ./test_coop { Coop }
 import ./test_school { School, day, fall, figures, race, standing, table_rows, wait_until }
 import ./test_shifts { gardening, offered_to, post_in, post_weekly }
@@ -109,7 +109,7 @@ test "a cancelled shift is shown only to the families that held places, and take
 test "nobody else can see or change a family's places, and a family has to be in the term" {
   play(() => {
     coop = Coop()
-    for outsider in [coop.bo, joined("mal")] {
+    for outsider in [coop.bo, invited("mal").0] {
       expect coop.garden.set_places(outsider, coop.alder, 1) fails e and e.kind is :not_found
       expect outsider.send(Server.sign_ups.of_family(coop.alder, none)) fails e
         and e.kind is :not_found

@@ -1,7 +1,7 @@
 import test_tabs { css }
 import server/scenarios
-import ./account { joined }
 import ./main { play }
+import ./people { invited }
 import ./rows { TermPlan }
 import ./test_school { School, fall, figures, summer }
 
@@ -14,7 +14,7 @@ test "a parent sees only their own family, and a coordinator sees any" {
     reading = Server.statements.of_family(alder, none)
     expect ann.send(reading)?.is_own == true and school.cora.send(reading)?.is_own == false
     expect bo.send(reading) fails e and e.kind is :not_found
-    expect joined("mal").send(reading) fails e and e.kind is :not_found
+    expect invited("mal").0.send(reading) fails e and e.kind is :not_found
   })
 }
 
@@ -53,6 +53,6 @@ test "the bar shows each of a family's hours once" with test_tabs {
 
 test "someone with no family is told whom to ask" with test_tabs {
   play(() => {
-    expect joined("ann").open_tab("/").has_text(css("main"), "Ask the coordinator to add you")
+    expect invited("ann").0.open_tab("/").has_text(css("main"), "Ask the coordinator to add you")
   })
 }
