@@ -3,7 +3,7 @@ import extra/data_table { DataTable, column }
 import /share/units { Hours, figure }
 import /src/overview { FamilyLine, TermOverview }
 import ../layout { Shell }
-import ../parts { Stat }
+import ../parts { FamilyLink, Stat }
 import ../term_picker { TermPicker }
 import ../wording { dollars, term_days }
 import ./closing_button { ClosingButton }
@@ -96,7 +96,7 @@ view FamilyTable(shown: TermOverview) {
 
 view NameCell(family: FamilyLine, term_id: Str) {
   <span class="with-badges">
-    <a href="/families/{family.id}?term={term_id}">{family.name}</a>
+    <FamilyLink id={family.id} name={family.name} term_id={term_id}/>
     if family.has_asked { " " <span class="badge pooled">"Asked"</span> }
   </span>
 }

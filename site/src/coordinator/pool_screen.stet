@@ -4,7 +4,7 @@ import locale
 import /share/units { Hours, figure, in_words }
 import /src/overview { AskerLine, PoolOverview }
 import ../layout { Shell }
-import ../parts { Card, Stat }
+import ../parts { Card, FamilyLink, Stat }
 import ../term_picker { TermPicker }
 import ./first_steps { FirstSteps }
 
@@ -57,7 +57,7 @@ view Askers(shown: PoolOverview) {
 view AskerRow(asker: AskerLine, term_id: Str) {
   <li>
     <div class="row">
-      <a href="/families/{asker.id}?term={term_id}">{asker.name}</a>
+      <FamilyLink id={asker.id} name={asker.name} term_id={term_id}/>
       <small>"asked {locale.moment_date(asker.asked_at, :month_and_day)}"</small>
       <span class="end sum">
         "{figure(asker.gap)} short − {figure(asker.gap - asker.remaining)} covered = "
@@ -85,7 +85,7 @@ view Givers(shown: PoolOverview) {
     <ul class="list">
       for giver in shown.givers {
         <li>
-          <div><a href="/families/{giver.id}?term={shown.term.id}">{giver.name}</a></div>
+          <div><FamilyLink id={giver.id} name={giver.name} term_id={shown.term.id}/></div>
           {in_words(giver.given)}
         </li>
       }

@@ -7,7 +7,7 @@ import widgets/toasts
 import /share/units { figure, in_words }
 import /src/review { QueuedEntry }
 import ../layout { Shell }
-import ../parts { Empty, Field, FormButtons, FormDialog, WorkCell }
+import ../parts { Empty, FamilyLink, Field, FormButtons, FormDialog, WorkCell }
 import ../wording { describe }
 
 view ReviewScreen() at "/review" in Shell {
@@ -74,7 +74,7 @@ view QueueTable(queue: List<QueuedEntry>) {
 
 view FamilyCell(queued: QueuedEntry) {
   <div class="two-lines">
-    <a href="/families/{queued.family_id}?term={queued.term_id}">{queued.family}</a>
+    <FamilyLink id={queued.family_id} name={queued.family} term_id={queued.term_id}/>
     <small>{queued.entry.logged_by}</small>
   </div>
 }

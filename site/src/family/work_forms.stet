@@ -3,11 +3,10 @@ import editing { Draft }
 import locale
 import time
 import widgets/toasts
-import /share/jobs { Job }
 import /src/entries { ShownEntry }
 import /src/rows { TermPlan, Work }
 import /src/terms { ListedTerm }
-import ../parts { Field, FormButtons, FormDialog }
+import ../parts { Field, FormButtons, FormDialog, JobField }
 
 // Today, or the last day of a term that has ended.
 fn likeliest_day(plan: TermPlan, now: Moment) -> time.Date {
@@ -66,12 +65,7 @@ view WorkFields(edit work: Draft<Work>) {
       autofocus
     />
   </div>
-  <label>
-    "Kind of work"
-    <select value={edit @work.job}>
-      for job in Job.all { <option value={job.name}>{job.label}</option> }
-    </select>
-  </label>
+  <JobField job={edit @work.job}/>
   <Field
     label="Note (optional)"
     placeholder="Such as who came, and what you did"

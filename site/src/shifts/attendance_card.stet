@@ -4,7 +4,7 @@ import icons
 import /share/units { Hours, figure, in_words }
 import /src/attendance { Credit }
 import /src/shifts { SheetLine, ShiftSheet }
-import ../parts { Card, FormButtons, FormDialog }
+import ../parts { Card, FamilyLink, FormButtons, FormDialog }
 import ../wording { shift_name }
 import ./family_chooser { FamilyChooser }
 
@@ -22,7 +22,7 @@ pub view AttendanceCard(sheet: ShiftSheet) {
         for line in sheet.families {
           hours = line.credited else continue
           <li>
-            <div><a href="/families/{line.id}?term={sheet.term.id}">{line.name}</a></div>
+            <div><FamilyLink id={line.id} name={line.name} term_id={sheet.term.id}/></div>
             {in_words(hours)}
           </li>
         }

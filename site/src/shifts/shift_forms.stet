@@ -1,11 +1,10 @@
 // The dialogs in which a coordinator posts shifts, and edits them.
 import editing { Draft }
 import widgets/toasts
-import /share/jobs { Job }
 import /src/schedule { ShiftPlan }
 import /src/shifts { ListedShift }
 import /src/terms { ListedTerm }
-import ../parts { Field, FormButtons, FormDialog }
+import ../parts { Field, FormButtons, FormDialog, JobField }
 
 pub view PostDialog(term: ListedTerm, on.close) {
   var draft = Draft<ShiftPlan>.blank()
@@ -52,12 +51,7 @@ view ShiftFields(edit plan: Draft<ShiftPlan>) {
     <Field label="Length in hours" inputmode="decimal" value={edit @plan.slot.length} required/>
     <Field label="Places" inputmode="numeric" value={edit @plan.places} required/>
   </div>
-  <label>
-    "Kind of work"
-    <select value={edit @plan.slot.job}>
-      for job in Job.all { <option value={job.name}>{job.label}</option> }
-    </select>
-  </label>
+  <JobField job={edit @plan.slot.job}/>
   <Field
     label="Note (optional)"
     placeholder="Such as where to meet, and what to bring"

@@ -3,7 +3,7 @@ import calls { Seen }
 import icons
 import /src/shifts { SheetLine, ShiftSheet }
 import /src/sign_ups
-import ../parts { Card }
+import ../parts { Card, FamilyLink }
 import ./family_chooser { FamilyChooser }
 import ./places_picker { PlacesPicker }
 
@@ -19,7 +19,7 @@ pub view SignUpsCard(sheet: ShiftSheet) {
     <ul class="list">
       for line in @holders {
         <li>
-          <div><a href="/families/{line.id}?term={sheet.term.id}">{line.name}</a></div>
+          <div><FamilyLink id={line.id} name={line.name} term_id={sheet.term.id}/></div>
           if @may_change {
             <PlacesPicker sign_up={line.sign_up} free={@free} about={line.name}/>
           } else {
