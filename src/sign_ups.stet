@@ -18,13 +18,24 @@ pub fn shown(viewer: Viewer, id: Str, shift: Shift, family_id: Str) -> SignUp {
   SignUp { shift_id: id, family_id, slot: shift.plan.slot, places }
 }
 
+// Where a family's page lists a shift. One that's called off is among the coming ones, by its date,
+// but isn't one of them.
+pub type Listing = coming | called_off | earlier
+
+table listing_of(stage: Stage, has_day_ended: Bool) -> Listing {
+  :planned   | false => :coming
+  :cancelled | false => :called_off
+  :attended  | _     => :earlier
+  _          | true  => :earlier
+}
+
 pub data OfferedShift {
   sign_up: SignUp,
   hours: Hours,  // signed up for
   note: Note,
   free: Int,
   stage: Stage,
-  is_past: Bool,
+  listing: Listing,
   may_change: Bool,
 }
 
@@ -46,7 +57,7 @@ export query of_family(
   _ = try access.find_ledger(db, viewer, term.id, id)
 
   all = offered_in(db, viewer, now, term, id)
-  wanted = all.filter(it => it.sign_up.places > 0 or (it.stage is :planned and not it.is_past))
+  wanted = all.filter(it => it.sign_up.places > 0 or it.listing is :coming)
   FamilyShifts {
     signed_up: all.sum(it => it.hours),
     shifts: wanted.sorted_by(it => it.sign_up.slot.when()),
@@ -84,7 +95,7 @@ fn offered(
     note: shift.plan.note,
     free: shift.free(),
     stage: shift.stage,
-    is_past: shift.stage is :attended or has_ended_everywhere(day, now),
+    listing: listing_of(shift.stage, has_ended_everywhere(day, now)),
     may_change: shift.stage is :planned and not term.is_closed and viewer.may_sign_up_for(day, now),
   }
 }

@@ -11,9 +11,6 @@ import ../wording { places_free, shift_name }
 const shown_at_first = 4
 
 pub view ShiftsCard(offered: FamilyShifts) {
-  live ahead = offered.shifts.filter(shift => not shift.is_past)
-  live earlier = offered.shifts.filter(shift => shift.is_past).reversed()
-
   <Card title="Shifts" icon={icons.calendar_clock} class="shifts">
     // This is here even at 0, so that signing up doesn't move the buttons below it.
     if not offered.shifts.is_empty() {
@@ -22,46 +19,57 @@ pub view ShiftsCard(offered: FamilyShifts) {
         "Hours count once attendance is taken, so there's no need to log them."
       </p>
     }
-    if not @ahead.any(is_counted) { <p class="muted">"No shifts are coming up."</p> }
-    if not @ahead.is_empty() { <ShiftList shifts={@ahead} kind="coming"/> }
-    if not @earlier.is_empty() {
-      <h3>"Earlier"</h3>
-      <ShiftList shifts={@earlier} kind="earlier"/>
-    }
+    <ComingShifts shifts={offered.shifts.filter(shift => shift.listing is :coming | :called_off)}/>
+    <EarlierShifts shifts={offered.shifts.filter(shift => shift.listing is :earlier).reversed()}/>
   </Card>
 }
 
-view ShiftList(shifts: List<OfferedShift>, kind: Str) {
+view ComingShifts(shifts: List<OfferedShift>) {
+  live coming = shifts.count(shift => shift.listing is :coming)
+
+  if @coming == 0 { <p class="muted">"No shifts are coming up."</p> }
+  if not shifts.is_empty() {
+    <ShiftList
+      shifts={shifts}
+      at_first={soonest_and_own(shifts)}
+      button="Show all {@coming} coming shifts"
+    />
+  }
+}
+
+// The first few that are coming, and every one that the family has places in.
+fn soonest_and_own(shifts: [OfferedShift]) -> List<OfferedShift> {
+  var shown = List<OfferedShift>(), coming = 0
+  for shift in shifts {
+    if coming < shown_at_first or shift.sign_up.places > 0 { shown.push(shift) }
+    if shift.listing is :coming { coming += 1 }
+  }
+
+  shown
+}
+
+view EarlierShifts(shifts: List<OfferedShift>) {
+  if not shifts.is_empty() {
+    <h3>"Earlier"</h3>
+    <ShiftList
+      shifts={shifts}
+      at_first={shifts[..min(shifts.size, shown_at_first)].list()}
+      button="Show all {shifts.size} earlier shifts"
+    />
+  }
+}
+
+// Starts with some of the shifts, and has a button that shows the rest.
+view ShiftList(shifts: List<OfferedShift>, at_first: List<OfferedShift>, button: Str) {
   var shows_all = false
-  live shown = if @shows_all { shifts } else { first_few(shifts) }
+  live shown = if @shows_all { shifts } else { at_first }
 
   <ul class="list">
     for shift in @shown key shift.sign_up.shift_id { <ShiftRow shift={shift}/> }
   </ul>
   if @shown.size < shifts.size {
-    <div>
-      <button on.click={@shows_all = true}>
-        "Show all {shifts.count(is_counted)} {kind} shifts"
-      </button>
-    </div>
+    <div><button on.click={@shows_all = true}>{button}</button></div>
   }
-}
-
-// A cancelled shift is listed among the coming ones until its day has ended, but isn't one of them.
-fn is_counted(shift: OfferedShift) -> Bool { shift.is_past or shift.stage is not :cancelled }
-
-// Until it's past, a shift that the family has places in is never left out.
-fn first_few(shifts: [OfferedShift]) -> List<OfferedShift> {
-  var shown = List<OfferedShift>(), counted = 0
-  for shift in shifts {
-    if counted < shown_at_first or (shift.sign_up.places > 0 and not shift.is_past) {
-      shown.push(shift)
-    }
-
-    if is_counted(shift) { counted += 1 }
-  }
-
-  shown
 }
 
 view ShiftRow(shift: OfferedShift) {
@@ -72,7 +80,7 @@ view ShiftRow(shift: OfferedShift) {
       <strong>{shift_name(@slot)}</strong>
       <small>
         "{locale.time(@slot.start)} · {in_words(@slot.length)}"
-        if shift.stage is :planned and not shift.is_past { " · {places_free(shift.free)}" }
+        if shift.listing is :coming { " · {places_free(shift.free)}" }
       </small>
       if not shift.note.is_blank() { <small>{shift.note}</small> }
     </div>
