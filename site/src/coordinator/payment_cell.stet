@@ -30,25 +30,41 @@ pub view PaymentCell(family: FamilyLine, term_id: Str) {
   }
 }
 
+// Where a payment's dialog stands with the total that's saved, which someone else may change.
+type Stance =
+  | opened_on(total: Paid)
+  | overtaken  // The total has changed, so Record will ask.
+  | asking(theirs: Paid)
+  | keeping_mine(theirs: Paid)  // The question stays until the save has worked.
+
+// A question and its answer are about one total, so they lapse when another is saved.
+fn Stance.after_hearing_of(self, saved: Paid) -> Stance {
+  match self {
+    :opened_on(total) | :asking(total) | :keeping_mine(total) if total == saved => self
+    else => :overtaken
+  }
+}
+
+fn Stance.may_replace(self, saved: Paid) -> Bool {
+  self == :opened_on(saved) or self == :keeping_mine(saved)
+}
+
 // This doesn't edit a Draft, which asks nothing about a change that comes before its own person's.
 // The field starts at the fee, so they wouldn't see that they were replacing it.
 view PaymentDialog(family: FamilyLine, term_id: Str, on.close) {
   live saved = family.standing.paid
+  var stance = Stance.opened_on(family.standing.paid)
 
-  // The total that the dialog opened on, or that its person has since chosen to replace.
-  var replaceable: Paid? = family.standing.paid
-  var asked_about: Paid? = none
-
-  task forget_on_change {
+  // Comparing at the press would miss a total that was changed and then changed back.
+  task follow_saved_total {
     restart on @saved
 
-    if @replaceable != @saved { @replaceable = none }
-    if @asked_about != @saved { @asked_about = none }
+    @stance = @stance.after_hearing_of(@saved)
   }
 
   fn record(total: Paid) {
-    if @replaceable != @saved and total != @saved {
-      @asked_about = @saved
+    if total != @saved and not @stance.may_replace(@saved) {
+      @stance = :asking(@saved)
       return
     }
 
@@ -56,9 +72,10 @@ view PaymentDialog(family: FamilyLine, term_id: Str, on.close) {
       if refusal.code != "changed_elsewhere" { fail refusal }
 
       // Someone else's total was saved before this page had heard of it.
-      theirs = (await Server.statements.of_family(family.id, term_id))?.statement?.standing.paid
+      current = await Server.statements.of_family(family.id, term_id)
+      theirs = current?.statement?.standing.paid else fail refusal
       if theirs != total {
-        @asked_about = theirs
+        @stance = :asking(theirs)
         return
       }
     }
@@ -73,7 +90,7 @@ view PaymentDialog(family: FamilyLine, term_id: Str, on.close) {
         "The fee is {dollars(family.standing.fee)}, and {dollars(@saved)} has been recorded so far."
       </p>
       // This is above the field, so that a double tap on Record can't land on an answer.
-      if @asked_about is some(theirs) {
+      if @stance is :asking(theirs) | :keeping_mine(theirs) {
         <div class="alert warning stack" role="alert">
           <p>
             "Someone has recorded a total of {dollars(theirs)} since you opened this. Which should be kept?"
@@ -82,7 +99,7 @@ view PaymentDialog(family: FamilyLine, term_id: Str, on.close) {
             <button
               type="button"
               on.click={
-                @replaceable = theirs
+                @stance = :keeping_mine(theirs)
                 form.submit()
               }
             >
