@@ -41,14 +41,7 @@ export mutation reopen(staff: Staff, edit db: State, seen: Seen<TermOverview>) {
   claim if succeeds { db.terms.row(seen.value.term.id)?.is_closed == false }
 
   // The requirements that come to count as typed are just those that the dates no longer gave.
-  spec term_id = seen.value.term.id
-  claim if succeeds {
-    every family_id: Text {
-      db.ledger_at(term_id, family_id).has_own_requirement
-        == ((old db).ledger_at(term_id, family_id).has_own_requirement
-          or (old db).has_outdated_requirement(term_id, family_id))
-    }
-  }
+  claim if succeeds { types_just_the_outdated(old db, db, seen.value.term.id) }
 
   viewer = access.coordinator(db, staff)
   id = seen.value.term.id
@@ -64,4 +57,12 @@ spec fn keeps_figures(before: State, after: State, term_id: Str) -> Bool {
   before.terms.row(term_id)?.plan == after.terms.row(term_id)?.plan
     and pool.have_same_figures(before.ledgers_in(term_id), after.ledgers_in(term_id))
     and access.has_same_shares(before, after, term_id)
+}
+
+spec fn types_just_the_outdated(before: State, after: State, term_id: Str) -> Bool {
+  every family_id: Text {
+    after.ledger_at(term_id, family_id).has_typed_requirement
+      == (before.ledger_at(term_id, family_id).has_typed_requirement
+        or before.has_outdated_requirement(term_id, family_id))
+  }
 }

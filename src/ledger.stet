@@ -1,4 +1,5 @@
 // One family's hours for one term, and the sums that follow from them.
+import server/store
 import /share/units { Hours, Usd, is_in_quarters }
 import ./rows { Note }
 
@@ -20,12 +21,18 @@ pub data Request { asked_at: Moment, note: Note }
 
 pub data Ledger {
   required: Requirement,
-  has_own_requirement: Bool = false,  // If not, `required` follows the term and the family's dates.
+
+  // A requirement counts as typed if a coordinator typed it, or if reopening the term kept it. Any
+  // other follows the term and the family's dates.
+  has_typed_requirement: Bool = false,
   approved: Hours = 0,
   gifts: List<Gift> = [],
   request: Request? = none,
   paid: Paid = 0,
 }
+
+// That's the name that earlier releases saved it under.
+pub Ledger is store.Row { has_typed_requirement as "has_own_requirement" }
 
 // The hours that the family is short, before any help from the pool.
 pub fn Ledger.gap(self) -> Hours {

@@ -4,7 +4,7 @@ part of state
 fn keeps_typed_requirements(before: State, after: State) -> Bool {
   after.ledgers.all_changes(before.ledgers, (_, old_row, new_row) => {
     (was, now) = (ledger_in(old_row), ledger_in(new_row))
-    not was.has_own_requirement or (now.has_own_requirement and now.required == was.required)
+    not was.has_typed_requirement or (now.has_typed_requirement and now.required == was.required)
   })
 }
 
@@ -27,7 +27,7 @@ pub fn State.has_true_requirement(self, term_id: Str, family_id: Str) -> Bool {
   row = inside(stored) else return false
   term = @terms.get(term_id) else return false
   family = @families.get(family_id) else return false
-  row.has_own_requirement
+  row.has_typed_requirement
     or (row.required <= term.plan.required
       and (term.is_closed or row.required == term.plan.required_for(family.stay)))
 }
@@ -48,7 +48,7 @@ pub spec fn keeps_requirements(before: State, after: State) -> Bool {
     (was, now) = (ledger_in(old_row), ledger_in(new_row))
     (old_row is none) == (new_row is none)
       and now.required == was.required
-      and now.has_own_requirement == was.has_own_requirement
+      and now.has_typed_requirement == was.has_typed_requirement
   }
 }
 
@@ -69,7 +69,7 @@ pub spec fn only_follows_dates(before: State, after: State) -> Bool {
     identical(old_row, new_row)
       or (old_row is not none
         and new_row?.owner == key.1
-        and not was.has_own_requirement
+        and not was.has_typed_requirement
         and identical(now, Ledger { ..was, required: now.required })
         and not has_given_too_much(now)
         and not after.is_closed(key.0)
@@ -83,7 +83,7 @@ pub spec fn State.has_outdated_requirement(self, term_id: Str, family_id: Str) -
   term = @terms.row(term_id) else return false
   family = @families.row(family_id) else return false
   row = ledger_in(stored)
-  not row.has_own_requirement and row.required != term.plan.required_for(family.stay)
+  not row.has_typed_requirement and row.required != term.plan.required_for(family.stay)
 }
 
 // The invariant of the loop that reopens a term. Some of its outdated requirements have come to
@@ -97,7 +97,7 @@ pub spec fn only_keeps_outdated(before: State, after: State, term_id: Str) -> Bo
         and new_row?.owner == key.1
         and identical(ledger_in(new_row), Ledger {
           ..ledger_in(old_row),
-          has_own_requirement: true,
+          has_typed_requirement: true,
         }))
   }
 }

@@ -18,9 +18,9 @@ export mutation set(
 ) -> Requirement {
   viewer = access.coordinator(db, staff)
   saved = access.ledger_of(db, viewer, term_id, family_id)
-  usual = from_dates(db, viewer, term_id, family_id)
+  by_dates = from_dates(db, viewer, term_id, family_id)
   required = change.over(saved.required)
-  changed = Ledger { ..saved, required, has_own_requirement: required != usual }
+  changed = Ledger { ..saved, required, has_typed_requirement: required != by_dates }
   gifts.check_still_spare(db, family_id, changed)
   db.put_ledger(term_id, family_id, changed)
   prove state.is_bookkeeping(old db, db)
@@ -61,7 +61,7 @@ pub fn follow_dates(edit db: State, viewer: Viewer, term_id: Str, family_id: Str
   if not db.ledgers.has((term_id, family_id)) { return }
   saved = access.ledger_of(db, viewer, term_id, family_id)
   required = from_dates(db, viewer, term_id, family_id)
-  if saved.has_own_requirement or required == saved.required { return }
+  if saved.has_typed_requirement or required == saved.required { return }
   changed = Ledger { ..saved, required }
   gifts.check_still_spare(db, family_id, changed, advice)
   db.put_ledger(term_id, family_id, changed)
@@ -93,7 +93,7 @@ pub fn follow_term(edit db: State, viewer: Viewer, term_id: Str) {
 pub fn is_outdated(db: State, term_id: Str, family_id: Str, saved: Ledger) -> Bool {
   term = db.terms.get(term_id) else return false
   family = db.families.get(family_id) else return false
-  not saved.has_own_requirement and saved.required != term.plan.required_for(family.stay)
+  not saved.has_typed_requirement and saved.required != term.plan.required_for(family.stay)
 }
 
 // Makes each of a term's outdated requirements count as typed, so that it's kept once that's open.
@@ -122,6 +122,6 @@ fn keep_if_outdated(edit db: State, viewer: Viewer, term_id: Str, family_id: Str
 
   saved = access.find_ledger(db, viewer, term_id, family_id) else return
   if is_outdated(db, term_id, family_id, saved) {
-    db.put_ledger(term_id, family_id, Ledger { ..saved, has_own_requirement: true })
+    db.put_ledger(term_id, family_id, Ledger { ..saved, has_typed_requirement: true })
   }
 }

@@ -9,7 +9,7 @@ import ./test_school { School, fall, figures, spring, standing }
 
 with scenarios
 
-test "a family's own requirement stays when the term's changes" with test_tabs {
+test "a typed requirement stays when the term's changes" with test_tabs {
   play(() => {
     school = School()
     ((ann, alder), (bo, _)) = (school.family("Alder", "ann"), school.family("Birch", "bo"))

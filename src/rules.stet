@@ -179,7 +179,7 @@ fn keeps_the_books(before: State, after: State) -> Bool {
     (was, now) = (ledger_in(old_row), ledger_in(new_row))
     (old_row is none) == (new_row is none)
       and now.required == was.required
-      and now.has_own_requirement == was.has_own_requirement
+      and now.has_typed_requirement == was.has_typed_requirement
       and now.approved == was.approved
       and now.paid == was.paid
       and now.gifts.size >= was.gifts.size
@@ -219,11 +219,11 @@ fn keeps_closed_terms(before: State, after: State) -> Bool {
     (was, now) = (ledger_in(old_row), ledger_in(new_row))
 
     // The change that reopens a term may also make a requirement count as typed.
-    has_own_requirement =
-      was.has_own_requirement or (now.has_own_requirement and not after.is_closed(term_id))
+    has_typed_requirement =
+      was.has_typed_requirement or (now.has_typed_requirement and not after.is_closed(term_id))
     not before.is_closed(term_id)
       or ((old_row is none) == (new_row is none)
-        and Ledger { ..was, has_own_requirement, paid: now.paid } == now)
+        and Ledger { ..was, has_typed_requirement, paid: now.paid } == now)
   })
 
   keeps_plans and keeps_entries and keeps_ledgers

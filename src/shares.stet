@@ -129,8 +129,10 @@ pub proof fn typing_moves_no_share(
 
 pub spec fn have_same_figures(a: [(Text, Ledger)], b: [(Text, Ledger)]) -> Bool {
   a.size == b.size and every i in 0..a.size {
-    a[i].0 == b[i].0
-      and identical(b[i].1, Ledger { ..a[i].1, has_own_requirement: b[i].1.has_own_requirement })
+    a[i].0 == b[i].0 and identical(b[i].1, Ledger {
+      ..a[i].1,
+      has_typed_requirement: b[i].1.has_typed_requirement,
+    })
   }
 }
 

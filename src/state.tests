@@ -145,12 +145,12 @@ fn put_gifts(
   given_by: Str = "ann",
 ) {
   gifts = amounts.map(hours => Gift { id: "gift", hours, given_by, given_at: Moment.epoch() })
-  has_own_requirement = required != spring().required
+  has_typed_requirement = required != spring().required
   db.put_ledger("spring", "alder", Ledger {
     ..alders_ledger(),
     gifts,
     required,
-    has_own_requirement,
+    has_typed_requirement,
   })
 }
 
@@ -200,14 +200,14 @@ test "while a term is closed, nobody's hours or fee for it can change" {
 test "a closed term's requirement doesn't move, and comes to count as typed only as it's reopened" {
   (is_closed, was_typed, is_typed) = (each(false, true), each(false, true), each(false, true))
   required: Requirement = each(10, 6)
-  was = Ledger { ..alders_ledger(), has_own_requirement: was_typed }
+  was = Ledger { ..alders_ledger(), has_typed_requirement: was_typed }
   var closed = with_stay(stay_of("2027-03-01"))
   closed.terms.put("spring", Term { plan: spring(), is_closed: true })
   closed.put_ledger("spring", "alder", was)
   may = required == 10 and (if is_closed { is_typed == was_typed } else { is_typed })
   expect may == is_allowed("cora", closed, db => {
     db.terms.put("spring", Term { plan: spring(), is_closed })
-    db.put_ledger("spring", "alder", Ledger { ..was, required, has_own_requirement: is_typed })
+    db.put_ledger("spring", "alder", Ledger { ..was, required, has_typed_requirement: is_typed })
   })
 }
 
@@ -233,18 +233,18 @@ test "a requirement that wasn't typed follows the term and the family's own date
 }
 
 test "a family's dates don't change another's requirement, or one that was typed" {
-  (dated, has_own_requirement, may) =
+  (dated, has_typed_requirement, may) =
     each(("alder", false, true), ("birch", false, false), ("alder", true, false))
-  was = Ledger { ..alders_ledger(), has_own_requirement }
+  was = Ledger { ..alders_ledger(), has_typed_requirement }
   var before = sample_state()
   before.put_ledger("spring", "alder", was)
-  stays_typed = has_own_requirement and each(false, true)
+  stays_typed = has_typed_requirement and each(false, true)
   expect may == is_allowed("cora", before, db => {
     db.families.put(dated, Family { name: "Dated", stay: stay_of("2027-03-01") })
     db.put_ledger("spring", "alder", Ledger {
       ..was,
       required: 6,
-      has_own_requirement: stays_typed,
+      has_typed_requirement: stays_typed,
     })
   })
 }
@@ -263,7 +263,7 @@ test "a ledger is owned by the family in its key" {
 
 test "only a coordinator says whose requirement follows the term's, or who is in a term" {
   (user_id, may) = each(("ann", false), ("bo", false), ("cora", true))
-  pinned = Ledger { ..alders_ledger(), has_own_requirement: true }
+  pinned = Ledger { ..alders_ledger(), has_typed_requirement: true }
   expect is_allowed(user_id, db => db.put_ledger("spring", "alder", pinned)) == may
 
   // Birch has left, so its ledger is an empty one.

@@ -204,7 +204,7 @@ pub fn statement_for(db: State, viewer: Viewer, term: ListedTerm, family_id: Str
   Statement {
     standing: standing_of(term, saved, logged, share.covered else 0),
     is_share_hidden: share.covered is none,
-    is_reduced_by_dates: not saved.has_own_requirement and saved.required < term.plan.required,
+    is_reduced_by_dates: not saved.has_typed_requirement and saved.required < term.plan.required,
     entries: logged,
     gifts: saved.gifts.map(gift => gifts.shown(db, gift)),
     request: saved.request,
