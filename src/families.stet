@@ -66,7 +66,7 @@ export mutation update(
 ) -> FamilyDetails {
   // The dates are saved, and no other family's ledger changes.
   claim if succeeds { db.families.row(id)?.stay == result.stay }
-  claim if succeeds { keeps_other_ledgers(old db, db, id) }
+  claim if succeeds { requirements.keeps_other_ledgers(old db, db, id) }
 
   saved = db.families.get(id) else fail calls.not_found()
   details = change.over(details_of(saved))
@@ -78,26 +78,8 @@ export mutation update(
     stay: details.stay,
   })
 
-  viewer = access.coordinator(db, staff)
-  all_terms = db.terms.all().to_list()
-  for done, (term_id, term) in all_terms {
-    invariant state.only_follows_dates(old db, db) and keeps_other_ledgers(old db, db, id)
-    invariant every i in 0..done {
-      all_terms[i].1.is_closed or db.has_true_requirement(all_terms[i].0, id)
-    }
-
-    if term.is_closed { continue }
-    advice = "Return its gift in {term.plan.name} first."
-    requirements.follow_dates(edit db, viewer, term_id, id, advice)
-  }
-
+  requirements.follow_family(edit db, access.coordinator(db, staff), id)
   details
-}
-
-spec fn keeps_other_ledgers(before: State, after: State, family_id: Str) -> Bool {
-  every key: (Text, Text) {
-    key.1 == family_id or identical(before.ledgers.row(key), after.ledgers.row(key))
-  }
 }
 
 fn check_days(stay: Stay) {

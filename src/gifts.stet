@@ -1,5 +1,5 @@
 // The spare hours that families give to the pool.
-import calls
+import calls { CallError }
 import server/backend { Now, Staff, Tx, User }
 import /share/units { Hours, in_words }
 import ./access
@@ -67,14 +67,15 @@ export mutation give_back(
 }
 
 // Refuses a coordinator's change that would leave a family having given more than it could spare.
-pub fn check_still_spare(
-  db: State,
-  family_id: Str,
-  changed: Ledger,
-  advice: Str = "Return its gift first.",
-) {
-  if changed.given() > changed.surplus() {
-    name = db.families.get(family_id)?.name else fail calls.not_found()
-    fail calls.invalid("The {name} family has given away hours that it would then need. {advice}")
-  }
+pub fn check_still_spare(db: State, family_id: Str, changed: Ledger) {
+  if changed.needs_its_gifts() { fail gift_in_the_way(db, family_id) }
+}
+
+// That refusal. A change that reaches several terms has to say which has the gift.
+pub fn gift_in_the_way(db: State, family_id: Str, term_name: Str? = none) -> CallError {
+  name = db.families.get(family_id)?.name else return calls.not_found()
+  gift: Text = if term_name is some(term) { "its gift in {term}" } else { "its gift" }
+  calls.invalid(
+    "The {name} family has given away hours that it would then need. Return {gift} first."
+  )
 }

@@ -55,6 +55,9 @@ pub fn Ledger.given(self) -> Hours {
 
 pub fn Ledger.spare(self) -> Hours { @surplus() - @given() }
 
+// Whether the family has given more than it could spare. No such ledger is ever saved.
+pub fn Ledger.needs_its_gifts(self) -> Bool { @given() > @surplus() }
+
 // Returns none if the family can't spare that much.
 pub fn Ledger.with_gift(self, gift: Gift) -> Ledger? {
   // A gift is accepted exactly when the family would still have met its requirement without any of

@@ -49,28 +49,9 @@ fn from_dates(db: State, viewer: Viewer, term_id: Str, family_id: Str) -> Requir
   db.open_term(term_id).plan.required_for(stay)
 }
 
-// Brings a requirement in an open term up to date, unless it was typed. If a gift is in the way,
-// the refusal ends with `advice`.
-pub fn follow_dates(edit db: State, viewer: Viewer, term_id: Str, family_id: Str, advice: Str) {
-  claim if succeeds { db.has_true_requirement(term_id, family_id) }
-  claim if succeeds { state.only_follows_dates(old db, db) }
-  claim if succeeds {
-    db.ledgers.differs_only_at(old db.ledgers, (term_id, family_id))
-  }
+// ## Following the dates
 
-  if not db.ledgers.has((term_id, family_id)) { return }
-  saved = access.ledger_of(db, viewer, term_id, family_id)
-  required = from_dates(db, viewer, term_id, family_id)
-  if saved.has_typed_requirement or required == saved.required { return }
-  changed = Ledger { ..saved, required }
-  gifts.check_still_spare(db, family_id, changed, advice)
-  db.put_ledger(term_id, family_id, changed)
-  spec was = (old db).ledger_at(term_id, family_id)
-  prove identical(db.ledger_at(term_id, family_id), Ledger { ..was, required })
-  prove db.has_true_requirement(term_id, family_id)
-}
-
-// The same for every family in the term.
+// Brings every requirement in an open term up to date, after a change to the term.
 pub fn follow_term(edit db: State, viewer: Viewer, term_id: Str) {
   claim if succeeds { state.only_follows_dates(old db, db) }
   claim if succeeds {
@@ -84,9 +65,64 @@ pub fn follow_term(edit db: State, viewer: Viewer, term_id: Str) {
     invariant state.only_follows_dates(old db, db)
     invariant every i in 0..done { db.has_true_requirement(term_id, family_ids[i]) }
 
-    follow_dates(edit db, viewer, term_id, family_id, "Return its gift first.")
+    if not try_to_follow(edit db, viewer, term_id, family_id) {
+      fail gifts.gift_in_the_way(db, family_id)
+    }
   }
 }
+
+// Brings a family's requirement in every open term up to date, after a change to its dates.
+pub fn follow_family(edit db: State, viewer: Viewer, family_id: Str) {
+  claim if succeeds { state.only_follows_dates(old db, db) }
+  claim if succeeds { keeps_other_ledgers(old db, db, family_id) }
+  claim if succeeds {
+    every id: Text {
+      db.terms.row(id)?.is_closed != false or db.has_true_requirement(id, family_id)
+    }
+  }
+
+  all_terms = db.terms.all().to_list()
+  for done, (term_id, term) in all_terms {
+    invariant state.only_follows_dates(old db, db) and keeps_other_ledgers(old db, db, family_id)
+    invariant every i in 0..done {
+      all_terms[i].1.is_closed or db.has_true_requirement(all_terms[i].0, family_id)
+    }
+
+    if term.is_closed { continue }
+    if not try_to_follow(edit db, viewer, term_id, family_id) {
+      fail gifts.gift_in_the_way(db, family_id, term.plan.name)
+    }
+  }
+}
+
+pub spec fn keeps_other_ledgers(before: State, after: State, family_id: Str) -> Bool {
+  every key: (Text, Text) {
+    key.1 == family_id or identical(before.ledgers.row(key), after.ledgers.row(key))
+  }
+}
+
+// Brings one requirement up to date, unless it was typed. Returns false if a gift is in the way.
+fn try_to_follow(edit db: State, viewer: Viewer, term_id: Str, family_id: Str) -> Bool {
+  claim if succeeds and result { db.has_true_requirement(term_id, family_id) }
+  claim if succeeds { state.only_follows_dates(old db, db) }
+  claim if succeeds {
+    db.ledgers.differs_only_at(old db.ledgers, (term_id, family_id))
+  }
+
+  if not db.ledgers.has((term_id, family_id)) { return true }
+  saved = access.ledger_of(db, viewer, term_id, family_id)
+  required = from_dates(db, viewer, term_id, family_id)
+  if saved.has_typed_requirement or required == saved.required { return true }
+  changed = Ledger { ..saved, required }
+  if changed.needs_its_gifts() { return false }
+  db.put_ledger(term_id, family_id, changed)
+  spec was = (old db).ledger_at(term_id, family_id)
+  prove identical(db.ledger_at(term_id, family_id), Ledger { ..was, required })
+  prove db.has_true_requirement(term_id, family_id)
+  true
+}
+
+// ## Reopening a term
 
 // Whether a requirement that wasn't typed is no longer what the family's dates give. That's only
 // ever so in a closed term.
