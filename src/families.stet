@@ -9,12 +9,21 @@ import ./requirements
 import ./rows { Family, Stay, Title }
 import ./state { State }
 
+// A Family as the page sees and edits it. It's a type of its own because the saved row has
+// defaults, by which a call that left out the dates would clear them.
 pub data FamilyDetails { name: Title, is_enrolled: Bool, stay: Stay }
-pub data ListedFamily { key id: Text, details: FamilyDetails, parents: List<Text> }
 
 fn details_of(family: Family) -> FamilyDetails {
-  FamilyDetails { name: family.name, is_enrolled: family.is_enrolled, stay: family.stay }
+  Family { name, is_enrolled, stay } = family  // A new field won't compile until it's listed here.
+  FamilyDetails { name, is_enrolled, stay }
 }
+
+fn FamilyDetails.as_row(self) -> Family {
+  FamilyDetails { name, is_enrolled, stay } = self
+  Family { name, is_enrolled, stay }
+}
+
+pub data ListedFamily { key id: Text, details: FamilyDetails, parents: List<Text> }
 
 pub fn parents_of(db: State, family_id: Str) -> List<Text> {
   homes = db.homes.all().to_list().filter(((_, home)) => home == family_id)
@@ -72,12 +81,7 @@ export mutation update(
   details = change.over(details_of(saved))
   check_name_is_free(db, id, details.name)
   check_days(details.stay)
-  db.families.put(id, Family {
-    name: details.name,
-    is_enrolled: details.is_enrolled,
-    stay: details.stay,
-  })
-
+  db.families.put(id, details.as_row())
   requirements.follow_family(edit db, access.coordinator(db, staff), id)
   details
 }

@@ -117,3 +117,15 @@ test "a parent can't set either day" {
     expect school.details_of(birch).stay == Stay {}
   })
 }
+
+test "a call that leaves out a family's dates is refused, and doesn't clear them" {
+  play(() => {
+    cora = signed_in("admin")
+    id = cora.send(Server.families.add("Alder", stay_of(last: "2027-03-17")))
+    was = `{"name":"Alder","is_enrolled":true,"stay":{"last_day":"2027-03-17"}}`
+    now = `{"name":"Ash","is_enrolled":true}`
+    body = "\{\"id\":\"{id}\",\"change\":\{\"was\":{was},\"now\":{now}}}"
+    expect cora.post("/_calls/families/update", body).contains("change.now.stay: is needed")
+    expect cora.send(Server.families.list())[0].details.stay == stay_of(last: "2027-03-17")
+  })
+}
