@@ -5,11 +5,12 @@ import time
 import server/backend { Staff, User }
 import server/private_rows { Private }
 import /share/units { Hours }
+import ./days { has_ended_everywhere }
 import ./ledger { Ledger }
 import ./pool { Pool }
 import ./roles
 import ./rows { Entry, Family, credit_id }
-import ./schedule { Places, Shift, has_ended_everywhere }
+import ./schedule { Places, Shift }
 import ./state { State }
 
 // Who is asking. Only this module can make one, so an export can't ask as someone else.

@@ -5,7 +5,7 @@ import server/backend { Now, Staff, Tx }
 import server/private_rows { Private }
 import /share/units { Hours }
 import ./access { Viewer }
-import ./entries
+import ./days { has_begun_somewhere }
 import ./gifts
 import ./rows { Entry, HoursWorked, Work, credit_id }
 import ./schedule { Shift, Slot }
@@ -42,7 +42,7 @@ export mutation save(
   id = seen.value.id
   shift = db.open_shift(id)
   if shift.is_left_out_of(db.open_term(shift.term_id).plan) { panic("a shift is in its term") }
-  if not entries.has_begun_somewhere(shift.plan.slot.day, now) {
+  if not has_begun_somewhere(shift.plan.slot.day, now) {
     fail calls.invalid("Take attendance once the shift's day has come.")
   }
 

@@ -7,6 +7,7 @@ import server/private_rows { Private }
 import /share/units { Hours }
 import ./access { Viewer }
 import ./account
+import ./days { check_in_term, has_begun_somewhere }
 import ./rows { Entry, TermPlan, Work }
 import ./state { State }
 
@@ -110,18 +111,8 @@ pub fn check_not_credited(entry: Entry) {
   }
 }
 
-// The server doesn't know the school's time zone, so it takes any day that has begun somewhere.
-const furthest_ahead_of_utc = 14h
-
-pub fn has_begun_somewhere(day: time.Date, now: Moment) -> Bool {
-  day <= time.date(now + furthest_ahead_of_utc)
-}
-
 fn check_day(day: time.Date, plan: TermPlan, now: Moment) {
-  if not (plan.first_day <= day <= plan.last_day) {
-    fail calls.invalid("That day isn't in {plan.name}.", field: "day")
-  }
-
+  check_in_term(day, plan, field: "day")
   if not has_begun_somewhere(day, now) {
     fail calls.invalid("Log these hours once you've worked them.", field: "day")
   }

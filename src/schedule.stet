@@ -81,13 +81,6 @@ pub fn Shift.differs_only_in_places_of(self, other: Shift, family_id: Str) -> Bo
     and other.sign_ups.by_family.all((id, places) => id == family_id or @places_of(id) == places)
 }
 
-// The server doesn't know the school's time zone.
-const furthest_behind_utc = 12h
-
-pub fn has_ended_everywhere(day: time.Date, now: Moment) -> Bool {
-  day < time.date(now - furthest_behind_utc)
-}
-
 pub fn Shift.holds_up_closing(self) -> Bool { @stage is :planned and @held() > 0 }
 
 pub fn Shift.is_left_out_of(self, term: TermPlan) -> Bool {

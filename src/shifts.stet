@@ -5,8 +5,8 @@ import time
 import unicode
 import server/backend { Now, Staff, Tx }
 import ./access { Viewer }
-import ./entries
-import ./rows { Entry, HoursWorked, TermPlan }
+import ./days { check_in_term, has_begun_somewhere }
+import ./rows { Entry, HoursWorked }
 import ./schedule { Shift, ShiftPlan, Slot, Stage }
 import ./sign_ups { SignUp }
 import ./state { State }
@@ -43,7 +43,7 @@ pub fn listed(id: Str, shift: Shift) -> ListedShift {
 export query of_term(_: Staff, now: Now, db: State, term_id: Text?) -> TermShifts? {
   term = try terms.chosen_or_current(db, term_id, now)
   all = db.shifts_in(term.id).map(((id, shift)) => listed(id, shift))
-  begun = all.filter(shift => entries.has_begun_somewhere(shift.plan.slot.day, now))
+  begun = all.filter(shift => has_begun_somewhere(shift.plan.slot.day, now))
   TermShifts {
     term,
     shifts: all.sorted_by(shift => shift.plan.slot.when()),
@@ -88,7 +88,7 @@ export query sheet(staff: Staff, now: Now, db: State, id: Text) -> ShiftSheet {
   ShiftSheet {
     shift: listed(id, shift),
     term: terms.with_id(db, shift.term_id),
-    has_begun: entries.has_begun_somewhere(shift.plan.slot.day, now),
+    has_begun: has_begun_somewhere(shift.plan.slot.day, now),
     families: lines.sorted_by(line => unicode.name_key(line.name)),
   }
 }
@@ -166,10 +166,4 @@ export mutation cancel(_: Staff, edit db: State, seen: Seen<ListedShift>) {
   }
 
   db.revise_shift(id, Shift { ..saved, stage: :cancelled })
-}
-
-fn check_in_term(day: time.Date, term: TermPlan, field: Str) {
-  if not (term.first_day <= day <= term.last_day) {
-    fail calls.invalid("That day isn't in {term.name}.", field: field)
-  }
 }

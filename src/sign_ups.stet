@@ -4,8 +4,9 @@ import calls { Seen }
 import server/backend { Now, User }
 import /share/units { Hours }
 import ./access { Viewer }
+import ./days { has_ended_everywhere }
 import ./rows { Note }
-import ./schedule { Places, Shift, Slot, Stage, has_ended_everywhere }
+import ./schedule { Places, Shift, Slot, Stage }
 import ./state { State }
 import ./terms { ListedTerm }
 

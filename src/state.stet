@@ -10,10 +10,11 @@ import server/members
 import server/private_rows { Private }
 import server/saved_state
 import server/store
+import ./days { has_ended_everywhere }
 import ./ledger { Ledger, Requirement, are_among }
 import ./roles { Role }
 import ./rows { Entry, Family, HoursWorked, Status, Term, TermPlan, UserName, credit_id }
-import ./schedule { Shift, has_ended_everywhere }
+import ./schedule { Shift }
 
 pub type State {
   // By user id. Show these to others, and not email addresses.
