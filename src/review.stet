@@ -1,14 +1,13 @@
 // A coordinator's decisions on the hours that parents have logged.
 import calls { Seen }
 import fields
-import time
 import server/backend { Staff, Tx }
 import server/private_rows { Private }
-import /share/jobs { Job }
 import ./access { Viewer }
 import ./entries { ShownEntry }
 import ./gifts
 import ./rows { Entry, Reason, Status }
+import ./same_work { DayAndJob }
 import ./state { State }
 import ./terms
 
@@ -36,8 +35,11 @@ pub fn all_waiting(db: State, viewer: Viewer) -> List<QueuedEntry> {
     for (family_id, family) in db.families.all().to_list() {
       logged = entries.of_family(db, viewer, term.id, family_id)
       for entry in logged.filter(it => it.verdict is :waiting) {
-        if not repeated.has(family_id) { repeated[family_id] = logged_twice(db, viewer, family_id) }
-        may_be_duplicate = repeated[family_id].has((entry.work.day, entry.work.job))
+        if not repeated.has(family_id) {
+          repeated[family_id] = same_work.repeated(db, viewer, family_id)
+        }
+
+        may_be_duplicate = repeated[family_id].has(same_work.day_and_job(entry.work))
         waiting.push(QueuedEntry {
           entry,
           term_id: term.id,
@@ -50,24 +52,6 @@ pub fn all_waiting(db: State, viewer: Viewer) -> List<QueuedEntry> {
   }
 
   waiting
-}
-
-type DayAndJob = (time.Date, Job)
-
-// Two parents may each log the same morning. They may also both have worked it, so this only warns.
-// It looks in every term, since hours stay in theirs when its dates change.
-fn logged_twice(db: State, viewer: Viewer, family_id: Str) -> Set<DayAndJob> {
-  var seen = Set<DayAndJob>(), repeated = Set<DayAndJob>()
-  for term_id in db.terms.all().keys() {
-    for (_, entry) in access.entries_of(db, viewer, term_id, family_id) {
-      if entry.status is :sent_back(_, _) { continue }
-      worked = (entry.work.day, entry.work.job)
-      if seen.has(worked) { repeated.add(worked) }
-      seen.add(worked)
-    }
-  }
-
-  repeated
 }
 
 export mutation approve(staff: Staff, edit db: State, edit tx: Tx, seen: Seen<ShownEntry>) {

@@ -6,8 +6,9 @@ import unicode
 import server/backend { Now, Staff, Tx }
 import ./access { Viewer }
 import ./days { check_in_term, has_begun_somewhere }
-import ./rows { Entry, HoursWorked }
-import ./schedule { Shift, ShiftPlan, Slot, Stage }
+import ./rows { HoursWorked }
+import ./same_work
+import ./schedule { Shift, ShiftPlan, Stage }
 import ./sign_ups { SignUp }
 import ./state { State }
 import ./terms { ListedTerm }
@@ -74,7 +75,7 @@ export query sheet(staff: Staff, now: Now, db: State, id: Text) -> ShiftSheet {
   viewer = access.coordinator(db, staff)
   shift = db.shift(id)
   lines = access.all_ledgers(db, viewer, shift.term_id).map(((family_id, _)) => {
-    alike = same_day_and_job(db, viewer, family_id, shift.plan.slot)
+    alike = same_work.matching_slot(db, viewer, family_id, shift.plan.slot)
     SheetLine {
       id: family_id,
       name: access.family_of(db, viewer, family_id).name,
@@ -91,19 +92,6 @@ export query sheet(staff: Staff, now: Now, db: State, id: Text) -> ShiftSheet {
     has_begun: has_begun_somewhere(shift.plan.slot.day, now),
     families: lines.sorted_by(line => unicode.name_key(line.name)),
   }
-}
-
-// This looks in every term, since hours stay in theirs when its dates change.
-fn same_day_and_job(db: State, viewer: Viewer, family_id: Str, slot: Slot) -> List<Entry> {
-  var found = List<Entry>()
-  for term_id in db.terms.all().keys() {
-    for (_, entry) in access.entries_of(db, viewer, term_id, family_id) {
-      if entry.status is :sent_back(_, _) { continue }
-      if (entry.work.day, entry.work.job) == (slot.day, slot.job) { found.push(entry) }
-    }
-  }
-
-  found
 }
 
 // Returns the new shifts' ids, soonest first.
