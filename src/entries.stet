@@ -8,7 +8,7 @@ import /share/units { Hours }
 import ./access { Viewer }
 import ./account
 import ./days { check_in_term, has_begun_somewhere }
-import ./rows { Entry, TermPlan, Work }
+import ./rows { Entry, Status, TermPlan, Work }
 import ./state { State }
 
 pub type Verdict = waiting | approved | sent_back
@@ -45,12 +45,21 @@ pub fn shown(db: State, id: Str, entry: Entry) -> ShownEntry {
   }
 }
 
-pub fn of_family(db: State, viewer: Viewer, term_id: Str, family_id: Str) -> List<ShownEntry> {
-  access.entries_of(db, viewer, term_id, family_id).map(((id, entry)) => shown(db, id, entry))
+pub fn all_shown(db: State, logged: [(Text, Entry)]) -> List<ShownEntry> {
+  logged.map(((id, entry)) => shown(db, id, entry))
 }
 
-pub fn total(logged: [ShownEntry], verdict: Verdict) -> Hours {
-  logged.filter(entry => entry.verdict == verdict).sum(entry => entry.work.hours)
+// Adds up those of a family's entries that have this verdict.
+pub fn total(logged: [(Text, Entry)], verdict: Verdict) -> Hours {
+  Hours.units(logged.sum(((_, entry)) => {
+    if verdict_of(entry.status) == verdict { entry.work.hours.units } else { 0 }
+  }))
+}
+
+table verdict_of(status: Status) -> Verdict {
+  :waiting         => :waiting
+  :approved(_)     => :approved
+  :sent_back(_, _) => :sent_back
 }
 
 export mutation log(

@@ -82,7 +82,7 @@ fn line_for(
     result.is_outdated == requirements.is_outdated(db, term.id, id, row)
   }
 
-  logged = entries.of_family(db, viewer, term.id, id)
+  logged = access.entries_of(db, viewer, term.id, id)
   FamilyLine {
     id,
     name: access.family_of(db, viewer, id).name,

@@ -92,8 +92,8 @@ pub fn a_page_shows_only_the_total_and_the_share(
       pool_in_a = outcome(() => access.share_of_pool(a, viewer, term.id, home))
       pool_in_b = outcome(() => access.share_of_pool(b, access.viewer(b, user), term.id, home))
       prove identical(pool_in_a, pool_in_b)
-      logged_in_a = entries.of_family(a, viewer, term.id, home)
-      logged_in_b = entries.of_family(b, viewer, term.id, home)
+      logged_in_a = access.entries_of(a, viewer, term.id, home)
+      logged_in_b = access.entries_of(b, viewer, term.id, home)
       prove identical(logged_in_a, logged_in_b)
       statement_in_a = outcome(() => statements.statement_for(a, viewer, term, home))
       statement_in_b = outcome(() => statements.statement_for(b, viewer, term, home))

@@ -33,15 +33,15 @@ pub fn all_waiting(db: State, viewer: Viewer) -> List<QueuedEntry> {
   var repeated = Map<Text, Set<DayAndJob>>()
   for term in terms.newest_first(db).filter(it => not it.is_closed) {
     for (family_id, family) in db.families.all().to_list() {
-      logged = entries.of_family(db, viewer, term.id, family_id)
-      for entry in logged.filter(it => it.verdict is :waiting) {
+      for (id, entry) in access.entries_of(db, viewer, term.id, family_id) {
+        if entry.status is not :waiting { continue }
         if not repeated.has(family_id) {
           repeated[family_id] = same_work.repeated(db, viewer, family_id)
         }
 
         may_be_duplicate = repeated[family_id].has(same_work.day_and_job(entry.work))
         waiting.push(QueuedEntry {
-          entry,
+          entry: entries.shown(db, id, entry),
           term_id: term.id,
           family_id,
           family: family.name,

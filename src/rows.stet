@@ -126,7 +126,3 @@ pub fn Entry.is_approved(self) -> Bool { @status is :approved(_) }
 pub fn Entry.approved_hours(self) -> Hours {
   if @is_approved() { @work.hours } else { 0 }
 }
-
-pub fn Entry.sent_back_hours(self) -> Hours {
-  if @status is :sent_back(_, _) { @work.hours } else { 0 }
-}

@@ -8,7 +8,7 @@ import ./families
 import ./gifts { ShownGift }
 import ./ledger { Ledger, Paid, Rate, Request, Requirement, fee_for }
 import ./roles
-import ./rows { Stay }
+import ./rows { Entry, Stay }
 import ./state { State }
 import ./terms { ListedTerm }
 
@@ -140,8 +140,7 @@ fn sent_back_for(db: State, viewer: Viewer, term: ListedTerm, family_id: Str) ->
   claim result.term_id == term.id and result.term_name == term.plan.name
   claim result.hours.units == sent_back_in(db, viewer, term.id, family_id)
 
-  logged = access.entries_of(db, viewer, term.id, family_id)
-  hours = Hours.units(logged.sum(((_, entry)) => entry.sent_back_hours().units))
+  hours = entries.total(access.entries_of(db, viewer, term.id, family_id), :sent_back)
   SentBack { term_id: term.id, term_name: term.plan.name, hours }
 }
 
@@ -199,13 +198,13 @@ pub fn statement_for(db: State, viewer: Viewer, term: ListedTerm, family_id: Str
   }
 
   saved = try access.find_ledger(db, viewer, term.id, family_id)
-  logged = entries.of_family(db, viewer, term.id, family_id)
+  logged = access.entries_of(db, viewer, term.id, family_id)
   share = access.share_of_pool(db, viewer, term.id, family_id)
   Statement {
     standing: standing_of(term, saved, logged, share.covered else 0),
     is_share_hidden: share.covered is none,
     is_reduced_by_dates: not saved.has_typed_requirement and saved.required < term.plan.required,
-    entries: logged,
+    entries: entries.all_shown(db, logged),
     gifts: saved.gifts.map(gift => gifts.shown(db, gift)),
     request: saved.request,
     pool_total: share.total,
@@ -215,7 +214,7 @@ pub fn statement_for(db: State, viewer: Viewer, term: ListedTerm, family_id: Str
 pub fn standing_of(
   term: ListedTerm,
   saved: Ledger,
-  logged: [ShownEntry],
+  logged: [(Text, Entry)],
   covered: Hours,
 ) -> Standing {
   claim result.follows_from(saved, term.plan.rate, covered.units)
