@@ -2,13 +2,11 @@
 // record of its attendance, so the two can't disagree.
 import calls { Seen }
 import server/backend { Now, Staff, Tx }
-import server/private_rows { Private }
-import /share/units { Hours }
 import ./access { Viewer }
+import ./approved_hours
 import ./days { has_begun_somewhere }
-import ./gifts
 import ./rows { Entry, HoursWorked, Work, credit_id }
-import ./schedule { Shift, Slot }
+import ./schedule { Shift }
 import ./shifts { ListedShift }
 import ./state { State }
 
@@ -109,40 +107,26 @@ fn set_credit(
   claim if succeeds { state.keeps_requirements(old db, db) }
 
   id = credit_id(shift_id, family_id)
-  var was: HoursWorked? = none
+  var was: Entry? = none
   if db.entries.has(id) {
     (owner, saved) = access.entry_of(db, viewer, id)
     if owner != family_id or not shift.could_credit(shift_id, saved) {
       panic("only a credit is saved under a credit's id")
     }
 
-    was = saved.work.hours
+    was = saved
   }
 
-  if hours == was { return }
-  var changed = access.ledger_of(db, viewer, shift.term_id, family_id)
-  moved = Hours(hours else 0) - Hours(was else 0)
-  changed.approved += moved
-  gifts.check_still_spare(db, family_id, changed)
-  if hours is some(worked) {
-    Slot { day, job, .. } = shift.plan.slot
-    db.entries.put(id, Private(family_id, Entry {
-      term_id: shift.term_id,
-      work: Work { day, hours: worked, job, note: "" },
-      logged_by: user_id,
-      status: :approved(user_id),
-      shift_id: Text(shift_id),
-    }))
-  } else {
-    db.entries.remove(id)
-  }
+  if hours == was?.work.hours { return }
+  credit = hours.map(worked => Entry {
+    term_id: shift.term_id,
+    work: Work { day: shift.plan.slot.day, hours: worked, job: shift.plan.slot.job, note: "" },
+    logged_by: user_id,
+    status: :approved(user_id),
+    shift_id: Text(shift_id),
+  })
 
-  prove every key: (Text, Text) {
-    db.approved_in_entries(key) - (old db).approved_in_entries(key)
-      == if key.0 == shift.term_id and key.1 == family_id { moved.units } else { 0 }
-  }
-
-  db.put_ledger(shift.term_id, family_id, changed)
+  approved_hours.replace_entry(edit db, viewer, shift.term_id, family_id, id, was, credit)
 }
 
 spec fn is_set_to(db: State, shift_id: Str, family_id: Str, hours: HoursWorked?) -> Bool {

@@ -1,7 +1,7 @@
 import calls { Edit, Seen }
 import test_tabs { BrowserTab, css }
 import server/scenarios { kill, start, wait }
-import /share/units { figure }
+import /share/units { Hours, figure }
 import ./entries
 import ./families
 import ./main { play }

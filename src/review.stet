@@ -2,10 +2,9 @@
 import calls { Seen }
 import fields
 import server/backend { Staff, Tx }
-import server/private_rows { Private }
 import ./access { Viewer }
+import ./approved_hours
 import ./entries { ShownEntry }
-import ./gifts
 import ./rows { Entry, Reason, Status }
 import ./same_work { DayAndJob }
 import ./state { State }
@@ -104,17 +103,6 @@ fn decide(edit db: State, staff: Staff, seen: Seen<ShownEntry>, status: Status) 
   _ = db.open_term(saved.term_id)
   entries.check_not_credited(saved)
   seen.check_unchanged(entries.shown(db, id, saved))
-
   decided = Entry { ..saved, status }
-  var changed = access.ledger_of(db, viewer, saved.term_id, family_id)
-  moved = decided.approved_hours() - saved.approved_hours()
-  changed.approved += moved
-  gifts.check_still_spare(db, family_id, changed)
-  db.entries.put(id, Private(family_id, decided))
-  prove every key: (Text, Text) {
-    db.approved_in_entries(key) - (old db).approved_in_entries(key)
-      == if key.0 == saved.term_id and key.1 == family_id { moved.units } else { 0 }
-  }
-
-  db.put_ledger(saved.term_id, family_id, changed)
+  approved_hours.replace_entry(edit db, viewer, saved.term_id, family_id, id, saved, decided)
 }

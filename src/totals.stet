@@ -34,3 +34,10 @@ pub spec fn totals_follow_entries(before: State, after: State) -> Bool {
         - ledger_in(before.ledgers.row(key)).approved.units
   }
 }
+
+// Whether the row is that family's, and holds that entry. Or else there's neither.
+pub spec fn is_saved_as(row: Private<Entry>?, family_id: Str, entry: Entry?) -> Bool {
+  stored = row else return entry is none
+  saved = inside(stored) else return false
+  stored.owner == family_id and entry is some(expected) and identical(saved, expected)
+}
