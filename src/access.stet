@@ -12,6 +12,7 @@ import ./roles
 import ./rows { Entry, Family, credit_id }
 import ./schedule { Places, Shift }
 import ./state { State }
+import ./walks
 
 // Who is asking. Only this module can make one, so an export can't ask as someone else.
 pub check Viewer {
@@ -93,31 +94,11 @@ pub fn entries_of(db: State, who: Viewer, term_id: Str, family_id: Str) -> List<
   claim identical(result, entries_from(db.entries_in(term_id, family_id), who))
 
   found = db.entries.all_with_key(it => it.ledger, (term_id, family_id)).to_list()
-
-  // The walk finds just that family's rows, since both lists are in order and have the same
-  // members.
-  spec wanted = db.entries_in(term_id, family_id)
-  prove every i in 1..found.size { found[i - 1].0 < found[i].0 }
-  prove every (id, stored) in found {
-    state.is_filed_under(stored, term_id, family_id) and identical(db.entries.row(id), some(stored))
-  }
-
-  prove every (id, stored) in wanted {
-    state.is_filed_under(stored, term_id, family_id) and identical(db.entries.row(id), some(stored))
-  }
-
-  spec indexed = db.entries.rows_with(it => it.ledger, (Text(term_id), Text(family_id)))
-  prove every (id, _) in wanted { indexed.has(id) }
-  prove every row in found {
-    any other in wanted { identical(row, other) }
-  }
-
-  prove every row in wanted {
-    any other in found { identical(row, other) }
-  }
-
-  proof same_members_sorted(found, wanted, (a, b) => a.0 < b.0)
-
+  proof walks.finds_just(
+    found,
+    db.entries.entries(),
+    (_, row) => state.is_filed_under(row, term_id, family_id),
+  )
   found.filter_map(((id, stored)) => (copy id, copy try who.open(stored)))
 }
 
@@ -185,28 +166,7 @@ fn unlock_ledgers(db: State, term_id: Str) -> List<(Text, Ledger)> {
   claim identical(result, db.ledgers_in(term_id))
 
   found = db.ledgers.all().under(term_id).to_list()
-
-  // The walk finds just the term's rows, since both lists are in order and have the same members.
-  spec wanted = db.ledgers.entries().filter(((key, _)) => key.0 == term_id)
-  prove every i in 1..found.size { found[i - 1].0 < found[i].0 }
-  prove every (key, stored) in found {
-    key.0 == term_id and identical(db.ledgers.row(key), some(stored))
-  }
-
-  prove every (key, stored) in wanted {
-    key.0 == term_id and identical(db.ledgers.row(key), some(stored))
-  }
-
-  prove every row in found {
-    any other in wanted { identical(row, other) }
-  }
-
-  prove every row in wanted {
-    any other in found { identical(row, other) }
-  }
-
-  proof same_members_sorted(found, wanted, (a, b) => a.0 < b.0)
-
+  proof walks.finds_just(found, db.ledgers.entries(), (key, _) => key.0 == term_id)
   found.map(((key, stored)) => {
     row = stored.read(private_rows.read_as(stored.owner)) else panic("an owner can read their row")
     (copy key.1, copy row)

@@ -15,6 +15,7 @@ import ./ledger { Ledger, Requirement, are_among }
 import ./roles { Role }
 import ./rows { Entry, Family, HoursWorked, Status, Term, TermPlan, UserName, credit_id }
 import ./schedule { Shift }
+import ./walks
 
 pub type State {
   // By user id. Show these to others, and not email addresses.
@@ -325,27 +326,7 @@ pub fn State.shifts_in(self, term_id: Str) -> List<(Text, Shift)> {
   claim identical(result, wanted)
 
   found = @shifts.all_with_key(it => it.term, term_id).to_list()
-
-  // The walk finds just the term's rows, since both lists are in order and have the same members.
-  prove every i in 1..found.size { found[i - 1].0 < found[i].0 }
-  prove every (id, shift) in found {
-    shift.term_id == term_id and identical(@shifts.row(id), some(shift))
-  }
-
-  prove every (id, shift) in wanted {
-    shift.term_id == term_id and identical(@shifts.row(id), some(shift))
-  }
-
-  prove every row in found {
-    any other in wanted { identical(row, other) }
-  }
-
-  prove every row in wanted {
-    any other in found { identical(row, other) }
-  }
-
-  proof same_members_sorted(found, wanted, (a, b) => a.0 < b.0)
-
+  proof walks.finds_just(found, @shifts.entries(), (_, shift) => shift.term_id == term_id)
   found
 }
 
