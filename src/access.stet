@@ -201,29 +201,3 @@ pub spec fn share_in(db: State, term_id: Str, family_id: Str) -> Int {
   if ledgers.size > Size.max_items() { return 0 }  // Only a proof's list can be that long.
   Pool(ledgers).share_of(family_id).units
 }
-
-// Each family's share is the same in both. This says nothing if a pool is too large to add up.
-pub spec fn has_same_shares(a: State, b: State, term_id: Str) -> Bool {
-  if has_pool(a, term_id) and has_pool(b, term_id) {
-    every id: Text { share_in(a, term_id, id) == share_in(b, term_id, id) }
-  }
-}
-
-spec fn has_pool(db: State, term_id: Str) -> Bool {
-  db.ledgers_in(term_id).size <= Size.max_items() and Pool(db.ledgers_in(term_id)) returns _
-}
-
-pub proof fn same_figures_give_the_same_shares(a: State, b: State, term_id: Str) {
-  spec (in_a, in_b) = (a.ledgers_in(term_id), b.ledgers_in(term_id))
-
-  require pool.have_same_figures(in_a, in_b)
-  require every id: Text {
-    identical(a.ledger_at(term_id, id).request, b.ledger_at(term_id, id).request)
-  }
-
-  claim has_same_shares(a, b, term_id)
-
-  if has_pool(a, term_id) and has_pool(b, term_id) {
-    pool.typing_moves_no_share(in_a, in_b, Pool(in_a), Pool(in_b))
-  }
-}

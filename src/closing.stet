@@ -1,9 +1,11 @@
 // Closing a term, which makes its shares and fees final.
+part kept_figures
+
 import calls { Seen }
 import server/backend { Staff }
 import ./access
 import ./overview { TermOverview }
-import ./pool
+import ./pool { Pool }
 import ./requirements
 import ./rows { Term }
 import ./state { State }
@@ -26,7 +28,7 @@ export mutation close(staff: Staff, edit db: State, seen: Seen<TermOverview>) {
 
   seen.check_unchanged(overview.overview_of(db, access.coordinator(db, staff), id))
   db.terms.put(id, Term { ..term, is_closed: true })
-  proof access.same_figures_give_the_same_shares(old db, db, id)
+  proof same_figures_give_the_same_shares(old db, db, id)
 }
 
 // Its figures stay as they were closed, whatever the families' dates have become.
@@ -49,14 +51,7 @@ export mutation reopen(staff: Staff, edit db: State, seen: Seen<TermOverview>) {
   seen.check_unchanged(current)
   requirements.keep_outdated(edit db, viewer, id)
   _ = db.terms.update(id, term => { term.is_closed = false })
-  proof access.same_figures_give_the_same_shares(old db, db, id)
-}
-
-// Each family's share is the same in both, and so is all else that its fee is worked out from.
-spec fn keeps_figures(before: State, after: State, term_id: Str) -> Bool {
-  before.terms.row(term_id)?.plan == after.terms.row(term_id)?.plan
-    and pool.have_same_figures(before.ledgers_in(term_id), after.ledgers_in(term_id))
-    and access.has_same_shares(before, after, term_id)
+  proof same_figures_give_the_same_shares(old db, db, id)
 }
 
 spec fn types_just_the_outdated(before: State, after: State, term_id: Str) -> Bool {
