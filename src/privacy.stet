@@ -20,9 +20,9 @@ import ./terms { ListedTerm }
 
 // ## What a parent may know
 
-// The two States differ only in their shifts, and the ledgers and entries of families that the user
-// isn't in.
-spec fn differ_only_in_other_families(a: State, b: State, user_id: Str) -> Bool {
+// Both States have the same setup, and the same ledgers and entries for the user's family. Other
+// families' may differ, and so may the shifts.
+spec fn agree_on_own_family(a: State, b: State, user_id: Str) -> Bool {
   State { names, families, homes, terms: all_terms, entries: _, ledgers, shifts: _ } = a
   identical(names, b.names)
     and identical(families, b.families)
@@ -34,10 +34,6 @@ spec fn differ_only_in_other_families(a: State, b: State, user_id: Str) -> Bool 
           and identical(a.entries_in(term_id, home), b.entries_in(term_id, home))
       }
     })
-}
-
-spec fn differ_only_in_other_ledgers(a: State, b: State, user_id: Str) -> Bool {
-  differ_only_in_other_families(a, b, user_id) and identical(a.entries, b.entries)
 }
 
 // Each term's pool holds as much in both, and a closed term's gives this family as much. Its share
@@ -70,8 +66,7 @@ pub fn a_page_shows_only_the_total_and_the_share(
   family_id: Text?,
   term_id: Text?,
 ) -> ProofOnly<Bool> fails nothing {
-  proved require not roles.is_coordinator(user.role)
-    and differ_only_in_other_families(a, b, user.id)
+  proved require not roles.is_coordinator(user.role) and agree_on_own_family(a, b, user.id)
   proved require if a.homes.row(user.id) is some(home) { pools_look_alike(a, b, home) }
   claim result
 
@@ -115,7 +110,7 @@ pub fn a_page_shows_only_the_total_and_the_share(
 
 // With the list of shifts, below, these are the only other queries that a parent may call.
 pub fn other_queries_show_nothing(a: State, b: State, user: User) -> ProofOnly<Bool> fails nothing {
-  proved require differ_only_in_other_ledgers(a, b, user.id)
+  proved require agree_on_own_family(a, b, user.id) and identical(a.entries, b.entries)
   claim result
 
   from_a = outcome(() => (account.me(user, a), terms.list(user, a)))
@@ -150,7 +145,7 @@ fn reply_to(call: ParentCall, user: User, now: Now, edit db: State, edit tx: Tx)
   :done
 }
 
-// No reply to a parent's change depends on another family's ledger at all.
+// No reply to a parent's change depends at all on another family's ledger, or on any shift.
 pub fn a_change_shows_nothing(
   edit a: State,
   edit b: State,
@@ -159,7 +154,7 @@ pub fn a_change_shows_nothing(
   now: Now,
   call: ParentCall,
 ) -> ProofOnly<Bool> fails nothing {
-  proved require differ_only_in_other_ledgers(a, b, user.id)
+  proved require agree_on_own_family(a, b, user.id) and identical(a.entries, b.entries)
   claim result
 
   var same_tx = copy tx
@@ -247,9 +242,9 @@ proof fn same_gifts_make_the_same_total(a: State, b: State, term_id: Str) {
 
 // ## Shifts
 
-// The two States may differ in any entries, and so in any attendance, in other families' ledgers,
-// and in who else holds a shift's places.
-spec fn differ_only_in_others_shifts(a: State, b: State, user_id: Str) -> Bool {
+// Both States have the same shifts, but for who else holds their places. They may also differ in
+// other families' ledgers, and in any entries, and so in any attendance.
+spec fn offer_the_same_shifts(a: State, b: State, user_id: Str) -> Bool {
   identical(a.families, b.families)
     and identical(a.homes, b.homes)
     and identical(a.terms, b.terms)
@@ -281,7 +276,7 @@ pub fn the_shifts_show_only_the_places_free(
   family_id: Text?,
   term_id: Text?,
 ) -> ProofOnly<Bool> fails nothing {
-  proved require not roles.is_coordinator(user.role) and differ_only_in_others_shifts(a, b, user.id)
+  proved require not roles.is_coordinator(user.role) and offer_the_same_shifts(a, b, user.id)
   claim result
 
   // The prover has to be shown that the chosen term's shifts are offered alike.
@@ -326,7 +321,7 @@ pub fn signing_up_shows_only_the_places_free(
   seen: Seen<SignUp>,
   places: Places,
 ) -> ProofOnly<Bool> fails nothing {
-  proved require not roles.is_coordinator(user.role) and differ_only_in_others_shifts(a, b, user.id)
+  proved require not roles.is_coordinator(user.role) and offer_the_same_shifts(a, b, user.id)
   claim result
 
   from_a = outcome(() => sign_ups.set(user, now, edit a, seen, places))
