@@ -25,37 +25,10 @@ pub type Pool {
 
 // Takes every ledger in a term, each after its family's id.
 pub fn Pool.new(ledgers: [(Text, Ledger)]) -> Pool {
-  // The pool holds just what was given.
+  // The pool holds just what was given, and those who asked are in line for it.
   claim result.given.units == ledgers.sum(((_, row)) => row.gifts.sum(gift => gift.hours.units))
-
-  // Only the families who asked are in line for it, each with its own gap, and none is left out.
-  claim every asker in result.askers {
-    any (id, row) in ledgers {
-      id == asker.family_id and row.request is not none and row.gap() == asker.gap
-    }
-  }
-
-  claim result.askers.size == ledgers.count(((_, row)) => row.request is not none)
-  claim is_permutation(result.askers.map(asker => asker.family_id), who_asked(ledgers))
-  claim every (id, row) in ledgers { is_in_line_if_asked(result.askers, id, row) }
-  claim result.askers.sum(asker => asker.gap.units) == ledgers.sum(((_, row)) => need(row))
-  claim if ledgers.all_distinct(((id, _)) => id) {
-    result.askers.all_distinct(asker => asker.family_id)
-  }
-
-  // They stand in the order that they asked.
-  claim every later in 0..result.askers.size {
-    every first in 0..later {
-      result.askers[first].request.asked_at <= result.askers[later].request.asked_at
-    }
-  }
-
-  // Any that asked at the same moment stand in the order of their ledgers.
-  claim keeps_ties(
-    result.askers,
-    in_line(ledgers),
-    (a, b) => a.request.asked_at < b.request.asked_at,
-  )
+  claim has_just_those_who_asked(result.askers, ledgers)
+  claim is_in_order_of_asking(result.askers, ledgers)
 
   // What's spread is that pool, over those gaps.
   claim result.spread == spreading.spread(result.given, result.askers.map(asker => asker.gap))
@@ -63,12 +36,9 @@ pub fn Pool.new(ledgers: [(Text, Ledger)]) -> Pool {
   var given: Hours = 0, askers = List<Asker>()
   for at, (family_id, row) in ledgers {
     invariant identical(askers, in_line(ledgers[..at]))
-    invariant every (id, done) in ledgers[..at] { is_in_line_if_asked(askers, id, done) }
-    invariant every asker in askers {
-      any i in 0..at { ledgers[i].0 == asker.family_id }
-    }
-
-    invariant if ledgers.all_distinct(((id, _)) => id) { askers.all_distinct(it => it.family_id) }
+    invariant has_each_asker_once(askers, ledgers[..at])
+    invariant askers.map(asker => asker.family_id) == who_asked(ledgers[..at])
+    invariant askers.sum(asker => asker.gap.units) == ledgers[..at].sum(((_, it)) => need(it))
 
     given += row.given()
     if row.request is some(request) { askers.push(Asker { family_id, gap: row.gap(), request }) }
@@ -94,6 +64,36 @@ pub fn Pool.share_of(self, family_id: Str) -> Hours {
 
   position = @askers.find_where(asker => asker.family_id == family_id) else return 0
   @askers[position].gap - @spread.remaining[position]
+}
+
+// ## The words that the claims use
+
+// Only the families who asked are in line, each once and with its own gap, and none is left out.
+// This doesn't go by `in_line`, which mirrors the loop in `Pool.new` and could share its slip.
+spec fn has_just_those_who_asked(askers: [Asker], ledgers: [(Text, Ledger)]) -> Bool {
+  has_each_asker_once(askers, ledgers)
+    and askers.size == ledgers.count(((_, row)) => row.request is not none)
+    and is_permutation(askers.map(asker => asker.family_id), who_asked(ledgers))
+    and askers.sum(asker => asker.gap.units) == ledgers.sum(((_, row)) => need(row))
+}
+
+spec fn has_each_asker_once(askers: [Asker], ledgers: [(Text, Ledger)]) -> Bool {
+  (every asker in askers {
+    any (id, row) in ledgers {
+      id == asker.family_id and row.request is not none and row.gap() == asker.gap
+    }
+  })
+    and (every (id, row) in ledgers { is_in_line_if_asked(askers, id, row) })
+    and (if ledgers.all_distinct(((id, _)) => id) { askers.all_distinct(asker => asker.family_id) })
+}
+
+// Any that asked at the same moment stand in the order of their ledgers.
+spec fn is_in_order_of_asking(askers: [Asker], ledgers: [(Text, Ledger)]) -> Bool {
+  (every later in 0..askers.size {
+    every first in 0..later {
+      askers[first].request.asked_at <= askers[later].request.asked_at
+    }
+  }) and keeps_ties(askers, in_line(ledgers), (a, b) => a.request.asked_at < b.request.asked_at)
 }
 
 spec fn in_line(ledgers: [(Text, Ledger)]) -> [Asker] {
