@@ -20,6 +20,11 @@ pub fn replace_entry(
   proved require state.is_saved_as(db.entries.row(id), family_id, was)
   proved require (was is none or was?.term_id == term_id)
     and (now is none or now?.term_id == term_id)
+  proved require db.terms.row(term_id)?.is_closed == false
+  claim if succeeds {
+    state.edits_ledgers_fairly(old db, db) and state.keeps_requirements(old db, db)
+  }
+
   claim if succeeds { state.totals_follow_entries(old db, db) }
 
   var changed = access.ledger_of(db, viewer, term_id, family_id)

@@ -285,7 +285,7 @@ pub spec fn is_bookkeeping(before: State, after: State) -> Bool {
   }) and edits_ledgers_fairly(before, after)
 }
 
-spec fn edits_ledgers_fairly(before: State, after: State) -> Bool {
+pub spec fn edits_ledgers_fairly(before: State, after: State) -> Bool {
   every key: (Text, Text) {
     (old_row, new_row) = (before.ledgers.row(key), after.ledgers.row(key))
     (was, now) = (ledger_in(old_row), ledger_in(new_row))
