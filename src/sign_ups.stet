@@ -1,6 +1,7 @@
 // The places that families hold in shifts. No answer here depends on another family, except by the
 // number of places free.
 import calls { Seen }
+import json { Json }
 import server/backend { Now, User }
 import /share/units { Hours }
 import ./access { Viewer }
@@ -19,26 +20,18 @@ pub fn shown(viewer: Viewer, id: Str, shift: Shift, family_id: Str) -> SignUp {
   SignUp { shift_id: id, family_id, slot: shift.plan.slot, places }
 }
 
-// Where a family's page lists a shift. One that's called off is among the coming ones, by its date,
-// but isn't one of them.
-pub type Listing = coming | called_off | earlier
-
-table listing_of(stage: Stage, has_day_ended: Bool) -> Listing {
-  :planned   | false => :coming
-  :cancelled | false => :called_off
-  :attended  | _     => :earlier
-  _          | true  => :earlier
-}
-
 pub data OfferedShift {
   sign_up: SignUp,
   hours: Hours,  // signed up for
   note: Note,
   free: Int,
   stage: Stage,
-  listing: Listing,
+  is_over: Bool,  // Its attendance has been taken, or its day has ended everywhere.
   may_change: Bool,
 }
+
+// That's the name that a page from an earlier release reads.
+pub OfferedShift is Json { is_over as "is_past" }
 
 pub data FamilyShifts { signed_up: Hours, shifts: List<OfferedShift> }
 
@@ -58,7 +51,7 @@ export query of_family(
   _ = try access.find_ledger(db, viewer, term.id, id)
 
   all = offered_in(db, viewer, now, term, id)
-  wanted = all.filter(it => it.sign_up.places > 0 or it.listing is :coming)
+  wanted = all.filter(it => it.sign_up.places > 0 or (it.stage is :planned and not it.is_over))
   FamilyShifts {
     signed_up: all.sum(it => it.hours),
     shifts: wanted.sorted_by(it => it.sign_up.slot.when()),
@@ -96,7 +89,7 @@ fn offered(
     note: shift.plan.note,
     free: shift.free(),
     stage: shift.stage,
-    listing: listing_of(shift.stage, has_ended_everywhere(day, now)),
+    is_over: shift.stage is :attended or has_ended_everywhere(day, now),
     may_change: shift.stage is :planned and not term.is_closed and viewer.may_sign_up_for(day, now),
   }
 }

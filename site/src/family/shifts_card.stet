@@ -10,6 +10,15 @@ import ../wording { places_free, shift_name }
 // A term may have a shift every day, which would bury the rest of a phone's screen.
 const shown_at_first = 4
 
+// Where a shift is listed. One that's called off is among the coming ones, by its date, but isn't
+// one of them.
+type Listing = coming | called_off | earlier
+
+fn listing_of(shift: OfferedShift) -> Listing {
+  if shift.is_over { return :earlier }
+  if shift.stage is :cancelled { :called_off } else { :coming }
+}
+
 pub view ShiftsCard(offered: FamilyShifts) {
   <Card title="Shifts" icon={icons.calendar_clock} class="shifts">
     // This is here even at 0, so that signing up doesn't move the buttons below it.
@@ -19,13 +28,17 @@ pub view ShiftsCard(offered: FamilyShifts) {
         "Hours count once attendance is taken, so there's no need to log them."
       </p>
     }
-    <ComingShifts shifts={offered.shifts.filter(shift => shift.listing is :coming | :called_off)}/>
-    <EarlierShifts shifts={offered.shifts.filter(shift => shift.listing is :earlier).reversed()}/>
+    <ComingShifts
+      shifts={offered.shifts.filter(shift => listing_of(shift) is :coming | :called_off)}
+    />
+    <EarlierShifts
+      shifts={offered.shifts.filter(shift => listing_of(shift) is :earlier).reversed()}
+    />
   </Card>
 }
 
 view ComingShifts(shifts: List<OfferedShift>) {
-  live coming = shifts.count(shift => shift.listing is :coming)
+  live coming = shifts.count(shift => listing_of(shift) is :coming)
 
   if @coming == 0 { <p class="muted">"No shifts are coming up."</p> }
   if not shifts.is_empty() {
@@ -42,7 +55,7 @@ fn soonest_and_own(shifts: [OfferedShift]) -> List<OfferedShift> {
   var shown = List<OfferedShift>(), coming = 0
   for shift in shifts {
     if coming < shown_at_first or shift.sign_up.places > 0 { shown.push(shift) }
-    if shift.listing is :coming { coming += 1 }
+    if listing_of(shift) is :coming { coming += 1 }
   }
 
   shown
@@ -80,7 +93,7 @@ view ShiftRow(shift: OfferedShift) {
       <strong>{shift_name(@slot)}</strong>
       <small>
         "{locale.time(@slot.start)} · {in_words(@slot.length)}"
-        if shift.listing is :coming { " · {places_free(shift.free)}" }
+        if listing_of(shift) is :coming { " · {places_free(shift.free)}" }
       </small>
       if not shift.note.is_blank() { <small>{shift.note}</small> }
     </div>
